@@ -1,0 +1,19 @@
+// What's known about a file in the tracked folders: which file it is, and what it's called.
+
+// The numbers that the system knows a file by, whatever its name.
+pub data Inode { device: Int, number: Int }
+
+// An inode's number is given out again as soon as its file is gone, so it takes the time of birth
+// to tell a file from a later one. `born` is in nanoseconds, and is none if the disk doesn't keep
+// it or the file couldn't be opened.
+pub data Identity { inode: Inode, born: Int? }
+
+// An unknown time of birth counts as a match, which can protect too much but never too little.
+pub fn Identity.matches(self, other: Identity) -> Bool {
+  @inode == other.inode and (@born is none or other.born is none or @born == other.born)
+}
+
+// One name of a file. The path is absolute, and no folder in it is a symbolic link.
+pub data Name { path: Text }
+
+pub data File { identity: Identity, names: List<Name> }

@@ -1,0 +1,82 @@
+// The shared registry, and the rules for who may reserve and release what. It uses no ports.
+import ./files { File, Identity }
+import ./reservation { Person, Reservation, Trace }
+
+pub type Registry { pub readonly reservations: List<Reservation> = [], next_number: Int = 1 }
+
+pub type Refusal =
+  | taken(by: Reservation)
+  | not_yours(Reservation)
+  | no_such_reservation(number: Int)
+
+// Returns someone else's reservation that keeps `person` from this file, if there is one.
+pub fn Registry.obstacle(self, person: Person, identity: Identity) -> Reservation? {
+  claim (result is none)
+    == every each in @reservations { each.holder == person or not each.protects(identity) }
+
+  @reservations.first_where(each => each.holder != person and each.protects(identity))
+}
+
+// Whether the file is reserved for this person and for nobody else.
+pub fn Registry.is_held_by(self, person: Person, identity: Identity) -> Bool {
+  @reservations.any(each => each.protects(identity)) and @obstacle(person, identity) is none
+}
+
+// Whatever has happened in the folders, no file is held by two people.
+pub proof fn one_holder(registry: Registry, first: Person, second: Person, identity: Identity) {
+  claim if registry.is_held_by(first, identity) and registry.is_held_by(second, identity) {
+    first == second
+  }
+}
+
+// Whether no file is protected for two different people.
+spec fn has_no_clash(reservations: [Reservation]) -> Bool {
+  every first in reservations {
+    every second in reservations {
+      first.holder == second.holder
+        or every trace in first.traces { not second.protects(trace.file.identity) }
+    }
+  }
+}
+
+// Returns the reservation's number. Reserving a file that's already yours changes nothing.
+pub fn Registry.reserve(edit self, person: Person, file: File, now: Moment) -> Int {
+  claim fails
+    == any other in old @reservations { other.holder != person and other.protects(file.identity) }
+  claim if succeeds { @is_held_by(person, file.identity) }
+  claim if fails { identical(self, old self) }
+  claim every kept in old @reservations { @reservations.has(kept) }
+  claim if has_no_clash(old @reservations) { has_no_clash(@reservations) }
+
+  if @obstacle(person, file.identity) is some(other) { fail Refusal.taken(other) }
+  if @reservations.first_where(each => each.protects(file.identity)) is some(own) {
+    return own.number
+  }
+
+  number = @next_number
+  @next_number += 1
+  @reservations.push(Reservation { number, holder: person, since: now, traces: [Trace { file }] })
+  number
+}
+
+// Ends a reservation, and returns it. Only its holder may, unless it's forced.
+pub fn Registry.release(edit self, person: Person, number: Int, is_forced: Bool) -> Reservation {
+  claim if fails { identical(self, old self) }
+  claim every kept in old @reservations {
+    @reservations.has(kept) or (kept.number == number and (kept.holder == person or is_forced))
+  }
+
+  claim every left in @reservations { (old @reservations).has(left) }
+
+  @reservations.remove(@position_to_change(person, number, is_forced))
+}
+
+fn Registry.position_to_change(self, person: Person, number: Int, is_forced: Bool) -> Size {
+  at = @reservations.find_where(each => each.number == number)
+    else fail Refusal.no_such_reservation(number)
+  if @reservations[at].holder != person and not is_forced {
+    fail Refusal.not_yours(@reservations[at])
+  }
+
+  at
+}
