@@ -13,7 +13,22 @@ pub fn Identity.matches(self, other: Identity) -> Bool {
   @inode == other.inode and (@born is none or other.born is none or @born == other.born)
 }
 
-// One name of a file. The path is absolute, and no folder in it is a symbolic link.
-pub data Name { path: Text }
+// One name of a file. The path is absolute, and no folder in it is a symbolic link. `folder` is the
+// folder that has the name, which stays the same when that folder or one above it is renamed.
+pub data Name { path: Text, folder: Identity, is_symlink: Bool = false }
 
+// The last part of the path.
+pub fn Name.leaf(self) -> Str { @path.cut_last('/').1 else @path }
+
+pub fn Name.is_same_place(self, other: Name) -> Bool {
+  @path == other.path or (@folder.matches(other.folder) and @leaf() == other.leaf())
+}
+
+// `names` has the file's hard links, and then the symbolic links that lead to it.
 pub data File { identity: Identity, names: List<Name> }
+
+// Whether `path` is `folder` or is below it. Both are absolute, with links resolved.
+pub fn is_within(path: Str, folder: Str) -> Bool {
+  rest = path.strip_prefix(folder) else return false
+  rest.is_empty() or rest.starts_with("/") or folder == "/"
+}

@@ -1,4 +1,4 @@
-import ./samples { identity }
+import ./samples { identity, name }
 
 test "a reused inode is another file, unless a time of birth is unknown" {
   expect identity(7, born: 1).matches(identity(7, born: 1))
@@ -10,3 +10,13 @@ test "a reused inode is another file, unless a time of birth is unknown" {
 test "the same inode number on another disk is another file" {
   expect not identity(7).matches(Identity { inode: Inode { device: 2, number: 7 }, born: 0 })
 }
+
+test "a name is in the same place after its folder is renamed or replaced" {
+  expect name("/p/a").is_same_place(name("/p2/a"))
+  expect name("/p/a").is_same_place(Name { path: "/p/a", folder: identity(9) })
+  expect not name("/p/a").is_same_place(name("/p/b"))
+  expect not name("/p/a").is_same_place(name("/q/a"))
+}
+
+expect is_within("/p/a", "/p") and is_within("/p", "/p") and is_within("/p", "/")
+expect not is_within("/p2/a", "/p") and not is_within("/p", "/p/a")

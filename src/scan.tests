@@ -1,0 +1,45 @@
+import system { FakeDisk }
+
+with Fs, Disk, FileInfo, FileControl = FakeDisk.new()
+
+// Returns a line for each file, with its names.
+fn listing(found: Survey) -> List<Text> {
+  found.files.map(file => {
+    file.names.map(name => "{name.path}{if name.is_symlink { "@" } else { "" }}").join(" ")
+  })
+}
+
+fn make(paths: [Str]) {
+  for path in paths { Fs.files[path] = copy path.bytes }
+}
+
+test "each file is listed once, with its hard and symbolic links" {
+  make(["/p/a", "/p/sub/b", "/q/c", "/outside/d"])
+  file_details.make_hard_link("/p/a", "/q/hard")
+  file_details.make_symlink("/p/sub/b", "/p/soft")
+  expect listing(survey(["/p", "/q"], "")) == ["/p/a /q/hard", "/p/sub/b /p/soft@", "/q/c"]
+}
+
+test "links to nothing, to a folder, in a loop or out of the folders add no name" {
+  make(["/p/sub/a", "/outside/b"])
+  file_details.make_symlink("/p/none", "/p/dangling")
+  file_details.make_symlink("/p/sub", "/p/folder")
+  file_details.make_symlink("/p/loop", "/p/loop")
+  file_details.make_symlink("/outside/b", "/p/out")
+  file_details.make_pipe("/p/pipe", 0o600)
+  expect listing(survey(["/p"], "")) == ["/p/sub/a"]
+}
+
+test "overlapping folders are walked once, without the registry" {
+  make(["/p/sub/a", "/p/registry/state"])
+  file_details.make_symlink("/p", "/alias")
+  found = survey(["/p/sub", "/p", "/alias", "/gone"], "/p/registry")
+  expect listing(found) == ["/p/sub/a"]
+  expect found.missing_folders == ["/gone"]
+}
+
+test "a name knows its folder, before and after a subfolder" {
+  make(["/p/a", "/p/m/b", "/p/z"])
+  folders = survey(["/p"], "").files.map(file => file.names[0].folder)
+  expect folders[0] == folders[2] and folders[0] != folders[1]
+}
