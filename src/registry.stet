@@ -1,13 +1,25 @@
 // The shared registry, and the rules for who may reserve and release what. It uses no ports.
+import bytes { Bytes }
 import ./files { File, Identity }
 import ./reservation { Person, Reservation, Trace }
 
-pub type Registry { pub readonly reservations: List<Reservation> = [], next_number: Int = 1 }
+pub type Registry {
+  pub readonly folders: List<Text> = [],
+  pub readonly reservations: List<Reservation> = [],
+  next_number: Int = 1,
+}
+
+pub Registry is Bytes { is_saved = true }
 
 pub type Refusal =
   | taken(by: Reservation)
   | not_yours(Reservation)
   | no_such_reservation(number: Int)
+
+pub fn Registry.new() -> Registry { Registry {} }
+
+// `folder` is absolute, with links resolved.
+pub fn Registry.track(edit self, folder: Str) { @folders.push_unique(folder) }
 
 // Returns someone else's reservation that keeps `person` from this file, if there is one.
 pub fn Registry.obstacle(self, person: Person, identity: Identity) -> Reservation? {

@@ -1,0 +1,46 @@
+// Keeps the registry in a shared folder, where the runs of the program take turns.
+import bytes
+import error
+import file_details
+import io
+import ./registry { Registry }
+
+const file_name = "registry"
+
+// Passes the registry to `change` and saves the result, while every other run waits. If `change`
+// fails, nothing is saved.
+pub fn change<E>(folder: Path, may_create: Bool, change: fn(edit Registry) fails E) {
+  // The lock is on the folder, since each save replaces the file.
+  _lock = io.lock("{folder}/")
+  path: Path = "{folder}/{file_name}"
+  saved: List<u8>? = io.read(path) catch io.Error { reason: :missing, .. } { none }
+  if saved is none and not may_create {
+    fail error.other("there's no registry in {folder} yet. Start one with `dibs track FOLDER`")
+  }
+
+  var registry = if saved is some(contents) {
+    bytes.try_decode<Registry>(contents) else fail error.other("{path} is damaged")
+  } else {
+    Registry()
+  }
+
+  change(edit registry)
+  contents = bytes.encode(registry)
+  if saved is none {
+    create(folder, contents)
+  } else if saved != contents {
+    io.save(path, contents)
+  } else {
+    io.sync(folder)  // The run that saved it may have been killed just before it did this.
+  }
+}
+
+// Whoever may write the folder may write the registry, whatever its creator's umask.
+fn create(folder: Path, contents: [u8]) {
+  draft: Path = "{folder}/{file_name}.new"
+  shared = file_details.metadata(folder, follow: true) else fail io.error(folder, :missing)
+  io.save(draft, contents)
+  file_details.chmod(draft, shared.mode & 0o666)
+  io.sync(draft)
+  io.rename(draft, "{folder}/{file_name}")
+}
