@@ -1,26 +1,52 @@
 // The commands. Each one runs in a single turn at the registry.
 import cli
 import io
-import ./registry { Registry }
-import ./report { Report }
-import ./scan
+import ./files { File }
+import ./registry { Refusal, Registry }
+import ./report { Outcome, Report }
+import ./reservation { Person }
+import ./scan { Survey, Target }
 import ./store
+import ./wording
 
 type Files = List<cli.File> where it.size > 0
 
 // Reserves drawings, and follows them through links, renames and saves.
 // DIBS_REGISTRY names the shared folder that holds the registry.
 pub type Command =
-  | track(folders: Files)  // add project folders, and start the registry if there's none
+  | track(folders: Files)  // add project folders, starting the registry if need be
+  | reserve(files: Files)  // reserve drawings
+  | release(files: List<cli.File>, Release)  // end reservations
+  | check(files: Files)  // exit with 1 if a drawing is someone else's
+  | status  // show who holds what
+
+data Release {
+  numbers: List<Int>,  // a reservation to end, by its number
+  force: Bool,         // even if it's someone else's
+}
 
 pub Command is cli.Cli
+Release is cli.Cli { numbers as "-n --number NUMBER" }
 
-pub fn run(registry_folder: Path, command: Command) -> Report {
+// What a command works from, besides the registry, and what it has to say so far.
+type Turn { person: Person, now: Moment, survey: Survey, report: Report }
+
+// Why a file that the command line names can't be acted on.
+table Unusable        | outcome: Outcome | message: Str {
+  outside_the_folders | :trouble         | "not in the tracked folders"
+  just_changed        | :trouble         | "replaced while the folders were being read. Try again"
+  not_reserved        | :refused         | "not reserved"
+}
+
+pub fn run(registry_folder: Path, person: Person, command: Command) -> Report {
   var report = Report()
   store.change(registry_folder, may_create: command is :track(_), (edit registry) => {
     if command is :track(folders) { track(edit registry, folders, edit report) }
     survey = scan.survey(registry.folders, io.real_path(registry_folder))
-    for folder in survey.missing_folders { report.warn("the tracked folder {folder} is missing") }
+    var turn = Turn { person, now: Clock.now(), survey, report }
+    turn.perform(edit registry, command)
+    turn.give_warnings()
+    report = take turn.report
   })
 
   report
@@ -33,4 +59,103 @@ fn track(edit registry: Registry, folders: [cli.File], edit report: Report) {
     registry.track(path)
     report.say("tracking {path}")
   }
+}
+
+fn Turn.perform(edit self, edit registry: Registry, command: Command) {
+  match command {
+    :track(_) => {}  // That came before the survey.
+    :reserve(files) =>
+      @each_target(files, (edit turn, target) => turn.reserve(edit registry, target))
+    :check(files) => @each_target(files, (edit turn, target) => turn.check(registry, target))
+    :release(files, options) => @release_all(edit registry, files, options)
+    :status => @status(registry)
+  }
+}
+
+// A file that's refused or can't be found doesn't stop the others.
+fn Turn.each_target(
+  edit self,
+  files: [cli.File],
+  act: fn(edit Turn, Target) fails Refusal | Unusable,
+) {
+  for file in files {
+    act(edit self, scan.locate(file.path())) catch e {
+      match e {
+        Refusal(reason) => @report.complain(:refused, "{file.text()}: {wording.refusal(reason)}")
+        Unusable(reason) => @report.complain(reason.outcome, "{file.text()}: {reason.message}")
+        io.Error(reason) => @report.complain(:trouble, reason.unquoted())
+      }
+    }
+  }
+}
+
+// The name has to be in the survey too, since a save under a name outside can't be followed.
+fn Turn.surveyed(self, target: Target) -> File {
+  file = @survey.files.first_where(each => each.names.any(name => name.path == target.path))
+    else fail Unusable.outside_the_folders
+  if not file.identity.matches(target.identity) { fail Unusable.just_changed }
+  file
+}
+
+fn Turn.reserve(edit self, edit registry: Registry, target: Target) {
+  file = @surveyed(target)
+  number = registry.reserve(@person, file, @now)
+  @report.say("reserved {target.path} for {@person} (#{number})")
+
+  unseen = target.links - file.names.count(name => not name.is_symlink)
+  if unseen > 0 {
+    @report.warn(
+      "{target.path} has {unseen.with_noun("hard link", "hard links")} that the "
+        + "tracked folders don't show. A save there can't be followed"
+    )
+  }
+}
+
+fn Turn.check(edit self, registry: Registry, target: Target) {
+  if registry.obstacle(@person, target.identity) is some(other) { fail Refusal.taken(other) }
+  if registry.is_held_by(@person, target.identity) { return @report.say("{target.path} is yours") }
+  _ = @surveyed(target)
+  @report.say("{target.path} is free")
+}
+
+fn Turn.release_all(edit self, edit registry: Registry, files: [cli.File], options: Release) {
+  if files.is_empty() and options.numbers.is_empty() {
+    @report.complain(:trouble, "release needs a file or a --number")
+  }
+
+  @each_target(
+    files,
+    (edit turn, target) => turn.release_file(edit registry, target, options.force),
+  )
+  for number in options.numbers {
+    @release(edit registry, number, options.force) catch reason {
+      @report.complain(:refused, wording.refusal(reason))
+    }
+  }
+}
+
+// Ends this person's reservations of the file, or if they have none, other people's.
+fn Turn.release_file(edit self, edit registry: Registry, target: Target, is_forced: Bool) {
+  all = registry.reservations.filter(each => each.protects(target.identity))
+  if all.is_empty() { fail Unusable.not_reserved }
+  own = all.filter(each => each.holder == @person)
+  for each in if own.is_empty() { all } else { own } {
+    @release(edit registry, each.number, is_forced)
+  }
+}
+
+fn Turn.release(edit self, edit registry: Registry, number: Int, is_forced: Bool) {
+  ended = registry.release(@person, number, is_forced)
+  @report.say("released {ended.holder}'s reservation #{number}")
+}
+
+fn Turn.status(edit self, registry: Registry) {
+  if registry.reservations.is_empty() { @report.say("nothing is reserved") }
+  for each in registry.reservations {
+    for line in wording.status(each) { @report.say(line) }
+  }
+}
+
+fn Turn.give_warnings(edit self) {
+  for folder in @survey.missing_folders { @report.warn("the tracked folder {folder} is missing") }
 }

@@ -3,12 +3,13 @@ import cli
 import io
 import settings
 import ./commands { Command }
+import ./people
 import ./report { Outcome, Report }
 
 fn run(command: Command) -> u8 {
   registry_folder = settings.path("DIBS_REGISTRY")
     else fail settings.invalid("DIBS_REGISTRY", "set it to the registry's shared folder")
-  report = commands.run(registry_folder, command)
+  report = commands.run(registry_folder, people.current(), command)
   print(report)
   report.outcome.exit_code
 }

@@ -1,11 +1,43 @@
 // These tests run the real main on a simulated machine.
 import file_details
-import server/scenarios { CommandResult, main_host, read_file, run_command, write_file }
+import io
+import server/scenarios {
+  CommandResult, check_all_or_nothing, check_concurrent, main_host, read_file, run_command,
+  write_file,
+}
 
 // Runs a scene in a firm that has two project folders, and an empty folder for the registry.
 fn in_new_firm(scene: fn()) {
   files: List<(Str, [u8])> = [("/p/a", "deck"), ("/q/other", "tunnel"), ("/reg/.keep", "")]
   scenarios.run(main, autostart: false, settings: ["DIBS_REGISTRY=/reg"], files: files, scene)
+}
+
+// The same, once its folders are tracked. The drawing /p/a is also /q/hard and /q/soft.
+fn in_firm(scene: fn()) {
+  in_new_firm(() => {
+    on_disk(() => {
+      file_details.make_hard_link("/p/a", "/q/hard")
+      file_details.make_symlink("/p/a", "/q/soft")
+    })
+
+    expect run_command("track /p /q").exit_code == 0
+    scene()
+  })
+}
+
+fn ann(arguments: Str) -> CommandResult { run_command("DIBS_USER=ann {arguments}") }
+fn bob(arguments: Str) -> CommandResult { run_command("DIBS_USER=bob {arguments}") }
+fn said(line: Str) -> CommandResult { CommandResult { stdout: "{line}\n" } }
+
+fn refused(message: Str) -> CommandResult {
+  CommandResult { exit_code: 1, stderr: "dibs: {message}\n" }
+}
+
+// What `dibs status` prints, without the times.
+fn status() -> List<Text> {
+  result = run_command("status")
+  expect result.exit_code == 0
+  result.stdout.lines().map(line => Text(line.cut_text(", since ").0))
 }
 
 fn on_disk(change: fn()) { main_host().run_function(change) }
@@ -38,4 +70,94 @@ test "a damaged registry is reported, and isn't overwritten" with scenarios {
       expect read_file("/reg/registry") == damaged
     }
   })
+}
+
+test "a drawing is reserved under every one of its paths" with scenarios {
+  in_firm(() => {
+    expect ann("reserve /q/soft") == said("reserved /p/a for ann (#1)")
+    for path in ["/p/a", "/q/hard", "/q/soft", "/q/../p/a"] {
+      expect bob("reserve {path}") == refused("{path}: reserved by ann (#1)")
+      expect bob("check {path}") == refused("{path}: reserved by ann (#1)")
+    }
+
+    expect ann("check /q/hard") == said("/q/hard is yours")
+    expect bob("check /q/other") == said("/q/other is free")
+    expect status() == ["#1 ann", "  /p/a", "    hard link /q/hard", "    symbolic link /q/soft"]
+  })
+}
+
+test "only its holder ends a reservation, unless it's forced" with scenarios {
+  in_firm(() => {
+    _ = ann("reserve /p/a /q/other")
+    expect bob("release /q/hard")
+      == refused("/q/hard: reserved by ann (#1). To act for them, add --force")
+    expect bob("release -n 2") == refused("reserved by ann (#2). To act for them, add --force")
+    expect ann("release /q/hard") == said("released ann's reservation #1")
+    expect ann("release /q/hard") == refused("/q/hard: not reserved")
+    expect ann("release -n 1") == refused("there's no reservation #1")
+    expect ann("release").exit_code == 2
+    expect bob("release --force -n 2") == said("released ann's reservation #2")
+    expect status() == ["nothing is reserved"]
+  })
+}
+
+test "a file that can't be reserved doesn't stop the others" with scenarios {
+  in_firm(() => {
+    on_disk(() => file_details.make_hard_link("/p/a", "/outside"))
+    result = ann("reserve /p/none /p /outside /p/a")
+    expect result.exit_code == 2 and result.stdout == "reserved /p/a for ann (#1)\n"
+    expect result.stderr.lines() == [
+      "dibs: /p/none: no such file or folder",
+      "dibs: /p: it's a folder",
+      "dibs: /outside: not in the tracked folders",
+      "dibs: warning: /p/a has 1 hard link that the tracked folders don't show. A save there can't be followed",
+    ]
+    expect bob("check /outside") == refused("/outside: reserved by ann (#1)")
+  })
+}
+
+test "without a registry, nothing is called free" with scenarios {
+  in_new_firm(() => {
+    result = ann("check /p/a")
+    expect result.exit_code == 2 and result.stderr.contains("there's no registry")
+  })
+}
+
+test "a name can't forge a line" with scenarios {
+  in_firm(() => {
+    on_disk(() => io.rename("/q/other", "/q/x\n#9 bob"))
+    _ = ann("reserve '/q/x\n#9 bob'")
+    expect status() == ["#1 ann", "  /q/x\u{fffd}#9 bob"]
+  })
+}
+
+table Rival      | arguments: Str {
+  ann_reserves   | "DIBS_USER=ann reserve /p/a"
+  bob_reserves   | "DIBS_USER=bob reserve /q/hard"
+  ann_releases   | "DIBS_USER=ann release /q/other"
+  bob_takes_over | "DIBS_USER=bob reserve /q/other"
+}
+
+const checks: List<Text> = [
+  "DIBS_USER=ann check /p/a /q/other",
+  "DIBS_USER=bob check /p/a /q/other",
+]
+
+test "two commands at once act as if one ran after the other" (first: Rival, second: Rival)
+    with scenarios {
+  in_firm(() => {
+    _ = ann("reserve /q/other")
+    check_concurrent(first.arguments, second.arguments, reads: checks)
+  })
+}
+
+test "whatever fails, a reservation is made whole or not at all" with scenarios {
+  in_firm(() => {
+    _ = bob("reserve /q/other")
+    check_all_or_nothing("DIBS_USER=ann reserve /p/a", reads: checks)
+  })
+}
+
+test "whatever fails, the registry is started whole or not at all" with scenarios {
+  in_new_firm(() => check_all_or_nothing("track /p /q", reads: checks))
 }

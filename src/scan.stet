@@ -36,6 +36,22 @@ pub fn survey(folders: [Text], skipped: Str) -> Survey {
   scanner.finish()
 }
 
+// The file that a path on the command line leads to. `links` counts its hard links anywhere.
+pub data Target { path: Text, identity: Identity, links: Int }
+
+pub fn locate(path: Path) -> Target {
+  metadata = file_details.metadata(path, follow: true) else fail io.error(path, :missing)
+  identity = identity_of(file_details.open_regular_file(path).handle) catch e {
+    match e {
+      io.Error { reason: :denied | :busy, .. } => Identity { inode: inode_of(metadata), born: none }
+      io.Error(other) => fail other
+      system.FsError(reason) => fail io.error(path, reason)
+    }
+  }
+
+  Target { path: io.real_path(path), identity, links: metadata.links }
+}
+
 // The registry names the folders, and the folders name the drawings, so these paths are data.
 fn at(path: Str) -> Path { system.any_path(path) }
 
