@@ -21,11 +21,24 @@ pub data Name { path: Text, folder: Identity, is_symlink: Bool = false }
 pub fn Name.leaf(self) -> Str { @path.cut_last('/').1 else @path }
 
 pub fn Name.is_same_place(self, other: Name) -> Bool {
-  @path == other.path or (@folder.matches(other.folder) and @leaf() == other.leaf())
+  @leaf() == other.leaf() and (@path == other.path or @folder.matches(other.folder))
+}
+
+// Whether a save under the name `earlier` could have left this one. An editor may put a file in a
+// symbolic link's place, but a link that's still a link was only pointed somewhere.
+pub fn Name.continues(self, earlier: Name) -> Bool {
+  @is_same_place(earlier) and not (@is_symlink and earlier.is_symlink)
 }
 
 // `names` has the file's hard links, and then the symbolic links that lead to it.
 pub data File { identity: Identity, names: List<Name> }
+
+pub fn File.has_name(self, earlier: Name) -> Bool { @names.any(name => name.continues(earlier)) }
+
+// Whether this is the file that was seen as `earlier`, or has taken one of its names.
+pub fn File.continues(self, earlier: File) -> Bool {
+  @identity.matches(earlier.identity) or earlier.names.any(name => @has_name(name))
+}
 
 // Whether `path` is `folder` or is below it. Both are absolute, with links resolved.
 pub fn is_within(path: Str, folder: Str) -> Bool {
