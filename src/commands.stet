@@ -1,6 +1,7 @@
 // The commands. Each one runs in a single turn at the registry.
 import cli
 import io
+import ./catalog { Catalog }
 import ./files { File }
 import ./registry { Refusal, Registry }
 import ./report { Outcome, Report }
@@ -43,6 +44,7 @@ pub fn run(registry_folder: Path, person: Person, command: Command) -> Report {
   store.change(registry_folder, may_create: command is :track(_), (edit registry) => {
     if command is :track(folders) { track(edit registry, folders, edit report) }
     survey = scan.survey(registry.folders, io.real_path(registry_folder))
+    registry.reconcile(Catalog(survey.files))
     var turn = Turn { person, now: Clock.now(), survey, report }
     turn.perform(edit registry, command)
     turn.give_warnings()

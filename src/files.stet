@@ -33,6 +33,11 @@ pub fn Name.continues(self, earlier: Name) -> Bool {
 // `names` has the file's hard links, and then the symbolic links that lead to it.
 pub data File { identity: Identity, names: List<Name> }
 
+// The paths of its hard links.
+pub fn File.paths(self) -> List<Text> {
+  @names.filter(name => not name.is_symlink).map(name => name.path)
+}
+
 pub fn File.has_name(self, earlier: Name) -> Bool { @names.any(name => name.continues(earlier)) }
 
 // Whether this is the file that was seen as `earlier`, or has taken one of its names.

@@ -40,6 +40,16 @@ fn status() -> List<Text> {
   result.stdout.lines().map(line => Text(line.cut_text(", since ").0))
 }
 
+// Saves as the firm's editor does, by renaming a new file over the old one.
+fn save(path: Path, contents: Str) {
+  on_disk(() => {
+    io.save("{path}.tmp", contents)
+    io.rename("{path}.tmp", path)
+  })
+}
+
+fn rename(from: Path, to: Path) { on_disk(() => io.rename(from, to)) }
+
 fn on_disk(change: fn()) { main_host().run_function(change) }
 
 test "track starts a registry that its folder's users can write" with scenarios {
@@ -125,9 +135,30 @@ test "without a registry, nothing is called free" with scenarios {
 
 test "a name can't forge a line" with scenarios {
   in_firm(() => {
-    on_disk(() => io.rename("/q/other", "/q/x\n#9 bob"))
+    rename("/q/other", "/q/x\n#9 bob")
     _ = ann("reserve '/q/x\n#9 bob'")
     expect status() == ["#1 ann", "  /q/x\u{fffd}#9 bob"]
+  })
+}
+
+test "a reservation follows a rename and a save" with scenarios {
+  in_firm(() => {
+    _ = ann("reserve /q/other")
+    rename("/q/other", "/p/b")
+    expect status() == ["#1 ann", "  /p/b (moved from /q/other)"]
+    save("/p/b", "tunnel, wider")
+    expect bob("reserve /p/b") == refused("/p/b: reserved by ann (#1)")
+    expect status() == ["#1 ann", "  /p/b (saved by replacement)"]
+  })
+}
+
+test "what a refused command saw is remembered too" with scenarios {
+  in_firm(() => {
+    _ = ann("reserve /q/other")
+    save("/q/other", "tunnel, wider")
+    expect bob("reserve /q/other").exit_code == 1
+    rename("/q/other", "/p/b")
+    expect ann("check /p/b") == said("/p/b is yours")
   })
 }
 

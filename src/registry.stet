@@ -1,6 +1,8 @@
 // The shared registry, and the rules for who may reserve and release what. It uses no ports.
 import bytes { Bytes }
+import ./catalog { Catalog }
 import ./files { File, Identity }
+import ./follow { follow }
 import ./reservation { Person, Reservation, Trace }
 
 pub type Registry {
@@ -20,6 +22,24 @@ pub fn Registry.new() -> Registry { Registry {} }
 
 // `folder` is absolute, with links resolved.
 pub fn Registry.track(edit self, folder: Str) { @folders.push_unique(folder) }
+
+// Brings every reservation up to date with the files that are in the folders now.
+pub fn Registry.reconcile(edit self, found: Catalog) {
+  claim @reservations.size == (old @reservations).size
+  claim every at, before in old @reservations {
+    @reservations[at].number == before.number and @reservations[at].holder == before.holder
+  }
+
+  claim every at, before in old @reservations {
+    every trace in before.traces {
+      every file in found.files {
+        if file.continues(trace.file) { @reservations[at].protects(file.identity) }
+      }
+    }
+  }
+
+  @reservations = @reservations.map(each => follow(each, found))
+}
 
 // Returns someone else's reservation that keeps `person` from this file, if there is one.
 pub fn Registry.obstacle(self, person: Person, identity: Identity) -> Reservation? {

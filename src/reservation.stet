@@ -3,11 +3,19 @@ import ./files { File, Identity }
 
 pub type Person = Text where not it.is_blank()
 
+// The latest thing that was seen to happen to a drawing.
+pub type Change = moved(from: Text) | replaced
+
 // A file that is the reserved drawing or may be, as it was last seen.
-pub data Trace { file: File }
+pub data Trace { file: File, change: Change? = none, is_missing: Bool = false }
 
 pub data Reservation { number: Int, holder: Person, since: Moment, traces: List<Trace> }
 
 pub fn Reservation.protects(self, identity: Identity) -> Bool {
   @traces.any(trace => trace.file.identity.matches(identity))
 }
+
+// Whether the evidence fits more than one file.
+pub fn Reservation.is_in_doubt(self) -> Bool { @traces.size > 1 }
+
+pub fn Reservation.is_missing(self) -> Bool { @traces.all(trace => trace.is_missing) }

@@ -1,7 +1,7 @@
 // How reservations and refusals are put into words.
 import time
 import ./registry { Refusal }
-import ./reservation { Reservation }
+import ./reservation { Reservation, Trace }
 
 // As in "ann (#3)".
 pub fn holder(reservation: Reservation) -> Text { "{reservation.holder} (#{reservation.number})" }
@@ -21,9 +21,17 @@ pub fn status(reservation: Reservation) -> List<Text> {
   for trace in reservation.traces {
     for at, name in trace.file.names {
       kind = if name.is_symlink { "symbolic link" } else { "hard link" }
-      lines.push(if at == 0 { "  {name.path}" } else { "    {kind} {name.path}" })
+      lines.push(if at == 0 { "  {name.path}{remark(trace)}" } else { "    {kind} {name.path}" })
     }
   }
 
   lines
+}
+
+fn remark(trace: Trace) -> Text {
+  if trace.is_missing { return " (missing)" }
+  match trace.change else return "" {
+    :moved(from) => " (moved from {from})"
+    :replaced => " (saved by replacement)"
+  }
 }

@@ -1,0 +1,50 @@
+import ./samples { file }
+
+fn reserved(drawing: File) -> Reservation {
+  Reservation { number: 1, holder: "ann", since: Moment.epoch(), traces: [Trace { file: drawing }] }
+}
+
+fn Reservation.after(self, found: List<File>) -> Reservation { follow(self, Catalog(found)) }
+
+// The inode of each file that's protected, with a ? if it's missing.
+fn Reservation.summary(self) -> Text {
+  @traces
+    .map(trace => "{trace.file.identity.inode.number}{if trace.is_missing { "?" } else { "" }}")
+    .join(" ")
+}
+
+test "a rename is followed, and then a save under the new name" {
+  renamed = reserved(file(1, "/p/a")).after([file(1, "/q/b")])
+  expect renamed.traces == [Trace { file: file(1, "/q/b"), change: :moved(from: "/p/a") }]
+  expect renamed.after([file(1, "/q/b")]) == renamed
+  expect renamed.after([file(2, "/q/b")]).traces
+    == [Trace { file: file(2, "/q/b"), change: :replaced }]
+}
+
+test "a save in a folder that has just been renamed is followed" {
+  expect reserved(file(1, "/p/a")).after([file(2, "/p2/a")]).summary() == "2"
+}
+
+test "a new link becomes a known name" {
+  linked = reserved(file(1, "/p/a")).after([file(1, "/p/a /q/b")])
+  expect linked.traces[0].change is none
+  expect linked.after([file(2, "/q/b")]).summary() == "2"
+}
+
+test "a copy isn't protected" {
+  expect reserved(file(1, "/p/a")).after([file(1, "/p/a"), file(2, "/p/copy")]).summary() == "1"
+}
+
+test "when one file has the identity and another the name, both are protected" {
+  backed_up = reserved(file(1, "/p/a")).after([file(2, "/p/a"), file(1, "/p/a.bak")])
+  expect backed_up.summary() == "1 2"
+  expect backed_up.after([file(3, "/p/a"), file(2, "/p/a.bak")]).summary() == "2 3"
+  expect backed_up.after([file(2, "/p/a")]).summary() == "2 1?"
+}
+
+test "a missing drawing is found again by its identity or by its name" {
+  missing = reserved(file(1, "/p/a")).after([])
+  expect missing.summary() == "1?"
+  expect missing.after([file(1, "/q/b")]).summary() == "1"
+  expect missing.after([file(2, "/p/a")]).summary() == "2"
+}
