@@ -2,10 +2,10 @@
 import cli
 import io
 import ./catalog { Catalog }
-import ./files { File }
+import ./files { File, Identity }
 import ./registry { Refusal, Registry }
 import ./report { Outcome, Report }
-import ./reservation { Person }
+import ./reservation { Person, Reservation }
 import ./scan { Survey, Target }
 import ./store
 import ./wording
@@ -19,6 +19,7 @@ pub type Command =
   | reserve(files: Files)  // reserve drawings
   | release(files: List<cli.File>, Release)  // end reservations
   | check(files: Files)  // exit with 1 if a drawing is someone else's
+  | decide(file: cli.File, Decide)  // say which file a reservation is for
   | status  // show who holds what
 
 data Release {
@@ -26,17 +27,32 @@ data Release {
   force: Bool,         // even if it's someone else's
 }
 
+data Decide {
+  number: Int?,  // the reservation, if the file doesn't tell which
+  force: Bool,   // even if it's someone else's
+}
+
 pub Command is cli.Cli
 Release is cli.Cli { numbers as "-n --number NUMBER" }
+Decide is cli.Cli { number as "-n --number NUMBER" }
 
-// What a command works from, besides the registry, and what it has to say so far.
-type Turn { person: Person, now: Moment, survey: Survey, report: Report }
+// What a command works from, besides the registry, and what it has to say so far. `named` has the
+// files that its command line has led to.
+type Turn {
+  person: Person,
+  now: Moment,
+  survey: Survey,
+  report: Report,
+  named: List<Identity> = [],
+}
 
 // Why a file that the command line names can't be acted on.
 table Unusable        | outcome: Outcome | message: Str {
   outside_the_folders | :trouble         | "not in the tracked folders"
   just_changed        | :trouble         | "replaced while the folders were being read. Try again"
   not_reserved        | :refused         | "not reserved"
+  in_doubt            | :refused         | "its reservation fits other files too. Decide first, or release it by --number"
+  needs_number        | :refused         | "say which reservation to decide, by --number"
 }
 
 pub fn run(registry_folder: Path, person: Person, command: Command) -> Report {
@@ -47,7 +63,7 @@ pub fn run(registry_folder: Path, person: Person, command: Command) -> Report {
     registry.reconcile(Catalog(survey.files))
     var turn = Turn { person, now: Clock.now(), survey, report }
     turn.perform(edit registry, command)
-    turn.give_warnings()
+    turn.give_warnings(registry, command)
     report = take turn.report
   })
 
@@ -70,6 +86,8 @@ fn Turn.perform(edit self, edit registry: Registry, command: Command) {
       @each_target(files, (edit turn, target) => turn.reserve(edit registry, target))
     :check(files) => @each_target(files, (edit turn, target) => turn.check(registry, target))
     :release(files, options) => @release_all(edit registry, files, options)
+    :decide(file, options) =>
+      @each_target([file], (edit turn, target) => turn.decide(edit registry, target, options))
     :status => @status(registry)
   }
 }
@@ -81,7 +99,11 @@ fn Turn.each_target(
   act: fn(edit Turn, Target) fails Refusal | Unusable,
 ) {
   for file in files {
-    act(edit self, scan.locate(file.path())) catch e {
+    {
+      target = scan.locate(file.path())
+      @named.push(target.identity)
+      act(edit self, target)
+    } catch e {
       match e {
         Refusal(reason) => @report.complain(:refused, "{file.text()}: {wording.refusal(reason)}")
         Unusable(reason) => @report.complain(reason.outcome, "{file.text()}: {reason.message}")
@@ -136,19 +158,35 @@ fn Turn.release_all(edit self, edit registry: Registry, files: [cli.File], optio
   }
 }
 
-// Ends this person's reservations of the file, or if they have none, other people's.
-fn Turn.release_file(edit self, edit registry: Registry, target: Target, is_forced: Bool) {
+// This person's reservations of the file, or if they have none, other people's.
+fn Turn.meant(self, registry: Registry, target: Target) -> List<Reservation> {
   all = registry.reservations.filter(each => each.protects(target.identity))
-  if all.is_empty() { fail Unusable.not_reserved }
   own = all.filter(each => each.holder == @person)
-  for each in if own.is_empty() { all } else { own } {
-    @release(edit registry, each.number, is_forced)
-  }
+  if own.is_empty() { all } else { own }
+}
+
+fn Turn.release_file(edit self, edit registry: Registry, target: Target, is_forced: Bool) {
+  meant = @meant(registry, target)
+  if meant.is_empty() { fail Unusable.not_reserved }
+
+  // Someone who only means to free a backup mustn't lose the drawing with it.
+  if meant.any(each => each.is_in_doubt()) { fail Unusable.in_doubt }
+  for each in meant { @release(edit registry, each.number, is_forced) }
 }
 
 fn Turn.release(edit self, edit registry: Registry, number: Int, is_forced: Bool) {
   ended = registry.release(@person, number, is_forced)
   @report.say("released {ended.holder}'s reservation #{number}")
+}
+
+fn Turn.decide(edit self, edit registry: Registry, target: Target, options: Decide) {
+  number = options.number else {
+    [only] = @meant(registry, target) else fail Unusable.needs_number
+    only.number
+  }
+
+  registry.decide(@person, number, @surveyed(target), options.force)
+  @report.say("reservation #{number} is for {target.path}, and no other file")
 }
 
 fn Turn.status(edit self, registry: Registry) {
@@ -158,6 +196,18 @@ fn Turn.status(edit self, registry: Registry) {
   }
 }
 
-fn Turn.give_warnings(edit self) {
+fn Turn.give_warnings(edit self, registry: Registry, command: Command) {
   for folder in @survey.missing_folders { @report.warn("the tracked folder {folder} is missing") }
+  for each in registry.reservations {
+    if not @should_hear_of(each, command) { continue }
+    for warning in wording.warnings(each, registry) { @report.warn(warning) }
+  }
+}
+
+// Anyone who reserves hears of missing drawings, since the file they've asked for could be one.
+fn Turn.should_hear_of(self, reservation: Reservation, command: Command) -> Bool {
+  command is :status
+    or reservation.holder == @person
+    or @named.any(identity => reservation.protects(identity))
+    or (command is :reserve(_) and reservation.is_missing())
 }

@@ -31,7 +31,10 @@ pub fn Name.continues(self, earlier: Name) -> Bool {
 }
 
 // `names` has the file's hard links, and then the symbolic links that lead to it.
-pub data File { identity: Identity, names: List<Name> }
+pub data File { identity: Identity, names: List<Name> } where names.size > 0
+
+// The path that stands for the file in messages.
+pub fn File.path(self) -> Str { @names[0].path }
 
 // The paths of its hard links.
 pub fn File.paths(self) -> List<Text> {

@@ -162,6 +162,59 @@ test "what a refused command saw is remembered too" with scenarios {
   })
 }
 
+test "a save that keeps a backup leaves both files protected, until the holder decides"
+    with scenarios {
+  in_firm(() => {
+    _ = ann("reserve /q/other")
+    rename("/q/other", "/q/other.bak")
+    save("/q/other", "tunnel, wider")
+    doubt = "dibs: warning: the evidence for ann's drawing (#1) fits /q/other.bak and /q/other. "
+      + "Each stays protected until `dibs decide -n 1 FILE`\n"
+    for path in ["/q/other", "/q/other.bak"] {
+      expect bob("reserve {path}")
+        == CommandResult { exit_code: 1, stderr: "dibs: {path}: reserved by ann (#1)\n{doubt}" }
+    }
+
+    expect bob("check /p/a") == said("/p/a is free")
+    expect ann("check /p/a").stderr == doubt
+    expect ann("release /q/other.bak").exit_code == 1
+    expect bob("decide /q/other.bak").exit_code == 1
+    expect ann("decide /q/other") == said("reservation #1 is for /q/other, and no other file")
+    expect bob("reserve /q/other.bak") == said("reserved /q/other.bak for bob (#2)")
+    expect bob("reserve /q/other") == refused("/q/other: reserved by ann (#1)")
+  })
+}
+
+test "a missing drawing stays reserved, and its holder can point to it" with scenarios {
+  in_firm(() => {
+    _ = ann("reserve /q/other")
+    rename("/q/other", "/p/b")
+    save("/p/b", "tunnel, wider")
+    expect status() == ["#1 ann", "  /q/other (missing)"]
+    expect bob("reserve /p/a").stderr.contains("ann's drawing (#1) is missing from /q/other")
+    expect ann("decide /p/b").stderr.contains("say which reservation to decide")
+    expect ann("decide -n 1 /p/a").stderr.contains("/p/a: reserved by bob (#2)")
+    expect ann("decide -n 1 /p/b").exit_code == 0
+    expect bob("check /p/b") == refused("/p/b: reserved by ann (#1)")
+  })
+}
+
+test "a drawing that's moved over someone else's is held by neither" with scenarios {
+  in_firm(() => {
+    _ = ann("reserve /q/other")
+    write_file("/p/b", "pier")
+    _ = bob("reserve /p/b")
+    rename("/q/other", "/p/b")
+    for result in [ann("check /p/b"), bob("check /p/b"), ann("reserve /p/b")] {
+      expect result.exit_code == 1
+      expect result.stderr.contains("/p/b fits both ann's drawing (#1) and bob's (#2)")
+    }
+
+    expect bob("release /p/b") == said("released bob's reservation #2")
+    expect ann("check /p/b") == said("/p/b is yours")
+  })
+}
+
 table Rival      | arguments: Str {
   ann_reserves   | "DIBS_USER=ann reserve /p/a"
   bob_reserves   | "DIBS_USER=bob reserve /q/hard"

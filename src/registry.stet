@@ -103,6 +103,41 @@ pub fn Registry.release(edit self, person: Person, number: Int, is_forced: Bool)
   @reservations.remove(@position_to_change(person, number, is_forced))
 }
 
+// Settles which file a reservation is for, and so frees any others. It may be a file that the
+// evidence didn't point to, as long as that isn't someone else's.
+pub fn Registry.decide(edit self, person: Person, number: Int, file: File, is_forced: Bool) {
+  claim if fails { identical(self, old self) }
+  claim @reservations.size == (old @reservations).size
+  claim every at, before in old @reservations {
+    @reservations[at] == before
+      or (before.number == number
+        and (before.holder == person or is_forced)
+        and @reservations[at].holder == before.holder)
+  }
+
+  claim if succeeds {
+    any each in @reservations { each.number == number and each.traces == [Trace { file }] }
+  }
+
+  claim if has_no_clash(old @reservations) { has_no_clash(@reservations) }
+
+  at = @position_to_change(person, number, is_forced)
+  before = @reservations[at]
+
+  // Two people whose evidence has crossed can each keep a file that the other still has too.
+  is_candidate = before.traces.any(trace => trace.file.identity == file.identity)
+  if not is_candidate and @obstacle(before.holder, file.identity) is some(other) {
+    fail Refusal.taken(other)
+  }
+
+  @reservations[at] = Reservation {
+    number,
+    holder: before.holder,
+    since: before.since,
+    traces: [Trace { file }],
+  }
+}
+
 fn Registry.position_to_change(self, person: Person, number: Int, is_forced: Bool) -> Size {
   at = @reservations.find_where(each => each.number == number)
     else fail Refusal.no_such_reservation(number)

@@ -1,6 +1,6 @@
 // How reservations and refusals are put into words.
 import time
-import ./registry { Refusal }
+import ./registry { Refusal, Registry }
 import ./reservation { Reservation, Trace }
 
 // As in "ann (#3)".
@@ -12,6 +12,31 @@ pub fn refusal(reason: Refusal) -> Text {
     :not_yours(other) => "reserved by {holder(other)}. To act for them, add --force"
     :no_such_reservation(number) => "there's no reservation #{number}"
   }
+}
+
+// What somebody has to settle about a reservation.
+pub fn warnings(reservation: Reservation, registry: Registry) -> List<Text> {
+  number = reservation.number
+  drawing = "{reservation.holder}'s drawing (#{number})"
+  paths = reservation.traces.map(trace => Text(trace.file.path())).join(" and ")
+  settle = "`dibs decide -n {number} FILE`"
+  var found = List<Text>()
+  if reservation.is_missing() {
+    found.push("{drawing} is missing from {paths}. If it's elsewhere, use {settle}")
+  } else if reservation.is_in_doubt() {
+    found.push("the evidence for {drawing} fits {paths}. Each stays protected until {settle}")
+  }
+
+  for trace in reservation.traces {
+    other = registry.obstacle(reservation.holder, trace.file.identity) else continue
+    if trace.is_missing { continue }
+    found.push(
+      "{trace.file.path()} fits both {drawing} and {other.holder}'s (#{other.number}). "
+        + "Neither holds it until the other releases it or decides on another file"
+    )
+  }
+
+  found
 }
 
 // A reservation's lines in `dibs status`.
