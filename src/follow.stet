@@ -20,7 +20,10 @@ pub fn follow(before: Reservation, catalog: Catalog) -> Reservation {
   missing = before.traces
     .filter(trace => not present.any(found => found.file.continues(trace.file)))
     .map(trace => Trace { ..trace, is_missing: true })
-  Reservation { ..before, traces: present + missing }
+  traces = present + missing
+  is_split = traces.size > 1
+    and (before.is_split or before.traces.any(trace => has_split(trace.file, present)))
+  Reservation { ..before, traces, is_split }
 }
 
 // Returns the positions of the files that the reservation's evidence fits.
@@ -45,4 +48,10 @@ fn latest_change(traces: [Trace], file: File) -> Change? {
   former = same.file.paths().first_where(path => not file.paths().has(path))
   has_new_path = file.paths().any(path => not same.file.paths().has(path))
   if former is some(path) and has_new_path { :moved(from: path) } else { same.change }
+}
+
+// A file with one name that's renamed to a backup has two successors too, but no link was broken.
+fn has_split(earlier: File, present: [Trace]) -> Bool {
+  if earlier.paths().size > 1 { return present.count(now => now.file.continues(earlier)) > 1 }
+  present.count(now => earlier.names.any(name => now.file.has_name(name))) > 1
 }

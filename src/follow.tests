@@ -48,3 +48,22 @@ test "a missing drawing is found again by its identity or by its name" {
   expect missing.after([file(1, "/q/b")]).summary() == "1"
   expect missing.after([file(2, "/p/a")]).summary() == "2"
 }
+
+test "a save under one of two hard links is a split, until they're linked again" {
+  split = reserved(file(1, "/p/a /q/b")).after([file(2, "/p/a"), file(1, "/q/b")])
+  expect split.summary() == "1 2" and split.is_split
+  expect split.after([file(3, "/p/a"), file(1, "/q/c")]).is_split
+  expect not split.after([file(2, "/p/a /q/b")]).is_split
+}
+
+test "it's a split if both names were saved, if the other was renamed, or if a link was replaced" {
+  expect reserved(file(1, "/p/a /q/b")).after([file(2, "/p/a"), file(3, "/q/b")]).is_split
+  expect reserved(file(1, "/p/a /q/b")).after([file(2, "/p/a"), file(1, "/q/c")]).is_split
+  expect reserved(file(1, "/p/a /q/b@")).after([file(1, "/p/a"), file(2, "/q/b")]).is_split
+}
+
+test "a save that a symbolic link follows isn't a split, even with a backup" {
+  linked = reserved(file(1, "/p/a /q/b@"))
+  expect linked.after([file(2, "/p/a /q/b@")]).summary() == "2"
+  expect not linked.after([file(2, "/p/a /q/b@"), file(1, "/p/a.bak")]).is_split
+}

@@ -215,6 +215,27 @@ test "a drawing that's moved over someone else's is held by neither" with scenar
   })
 }
 
+test "a save that splits two hard links is reported until they're linked again" with scenarios {
+  in_firm(() => {
+    _ = ann("reserve /p/a")
+    save("/p/a", "deck, longer")
+    split =
+      "dibs: warning: a save has split the linked names of ann's drawing (#1), so /q/hard and "
+        + "/p/a are separate files. Each stays protected until they're linked again, or until "
+        + "`dibs decide -n 1 FILE`\n"
+    expect bob("status").stderr == split
+    expect ann("check /q/other").stderr == split
+    for path in ["/p/a", "/q/hard", "/q/soft"] { expect bob("reserve {path}").exit_code == 1 }
+
+    on_disk(() => {
+      io.remove("/q/hard")
+      file_details.make_hard_link("/p/a", "/q/hard")
+    })
+
+    expect ann("check /q/hard") == said("/q/hard is yours")
+  })
+}
+
 table Rival      | arguments: Str {
   ann_reserves   | "DIBS_USER=ann reserve /p/a"
   bob_reserves   | "DIBS_USER=bob reserve /q/hard"

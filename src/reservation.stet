@@ -9,7 +9,13 @@ pub type Change = moved(from: Text) | replaced
 // A file that is the reserved drawing or may be, as it was last seen.
 pub data Trace { file: File, change: Change? = none, is_missing: Bool = false }
 
-pub data Reservation { number: Int, holder: Person, since: Moment, traces: List<Trace> }
+pub data Reservation {
+  number: Int,
+  holder: Person,
+  since: Moment,
+  traces: List<Trace>,
+  is_split: Bool = false,  // a save has made separate files of names that were linked
+}
 
 pub fn Reservation.protects(self, identity: Identity) -> Bool {
   @traces.any(trace => trace.file.identity.matches(identity))

@@ -23,6 +23,11 @@ pub fn warnings(reservation: Reservation, registry: Registry) -> List<Text> {
   var found = List<Text>()
   if reservation.is_missing() {
     found.push("{drawing} is missing from {paths}. If it's elsewhere, use {settle}")
+  } else if reservation.is_split {
+    found.push(
+      "a save has split the linked names of {drawing}, so {paths} are separate files. "
+        + "Each stays protected until they're linked again, or until {settle}"
+    )
   } else if reservation.is_in_doubt() {
     found.push("the evidence for {drawing} fits {paths}. Each stays protected until {settle}")
   }
