@@ -1,5 +1,5 @@
 // A list of files with an index, so that following a drawing needn't look at every one of them.
-import ./files { File, Inode }
+import ./files { File, Inode, Name }
 
 // A file that continues another shares its inode, or the last part of one of its names.
 pub type Catalog {
@@ -26,6 +26,17 @@ pub fn Catalog.new(take files: List<File>) -> Catalog {
   Catalog { files, by_inode, by_leaf }
 }
 
+// Returns the positions of the files that have taken this name, or still have it.
+pub fn Catalog.with_name(self, name: Name) -> List<Size> {
+  claim every at in result { at < @files.size and @files[at].has_name(name) }
+  claim every at, file in @files {
+    if file.has_name(name) { result.has(at) }
+  }
+
+  listed = @by_leaf.get(name.leaf()) else return []
+  listed.filter(at => @files[at].has_name(name))
+}
+
 // Returns the positions of the files that continue `earlier`. One may be listed more than once.
 pub fn Catalog.successors(self, earlier: File) -> List<Size> {
   claim every at in result { at < @files.size and @files[at].continues(earlier) }
@@ -46,7 +57,7 @@ pub fn Catalog.successors(self, earlier: File) -> List<Size> {
       }
     }
 
-    if @by_leaf.get(name.leaf()) is some(listed) { found.extend(listed) }
+    found.extend(@with_name(name))
   }
 
   found.filter(at => @files[at].continues(earlier))

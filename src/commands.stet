@@ -60,8 +60,9 @@ pub fn run(registry_folder: Path, person: Person, command: Command) -> Report {
   store.change(registry_folder, may_create: command is :track(_), (edit registry) => {
     if command is :track(folders) { track(edit registry, folders, edit report) }
     survey = scan.survey(registry.folders, io.real_path(registry_folder))
-    registry.reconcile(Catalog(survey.files))
-    var turn = Turn { person, now: Clock.now(), survey, report }
+    now = Clock.now()
+    registry.reconcile(Catalog(survey.files), now)
+    var turn = Turn { person, now, survey, report }
     turn.perform(edit registry, command)
     turn.give_warnings(registry, command)
     report = take turn.report

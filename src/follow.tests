@@ -4,7 +4,9 @@ fn reserved(drawing: File) -> Reservation {
   Reservation { number: 1, holder: "ann", since: Moment.epoch(), traces: [Trace { file: drawing }] }
 }
 
-fn Reservation.after(self, found: List<File>) -> Reservation { follow(self, Catalog(found)) }
+fn Reservation.after(self, found: List<File>, at: Duration = 0s) -> Reservation {
+  follow(self, Catalog(found), @since + at)
+}
 
 // The inode of each file that's protected, with a ? if it's missing.
 fn Reservation.summary(self) -> Text {
@@ -66,4 +68,19 @@ test "a save that a symbolic link follows isn't a split, even with a backup" {
   linked = reserved(file(1, "/p/a /q/b@"))
   expect linked.after([file(2, "/p/a /q/b@")]).summary() == "2"
   expect not linked.after([file(2, "/p/a /q/b@"), file(1, "/p/a.bak")]).is_split
+}
+
+test "a run in the middle of a save doesn't lose the name" {
+  halfway = reserved(file(1, "/p/a")).after([file(1, "/p/a.bak")])
+  finished = [file(1, "/p/a.bak"), file(2, "/p/a")]
+  expect halfway.after(finished, at: 9h).summary() == "1 2"
+  expect halfway.after([file(1, "/p/a.bak")], at: 59s).after(finished, at: 9h).summary() == "1 2"
+
+  unlinked = reserved(file(1, "/p/a /q/b")).after([file(1, "/p/a")])
+  expect unlinked.after([file(1, "/p/a"), file(2, "/q/b")]).summary() == "1 2"
+}
+
+test "a name that was seen to stay vacant is free for a new drawing" {
+  settled = reserved(file(1, "/p/a")).after([file(1, "/p/b")]).after([file(1, "/p/b")], at: 1m)
+  expect settled.after([file(1, "/p/b"), file(2, "/p/a")], at: 1m).summary() == "1"
 }

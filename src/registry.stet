@@ -24,7 +24,7 @@ pub fn Registry.new() -> Registry { Registry {} }
 pub fn Registry.track(edit self, folder: Str) { @folders.push_unique(folder) }
 
 // Brings every reservation up to date with the files that are in the folders now.
-pub fn Registry.reconcile(edit self, found: Catalog) {
+pub fn Registry.reconcile(edit self, found: Catalog, now: Moment) {
   claim @reservations.size == (old @reservations).size
   claim every at, before in old @reservations {
     @reservations[at].number == before.number and @reservations[at].holder == before.holder
@@ -38,7 +38,7 @@ pub fn Registry.reconcile(edit self, found: Catalog) {
     }
   }
 
-  @reservations = @reservations.map(each => follow(each, found))
+  @reservations = @reservations.map(each => follow(each, found, now))
 }
 
 // Returns someone else's reservation that keeps `person` from this file, if there is one.

@@ -1,5 +1,5 @@
 // One person's reservation, and the files that it protects.
-import ./files { File, Identity }
+import ./files { File, Identity, Name }
 
 pub type Person = Text where not it.is_blank()
 
@@ -9,11 +9,15 @@ pub type Change = moved(from: Text) | replaced
 // A file that is the reserved drawing or may be, as it was last seen.
 pub data Trace { file: File, change: Change? = none, is_missing: Bool = false }
 
+// A name that the drawing has just lost, and when that was first seen.
+pub data Vacancy { name: Name, since: Moment }
+
 pub data Reservation {
   number: Int,
   holder: Person,
   since: Moment,
   traces: List<Trace>,
+  vacancies: List<Vacancy> = [],
   is_split: Bool = false,  // a save has made separate files of names that were linked
 }
 
