@@ -1,40 +1,57 @@
 // A list of files with an index, so that following a drawing needn't look at every one of them.
 import ./files { File, Inode, Name }
 
-// A file that continues another shares its inode, or the last part of one of its names.
+// A name by its folder's inode and its last part.
+type Entry = (Inode, Text)
+
 pub type Catalog {
   pub readonly files: List<File>,
   by_inode: Map<Inode, List<Size>>,
-  by_leaf: Map<Text, List<Size>>,
+  by_path: Map<Text, List<Size>>,
+  by_entry: Map<Entry, List<Size>>,
 }
   claim every at, file in @files {
     @by_inode.get(file.identity.inode) is some(listed) and listed.has(at)
   }
   claim every at, file in @files {
-    every name in file.names { @by_leaf.get(name.leaf()) is some(listed) and listed.has(at) }
+    every name in file.names { @by_path.get(name.path) is some(listed) and listed.has(at) }
   }
+  claim every at, file in @files {
+    every name in file.names {
+      @by_entry.get(entry(name)) is some(listed) and listed.has(at)
+    }
+  }
+
+fn entry(name: Name) -> Entry { (name.folder.inode, name.leaf()) }
 
 pub fn Catalog.new(take files: List<File>) -> Catalog {
   claim result.files == old files
 
-  var by_inode = Map<Inode, List<Size>>(), by_leaf = Map<Text, List<Size>>()
+  var by_inode = Map<Inode, List<Size>>()
+  var by_path = Map<Text, List<Size>>(), by_entry = Map<Entry, List<Size>>()
   for at, file in files {
     by_inode.get_or_insert(file.identity.inode, []).push(at)
-    for name in file.names { by_leaf.get_or_insert(name.leaf(), []).push(at) }
+    for name in file.names {
+      by_path.get_or_insert(name.path, []).push(at)
+      by_entry.get_or_insert(entry(name), []).push(at)
+    }
   }
 
-  Catalog { files, by_inode, by_leaf }
+  Catalog { files, by_inode, by_path, by_entry }
 }
 
-// Returns the positions of the files that have taken this name, or still have it.
+// Returns the positions of the files that have taken this name, or still have it. One may be listed
+// twice.
 pub fn Catalog.with_name(self, name: Name) -> List<Size> {
   claim every at in result { at < @files.size and @files[at].has_name(name) }
   claim every at, file in @files {
     if file.has_name(name) { result.has(at) }
   }
 
-  listed = @by_leaf.get(name.leaf()) else return []
-  listed.filter(at => @files[at].has_name(name))
+  var found = List<Size>()
+  if @by_path.get(name.path) is some(listed) { found.extend(listed) }
+  if @by_entry.get(entry(name)) is some(listed) { found.extend(listed) }
+  found.filter(at => @files[at].has_name(name))
 }
 
 // Returns the positions of the files that continue `earlier`. One may be listed more than once.
@@ -61,4 +78,29 @@ pub fn Catalog.successors(self, earlier: File) -> List<Size> {
   }
 
   found.filter(at => @files[at].continues(earlier))
+}
+
+// Returns the positions of the files that continue none of those in an earlier listing.
+pub fn Catalog.newcomers(self, listing: [File]) -> List<Size> {
+  claim every at in result {
+    at < @files.size and every earlier in listing { not @files[at].continues(earlier) }
+  }
+
+  var known = Set<Size>()
+  for done, earlier in listing {
+    invariant every i in 0..done {
+      every at, file in @files {
+        if file.continues(listing[i]) { known.has(at) }
+      }
+    }
+
+    known.extend(@successors(earlier))
+  }
+
+  var found = List<Size>()
+  for at in 0..@files.size {
+    if not known.has(at) { found.push(at) }
+  }
+
+  found
 }

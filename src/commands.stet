@@ -1,7 +1,6 @@
 // The commands. Each one runs in a single turn at the registry.
 import cli
 import io
-import ./catalog { Catalog }
 import ./files { File, Identity }
 import ./registry { Refusal, Registry }
 import ./report { Outcome, Report }
@@ -61,7 +60,7 @@ pub fn run(registry_folder: Path, person: Person, command: Command) -> Report {
     if command is :track(folders) { track(edit registry, folders, edit report) }
     survey = scan.survey(registry.folders, io.real_path(registry_folder))
     now = Clock.now()
-    registry.reconcile(Catalog(survey.files), now)
+    registry.reconcile(survey.files, now)
     var turn = Turn { person, now, survey, report }
     turn.perform(edit registry, command)
     turn.give_warnings(registry, command)

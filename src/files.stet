@@ -21,7 +21,12 @@ pub data Name { path: Text, folder: Identity, is_symlink: Bool = false }
 pub fn Name.leaf(self) -> Str { @path.cut_last('/').1 else @path }
 
 pub fn Name.is_same_place(self, other: Name) -> Bool {
-  @leaf() == other.leaf() and (@path == other.path or @folder.matches(other.folder))
+  @path == other.path or (@folder.matches(other.folder) and @leaf() == other.leaf())
+}
+
+// Whether a rename, or a move that keeps the last part of the path, leads from one to the other.
+pub fn Name.is_near(self, other: Name) -> Bool {
+  @folder.matches(other.folder) or @leaf() == other.leaf()
 }
 
 // Whether a save under the name `earlier` could have left this one. An editor may put a file in a

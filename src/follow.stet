@@ -7,35 +7,41 @@ import ./reservation { Change, Reservation, Trace, Vacancy }
 // that comes in between sees a rename, so a name that falls vacant is watched for this long.
 const longest_save = 1m
 
+// The folders as they are now. `newcomers` has the positions of the files that the last run saw
+// under no identity and no name of theirs.
+pub data Scene { catalog: Catalog, newcomers: List<Size>, now: Moment }
+
 // Nothing here ever chooses between two files. Each one that fits gets a trace, and a trace that no
 // file continues is kept, in case its file comes back.
-pub fn follow(before: Reservation, catalog: Catalog, now: Moment) -> Reservation {
+pub fn follow(before: Reservation, scene: Scene) -> Reservation {
   claim result.number == before.number and result.holder == before.holder
   claim every trace in before.traces {
-    every file in catalog.files {
+    every file in scene.catalog.files {
       if file.continues(trace.file) { result.protects(file.identity) }
     }
   }
 
-  present = fitting(before, catalog).map(at => {
-    Trace { file: catalog.files[at], change: latest_change(before.traces, catalog.files[at]) }
-  })
-
+  files = scene.catalog.files
+  present = fitting(before, scene)
+    .map(at => Trace { file: files[at], change: latest_change(before, files[at]) })
   missing = before.traces
     .filter(trace => not present.any(found => found.file.continues(trace.file)))
     .map(trace => Trace { ..trace, is_missing: true })
   traces = present + missing
   is_split = traces.size > 1
     and (before.is_split or before.traces.any(trace => has_split(trace.file, present)))
-  Reservation { ..before, traces, vacancies: vacancies(before, traces, now), is_split }
+  Reservation { ..before, traces, vacancies: vacancies(before, traces, scene.now), is_split }
 }
 
 // Returns the positions of the files that the reservation's evidence fits.
-fn fitting(before: Reservation, catalog: Catalog) -> List<Size> {
+fn fitting(before: Reservation, scene: Scene) -> List<Size> {
   claim every trace in before.traces {
-    every at, file in catalog.files { if file.continues(trace.file) { result.has(at) } }
+    every at, file in scene.catalog.files {
+      if file.continues(trace.file) { result.has(at) }
+    }
   }
 
+  catalog = scene.catalog
   var positions = Set<Size>()
   for done, trace in before.traces {
     invariant every i in 0..done {
@@ -45,11 +51,30 @@ fn fitting(before: Reservation, catalog: Catalog) -> List<Size> {
     }
 
     positions.extend(catalog.successors(trace.file))
+    positions.extend(lookalikes(trace, scene))
   }
 
   for vacancy in before.vacancies { positions.extend(catalog.with_name(vacancy.name)) }
 
   positions.keys()
+}
+
+// A drawing that's renamed and then saved, between two runs, keeps neither its identity nor its
+// name. So when a name vanishes, a new file in its folder, or of that name elsewhere, could be it.
+fn lookalikes(trace: Trace, scene: Scene) -> List<Size> {
+  if trace.is_missing or not has_lost_a_name(trace.file, scene.catalog) { return [] }
+  vanished = trace.file.names.filter(
+    name => not name.is_symlink and scene.catalog.with_name(name).is_empty()
+  )
+  scene.newcomers.filter(at => {
+    scene.catalog.files[at].names.any(name => vanished.any(gone => name.is_near(gone)))
+  })
+}
+
+// A rename loses none, since it gives the file another.
+fn has_lost_a_name(earlier: File, catalog: Catalog) -> Bool {
+  successors = Set.of(catalog.successors(earlier)).keys()
+  successors.sum(at => catalog.files[at].paths().size) < earlier.paths().size
 }
 
 // A name is only given up once a run has found it still vacant after `longest_save`. Until then,
@@ -67,9 +92,13 @@ fn vacancies(before: Reservation, traces: [Trace], now: Moment) -> List<Vacancy>
   )
 }
 
-fn latest_change(traces: [Trace], file: File) -> Change? {
-  same =
-    traces.first_where(trace => trace.file.identity.matches(file.identity)) else return :replaced
+fn latest_change(before: Reservation, file: File) -> Change? {
+  same = before.traces.first_where(trace => trace.file.identity.matches(file.identity)) else {
+    has_taken_a_name = before.traces.any(trace => file.continues(trace.file))
+      or before.vacancies.any(vacancy => file.has_name(vacancy.name))
+    return if has_taken_a_name { :replaced } else { :appeared }
+  }
+
   former = same.file.paths().first_where(path => not file.paths().has(path))
   has_new_path = file.paths().any(path => not same.file.paths().has(path))
   if former is some(path) and has_new_path { :moved(from: path) } else { same.change }

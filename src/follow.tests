@@ -4,8 +4,11 @@ fn reserved(drawing: File) -> Reservation {
   Reservation { number: 1, holder: "ann", since: Moment.epoch(), traces: [Trace { file: drawing }] }
 }
 
+// The last run saw the reservation's own files, and the drawing /p/old.
 fn Reservation.after(self, found: List<File>, at: Duration = 0s) -> Reservation {
-  follow(self, Catalog(found), @since + at)
+  catalog = Catalog(found)
+  listing = @traces.map(trace => trace.file) + [file(50, "/p/old")]
+  follow(self, Scene { newcomers: catalog.newcomers(listing), catalog, now: @since + at })
 }
 
 // The inode of each file that's protected, with a ? if it's missing.
@@ -83,4 +86,19 @@ test "a run in the middle of a save doesn't lose the name" {
 test "a name that was seen to stay vacant is free for a new drawing" {
   settled = reserved(file(1, "/p/a")).after([file(1, "/p/b")]).after([file(1, "/p/b")], at: 1m)
   expect settled.after([file(1, "/p/b"), file(2, "/p/a")], at: 1m).summary() == "1"
+}
+
+test "after a rename and a save, each new file that's near is protected" {
+  drawing = reserved(file(1, "/p/a"))
+  expect drawing.after([file(2, "/p/b")]).summary() == "2 1?"
+  expect drawing.after([file(2, "/p/b")]).traces[0].change == :appeared
+  expect drawing.after([file(2, "/p/b"), file(3, "/q/a"), file(4, "/q/b")]).summary() == "2 3 1?"
+  expect reserved(file(1, "/p/a /q/z")).after([file(1, "/q/z"), file(2, "/p/b")]).summary() == "1 2"
+}
+
+test "no file is suspected that was already there, came later, or came beside a plain rename" {
+  drawing = reserved(file(1, "/p/a"))
+  expect drawing.after([file(51, "/p/old")]).summary() == "1?"
+  expect drawing.after([]).after([file(2, "/p/b")]).summary() == "1?"
+  expect drawing.after([file(1, "/p/b"), file(2, "/p/c")]).summary() == "1"
 }

@@ -185,6 +185,17 @@ test "a save that keeps a backup leaves both files protected, until the holder d
   })
 }
 
+test "a drawing that's renamed and then saved between two runs stays protected" with scenarios {
+  in_firm(() => {
+    _ = ann("reserve /q/other")
+    rename("/q/other", "/q/b")
+    save("/q/b", "tunnel, wider")
+    result = bob("reserve /q/b")
+    expect result.exit_code == 1 and result.stderr.contains("fits /q/b and the missing /q/other")
+    expect status() == ["#1 ann", "  /q/b (appeared when a name vanished)", "  /q/other (missing)"]
+  })
+}
+
 test "a missing drawing stays reserved, and its holder can point to it" with scenarios {
   in_firm(() => {
     _ = ann("reserve /q/other")

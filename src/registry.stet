@@ -2,12 +2,13 @@
 import bytes { Bytes }
 import ./catalog { Catalog }
 import ./files { File, Identity }
-import ./follow { follow }
+import ./follow { Scene, follow }
 import ./reservation { Person, Reservation, Trace }
 
 pub type Registry {
   pub readonly folders: List<Text> = [],
   pub readonly reservations: List<Reservation> = [],
+  pub readonly listing: List<File> = [],  // every file that the last run saw
   next_number: Int = 1,
 }
 
@@ -24,7 +25,7 @@ pub fn Registry.new() -> Registry { Registry {} }
 pub fn Registry.track(edit self, folder: Str) { @folders.push_unique(folder) }
 
 // Brings every reservation up to date with the files that are in the folders now.
-pub fn Registry.reconcile(edit self, found: Catalog, now: Moment) {
+pub fn Registry.reconcile(edit self, found: List<File>, now: Moment) {
   claim @reservations.size == (old @reservations).size
   claim every at, before in old @reservations {
     @reservations[at].number == before.number and @reservations[at].holder == before.holder
@@ -32,13 +33,16 @@ pub fn Registry.reconcile(edit self, found: Catalog, now: Moment) {
 
   claim every at, before in old @reservations {
     every trace in before.traces {
-      every file in found.files {
+      every file in found {
         if file.continues(trace.file) { @reservations[at].protects(file.identity) }
       }
     }
   }
 
-  @reservations = @reservations.map(each => follow(each, found, now))
+  catalog = Catalog(found)
+  scene = Scene { newcomers: catalog.newcomers(@listing), catalog, now }
+  @reservations = @reservations.map(each => follow(each, scene))
+  @listing = found
 }
 
 // Returns someone else's reservation that keeps `person` from this file, if there is one.

@@ -4,7 +4,10 @@ import ./files { File, Identity, Name }
 pub type Person = Text where not it.is_blank()
 
 // The latest thing that was seen to happen to a drawing.
-pub type Change = moved(from: Text) | replaced
+pub type Change =
+  | moved(from: Text)
+  | replaced
+  | appeared  // It's new, and looks like a name of the drawing that vanished at the same time.
 
 // A file that is the reserved drawing or may be, as it was last seen.
 pub data Trace { file: File, change: Change? = none, is_missing: Bool = false }

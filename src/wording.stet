@@ -18,11 +18,12 @@ pub fn refusal(reason: Refusal) -> Text {
 pub fn warnings(reservation: Reservation, registry: Registry) -> List<Text> {
   number = reservation.number
   drawing = "{reservation.holder}'s drawing (#{number})"
-  paths = reservation.traces.map(trace => Text(trace.file.path())).join(" and ")
+  paths = reservation.traces.map(place).join(" and ")
+  last_paths = reservation.traces.map(trace => Text(trace.file.path())).join(" and ")
   settle = "`dibs decide -n {number} FILE`"
   var found = List<Text>()
   if reservation.is_missing() {
-    found.push("{drawing} is missing from {paths}. If it's elsewhere, use {settle}")
+    found.push("{drawing} is missing from {last_paths}. If it's elsewhere, use {settle}")
   } else if reservation.is_split {
     found.push(
       "a save has split the linked names of {drawing}, so {paths} are separate files. "
@@ -44,6 +45,10 @@ pub fn warnings(reservation: Reservation, registry: Registry) -> List<Text> {
   found
 }
 
+fn place(trace: Trace) -> Text {
+  if trace.is_missing { "the missing {trace.file.path()}" } else { trace.file.path() }
+}
+
 // A reservation's lines in `dibs status`.
 pub fn status(reservation: Reservation) -> List<Text> {
   since = time.Timestamp.of(reservation.since.round_down(1s))
@@ -63,5 +68,6 @@ fn remark(trace: Trace) -> Text {
   match trace.change else return "" {
     :moved(from) => " (moved from {from})"
     :replaced => " (saved by replacement)"
+    :appeared => " (appeared when a name vanished)"
   }
 }
