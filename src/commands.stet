@@ -58,11 +58,21 @@ pub fn run(registry_folder: Path, person: Person, command: Command) -> Report {
   var report = Report()
   store.change(registry_folder, may_create: command is :track(_), (edit registry) => {
     if command is :track(folders) { track(edit registry, folders, edit report) }
-    survey = scan.survey(registry.folders, io.real_path(registry_folder))
+    var survey = scan.survey(registry.folders, io.real_path(registry_folder))
+    scan.read_contents(edit survey.files, registry.sizes())
     now = Clock.now()
     registry.reconcile(survey.files, now)
+
     var turn = Turn { person, now, survey, report }
     turn.perform(edit registry, command)
+
+    // A save or a new reservation may have brought a size whose files haven't been read yet.
+    scan.read_contents(edit turn.survey.files, registry.sizes())
+    registry.remember(replace(edit turn.survey.files, []))
+    if command is :status {
+      for line in wording.status(registry) { turn.report.say(line) }
+    }
+
     turn.give_warnings(registry, command)
     report = take turn.report
   })
@@ -81,14 +91,13 @@ fn track(edit registry: Registry, folders: [cli.File], edit report: Report) {
 
 fn Turn.perform(edit self, edit registry: Registry, command: Command) {
   match command {
-    :track(_) => {}  // That came before the survey.
+    :track(_) | :status => {}  // One comes before the survey, and the other at the very end.
     :reserve(files) =>
       @each_target(files, (edit turn, target) => turn.reserve(edit registry, target))
     :check(files) => @each_target(files, (edit turn, target) => turn.check(registry, target))
     :release(files, options) => @release_all(edit registry, files, options)
     :decide(file, options) =>
       @each_target([file], (edit turn, target) => turn.decide(edit registry, target, options))
-    :status => @status(registry)
   }
 }
 
@@ -187,13 +196,6 @@ fn Turn.decide(edit self, edit registry: Registry, target: Target, options: Deci
 
   registry.decide(@person, number, @surveyed(target), options.force)
   @report.say("reservation #{number} is for {target.path}, and no other file")
-}
-
-fn Turn.status(edit self, registry: Registry) {
-  if registry.reservations.is_empty() { @report.say("nothing is reserved") }
-  for each in registry.reservations {
-    for line in wording.status(each) { @report.say(line) }
-  }
 }
 
 fn Turn.give_warnings(edit self, registry: Registry, command: Command) {

@@ -35,8 +35,19 @@ pub fn Name.continues(self, earlier: Name) -> Bool {
   @is_same_place(earlier) and not (@is_symlink and earlier.is_symlink)
 }
 
-// `names` has the file's hard links, and then the symbolic links that lead to it.
-pub data File { identity: Identity, names: List<Name> } where names.size > 0
+// A SHA-256 hash of a file's contents.
+pub type Digest = [u8; 32]
+
+pub data File {
+  identity: Identity,
+  names: List<Name>,  // its hard links, and then the symbolic links that lead to it
+  size: Int,
+  digest: Digest? = none,  // only for a file that has the size of a reserved drawing
+} where names.size > 0
+
+pub fn File.has_same_contents(self, other: File) -> Bool {
+  @digest is not none and @digest == other.digest
+}
 
 // The path that stands for the file in messages.
 pub fn File.path(self) -> Str { @names[0].path }

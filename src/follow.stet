@@ -25,7 +25,10 @@ pub fn follow(before: Reservation, scene: Scene) -> Reservation {
   present = fitting(before, scene)
     .map(at => Trace { file: files[at], change: latest_change(before, files[at]) })
   missing = before.traces
-    .filter(trace => not present.any(found => found.file.continues(trace.file)))
+    .filter(
+      trace => not present.any(found => found.file.continues(trace.file))
+        and not has_moved_by_copy(trace, scene)
+    )
     .map(trace => Trace { ..trace, is_missing: true })
   traces = present + missing
   is_split = traces.size > 1
@@ -59,16 +62,27 @@ fn fitting(before: Reservation, scene: Scene) -> List<Size> {
   positions.keys()
 }
 
-// A drawing that's renamed and then saved, between two runs, keeps neither its identity nor its
-// name. So when a name vanishes, a new file in its folder, or of that name elsewhere, could be it.
+// When a name vanishes, these are the new files that the drawing could have become. A move to
+// another disk keeps only its contents. A rename and then a save keeps nothing, but is probably
+// near.
 fn lookalikes(trace: Trace, scene: Scene) -> List<Size> {
-  if trace.is_missing or not has_lost_a_name(trace.file, scene.catalog) { return [] }
-  vanished = trace.file.names.filter(
-    name => not name.is_symlink and scene.catalog.with_name(name).is_empty()
-  )
-  scene.newcomers.filter(at => {
-    scene.catalog.files[at].names.any(name => vanished.any(gone => name.is_near(gone)))
+  if not has_lost_a_name(trace.file, scene.catalog) { return [] }
+  vanished = trace.file.names.filter(name => {
+    not trace.is_missing and not name.is_symlink and scene.catalog.with_name(name).is_empty()
   })
+
+  scene.newcomers.filter(at => {
+    file = scene.catalog.files[at]
+    file.has_same_contents(trace.file)
+      or file.names.any(name => vanished.any(gone => name.is_near(gone)))
+  })
+}
+
+// Whether a drawing that's gone was last seen just before a file with its contents arrived. One
+// that arrives later could be a copy of a copy, and so leaves the drawing missing.
+fn has_moved_by_copy(trace: Trace, scene: Scene) -> Bool {
+  not trace.is_missing
+    and scene.newcomers.any(at => scene.catalog.files[at].has_same_contents(trace.file))
 }
 
 // A rename loses none, since it gives the file another.
@@ -96,7 +110,10 @@ fn latest_change(before: Reservation, file: File) -> Change? {
   same = before.traces.first_where(trace => trace.file.identity.matches(file.identity)) else {
     has_taken_a_name = before.traces.any(trace => file.continues(trace.file))
       or before.vacancies.any(vacancy => file.has_name(vacancy.name))
-    return if has_taken_a_name { :replaced } else { :appeared }
+    if has_taken_a_name { return :replaced }
+    source =
+      before.traces.first_where(trace => file.has_same_contents(trace.file)) else return :appeared
+    return :moved(from: source.file.path())
   }
 
   former = same.file.paths().first_where(path => not file.paths().has(path))

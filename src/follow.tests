@@ -102,3 +102,24 @@ test "no file is suspected that was already there, came later, or came beside a 
   expect drawing.after([]).after([file(2, "/p/b")]).summary() == "1?"
   expect drawing.after([file(1, "/p/b"), file(2, "/p/c")]).summary() == "1"
 }
+
+test "a move to another disk is followed by the contents" {
+  moved = reserved(file(1, "/p/a", 7)).after([file(2, "/q/b", 7), file(3, "/q/c", 8)])
+  expect moved.traces == [Trace { file: file(2, "/q/b", 7), change: :moved(from: "/p/a") }]
+}
+
+test "if two new files have a vanished drawing's contents, both are protected" {
+  expect reserved(file(1, "/p/a", 7)).after([file(2, "/q/b", 7), file(3, "/r/c", 7)]).summary()
+    == "2 3"
+}
+
+test "a copy stays free when the drawing is saved or renamed, or if it was there before it vanished" {
+  drawing = reserved(file(1, "/p/a", 7))
+  expect drawing.after([file(2, "/p/a", 8), file(3, "/p/copy", 7)]).summary() == "2"
+  expect drawing.after([file(1, "/p/b", 7), file(3, "/p/copy", 7)]).summary() == "1"
+  expect drawing.after([file(50, "/p/old", 7)]).summary() == "1?"
+}
+
+test "a missing drawing that's restored elsewhere is protected, but in doubt" {
+  expect reserved(file(1, "/p/a", 7)).after([]).after([file(2, "/q/b", 7)]).summary() == "2 1?"
+}

@@ -247,6 +247,32 @@ test "a save that splits two hard links is reported until they're linked again" 
   })
 }
 
+test "a copy is shown as one, and is free even after the drawing is removed" with scenarios {
+  in_firm(() => {
+    _ = ann("reserve /q/other")
+    write_file("/q/twin", "tunnel")
+    expect status() == ["#1 ann", "  /q/other", "    separate copy /q/twin"]
+    on_disk(() => io.remove("/q/other"))
+    expect bob("reserve /q/twin").stdout == "reserved /q/twin for bob (#2)\n"
+  })
+}
+
+test "a move by copying and removing is followed, straight after a reservation or a save"
+    with scenarios {
+  in_firm(() => {
+    _ = ann("reserve /q/other")
+    write_file("/p/b", "tunnel")
+    on_disk(() => io.remove("/q/other"))
+    expect status() == ["#1 ann", "  /p/b (moved from /q/other)"]
+
+    save("/p/b", "tunnel, wider")
+    _ = status()
+    write_file("/q/c", "tunnel, wider")
+    on_disk(() => io.remove("/p/b"))
+    expect bob("reserve /q/c") == refused("/q/c: reserved by ann (#1)")
+  })
+}
+
 table Rival      | arguments: Str {
   ann_reserves   | "DIBS_USER=ann reserve /p/a"
   bob_reserves   | "DIBS_USER=bob reserve /q/hard"

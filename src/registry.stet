@@ -42,7 +42,39 @@ pub fn Registry.reconcile(edit self, found: List<File>, now: Moment) {
   catalog = Catalog(found)
   scene = Scene { newcomers: catalog.newcomers(@listing), catalog, now }
   @reservations = @reservations.map(each => follow(each, scene))
+}
+
+// The sizes of the reserved drawings. Only a file of such a size can have the contents of one.
+pub fn Registry.sizes(self) -> Set<Int> {
+  Set.of(@reservations.flat_map(each => each.traces.map(trace => trace.file.size)))
+}
+
+// Ends a run, by keeping its files and their digests for the next one to compare with.
+pub fn Registry.remember(edit self, take found: List<File>) {
+  claim @reservations.size == (old @reservations).size
+  claim every at, before in old @reservations { is_same_but_for_digests(before, @reservations[at]) }
+
+  digests = Map.of_pairs(found.filter_map(file => (file.identity, try file.digest)))
+  @reservations = @reservations.map(each => Reservation {
+    ..each,
+    traces: each.traces.map(trace => Trace {
+      ..trace,
+      file: File { ..trace.file, digest: digests.get(trace.file.identity) else trace.file.digest },
+    }),
+  })
+
   @listing = found
+}
+
+spec fn is_same_but_for_digests(before: Reservation, after: Reservation) -> Bool {
+  after.number == before.number
+    and after.holder == before.holder
+    and after.vacancies == before.vacancies
+    and after.traces.size == before.traces.size
+    and every at, trace in before.traces {
+      after.traces[at].file.identity == trace.file.identity
+        and after.traces[at].file.names == trace.file.names
+    }
 }
 
 // Returns someone else's reservation that keeps `person` from this file, if there is one.

@@ -16,6 +16,11 @@ pub fn name(path: Str) -> Name {
 }
 
 // `paths` has the file's names, with spaces between them.
-pub fn file(number: Int, paths: Str) -> File {
-  File { identity: identity(number), names: paths.words().map(name) }
+pub fn file(number: Int, paths: Str, contents: u8? = none) -> File {
+  File {
+    identity: identity(number),
+    names: paths.words().map(name),
+    size: 1,
+    digest: contents.map(byte => [byte; 32]),
+  }
 }

@@ -2,9 +2,10 @@
 import file_details
 import file_trees { WalkEntry }
 import io
+import sha256
 import system
 import unix { FileInfo, Metadata }
-import ./files { File, Identity, Inode, Name, is_within }
+import ./files { Digest, File, Identity, Inode, Name, is_within }
 
 // What one pass over the tracked folders found. `missing_folders` are tracked, but aren't there.
 pub data Survey { files: List<File> = [], missing_folders: List<Text> = [] }
@@ -52,6 +53,29 @@ pub fn locate(path: Path) -> Target {
   Target { path: io.real_path(path), identity, links: metadata.links }
 }
 
+// Gives a digest to each file that has one of these sizes. Empty files are all alike, and get none.
+pub fn read_contents(edit files: [File], sizes: Set<Int>) {
+  for edit file in files {
+    if file.digest is not none or file.size == 0 or not sizes.has(file.size) { continue }
+
+    // A file that's closed to this user, or has just changed, can still be followed in other ways.
+    file.digest = digest_of(file) catch io.Error {
+      reason: :denied | :busy | :missing | :not_folder | :not_file | :is_folder | :invalid,
+      ..,
+    } {
+      none
+    }
+  }
+}
+
+fn digest_of(file: File) -> Digest? {
+  opened = file_details.open_regular_file(at(file.path()))
+  if inode_of(file_details.metadata_of(opened)) != file.identity.inode { return none }
+  var hash = sha256.Sha256()
+  opened.read_with(piece => hash.add(piece))
+  hash.digest()
+}
+
 // The registry names the folders, and the folders name the drawings, so these paths are data.
 fn at(path: Str) -> Path { system.any_path(path) }
 
@@ -84,7 +108,7 @@ fn Scanner.add(edit self, entry: WalkEntry, take name: Name) {
   identity = identity_of_entry(entry, metadata) else return
   if @positions.get(identity) is some(position) { return @survey.files[position].names.push(name) }
   @positions[identity] = @survey.files.size
-  @survey.files.push(File { identity, names: [name] })
+  @survey.files.push(File { identity, names: [name], size: metadata.size })
 }
 
 fn Scanner.add_symlink(edit self, take name: Name) {

@@ -43,3 +43,15 @@ test "a name knows its folder, before and after a subfolder" {
   folders = survey(["/p"], "").files.map(file => file.names[0].folder)
   expect folders[0] == folders[2] and folders[0] != folders[1]
 }
+
+test "only files of the given sizes are read, and never an empty one" {
+  Fs.files["/p/a"] = [1, 2]
+  Fs.files["/p/b"] = [1, 2]
+  Fs.files["/p/c"] = [1, 3]
+  Fs.files["/p/d"] = [1]
+  Fs.files["/p/e"] = []
+  var found = survey(["/p"], "").files
+  read_contents(edit found, Set.of([0, 2]))
+  expect found.map(file => file.has_same_contents(found[0])) == [true, true, false, false, false]
+  expect found.map(file => file.digest is none) == [false, false, false, true, true]
+}

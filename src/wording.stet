@@ -49,14 +49,23 @@ fn place(trace: Trace) -> Text {
   if trace.is_missing { "the missing {trace.file.path()}" } else { trace.file.path() }
 }
 
-// A reservation's lines in `dibs status`.
-pub fn status(reservation: Reservation) -> List<Text> {
-  since = time.Timestamp.of(reservation.since.round_down(1s))
-  var lines: List<Text> = ["#{reservation.number} {reservation.holder}, since {since}"]
-  for trace in reservation.traces {
-    for at, name in trace.file.names {
-      kind = if name.is_symlink { "symbolic link" } else { "hard link" }
-      lines.push(if at == 0 { "  {name.path}{remark(trace)}" } else { "    {kind} {name.path}" })
+// What `dibs status` prints.
+pub fn status(registry: Registry) -> List<Text> {
+  if registry.reservations.is_empty() { return ["nothing is reserved"] }
+  by_contents =
+    registry.listing.filter(file => file.digest is not none).group_by(file => file.digest)
+  var lines = List<Text>()
+  for each in registry.reservations {
+    lines.push("#{each.number} {each.holder}, since {time.Timestamp.of(each.since.round_down(1s))}")
+    for trace in each.traces {
+      lines.push("  {trace.file.path()}{remark(trace)}")
+      for name in trace.file.names[1..] {
+        lines.push("    {if name.is_symlink { "symbolic link" } else { "hard link" }} {name.path}")
+      }
+
+      for twin in by_contents.get(trace.file.digest) else continue {
+        if not each.protects(twin.identity) { lines.push("    separate copy {twin.path()}") }
+      }
     }
   }
 
