@@ -58,7 +58,7 @@ pub fn run(registry_folder: Path, person: Person, command: Command) -> Report {
   var report = Report()
   store.change(registry_folder, may_create: command is :track(_), (edit registry) => {
     if command is :track(folders) { track(edit registry, folders, edit report) }
-    var survey = scan.survey(registry.folders, io.real_path(registry_folder))
+    var survey = scan.survey(registry.folders, io.real_path(registry_folder), registry.listing)
     scan.read_contents(edit survey.files, registry.sizes())
     now = Clock.now()
     registry.reconcile(survey.files, now)
@@ -200,6 +200,12 @@ fn Turn.decide(edit self, edit registry: Registry, target: Target, options: Deci
 
 fn Turn.give_warnings(edit self, registry: Registry, command: Command) {
   for folder in @survey.missing_folders { @report.warn("the tracked folder {folder} is missing") }
+  if command is :status | :track(_) {
+    for folder in @survey.closed_folders {
+      @report.warn("you can't read {folder}, so it's taken to be as it was last seen")
+    }
+  }
+
   for each in registry.reservations {
     if not @should_hear_of(each, command) { continue }
     for warning in wording.warnings(each, registry) { @report.warn(warning) }

@@ -273,6 +273,19 @@ test "a move by copying and removing is followed, straight after a reservation o
   })
 }
 
+test "a run by someone who can't read a folder doesn't disturb its reservations" with scenarios {
+  in_firm(() => {
+    _ = ann("reserve /p/a")
+    before = status()
+    on_disk(() => file_details.chmod("/p", 0))
+    expect bob("reserve /q/hard") == refused("/q/hard: reserved by ann (#1)")
+    expect bob("status").stderr
+      == "dibs: warning: you can't read /p, so it's taken to be as it was last seen\n"
+    on_disk(() => file_details.chmod("/p", 0o755))
+    expect status() == before
+  })
+}
+
 table Rival      | arguments: Str {
   ann_reserves   | "DIBS_USER=ann reserve /p/a"
   bob_reserves   | "DIBS_USER=bob reserve /q/hard"

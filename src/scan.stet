@@ -7,8 +7,12 @@ import system
 import unix { FileInfo, Metadata }
 import ./files { Digest, File, Identity, Inode, Name, is_within }
 
-// What one pass over the tracked folders found. `missing_folders` are tracked, but aren't there.
-pub data Survey { files: List<File> = [], missing_folders: List<Text> = [] }
+// What one pass over the tracked folders found.
+pub data Survey {
+  files: List<File> = [],
+  missing_folders: List<Text> = [],   // tracked, but not there
+  closed_folders: Set<Text> = Set(),  // there, but this user may not look inside
+}
 
 // A survey that's under way. `positions` says where each identity is among its files.
 type Scanner {
@@ -18,23 +22,35 @@ type Scanner {
 }
 
 // Lists every regular file in `folders`, once, with all of its names there. `skipped` is the
-// registry's own folder.
-pub fn survey(folders: [Text], skipped: Str) -> Survey {
-  var scanner = Scanner {}, tops = List<Text>()
-  for folder in folders {
-    top = io.real_path(at(folder)) catch io.Error { reason: :missing | :not_folder, .. } {
-      scanner.survey.missing_folders.push(folder)
-      continue
-    }
-
-    tops.push_unique(top)
-  }
-
+// registry's own folder, and `listing` is what the last run found.
+pub fn survey(folders: [Text], skipped: Str, listing: [File]) -> Survey {
+  var scanner = Scanner {}
+  tops = scanner.resolve(folders)
   for top in tops {
-    if not tops.any(other => other != top and is_within(top, other)) { scanner.walk(top, skipped) }
+    if tops.any(other => other != top and is_within(top, other)) { continue }
+    scanner.walk(top, skipped) catch io.Error { reason: :denied, .. } {
+      scanner.survey.closed_folders.add(top)
+    }
   }
 
+  scanner.keep_closed_names(listing)
   scanner.finish()
+}
+
+// A tracked folder may have been moved since, with a symbolic link left in its place.
+fn Scanner.resolve(edit self, folders: [Text]) -> List<Text> {
+  var tops = List<Text>()
+  for folder in folders {
+    tops.push_unique(io.real_path(at(folder))) catch e {
+      match e.reason {
+        :missing | :not_folder => @survey.missing_folders.push(folder)
+        :denied => @survey.closed_folders.add(folder)
+        else => fail e
+      }
+    }
+  }
+
+  tops
 }
 
 // The file that a path on the command line leads to. `links` counts its hard links anywhere.
@@ -83,12 +99,20 @@ fn Scanner.walk(edit self, top: Str, skipped: Str) {
   var current_folder: Identity? = none  // This is looked up once for each run of files.
   file_trees.walk(at(top), entry => {
     path = path_of(top, entry)
-    if entry.event is :failed(reason) { fail io.error(at(path), reason) }
-    if entry.event is :found(:folder) | :leaving(_) { current_folder = none }
-    if entry.event is :found(:file | :link) {
-      folder = current_folder else identity_of(entry.folder)
-      current_folder = folder
-      @add(entry, Name { path, folder })
+    match entry.event {
+      :failed(:denied) => @survey.closed_folders.add(path)
+      :failed(reason) => fail io.error(at(path), reason)
+      :found(:folder) | :leaving(_) => current_folder = none
+      :found(:file | :link) => {
+        folder = current_folder else identity_of(entry.folder)
+        current_folder = folder
+
+        // A folder can show its names and still refuse to say what they are.
+        @add(entry, Name { path, folder }) catch io.Error { reason: :denied, .. } {
+          @survey.closed_folders.add(path.cut_last('/').0)
+        }
+      }
+      :found(_) => {}
     }
 
     if path == skipped { :skip } else { :enter }
@@ -106,9 +130,42 @@ fn Scanner.add(edit self, entry: WalkEntry, take name: Name) {
   if metadata.kind is not :file { return }
 
   identity = identity_of_entry(entry, metadata) else return
-  if @positions.get(identity) is some(position) { return @survey.files[position].names.push(name) }
-  @positions[identity] = @survey.files.size
-  @survey.files.push(File { identity, names: [name], size: metadata.size })
+  @add_file(File { identity, names: [name], size: metadata.size })
+}
+
+fn Scanner.add_file(edit self, take file: File) {
+  if @positions.get(file.identity) is some(known) {
+    for name in file.names { @survey.files[known].names.push(name) }
+  } else {
+    @positions[file.identity] = @survey.files.size
+    @survey.files.push(file)
+  }
+}
+
+// Takes a closed folder to be as it was last seen, so that one drafter's permissions don't make
+// another's drawings vanish.
+fn Scanner.keep_closed_names(edit self, listing: [File]) {
+  if @survey.closed_folders.is_empty() { return }
+  for file in listing {
+    for name in file.names {
+      if not is_below_any(name.path, @survey.closed_folders) { continue }
+      if name.is_symlink {
+        @symlinks.push((name, file.identity.inode))
+      } else {
+        @add_file(File { ..file, names: [name] })
+      }
+    }
+  }
+}
+
+fn is_below_any(path: Str, folders: Set<Text>) -> Bool {
+  var above = path
+  while not folders.has(above) {
+    (parent, some(_)) = above.cut_last('/') else return false
+    above = parent
+  }
+
+  true
 }
 
 fn Scanner.add_symlink(edit self, take name: Name) {
