@@ -40,6 +40,10 @@ pub fn Catalog.new(take files: List<File>) -> Catalog {
   Catalog { files, by_inode, by_path, by_entry }
 }
 
+pub fn Catalog.into_files(take self) -> List<File> { @files }
+
+pub fn Catalog.at_path(self, path: Str) -> File? { @files[try (try @by_path.get(path)).first()] }
+
 // Returns the positions of the files that have taken this name, or still have it. One may be listed
 // twice.
 pub fn Catalog.with_name(self, name: Name) -> List<Size> {

@@ -1,6 +1,7 @@
 // The commands. Each one runs in a single turn at the registry.
 import cli
 import io
+import ./catalog { Catalog }
 import ./files { File, Identity }
 import ./registry { Refusal, Registry }
 import ./report { Outcome, Report }
@@ -40,7 +41,7 @@ Decide is cli.Cli { number as "-n --number NUMBER" }
 type Turn {
   person: Person,
   now: Moment,
-  survey: Survey,
+  catalog: Catalog,
   report: Report,
   named: List<Identity> = [],
 }
@@ -55,29 +56,34 @@ table Unusable        | outcome: Outcome | message: Str {
 }
 
 pub fn run(registry_folder: Path, person: Person, command: Command) -> Report {
-  var report = Report()
   store.change(registry_folder, may_create: command is :track(_), (edit registry) => {
-    if command is :track(folders) { track(edit registry, folders, edit report) }
-    var survey = scan.survey(registry.folders, io.real_path(registry_folder), registry.listing)
-    scan.read_contents(edit survey.files, registry.sizes())
-    now = Clock.now()
-    registry.reconcile(survey.files, now)
-
-    var turn = Turn { person, now, survey, report }
-    turn.perform(edit registry, command)
-
-    // A save or a new reservation may have brought a size whose files haven't been read yet.
-    scan.read_contents(edit turn.survey.files, registry.sizes())
-    registry.remember(replace(edit turn.survey.files, []))
-    if command is :status {
-      for line in wording.status(registry) { turn.report.say(line) }
-    }
-
-    turn.give_warnings(registry, command)
-    report = take turn.report
+    take_turn(edit registry, io.real_path(registry_folder), person, command)
   })
+}
 
-  report
+fn take_turn(edit registry: Registry, own_folder: Str, person: Person, command: Command) -> Report {
+  var report = Report()
+  if command is :track(folders) { track(edit registry, folders, edit report) }
+
+  now = Clock.now()
+  var survey = scan.survey(registry.folders, own_folder, registry.listing, now)
+  warn_of_folders(survey, command, edit report)
+  scan.read_contents(edit survey.files, registry.sizes())
+
+  var turn = Turn { person, now, catalog: Catalog(take survey.files), report }
+  registry.reconcile(turn.catalog, now)
+  turn.perform(edit registry, command)
+  turn.warn_of_reservations(registry, command)
+
+  // A save or a new reservation may have brought a size whose files haven't been read yet.
+  var files = (take turn.catalog).into_files()
+  scan.read_contents(edit files, registry.sizes())
+  registry.remember(files)
+  if command is :status {
+    for line in wording.status(registry) { turn.report.say(line) }
+  }
+
+  turn.report
 }
 
 fn track(edit registry: Registry, folders: [cli.File], edit report: Report) {
@@ -124,8 +130,7 @@ fn Turn.each_target(
 
 // The name has to be in the survey too, since a save under a name outside can't be followed.
 fn Turn.surveyed(self, target: Target) -> File {
-  file = @survey.files.first_where(each => each.names.any(name => name.path == target.path))
-    else fail Unusable.outside_the_folders
+  file = @catalog.at_path(target.path) else fail Unusable.outside_the_folders
   if not file.identity.matches(target.identity) { fail Unusable.just_changed }
   file
 }
@@ -198,14 +203,16 @@ fn Turn.decide(edit self, edit registry: Registry, target: Target, options: Deci
   @report.say("reservation #{number} is for {target.path}, and no other file")
 }
 
-fn Turn.give_warnings(edit self, registry: Registry, command: Command) {
-  for folder in @survey.missing_folders { @report.warn("the tracked folder {folder} is missing") }
+fn warn_of_folders(survey: Survey, command: Command, edit report: Report) {
+  for folder in survey.missing_folders { report.warn("the tracked folder {folder} is missing") }
   if command is :status | :track(_) {
-    for folder in @survey.closed_folders {
-      @report.warn("you can't read {folder}, so it's taken to be as it was last seen")
+    for folder in survey.closed_folders {
+      report.warn("you can't read {folder}, so it's taken to be as it was last seen")
     }
   }
+}
 
+fn Turn.warn_of_reservations(edit self, registry: Registry, command: Command) {
   for each in registry.reservations {
     if not @should_hear_of(each, command) { continue }
     for warning in wording.warnings(each, registry) { @report.warn(warning) }

@@ -43,6 +43,9 @@ pub data File {
   names: List<Name>,  // its hard links, and then the symbolic links that lead to it
   size: Int,
   digest: Digest? = none,  // only for a file that has the size of a reserved drawing
+  // When it last changed in any way, in nanoseconds. It's none if that was so recent that another
+  // change could still get the same time.
+  changed: Int? = none,
 } where names.size > 0
 
 pub fn File.has_same_contents(self, other: File) -> Bool {

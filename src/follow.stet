@@ -9,7 +9,7 @@ const longest_save = 1m
 
 // The folders as they are now. `newcomers` has the positions of the files that the last run saw
 // under no identity and no name of theirs.
-pub data Scene { catalog: Catalog, newcomers: List<Size>, now: Moment }
+pub data Scene { catalog: read Catalog, newcomers: List<Size>, now: Moment }
 
 // Nothing here ever chooses between two files. Each one that fits gets a trace, and a trace that no
 // file continues is kept, in case its file comes back.

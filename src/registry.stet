@@ -25,7 +25,7 @@ pub fn Registry.new() -> Registry { Registry {} }
 pub fn Registry.track(edit self, folder: Str) { @folders.push_unique(folder) }
 
 // Brings every reservation up to date with the files that are in the folders now.
-pub fn Registry.reconcile(edit self, found: List<File>, now: Moment) {
+pub fn Registry.reconcile(edit self, catalog: Catalog, now: Moment) {
   claim @reservations.size == (old @reservations).size
   claim every at, before in old @reservations {
     @reservations[at].number == before.number and @reservations[at].holder == before.holder
@@ -33,13 +33,12 @@ pub fn Registry.reconcile(edit self, found: List<File>, now: Moment) {
 
   claim every at, before in old @reservations {
     every trace in before.traces {
-      every file in found {
+      every file in catalog.files {
         if file.continues(trace.file) { @reservations[at].protects(file.identity) }
       }
     }
   }
 
-  catalog = Catalog(found)
   scene = Scene { newcomers: catalog.newcomers(@listing), catalog, now }
   @reservations = @reservations.map(each => follow(each, scene))
 }

@@ -16,7 +16,7 @@ test "a decision frees the other file, and can't take someone else's" {
   var registry = Registry {}
   _ = registry.reserve("ann", file(1, "/p/a"), now)
   _ = registry.reserve("bob", file(3, "/p/c"), now)
-  registry.reconcile([file(1, "/p/a.bak"), file(2, "/p/a"), file(3, "/p/c")], now)
+  registry.reconcile(Catalog([file(1, "/p/a.bak"), file(2, "/p/a"), file(3, "/p/c")]), now)
   expect registry.decide("bob", 1, file(2, "/p/a"), is_forced: false) fails :not_yours(_)
   expect registry.decide("bob", 1, file(3, "/p/c"), is_forced: true) fails :taken(_)
   registry.decide("bob", 1, file(2, "/p/a"), is_forced: true)
@@ -28,7 +28,7 @@ test "when two people's drawings swap names, nobody holds either until both deci
   var registry = Registry {}
   _ = registry.reserve("ann", file(1, "/p/a"), now)
   _ = registry.reserve("bob", file(2, "/p/b"), now)
-  registry.reconcile([file(2, "/p/a"), file(1, "/p/b")], now)
+  registry.reconcile(Catalog([file(2, "/p/a"), file(1, "/p/b")]), now)
   expect not registry.is_held_by(each("ann", "bob", "cy"), identity(each(1, 2)))
   expect registry.reserve("cy", file(1, "/p/b"), now) fails :taken(_)
   registry.decide("ann", 1, file(1, "/p/b"), is_forced: false)

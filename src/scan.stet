@@ -7,6 +7,9 @@ import system
 import unix { FileInfo, Metadata }
 import ./files { Digest, File, Identity, Inode, Name, is_within }
 
+// The coarsest tick of a disk's clock, which is FAT's.
+const clock_tick = 2s
+
 // What one pass over the tracked folders found.
 pub data Survey {
   files: List<File> = [],
@@ -14,17 +17,25 @@ pub data Survey {
   closed_folders: Set<Text> = Set(),  // there, but this user may not look inside
 }
 
-// A survey that's under way. `positions` says where each identity is among its files.
+// A survey that's under way.
 type Scanner {
+  listing: [File],              // what the last run found
+  listed_at: Map<Inode, Size>,  // positions in `listing`
+  started: Moment,
   survey: Survey = Survey {},
-  positions: Map<Identity, Size> = Map(),
+  positions: Map<Identity, Size> = Map(),  // positions among the survey's files
   symlinks: List<(Name, Inode)> = [],
 }
 
+type Unchanged { identity: Identity, digest: Digest? }
+
 // Lists every regular file in `folders`, once, with all of its names there. `skipped` is the
 // registry's own folder, and `listing` is what the last run found.
-pub fn survey(folders: [Text], skipped: Str, listing: [File]) -> Survey {
-  var scanner = Scanner {}
+pub fn survey(folders: [Text], skipped: Str, listing: [File], now: Moment) -> Survey {
+  var listed_at = Map<Inode, Size>()
+  for position, file in listing { listed_at[file.identity.inode] = position }
+
+  var scanner = Scanner { listing, listed_at, started: now }
   tops = scanner.resolve(folders)
   for top in tops {
     if tops.any(other => other != top and is_within(top, other)) { continue }
@@ -33,7 +44,7 @@ pub fn survey(folders: [Text], skipped: Str, listing: [File]) -> Survey {
     }
   }
 
-  scanner.keep_closed_names(listing)
+  scanner.keep_closed_names()
   scanner.finish()
 }
 
@@ -129,8 +140,19 @@ fn Scanner.add(edit self, entry: WalkEntry, take name: Name) {
   if metadata.kind is :link { return @add_symlink(Name { ..name, is_symlink: true }) }
   if metadata.kind is not :file { return }
 
-  identity = identity_of_entry(entry, metadata) else return
-  @add_file(File { identity, names: [name], size: metadata.size })
+  is_settled = @started - metadata.changed.moment() > clock_tick
+  changed = if is_settled { metadata.changed.to_nanos() } else { none }
+  known = @unchanged(inode_of(metadata), changed)
+  identity = known?.identity else identity_of_entry(entry, metadata) else return
+  @add_file(File { identity, names: [name], size: metadata.size, digest: known?.digest, changed })
+}
+
+// Returns what the last run learned of a file that hasn't changed since, so it needn't be opened or
+// read again. Unlike the time of modification, the time of change can't be set back.
+fn Scanner.unchanged(self, inode: Inode, changed: Int?) -> Unchanged? {
+  known = @listing[try @listed_at.get(inode)]
+  if changed is none or known.changed != changed { return none }
+  Unchanged { identity: known.identity, digest: known.digest }
 }
 
 fn Scanner.add_file(edit self, take file: File) {
@@ -144,8 +166,9 @@ fn Scanner.add_file(edit self, take file: File) {
 
 // Takes a closed folder to be as it was last seen, so that one drafter's permissions don't make
 // another's drawings vanish.
-fn Scanner.keep_closed_names(edit self, listing: [File]) {
+fn Scanner.keep_closed_names(edit self) {
   if @survey.closed_folders.is_empty() { return }
+  listing = @listing
   for file in listing {
     for name in file.names {
       if not is_below_any(name.path, @survey.closed_folders) { continue }

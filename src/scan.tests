@@ -17,7 +17,8 @@ test "each file is listed once, with its hard and symbolic links" {
   make(["/p/a", "/p/sub/b", "/q/c", "/outside/d"])
   file_details.make_hard_link("/p/a", "/q/hard")
   file_details.make_symlink("/p/sub/b", "/p/soft")
-  expect listing(survey(["/p", "/q"], "", [])) == ["/p/a /q/hard", "/p/sub/b /p/soft@", "/q/c"]
+  expect listing(survey(["/p", "/q"], "", [], Clock.now()))
+    == ["/p/a /q/hard", "/p/sub/b /p/soft@", "/q/c"]
 }
 
 test "links to nothing, to a folder, in a loop or out of the folders add no name" {
@@ -27,20 +28,20 @@ test "links to nothing, to a folder, in a loop or out of the folders add no name
   file_details.make_symlink("/p/loop", "/p/loop")
   file_details.make_symlink("/outside/b", "/p/out")
   file_details.make_pipe("/p/pipe", 0o600)
-  expect listing(survey(["/p"], "", [])) == ["/p/sub/a"]
+  expect listing(survey(["/p"], "", [], Clock.now())) == ["/p/sub/a"]
 }
 
 test "overlapping folders are walked once, without the registry" {
   make(["/p/sub/a", "/p/registry/state"])
   file_details.make_symlink("/p", "/alias")
-  found = survey(["/p/sub", "/p", "/alias", "/gone"], "/p/registry", [])
+  found = survey(["/p/sub", "/p", "/alias", "/gone"], "/p/registry", [], Clock.now())
   expect listing(found) == ["/p/sub/a"]
   expect found.missing_folders == ["/gone"]
 }
 
 test "a name knows its folder, before and after a subfolder" {
   make(["/p/a", "/p/m/b", "/p/z"])
-  folders = survey(["/p"], "", []).files.map(file => file.names[0].folder)
+  folders = survey(["/p"], "", [], Clock.now()).files.map(file => file.names[0].folder)
   expect folders[0] == folders[2] and folders[0] != folders[1]
 }
 
@@ -50,7 +51,7 @@ test "only files of the given sizes are read, and never an empty one" {
   Fs.files["/p/c"] = [1, 3]
   Fs.files["/p/d"] = [1]
   Fs.files["/p/e"] = []
-  var found = survey(["/p"], "", []).files
+  var found = survey(["/p"], "", [], Clock.now()).files
   read_contents(edit found, Set.of([0, 2]))
   expect found.map(file => file.has_same_contents(found[0])) == [true, true, false, false, false]
   expect found.map(file => file.digest is none) == [false, false, false, true, true]
@@ -60,23 +61,39 @@ test "a closed folder is taken to be as it was last seen" {
   make(["/p/open", "/p/secret/a", "/p/secret/deep/b", "/p/secret2"])
   file_details.make_hard_link("/p/open", "/p/secret/hard")
   file_details.make_symlink("/p/open", "/p/secret/soft")
-  before = survey(["/p"], "", []).files
+  before = survey(["/p"], "", [], Clock.now()).files
   io.remove("/p/secret2")
   file_details.chmod("/p/secret", each(0o000, 0o100, 0o400))
 
-  after = survey(["/p"], "", before)
+  after = survey(["/p"], "", before, Clock.now())
   expect after.closed_folders.has("/p/secret")
   expect listing(after)
     == ["/p/open /p/secret/hard /p/secret/soft@", "/p/secret/a", "/p/secret/deep/b"]
-  expect listing(survey(["/p/secret/deep"], "", before)) == ["/p/secret/deep/b"]
-  expect listing(survey(["/p/secret"], "", before)).size == 3
+  expect listing(survey(["/p/secret/deep"], "", before, Clock.now())) == ["/p/secret/deep/b"]
+  expect listing(survey(["/p/secret"], "", before, Clock.now())).size == 3
 }
 
 test "a file that can't be opened is still listed, without a digest" {
   make(["/p/a"])
   file_details.chmod("/p/a", 0)
-  var found = survey(["/p"], "", []).files
+  var found = survey(["/p"], "", [], Clock.now()).files
   read_contents(edit found, Set.of([4]))
   expect found.size == 1 and found[0].digest is none
   expect locate("/p/a").identity.matches(found[0].identity)
+}
+
+test "a digest is used again only if the file hadn't just changed, and hasn't since" {
+  make(["/p/a"])
+  written = Moment.from_ms(Fs.time / 1_000_000)
+  for (age, is_kept) in [(1s, false), (3s, true)] {
+    var before = survey(["/p"], "", [], written + age).files
+    read_contents(edit before, Set.of([4]))
+    expect (survey(["/p"], "", before, written + 1h).files[0].digest is not none) == is_kept
+  }
+
+  var before = survey(["/p"], "", [], written + 3s).files
+  read_contents(edit before, Set.of([4]))
+  Fs.time += 5_000_000_000
+  io.open_to_write("/p/a").write_at(0, "x")
+  expect survey(["/p"], "", before, written + 1h).files[0].digest is none
 }

@@ -9,7 +9,11 @@ const file_name = "registry"
 
 // Passes the registry to `change` and saves the result, while every other run waits. If `change`
 // fails, nothing is saved.
-pub fn change<E>(folder: Path, may_create: Bool, change: fn(edit Registry) fails E) {
+pub fn change<T: Owned, E>(
+  folder: Path,
+  may_create: Bool,
+  change: fn(edit Registry) -> T fails E,
+) -> T {
   // The lock is on the folder, since each save replaces the file.
   _lock = io.lock("{folder}/")
   path: Path = "{folder}/{file_name}"
@@ -24,7 +28,7 @@ pub fn change<E>(folder: Path, may_create: Bool, change: fn(edit Registry) fails
     Registry()
   }
 
-  change(edit registry)
+  answer = change(edit registry)
   contents = bytes.encode(registry)
   if saved is none {
     create(folder, contents)
@@ -33,6 +37,8 @@ pub fn change<E>(folder: Path, may_create: Bool, change: fn(edit Registry) fails
   } else {
     io.sync(folder)  // The run that saved it may have been killed just before it did this.
   }
+
+  answer
 }
 
 // Whoever may write the folder may write the registry, whatever its creator's umask.

@@ -1,0 +1,44 @@
+#!/usr/bin/env python3
+# Runs each command on 30,000 drawings, of which 1,000 are reserved. They all have the same name and
+# size, which is the worst case for telling them apart.
+import os
+import subprocess
+
+DRAWINGS, RESERVED = 30_000, 1_000
+
+
+def dibs(user, *arguments, code=0):
+    environment = {"DIBS_REGISTRY": os.path.abspath("registry"), "DIBS_USER": user}
+    command = [os.environ["PROGRAM"], *arguments]
+    result = subprocess.run(command, env=environment, capture_output=True, text=True, timeout=50)
+    assert result.returncode == code, (arguments[:2], result.returncode, result.stderr[:500])
+    return result
+
+
+def save(path, text):
+    with open(path + ".tmp", "w") as file:
+        file.write(text.ljust(40))
+    os.rename(path + ".tmp", path)
+
+
+os.mkdir("registry")
+for number in range(DRAWINGS):
+    os.makedirs(f"projects/old/{number}")
+    save(f"projects/old/{number}/plan.dwg", f"drawing {number}")
+
+dibs("ann", "track", "projects")
+dibs("ann", "reserve", *[f"projects/old/{number}/plan.dwg" for number in range(RESERVED)])
+
+# Every path changes, and then every reserved identity does too.
+os.rename("projects/old", "projects/new")
+moved = [f"projects/new/{number}/plan.dwg" for number in range(RESERVED)]
+for path in moved:
+    save(path, path)
+
+assert dibs("bob", "reserve", *moved, code=1).stderr.count("reserved by ann") == RESERVED
+dibs("bob", "check", f"projects/new/{RESERVED}/plan.dwg")
+status = dibs("bob", "status")
+assert status.stdout.count("(saved by replacement)") == RESERVED and status.stderr == ""
+dibs("ann", "decide", moved[0])
+dibs("ann", "release", *moved)
+assert dibs("bob", "status").stdout == "nothing is reserved\n"
