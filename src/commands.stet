@@ -16,6 +16,7 @@ type Files = List<cli.File> where it.size > 0
 // DIBS_REGISTRY names the shared folder that holds the registry.
 pub type Command =
   | track(folders: Files)  // add project folders, starting the registry if need be
+  | untrack(folder: cli.File)  // stop tracking a folder
   | reserve(files: Files)  // reserve drawings
   | release(files: List<cli.File>, Release)  // end reservations
   | check(files: Files)  // exit with 1 if a drawing is someone else's
@@ -98,6 +99,7 @@ fn track(edit registry: Registry, folders: [cli.File], edit report: Report) {
 fn Turn.perform(edit self, edit registry: Registry, command: Command) {
   match command {
     :track(_) | :status => {}  // One comes before the survey, and the other at the very end.
+    :untrack(folder) => @untrack(edit registry, folder)
     :reserve(files) =>
       @each_target(files, (edit turn, target) => turn.reserve(edit registry, target))
     :check(files) => @each_target(files, (edit turn, target) => turn.check(registry, target))
@@ -105,6 +107,17 @@ fn Turn.perform(edit self, edit registry: Registry, command: Command) {
     :decide(file, options) =>
       @each_target([file], (edit turn, target) => turn.decide(edit registry, target, options))
   }
+}
+
+fn Turn.untrack(edit self, edit registry: Registry, folder: cli.File) {
+  // A folder that's gone can only be named as the warning about it does.
+  given = folder.text()
+  path = if registry.folders.has(given) { Text(given) } else { io.real_path(folder.path()) }
+  registry.untrack(path) catch reason {
+    return @report.complain(:refused, "{given}: {wording.refusal(reason)}")
+  }
+
+  @report.say("no longer tracking {path}")
 }
 
 // A file that's refused or can't be found doesn't stop the others.

@@ -286,6 +286,30 @@ test "a run by someone who can't read a folder doesn't disturb its reservations"
   })
 }
 
+test "a folder is only untracked once it has no reserved drawing" with scenarios {
+  in_firm(() => {
+    _ = ann("reserve /q/other")
+    expect bob("untrack /q") == refused("/q: it has a drawing that's reserved by ann (#1)")
+    expect bob("untrack /p/") == said("no longer tracking /p")
+    expect bob("untrack /p") == refused("/p: not a tracked folder")
+    expect bob("check /p/a").exit_code == 2
+  })
+}
+
+test "a tracked folder that's renamed is reported, and can be tracked under its new name"
+    with scenarios {
+  in_firm(() => {
+    _ = ann("reserve /q/other")
+    rename("/q", "/r")
+    if each(false, true) { write_file("/q", "a file in its place") }
+    expect bob("check /p/a").stderr == "dibs: warning: the tracked folder /q is missing\n"
+    expect bob("untrack /q").exit_code == 0
+    save("/r/other", "tunnel, wider")
+    expect bob("track /r") == said("tracking /r")
+    expect bob("reserve /r/other") == refused("/r/other: reserved by ann (#1)")
+  })
+}
+
 table Rival      | arguments: Str {
   ann_reserves   | "DIBS_USER=ann reserve /p/a"
   bob_reserves   | "DIBS_USER=bob reserve /q/hard"

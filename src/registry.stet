@@ -1,7 +1,7 @@
 // The shared registry, and the rules for who may reserve and release what. It uses no ports.
 import bytes { Bytes }
 import ./catalog { Catalog }
-import ./files { File, Identity }
+import ./files { File, Identity, is_within }
 import ./follow { Scene, follow }
 import ./reservation { Person, Reservation, Trace }
 
@@ -18,11 +18,30 @@ pub type Refusal =
   | taken(by: Reservation)
   | not_yours(Reservation)
   | no_such_reservation(number: Int)
+  | not_tracked
+  | has_reserved(Reservation)
 
 pub fn Registry.new() -> Registry { Registry {} }
 
 // `folder` is absolute, with links resolved.
 pub fn Registry.track(edit self, folder: Str) { @folders.push_unique(folder) }
+
+// A folder can't be dropped while that would hide a name of a reserved drawing.
+pub fn Registry.untrack(edit self, folder: Str) {
+  if not @folders.has(folder) { fail Refusal.not_tracked }
+  others = @folders.filter(each => each != folder)
+  for each in @reservations {
+    for trace in each.traces {
+      is_hidden = trace.file.names.any(name => {
+        is_within(name.path, folder) and not others.any(other => is_within(name.path, other))
+      })
+
+      if is_hidden and not trace.is_missing { fail Refusal.has_reserved(each) }
+    }
+  }
+
+  @folders = others
+}
 
 // Brings every reservation up to date with the files that are in the folders now.
 pub fn Registry.reconcile(edit self, catalog: Catalog, now: Moment) {

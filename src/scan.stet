@@ -39,9 +39,7 @@ pub fn survey(folders: [Text], skipped: Str, listing: [File], now: Moment) -> Su
   tops = scanner.resolve(folders)
   for top in tops {
     if tops.any(other => other != top and is_within(top, other)) { continue }
-    scanner.walk(top, skipped) catch io.Error { reason: :denied, .. } {
-      scanner.survey.closed_folders.add(top)
-    }
+    scanner.walk(top, skipped) catch e { scanner.go_without(top, e) }
   }
 
   scanner.keep_closed_names()
@@ -52,16 +50,18 @@ pub fn survey(folders: [Text], skipped: Str, listing: [File], now: Moment) -> Su
 fn Scanner.resolve(edit self, folders: [Text]) -> List<Text> {
   var tops = List<Text>()
   for folder in folders {
-    tops.push_unique(io.real_path(at(folder))) catch e {
-      match e.reason {
-        :missing | :not_folder => @survey.missing_folders.push(folder)
-        :denied => @survey.closed_folders.add(folder)
-        else => fail e
-      }
-    }
+    tops.push_unique(io.real_path(at(folder))) catch e { @go_without(folder, e) }
   }
 
   tops
+}
+
+fn Scanner.go_without(edit self, folder: Str, failure: io.Error) {
+  match failure.reason {
+    :missing | :not_folder => @survey.missing_folders.push(folder)
+    :denied => @survey.closed_folders.add(folder)
+    else => fail failure
+  }
 }
 
 // The file that a path on the command line leads to. `links` counts its hard links anywhere.

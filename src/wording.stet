@@ -11,6 +11,8 @@ pub fn refusal(reason: Refusal) -> Text {
     :taken(other) => "reserved by {holder(other)}"
     :not_yours(other) => "reserved by {holder(other)}. To act for them, add --force"
     :no_such_reservation(number) => "there's no reservation #{number}"
+    :not_tracked => "not a tracked folder"
+    :has_reserved(other) => "it has a drawing that's reserved by {holder(other)}"
   }
 }
 
