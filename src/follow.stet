@@ -1,15 +1,24 @@
 // Works out which of today's files a reservation has to protect.
 import ./catalog { Catalog }
-import ./files { File }
+import ./files { Digest, File }
 import ./reservation { Change, Reservation, Trace, Vacancy }
 
 // Some editors rename the drawing to a backup, or remove it, before they write the new file. A run
 // that comes in between sees a rename, so a name that falls vacant is watched for this long.
 const longest_save = 1m
 
-// The folders as they are now. `newcomers` has the positions of the files that the last run saw
-// under no identity and no name of theirs.
-pub data Scene { catalog: read Catalog, newcomers: List<Size>, now: Moment }
+// The folders as they are now, set beside the last run's listing.
+pub type Scene {
+  pub readonly catalog: read Catalog,
+  newcomers: List<Size>,  // the files that the listing has under no identity and no name of theirs
+  known_digests: Set<Digest>,  // the contents that the listing has
+  now: Moment,
+}
+
+pub fn Scene.new(catalog: Catalog, listing: [File], now: Moment) -> Scene {
+  known_digests = Set.of(listing.filter_map(file => file.digest))
+  Scene { catalog, newcomers: catalog.newcomers(listing), known_digests, now }
+}
 
 // Nothing here ever chooses between two files. Each one that fits gets a trace, and a trace that no
 // file continues is kept, in case its file comes back.
@@ -67,10 +76,10 @@ fn fitting(before: Reservation, scene: Scene) -> List<Size> {
 // near.
 fn lookalikes(trace: Trace, scene: Scene) -> List<Size> {
   if not has_lost_a_name(trace.file, scene.catalog) { return [] }
-  vanished = trace.file.names.filter(name => {
-    not trace.is_missing and not name.is_symlink and scene.catalog.with_name(name).is_empty()
-  })
-
+  if trace.is_missing { return restorations(trace.file, scene) }
+  vanished = trace.file.names.filter(
+    name => not name.is_symlink and scene.catalog.with_name(name).is_empty()
+  )
   scene.newcomers.filter(at => {
     file = scene.catalog.files[at]
     file.has_same_contents(trace.file)
@@ -78,8 +87,15 @@ fn lookalikes(trace: Trace, scene: Scene) -> List<Size> {
   })
 }
 
+// A file that brings back a missing drawing's contents may be that drawing. But if a copy has been
+// there all along, it's a copy of that.
+fn restorations(missing: File, scene: Scene) -> List<Size> {
+  if missing.digest is some(digest) and scene.known_digests.has(digest) { return [] }
+  scene.newcomers.filter(at => scene.catalog.files[at].has_same_contents(missing))
+}
+
 // Whether a drawing that's gone was last seen just before a file with its contents arrived. One
-// that arrives later could be a copy of a copy, and so leaves the drawing missing.
+// that arrives later is less sure, and leaves the drawing missing.
 fn has_moved_by_copy(trace: Trace, scene: Scene) -> Bool {
   not trace.is_missing
     and scene.newcomers.any(at => scene.catalog.files[at].has_same_contents(trace.file))

@@ -6,9 +6,8 @@ fn reserved(drawing: File) -> Reservation {
 
 // The last run saw the reservation's own files, and the drawing /p/old.
 fn Reservation.after(self, found: List<File>, at: Duration = 0s) -> Reservation {
-  catalog = Catalog(found)
-  listing = @traces.map(trace => trace.file) + [file(50, "/p/old")]
-  follow(self, Scene { newcomers: catalog.newcomers(listing), catalog, now: @since + at })
+  listing = @traces.filter(trace => not trace.is_missing).map(trace => trace.file)
+  follow(self, Scene(Catalog(found), listing + [file(50, "/p/old", 5)], @since + at))
 }
 
 // The inode of each file that's protected, with a ? if it's missing.
@@ -122,4 +121,10 @@ test "a copy stays free when the drawing is saved or renamed, or if it was there
 
 test "a missing drawing that's restored elsewhere is protected, but in doubt" {
   expect reserved(file(1, "/p/a", 7)).after([]).after([file(2, "/q/b", 7)]).summary() == "2 1?"
+}
+
+test "while a drawing is missing, a copy of a copy of it is free" {
+  twin = file(50, "/p/old", 5)
+  missing = reserved(file(1, "/p/a", 5)).after([twin])
+  expect missing.after([twin, file(2, "/q/b", 5)]).summary() == "1?"
 }

@@ -58,7 +58,7 @@ pub fn Registry.reconcile(edit self, catalog: Catalog, now: Moment) {
     }
   }
 
-  scene = Scene { newcomers: catalog.newcomers(@listing), catalog, now }
+  scene = Scene(catalog, @listing, now)
   @reservations = @reservations.map(each => follow(each, scene))
 }
 
