@@ -64,6 +64,23 @@ pub fn File.has_name(self, earlier: Name) -> Bool { @names.any(name => name.cont
 
 // Whether this is the file that was seen as `earlier`, or has taken one of its names.
 pub fn File.continues(self, earlier: File) -> Bool {
+  // A link or a rename keeps the identity, and a save keeps the path.
+  claim if @identity == earlier.identity { result }
+  claim if any now in @names {
+    not now.is_symlink and any was in earlier.names { now.path == was.path }
+  } {
+    result
+  }
+
+  // A copy has an inode and names of its own.
+  claim if @identity.inode != earlier.identity.inode and every now in @names {
+    every was in earlier.names {
+      now.path != was.path and (now.folder.inode != was.folder.inode or now.leaf() != was.leaf())
+    }
+  } {
+    not result
+  }
+
   @identity.matches(earlier.identity) or earlier.names.any(name => @has_name(name))
 }
 

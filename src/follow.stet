@@ -20,22 +20,52 @@ pub fn Scene.new(catalog: Catalog, listing: [File], now: Moment) -> Scene {
   Scene { catalog, newcomers: catalog.newcomers(listing), known_digests, now }
 }
 
+// Every file that has the drawing's identity or one of its names is protected, however many do.
+pub spec fn protects_all_that_fit(before: Reservation, after: Reservation, files: [File]) -> Bool {
+  every file in files {
+    if before.points_to(file) { after.protects(file.identity) }
+  }
+}
+
+// A protected file stays so, unless it's handed on to one with its identity, its name or its
+// contents.
+pub spec fn keeps_every_candidate(before: Reservation, after: Reservation, files: [File]) -> Bool {
+  every trace in before.traces {
+    after.protects(trace.file.identity) or any file in files {
+      after.protects(file.identity)
+        and (file.continues(trace.file) or file.has_same_contents(trace.file))
+    }
+  }
+}
+
+// While the drawing is still there with as many names, no other file is drawn in by its contents or
+// by where it lies.
+pub spec fn leaves_copies_free(before: Reservation, after: Reservation, files: [File]) -> Bool {
+  if every trace in before.traces { is_still_there(trace.file, files) } {
+    every trace in after.traces { before.points_to(trace.file) }
+  }
+}
+
+pub spec fn is_still_there(earlier: File, files: [File]) -> Bool {
+  any file in files {
+    file.continues(earlier) and file.paths().size >= earlier.paths().size
+  }
+}
+
 // Nothing here ever chooses between two files. Each one that fits gets a trace, and a trace that no
 // file continues is kept, in case its file comes back.
 pub fn follow(before: Reservation, scene: Scene) -> Reservation {
   claim result.number == before.number and result.holder == before.holder
-  claim every trace in before.traces {
-    every file in scene.catalog.files {
-      if file.continues(trace.file) { result.protects(file.identity) }
-    }
-  }
+  claim protects_all_that_fit(before, result, scene.catalog.files)
+  claim keeps_every_candidate(before, result, scene.catalog.files)
+  claim leaves_copies_free(before, result, scene.catalog.files)
 
   files = scene.catalog.files
   present = fitting(before, scene)
     .map(at => Trace { file: files[at], change: latest_change(before, files[at]) })
   missing = before.traces
     .filter(
-      trace => not present.any(found => found.file.continues(trace.file))
+      trace => scene.catalog.successors(trace.file).is_empty()
         and not has_moved_by_copy(trace, scene)
     )
     .map(trace => Trace { ..trace, is_missing: true })
@@ -47,18 +77,17 @@ pub fn follow(before: Reservation, scene: Scene) -> Reservation {
 
 // Returns the positions of the files that the reservation's evidence fits.
 fn fitting(before: Reservation, scene: Scene) -> List<Size> {
-  claim every trace in before.traces {
-    every at, file in scene.catalog.files {
-      if file.continues(trace.file) { result.has(at) }
-    }
+  claim every at, file in scene.catalog.files {
+    result.has(at)
+      == (before.points_to(file) or any trace in before.traces { lookalikes(trace, scene).has(at) })
   }
 
   catalog = scene.catalog
   var positions = Set<Size>()
   for done, trace in before.traces {
-    invariant every i in 0..done {
-      every at, file in catalog.files {
-        if file.continues(before.traces[i].file) { positions.has(at) }
+    invariant every at, file in catalog.files {
+      positions.has(at) == any i in 0..done {
+        file.continues(before.traces[i].file) or lookalikes(before.traces[i], scene).has(at)
       }
     }
 
@@ -66,7 +95,16 @@ fn fitting(before: Reservation, scene: Scene) -> List<Size> {
     positions.extend(lookalikes(trace, scene))
   }
 
-  for vacancy in before.vacancies { positions.extend(catalog.with_name(vacancy.name)) }
+  for done, vacancy in before.vacancies {
+    invariant every at, file in catalog.files {
+      positions.has(at)
+        == ((any trace in before.traces {
+          file.continues(trace.file) or lookalikes(trace, scene).has(at)
+        }) or any i in 0..done { file.has_name(before.vacancies[i].name) })
+    }
+
+    positions.extend(catalog.with_name(vacancy.name))
+  }
 
   positions.keys()
 }
@@ -75,6 +113,8 @@ fn fitting(before: Reservation, scene: Scene) -> List<Size> {
 // another disk keeps only its contents. A rename and then a save keeps nothing, but is probably
 // near.
 fn lookalikes(trace: Trace, scene: Scene) -> List<Size> {
+  claim if is_still_there(trace.file, scene.catalog.files) { result.is_empty() }
+
   if not has_lost_a_name(trace.file, scene.catalog) { return [] }
   if trace.is_missing { return restorations(trace.file, scene) }
   vanished = trace.file.names.filter(
@@ -98,13 +138,25 @@ fn restorations(missing: File, scene: Scene) -> List<Size> {
 // that arrives later is less sure, and leaves the drawing missing.
 fn has_moved_by_copy(trace: Trace, scene: Scene) -> Bool {
   not trace.is_missing
-    and scene.newcomers.any(at => scene.catalog.files[at].has_same_contents(trace.file))
+    and lookalikes(trace, scene).any(at => scene.catalog.files[at].has_same_contents(trace.file))
 }
 
 // A rename loses none, since it gives the file another.
 fn has_lost_a_name(earlier: File, catalog: Catalog) -> Bool {
+  claim if is_still_there(earlier, catalog.files) { not result }
+
   successors = Set.of(catalog.successors(earlier)).keys()
-  successors.sum(at => catalog.files[at].paths().size) < earlier.paths().size
+  counts = successors.map(at => catalog.files[at].paths().size)
+  prove every at, file in catalog.files {
+    if file.continues(earlier) { successors.has(at) }
+  }
+
+  prove every count in counts { 0 <= count <= counts.sum() }
+  prove every file in catalog.files {
+    if file.continues(earlier) { counts.has(file.paths().size) }
+  }
+
+  counts.sum() < earlier.paths().size
 }
 
 // A name is only given up once a run has found it still vacant after `longest_save`. Until then,
@@ -124,9 +176,7 @@ fn vacancies(before: Reservation, traces: [Trace], now: Moment) -> List<Vacancy>
 
 fn latest_change(before: Reservation, file: File) -> Change? {
   same = before.traces.first_where(trace => trace.file.identity.matches(file.identity)) else {
-    has_taken_a_name = before.traces.any(trace => file.continues(trace.file))
-      or before.vacancies.any(vacancy => file.has_name(vacancy.name))
-    if has_taken_a_name { return :replaced }
+    if before.points_to(file) { return :replaced }
     source =
       before.traces.first_where(trace => file.has_same_contents(trace.file)) else return :appeared
     return :moved(from: source.file.path())

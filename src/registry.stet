@@ -2,7 +2,7 @@
 import bytes { Bytes }
 import ./catalog { Catalog }
 import ./files { File, Identity, is_within }
-import ./follow { Scene, follow }
+import ./follow { Scene, follow, keeps_every_candidate, leaves_copies_free, protects_all_that_fit }
 import ./reservation { Person, Reservation, Trace }
 
 pub type Registry {
@@ -11,6 +11,12 @@ pub type Registry {
   pub readonly listing: List<File> = [],  // every file that the last run saw
   next_number: Int = 1,
 }
+  // Only a release ends a reservation, and nothing gives one to somebody else.
+  claim every method except [release] {
+    @reservations.size >= (old @reservations).size and every at, before in old @reservations {
+      @reservations[at].number == before.number and @reservations[at].holder == before.holder
+    }
+  }
 
 pub Registry is Bytes { is_saved = true }
 
@@ -47,15 +53,9 @@ pub fn Registry.untrack(edit self, folder: Str) {
 pub fn Registry.reconcile(edit self, catalog: Catalog, now: Moment) {
   claim @reservations.size == (old @reservations).size
   claim every at, before in old @reservations {
-    @reservations[at].number == before.number and @reservations[at].holder == before.holder
-  }
-
-  claim every at, before in old @reservations {
-    every trace in before.traces {
-      every file in catalog.files {
-        if file.continues(trace.file) { @reservations[at].protects(file.identity) }
-      }
-    }
+    protects_all_that_fit(before, @reservations[at], catalog.files)
+      and keeps_every_candidate(before, @reservations[at], catalog.files)
+      and leaves_copies_free(before, @reservations[at], catalog.files)
   }
 
   scene = Scene(catalog, @listing, now)

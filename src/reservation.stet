@@ -28,6 +28,12 @@ pub fn Reservation.protects(self, identity: Identity) -> Bool {
   @traces.any(trace => trace.file.identity.matches(identity))
 }
 
+// Whether this file has the identity or a name that the reservation knows.
+pub fn Reservation.points_to(self, file: File) -> Bool {
+  @traces.any(trace => file.continues(trace.file))
+    or @vacancies.any(vacancy => file.has_name(vacancy.name))
+}
+
 // Whether the evidence fits more than one file.
 pub fn Reservation.is_in_doubt(self) -> Bool { @traces.size > 1 }
 
