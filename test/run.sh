@@ -26,3 +26,91 @@ expect_text DIBS_REGISTRY
 export DIBS_REGISTRY="$PWD/registry"
 expect_exit 0 "$PROGRAM" track bridge tunnel
 expect_text "tracking $(pwd -P)/bridge"
+
+ann() { DIBS_USER=ann "$PROGRAM" "$@"; }
+bob() { DIBS_USER=bob "$PROGRAM" "$@"; }
+
+expect_anns() {
+  expect_exit 1 bob reserve "$1"
+  expect_text 'reserved by ann'
+}
+
+# Like the firm's editor, sed -i saves by renaming a new file over the old one.
+save() { sed -i '$a one more line' "$1"; }
+
+# One drawing has three paths, and a copy of it is free.
+echo deck > bridge/deck.dwg
+ln bridge/deck.dwg tunnel/deck.dwg
+ln -s ../bridge/deck.dwg tunnel/current.dwg
+expect_exit 0 ann reserve tunnel/current.dwg
+cp -p bridge/deck.dwg bridge/copy.dwg
+expect_anns bridge/deck.dwg
+expect_anns tunnel/deck.dwg
+expect_exit 0 bob reserve bridge/copy.dwg
+
+# A save splits the hard links, and both halves are protected until Ann decides.
+save bridge/deck.dwg
+expect_exit 0 bob status
+expect_text 'a save has split'
+expect_anns bridge/deck.dwg
+expect_anns tunnel/deck.dwg
+expect_exit 0 ann decide bridge/deck.dwg
+expect_exit 0 bob check tunnel/deck.dwg
+
+# A save through the symbolic link puts a file in its place.
+save tunnel/current.dwg
+expect_anns tunnel/current.dwg
+expect_text 'a save has split'
+expect_exit 0 ann decide bridge/deck.dwg
+
+# The folder is renamed and the drawing saved, with no run in between.
+mkdir bridge/draft
+mv bridge/deck.dwg bridge/draft
+expect_anns bridge/draft/deck.dwg
+mv bridge/draft bridge/final
+save bridge/final/deck.dwg
+expect_anns bridge/final/deck.dwg
+
+# On ext4, the next new file gets the inode that a save has just freed. Its birth comes in a later tick.
+sleep 0.1
+save bridge/final/deck.dwg
+echo unrelated > bridge/final/pier.dwg
+if [ "$(stat -c %W bridge/final/pier.dwg)" != 0 ]; then
+  expect_exit 0 bob check bridge/final/pier.dwg
+fi
+
+# A name needn't be UTF-8.
+odd=$(printf 'tunnel/\377 odd.dwg')
+mv bridge/final/deck.dwg "$odd"
+expect_anns "$odd"
+save "$odd"
+expect_anns "$odd"
+
+# Without DIBS_USER, the account holds it.
+expect_exit 0 env -u DIBS_USER "$PROGRAM" reserve bridge/final/pier.dwg
+grep -qF -e "for $(id -un) " -e "for uid:$(id -u) " out
+
+# Of twelve people who ask at once under different names, exactly one gets the drawing.
+echo contested > bridge/race0.dwg
+for n in $(seq 12); do ln bridge/race0.dwg "tunnel/race$n.dwg"; done
+for n in $(seq 12); do
+  DIBS_USER="drafter$n" "$PROGRAM" reserve "tunnel/race$n.dwg" > "race$n" 2>&1 &
+done
+wait
+[ "$(cat race* | grep -c '^reserved ')" = 1 ]
+[ "$(cat race* | grep -c ': reserved by drafter')" = 11 ]
+
+# Bob keeps asking while Ann's editor keeps saving. He may be told to try again, but never gets it.
+echo busy > bridge/busy.dwg
+expect_exit 0 ann reserve bridge/busy.dwg
+(for n in $(seq 400); do save bridge/busy.dwg; done; touch finished) &
+until [ -e finished ]; do
+  if bob reserve bridge/busy.dwg > out 2>&1; then
+    echo "Bob got Ann's drawing"
+    wait
+    exit 1
+  fi
+  grep -q -e 'reserved by ann' -e 'Try again' out || { cat out; wait; exit 1; }
+done
+wait
+expect_exit 0 ann check bridge/busy.dwg
