@@ -2,7 +2,7 @@
 import cli
 import io
 import ./catalog { Catalog }
-import ./files { File, Identity }
+import ./files { File, Identity, is_within }
 import ./registry { Refusal, Registry }
 import ./report { Outcome, Report }
 import ./reservation { Person, Reservation }
@@ -50,7 +50,7 @@ type Turn {
 // Why a file that the command line names can't be acted on.
 table Unusable        | outcome: Outcome | message: Str {
   outside_the_folders | :trouble         | "not in the tracked folders"
-  just_changed        | :trouble         | "replaced while the folders were being read. Try again"
+  just_changed        | :trouble         | "wasn't seen when the folders were read, as happens during a save. Try again"
   not_reserved        | :refused         | "not reserved"
   in_doubt            | :refused         | "its reservation fits other files too. Decide first, or release it by --number"
   needs_number        | :refused         | "say which reservation to decide, by --number"
@@ -142,14 +142,17 @@ fn Turn.each_target(
 }
 
 // The name has to be in the survey too, since a save under a name outside can't be followed.
-fn Turn.surveyed(self, target: Target) -> File {
-  file = @catalog.at_path(target.path) else fail Unusable.outside_the_folders
-  if not file.identity.matches(target.identity) { fail Unusable.just_changed }
-  file
+fn Turn.surveyed(self, registry: Registry, target: Target) -> File {
+  if @catalog.at_path(target.path) is some(file) and file.identity.matches(target.identity) {
+    return file
+  }
+
+  is_tracked = registry.folders.any(folder => is_within(target.path, folder))
+  fail if is_tracked { Unusable.just_changed } else { Unusable.outside_the_folders }
 }
 
 fn Turn.reserve(edit self, edit registry: Registry, target: Target) {
-  file = @surveyed(target)
+  file = @surveyed(registry, target)
   number = registry.reserve(@person, file, @now)
   @report.say("reserved {target.path} for {@person} (#{number})")
 
@@ -165,7 +168,7 @@ fn Turn.reserve(edit self, edit registry: Registry, target: Target) {
 fn Turn.check(edit self, registry: Registry, target: Target) {
   if registry.obstacle(@person, target.identity) is some(other) { fail Refusal.taken(other) }
   if registry.is_held_by(@person, target.identity) { return @report.say("{target.path} is yours") }
-  _ = @surveyed(target)
+  _ = @surveyed(registry, target)
   @report.say("{target.path} is free")
 }
 
@@ -212,7 +215,7 @@ fn Turn.decide(edit self, edit registry: Registry, target: Target, options: Deci
     only.number
   }
 
-  registry.decide(@person, number, @surveyed(target), options.force)
+  registry.decide(@person, number, @surveyed(registry, target), options.force)
   @report.say("reservation #{number} is for {target.path}, and no other file")
 }
 

@@ -310,6 +310,20 @@ test "a tracked folder that's renamed is reported, and can be tracked under its 
   })
 }
 
+test "a file that the survey didn't see is never called free" with scenarios {
+  in_firm(() => {
+    _ = ann("reserve /q/other")
+
+    // This is first, so that it can't get the inode that the save frees.
+    write_file("/q/new", "pier")
+    save("/q/other", "tunnel, wider")
+    on_disk(() => file_details.chmod("/q", 0o100))  // Its files can be opened, but not listed.
+    result = bob("{each("check", "reserve")} {each("/q/other", "/q/new")}")
+    expect result.exit_code == 2
+      and result.stderr.contains("wasn't seen when the folders were read")
+  })
+}
+
 table Rival      | arguments: Str {
   ann_reserves   | "DIBS_USER=ann reserve /p/a"
   bob_reserves   | "DIBS_USER=bob reserve /q/hard"
