@@ -12,3 +12,20 @@
 5. My reservation never ends or changes hands unless someone asks for that, even if the drawing vanishes, the power fails or two of us run the command at once.
 6. When a save splits two hard-linked names of my drawing apart, I'm warned.
 7. The program never changes a drawing.
+
+## Other rules
+- Reserving a drawing that's already yours succeeds, and changes nothing. Reservations don't expire, and their numbers aren't used again.
+- Of several files on one command line, each succeeds or fails by itself. The exit code is the worst.
+- Only splits of reserved drawings are reported. A symbolic link that a save replaces with a file counts as one. Linking the names again ends the split.
+- A reservation that's in doubt can't be released by a file's name, so that freeing a backup doesn't free the drawing. Use `decide`, or `release -n`.
+- Removing one of two candidates isn't a decision. It's listed as missing, and is protected again if it comes back.
+- A name that a drawing has lost is watched until a run finds it still vacant a minute later, since a save may be under way. A file that arrives there sooner is protected too.
+- A symbolic link that's pointed at another file doesn't take the reservation with it. The folders are walked without following links, so a folder that one leads to has to be tracked itself.
+- A file that brings back a missing drawing's contents is protected, unless a copy was there all along. Empty files are never matched by their contents.
+- A path outside the tracked folders can't be reserved, and is never called free. `reserve` warns if a drawing has hard links out there.
+- A file that's saved while the folders are being read may be refused with "Try again", and exit code 2.
+- A folder that you can't read is taken to be as it was last seen. A tracked folder that's gone is taken to be empty. `status` warns of both.
+- Where a time of birth can't be read, a new file that reuses a reserved drawing's inode is protected too.
+- `status` gives every warning. Other commands warn of your own reservations and those of the files that you name, and `reserve` also of everyone's missing drawings.
+- A registry that's missing or can't be decoded is an error, and is never taken to be empty. Only `track` starts a new one, with its folder's read and write permissions.
+- An account that isn't in /etc/passwd goes by `uid:NUMBER`.
