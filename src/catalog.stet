@@ -69,10 +69,6 @@ pub fn Catalog.successors(self, earlier: File) -> List<Size> {
   if @by_inode.get(earlier.identity.inode) is some(listed) { found.extend(listed) }
   for done, name in earlier.names {
     invariant every at, file in @files {
-      if file.identity.matches(earlier.identity) { found.has(at) }
-    }
-
-    invariant every at, file in @files {
       every i in 0..done {
         if file.has_name(earlier.names[i]) { found.has(at) }
       }

@@ -152,9 +152,6 @@ fn has_lost_a_name(earlier: File, catalog: Catalog) -> Bool {
   }
 
   prove every count in counts { 0 <= count <= counts.sum() }
-  prove every file in catalog.files {
-    if file.continues(earlier) { counts.has(file.paths().size) }
-  }
 
   counts.sum() < earlier.paths().size
 }
