@@ -73,7 +73,7 @@ and 2,000 reservations, a run takes about half a second and 210 MB.
 These are proved of the registry's rules, for any list of files that they're given:
 - A file is never held by two people. It's refused exactly when it's protected for someone else.
 - Every file that has a reserved drawing's identity, or one of its names, is protected for its holder.
-  So if two do, both are.
+  So if two do, both are. A symbolic link that's been pointed at another file doesn't count.
 - Comparing the registry with the folders only stops protecting a file by handing that on to one with
   its identity, its name or its contents.
 - While a drawing is still there with as many names, no other file is drawn in unless it has the
