@@ -324,6 +324,112 @@ test "a file that the survey didn't see is never called free" with scenarios {
   })
 }
 
+// A firm that issues a drawing by moving it over last month's. Ann has reserved /wip/deck.
+fn before_issuing(scene: fn()) {
+  files: List<(Str, [u8])> = [
+    ("/wip/deck", "deck"),
+    ("/wip/pier", "pier"),
+    ("/issued/deck", "last month's deck"),
+    ("/issued/road", "road"),
+    ("/reg/.keep", ""),
+  ]
+  scenarios.run(main, autostart: false, settings: ["DIBS_REGISTRY=/reg"], files: files, () => {
+    expect run_command("track /wip /issued").exit_code == 0
+    expect ann("reserve /wip/deck") == said("reserved /wip/deck for ann (#1)")
+    scene()
+  })
+}
+
+// The simulated disk keeps no times of birth, so a new file that reused the inode of one of these
+// would pass for it. A link outside the folders keeps each inode in use.
+fn keep_inodes(paths: [Path]) {
+  on_disk(() => for at, path in paths { file_details.make_hard_link(path, "/kept{at}") })
+}
+
+test "a drawing that's saved and moved over an older file stays protected" with scenarios {
+  before_issuing(() => {
+    save("/wip/deck", "deck, wider")
+    rename("/wip/deck", "/issued/deck")
+    for command in ["check", "reserve"] {
+      expect bob("{command} /issued/deck") == CommandResult {
+        exit_code: 1,
+        stderr: "dibs: /issued/deck: reserved by ann (#1)\n"
+          + "dibs: warning: the evidence for ann's drawing (#1) fits /issued/deck and the missing "
+          + "/wip/deck. Each stays protected until `dibs decide -n 1 FILE`\n",
+      }
+    }
+
+    expect ann("decide /issued/deck").exit_code == 0
+    expect bob("status").stderr == ""
+  })
+}
+
+test "a drawing that's moved over a neighbor and then saved stays protected" with scenarios {
+  before_issuing(() => {
+    keep_inodes(["/wip/pier"])
+    rename("/wip/deck", "/wip/pier")
+    save("/wip/pier", "deck, wider")
+    expect bob("reserve /wip/pier").exit_code == 1
+    expect bob("reserve /issued/deck") == said("reserved /issued/deck for bob (#2)")
+  })
+}
+
+test "a drawing that's moved over a file on another disk is followed" with scenarios {
+  before_issuing(() => {
+    save("/issued/road", "deck")
+    on_disk(() => io.remove("/wip/deck"))
+    expect bob("reserve /issued/road") == refused("/issued/road: reserved by ann (#1)")
+    expect status() == ["#1 ann", "  /issued/road (moved from /wip/deck)"]
+    expect bob("status").stderr == ""
+  })
+}
+
+test "a drawing that's moved over someone else's on another disk is held by neither"
+    with scenarios {
+  before_issuing(() => {
+    _ = bob("reserve /issued/road")
+    save("/issued/road", "deck")
+    on_disk(() => io.remove("/wip/deck"))
+    for result in [ann("check /issued/road"), bob("check /issued/road")] {
+      expect result.exit_code == 1
+      expect result.stderr.contains("/issued/road fits both ann's drawing (#1) and bob's (#2)")
+    }
+  })
+}
+
+test "files that are saved beside a plain rename stay free" with scenarios {
+  before_issuing(() => {
+    keep_inodes(["/wip/pier"])
+    rename("/wip/deck", "/wip/deck2")
+    save("/wip/pier", "pier, taller")
+    save("/issued/deck", "last month's deck, mended")
+    expect bob("reserve /wip/pier /issued/deck")
+      == said("reserved /wip/pier for bob (#2)\nreserved /issued/deck for bob (#3)")
+  })
+}
+
+test "removing a drawing doesn't cost a neighbor the one that they've just saved" with scenarios {
+  before_issuing(() => {
+    _ = bob("reserve /wip/pier")
+    keep_inodes(["/wip/deck", "/wip/pier"])
+    on_disk(() => io.remove("/wip/deck"))
+    save("/wip/pier", "pier, taller")
+    save("/issued/road", "road, longer")
+    expect bob("check /wip/pier /issued/road") == said("/wip/pier is yours\n/issued/road is free")
+    expect bob("status").stderr.contains("ann's drawing (#1) is missing from /wip/deck")
+  })
+}
+
+test "a neighbor that's saved after a drawing was seen to be missing stays free" with scenarios {
+  before_issuing(() => {
+    keep_inodes(["/wip/deck"])
+    on_disk(() => io.remove("/wip/deck"))
+    _ = status()
+    save("/wip/pier", "pier, taller")
+    expect bob("check /wip/pier") == said("/wip/pier is free")
+  })
+}
+
 table Rival      | arguments: Str {
   ann_reserves   | "DIBS_USER=ann reserve /p/a"
   bob_reserves   | "DIBS_USER=bob reserve /q/hard"

@@ -79,6 +79,25 @@ if [ "$(stat -c %W bridge/final/pier.dwg)" != 0 ]; then
   expect_exit 0 bob check bridge/final/pier.dwg
 fi
 
+# A drawing is saved, and issued over last month's.
+echo arch > bridge/arch.dwg
+echo "last month's arch" > tunnel/arch.dwg
+echo wall > tunnel/wall.dwg
+expect_exit 0 ann reserve bridge/arch.dwg
+save bridge/arch.dwg
+mv bridge/arch.dwg tunnel/arch.dwg
+expect_anns tunnel/arch.dwg
+expect_exit 0 ann decide tunnel/arch.dwg
+
+# It's moved over a neighbor and then saved, which on ext4 gives it the neighbor's inode.
+if [ "$(stat -c %W tunnel/wall.dwg)" != 0 ]; then
+  sleep 0.1
+  mv tunnel/arch.dwg tunnel/wall.dwg
+  save tunnel/wall.dwg
+  expect_anns tunnel/wall.dwg
+  expect_exit 0 ann decide tunnel/wall.dwg
+fi
+
 # A name needn't be UTF-8.
 odd=$(printf 'tunnel/\377 odd.dwg')
 mv bridge/final/deck.dwg "$odd"
