@@ -52,6 +52,65 @@ pub spec fn is_still_there(earlier: File, files: [File]) -> Bool {
   }
 }
 
+// When a drawing has just vanished, a file that the last run didn't see is protected if it has the
+// contents. So is one that's near, unless it's a reserved drawing's save. It makes no difference
+// whether some other file had that name before.
+pub spec fn protects_where_it_went(
+  before: Reservation,
+  after: Reservation,
+  files: [File],
+  listing: [File],
+  reservations: [Reservation],
+) -> Bool {
+  every trace in before.traces {
+    every file in files {
+      if has_just_vanished(trace, files) and is_unseen(file, listing) {
+        if file.has_same_contents(trace.file)
+            or (lies_near(file, trace.file) and not continues_reserved(file, reservations)) {
+          after.protects(file.identity)
+        }
+      }
+    }
+  }
+}
+
+// Whatever has become of this reservation's drawing, it doesn't draw in another one that was saved
+// with contents of its own.
+pub spec fn leaves_saves_alone(
+  before: Reservation,
+  after: Reservation,
+  reservations: [Reservation],
+) -> Bool {
+  every found in after.traces {
+    if continues_reserved(found.file, reservations) {
+      before.points_to(found.file)
+        or any trace in before.traces { found.file.has_same_contents(trace.file) }
+    }
+  }
+}
+
+pub spec fn has_just_vanished(trace: Trace, files: [File]) -> Bool {
+  not trace.is_missing
+    and (any name in trace.file.names { not name.is_symlink })
+    and every file in files { not file.continues(trace.file) }
+}
+
+pub spec fn is_unseen(file: File, listing: [File]) -> Bool {
+  every earlier in listing { not file.identity.matches(earlier.identity) }
+}
+
+pub spec fn lies_near(file: File, earlier: File) -> Bool {
+  any name in file.names {
+    any gone in earlier.names { not gone.is_symlink and name.is_near(gone) }
+  }
+}
+
+pub spec fn continues_reserved(file: File, reservations: [Reservation]) -> Bool {
+  any each in reservations {
+    any trace in each.traces { not trace.is_missing and file.continues(trace.file) }
+  }
+}
+
 // Nothing here ever chooses between two files. Each one that fits gets a trace, and a trace that no
 // file continues is kept, in case its file comes back.
 pub fn follow(before: Reservation, scene: Scene) -> Reservation {

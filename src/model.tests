@@ -27,6 +27,8 @@ type Step =
   | save(Place)
   | save_with_backup(Place, backup: Place, is_seen_halfway: Bool)
   | remove(Place)
+  | remove_during_save(Place, saved: Place)
+  | rename_during_save(from: Place, to: Place, saved: Place)
   | wait
 
 // `is_involved` means that it has ever been near enough to a reserved drawing to be suspected.
@@ -91,7 +93,18 @@ fn Firm.run(edit self) {
 
 fn Firm.take_out(edit self, place: Place) -> Stored? { @files.swap_remove(place) }
 
-// A drawing's names are only made where there's room, but a rename may land on another file.
+fn Firm.is_reserved(self, place: Place) -> Bool {
+  identity = @seen(@files.get(place) else return false).identity
+  @registry.reservations.any(each => each.protects(identity))
+}
+
+fn Firm.holder(self, place: Place) -> Drafter? {
+  identity = @seen(try @files.get(place)).identity
+  Drafter.all.first_where(drafter => @registry.is_held_by(drafter.name, identity))
+}
+
+// A new file or a copy is only made where there's room, but a move may land on another file. One
+// that's also saved doesn't land on a reserved file, since that's taken for the file's own save.
 fn Firm.apply(edit self, step: Step) {
   match step {
     :reserve(drafter, place) => {
@@ -116,11 +129,11 @@ fn Firm.apply(edit self, step: Step) {
       }
     }
     :rename(from, to) => @files[to] = @take_out(from) else return
-    :move_between_disks(from, to) => if not @files.has(to) {
+    :move_between_disks(from, to) => {
       stored = @take_out(from) else return
       @files[to] = Stored { ..@saved(stored), contents: stored.contents }
     }
-    :rename_and_save(from, to) => if is_near(from, to) and not @files.has(to) {
+    :rename_and_save(from, to) => if is_near(from, to) and not @is_reserved(to) {
       @files[to] = @saved(@take_out(from) else return)
     }
     :save(place) => @files[place] = @saved(@files.get(place) else return)
@@ -131,6 +144,18 @@ fn Firm.apply(edit self, step: Step) {
       @files[place] = @saved(stored)
     }
     :remove(place) => _ = @take_out(place)
+    :remove_during_save(place, saved) => if place != saved and @files.has(saved) {
+      holder = @holder(saved)
+      if @is_reserved(place) and is_near(place, saved) { @involved_places.add(saved) }
+      @apply(:remove(place))
+      @apply(:save(saved))
+      @run()
+      if holder is not none { expect @holder(saved) == holder }
+    }
+    :rename_during_save(from, to, saved) => if not @files.has(to) and saved != to {
+      @apply(:rename(from, to))
+      @apply(:save(saved))
+    }
     :wait => @now += 1h
   }
 }

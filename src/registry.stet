@@ -2,7 +2,10 @@
 import bytes { Bytes }
 import ./catalog { Catalog }
 import ./files { File, Identity, is_within }
-import ./follow { Scene, follow, keeps_every_candidate, leaves_copies_free, protects_all_that_fit }
+import ./follow {
+  Scene, follow, keeps_every_candidate, leaves_copies_free, leaves_saves_alone,
+  protects_all_that_fit, protects_where_it_went,
+}
 import ./reservation { Person, Reservation, Trace }
 
 pub type Registry {
@@ -56,6 +59,14 @@ pub fn Registry.reconcile(edit self, catalog: Catalog, now: Moment) {
     protects_all_that_fit(before, @reservations[at], catalog.files)
       and keeps_every_candidate(before, @reservations[at], catalog.files)
       and leaves_copies_free(before, @reservations[at], catalog.files)
+  }
+
+  claim every at, before in old @reservations {
+    protects_where_it_went(before, @reservations[at], catalog.files, @listing, old @reservations)
+  }
+
+  claim every at, before in old @reservations {
+    leaves_saves_alone(before, @reservations[at], old @reservations)
   }
 
   scene = Scene(catalog, @listing, now)
