@@ -80,21 +80,22 @@ pub fn Catalog.successors(self, earlier: File) -> List<Size> {
   found.filter(at => @files[at].continues(earlier))
 }
 
-// Returns the positions of the files that continue none of those in an earlier listing.
+// Returns the positions of the files whose identity isn't in an earlier listing. It makes no
+// difference whether their names are.
 pub fn Catalog.newcomers(self, listing: [File]) -> List<Size> {
-  claim every at in result {
-    at < @files.size and every earlier in listing { not @files[at].continues(earlier) }
+  claim every at in result { at < @files.size }
+  claim every at, file in @files {
+    result.has(at) == every earlier in listing { not file.identity.matches(earlier.identity) }
   }
 
   var known = Set<Size>()
   for done, earlier in listing {
-    invariant every i in 0..done {
-      every at, file in @files {
-        if file.continues(listing[i]) { known.has(at) }
-      }
+    invariant every at, file in @files {
+      known.has(at) == any i in 0..done { file.identity.matches(listing[i].identity) }
     }
 
-    known.extend(@successors(earlier))
+    listed = @by_inode.get(earlier.identity.inode) else continue
+    known.extend(listed.filter(at => @files[at].identity.matches(earlier.identity)))
   }
 
   var found = List<Size>()

@@ -6,7 +6,7 @@ test "successors are found by identity, by path and by a renamed folder" {
   expect catalog.successors(file(9, "/p/z")).is_empty()
 }
 
-test "a file that was renamed or saved isn't a newcomer" {
+test "a file is a newcomer if it has replaced another, but not if it was only renamed" {
   catalog = Catalog([file(1, "/p/renamed"), file(3, "/p/saved"), file(4, "/p/new")])
-  expect catalog.newcomers([file(1, "/p/a"), file(2, "/p/saved")]) == [2]
+  expect catalog.newcomers([file(1, "/p/a"), file(2, "/p/saved")]) == [1, 2]
 }

@@ -10,14 +10,40 @@ const longest_save = 1m
 // The folders as they are now, set beside the last run's listing.
 pub type Scene {
   pub readonly catalog: read Catalog,
-  newcomers: List<Size>,  // the files that the listing has under no identity and no name of theirs
+  pub readonly listing: [File],
+  pub readonly reservations: [Reservation],  // as the last run left them
+  newcomers: List<Size>,  // the files whose identity the listing doesn't have
+  reserved: Set<Size>,  // the files that continue a reserved one, as its save does
   known_digests: Set<Digest>,  // the contents that the listing has
   now: Moment,
 }
+  claim every at in @newcomers { at < @catalog.files.size }
+  claim every at, file in @catalog.files { @newcomers.has(at) == is_unseen(file, @listing) }
+  claim every at, file in @catalog.files {
+    @reserved.has(at) == continues_reserved(file, @reservations)
+  }
 
-pub fn Scene.new(catalog: Catalog, listing: [File], now: Moment) -> Scene {
+pub fn Scene.new(
+  catalog: Catalog,
+  listing: [File],
+  reservations: [Reservation],
+  now: Moment,
+) -> Scene {
+  claim result.catalog.files == catalog.files
+  claim result.listing == listing and result.reservations == reservations
+
+  present = reservations.flat_map(each => each.traces.filter(trace => not trace.is_missing))
+  reserved = Set.of(present.flat_map(trace => catalog.successors(trace.file)))
   known_digests = Set.of(listing.filter_map(file => file.digest))
-  Scene { catalog, newcomers: catalog.newcomers(listing), known_digests, now }
+  Scene {
+    catalog,
+    listing,
+    reservations,
+    newcomers: catalog.newcomers(listing),
+    reserved,
+    known_digests,
+    now,
+  }
 }
 
 // Every file that has the drawing's identity or one of its names is protected, however many do.
@@ -64,14 +90,25 @@ pub spec fn protects_where_it_went(
 ) -> Bool {
   every trace in before.traces {
     every file in files {
-      if has_just_vanished(trace, files) and is_unseen(file, listing) {
-        if file.has_same_contents(trace.file)
-            or (lies_near(file, trace.file) and not continues_reserved(file, reservations)) {
-          after.protects(file.identity)
-        }
+      if may_have_become(trace, file, files, listing, reservations) {
+        after.protects(file.identity)
       }
     }
   }
+}
+
+pub spec fn may_have_become(
+  trace: Trace,
+  file: File,
+  files: [File],
+  listing: [File],
+  reservations: [Reservation],
+) -> Bool {
+  opaque
+  has_just_vanished(trace, files)
+    and is_unseen(file, listing)
+    and (file.has_same_contents(trace.file)
+      or (lies_near(file, trace.file) and not continues_reserved(file, reservations)))
 }
 
 // Whatever has become of this reservation's drawing, it doesn't draw in another one that was saved
@@ -96,6 +133,7 @@ pub spec fn has_just_vanished(trace: Trace, files: [File]) -> Bool {
 }
 
 pub spec fn is_unseen(file: File, listing: [File]) -> Bool {
+  opaque
   every earlier in listing { not file.identity.matches(earlier.identity) }
 }
 
@@ -106,6 +144,7 @@ pub spec fn lies_near(file: File, earlier: File) -> Bool {
 }
 
 pub spec fn continues_reserved(file: File, reservations: [Reservation]) -> Bool {
+  opaque
   any each in reservations {
     any trace in each.traces { not trace.is_missing and file.continues(trace.file) }
   }
@@ -118,17 +157,38 @@ pub fn follow(before: Reservation, scene: Scene) -> Reservation {
   claim protects_all_that_fit(before, result, scene.catalog.files)
   claim keeps_every_candidate(before, result, scene.catalog.files)
   claim leaves_copies_free(before, result, scene.catalog.files)
+  claim protects_where_it_went(
+    before, result, scene.catalog.files, scene.listing, scene.reservations,
+  )
+  claim leaves_saves_alone(before, result, scene.reservations)
 
   files = scene.catalog.files
   present = fitting(before, scene)
     .map(at => Trace { file: files[at], change: latest_change(before, files[at]) })
+  prove every at, file in files {
+    if before.points_to(file) or any trace in before.traces { lookalikes(trace, scene).has(at) } {
+      any found in present { found.file == file }
+    }
+  }
+
+  prove every found in present {
+    any at, file in files {
+      found.file == file
+        and (before.points_to(file)
+          or any trace in before.traces { lookalikes(trace, scene).has(at) })
+    }
+  }
+
   missing = before.traces
     .filter(
       trace => scene.catalog.successors(trace.file).is_empty()
         and not has_moved_by_copy(trace, scene)
     )
     .map(trace => Trace { ..trace, is_missing: true })
+  prove every found in missing { before.points_to(found.file) }
   traces = present + missing
+  prove every found in present { traces.has(found) }
+  prove every found in traces { present.has(found) or before.points_to(found.file) }
   is_split = traces.size > 1
     and (before.is_split or before.traces.any(trace => has_split(trace.file, present)))
   Reservation { ..before, traces, vacancies: vacancies(before, traces, scene.now), is_split }
@@ -136,14 +196,18 @@ pub fn follow(before: Reservation, scene: Scene) -> Reservation {
 
 // Returns the positions of the files that the reservation's evidence fits.
 fn fitting(before: Reservation, scene: Scene) -> List<Size> {
+  claim every at in result { at < scene.catalog.files.size }
   claim every at, file in scene.catalog.files {
     result.has(at)
       == (before.points_to(file) or any trace in before.traces { lookalikes(trace, scene).has(at) })
   }
 
+  claim every trace in before.traces { has_every_heir(result, trace, scene) }
+
   catalog = scene.catalog
   var positions = Set<Size>()
   for done, trace in before.traces {
+    invariant every i in 0..done { has_every_heir(positions.keys(), before.traces[i], scene) }
     invariant every at, file in catalog.files {
       positions.has(at) == any i in 0..done {
         file.continues(before.traces[i].file) or lookalikes(before.traces[i], scene).has(at)
@@ -155,6 +219,7 @@ fn fitting(before: Reservation, scene: Scene) -> List<Size> {
   }
 
   for done, vacancy in before.vacancies {
+    invariant every trace in before.traces { has_every_heir(positions.keys(), trace, scene) }
     invariant every at, file in catalog.files {
       positions.has(at)
         == ((any trace in before.traces {
@@ -168,21 +233,43 @@ fn fitting(before: Reservation, scene: Scene) -> List<Size> {
   positions.keys()
 }
 
+// Whether `positions` has every file that a vanished drawing may have become.
+spec fn has_every_heir(positions: [Size], trace: Trace, scene: Scene) -> Bool {
+  every at, file in scene.catalog.files {
+    if may_have_become(trace, file, scene.catalog.files, scene.listing, scene.reservations) {
+      positions.has(at)
+    }
+  }
+}
+
 // When a name vanishes, these are the new files that the drawing could have become. A move to
 // another disk keeps only its contents. A rename and then a save keeps nothing, but is probably
-// near.
+// near. A file that has replaced a reserved drawing is taken for its save, so being near isn't
+// enough.
 fn lookalikes(trace: Trace, scene: Scene) -> List<Size> {
   claim if is_still_there(trace.file, scene.catalog.files) { result.is_empty() }
+  claim every at in result { at < scene.catalog.files.size }
+  claim has_every_heir(result, trace, scene)
+  claim every at, file in scene.catalog.files {
+    if result.has(at) and continues_reserved(file, scene.reservations) {
+      file.has_same_contents(trace.file)
+    }
+  }
 
   if not has_lost_a_name(trace.file, scene.catalog) { return [] }
   if trace.is_missing { return restorations(trace.file, scene) }
   vanished = trace.file.names.filter(
     name => not name.is_symlink and scene.catalog.with_name(name).is_empty()
   )
+  prove if has_just_vanished(trace, scene.catalog.files) {
+    every name in trace.file.names { name.is_symlink or vanished.has(name) }
+  }
+
   scene.newcomers.filter(at => {
     file = scene.catalog.files[at]
     file.has_same_contents(trace.file)
-      or file.names.any(name => vanished.any(gone => name.is_near(gone)))
+      or (file.names.any(name => vanished.any(gone => name.is_near(gone)))
+        and not scene.reserved.has(at))
   })
 }
 
@@ -203,6 +290,9 @@ fn has_moved_by_copy(trace: Trace, scene: Scene) -> Bool {
 // A rename loses none, since it gives the file another.
 fn has_lost_a_name(earlier: File, catalog: Catalog) -> Bool {
   claim if is_still_there(earlier, catalog.files) { not result }
+  claim if every file in catalog.files { not file.continues(earlier) } {
+    result == any name in earlier.names { not name.is_symlink }
+  }
 
   successors = Set.of(catalog.successors(earlier)).keys()
   counts = successors.map(at => catalog.files[at].paths().size)

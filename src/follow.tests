@@ -7,7 +7,7 @@ fn reserved(drawing: File) -> Reservation {
 // The last run saw the reservation's own files, and the drawing /p/old.
 fn Reservation.after(self, found: List<File>, at: Duration = 0s) -> Reservation {
   listing = @traces.filter(trace => not trace.is_missing).map(trace => trace.file)
-  follow(self, Scene(Catalog(found), listing + [file(50, "/p/old", 5)], @since + at))
+  follow(self, Scene(Catalog(found), listing + [file(50, "/p/old", 5)], [self], @since + at))
 }
 
 // The inode of each file that's protected, with a ? if it's missing.
@@ -97,9 +97,25 @@ test "after a rename and a save, each new file that's near is protected" {
 
 test "no file is suspected that was already there, came later, or came beside a plain rename" {
   drawing = reserved(file(1, "/p/a"))
-  expect drawing.after([file(51, "/p/old")]).summary() == "1?"
+  expect drawing.after([file(50, "/p/old")]).summary() == "1?"
+  expect drawing.after([file(50, "/p/renamed")]).summary() == "1?"
   expect drawing.after([]).after([file(2, "/p/b")]).summary() == "1?"
   expect drawing.after([file(1, "/p/b"), file(2, "/p/c")]).summary() == "1"
+}
+
+test "a file that has replaced another is suspected as a new one is" {
+  expect reserved(file(1, "/p/a")).after([file(51, "/p/old")]).summary() == "51 1?"
+  expect reserved(file(1, "/q/old")).after([file(51, "/p/old")]).summary() == "51 1?"
+  expect reserved(file(1, "/q/a")).after([file(51, "/p/old")]).summary() == "1?"
+  expect reserved(file(1, "/q/a", 7)).after([]).after([file(51, "/p/old", 7)]).summary() == "51 1?"
+
+  linked = reserved(file(1, "/p/a /q/z"))
+  expect linked.after([file(1, "/q/z"), file(51, "/p/old")]).summary() == "1 51"
+}
+
+test "a neighbor that's saved isn't suspected if a split leaves the drawing as many names" {
+  found = [file(1, "/q/y"), file(2, "/p/a"), file(51, "/p/old")]
+  expect reserved(file(1, "/p/a /p/z")).after(found).summary() == "1 2"
 }
 
 test "a move to another disk is followed by the contents" {

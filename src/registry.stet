@@ -69,7 +69,7 @@ pub fn Registry.reconcile(edit self, catalog: Catalog, now: Moment) {
     leaves_saves_alone(before, @reservations[at], old @reservations)
   }
 
-  scene = Scene(catalog, @listing, now)
+  scene = Scene(catalog, @listing, @reservations, now)
   @reservations = @reservations.map(each => follow(each, scene))
 }
 

@@ -36,6 +36,32 @@ test "when two people's drawings swap names, nobody holds either until both deci
   expect registry.is_held_by("ann", identity(1)) and registry.is_held_by("bob", identity(2))
 }
 
+// Ann has reserved /p/a, and Bob /p/b.
+fn neighbors() -> Registry {
+  var registry = Registry {}
+  _ = registry.reserve("ann", file(1, "/p/a", 1), now)
+  _ = registry.reserve("bob", file(2, "/p/b", 2), now)
+  registry.remember([file(1, "/p/a", 1), file(2, "/p/b", 2)])
+  registry
+}
+
+test "a save of a reserved drawing isn't drawn in when its neighbor vanishes, even with a backup" {
+  var registry = neighbors()
+  backups = each(List<File>(), [file(2, "/p/b.bak", 2)])
+  registry.reconcile(Catalog([file(3, each("/p/b", "/p2/b"), 3)] + backups), now)
+  expect registry.is_held_by("bob", identity(3))
+  expect registry.reservations[0].is_missing()
+}
+
+test "a new file at a reserved drawing's vacant name has replaced nothing, so it may be a neighbor" {
+  var registry = neighbors()
+  halfway = [file(1, "/p/a", 1)] + each(List<File>(), [file(2, "/p/b.bak", 2)])
+  registry.reconcile(Catalog(halfway), now)
+  registry.remember(halfway)
+  registry.reconcile(Catalog([file(3, "/p/b", 3)] + halfway[1..]), now)
+  expect registry.reservations.all(reservation => reservation.protects(identity(3)))
+}
+
 test "only the holder releases, unless it's forced, and a number isn't used again" {
   var registry = Registry {}
   _ = registry.reserve("ann", file(1, "/p/a"), now)
