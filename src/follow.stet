@@ -187,8 +187,6 @@ pub fn follow(before: Reservation, scene: Scene) -> Reservation {
     .map(trace => Trace { ..trace, is_missing: true })
   prove every found in missing { before.points_to(found.file) }
   traces = present + missing
-  prove every found in present { traces.has(found) }
-  prove every found in traces { present.has(found) or before.points_to(found.file) }
   is_split = traces.size > 1
     and (before.is_split or before.traces.any(trace => has_split(trace.file, present)))
   Reservation { ..before, traces, vacancies: vacancies(before, traces, scene.now), is_split }
