@@ -39,6 +39,16 @@ assert dibs("bob", "reserve", *moved, code=1).stderr.count("reserved by ann") ==
 dibs("bob", "check", f"projects/new/{RESERVED}/plan.dwg")
 status = dibs("bob", "status")
 assert status.stdout.count("(saved by replacement)") == RESERVED and status.stderr == ""
+
+# One reserved drawing vanishes just as 1,999 others with its name are saved. Only those that nobody
+# has reserved are suspected.
+os.remove(moved[0])
+for number in range(1, 2 * RESERVED):
+    save(f"projects/new/{number}/plan.dwg", f"revision of {number}")
+
+assert dibs("bob", "status").stdout.count("(appeared when a name vanished)") == RESERVED
+dibs("bob", "check", f"projects/new/{2 * RESERVED}/plan.dwg")
+save(moved[0], "put back")
 dibs("ann", "decide", moved[0])
 dibs("ann", "release", *moved)
 assert dibs("bob", "status").stdout == "nothing is reserved\n"
