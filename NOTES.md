@@ -1,23 +1,27 @@
 # Notes
 
 ## Open questions
-- **Who is "someone" that decides?** Here it's the reservation's holder, or anyone who adds `--force`, as when the holder is on leave.
-- **Must the program stop a save?** Here it doesn't. A reservation is an agreement that the program records and answers for, and it never changes a drawing or its permissions.
+- **Whose is a new file at a reserved name that the last run found vacant?** A run can come in the middle of Bob's save. If Ann's drawing then vanishes from that folder before the next run, the new file could be either's. It has replaced nothing, so rules 2 and 4 outrank rule 10: it's protected for both, until one gives way.
 
 ## Rules that must always hold
 1. Two paths to the same drawing are never held by different people.
-2. My reservation follows my drawing through links, renames and saves that replace the file.
+2. My reservation follows my drawing through links, renames and saves that replace the file. README.md gives the histories that can't be followed.
 3. A true copy of a reserved drawing is free to reserve.
 4. When the evidence fits two files, both stay protected until someone decides.
 5. My reservation never ends or changes hands unless someone asks for that, even if the drawing vanishes, the power fails or two of us run the command at once.
 6. When a save splits two hard-linked names of my drawing apart, I'm warned.
-7. The program never changes a drawing.
+7. The program never changes a drawing, and never stops a save.
+8. Moving my drawing over an unreserved file protects it as well as moving it to a fresh name does.
+9. While my drawing keeps as many names, saves of other drawings never draw them into my reservation.
+10. Removing my drawing never costs someone else the reserved drawing that they've just saved with changes of their own.
 
 ## Other rules
 - Reserving a drawing that's already yours succeeds, and changes nothing. Reservations don't expire, and their numbers aren't used again.
 - Of several files on one command line, each succeeds or fails by itself. The exit code is the worst.
 - Only splits of reserved drawings are reported. A symbolic link that a save replaces with a file counts as one. Linking the names again ends the split.
 - A reservation that's in doubt can't be released by a file's name, so that freeing a backup doesn't free the drawing. Use `decide`, or `release -n`.
+- Every file that a reservation protects counts as a reserved drawing when it's replaced, even one that's only a candidate, or is the same person's.
+- A file that the last run saw isn't new, wherever it's moved.
 - Removing one of two candidates isn't a decision. It's listed as missing, and is protected again if it comes back.
 - A name that a drawing has lost is watched until a run finds it still vacant a minute later, since a save may be under way. A file that arrives there sooner is protected too.
 - A symbolic link that's pointed at another file doesn't take the reservation with it. The folders are walked without following links, so a folder that one leads to has to be tracked itself.

@@ -62,11 +62,24 @@ hash of its contents. Every command first compares those with the folders.
 | One file fits two people's reservations, as when one drawing is moved over another | It warns, and nobody holds the file until one of them gives way. |
 | Nothing fits | It warns that the drawing is missing, and keeps the reservation. |
 
+A file is new if the last run didn't see its identity, whether it's under a fresh name or has replaced
+another file. So a drawing that's moved over an older one is protected as it is under a fresh name.
+- **The price:** the folders can't tell that move from a save of the older file. So if an unreserved
+  drawing is saved just as yours vanishes, in the same folder or under the same name in another, it's
+  protected for you until you `decide`.
+- **The exception:** a file that has replaced another reserved drawing is taken for that drawing's
+  save. It fits yours too only if it has your drawing's contents, and then neither of you holds it. If
+  you save your drawing and move it over a reserved one, yours is reported as missing.
+- **The limit:** a file that's overwritten in place, as by `cp`, keeps its identity and isn't new. Where
+  no time of birth can be read, nor is a file that reuses an inode which the last run saw.
+
 It only sees the folders when it runs, and some histories leave no evidence. If a drawing moves to
 another folder, gets another name and is saved, all between two runs, it's reported as missing. If
 it's renamed and saved, and a new file takes its old name, the reservation goes to that new file.
 `decide -n` mends both, and running `dibs status` from cron makes them rare. With 200,000 drawings
-and 2,000 reservations, a run takes about half a second and 210 MB.
+and 2,000 reservations, a run takes about half a second and 210 MB. Each drawing that has vanished is
+compared with each new file, so if those 2,000 vanish just as all the others are replaced, that run
+takes about half a minute.
 
 ## What's proved, and what's tested
 
@@ -78,13 +91,19 @@ These are proved of the registry's rules, for any list of files that they're giv
   its identity, its name or its contents.
 - While a drawing is still there with as many names, no other file is drawn in unless it has the
   drawing's identity or one of its names. So a copy stays free.
+- When a drawing has just vanished altogether, every new file that has its contents is protected. So
+  is every new file in its folder or with its name, unless that has replaced a reserved drawing.
+- A file that has replaced a reserved drawing is never drawn into another reservation, unless it has
+  contents, an identity or a name that the other one knows.
 - Only `release` ends a reservation, and none ever changes hands. Only the holder can release or
   decide one, unless it's forced.
 
 These are only tested:
 - Reading identities, names and contents from the disk, and matching a path to its file.
-- Which new files are protected when a name vanishes, and how long a vacant name is watched. A model
-  tries these on random histories.
+- The comparisons of two folders, two file names and two hashes, which the proofs share with the code.
+- Which new files are protected when a drawing loses only some of its names or was already missing,
+  that files elsewhere stay free when one vanishes, and how long a vacant name is watched. A model
+  tries most of these on random histories.
 - The warnings, including the one for a split, and all other output.
 - That commands take turns, and that the registry survives a kill, a power cut or a failing disk.
 - Closed folders are tested on a simulated disk alone, and sharing between real accounts isn't tested.
