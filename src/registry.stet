@@ -14,6 +14,14 @@ pub type Registry {
   pub readonly listing: List<File> = [],  // every file that the last run saw
   next_number: Int = 1,
 }
+  // No two reservations have the same number, and no number is given out again. The first of these
+  // compares only neighbors, since it's tested whenever the registry is read.
+  claim every at in 1..@reservations.size {
+    @reservations[at - 1].number < @reservations[at].number
+  }
+  claim every each in @reservations { each.number < @next_number }
+  claim every method { @next_number >= old @next_number }
+
   // Only a release ends a reservation, and nothing gives one to somebody else.
   claim every method except [release] {
     @reservations.size >= (old @reservations).size and every at, before in old @reservations {
@@ -31,6 +39,15 @@ pub type Refusal =
   | has_reserved(Reservation)
 
 pub fn Registry.new() -> Registry { Registry {} }
+
+// A number means one reservation.
+pub proof fn numbers_are_unique(registry: Registry) {
+  claim every i, first in registry.reservations {
+    every j, second in registry.reservations {
+      if i < j { first.number < second.number }
+    }
+  }
+}
 
 // `folder` is absolute, with links resolved.
 pub fn Registry.track(edit self, folder: Str) { @folders.push_unique(folder) }
@@ -110,12 +127,19 @@ spec fn is_same_but_for_digests(before: Reservation, after: Reservation) -> Bool
 pub fn Registry.obstacle(self, person: Person, identity: Identity) -> Reservation? {
   claim (result is none)
     == every each in @reservations { each.holder == person or not each.protects(identity) }
+  claim if result is some(other) {
+    @reservations.has(other) and other.holder != person and other.protects(identity)
+  }
 
   @reservations.first_where(each => each.holder != person and each.protects(identity))
 }
 
 // Whether the file is reserved for this person and for nobody else.
 pub fn Registry.is_held_by(self, person: Person, identity: Identity) -> Bool {
+  claim result
+    == ((any own in @reservations { own.holder == person and own.protects(identity) })
+      and every other in @reservations { other.holder == person or not other.protects(identity) })
+
   @reservations.any(each => each.protects(identity)) and @obstacle(person, identity) is none
 }
 
@@ -136,6 +160,18 @@ spec fn has_no_clash(reservations: [Reservation]) -> Bool {
   }
 }
 
+// Whether a reservation knows this file, and nothing of any other.
+spec fn is_just_for(reservation: Reservation, file: File) -> Bool {
+  reservation.traces == [Trace { file }]
+    and reservation.vacancies.is_empty()
+    and not reservation.is_split
+}
+
+// Whether this is the reservation that was asked for, and this person may release or decide it.
+spec fn may_change(person: Person, number: Int, is_forced: Bool, reservation: Reservation) -> Bool {
+  reservation.number == number and (reservation.holder == person or is_forced)
+}
+
 // Returns the reservation's number. Reserving a file that's already yours changes nothing.
 pub fn Registry.reserve(edit self, person: Person, file: File, now: Moment) -> Int {
   claim fails
@@ -144,6 +180,18 @@ pub fn Registry.reserve(edit self, person: Person, file: File, now: Moment) -> I
   claim if fails { identical(self, old self) }
   claim every kept in old @reservations { @reservations.has(kept) }
   claim if has_no_clash(old @reservations) { has_no_clash(@reservations) }
+  claim if (old self).is_held_by(person, file.identity) { identical(self, old self) }
+  claim if succeeds {
+    any own in @reservations {
+      own.number == result and own.holder == person and own.protects(file.identity)
+    }
+  }
+
+  // A new reservation has a new number, and is for this file alone, with all of its names.
+  claim every each in @reservations {
+    (old @reservations).has(each)
+      or (each.number == old @next_number and is_just_for(each, file) and each.holder == person)
+  }
 
   if @obstacle(person, file.identity) is some(other) { fail Refusal.taken(other) }
   if @reservations.first_where(each => each.protects(file.identity)) is some(own) {
@@ -158,19 +206,34 @@ pub fn Registry.reserve(edit self, person: Person, file: File, now: Moment) -> I
 
 // Ends a reservation, and returns it. Only its holder may, unless it's forced.
 pub fn Registry.release(edit self, person: Person, number: Int, is_forced: Bool) -> Reservation {
+  claim succeeds == any each in old @reservations { may_change(person, number, is_forced, each) }
   claim if fails { identical(self, old self) }
   claim every kept in old @reservations {
     @reservations.has(kept) or (kept.number == number and (kept.holder == person or is_forced))
   }
 
   claim every left in @reservations { (old @reservations).has(left) }
+  claim if succeeds {
+    every left in @reservations { left.number != number }
+  }
 
+  claim if succeeds { result.number == number and (old @reservations).has(result) }
+
+  proof numbers_are_unique(self)
   @reservations.remove(@position_to_change(person, number, is_forced))
 }
 
 // Settles which file a reservation is for, and so frees any others. It may be a file that the
 // evidence didn't point to, as long as that isn't someone else's.
 pub fn Registry.decide(edit self, person: Person, number: Int, file: File, is_forced: Bool) {
+  claim succeeds == any each in old @reservations {
+    may_change(person, number, is_forced, each)
+      and ((any trace in each.traces { trace.file.identity == file.identity })
+        or every other in old @reservations {
+          other.holder == each.holder or not other.protects(file.identity)
+        })
+  }
+
   claim if fails { identical(self, old self) }
   claim @reservations.size == (old @reservations).size
   claim every at, before in old @reservations {
@@ -181,11 +244,12 @@ pub fn Registry.decide(edit self, person: Person, number: Int, file: File, is_fo
   }
 
   claim if succeeds {
-    any each in @reservations { each.number == number and each.traces == [Trace { file }] }
+    any each in @reservations { each.number == number and is_just_for(each, file) }
   }
 
   claim if has_no_clash(old @reservations) { has_no_clash(@reservations) }
 
+  proof numbers_are_unique(self)
   at = @position_to_change(person, number, is_forced)
   before = @reservations[at]
 
