@@ -22,6 +22,9 @@ pub type Registry {
   claim every each in @reservations { each.number < @next_number }
   claim every method { @next_number >= old @next_number }
 
+  // The listing says which files are new, so it's only replaced at the end of a run.
+  claim every method except [remember] { @listing == old @listing }
+
   // Only a release ends a reservation, and nothing gives one to somebody else.
   claim every method except [release] {
     @reservations.size >= (old @reservations).size and every at, before in old @reservations {
@@ -71,6 +74,7 @@ pub fn Registry.untrack(edit self, folder: Str) {
 
 // Brings every reservation up to date with the files that are in the folders now.
 pub fn Registry.reconcile(edit self, catalog: Catalog, now: Moment) {
+  claim @folders == old @folders
   claim @reservations.size == (old @reservations).size
   claim every at, before in old @reservations {
     protects_all_that_fit(before, @reservations[at], catalog.files)
@@ -92,13 +96,21 @@ pub fn Registry.reconcile(edit self, catalog: Catalog, now: Moment) {
 
 // The sizes of the reserved drawings. Only a file of such a size can have the contents of one.
 pub fn Registry.sizes(self) -> Set<Int> {
+  claim every each in @reservations {
+    every trace in each.traces { result.has(trace.file.size) }
+  }
+
   Set.of(@reservations.flat_map(each => each.traces.map(trace => trace.file.size)))
 }
 
 // Ends a run, by keeping its files and their digests for the next one to compare with.
 pub fn Registry.remember(edit self, take found: List<File>) {
   claim @reservations.size == (old @reservations).size
-  claim every at, before in old @reservations { is_same_but_for_digests(before, @reservations[at]) }
+  claim every at, before in old @reservations {
+    has_learned_digests(before, @reservations[at], old found)
+  }
+
+  claim @listing == old found and @folders == old @folders
 
   digests = Map.of_pairs(found.filter_map(file => (file.identity, try file.digest)))
   @reservations = @reservations.map(each => Reservation {
@@ -112,14 +124,22 @@ pub fn Registry.remember(edit self, take found: List<File>) {
   @listing = found
 }
 
-spec fn is_same_but_for_digests(before: Reservation, after: Reservation) -> Bool {
-  after.number == before.number
-    and after.holder == before.holder
-    and after.vacancies == before.vacancies
+// Whether nothing has changed, except that each trace has been given its file's digest.
+spec fn has_learned_digests(before: Reservation, after: Reservation, found: [File]) -> Bool {
+  after == Reservation { ..before, traces: after.traces }
     and after.traces.size == before.traces.size
-    and every at, trace in before.traces {
-      after.traces[at].file.identity == trace.file.identity
-        and after.traces[at].file.names == trace.file.names
+    and every at, trace in before.traces { has_learned_digest(trace, after.traces[at], found) }
+}
+
+spec fn has_learned_digest(before: Trace, after: Trace, found: [File]) -> Bool {
+  digest = after.file.digest
+  after == Trace { ..before, file: File { ..before.file, digest } }
+    and if every file in found { file.identity != before.file.identity or file.digest is none } {
+      digest == before.file.digest
+    } else {
+      digest is not none and any file in found {
+        file.identity == before.file.identity and file.digest == digest
+      }
     }
 }
 
