@@ -2,7 +2,7 @@
 import cli
 import io
 import ./catalog { Catalog }
-import ./files { File, Identity, is_within }
+import ./files { File, Identity, RealPaths }
 import ./registry { Refusal, Registry }
 import ./report { Outcome, Report }
 import ./reservation { Person, Reservation }
@@ -43,6 +43,7 @@ type Turn {
   person: Person,
   now: Moment,
   catalog: Catalog,
+  real_paths: RealPaths,
   report: Report,
   named: List<Identity> = [],
 }
@@ -71,7 +72,8 @@ fn take_turn(edit registry: Registry, own_folder: Str, person: Person, command: 
   warn_of_folders(survey, command, edit report)
   scan.read_contents(edit survey.files, registry.sizes())
 
-  var turn = Turn { person, now, catalog: Catalog(take survey.files), report }
+  catalog = Catalog(take survey.files)
+  var turn = Turn { person, now, catalog, real_paths: survey.real_paths, report }
   registry.reconcile(turn.catalog, now)
   turn.perform(edit registry, command)
   turn.warn_of_reservations(registry, command)
@@ -113,7 +115,7 @@ fn Turn.untrack(edit self, edit registry: Registry, folder: cli.File) {
   // A folder that's gone can only be named as the warning about it does.
   given = folder.text()
   path = if registry.folders.has(given) { Text(given) } else { io.real_path(folder.path()) }
-  registry.untrack(path) catch reason {
+  registry.untrack(path, @real_paths) catch reason {
     return @report.complain(:refused, "{given}: {wording.refusal(reason)}")
   }
 
@@ -147,7 +149,7 @@ fn Turn.surveyed(self, registry: Registry, target: Target) -> File {
     return file
   }
 
-  is_tracked = registry.folders.any(folder => is_within(target.path, folder))
+  is_tracked = @real_paths.covers(registry.folders, target.path)
   fail if is_tracked { Unusable.just_changed } else { Unusable.outside_the_folders }
 }
 

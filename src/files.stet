@@ -86,6 +86,20 @@ pub fn File.continues(self, earlier: File) -> Bool {
 
 // Whether `path` is `folder` or is below it. Both are absolute, with links resolved.
 pub fn is_within(path: Str, folder: Str) -> Bool {
+  claim result
+    == (path.starts_with(folder)
+      and (path.size == folder.size or path[folder.size] == '/' or folder == "/"))
+
   rest = path.strip_prefix(folder) else return false
   rest.is_empty() or rest.starts_with("/") or folder == "/"
+}
+
+// Where each tracked folder is now. One may have been moved, with a symbolic link left in its
+// place.
+pub data RealPaths { by_folder: Map<Text, Text> = Map() }
+
+// Whether a walk of these tracked folders would reach `path`. A folder that couldn't be looked up
+// is taken to be where it was.
+pub fn RealPaths.covers(self, folders: [Text], path: Str) -> Bool {
+  folders.any(folder => is_within(path, @by_folder.get(folder) else folder))
 }

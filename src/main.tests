@@ -296,6 +296,19 @@ test "a folder is only untracked once it has no reserved drawing" with scenarios
   })
 }
 
+test "a folder that was moved, with a link left in its place, isn't untracked from under a drawing"
+    with scenarios {
+  in_firm(() => {
+    _ = ann("reserve /q/other")
+    rename("/q", "/r")
+    on_disk(() => file_details.make_symlink("/r", "/q"))
+    expect bob("untrack /q") == refused("/q: it has a drawing that's reserved by ann (#1)")
+    expect bob("track /r") == said("tracking /r")
+    expect bob("untrack {each("/q", "/r")}").exit_code == 0
+    expect ann("check /r/other") == said("/r/other is yours")
+  })
+}
+
 test "a tracked folder that's renamed is reported, and can be tracked under its new name"
     with scenarios {
   in_firm(() => {

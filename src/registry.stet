@@ -1,7 +1,7 @@
 // The shared registry, and the rules for who may reserve and release what. It uses no ports.
 import bytes { Bytes }
 import ./catalog { Catalog }
-import ./files { File, Identity, is_within }
+import ./files { File, Identity, RealPaths }
 import ./follow {
   Scene, follow, keeps_every_candidate, leaves_copies_free, leaves_saves_alone,
   protects_all_that_fit, protects_where_it_went,
@@ -53,16 +53,28 @@ pub proof fn numbers_are_unique(registry: Registry) {
 }
 
 // `folder` is absolute, with links resolved.
-pub fn Registry.track(edit self, folder: Str) { @folders.push_unique(folder) }
+pub fn Registry.track(edit self, folder: Str) {
+  claim @folders.has(folder) and every kept in old @folders { @folders.has(kept) }
+  claim @reservations == old @reservations
+
+  @folders.push_unique(folder)
+}
 
 // A folder can't be dropped while that would hide a name of a reserved drawing.
-pub fn Registry.untrack(edit self, folder: Str) {
+pub fn Registry.untrack(edit self, folder: Str, real_paths: RealPaths) {
+  claim succeeds
+    == ((old @folders).has(folder)
+      and hides_no_drawing(old self, (old @folders).filter(each => each != folder), real_paths))
+  claim if succeeds { @folders == (old @folders).filter(each => each != folder) }
+  claim if fails { identical(self, old self) }
+  claim @reservations == old @reservations
+
   if not @folders.has(folder) { fail Refusal.not_tracked }
   others = @folders.filter(each => each != folder)
   for each in @reservations {
     for trace in each.traces {
       is_hidden = trace.file.names.any(name => {
-        is_within(name.path, folder) and not others.any(other => is_within(name.path, other))
+        real_paths.covers(@folders, name.path) and not real_paths.covers(others, name.path)
       })
 
       if is_hidden and not trace.is_missing { fail Refusal.has_reserved(each) }
@@ -70,6 +82,17 @@ pub fn Registry.untrack(edit self, folder: Str) {
   }
 
   @folders = others
+}
+
+// Whether `folders` would show every name of a reserved drawing that the tracked ones show now.
+spec fn hides_no_drawing(registry: Registry, folders: [Text], real_paths: RealPaths) -> Bool {
+  every each in registry.reservations {
+    every trace in each.traces {
+      trace.is_missing or every name in trace.file.names {
+        if real_paths.covers(registry.folders, name.path) { real_paths.covers(folders, name.path) }
+      }
+    }
+  }
 }
 
 // Brings every reservation up to date with the files that are in the folders now.

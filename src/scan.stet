@@ -5,7 +5,7 @@ import io
 import sha256
 import system
 import unix { FileInfo, Metadata }
-import ./files { Digest, File, Identity, Inode, Name, is_within }
+import ./files { Digest, File, Identity, Inode, Name, RealPaths, is_within }
 
 // The coarsest tick of a disk's clock, which is FAT's.
 const clock_tick = 2s
@@ -13,6 +13,7 @@ const clock_tick = 2s
 // What one pass over the tracked folders found.
 pub data Survey {
   files: List<File> = [],
+  real_paths: RealPaths = RealPaths {},
   missing_folders: List<Text> = [],   // tracked, but not there
   closed_folders: Set<Text> = Set(),  // there, but this user may not look inside
 }
@@ -50,7 +51,13 @@ pub fn survey(folders: [Text], skipped: Str, listing: [File], now: Moment) -> Su
 fn Scanner.resolve(edit self, folders: [Text]) -> List<Text> {
   var tops = List<Text>()
   for folder in folders {
-    tops.push_unique(io.real_path(at(folder))) catch e { @go_without(folder, e) }
+    top = io.real_path(at(folder)) catch e {
+      @go_without(folder, e)
+      continue
+    }
+
+    tops.push_unique(top)
+    @survey.real_paths.by_folder[folder] = top
   }
 
   tops
