@@ -2,7 +2,7 @@
 part promises
 
 import ./catalog { Catalog }
-import ./files { Digest, File }
+import ./files { Digest, File, Name }
 import ./reservation { Change, Reservation, Trace, Vacancy }
 
 // Some editors rename the drawing to a backup, or remove it, before they write the new file. A run
@@ -23,6 +23,9 @@ pub type Scene {
   claim every at, file in @catalog.files { @newcomers.has(at) == is_unseen(file, @listing) }
   claim every at, file in @catalog.files {
     @reserved.has(at) == continues_reserved(file, @reservations)
+  }
+  claim every digest: Digest {
+    @known_digests.has(digest) == any earlier in @listing { earlier.digest == digest }
   }
 
 pub fn Scene.new(
@@ -58,23 +61,25 @@ pub fn follow(before: Reservation, scene: Scene) -> Reservation {
   claim protects_where_it_went(
     before, result, scene.catalog.files, scene.listing, scene.reservations,
   )
+  claim draws_in_nothing_else(
+    before, result, scene.catalog.files, scene.listing, scene.reservations,
+  )
   claim leaves_saves_alone(before, result, scene.reservations)
 
   files = scene.catalog.files
   present = fitting(before, scene)
     .map(at => Trace { file: files[at], change: latest_change(before, files[at]) })
-  prove every at, file in files {
-    if before.points_to(file) or any trace in before.traces { lookalikes(trace, scene).has(at) } {
+  prove every file in files {
+    if fits(before, file, scene) {
       any found in present { found.file == file }
     }
   }
 
-  prove every found in present {
-    any at, file in files {
-      found.file == file
-        and (before.points_to(file)
-          or any trace in before.traces { lookalikes(trace, scene).has(at) })
-    }
+  prove every found in present { files.has(found.file) and fits(before, found.file, scene) }
+  prove every trace in before.traces {
+    if is_still_there(trace.file, files) { not has_fewer_names(trace.file, files) }
+  } by {
+    plain_cases_of_fewer_names(trace.file, files)
   }
 
   missing = before.traces
@@ -84,6 +89,13 @@ pub fn follow(before: Reservation, scene: Scene) -> Reservation {
     )
     .map(trace => Trace { ..trace, is_missing: true })
   prove every found in missing { before.points_to(found.file) }
+  prove every trace in before.traces {
+    (any found in missing { found.file == trace.file }) or any file in files {
+      fits(before, file, scene)
+        and (file.continues(trace.file) or file.has_same_contents(trace.file))
+    }
+  }
+
   traces = present + missing
   is_split = traces.size > 1
     and (before.is_split or before.traces.any(trace => has_split(trace.file, present)))
@@ -93,20 +105,15 @@ pub fn follow(before: Reservation, scene: Scene) -> Reservation {
 // Returns the positions of the files that the reservation's evidence fits.
 fn fitting(before: Reservation, scene: Scene) -> List<Size> {
   claim every at in result { at < scene.catalog.files.size }
-  claim every at, file in scene.catalog.files {
-    result.has(at)
-      == (before.points_to(file) or any trace in before.traces { lookalikes(trace, scene).has(at) })
-  }
-
-  claim every trace in before.traces { has_every_heir(result, trace, scene) }
+  claim every at, file in scene.catalog.files { result.has(at) == fits(before, file, scene) }
 
   catalog = scene.catalog
   var positions = Set<Size>()
   for done, trace in before.traces {
-    invariant every i in 0..done { has_every_heir(positions.keys(), before.traces[i], scene) }
+    invariant every at in positions { at < catalog.files.size }
     invariant every at, file in catalog.files {
       positions.has(at) == any i in 0..done {
-        file.continues(before.traces[i].file) or lookalikes(before.traces[i], scene).has(at)
+        file.continues(before.traces[i].file) or is_lookalike(before.traces[i], file, scene)
       }
     }
 
@@ -115,11 +122,11 @@ fn fitting(before: Reservation, scene: Scene) -> List<Size> {
   }
 
   for done, vacancy in before.vacancies {
-    invariant every trace in before.traces { has_every_heir(positions.keys(), trace, scene) }
+    invariant every at in positions { at < catalog.files.size }
     invariant every at, file in catalog.files {
       positions.has(at)
         == ((any trace in before.traces {
-          file.continues(trace.file) or lookalikes(trace, scene).has(at)
+          file.continues(trace.file) or is_lookalike(trace, file, scene)
         }) or any i in 0..done { file.has_name(before.vacancies[i].name) })
     }
 
@@ -129,13 +136,12 @@ fn fitting(before: Reservation, scene: Scene) -> List<Size> {
   positions.keys()
 }
 
-// Whether `positions` has every file that a vanished drawing may have become.
-spec fn has_every_heir(positions: [Size], trace: Trace, scene: Scene) -> Bool {
-  every at, file in scene.catalog.files {
-    if may_have_become(trace, file, scene.catalog.files, scene.listing, scene.reservations) {
-      positions.has(at)
-    }
-  }
+spec fn fits(before: Reservation, file: File, scene: Scene) -> Bool {
+  before.points_to(file) or any trace in before.traces { is_lookalike(trace, file, scene) }
+}
+
+spec fn is_lookalike(trace: Trace, file: File, scene: Scene) -> Bool {
+  may_have_become(trace, file, scene.catalog.files, scene.listing, scene.reservations)
 }
 
 // When a name vanishes, these are the new files that the drawing could have become. A move to
@@ -143,22 +149,16 @@ spec fn has_every_heir(positions: [Size], trace: Trace, scene: Scene) -> Bool {
 // near. A file that has replaced a reserved drawing is taken for its save, so being near isn't
 // enough.
 fn lookalikes(trace: Trace, scene: Scene) -> List<Size> {
-  claim if is_still_there(trace.file, scene.catalog.files) { result.is_empty() }
   claim every at in result { at < scene.catalog.files.size }
-  claim has_every_heir(result, trace, scene)
-  claim every at, file in scene.catalog.files {
-    if result.has(at) and continues_reserved(file, scene.reservations) {
-      file.has_same_contents(trace.file)
-    }
-  }
+  claim every at, file in scene.catalog.files { result.has(at) == is_lookalike(trace, file, scene) }
 
   if not has_lost_a_name(trace.file, scene.catalog) { return [] }
   if trace.is_missing { return restorations(trace.file, scene) }
   vanished = trace.file.names.filter(
     name => not name.is_symlink and scene.catalog.with_name(name).is_empty()
   )
-  prove if has_just_vanished(trace, scene.catalog.files) {
-    every name in trace.file.names { name.is_symlink or vanished.has(name) }
+  prove every name in trace.file.names {
+    vanished.has(name) == (not name.is_symlink and is_vacant(name, scene.catalog.files))
   }
 
   scene.newcomers.filter(at => {
@@ -179,26 +179,46 @@ fn restorations(missing: File, scene: Scene) -> List<Size> {
 // Whether a drawing that's gone was last seen just before a file with its contents arrived. One
 // that arrives later is less sure, and leaves the drawing missing.
 fn has_moved_by_copy(trace: Trace, scene: Scene) -> Bool {
+  claim result
+    == (not trace.is_missing and any file in scene.catalog.files {
+      is_lookalike(trace, file, scene) and file.has_same_contents(trace.file)
+    })
+
   not trace.is_missing
     and lookalikes(trace, scene).any(at => scene.catalog.files[at].has_same_contents(trace.file))
 }
 
 // A rename loses none, since it gives the file another.
 fn has_lost_a_name(earlier: File, catalog: Catalog) -> Bool {
-  claim if is_still_there(earlier, catalog.files) { not result }
-  claim if every file in catalog.files { not file.continues(earlier) } {
-    result == any name in earlier.names { not name.is_symlink }
-  }
+  claim result == has_fewer_names(earlier, catalog.files)
 
   successors = Set.of(catalog.successors(earlier)).keys()
   counts = successors.map(at => catalog.files[at].paths().size)
-  prove every at, file in catalog.files {
-    if file.continues(earlier) { successors.has(at) }
-  }
-
-  prove every count in counts { 0 <= count <= counts.sum() }
+  spec links = catalog.files.map(file => if file.continues(earlier) { hard_links(file) } else { 0 })
+  prove every at, file in catalog.files { successors.has(at) == file.continues(earlier) }
+  proof sum_at_positions(links, successors)
+  prove counts == successors.map(at => links[at])
 
   counts.sum() < earlier.paths().size
+}
+
+// A total can be added up from a list of the places where it isn't 0.
+proof fn sum_at_positions(numbers: [Int], positions: [Size]) {
+  require every at in positions { at < numbers.size }
+  require every i, first in positions {
+    every j, second in positions { i == j or first != second }
+  }
+
+  require every at, number in numbers { number == 0 or positions.has(at) }
+  claim positions.sum(at => numbers[at]) == numbers.sum()
+  decreases positions.size
+
+  if positions.last() is some(last) {
+    rest = positions[..positions.size - 1]
+    others = numbers.with_item_at(last, 0)
+    sum_at_positions(others, rest)
+    sum_same(rest, at => numbers[at], at => others[at])
+  }
 }
 
 // A name is only given up once a run has found it still vacant after `longest_save`. Until then,

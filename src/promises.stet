@@ -29,13 +29,11 @@ pub spec fn leaves_copies_free(before: Reservation, after: Reservation, files: [
 
 pub spec fn is_still_there(earlier: File, files: [File]) -> Bool {
   any file in files {
-    file.continues(earlier) and file.paths().size >= earlier.paths().size
+    file.continues(earlier) and hard_links(file) >= hard_links(earlier)
   }
 }
 
-// When a drawing has just vanished, a file that the last run didn't see is protected if it has the
-// contents. So is one that's near, unless it's a reserved drawing's save. It makes no difference
-// whether some other file had that name before.
+// When a drawing has lost a name, or all of them, every file that it may have become is protected.
 pub spec fn protects_where_it_went(
   before: Reservation,
   after: Reservation,
@@ -52,6 +50,25 @@ pub spec fn protects_where_it_went(
   }
 }
 
+// Nothing else is drawn in, whichever of the reservation's files are missing or have lost a name.
+pub spec fn draws_in_nothing_else(
+  before: Reservation,
+  after: Reservation,
+  files: [File],
+  listing: [File],
+  reservations: [Reservation],
+) -> Bool {
+  every found in after.traces {
+    before.points_to(found.file) or any trace in before.traces {
+      may_have_become(trace, found.file, files, listing, reservations)
+    }
+  }
+}
+
+// A drawing with fewer names may have become a file that the last run didn't see, if that has its
+// contents, or is near a name that's gone and isn't a reserved drawing's save. It makes no
+// difference whether some other file had the new one's name before. If the drawing was already
+// missing, only contents count, and only if no copy of it was there.
 pub spec fn may_have_become(
   trace: Trace,
   file: File,
@@ -60,10 +77,15 @@ pub spec fn may_have_become(
   reservations: [Reservation],
 ) -> Bool {
   opaque
-  has_just_vanished(trace, files)
+  has_fewer_names(trace.file, files)
     and is_unseen(file, listing)
-    and (file.has_same_contents(trace.file)
-      or (lies_near(file, trace.file) and not continues_reserved(file, reservations)))
+    and if trace.is_missing {
+      file.has_same_contents(trace.file)
+        and every earlier in listing { not earlier.has_same_contents(trace.file) }
+    } else {
+      file.has_same_contents(trace.file)
+        or (lies_near(file, trace.file, files) and not continues_reserved(file, reservations))
+    }
 }
 
 // Whatever has become of this reservation's drawing, it doesn't draw in another one that was saved
@@ -81,10 +103,22 @@ pub spec fn leaves_saves_alone(
   }
 }
 
-pub spec fn has_just_vanished(trace: Trace, files: [File]) -> Bool {
-  not trace.is_missing
-    and (any name in trace.file.names { not name.is_symlink })
-    and every file in files { not file.continues(trace.file) }
+// Whether the files that continue a drawing have fewer hard links between them than it had.
+pub spec fn has_fewer_names(earlier: File, files: [File]) -> Bool {
+  opaque
+  files.sum(file => if file.continues(earlier) { hard_links(file) } else { 0 })
+    < hard_links(earlier)
+}
+
+spec fn hard_links(file: File) -> Int { file.names.count(name => not name.is_symlink) }
+
+// A drawing that has vanished altogether has fewer names, and one that's still there hasn't.
+pub proof fn plain_cases_of_fewer_names(earlier: File, files: [File]) {
+  claim if every file in files { not file.continues(earlier) } {
+    has_fewer_names(earlier, files) == any name in earlier.names { not name.is_symlink }
+  }
+
+  claim if is_still_there(earlier, files) { not has_fewer_names(earlier, files) }
 }
 
 pub spec fn is_unseen(file: File, listing: [File]) -> Bool {
@@ -92,10 +126,17 @@ pub spec fn is_unseen(file: File, listing: [File]) -> Bool {
   every earlier in listing { not file.identity.matches(earlier.identity) }
 }
 
-pub spec fn lies_near(file: File, earlier: File) -> Bool {
+// Whether the file is near a hard link of `earlier` that no file has now.
+pub spec fn lies_near(file: File, earlier: File, files: [File]) -> Bool {
   any name in file.names {
-    any gone in earlier.names { not gone.is_symlink and name.is_near(gone) }
+    any gone in earlier.names {
+      not gone.is_symlink and is_vacant(gone, files) and name.is_near(gone)
+    }
   }
+}
+
+spec fn is_vacant(name: Name, files: [File]) -> Bool {
+  every file in files { not file.has_name(name) }
 }
 
 pub spec fn continues_reserved(file: File, reservations: [Reservation]) -> Bool {

@@ -3,8 +3,8 @@ import bytes { Bytes }
 import ./catalog { Catalog }
 import ./files { File, Identity, RealPaths }
 import ./follow {
-  Scene, follow, keeps_every_candidate, leaves_copies_free, leaves_saves_alone,
-  protects_all_that_fit, protects_where_it_went,
+  Scene, draws_in_nothing_else, follow, keeps_every_candidate, leaves_copies_free,
+  leaves_saves_alone, protects_all_that_fit, protects_where_it_went,
 }
 import ./reservation { Person, Reservation, Trace }
 
@@ -107,6 +107,13 @@ pub fn Registry.reconcile(edit self, catalog: Catalog, now: Moment) {
 
   claim every at, before in old @reservations {
     protects_where_it_went(before, @reservations[at], catalog.files, @listing, old @reservations)
+      and draws_in_nothing_else(
+        before,
+        @reservations[at],
+        catalog.files,
+        @listing,
+        old @reservations,
+      )
   }
 
   claim every at, before in old @reservations {
