@@ -17,7 +17,7 @@ pub type Scene {
   newcomers: List<Size>,  // the files whose identity the listing doesn't have
   reserved: Set<Size>,  // the files that continue a reserved one, as its save does
   known_digests: Set<Digest>,  // the contents that the listing has
-  now: Moment,
+  pub readonly now: Moment,
 }
   claim every at in @newcomers { at < @catalog.files.size }
   claim every at, file in @catalog.files { @newcomers.has(at) == is_unseen(file, @listing) }
@@ -34,7 +34,7 @@ pub fn Scene.new(
   reservations: [Reservation],
   now: Moment,
 ) -> Scene {
-  claim result.catalog.files == catalog.files
+  claim result.catalog.files == catalog.files and result.now == now
   claim result.listing == listing and result.reservations == reservations
 
   present = reservations.flat_map(each => each.traces.filter(trace => not trace.is_missing))
@@ -57,6 +57,8 @@ pub fn follow(before: Reservation, scene: Scene) -> Reservation {
   claim result.number == before.number and result.holder == before.holder
   claim protects_all_that_fit(before, result, scene.catalog.files)
   claim keeps_every_candidate(before, result, scene.catalog.files)
+  claim is_up_to_date(before, result, scene.catalog.files)
+  claim watches_lost_names(before, result.traces, result.vacancies, scene.now)
   claim leaves_copies_free(before, result, scene.catalog.files)
   claim protects_where_it_went(
     before, result, scene.catalog.files, scene.listing, scene.reservations,
@@ -224,6 +226,8 @@ proof fn sum_at_positions(numbers: [Int], positions: [Size]) {
 // A name is only given up once a run has found it still vacant after `longest_save`. Until then,
 // nobody knows when a file that's there arrived.
 fn vacancies(before: Reservation, traces: [Trace], now: Moment) -> List<Vacancy> {
+  claim watches_lost_names(before, traces, result, now)
+
   var watched = before.vacancies.filter(vacancy => now - vacancy.since < longest_save)
   for trace in before.traces {
     for name in trace.file.names { watched.push(Vacancy { name, since: now }) }

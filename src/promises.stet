@@ -19,6 +19,55 @@ pub spec fn keeps_every_candidate(before: Reservation, after: Reservation, files
   }
 }
 
+// Each protected file is recorded as it is now, so that its next save is followed under whatever
+// names it has. A file is only called missing if nothing continues it, and keeps its last record.
+pub spec fn is_up_to_date(before: Reservation, after: Reservation, files: [File]) -> Bool {
+  (every file in files {
+    if before.points_to(file) {
+      any found in after.traces { found.file == file and not found.is_missing }
+    }
+  })
+    and every found in after.traces {
+      if found.is_missing {
+        (any trace in before.traces { trace.file == found.file })
+          and every file in files { not file.continues(found.file) }
+      } else {
+        files.has(found.file)
+      }
+    }
+}
+
+// No name is forgotten until a run has found it vacant for a minute, and none is watched for
+// longer.
+pub spec fn watches_lost_names(
+  before: Reservation,
+  traces: [Trace],
+  vacancies: [Vacancy],
+  now: Moment,
+) -> Bool {
+  (every trace in before.traces {
+    every name in trace.file.names { has_place(traces, name) or is_watched(vacancies, name, now) }
+  })
+    and (every vacancy in before.vacancies {
+      now - vacancy.since >= 1m or has_place(traces, vacancy.name) or vacancies.has(vacancy)
+    })
+    and every vacancy in vacancies {
+      (before.vacancies.has(vacancy) and now - vacancy.since < 1m)
+        or (vacancy.since == now
+          and any trace in before.traces { trace.file.names.has(vacancy.name) })
+    }
+}
+
+spec fn has_place(traces: [Trace], place: Name) -> Bool {
+  any trace in traces {
+    any name in trace.file.names { name.is_same_place(place) }
+  }
+}
+
+spec fn is_watched(vacancies: [Vacancy], name: Name, since: Moment) -> Bool {
+  any vacancy in vacancies { vacancy.name == name and vacancy.since == since }
+}
+
 // While the drawing is still there with as many names, no other file is drawn in by its contents or
 // by where it lies.
 pub spec fn leaves_copies_free(before: Reservation, after: Reservation, files: [File]) -> Bool {

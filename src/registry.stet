@@ -3,8 +3,8 @@ import bytes { Bytes }
 import ./catalog { Catalog }
 import ./files { File, Identity, RealPaths }
 import ./follow {
-  Scene, draws_in_nothing_else, follow, keeps_every_candidate, leaves_copies_free,
-  leaves_saves_alone, protects_all_that_fit, protects_where_it_went,
+  Scene, draws_in_nothing_else, follow, is_up_to_date, watches_lost_names, keeps_every_candidate,
+  leaves_copies_free, leaves_saves_alone, protects_all_that_fit, protects_where_it_went,
 }
 import ./reservation { Person, Reservation, Trace }
 
@@ -118,6 +118,11 @@ pub fn Registry.reconcile(edit self, catalog: Catalog, now: Moment) {
 
   claim every at, before in old @reservations {
     leaves_saves_alone(before, @reservations[at], old @reservations)
+  }
+
+  claim every at, before in old @reservations {
+    is_up_to_date(before, @reservations[at], catalog.files)
+      and watches_lost_names(before, @reservations[at].traces, @reservations[at].vacancies, now)
   }
 
   scene = Scene(catalog, @listing, @reservations, now)
