@@ -99,8 +99,7 @@ pub fn follow(before: Reservation, scene: Scene) -> Reservation {
   }
 
   traces = present + missing
-  is_split = traces.size > 1
-    and (before.is_split or before.traces.any(trace => has_split(trace.file, present)))
+  is_split = traces.size > 1 and (before.is_split or finds_split(before, present))
   Reservation { ..before, traces, vacancies: vacancies(before, traces, scene.now), is_split }
 }
 
@@ -230,7 +229,10 @@ fn vacancies(before: Reservation, traces: [Trace], now: Moment) -> List<Vacancy>
 
   var watched = before.vacancies.filter(vacancy => now - vacancy.since < longest_save)
   for trace in before.traces {
-    for name in trace.file.names { watched.push(Vacancy { name, since: now }) }
+    is_linked = trace.file.paths().size > 1
+    for name in trace.file.names {
+      watched.push(Vacancy { name, since: now, was_link: is_linked or name.is_symlink })
+    }
   }
 
   watched.filter(
@@ -253,11 +255,25 @@ fn latest_change(before: Reservation, file: File) -> Change? {
   if former is some(path) and has_new_path { :moved(from: path) } else { same.change }
 }
 
+// Whether names that were linked now lead to different files.
+fn finds_split(before: Reservation, present: [Trace]) -> Bool {
+  present.size > 1
+    and (before.traces.any(trace => has_split(trace.file, present))
+      or present.any(found => has_taken_a_link(found.file, before)))
+}
+
 // A file with one name that's renamed to a backup has two successors too, but no link was broken.
 fn has_split(earlier: File, present: [Trace]) -> Bool {
-  if earlier.paths().size > 1 {
-    return present.count(found => found.file.continues(earlier)) > 1
-  }
+  has_lost_a_symlink = earlier.names.any(name => {
+    name.is_symlink and present.any(found => found.file.has_name(name))
+  })
 
-  present.count(found => earlier.names.any(name => found.file.has_name(name))) > 1
+  (earlier.paths().size > 1 or has_lost_a_symlink)
+    and present.count(found => found.file.continues(earlier)) > 1
+}
+
+// A run in the middle of a save finds a link gone, and the next finds a separate file in its place.
+fn has_taken_a_link(file: File, before: Reservation) -> Bool {
+  before.vacancies.any(vacancy => vacancy.was_link and file.has_name(vacancy.name))
+    and not before.traces.any(trace => file.continues(trace.file))
 }

@@ -1,4 +1,4 @@
-import ./samples { file }
+import ./samples { file, identity }
 
 fn reserved(drawing: File) -> Reservation {
   Reservation { number: 1, holder: "ann", since: Moment.epoch(), traces: [Trace { file: drawing }] }
@@ -70,6 +70,32 @@ test "a save that a symbolic link follows isn't a split, even with a backup" {
   linked = reserved(file(1, "/p/a /q/b@"))
   expect linked.after([file(2, "/p/a /q/b@")]).summary() == "2"
   expect not linked.after([file(2, "/p/a /q/b@"), file(1, "/p/a.bak")]).is_split
+}
+
+test "it's a split if a link was replaced while the drawing was renamed" {
+  expect reserved(file(1, "/p/a /q/b@")).after([file(1, "/p/c"), file(2, "/q/b")]).is_split
+}
+
+test "it's a split even if a run came in the middle of the save" {
+  halfway = file(1, each("/q/b", "/q/b /p/a.bak"))
+  linked = reserved(file(1, each("/q/b /p/a", "/q/b /p/a@")))
+  expect linked.after([halfway]).after([halfway, file(2, "/p/a")]).is_split
+}
+
+test "a backup isn't a split if a run came in the middle of the save, or a link is put back" {
+  backup = file(1, "/p/a.bak")
+  halfway = reserved(file(1, "/p/a /q/b@")).after([backup])
+  expect not halfway.after([backup, file(2, "/p/a /q/b@")]).is_split
+
+  linked = reserved(file(1, "/p/a")).after([backup, file(2, "/p/a /q/b")])
+  unlinked = linked.after([backup, file(2, "/p/a")])
+  expect not unlinked.after([backup, file(2, "/p/a /q/b")]).is_split
+}
+
+test "a folder that's set aside and copied back splits no names" {
+  copied = File { ..file(2, "/p/a"), names: [Name { path: "/p/a", folder: identity(9) }] }
+  both = reserved(file(1, "/p/a")).after([file(1, "/p2/a"), copied])
+  expect both.summary() == "1 2" and not both.is_split
 }
 
 test "a run in the middle of a save doesn't lose the name" {

@@ -12,8 +12,9 @@ pub type Change =
 // A file that is the reserved drawing or may be, as it was last seen.
 pub data Trace { file: File, change: Change? = none, is_missing: Bool = false }
 
-// A name that the drawing has just lost, and when that was first seen.
-pub data Vacancy { name: Name, since: Moment }
+// A name that the drawing has just lost, and when that was first seen. `was_link` means that it was
+// a symbolic link, or one of several hard links.
+pub data Vacancy { name: Name, since: Moment, was_link: Bool = false }
 
 pub data Reservation {
   number: Int,
