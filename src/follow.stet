@@ -67,10 +67,11 @@ pub fn follow(before: Reservation, scene: Scene) -> Reservation {
     before, result, scene.catalog.files, scene.listing, scene.reservations,
   )
   claim leaves_saves_alone(before, result, scene.reservations)
+  claim notices_splits(before, result, scene.catalog.files)
 
   files = scene.catalog.files
-  present = fitting(before, scene)
-    .map(at => Trace { file: files[at], change: latest_change(before, files[at]) })
+  positions = fitting(before, scene)
+  present = positions.map(at => Trace { file: files[at], change: latest_change(before, files[at]) })
   prove every file in files {
     if fits(before, file, scene) {
       any found in present { found.file == file }
@@ -92,6 +93,20 @@ pub fn follow(before: Reservation, scene: Scene) -> Reservation {
     .map(trace => Trace { ..trace, is_missing: true })
   prove every found in missing { before.points_to(found.file) }
   prove every trace in before.traces {
+    if not scene.catalog.successors(trace.file).is_empty() {
+      any file in files { file.continues(trace.file) and fits(before, file, scene) }
+    }
+  }
+
+  prove every trace in before.traces {
+    if has_moved_by_copy(trace, scene) {
+      any file in files {
+        file.has_same_contents(trace.file) and fits(before, file, scene)
+      }
+    }
+  }
+
+  prove every trace in before.traces {
     (any found in missing { found.file == trace.file }) or any file in files {
       fits(before, file, scene)
         and (file.continues(trace.file) or file.has_same_contents(trace.file))
@@ -99,6 +114,15 @@ pub fn follow(before: Reservation, scene: Scene) -> Reservation {
   }
 
   traces = present + missing
+  prove every i, saved in files {
+    every j, other in files {
+      if i != j and were_linked(saved, other, before) { has_linked_pair(before, present) }
+    }
+  } by {
+    prove before.points_to(saved) and before.points_to(other)
+    prove positions.has(i) and positions.has(j)
+  }
+
   is_split = traces.size > 1 and (before.is_split or finds_split(before, present))
   Reservation { ..before, traces, vacancies: vacancies(before, traces, scene.now), is_split }
 }
@@ -227,19 +251,24 @@ proof fn sum_at_positions(numbers: [Int], positions: [Size]) {
 fn vacancies(before: Reservation, traces: [Trace], now: Moment) -> List<Vacancy> {
   claim watches_lost_names(before, traces, result, now)
 
-  var watched = before.vacancies.filter(vacancy => now - vacancy.since < longest_save)
-  for trace in before.traces {
-    is_linked = trace.file.paths().size > 1
-    for name in trace.file.names {
-      watched.push(Vacancy { name, since: now, was_link: is_linked or name.is_symlink })
-    }
-  }
-
+  recent = before.vacancies.filter(vacancy => now - vacancy.since < longest_save)
+  watched = recent + before.traces.flat_map(trace => vacancies_of(trace.file, now))
   watched.filter(
     vacancy => not traces.any(
       trace => trace.file.names.any(name => name.is_same_place(vacancy.name))
     )
   )
+}
+
+// What to watch if the file has lost every name.
+fn vacancies_of(file: File, now: Moment) -> List<Vacancy> {
+  claim every name in file.names { is_watched(result, name, file, now) }
+  claim every vacancy in result {
+    any name in file.names { is_new_vacancy(vacancy, name, file, now) }
+  }
+
+  is_linked = file.paths().size > 1
+  file.names.map(name => Vacancy { name, since: now, was_link: is_linked or name.is_symlink })
 }
 
 fn latest_change(before: Reservation, file: File) -> Change? {
@@ -257,9 +286,18 @@ fn latest_change(before: Reservation, file: File) -> Change? {
 
 // Whether names that were linked now lead to different files.
 fn finds_split(before: Reservation, present: [Trace]) -> Bool {
+  claim if has_linked_pair(before, present) { result }
+  claim if result { had_a_link(before) }
+
   present.size > 1
     and (before.traces.any(trace => has_split(trace.file, present))
       or present.any(found => has_taken_a_link(found.file, before)))
+}
+
+spec fn has_linked_pair(before: Reservation, present: [Trace]) -> Bool {
+  any i, saved in present {
+    any j, other in present { i != j and were_linked(saved.file, other.file, before) }
+  }
 }
 
 // A file with one name that's renamed to a backup has two successors too, but no link was broken.

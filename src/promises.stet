@@ -46,15 +46,17 @@ pub spec fn watches_lost_names(
   now: Moment,
 ) -> Bool {
   (every trace in before.traces {
-    every name in trace.file.names { has_place(traces, name) or is_watched(vacancies, name, now) }
+    every name in trace.file.names {
+      has_place(traces, name) or is_watched(vacancies, name, trace.file, now)
+    }
   })
     and (every vacancy in before.vacancies {
       now - vacancy.since >= 1m or has_place(traces, vacancy.name) or vacancies.has(vacancy)
     })
     and every vacancy in vacancies {
-      (before.vacancies.has(vacancy) and now - vacancy.since < 1m)
-        or (vacancy.since == now
-          and any trace in before.traces { trace.file.names.has(vacancy.name) })
+      (before.vacancies.has(vacancy) and now - vacancy.since < 1m) or any trace in before.traces {
+        any name in trace.file.names { is_new_vacancy(vacancy, name, trace.file, now) }
+      }
     }
 }
 
@@ -64,8 +66,12 @@ spec fn has_place(traces: [Trace], place: Name) -> Bool {
   }
 }
 
-spec fn is_watched(vacancies: [Vacancy], name: Name, since: Moment) -> Bool {
-  any vacancy in vacancies { vacancy.name == name and vacancy.since == since }
+spec fn is_watched(vacancies: [Vacancy], name: Name, file: File, since: Moment) -> Bool {
+  any vacancy in vacancies { is_new_vacancy(vacancy, name, file, since) }
+}
+
+spec fn is_new_vacancy(vacancy: Vacancy, name: Name, file: File, since: Moment) -> Bool {
+  vacancy.name == name and vacancy.since == since and vacancy.was_link == is_link(name, file)
 }
 
 // While the drawing is still there with as many names, no other file is drawn in by its contents or
@@ -194,3 +200,40 @@ pub spec fn continues_reserved(file: File, reservations: [Reservation]) -> Bool 
     any trace in each.traces { not trace.is_missing and file.continues(trace.file) }
   }
 }
+
+// When names that were linked lead to two files, the reservation is marked as split. It stays so
+// for as long as it's in doubt, and a drawing that had no link is never marked.
+pub spec fn notices_splits(before: Reservation, after: Reservation, files: [File]) -> Bool {
+  (every i, saved in files {
+    every j, other in files {
+      if i != j and were_linked(saved, other, before) { after.is_split and not after.is_missing() }
+    }
+  })
+    and (if before.is_split {
+      after.is_split == after.is_in_doubt()
+    } else {
+      had_a_link(before) or not after.is_split
+    })
+}
+
+// Both come of one hard-linked drawing, or `saved` has replaced a symbolic link to the other, or it
+// has arrived where the last run found a link gone.
+spec fn were_linked(saved: File, other: File, before: Reservation) -> Bool {
+  (any trace in before.traces {
+    saved.continues(trace.file)
+      and other.continues(trace.file)
+      and (hard_links(trace.file) > 1
+        or any name in trace.file.names { name.is_symlink and saved.has_name(name) })
+  })
+    or ((any vacancy in before.vacancies { vacancy.was_link and saved.has_name(vacancy.name) })
+      and (every trace in before.traces { not saved.continues(trace.file) })
+      and before.points_to(other))
+}
+
+spec fn had_a_link(reservation: Reservation) -> Bool {
+  (any trace in reservation.traces {
+    any name in trace.file.names { is_link(name, trace.file) }
+  }) or any vacancy in reservation.vacancies { vacancy.was_link }
+}
+
+spec fn is_link(name: Name, file: File) -> Bool { name.is_symlink or hard_links(file) > 1 }

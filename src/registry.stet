@@ -4,7 +4,8 @@ import ./catalog { Catalog }
 import ./files { File, Identity, RealPaths }
 import ./follow {
   Scene, draws_in_nothing_else, follow, is_up_to_date, watches_lost_names, keeps_every_candidate,
-  leaves_copies_free, leaves_saves_alone, protects_all_that_fit, protects_where_it_went,
+  leaves_copies_free, leaves_saves_alone, notices_splits, protects_all_that_fit,
+  protects_where_it_went,
 }
 import ./reservation { Person, Reservation, Trace }
 
@@ -123,6 +124,7 @@ pub fn Registry.reconcile(edit self, catalog: Catalog, now: Moment) {
   claim every at, before in old @reservations {
     is_up_to_date(before, @reservations[at], catalog.files)
       and watches_lost_names(before, @reservations[at].traces, @reservations[at].vacancies, now)
+      and notices_splits(before, @reservations[at], catalog.files)
   }
 
   scene = Scene(catalog, @listing, @reservations, now)
