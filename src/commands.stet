@@ -75,8 +75,7 @@ fn take_turn(edit registry: Registry, own_folder: Str, person: Person, command: 
   catalog = Catalog(take survey.files)
   var turn = Turn { person, now, catalog, real_paths: survey.real_paths, report }
   registry.reconcile(turn.catalog, now)
-  turn.perform(edit registry, command)
-  turn.warn_of_reservations(registry, command)
+  turn.perform_and_warn(edit registry, command)
 
   // A save or a new reservation may have brought a size whose files haven't been read yet.
   var files = (take turn.catalog).into_files()
@@ -98,7 +97,35 @@ fn track(edit registry: Registry, folders: [cli.File], edit report: Report) {
   }
 }
 
+fn Turn.perform_and_warn(edit self, edit registry: Registry, command: Command) {
+  // Whatever command I run, I hear of every split of a drawing of mine.
+  claim if succeeds {
+    every each in (old registry).reservations {
+      if each.shows_split() and (each.holder == old @person or command is :status) {
+        @report.warns_of(wording.open_split(each)) or @report.warns_of(wording.split(each))
+      }
+    }
+  }
+
+  splits = registry.reservations.filter(each => each.shows_split())
+  @perform(edit registry, command)
+  @warn_of_reservations(registry, command)
+
+  // The files are still separate after a release or a decision, and nobody may have been told yet.
+  spec warned = @report
+  for done, each in splits {
+    invariant every message in warned.messages { @report.messages.has(message) }
+    invariant every i in 0..done {
+      registry.reservations.has(splits[i]) or @report.warns_of(wording.split(splits[i]))
+    }
+
+    if not registry.reservations.has(each) { @report.warn(wording.split(each)) }
+  }
+}
+
 fn Turn.perform(edit self, edit registry: Registry, command: Command) {
+  claim @person == old @person
+
   match command {
     :track(_) | :status => {}  // One comes before the survey, and the other at the very end.
     :untrack(folder) => @untrack(edit registry, folder)
@@ -231,6 +258,12 @@ fn warn_of_folders(survey: Survey, command: Command, edit report: Report) {
 }
 
 fn Turn.warn_of_reservations(edit self, registry: Registry, command: Command) {
+  claim every each in registry.reservations {
+    if each.shows_split() and (each.holder == old @person or command is :status) {
+      @report.warns_of(wording.open_split(each))
+    }
+  }
+
   for each in registry.reservations {
     if not @should_hear_of(each, command) { continue }
     for warning in wording.warnings(each, registry) { @report.warn(warning) }

@@ -247,6 +247,19 @@ test "a save that splits two hard links is reported until they're linked again" 
   })
 }
 
+test "a command that ends a split still tells of it" with scenarios {
+  in_firm(() => {
+    _ = ann("reserve /p/a")
+    save("/p/a", "deck, longer")
+    result = ann(each("decide /p/a", "release -n 1"))
+    expect result.exit_code == 0
+    expect result.stderr
+      == "dibs: warning: a save has split the linked names of ann's drawing (#1), so /q/hard and "
+        + "/p/a are separate files\n"
+    expect ann("status").stderr == ""
+  })
+}
+
 test "a copy is shown as one, and is free even after the drawing is removed" with scenarios {
   in_firm(() => {
     _ = ann("reserve /q/other")

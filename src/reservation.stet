@@ -39,3 +39,6 @@ pub fn Reservation.points_to(self, file: File) -> Bool {
 pub fn Reservation.is_in_doubt(self) -> Bool { @traces.size > 1 }
 
 pub fn Reservation.is_missing(self) -> Bool { @traces.all(trace => trace.is_missing) }
+
+// Whether there's a split to warn of. If both halves are gone, the warning is that it's missing.
+pub fn Reservation.shows_split(self) -> Bool { @is_split and not @is_missing() }

@@ -16,36 +16,55 @@ pub fn refusal(reason: Refusal) -> Text {
   }
 }
 
+// What has happened to a split drawing.
+pub fn split(reservation: Reservation) -> Text {
+  "a save has split the linked names of {drawing(reservation)}, so {places(reservation)} are "
+    + "separate files"
+}
+
+// The same, with what to do about it while the reservation still has both files.
+pub fn open_split(reservation: Reservation) -> Text {
+  "{split(reservation)}. Each stays protected until they're linked again, or until "
+    + settle(reservation)
+}
+
 // What somebody has to settle about a reservation.
 pub fn warnings(reservation: Reservation, registry: Registry) -> List<Text> {
-  number = reservation.number
-  drawing = "{reservation.holder}'s drawing (#{number})"
-  paths = reservation.traces.map(place).join(" and ")
+  claim if reservation.shows_split() { result.has(open_split(reservation)) }
+
+  whose = drawing(reservation)
+  advice = settle(reservation)
   last_paths = reservation.traces.map(trace => Text(trace.file.path())).join(" and ")
-  settle = "`dibs decide -n {number} FILE`"
   var found = List<Text>()
   if reservation.is_missing() {
-    found.push("{drawing} is missing from {last_paths}. If it's elsewhere, use {settle}")
+    found.push("{whose} is missing from {last_paths}. If it's elsewhere, use {advice}")
   } else if reservation.is_split {
-    found.push(
-      "a save has split the linked names of {drawing}, so {paths} are separate files. "
-        + "Each stays protected until they're linked again, or until {settle}"
-    )
+    found.push(open_split(reservation))
   } else if reservation.is_in_doubt() {
-    found.push("the evidence for {drawing} fits {paths}. Each stays protected until {settle}")
+    found.push(
+      "the evidence for {whose} fits {places(reservation)}. Each stays protected until {advice}"
+    )
   }
 
   for trace in reservation.traces {
     other = registry.obstacle(reservation.holder, trace.file.identity) else continue
     if trace.is_missing { continue }
     found.push(
-      "{trace.file.path()} fits both {drawing} and {other.holder}'s (#{other.number}). "
+      "{trace.file.path()} fits both {whose} and {other.holder}'s (#{other.number}). "
         + "Neither holds it until the other releases it or decides on another file"
     )
   }
 
   found
 }
+
+fn drawing(reservation: Reservation) -> Text {
+  "{reservation.holder}'s drawing (#{reservation.number})"
+}
+
+fn settle(reservation: Reservation) -> Text { "`dibs decide -n {reservation.number} FILE`" }
+
+fn places(reservation: Reservation) -> Text { reservation.traces.map(place).join(" and ") }
 
 fn place(trace: Trace) -> Text {
   if trace.is_missing { "the missing {trace.file.path()}" } else { trace.file.path() }
