@@ -21,6 +21,9 @@ pub type Catalog {
       @by_entry.get(entry(name)) is some(listed) and listed.has(at)
     }
   }
+  claim every path, listed in @by_path {
+    listed.size > 0 and every at in listed { at < @files.size and @files[at].is_at(path) }
+  }
 
 fn entry(name: Name) -> Entry { (name.folder.inode, name.leaf()) }
 
@@ -40,9 +43,18 @@ pub fn Catalog.new(take files: List<File>) -> Catalog {
   Catalog { files, by_inode, by_path, by_entry }
 }
 
-pub fn Catalog.into_files(take self) -> List<File> { @files }
+pub fn Catalog.into_files(take self) -> List<File> {
+  claim result == old @files
 
-pub fn Catalog.at_path(self, path: Str) -> File? { @files[try (try @by_path.get(path)).first()] }
+  @files
+}
+
+pub fn Catalog.at_path(self, path: Str) -> File? {
+  claim (result is none) == every file in @files { not file.is_at(path) }
+  claim if result is some(file) { @files.has(file) and file.is_at(path) }
+
+  @files[try (try @by_path.get(path)).first()]
+}
 
 // Returns the positions of the files that have taken this name, or still have it. One may be listed
 // twice.

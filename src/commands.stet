@@ -126,6 +126,9 @@ fn Turn.perform_and_warn(edit self, edit registry: Registry, command: Command) {
 fn Turn.perform(edit self, edit registry: Registry, command: Command) {
   claim @person == old @person
 
+  // A script that goes by the exit code never starts the editor on a drawing that was refused.
+  claim if Turn.standing failed _ or Turn.reserve failed _ { @report.outcome is not :fine }
+
   match command {
     :track(_) | :status => {}  // One comes before the survey, and the other at the very end.
     :untrack(folder) => @untrack(edit registry, folder)
@@ -172,6 +175,9 @@ fn Turn.each_target(
 
 // The name has to be in the survey too, since a save under a name outside can't be followed.
 fn Turn.surveyed(self, registry: Registry, target: Target) -> File {
+  claim succeeds == @has_seen(target)
+  claim if succeeds { @catalog.at_path(target.path) == result }
+
   if @catalog.at_path(target.path) is some(file) and file.identity.matches(target.identity) {
     return file
   }
@@ -180,7 +186,30 @@ fn Turn.surveyed(self, registry: Registry, target: Target) -> File {
   fail if is_tracked { Unusable.just_changed } else { Unusable.outside_the_folders }
 }
 
+// Whether the survey found this file under this path.
+spec fn Turn.has_seen(self, target: Target) -> Bool {
+  @catalog.at_path(target.path) is some(file) and file.identity.matches(target.identity)
+}
+
+spec fn is_someone_elses(registry: Registry, person: Person, identity: Identity) -> Bool {
+  any other in registry.reservations { other.holder != person and other.protects(identity) }
+}
+
 fn Turn.reserve(edit self, edit registry: Registry, target: Target) {
+  // It's the file that counts, and not which of its paths was asked for.
+  claim succeeds
+    == ((old self).has_seen(target)
+      and (old @catalog).at_path(target.path) is some(file)
+      and not is_someone_elses(old registry, old @person, file.identity))
+  claim if succeeds {
+    (old @catalog).at_path(target.path) is some(file)
+      and registry.is_held_by(old @person, file.identity)
+  }
+
+  claim if fails {
+    identical(registry, old registry) and @report.lines == old @report.lines
+  }
+
   file = @surveyed(registry, target)
   number = registry.reserve(@person, file, @now)
   @report.say("reserved {target.path} for {@person} (#{number})")
@@ -194,11 +223,23 @@ fn Turn.reserve(edit self, edit registry: Registry, target: Target) {
   }
 }
 
+type Standing = yours | free
+
 fn Turn.check(edit self, registry: Registry, target: Target) {
+  @report.say("{target.path} is {@standing(registry, target).name}")
+}
+
+fn Turn.standing(self, registry: Registry, target: Target) -> Standing {
+  claim (fails Refusal) == is_someone_elses(registry, @person, target.identity)
+  claim (succeeds and result is :yours) == registry.is_held_by(@person, target.identity)
+  claim (succeeds and result is :free)
+    == (@has_seen(target)
+      and every each in registry.reservations { not each.protects(target.identity) })
+
   if registry.obstacle(@person, target.identity) is some(other) { fail Refusal.taken(other) }
-  if registry.is_held_by(@person, target.identity) { return @report.say("{target.path} is yours") }
+  if registry.is_held_by(@person, target.identity) { return :yours }
   _ = @surveyed(registry, target)
-  @report.say("{target.path} is free")
+  :free
 }
 
 fn Turn.release_all(edit self, edit registry: Registry, files: [cli.File], options: Release) {

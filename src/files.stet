@@ -60,6 +60,10 @@ pub fn File.paths(self) -> List<Text> {
   @names.filter(name => not name.is_symlink).map(name => name.path)
 }
 
+pub spec fn File.is_at(self, path: Str) -> Bool {
+  any name in @names { name.path == path }
+}
+
 pub fn File.has_name(self, earlier: Name) -> Bool { @names.any(name => name.continues(earlier)) }
 
 // Whether this is the file that was seen as `earlier`, or has taken one of its names.
