@@ -3,7 +3,7 @@ import cli
 import io
 import ./catalog { Catalog }
 import ./files { File, Identity, RealPaths }
-import ./registry { Refusal, Registry }
+import ./registry { Refusal, Registry, numbers_are_unique }
 import ./report { Outcome, Report }
 import ./reservation { Person, Reservation }
 import ./scan { Survey, Target }
@@ -64,6 +64,15 @@ pub fn run(registry_folder: Path, person: Person, command: Command) -> Report {
 }
 
 fn take_turn(edit registry: Registry, own_folder: Str, person: Person, command: Command) -> Report {
+  // Only `release` ends a reservation, and only with --force if it's someone else's.
+  claim every before in (old registry).reservations {
+    may_end(command, person, before) or is_kept(before, registry)
+  }
+
+  // The disk is only read, and a command acts on what's there now.
+  claim never uses files except [files.read]
+  claim before Turn.perform(_, _, _) { Registry.reconcile returned _ }
+
   var report = Report()
   if command is :track(folders) { track(edit registry, folders, edit report) }
 
@@ -88,7 +97,23 @@ fn take_turn(edit registry: Registry, own_folder: Str, person: Person, command: 
   turn.report
 }
 
+spec fn may_end(command: Command, person: Person, reservation: Reservation) -> Bool {
+  command is :release(_, options) and (reservation.holder == person or options.force)
+}
+
+spec fn may_decide(command: Command, person: Person, reservation: Reservation) -> Bool {
+  command is :decide(_, options) and (reservation.holder == person or options.force)
+}
+
+spec fn is_kept(before: Reservation, registry: Registry) -> Bool {
+  any after in registry.reservations {
+    after.number == before.number and after.holder == before.holder
+  }
+}
+
 fn track(edit registry: Registry, folders: [cli.File], edit report: Report) {
+  claim registry.reservations == (old registry).reservations
+
   for folder in folders {
     _ = io.Folder.open_to_read(folder.path())  // This fails for anything but a readable folder.
     path = io.real_path(folder.path())
@@ -125,6 +150,13 @@ fn Turn.perform_and_warn(edit self, edit registry: Registry, command: Command) {
 
 fn Turn.perform(edit self, edit registry: Registry, command: Command) {
   claim @person == old @person
+
+  // No other command touches a reservation at all, so none settles a doubt by the way.
+  claim every before in (old registry).reservations {
+    registry.reservations.has(before)
+      or may_end(command, old @person, before)
+      or (may_decide(command, old @person, before) and is_kept(before, registry))
+  }
 
   // A script that goes by the exit code never starts the editor on a drawing that was refused.
   claim if Turn.standing failed _ or Turn.reserve failed _ { @report.outcome is not :fine }
@@ -266,12 +298,30 @@ fn Turn.meant(self, registry: Registry, target: Target) -> List<Reservation> {
 }
 
 fn Turn.release_file(edit self, edit registry: Registry, target: Target, is_forced: Bool) {
+  // Naming a file never ends another file's reservation, or one that's in doubt.
+  claim every before in (old registry).reservations {
+    registry.reservations.has(before)
+      or (before.protects(target.identity)
+        and not before.is_in_doubt()
+        and (before.holder == old @person or is_forced))
+  }
+
   meant = @meant(registry, target)
   if meant.is_empty() { fail Unusable.not_reserved }
 
   // Someone who only means to free a backup mustn't lose the drawing with it.
   if meant.any(each => each.is_in_doubt()) { fail Unusable.in_doubt }
-  for each in meant { @release(edit registry, each.number, is_forced) }
+  proof numbers_are_unique(registry)
+  for each in meant {
+    invariant @person == old @person
+    invariant every before in (old registry).reservations {
+      registry.reservations.has(before)
+        or ((any named in meant { named.number == before.number })
+          and (before.holder == old @person or is_forced))
+    }
+
+    @release(edit registry, each.number, is_forced)
+  }
 }
 
 fn Turn.release(edit self, edit registry: Registry, number: Int, is_forced: Bool) {

@@ -5,6 +5,11 @@ import settings
 import ./commands { Command }
 import ./people
 import ./report { Outcome, Report }
+import ./store
+
+// Only the store writes or locks anything, and only a turn at it changes the registry.
+claim never uses files except [files.read, store.change]
+claim never uses store.change except [commands.run]
 
 fn run(command: Command) -> u8 {
   registry_folder = settings.path("DIBS_REGISTRY")
