@@ -252,10 +252,32 @@ fn vacancies(before: Reservation, traces: [Trace], now: Moment) -> List<Vacancy>
   claim watches_lost_names(before, traces, result, now)
 
   recent = before.vacancies.filter(vacancy => now - vacancy.since < longest_save)
-  watched = recent + before.traces.flat_map(trace => vacancies_of(trace.file, now))
+
+  // A missing drawing keeps its names.
+  continued = before.traces.filter(trace => {
+    not traces.any(kept => kept.is_missing and kept.file == trace.file)
+  })
+
+  lost = continued.flat_map(trace => vacancies_of(trace.file, now))
+  prove every trace in continued {
+    every name in trace.file.names { is_watched(lost, name, trace.file, now) }
+  }
+
+  prove every vacancy in lost {
+    any trace in continued {
+      any name in trace.file.names { is_new_vacancy(vacancy, name, trace.file, now) }
+    }
+  }
+
+  prove every trace in before.traces {
+    continued.has(trace) or any kept in traces { kept.is_missing and kept.file == trace.file }
+  }
+
+  watched = recent + lost
   watched.filter(
     vacancy => not traces.any(
-      trace => trace.file.names.any(name => name.is_same_place(vacancy.name))
+      trace => not trace.is_missing
+        and trace.file.names.any(name => name.is_same_place(vacancy.name))
     )
   )
 }
@@ -313,5 +335,5 @@ fn has_split(earlier: File, present: [Trace]) -> Bool {
 // A run in the middle of a save finds a link gone, and the next finds a separate file in its place.
 fn has_taken_a_link(file: File, before: Reservation) -> Bool {
   before.vacancies.any(vacancy => vacancy.was_link and file.has_name(vacancy.name))
-    and not before.traces.any(trace => file.continues(trace.file))
+    and not before.traces.any(trace => not trace.is_missing and file.continues(trace.file))
 }

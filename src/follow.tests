@@ -82,6 +82,13 @@ test "it's a split even if a run came in the middle of the save" {
   expect linked.after([halfway]).after([halfway, file(2, "/p/a")]).is_split
 }
 
+test "it's a split even if a missing candidate once had that link" {
+  renamed = file(2, "/p/b")
+  relinked = reserved(file(1, "/p/a /q/z@")).after([renamed]).after([file(2, "/p/b /q/z@")])
+  expect relinked.summary() == "2 1?"
+  expect relinked.after([renamed]).after([renamed, file(3, "/q/z")]).is_split
+}
+
 test "a backup isn't a split if a run came in the middle of the save, or a link is put back" {
   backup = file(1, "/p/a.bak")
   halfway = reserved(file(1, "/p/a /q/b@")).after([backup])

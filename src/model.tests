@@ -1,188 +1,372 @@
-// Compares the registry with a small firm in which the test knows the truth: every file carries a
-// tag that says whose reserved drawing it is. A link, a rename or a save keeps the tag, and a copy
-// doesn't.
+// Compares the registry with a small firm in which the test knows the truth: which files are each
+// reserved drawing. A link, a rename or a save is still the drawing, and a copy isn't.
 import ./catalog { Catalog }
-import ./files { File }
+import ./files { Identity }
+import ./layout { Folder, Layout, Place, Stored }
 import ./registry { Registry }
-import ./samples { identity, name }
-
-table Place | path: Str {
-  p_a       | "/p/a"
-  p_b       | "/p/b"
-  p_c       | "/p/c"
-  q_a       | "/q/a"
-  q_d       | "/q/d"
-}
+import ./wording
 
 type Drafter = ann | bob
+type Age = oldest | newest
 
 type Step =
   | reserve(Drafter, Place)
+  | release(Drafter, Age, is_forced: Bool)
+  | decide(Drafter, Age, Place, is_forced: Bool)
   | create(Place)
   | link(from: Place, to: Place)
+  | symlink(from: Place, to: Place)
   | duplicate(from: Place, to: Place)
   | rename(from: Place, to: Place)
+  | rename_folder(Folder)
   | move_between_disks(from: Place, to: Place)
   | rename_and_save(from: Place, to: Place)
   | save(Place)
   | save_with_backup(Place, backup: Place, is_seen_halfway: Bool)
+  | save_after_removing(Place)
   | remove(Place)
   | remove_during_save(Place, saved: Place)
   | rename_during_save(from: Place, to: Place, saved: Place)
   | wait
 
-// `is_involved` means that it has ever been near enough to a reserved drawing to be suspected.
-data Stored {
-  inode: Int,
-  born: Int,
-  contents: u8,
-  owner: Drafter? = none,
-  is_involved: Bool = false,
+// The truth about a reservation. It has to protect its `drawings`, and may protect its `suspects`,
+// which are all the files that have ever been near enough to be taken for them.
+data Booking {
+  number: Int,
+  drafter: Drafter,
+  drawings: Set<Stored> = Set(),
+  suspects: Set<Stored> = Set(),
+  places: Set<Place> = Set(),  // everywhere that a suspect has been seen
+  has_had_links: Bool = false,
+  is_split: Bool = false,
 }
 
 type Firm {
-  files: Map<Place, Stored> = Map(),
+  layout: Layout = Layout {},
+  last_seen: Layout = Layout {},
+  steps_unseen: Int = 0,
+  sources: Map<Stored, Stored> = Map(),  // for a file saved since the last run, the one that it was
+  bookings: List<Booking> = [],
+  numbers_used: Set<Int> = Set(),
   registry: Registry = Registry(),
   now: Moment = Moment.epoch(),
   births: Int = 0,
-  involved_places: Set<Place> = Set(),
 }
 
-// As on ext4, a new file gets the lowest inode that's free.
-fn Firm.new_file(edit self) -> Stored {
+fn Firm.new_file(edit self, contents: u8? = none) -> Stored {
   @births += 1
-  var inode = 1
-  while @files.any((_, stored) => stored.inode == inode) { inode += 1 }
-  Stored { inode, born: @births, contents: u8(@births) }
+  Stored { inode: @layout.free_inode(), born: @births, contents: contents else u8(@births) }
 }
 
-fn Firm.saved(edit self, stored: Stored) -> Stored {
-  Stored { ..@new_file(), owner: stored.owner, is_involved: stored.is_involved }
+// Puts a new version of `earlier` at `place`.
+fn Firm.write(edit self, place: Place, earlier: Stored, contents: u8? = none) {
+  stored = @new_file(contents)
+  @sources[stored] = @sources.get(earlier) else earlier
+  @layout.entries[place] = :regular(stored)
 }
 
-fn Firm.seen(self, stored: Stored) -> File {
-  places = Place.all.filter(place => @files.get(place)?.born == stored.born)
-  File {
-    identity: identity(stored.inode, born: stored.born),
-    names: places.map(place => name(place.path)),
-    size: 1,
-    digest: [stored.contents; 32],
-  }
-}
-
-fn Firm.run(edit self) {
-  var found = List<File>()
-  for _, stored in @files { found.push_unique(@seen(stored)) }
-  @registry.reconcile(Catalog(found), @now)
-  @registry.remember(found)
-
-  // Suspicion spreads from a place to the file that's there, and on to that file's other places.
-  for _ in Place.all {
-    births = @files.filter_map((place, stored) => {
-      is_involved = stored.is_involved or @involved_places.has(place)
-      if is_involved { stored.born } else { none }
-    })
-
-    for place in @files.keys() {
-      if not births.has(@files[place].born) { continue }
-      @files[place].is_involved = true
-      @involved_places.add(place)
-    }
-  }
-}
-
-fn Firm.take_out(edit self, place: Place) -> Stored? { @files.swap_remove(place) }
+fn Firm.identity(self, stored: Stored) -> Identity { @layout.seen(stored).identity }
 
 fn Firm.is_reserved(self, place: Place) -> Bool {
-  identity = @seen(@files.get(place) else return false).identity
+  identity = @identity(@layout.file_at(place) else return false)
   @registry.reservations.any(each => each.protects(identity))
 }
 
 fn Firm.holder(self, place: Place) -> Drafter? {
-  identity = @seen(try @files.get(place)).identity
+  identity = @identity(try @layout.file_at(place))
   Drafter.all.first_where(drafter => @registry.is_held_by(drafter.name, identity))
+}
+
+// Lets the registry see the folders.
+fn Firm.survey(edit self) {
+  found = @layout.files().map(stored => @layout.seen(stored))
+  @registry.reconcile(Catalog(found), @now)
+  @registry.remember(found)
+}
+
+// The same, and checks what it has made of them.
+fn Firm.run(edit self) {
+  @survey()
+  expect @registry.reservations.map(each => (each.number, Text(each.holder)))
+    == @bookings.map(each => (each.number, Text(each.drafter.name)))
+  @bookings = @bookings.map(booking => @checked(booking))
+  @last_seen = @layout
+  @steps_unseen = 0
+  @sources = Map()
+}
+
+// If the backup has replaced the other half of a split, this run finds that the split is over.
+fn Firm.run_after_backup(edit self) {
+  @survey()
+  files = @layout.files()
+  for edit booking in @bookings {
+    if booking.drawings.count(drawing => files.has(drawing)) < 2 { booking.is_split = false }
+  }
+}
+
+// Checks a reservation against the truth, and returns what's true from now on.
+fn Firm.checked(self, before: Booking) -> Booking {
+  reservation =
+    @registry.reservations.first_where(each => each.number == before.number) else panic("it's kept")
+  var after = Booking { ..before, drawings: Set() }
+  for stored in @layout.files() {
+    is_protected = reservation.protects(@identity(stored))
+    source = @sources.get(stored) else stored
+    if before.drawings.has(source) {
+      expect is_protected or not @has_left_evidence(stored, source)
+      if is_protected { after.drawings.add(stored) }
+    }
+
+    if @is_suspect(stored, before) {
+      after.suspect(stored, @layout)
+    } else {
+      expect not is_protected
+    }
+  }
+
+  has_split = before.drawings.any(drawing => @has_split(drawing))
+  is_warned =
+    wording.warnings(reservation, @registry).any(warning => warning.starts_with("a save has split"))
+  if has_split or (before.is_split and after.drawings.size > 1) { expect is_warned }
+  if not before.has_had_links { expect not is_warned }
+  Booking { ..after, is_split: (has_split or before.is_split) and after.drawings.size > 1 }
+}
+
+fn Booking.suspect(edit self, stored: Stored, layout: Layout) {
+  @suspects.add(stored)
+  @places.extend(layout.places(stored))
+  if layout.places(stored).size > 1 { @has_had_links = true }
+}
+
+// Any one step can be followed. README.md says which longer histories can.
+fn Firm.has_left_evidence(self, stored: Stored, source: Stored) -> Bool {
+  is_saved_over_a_reserved_file = @bookings.any(booking => {
+    booking.suspects.any(suspect => @layout.has_replaced(stored, suspect, @last_seen))
+  })
+
+  @steps_unseen <= 1
+    or stored == source
+    or @layout.has_replaced(stored, source, @last_seen)
+    or (@layout.has_shrunk(source, @last_seen)
+      and (stored.contents == source.contents
+        or (@layout.is_near_a_gap(stored, source, @last_seen)
+          and not is_saved_over_a_reserved_file)))
+}
+
+fn Firm.is_suspect(self, stored: Stored, booking: Booking) -> Bool {
+  if booking.suspects.has(stored) { return true }
+  if @layout.places(stored).any(place => booking.places.has(place)) { return true }
+  earlier_files = @last_seen.files()
+  if earlier_files.has(stored) { return false }
+
+  is_a_reserved_save = @bookings.any(each => {
+    each.drawings.any(drawing => @layout.has_replaced(stored, drawing, @last_seen))
+  })
+
+  booking.suspects.any(suspect => {
+    is_twin = stored.contents == suspect.contents
+    if not earlier_files.has(suspect) {
+      return is_twin and not earlier_files.any(each => each.contents == stored.contents)
+    }
+
+    @layout.has_shrunk(suspect, @last_seen)
+      and (is_twin
+        or (@layout.is_near_a_gap(stored, suspect, @last_seen) and not is_a_reserved_save))
+  })
+}
+
+// Whether names of the drawing are now separate files. A symbolic link counts if a save has
+// replaced it, but not if the drawing itself was moved over it.
+fn Firm.has_split(self, drawing: Stored) -> Bool {
+  files = @last_seen.places(drawing).filter_map(place => {
+    stored = try @layout.hard_link_at(place)
+    if @last_seen.is_symlink(place) and stored == drawing { none } else { stored }
+  })
+
+  Set.of(files).size > 1
+}
+
+fn Firm.booking(self, age: Age) -> Size? {
+  if @bookings.is_empty() { return none }
+  if age is :oldest { 0 } else { @bookings.size - 1 }
+}
+
+fn Firm.reserve(edit self, drafter: Drafter, place: Place) {
+  stored = @layout.file_at(place) else return
+  others = @bookings.filter(each => each.drafter != drafter)
+  number = @registry.reserve(drafter.name, @layout.seen(stored), @now) catch _ {
+    expect others.any(each => each.suspects.has(stored))
+    return
+  }
+
+  expect not others.any(each => each.drawings.has(stored))
+  if edit @bookings.first_where(each => each.number == number) is some(own) {
+    expect own.drafter == drafter and own.suspects.has(stored)
+    own.drawings.add(stored)
+  } else {
+    expect not @numbers_used.has(number)
+    @numbers_used.add(number)
+    @bookings.push(@new_booking(number, drafter, stored))
+  }
+}
+
+fn Firm.new_booking(self, number: Int, drafter: Drafter, stored: Stored) -> Booking {
+  var booking = Booking { number, drafter, drawings: Set.of([stored]) }
+  booking.suspect(stored, @layout)
+  booking
+}
+
+fn Firm.release(edit self, drafter: Drafter, age: Age, is_forced: Bool) {
+  at = @booking(age) else return
+  Booking { number, drafter: holder, .. } = @bookings[at]
+  if holder == drafter or is_forced {
+    expect @registry.release(drafter.name, number, is_forced) succeeds
+    @bookings.remove(at)
+  } else {
+    expect @registry.release(drafter.name, number, is_forced) fails :not_yours(_)
+  }
+}
+
+fn Firm.decide(edit self, drafter: Drafter, age: Age, place: Place, is_forced: Bool) {
+  at = @booking(age) else return
+  stored = @layout.file_at(place) else return
+  booking = @bookings[at]
+  others = @bookings.filter(each => each.drafter != booking.drafter)
+  is_allowed = booking.drafter == drafter or is_forced
+  @registry.decide(drafter.name, booking.number, @layout.seen(stored), is_forced) catch _ {
+    is_contested =
+      not booking.drawings.has(stored) and others.any(each => each.suspects.has(stored))
+    expect not is_allowed or is_contested
+    return
+  }
+
+  expect is_allowed
+  expect booking.suspects.has(stored) or not others.any(each => each.drawings.has(stored))
+  @bookings[at] = @new_booking(booking.number, booking.drafter, stored)
 }
 
 // A new file or a copy is only made where there's room, but a move may land on another file. One
 // that's also saved doesn't land on a reserved file, since that's taken for the file's own save.
 fn Firm.apply(edit self, step: Step) {
+  if step.is_watched() { @run() }
+  @steps_unseen += 1
   match step {
-    :reserve(drafter, place) => {
-      stored = @files.get(place) else return
-      _ = @registry.reserve(drafter.name, @seen(stored), @now) catch _ {
-        expect stored.is_involved
-        return
-      }
-
-      expect stored.owner is none or stored.owner == drafter
-      for each in @files.keys() {
-        if @files[each].born != stored.born { continue }
-        @files[each] = Stored { ..stored, owner: drafter, is_involved: true }
-      }
+    :reserve(drafter, place) => @reserve(drafter, place)
+    :release(drafter, age, is_forced) => @release(drafter, age, is_forced)
+    :decide(drafter, age, place, is_forced) => @decide(drafter, age, place, is_forced)
+    :create(place) => if not @layout.entries.has(place) {
+      @layout.entries[place] = :regular(@new_file())
     }
-    :create(place) => if not @files.has(place) { @files[place] = @new_file() }
-    :link(from, to) => @files[to] = @files.get(from) else return
-    :duplicate(from, to) => {
-      original = @files.get(from) else return
-      if not @files.has(to) {
-        @files[to] = Stored { ..@new_file(), contents: original.contents }
-      }
+    :link(from, to) => @layout.entries[to] = :regular(@layout.file_at(from) else return)
+    :symlink(from, to) => @layout.entries[to] = :symlink(@layout.path(from))
+    :duplicate(from, to) => if not @layout.entries.has(to) {
+      original = @layout.file_at(from) else return
+      @layout.entries[to] = :regular(@new_file(original.contents))
     }
-    :rename(from, to) => @files[to] = @take_out(from) else return
+    :rename(from, to) => @rename(from, to)
+    :rename_folder(folder) => if @layout.renamed.has(folder) {
+      _ = @layout.renamed.swap_remove(folder)
+    } else {
+      @layout.renamed.add(folder)
+    }
     :move_between_disks(from, to) => {
-      stored = @take_out(from) else return
-      @files[to] = Stored { ..@saved(stored), contents: stored.contents }
+      stored = @layout.hard_link_at(from) else return
+      @remove(from)
+      @write(to, stored, stored.contents)
     }
-    :rename_and_save(from, to) => if is_near(from, to) and not @is_reserved(to) {
-      @files[to] = @saved(@take_out(from) else return)
+    :rename_and_save(from, to) => if from.is_near(to) and not @is_reserved(to) {
+      stored = @layout.hard_link_at(from) else return
+      @remove(from)
+      @write(to, stored)
     }
-    :save(place) => @files[place] = @saved(@files.get(place) else return)
+    :save(place) => @save(place)
     :save_with_backup(place, backup, is_seen_halfway) => if place != backup {
-      stored = @take_out(place) else return
-      @files[backup] = stored
-      if is_seen_halfway { @run() }
-      @files[place] = @saved(stored)
+      stored = @layout.file_at(place) else return
+      @rename(place, backup)
+      if is_seen_halfway { @run_after_backup() }
+      @write(place, stored)
     }
-    :remove(place) => _ = @take_out(place)
-    :remove_during_save(place, saved) => if place != saved and @files.has(saved) {
+    :save_after_removing(place) => {
+      stored = @layout.file_at(place) else return
+      @remove(place)
+      @survey()
+      @write(place, stored)
+    }
+    :remove(place) => @remove(place)
+    :remove_during_save(place, saved) => if place != saved and not @layout.is_symlink(saved) {
       holder = @holder(saved)
-      if @is_reserved(place) and is_near(place, saved) { @involved_places.add(saved) }
-      @apply(:remove(place))
-      @apply(:save(saved))
+      @remove(place)
+      @save(saved)
       @run()
       if holder is not none { expect @holder(saved) == holder }
     }
-    :rename_during_save(from, to, saved) => if not @files.has(to) and saved != to {
-      @apply(:rename(from, to))
-      @apply(:save(saved))
+    :rename_during_save(from, to, saved) => if not @layout.entries.has(to) and saved != to {
+      earlier = @layout.file_at(saved)
+      @rename(from, to)
+
+      // Giving a drawing a name and then saving it under that name are two steps.
+      if @layout.file_at(saved) != earlier { @steps_unseen += 1 }
+      @save(saved)
     }
     :wait => @now += 1h
   }
+
+  if step.is_watched() { @run() }
 }
 
-// The same folder, or the same last part.
-fn is_near(from: Place, to: Place) -> Bool {
-  from.path[1] == to.path[1] or from.path[3] == to.path[3]
+// Whether there's a run just before the step and just after it. Every command starts with one.
+fn Step.is_watched(self) -> Bool {
+  self is :reserve(_, _)
+    | :release(_, _, _)
+    | :decide(_, _, _, _)
+    | :save_with_backup(_, _, true)
+    | :save_after_removing(_)
+    | :remove_during_save(_, _)
+}
+
+fn Firm.remove(edit self, place: Place) { _ = @layout.entries.swap_remove(place) }
+
+fn Firm.rename(edit self, from: Place, to: Place) {
+  @layout.entries[to] = @layout.entries.swap_remove(from) else return
+}
+
+// This puts a file in a symbolic link's place, too.
+fn Firm.save(edit self, place: Place) { @write(place, @layout.file_at(place) else return) }
+
+// Ann and Bob have a drawing each, and there's one that's free.
+type Start = one_drawing | neighbors | hard_linked | symlinked
+
+fn Firm.new(start: Start) -> Firm {
+  var steps: List<Step> = [:create(:p_a), :create(:q_d), :reserve(:ann, :p_a)]
+  if start is not :one_drawing { steps += [:create(:p_b), :reserve(:bob, :p_b)] }
+  if start is :hard_linked { steps.push(:link(:p_a, :q_a)) }
+  if start is :symlinked { steps.push(:symlink(:p_a, :q_a)) }
+
+  var firm = Firm {}
+  firm.live(steps)
+  firm
+}
+
+// Takes these steps, with no run in between unless one needs it.
+fn Firm.live(edit self, steps: [Step]) {
+  for step in steps { @apply(step) }
+  @run()
 }
 
 // Each step makes at most one file, whose contents have to fit in a byte.
 type Steps = List<Step> where it.size <= 200
+type Round = List<Step> where it.size <= 5
+type Rounds = List<Round> where it.size <= 40
 
 test "a reserved drawing is never anyone else's, and a file that's apart from them is free" (
+  start: Start,
   steps: Steps,
 ) {
-  var firm = Firm {}
-  start: List<Step> = [:create(:p_a), :create(:q_d), :reserve(:ann, :p_a)]
-  for step in start + steps {
-    firm.apply(step)
-    firm.run()
-    for _, stored in firm.files {
-      seen = firm.seen(stored).identity
-      for drafter in Drafter.all {
-        is_kept_out = firm.registry.obstacle(drafter.name, seen) is not none
-        if stored.owner is some(owner) and owner != drafter { expect is_kept_out }
-        if not stored.is_involved { expect not is_kept_out }
-      }
-    }
-  }
+  var firm = Firm(start)
+  for step in steps { firm.live([step]) }
+}
+
+test "the same holds with several changes between runs" (start: Start, rounds: Rounds) {
+  var firm = Firm(start)
+  for round in rounds { firm.live(round) }
 }

@@ -46,9 +46,10 @@ pub spec fn watches_lost_names(
   now: Moment,
 ) -> Bool {
   (every trace in before.traces {
-    every name in trace.file.names {
-      has_place(traces, name) or is_watched(vacancies, name, trace.file, now)
-    }
+    (any kept in traces { kept.is_missing and kept.file == trace.file })
+      or every name in trace.file.names {
+        has_place(traces, name) or is_watched(vacancies, name, trace.file, now)
+      }
   })
     and (every vacancy in before.vacancies {
       now - vacancy.since >= 1m or has_place(traces, vacancy.name) or vacancies.has(vacancy)
@@ -62,7 +63,7 @@ pub spec fn watches_lost_names(
 
 spec fn has_place(traces: [Trace], place: Name) -> Bool {
   any trace in traces {
-    any name in trace.file.names { name.is_same_place(place) }
+    not trace.is_missing and any name in trace.file.names { name.is_same_place(place) }
   }
 }
 
@@ -226,7 +227,7 @@ spec fn were_linked(saved: File, other: File, before: Reservation) -> Bool {
         or any name in trace.file.names { name.is_symlink and saved.has_name(name) })
   })
     or ((any vacancy in before.vacancies { vacancy.was_link and saved.has_name(vacancy.name) })
-      and (every trace in before.traces { not saved.continues(trace.file) })
+      and (every trace in before.traces { trace.is_missing or not saved.continues(trace.file) })
       and before.points_to(other))
 }
 

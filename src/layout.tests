@@ -1,0 +1,98 @@
+// Two folders, as they really are. Nothing here knows the program's rules.
+import ./files { File }
+import ./samples { identity, name }
+
+pub type Folder = p | q
+
+pub table Place | folder: Folder | leaf: Str {
+  p_a           | :p             | "a"
+  p_b           | :p             | "b"
+  p_c           | :p             | "c"
+  q_a           | :q             | "a"
+  q_d           | :q             | "d"
+}
+
+pub fn Place.is_near(self, other: Place) -> Bool { @folder == other.folder or @leaf == other.leaf }
+
+// No two files have the same time of birth.
+pub data Stored { inode: Int, born: Int, contents: u8 }
+
+pub type Entry = regular(Stored) | symlink(target: Text)
+
+pub data Layout { entries: Map<Place, Entry> = Map(), renamed: Set<Folder> = Set() }
+
+pub fn Layout.folder_path(self, folder: Folder) -> Text {
+  "/{folder.name}{if @renamed.has(folder) { "2" } else { "" }}"
+}
+
+pub fn Layout.path(self, place: Place) -> Text { "{@folder_path(place.folder)}/{place.leaf}" }
+
+// Where a place leads, through any symbolic links. A link may dangle, or be part of a loop.
+pub fn Layout.resolve(self, place: Place) -> Place? {
+  var current = place
+  for _ in Place.all {
+    :symlink(target) = try @entries.get(current) else return current
+    current = try Place.all.first_where(each => @path(each) == target)
+  }
+
+  none
+}
+
+pub fn Layout.file_at(self, place: Place) -> Stored? { @hard_link_at(try @resolve(place)) }
+
+pub fn Layout.hard_link_at(self, place: Place) -> Stored? {
+  if @entries.get(place) is some(:regular(stored)) { stored } else { none }
+}
+
+pub fn Layout.is_symlink(self, place: Place) -> Bool { @entries.get(place) is some(:symlink(_)) }
+
+pub fn Layout.files(self) -> List<Stored> {
+  Set.of(Place.all.filter_map(place => @hard_link_at(place))).keys()
+}
+
+pub fn Layout.places(self, stored: Stored) -> List<Place> {
+  Place.all.filter(place => @file_at(place) == stored)
+}
+
+pub fn Layout.hard_links(self, stored: Stored) -> List<Place> {
+  Place.all.filter(place => @hard_link_at(place) == stored)
+}
+
+// What a survey would say of the file.
+pub fn Layout.seen(self, stored: Stored) -> File {
+  symlinks = @places(stored).filter(place => @is_symlink(place))
+  File {
+    identity: identity(stored.inode, born: stored.born),
+    names: @hard_links(stored).map(place => name(@path(place)))
+      + symlinks.map(place => name("{@path(place)}@")),
+    size: 1,
+    digest: [stored.contents; 32],
+  }
+}
+
+// As on ext4, a new file gets the lowest inode that's free.
+pub fn Layout.free_inode(self) -> Int {
+  var inode = 1
+  while @files().any(stored => stored.inode == inode) { inode += 1 }
+  inode
+}
+
+// Whether a place that led to `earlier` then leads to `stored` now, other than by the same link.
+pub fn Layout.has_replaced(self, stored: Stored, earlier: Stored, then: Layout) -> Bool {
+  then.places(earlier).any(place => {
+    @file_at(place) == stored and not (@is_symlink(place) and then.is_symlink(place))
+  })
+}
+
+// Whether `earlier`, with the files that have replaced it, has fewer hard links than it had then.
+pub fn Layout.has_shrunk(self, earlier: Stored, then: Layout) -> Bool {
+  heirs = @files().filter(stored => stored == earlier or @has_replaced(stored, earlier, then))
+  heirs.sum(stored => @hard_links(stored).size) < then.hard_links(earlier).size
+}
+
+// Whether `stored` is near a hard link that `earlier` had then, and that leads nowhere now.
+pub fn Layout.is_near_a_gap(self, stored: Stored, earlier: Stored, then: Layout) -> Bool {
+  then.hard_links(earlier).any(gap => {
+    @file_at(gap) is none and @places(stored).any(place => place.is_near(gap))
+  })
+}
