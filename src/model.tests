@@ -333,7 +333,7 @@ fn Firm.rename(edit self, from: Place, to: Place) {
 // This puts a file in a symbolic link's place, too.
 fn Firm.save(edit self, place: Place) { @write(place, @layout.file_at(place) else return) }
 
-// Ann and Bob have a drawing each, and there's one that's free.
+// Ann has a drawing, and another is free. In all but the first of these, Bob has one too.
 type Start = one_drawing | neighbors | hard_linked | symlinked
 
 fn Firm.new(start: Start) -> Firm {
@@ -369,4 +369,41 @@ test "a reserved drawing is never anyone else's, and a file that's apart from th
 test "the same holds with several changes between runs" (start: Start, rounds: Rounds) {
   var firm = Firm(start)
   for round in rounds { firm.live(round) }
+}
+
+// Every step that changes the folders and names no more than two places.
+fn plain_steps() -> List<Step> {
+  var steps = Folder.all.map(folder => Step.rename_folder(folder))
+  for from in Place.all {
+    steps += [:create(from), :save(from), :save_after_removing(from), :remove(from)]
+    for to in Place.all.filter(place => place != from) {
+      steps += [
+        :link(from, to),
+        :symlink(from, to),
+        :duplicate(from, to),
+        :rename(from, to),
+        :move_between_disks(from, to),
+        :rename_and_save(from, to),
+        :save_with_backup(from, to, false),
+        :save_with_backup(from, to, true),
+      ]
+    }
+  }
+
+  steps
+}
+
+// Generated steps often name an empty place and do nothing, so these leave nothing to chance.
+test "the same holds for every change and then a save or a removal, with a run between or without" {
+  start = Firm(each(Start.all))
+  for first in plain_steps() {
+    for place in Place.all {
+      for second in [Step.save(place), :remove(place)] {
+        var together = copy start, apart = copy start
+        together.live([first, second])
+        apart.live([first])
+        apart.live([second])
+      }
+    }
+  }
 }
