@@ -1,10 +1,13 @@
 // These tests run the real main on a simulated machine.
 import file_details
 import io
+import system
 import server/scenarios {
   CommandResult, check_all_or_nothing, check_concurrent, main_host, read_file, run_command,
-  write_file,
+  write_file, move_clock,
 }
+import ./layout { Folder, Layout, Place }
+import ./model { Drafter, Round, Start, Visit }
 
 // Runs a scene in a firm that has two project folders, and an empty folder for the registry.
 fn in_new_firm(scene: fn()) {
@@ -485,4 +488,105 @@ test "whatever fails, a reservation is made whole or not at all" with scenarios 
 
 test "whatever fails, the registry is started whole or not at all" with scenarios {
   in_new_firm(() => check_all_or_nothing("track /p /q", reads: checks))
+}
+
+// Makes the simulated disk match the model's folders. Each file also has a name in /kept, so that
+// its inode stays in use.
+fn arrange(before: Layout, after: Layout) {
+  on_disk(() => {
+    for folder in Folder.all {
+      (from, to) = (before.folder_path(folder), after.folder_path(folder))
+      if from != to { io.rename(in_model(from), in_model(to)) }
+    }
+
+    for place in Place.all {
+      if before.entries.get(place) == after.entries.get(place) { continue }
+      path = in_model(after.path(place))
+      io.remove(path)
+      match after.entries.get(place) else continue {
+        :symlink(target) => file_details.make_symlink(in_model(target), path)
+        :regular(stored) => {
+          kept: Path = "/kept/{stored.born}"
+          if not io.exists(kept) {
+            io.save(kept, "{stored.contents}".repeat(1 + stored.contents % 3))
+          }
+
+          file_details.make_hard_link(kept, path)
+        }
+      }
+    }
+  })
+}
+
+fn in_model(path: Str) -> Path { system.any_path("/firm{path}") }
+
+// Asks about every path there is, and compares each answer with the model's registry.
+fn expect_answers(visit: Visit, drafter: Drafter) {
+  Visit { layout, registry, .. } = visit
+  places = Place.all.filter(place => layout.file_at(place) is not none)
+  if places.is_empty() { return }
+
+  var lines = List<Text>(), refusals = List<Text>()
+  for place in places {
+    real = layout.resolve(place) else panic("it leads to a file")
+    identity = layout.seen(layout.file_at(real) else panic("it's a file")).identity
+    if registry.obstacle(drafter.name, identity) is some(other) {
+      refusals.push("dibs: /firm{layout.path(place)}: reserved by {other.holder} (#{other.number})")
+    } else {
+      standing = if registry.is_held_by(drafter.name, identity) { "yours" } else { "free" }
+      lines.push("/firm{layout.path(real)} is {standing}")
+    }
+  }
+
+  paths = places.map(place => "/firm{layout.path(place)}").join(" ")
+  result = run_command("DIBS_USER={drafter.name} check {paths}")
+  expect result.stdout.lines().join("\n") == lines.join("\n")
+  complaints = result.stderr.lines().filter(line => not line.starts_with("dibs: warning: "))
+  expect complaints.join("\n") == refusals.join("\n")
+  expect result.exit_code == if refusals.is_empty() { 0 } else { 1 }
+  for each in registry.reservations.filter(each => each.holder == drafter.name) {
+    warning = "a save has split the linked names of {drafter.name}'s drawing (#{each.number})"
+    expect result.stderr.contains(warning) == each.shows_split()
+  }
+}
+
+fn replay(visits: [Visit]) {
+  files: List<(Str, [u8])> = [("/reg/.keep", "")]
+  scenarios.run(main, autostart: false, settings: ["DIBS_REGISTRY=/reg"], files: files, () => {
+    on_disk(() => {
+      io.make_folders("/kept")
+      for folder in Folder.all { io.make_folders("/firm/{folder.name}") }
+    })
+
+    expect run_command("track /firm").exit_code == 0
+    var layout = Layout {}, now = Moment.epoch()
+    for visit in visits {
+      arrange(layout, visit.layout)
+      if visit.now > now { move_clock(visit.now - now) }
+      layout = visit.layout
+      now = visit.now
+      expect run_command(visit.command.replace(" /", " /firm/")).exit_code == visit.exit_code
+      for drafter in Drafter.all { expect_answers(visit, drafter) }
+    }
+  })
+}
+
+type History = List<Round> where it.size <= 8
+
+test "the whole program answers for every path as the model does" (start: Start, rounds: History)
+    with scenarios {
+  replay(model.visits(start, rounds))
+}
+
+test "the whole program agrees with the model through a busy week" with scenarios {
+  rounds: List<Round> = [
+    [:symlink(:p_b, :q_d), :rename_folder(:p), :save(:p_b)],
+    [:save_after_removing(:p_a), :reserve(:bob, :q_a)],
+    [:decide(:bob, :oldest, :p_a, false), :decide(:ann, :oldest, :p_a, false), :wait],
+    [:duplicate(:p_a, :p_c), :rename_folder(:p), :reserve(:bob, :p_c)],
+    [:move_between_disks(:p_a, :q_a)],
+    [:save_with_backup(:q_d, :p_a, true), :release(:ann, :newest, true)],
+    [:remove_during_save(:p_c, :p_b), :release(:bob, :oldest, false)],
+  ]
+  replay(model.visits(each(Start.all), rounds))
 }

@@ -6,10 +6,10 @@ import ./layout { Folder, Layout, Place, Stored }
 import ./registry { Registry }
 import ./wording
 
-type Drafter = ann | bob
-type Age = oldest | newest
+pub type Drafter = ann | bob
+pub type Age = oldest | newest
 
-type Step =
+pub type Step =
   | reserve(Drafter, Place)
   | release(Drafter, Age, is_forced: Bool)
   | decide(Drafter, Age, Place, is_forced: Bool)
@@ -41,7 +41,11 @@ data Booking {
   is_split: Bool = false,
 }
 
+// One run of the program, with what it should answer and the registry that it should leave.
+pub data Visit { layout: Layout, now: Moment, command: Text, exit_code: Int, registry: Registry }
+
 type Firm {
+  visits: List<Visit> = [],
   layout: Layout = Layout {},
   last_seen: Layout = Layout {},
   steps_unseen: Int = 0,
@@ -82,6 +86,15 @@ fn Firm.survey(edit self) {
   found = @layout.files().map(stored => @layout.seen(stored))
   @registry.reconcile(Catalog(found), @now)
   @registry.remember(found)
+  @record("status", 0)
+}
+
+fn Firm.record(edit self, command: Str, exit_code: Int) {
+  @visits.push(Visit { layout: @layout, now: @now, command, exit_code, registry: @registry })
+}
+
+fn command_line(drafter: Drafter, arguments: Str, is_forced: Bool = false) -> Text {
+  "DIBS_USER={drafter.name} {arguments}{if is_forced { " --force" } else { "" }}"
 }
 
 // The same, and checks what it has made of them.
@@ -194,11 +207,13 @@ fn Firm.booking(self, age: Age) -> Size? {
 fn Firm.reserve(edit self, drafter: Drafter, place: Place) {
   stored = @layout.file_at(place) else return
   others = @bookings.filter(each => each.drafter != drafter)
+  command = command_line(drafter, "reserve {@layout.path(place)}")
   number = @registry.reserve(drafter.name, @layout.seen(stored), @now) catch _ {
     expect others.any(each => each.suspects.has(stored))
-    return
+    return @record(command, 1)
   }
 
+  @record(command, 0)
   expect not others.any(each => each.drawings.has(stored))
   if edit @bookings.first_where(each => each.number == number) is some(own) {
     expect own.drafter == drafter and own.suspects.has(stored)
@@ -219,11 +234,14 @@ fn Firm.new_booking(self, number: Int, drafter: Drafter, stored: Stored) -> Book
 fn Firm.release(edit self, drafter: Drafter, age: Age, is_forced: Bool) {
   at = @booking(age) else return
   Booking { number, drafter: holder, .. } = @bookings[at]
+  command = command_line(drafter, "release -n {number}", is_forced)
   if holder == drafter or is_forced {
     expect @registry.release(drafter.name, number, is_forced) succeeds
     @bookings.remove(at)
+    @record(command, 0)
   } else {
     expect @registry.release(drafter.name, number, is_forced) fails :not_yours(_)
+    @record(command, 1)
   }
 }
 
@@ -233,13 +251,15 @@ fn Firm.decide(edit self, drafter: Drafter, age: Age, place: Place, is_forced: B
   booking = @bookings[at]
   others = @bookings.filter(each => each.drafter != booking.drafter)
   is_allowed = booking.drafter == drafter or is_forced
+  command = command_line(drafter, "decide -n {booking.number} {@layout.path(place)}", is_forced)
   @registry.decide(drafter.name, booking.number, @layout.seen(stored), is_forced) catch _ {
     is_contested =
       not booking.drawings.has(stored) and others.any(each => each.suspects.has(stored))
     expect not is_allowed or is_contested
-    return
+    return @record(command, 1)
   }
 
+  @record(command, 0)
   expect is_allowed
   expect booking.suspects.has(stored) or not others.any(each => each.drawings.has(stored))
   @bookings[at] = @new_booking(booking.number, booking.drafter, stored)
@@ -334,7 +354,7 @@ fn Firm.rename(edit self, from: Place, to: Place) {
 fn Firm.save(edit self, place: Place) { @write(place, @layout.file_at(place) else return) }
 
 // Ann has a drawing, and another is free. In all but the first of these, Bob has one too.
-type Start = one_drawing | neighbors | hard_linked | symlinked
+pub type Start = one_drawing | neighbors | hard_linked | symlinked
 
 fn Firm.new(start: Start) -> Firm {
   var steps: List<Step> = [:create(:p_a), :create(:q_d), :reserve(:ann, :p_a)]
@@ -353,9 +373,26 @@ fn Firm.live(edit self, steps: [Step]) {
   @run()
 }
 
+// The runs that a history takes, for a test that repeats them with the whole program.
+pub fn visits(start: Start, rounds: [Round]) -> List<Visit> {
+  var firm = Firm(start)
+  for round in rounds { firm.live(round) }
+
+  var kept = List<Visit>()
+  for visit in firm.visits {
+    is_idle = visit.command == "status"
+      and kept.last() is some(last)
+      and last.layout == visit.layout
+      and last.now == visit.now
+    if not is_idle { kept.push(visit) }
+  }
+
+  kept
+}
+
 // Each step makes at most one file, whose contents have to fit in a byte.
 type Steps = List<Step> where it.size <= 200
-type Round = List<Step> where it.size <= 5
+pub type Round = List<Step> where it.size <= 5
 type Rounds = List<Round> where it.size <= 40
 
 test "a reserved drawing is never anyone else's, and a file that's apart from them is free" (
