@@ -176,13 +176,18 @@ fn Scanner.add_file(edit self, take file: File) {
 fn Scanner.keep_closed_names(edit self) {
   if @survey.closed_folders.is_empty() { return }
   listing = @listing
+  in_sight = Map.of(@survey.files, file => (file.identity.inode, file.identity))
   for file in listing {
+    // If it has a name elsewhere too, only one of the two runs may have read its time of birth.
+    var identity = file.identity
+    if in_sight.get(identity.inode) is some(seen) and seen.matches(identity) { identity = seen }
+
     for name in file.names {
       if not is_below_any(name.path, @survey.closed_folders) { continue }
       if name.is_symlink {
         @symlinks.push((name, file.identity.inode))
       } else {
-        @add_file(File { ..file, names: [name] })
+        @add_file(File { ..file, identity, names: [name] })
       }
     }
   }

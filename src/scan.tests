@@ -73,6 +73,19 @@ test "a closed folder is taken to be as it was last seen" {
   expect listing(survey(["/p/secret"], "", before, Clock.now())).size == 3
 }
 
+test "a file with a link in a closed folder is one file, even if its time of birth can't be read" {
+  make(["/p/open", "/p/secret/a"])
+  file_details.make_hard_link("/p/open", "/p/secret/hard")
+
+  // Its owner's run could read that. The simulated disk, like a file that can't be opened, has
+  // none.
+  before = survey(["/p"], "", [], Clock.now()).files
+    .map(file => File { ..file, identity: Identity { ..file.identity, born: 7 }, changed: none })
+  file_details.chmod("/p/secret", 0)
+  expect listing(survey(["/p"], "", before, Clock.now()))
+    == ["/p/open /p/secret/hard", "/p/secret/a"]
+}
+
 test "a file that can't be opened is still listed, without a digest" {
   make(["/p/a"])
   file_details.chmod("/p/a", 0)
