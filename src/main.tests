@@ -464,6 +464,9 @@ table Rival      | arguments: Str {
   bob_reserves   | "DIBS_USER=bob reserve /q/hard"
   ann_releases   | "DIBS_USER=ann release /q/other"
   bob_takes_over | "DIBS_USER=bob reserve /q/other"
+  ann_decides    | "DIBS_USER=ann decide -n 1 /q/soft"
+  bob_forces     | "DIBS_USER=bob release --force -n 1"
+  bob_untracks   | "DIBS_USER=bob untrack /p"
 }
 
 const checks: List<Text> = [
@@ -471,8 +474,8 @@ const checks: List<Text> = [
   "DIBS_USER=bob check /p/a /q/other",
 ]
 
-test "two commands at once act as if one ran after the other" (first: Rival, second: Rival)
-    with scenarios {
+test "two commands at once act as if one ran after the other" with scenarios {
+  (first, second) = (each(Rival.all), each(Rival.all))
   in_firm(() => {
     _ = ann("reserve /q/other")
     check_concurrent(first.arguments, second.arguments, reads: checks)
@@ -483,6 +486,41 @@ test "whatever fails, a reservation is made whole or not at all" with scenarios 
   in_firm(() => {
     _ = bob("reserve /q/other")
     check_all_or_nothing("DIBS_USER=ann reserve /p/a", reads: checks)
+  })
+}
+
+test "whatever fails, a release or a decision is made whole or not at all" with scenarios {
+  in_firm(() => {
+    _ = ann("reserve /p/a")
+    _ = bob("reserve /q/other")
+    save("/p/a", "deck, longer")
+    command = each("release -n 1", "decide /q/hard")
+    check_all_or_nothing("DIBS_USER=ann {command}", reads: checks)
+  })
+}
+
+test "whatever fails in a run that follows a save, no reservation is lost" with scenarios {
+  in_firm(() => {
+    _ = ann("reserve /q/other")
+    save("/q/other", "tunnel, wider")
+    check_all_or_nothing("DIBS_USER=bob status", reads: checks)
+  })
+}
+
+test "a registry that can't be read isn't taken to be empty" with scenarios {
+  in_firm(() => {
+    _ = ann("reserve /p/a")
+    on_disk(() => file_details.chmod("/reg/registry", 0))
+    expect bob(each("track /p", "reserve /p/a", "check /p/a")).exit_code == 2
+    on_disk(() => file_details.chmod("/reg/registry", 0o644))
+    expect ann("check /p/a") == said("/p/a is yours")
+  })
+}
+
+test "a blank DIBS_USER is refused" with scenarios {
+  in_firm(() => {
+    expect run_command("DIBS_USER=' ' reserve /p/a").exit_code == 2
+    expect status() == ["nothing is reserved"]
   })
 }
 
