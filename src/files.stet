@@ -10,6 +10,11 @@ pub data Identity { inode: Inode, born: Int? }
 
 // An unknown time of birth counts as a match, which can protect too much but never too little.
 pub fn Identity.matches(self, other: Identity) -> Bool {
+  claim if self == other { result }
+  claim if @inode == other.inode and (@born is none or other.born is none) { result }
+  claim if @inode.device != other.inode.device or @inode.number != other.inode.number { not result }
+  claim if @born is some(mine) and other.born is some(theirs) and mine != theirs { not result }
+
   @inode == other.inode and (@born is none or other.born is none or @born == other.born)
 }
 
@@ -18,7 +23,12 @@ pub fn Identity.matches(self, other: Identity) -> Bool {
 pub data Name { path: Text, folder: Identity, is_symlink: Bool = false }
 
 // The last part of the path.
-pub fn Name.leaf(self) -> Str { @path.cut_last('/').1 else @path }
+pub fn Name.leaf(self) -> Str {
+  claim @path.ends_with(result) and not result.has('/')
+  claim result.size == @path.size or @path[@path.size - result.size - 1] == '/'
+
+  @path.cut_last('/').1 else @path
+}
 
 pub fn Name.is_same_place(self, other: Name) -> Bool {
   @path == other.path or (@folder.matches(other.folder) and @leaf() == other.leaf())
@@ -26,6 +36,9 @@ pub fn Name.is_same_place(self, other: Name) -> Bool {
 
 // Whether a rename, or a move that keeps the last part of the path, leads from one to the other.
 pub fn Name.is_near(self, other: Name) -> Bool {
+  claim if @folder == other.folder or @leaf() == other.leaf() { result }
+  claim if @folder.inode != other.folder.inode and @leaf() != other.leaf() { not result }
+
   @folder.matches(other.folder) or @leaf() == other.leaf()
 }
 
@@ -49,6 +62,9 @@ pub data File {
 } where names.size > 0
 
 pub fn File.has_same_contents(self, other: File) -> Bool {
+  // Two files that weren't read aren't alike.
+  claim result == (@digest is some(mine) and other.digest is some(theirs) and mine == theirs)
+
   @digest is not none and @digest == other.digest
 }
 
@@ -72,6 +88,14 @@ pub fn File.continues(self, earlier: File) -> Bool {
   claim if @identity == earlier.identity { result }
   claim if any now in @names {
     not now.is_symlink and any was in earlier.names { now.path == was.path }
+  } {
+    result
+  }
+
+  // If the folder has been renamed, a save still keeps the last part of the path.
+  claim if any now in @names {
+    not now.is_symlink
+      and any was in earlier.names { now.folder == was.folder and now.leaf() == was.leaf() }
   } {
     result
   }

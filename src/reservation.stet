@@ -26,11 +26,19 @@ pub data Reservation {
 }
 
 pub fn Reservation.protects(self, identity: Identity) -> Bool {
+  claim if any trace in @traces { trace.file.identity == identity } { result }
+  claim if every trace in @traces { trace.file.identity.inode != identity.inode } { not result }
+
   @traces.any(trace => trace.file.identity.matches(identity))
 }
 
 // Whether this file has the identity or a name that the reservation knows.
 pub fn Reservation.points_to(self, file: File) -> Bool {
+  claim result
+    == ((any trace in @traces { file.continues(trace.file) }) or any vacancy in @vacancies {
+      any name in file.names { name.continues(vacancy.name) }
+    })
+
   @traces.any(trace => file.continues(trace.file))
     or @vacancies.any(vacancy => file.has_name(vacancy.name))
 }
