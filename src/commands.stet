@@ -137,9 +137,7 @@ fn Turn.perform_and_warn(edit self, edit registry: Registry, command: Command) {
   @warn_of_reservations(registry, command)
 
   // The files are still separate after a release or a decision, and nobody may have been told yet.
-  spec warned = @report
   for done, each in splits {
-    invariant every message in warned.messages { @report.messages.has(message) }
     invariant every i in 0..done {
       registry.reservations.has(splits[i]) or @report.warns_of(wording.split(splits[i]))
     }
@@ -313,7 +311,6 @@ fn Turn.release_file(edit self, edit registry: Registry, target: Target, is_forc
   if meant.any(each => each.is_in_doubt()) { fail Unusable.in_doubt }
   proof numbers_are_unique(registry)
   for each in meant {
-    invariant @person == old @person
     invariant every before in (old registry).reservations {
       registry.reservations.has(before)
         or ((any named in meant { named.number == before.number })

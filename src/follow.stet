@@ -242,7 +242,6 @@ proof fn sum_at_positions(numbers: [Int], positions: [Size]) {
     rest = positions[..positions.size - 1]
     others = numbers.with_item_at(last, 0)
     sum_at_positions(others, rest)
-    sum_same(rest, at => numbers[at], at => others[at])
   }
 }
 
