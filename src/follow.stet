@@ -74,24 +74,50 @@ pub fn follow(before: Reservation, scene: Scene) -> Reservation {
   present = positions.map(at => Trace { file: files[at], change: latest_change(before, files[at]) })
   prove every file in files {
     if fits(before, file, scene) {
-      any found in present { found.file == file }
+      any found in present { found.file == file and not found.is_missing }
     }
   }
 
-  prove every found in present { files.has(found.file) and fits(before, found.file, scene) }
+  prove every found in present {
+    not found.is_missing and files.has(found.file) and fits(before, found.file, scene)
+  }
+
   prove every trace in before.traces {
     if is_still_there(trace.file, files) { not has_fewer_names(trace.file, files) }
   } by {
     plain_cases_of_fewer_names(trace.file, files)
   }
 
-  missing = before.traces
-    .filter(
-      trace => scene.catalog.successors(trace.file).is_empty()
-        and not has_moved_by_copy(trace, scene)
-    )
-    .map(trace => Trace { ..trace, is_missing: true })
-  prove every found in missing { before.points_to(found.file) }
+  traces = present + missing_traces(before, scene)
+  prove every i, saved in files {
+    every j, other in files {
+      if i != j and were_linked(saved, other, before) { has_linked_pair(before, present) }
+    }
+  } by {
+    prove before.points_to(saved) and before.points_to(other)
+    prove positions.has(i) and positions.has(j)
+  }
+
+  is_split = traces.size > 1 and (before.is_split or finds_split(before, present))
+  Reservation { ..before, traces, vacancies: vacancies(before, traces, scene.now), is_split }
+}
+
+// Returns the traces that no file continues, or has taken over by its contents.
+fn missing_traces(before: Reservation, scene: Scene) -> List<Trace> {
+  claim every found in result {
+    found.is_missing
+      and (any trace in before.traces { trace.file == found.file })
+      and every file in scene.catalog.files { not file.continues(found.file) }
+  }
+
+  claim every trace in before.traces {
+    (any found in result { found.file == trace.file }) or any file in scene.catalog.files {
+      fits(before, file, scene)
+        and (file.continues(trace.file) or file.has_same_contents(trace.file))
+    }
+  }
+
+  spec files = scene.catalog.files
   prove every trace in before.traces {
     if not scene.catalog.successors(trace.file).is_empty() {
       any file in files { file.continues(trace.file) and fits(before, file, scene) }
@@ -106,25 +132,12 @@ pub fn follow(before: Reservation, scene: Scene) -> Reservation {
     }
   }
 
-  prove every trace in before.traces {
-    (any found in missing { found.file == trace.file }) or any file in files {
-      fits(before, file, scene)
-        and (file.continues(trace.file) or file.has_same_contents(trace.file))
-    }
-  }
-
-  traces = present + missing
-  prove every i, saved in files {
-    every j, other in files {
-      if i != j and were_linked(saved, other, before) { has_linked_pair(before, present) }
-    }
-  } by {
-    prove before.points_to(saved) and before.points_to(other)
-    prove positions.has(i) and positions.has(j)
-  }
-
-  is_split = traces.size > 1 and (before.is_split or finds_split(before, present))
-  Reservation { ..before, traces, vacancies: vacancies(before, traces, scene.now), is_split }
+  before.traces
+    .filter(
+      trace => scene.catalog.successors(trace.file).is_empty()
+        and not has_moved_by_copy(trace, scene)
+    )
+    .map(trace => Trace { ..trace, is_missing: true })
 }
 
 // Returns the positions of the files that the reservation's evidence fits.
