@@ -1,7 +1,8 @@
 # Notes
 
 ## Open questions
-- **Whose is a new file at a reserved name that the last run found vacant?** A run can come in the middle of Bob's save. If Ann's drawing then vanishes from that folder before the next run, the new file could be either's. It has replaced nothing, so rules 2 and 4 outrank rule 10: it's protected for both, until one gives way.
+- **Whose is a new file at a reserved name that the last run found vacant?** A run can come in the middle of Bob's save. If Ann's drawing then vanishes from that folder before the next run, the new file could be either's. It has replaced nothing, so rules 2 and 4 outrank rule 10: it's protected for both, until one gives way. The same goes for a file that Bob has both renamed and saved in that folder since the last run.
+- **Should a symbolic link that was pointed at another file still be watched?** It counts as a name that the drawing has lost. So if a save replaces that link before a run has come a minute later, the new file is protected for both drawings. Rule 9 could be read against that, but the save may be of either, so rules 2 and 4 win.
 
 ## Rules that must always hold
 1. Two paths to the same drawing are never held by different people.
@@ -18,7 +19,7 @@
 ## Other rules
 - Reserving a drawing that's already yours succeeds, and changes nothing. Reservations don't expire, and their numbers aren't used again.
 - Of several files on one command line, each succeeds or fails by itself. The exit code is the worst.
-- Only splits of reserved drawings are reported. A symbolic link that a save replaces with a file counts as one. Linking the names again ends the split.
+- Only splits of reserved drawings are reported. A symbolic link that a save replaces with a file counts as one. Linking the names again ends the split. A `release` or `decide` of a split reservation warns of it one last time. With `--force`, that goes to whoever ran the command.
 - A reservation that's in doubt can't be released by a file's name, so that freeing a backup doesn't free the drawing. Use `decide`, or `release -n`.
 - Every file that a reservation protects counts as a reserved drawing when it's replaced, even one that's only a candidate, or is the same person's.
 - A file that the last run saw isn't new, wherever it's moved.
@@ -26,6 +27,7 @@
 - A name that a drawing has lost is watched until a run finds it still vacant a minute later, since a save may be under way. A file that arrives there sooner is protected too.
 - A symbolic link that's pointed at another file doesn't take the reservation with it. The folders are walked without following links, so a folder that one leads to has to be tracked itself.
 - A file that brings back a missing drawing's contents is protected, unless a copy was there all along. Empty files are never matched by their contents.
+- A tracked folder that's moved, with a symbolic link left in its place, is tracked where it now is.
 - A path outside the tracked folders can't be reserved, and is never called free. `reserve` warns if a drawing has hard links out there.
 - A file that's saved while the folders are being read may be refused with "Try again", and exit code 2.
 - A folder that you can't read is taken to be as it was last seen. A tracked folder that's gone is taken to be empty. `status` warns of both.

@@ -73,39 +73,69 @@ another file. So a drawing that's moved over an older one is protected as it is 
 - **The limit:** a file that's overwritten in place, as by `cp`, keeps its identity and isn't new. Where
   no time of birth can be read, nor is a file that reuses an inode which the last run saw.
 
-It only sees the folders when it runs, and some histories leave no evidence. If a drawing moves to
-another folder, gets another name and is saved, all between two runs, it's reported as missing. If
-it's renamed and saved, and a new file takes its old name, the reservation goes to that new file.
-`decide -n` mends both, and running `dibs status` from cron makes them rare. With 200,000 drawings
+It only sees the folders when it runs, and some histories leave no evidence. Each of these takes two
+or more changes between two runs:
+- A drawing moves to another folder, gets another name and is saved. It's reported as missing.
+- It's renamed and saved, or moved to another disk, and a new file takes its old name. The reservation
+  goes to that new file.
+- It gets a new link, and is saved under that link. The saved file looks unrelated, so it's free, and
+  nobody is warned of the split.
+- It's copied, and then removed or moved out of sight. The reservation goes to the copy.
+
+`decide -n` mends these, and running `dibs status` from cron makes them rare. With 200,000 drawings
 and 2,000 reservations, a run takes about half a second and 210 MB. Each drawing that has vanished is
 compared with each new file, so if those 2,000 vanish just as all the others are replaced, that run
 takes about half a minute.
 
 ## What's proved, and what's tested
 
-These are proved of the registry's rules, for any list of files that they're given:
-- A file is never held by two people. It's refused exactly when it's protected for someone else.
-- Every file that has a reserved drawing's identity, or one of its names, is protected for its holder.
-  So if two do, both are. A symbolic link that's been pointed at another file doesn't count.
-- Comparing the registry with the folders only stops protecting a file by handing that on to one with
-  its identity, its name or its contents.
-- While a drawing is still there with as many names, no other file is drawn in unless it has the
-  drawing's identity or one of its names. So a copy stays free.
-- When a drawing has just vanished altogether, every new file that has its contents is protected. So
-  is every new file in its folder or with its name, unless that has replaced a reserved drawing.
-- A file that has replaced a reserved drawing is never drawn into another reservation, unless it has
-  contents, an identity or a name that the other one knows.
-- Only `release` ends a reservation, and none ever changes hands. Only the holder can release or
-  decide one, unless it's forced.
+The proofs start from the list of files that a survey of the folders gives, and from the identity that
+a path leads to. They hold for any such list, and end at a command's report and the registry in memory.
+
+These are proved of comparing the registry with the folders:
+- Every file that has a reserved drawing's identity, or one of its names, is protected for its holder,
+  and is recorded with the names that it has now. So if two do, both are. A symbolic link that's been
+  pointed at another file doesn't count.
+- A file only stops being protected when that's handed on to one with its identity, its name or its
+  contents. A name that's lost is watched until a run comes a minute or more later.
+- When a drawing has just lost any of its hard links, every new file that has its contents is
+  protected. So is every new file in a vacant link's folder or with its name, unless that has replaced
+  a reserved drawing. A missing drawing draws in a new file with its contents, unless a copy was there.
+- Nothing else is ever drawn in. So while a drawing keeps as many names, it draws in no copy and no
+  save of another drawing, and another reserved drawing's save is never drawn in just for being near.
+- When names that a run saw linked now lead to two files, the reservation is marked as split, and stays
+  so while it's in doubt. A drawing that had no link isn't marked.
+- The end of a run keeps the files that it's given for the next, and changes nothing else but hashes.
+
+These are proved of the commands:
+- A file is never held by two people. `reserve` succeeds exactly when the survey saw the file under
+  that path and it's protected for nobody else, and then you hold it.
+- `check` calls a file yours exactly when it's protected for you alone, and free exactly when the survey
+  saw it and it's protected for nobody. If `check` or `reserve` refuses a file, the command has failed.
+- Only `release` ends a reservation, only `decide` settles one, and none ever changes hands. Neither
+  touches someone else's without `--force`. Releasing a file ends only reservations that protect it and
+  aren't in doubt.
+- Given a reservation's number, its holder can always release it, and then it's gone. They can always
+  decide on one of its files, or on one that's nobody else's, and then it knows no other. No two
+  reservations have the same number, and none is given out again.
+- Dropping a tracked folder is refused exactly when that would hide a name of a reserved drawing that
+  isn't missing.
+- Once a split is marked, each command of its holder's that runs to its end adds a warning of it to the
+  report, even the one that releases or decides it. So does anyone's `status`.
 
 These are only tested:
-- Reading identities, names and contents from the disk, and matching a path to its file.
-- The comparisons of two folders, two file names and two hashes, which the proofs share with the code.
-- Which new files are protected when a drawing loses only some of its names or was already missing,
-  that files elsewhere stay free when one vanishes, and how long a vacant name is watched. A model
-  tries most of these on random histories.
-- The warnings, including the one for a split, and all other output.
-- That commands take turns, and that the registry survives a kill, a power cut or a failing disk.
-- Closed folders are tested on a simulated disk alone, and sharing between real accounts isn't tested.
+- Reading identities, names and contents from the disk, finding where a path or a tracked folder leads,
+  and choosing which files to hash. A model of a small firm tries random histories, with links, folder
+  renames and several changes between runs, both on the rules and through the whole program.
+- That the evidence means what the table above says, so that the real drawing is the one that's
+  protected. The model knows the truth, and checks that.
+- That linking the names again ends a split, and which reservation a file's name means to `decide`.
+- The other warnings, all wording, and that the report is printed and gives the exit code.
+- That the registry is saved, that commands take turns, and that it survives a kill, a power cut or a
+  failing disk.
+- Closed folders are tested on a simulated disk alone, times of birth are only read in a test on a real
+  one, and sharing between real accounts isn't tested.
 
-That nothing outside `DIBS_REGISTRY` is ever written is enforced as the program runs.
+The compiler checks that only the code that keeps the registry can write or lock a file. That nothing
+outside `DIBS_REGISTRY` is ever written is enforced as the program runs, and a registry whose numbers
+are out of order is refused when it's read.
