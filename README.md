@@ -97,12 +97,14 @@ These are proved of comparing the registry with the folders:
   and is recorded with the names that it has now. So if two do, both are. A symbolic link that's been
   pointed at another file doesn't count.
 - A file only stops being protected when that's handed on to one with its identity, its name or its
-  contents. A name that's lost is watched until a run comes a minute or more later.
+  contents. A name that's lost is watched, as one of its names, until a run comes a minute or more
+  later.
 - When a drawing has just lost any of its hard links, every new file that has its contents is
   protected. So is every new file in a vacant link's folder or with its name, unless that has replaced
   a reserved drawing. A missing drawing draws in a new file with its contents, unless a copy was there.
-- Nothing else is ever drawn in. So while a drawing keeps as many names, it draws in no copy and no
-  save of another drawing, and another reserved drawing's save is never drawn in just for being near.
+- Nothing else is ever drawn in. So while a reservation's files keep as many names, a copy or another
+  drawing's save stays free, unless it lands on a name that the reservation knows or watches. Another
+  reserved drawing's save is never drawn in just for being near.
 - When names that a run saw linked now lead to two files, the reservation is marked as split, and stays
   so while it's in doubt. A drawing that had no link isn't marked.
 - The end of a run keeps the files that it's given for the next, and changes nothing else but hashes.
