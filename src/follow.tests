@@ -177,3 +177,10 @@ test "while a drawing is missing, a copy of a copy of it is free" {
   missing = reserved(file(1, "/p/a", 5)).after([twin])
   expect missing.after([twin, file(2, "/q/b", 5)]).summary() == "1?"
 }
+
+test "a drawing that was only out of sight is protected again, beside the file that took its place" {
+  stand_in = each(file(2, "/q/copy", 7), file(2, "/p/a", 8))
+  away = reserved(file(1, "/p/a", 7)).after([stand_in]).after([stand_in], at: 1h)
+  expect away.summary() == "2"
+  expect away.after([stand_in, file(1, "/r/b", 7)], at: 2h).summary() == "2 1"
+}

@@ -98,6 +98,19 @@ if [ "$(stat -c %W tunnel/wall.dwg)" != 0 ]; then
   expect_exit 0 ann decide tunnel/wall.dwg
 fi
 
+# A drawing is copied and taken out of the folders. When it comes back, it's still reserved.
+echo ramp > bridge/ramp.dwg
+if [ "$(stat -c %W bridge/ramp.dwg)" != 0 ]; then
+  expect_exit 0 ann reserve bridge/ramp.dwg
+  cp bridge/ramp.dwg tunnel/spare.dwg
+  mv bridge/ramp.dwg away.dwg
+  expect_anns tunnel/spare.dwg
+  mv away.dwg bridge/slope.dwg
+  expect_anns bridge/slope.dwg
+  expect_exit 0 ann decide bridge/slope.dwg
+  expect_exit 0 bob check tunnel/spare.dwg
+fi
+
 # A name needn't be UTF-8.
 odd=$(printf 'tunnel/\377 odd.dwg')
 mv bridge/final/deck.dwg "$odd"
