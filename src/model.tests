@@ -444,3 +444,45 @@ test "the same holds for every change and then a save or a removal, with a run b
     }
   }
 }
+
+// Takes the file at `place` out of the folders during `rounds`, and then puts it at `home`.
+fn Firm.lend(edit self, place: Place, rounds: [Round], home: Place) {
+  stored = @layout.file_at(place) else return
+  identity = @identity(stored)
+  protectors = @registry.reservations.filter(each => each.protects(identity))
+  for link in @layout.hard_links(stored) { @remove(link) }
+  @steps_unseen += 1
+  for round in rounds {
+    @live(round.filter(step => step is not :release(_, _, _) | :decide(_, _, _, _)))
+  }
+
+  @layout.entries[home] = :regular(stored)
+  @survey()
+  for before in protectors {
+    expect @registry.reservations.any(each => {
+      each.number == before.number and each.protects(identity)
+    })
+  }
+}
+
+test "whatever happens while a protected file is away, it's protected when it comes back" (
+  start: Start,
+  before: Round,
+  place: Place,
+  meanwhile: Rounds,
+  home: Place,
+) {
+  var firm = Firm(start)
+  firm.live(before)
+  firm.lend(place, meanwhile, home)
+}
+
+test "a file that comes back is protected after every change that's made as it leaves" {
+  start = Firm(each(Start.all))
+  for step in plain_steps() {
+    for home in Place.all {
+      var firm = copy start
+      firm.lend(:p_a, [[step], [:wait]], home)
+    }
+  }
+}
