@@ -59,6 +59,7 @@ hash of its contents. Every command first compares those with the folders.
 | Linked names that now lead to different files | A split. It warns, and protects both. |
 | One file has the identity and another the name, as when an editor keeps a backup | It warns, and protects both. |
 | A name is gone, and a new file is in that folder, or has that name in another | Perhaps a rename and then a save. It warns, and protects the new file too. |
+| A file that the reservation had moved on from is back in the folders | It was only out of sight. It warns, and protects both. |
 | One file fits two people's reservations, as when one drawing is moved over another | It warns, and nobody holds the file until one of them gives way. |
 | Nothing fits | It warns that the drawing is missing, and keeps the reservation. |
 
@@ -80,7 +81,8 @@ or more changes between two runs:
   goes to that new file.
 - It gets a new link, and is saved under that link. The saved file looks unrelated, so it's free, and
   nobody is warned of the split.
-- It's copied, and then removed or moved out of sight. The reservation goes to the copy.
+- It's copied, and then removed or moved out of sight. The reservation goes to the copy. The original is
+  protected again if it comes back, unless it's been saved or its time of birth can't be read.
 
 `decide -n` mends these, and running `dibs status` from cron makes them rare. With 200,000 drawings
 and 2,000 reservations, a run takes about half a second and 210 MB. Each drawing that has vanished is
@@ -97,8 +99,8 @@ These are proved of comparing the registry with the folders:
   and is recorded with the names that it has now. So if two do, both are. A symbolic link that's been
   pointed at another file doesn't count.
 - A file only stops being protected when that's handed on to one with its identity, its name or its
-  contents. A name that's lost is watched, as one of its names, until a run comes a minute or more
-  later.
+  contents. Even then, if its time of birth can be read, it's protected again when it comes back. A name
+  that's lost is watched, as one of its names, until a run comes a minute or more later.
 - When a drawing has just lost any of its hard links, every new file that has its contents is
   protected. So is every new file in a vacant link's folder or with its name, unless that has replaced
   a reserved drawing. A missing drawing draws in a new file with its contents, unless a copy was there.

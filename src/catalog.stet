@@ -1,5 +1,5 @@
 // A list of files with an index, so that following a drawing needn't look at every one of them.
-import ./files { File, Inode, Name }
+import ./files { File, Identity, Inode, Name }
 
 // A name by its folder's inode and its last part.
 type Entry = (Inode, Text)
@@ -54,6 +54,15 @@ pub fn Catalog.at_path(self, path: Str) -> File? {
   claim if result is some(file) { @files.has(file) and file.is_at(path) }
 
   @files[try (try @by_path.get(path)).first()]
+}
+
+// Returns the positions of the files that have exactly this identity.
+pub fn Catalog.with_identity(self, identity: Identity) -> List<Size> {
+  claim every at in result { at < @files.size }
+  claim every at, file in @files { result.has(at) == (file.identity == identity) }
+
+  listed = @by_inode.get(identity.inode) else return []
+  listed.filter(at => @files[at].identity == identity)
 }
 
 // Returns the positions of the files that have taken this name, or still have it. One may be listed

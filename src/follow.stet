@@ -2,7 +2,7 @@
 part promises
 
 import ./catalog { Catalog }
-import ./files { Digest, File, Name }
+import ./files { Digest, File, Identity, Name }
 import ./reservation { Change, Reservation, Trace, Vacancy }
 
 // Some editors rename the drawing to a backup, or remove it, before they write the new file. A run
@@ -57,6 +57,7 @@ pub fn follow(before: Reservation, scene: Scene) -> Reservation {
   claim result.number == before.number and result.holder == before.holder
   claim protects_all_that_fit(before, result, scene.catalog.files)
   claim keeps_every_candidate(before, result, scene.catalog.files)
+  claim forgets_no_file(before, result.traces, result.former)
   claim is_up_to_date(before, result, scene.catalog.files)
   claim watches_lost_names(before, result.traces, result.vacancies, scene.now)
   claim leaves_copies_free(before, result, scene.catalog.files)
@@ -99,7 +100,21 @@ pub fn follow(before: Reservation, scene: Scene) -> Reservation {
   }
 
   is_split = traces.size > 1 and (before.is_split or finds_split(before, present))
-  Reservation { ..before, traces, vacancies: vacancies(before, traces, scene.now), is_split }
+  Reservation {
+    ..before,
+    traces,
+    vacancies: vacancies(before, traces, scene.now),
+    is_split,
+    former: former_files(before, traces),
+  }
+}
+
+fn former_files(before: Reservation, traces: [Trace]) -> List<Identity> {
+  claim forgets_no_file(before, traces, result)
+
+  current = Set.of(traces.map(trace => trace.file.identity))
+  known = before.former + before.traces.map(trace => trace.file.identity)
+  known.filter(identity => identity.born is not none and not current.has(identity))
 }
 
 // Returns the traces that no file continues, or has taken over by its contents.
@@ -169,6 +184,20 @@ fn fitting(before: Reservation, scene: Scene) -> List<Size> {
     }
 
     positions.extend(catalog.with_name(vacancy.name))
+  }
+
+  for done, identity in before.former {
+    invariant every at in positions { at < catalog.files.size }
+    invariant every at, file in catalog.files {
+      positions.has(at)
+        == ((any trace in before.traces {
+          file.continues(trace.file) or is_lookalike(trace, file, scene)
+        })
+          or (any vacancy in before.vacancies { file.has_name(vacancy.name) })
+          or any i in 0..done { file.identity == before.former[i] })
+    }
+
+    positions.extend(catalog.with_identity(identity))
   }
 
   positions.keys()
@@ -307,6 +336,7 @@ fn vacancies_of(file: File, now: Moment) -> List<Vacancy> {
 
 fn latest_change(before: Reservation, file: File) -> Change? {
   same = before.traces.first_where(trace => trace.file.identity.matches(file.identity)) else {
+    if before.former.has(file.identity) { return :returned }
     if before.points_to(file) { return :replaced }
     source =
       before.traces.first_where(trace => file.has_same_contents(trace.file)) else return :appeared

@@ -184,3 +184,11 @@ test "a drawing that was only out of sight is protected again, beside the file t
   expect away.summary() == "2"
   expect away.after([stand_in, file(1, "/r/b", 7)], at: 2h).summary() == "2 1"
 }
+
+test "a new file that gets the inode of an earlier version isn't taken for it" {
+  (born, reborn) = each((some(1), some(2)), (some(1), none), (none, none))
+  saved = file(2, "/p/a")
+  drawing = reserved(File { ..saved, identity: identity(1, born) }).after([saved])
+  unrelated = File { ..file(1, "/p/b"), identity: identity(1, reborn) }
+  expect drawing.after([saved, unrelated]).summary() == "2"
+}

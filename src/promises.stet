@@ -19,6 +19,21 @@ pub spec fn keeps_every_candidate(before: Reservation, after: Reservation, files
   }
 }
 
+// A file that's been handed on from is still known, so it's protected again if it comes back. No
+// other file is, and nor is an inode without a time of birth, which any new file might get.
+pub spec fn forgets_no_file(before: Reservation, traces: [Trace], former: [Identity]) -> Bool {
+  every identity: Identity {
+    former.has(identity)
+      == (identity.born is not none
+        and (before.former.has(identity) or is_traced(before.traces, identity))
+        and not is_traced(traces, identity))
+  }
+}
+
+spec fn is_traced(traces: [Trace], identity: Identity) -> Bool {
+  any trace in traces { trace.file.identity == identity }
+}
+
 // Each protected file is recorded as it is now, so that its next save is followed under whatever
 // names it has. A file is only called missing if nothing continues it, and keeps its last record.
 pub spec fn is_up_to_date(before: Reservation, after: Reservation, files: [File]) -> Bool {

@@ -3,9 +3,9 @@ import bytes { Bytes }
 import ./catalog { Catalog }
 import ./files { File, Identity, RealPaths }
 import ./follow {
-  Scene, draws_in_nothing_else, follow, is_up_to_date, watches_lost_names, keeps_every_candidate,
-  leaves_copies_free, leaves_saves_alone, notices_splits, protects_all_that_fit,
-  protects_where_it_went,
+  Scene, draws_in_nothing_else, follow, forgets_no_file, is_up_to_date, watches_lost_names,
+  keeps_every_candidate, leaves_copies_free, leaves_saves_alone, notices_splits,
+  protects_all_that_fit, protects_where_it_went,
 }
 import ./reservation { Person, Reservation, Trace }
 
@@ -103,6 +103,7 @@ pub fn Registry.reconcile(edit self, catalog: Catalog, now: Moment) {
   claim every at, before in old @reservations {
     protects_all_that_fit(before, @reservations[at], catalog.files)
       and keeps_every_candidate(before, @reservations[at], catalog.files)
+      and forgets_no_file(before, @reservations[at].traces, @reservations[at].former)
       and leaves_copies_free(before, @reservations[at], catalog.files)
   }
 
@@ -221,6 +222,7 @@ spec fn has_no_clash(reservations: [Reservation]) -> Bool {
 spec fn is_just_for(reservation: Reservation, file: File) -> Bool {
   reservation.traces == [Trace { file }]
     and reservation.vacancies.is_empty()
+    and reservation.former.is_empty()
     and not reservation.is_split
 }
 
@@ -321,6 +323,7 @@ pub fn Registry.decide(edit self, person: Person, number: Int, file: File, is_fo
     holder: before.holder,
     since: before.since,
     traces: [Trace { file }],
+    former: [],
   }
 }
 

@@ -8,6 +8,7 @@ pub type Change =
   | moved(from: Text)
   | replaced
   | appeared  // It's new, and looks like a name of the drawing that vanished at the same time.
+  | returned  // It had been out of the folders, and another file had taken its place.
 
 // A file that is the reserved drawing or may be, as it was last seen.
 pub data Trace { file: File, change: Change? = none, is_missing: Bool = false }
@@ -23,6 +24,9 @@ pub data Reservation {
   traces: List<Trace>,
   vacancies: List<Vacancy> = [],
   is_split: Bool = false,  // a save has made separate files of names that were linked
+  // The files that it has been handed on from, which may only be out of sight. Each has a time of
+  // birth, since without one it couldn't be told from the next file to get its inode.
+  former: List<Identity> = [],
 }
 
 pub fn Reservation.protects(self, identity: Identity) -> Bool {
@@ -35,12 +39,15 @@ pub fn Reservation.protects(self, identity: Identity) -> Bool {
 // Whether this file has the identity or a name that the reservation knows.
 pub fn Reservation.points_to(self, file: File) -> Bool {
   claim result
-    == ((any trace in @traces { file.continues(trace.file) }) or any vacancy in @vacancies {
-      any name in file.names { name.continues(vacancy.name) }
-    })
+    == ((any trace in @traces { file.continues(trace.file) })
+      or (any vacancy in @vacancies {
+        any name in file.names { name.continues(vacancy.name) }
+      })
+      or @former.has(file.identity))
 
   @traces.any(trace => file.continues(trace.file))
     or @vacancies.any(vacancy => file.has_name(vacancy.name))
+    or @former.has(file.identity)
 }
 
 // Whether the evidence fits more than one file.

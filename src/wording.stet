@@ -99,5 +99,6 @@ fn remark(trace: Trace) -> Text {
     :moved(from) => " (moved from {from})"
     :replaced => " (saved by replacement)"
     :appeared => " (appeared when a name vanished)"
+    :returned => " (back in the tracked folders)"
   }
 }

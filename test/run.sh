@@ -107,6 +107,8 @@ if [ "$(stat -c %W bridge/ramp.dwg)" != 0 ]; then
   expect_anns tunnel/spare.dwg
   mv away.dwg bridge/slope.dwg
   expect_anns bridge/slope.dwg
+  expect_exit 0 bob status
+  expect_text 'slope.dwg (back in the tracked folders)'
   expect_exit 0 ann decide bridge/slope.dwg
   expect_exit 0 bob check tunnel/spare.dwg
 fi
