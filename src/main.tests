@@ -36,6 +36,11 @@ fn refused(message: Str) -> CommandResult {
   CommandResult { exit_code: 1, stderr: "dibs: {message}\n" }
 }
 
+fn expect_anns(path: Str) {
+  result = bob("reserve {path}")
+  expect result.exit_code == 1 and result.stderr.contains("{path}: reserved by ann (#1)")
+}
+
 // What `dibs status` prints, without the times.
 fn status() -> List<Text> {
   result = run_command("status")
@@ -322,6 +327,21 @@ test "a folder that was moved, with a link left in its place, isn't untracked fr
     expect bob("track /r") == said("tracking /r")
     expect bob("untrack {each("/q", "/r")}").exit_code == 0
     expect ann("check /r/other") == said("/r/other is yours")
+  })
+}
+
+test "a reserved path stays so when its folder is replaced by a link to a copy" with scenarios {
+  in_firm(() => {
+    write_file("/p/sub/b", "pier")
+    _ = ann("reserve /p/sub/b")
+    write_file("/q/sub/b", "pier")
+    _ = status()
+    on_disk(() => {
+      io.remove_tree("/p/sub")
+      file_details.make_symlink("/q/sub", "/p/sub")
+    })
+
+    for path in ["/p/sub/b", "/q/sub/b"] { expect_anns(path) }
   })
 }
 
