@@ -345,6 +345,29 @@ test "a reserved path stays so when its folder is replaced by a link to a copy" 
   })
 }
 
+test "whichever part of a reserved path becomes a link, the file that it leads to is protected"
+    with scenarios {
+  in_firm(() => {
+    write_file("/p/x/y/b", "pier")
+    _ = ann("reserve /p/x/y/b")
+    write_file("/q/new/x/y/b", "pier, taller")
+    _ = status()
+
+    below = each("", "/x", "/x/y", "/x/y/b")
+    replaced = system.any_path("/p{below}")
+    rename(replaced, system.any_path(each("/away", "/q/aside")))
+    if each(false, true) { _ = status() }
+    on_disk(() => file_details.make_symlink(system.any_path("/q/new{below}"), replaced))
+    expect_anns("/p/x/y/b")
+
+    move_clock(1h)
+    _ = status()
+    save("/p/x/y/b", "pier, taller still")
+    expect_anns("/p/x/y/b")
+    expect bob("check /q/other").exit_code == 0
+  })
+}
+
 test "a tracked folder that's renamed is reported, and can be tracked under its new name"
     with scenarios {
   in_firm(() => {
