@@ -25,7 +25,7 @@
 - A file that the last run saw isn't new, wherever it's moved.
 - Removing one of two candidates isn't a decision. It's listed as missing, and is protected again if it comes back.
 - An earlier version of a drawing that's moved back into the tracked folders is protected, as a backup is. `decide` forgets the earlier versions.
-- A name that a drawing has lost is watched until a run finds it still vacant a minute later, since a save may be under way. A file that arrives there sooner is protected too.
+- A name that a drawing has lost is watched until a run finds it still vacant a minute later, since a save may be under way. A file that arrives there sooner is protected too. A name that moves with its folder isn't lost, so its old path isn't watched.
 - A symbolic link that's pointed at another file doesn't take the reservation with it. The folders are walked without following links, so a folder that one leads to has to be tracked itself.
 - A file that brings back a missing drawing's contents is protected, unless a copy was there all along. Empty files are never matched by their contents.
 - A tracked folder that's moved, with a symbolic link left in its place, is tracked where it now is.

@@ -59,6 +59,7 @@ hash of its contents. Every command first compares those with the folders.
 | Linked names that now lead to different files | A split. It warns, and protects both. |
 | One file has the identity and another the name, as when an editor keeps a backup | It warns, and protects both. |
 | A name is gone, and a new file is in that folder, or has that name in another | Perhaps a rename and then a save. It warns, and protects the new file too. |
+| A known path leads to another file, since its folder is now a symbolic link | It protects that file too. |
 | A file that the reservation had moved on from is back in the folders | It was only out of sight. It warns, and protects both. |
 | One file fits two people's reservations, as when one drawing is moved over another | It warns, and nobody holds the file until one of them gives way. |
 | Nothing fits | It warns that the drawing is missing, and keeps the reservation. |

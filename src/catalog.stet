@@ -49,6 +49,8 @@ pub fn Catalog.into_files(take self) -> List<File> {
   @files
 }
 
+pub fn Catalog.has_path(self, path: Str) -> Bool { @by_path.has(path) }
+
 pub fn Catalog.at_path(self, path: Str) -> File? {
   claim (result is none) == every file in @files { not file.is_at(path) }
   claim if result is some(file) { @files.has(file) and file.is_at(path) }

@@ -83,6 +83,7 @@ fn take_turn(edit registry: Registry, own_folder: Str, person: Person, command: 
 
   catalog = Catalog(take survey.files)
   var turn = Turn { person, now, catalog, real_paths: survey.real_paths, report }
+  registry.watch_redirects(redirects(registry, turn.catalog), now)
   registry.reconcile(turn.catalog, now)
   turn.perform_and_warn(edit registry, command)
 
@@ -95,6 +96,15 @@ fn take_turn(edit registry: Registry, own_folder: Str, person: Person, command: 
   }
 
   turn.report
+}
+
+// The paths that reservations know which now lead to a file by way of a linked folder, and the path
+// that the survey has for each.
+fn redirects(registry: Registry, catalog: Catalog) -> Map<Text, Text> {
+  names = registry.reservations.flat_map(each => each.names())
+  var found = scan.redirects(names.filter(name => not catalog.has_path(name.path)))
+  found.retain((_, path) => catalog.has_path(path))
+  found
 }
 
 spec fn may_end(command: Command, person: Person, reservation: Reservation) -> Bool {

@@ -355,11 +355,18 @@ test "whichever part of a reserved path becomes a link, the file that it leads t
 
     below = each("", "/x", "/x/y", "/x/y/b")
     replaced = system.any_path("/p{below}")
-    rename(replaced, system.any_path(each("/away", "/q/aside")))
-    if each(false, true) { _ = status() }
+    (aside, is_seen) = (each("/away", "/q/aside"), each(false, true))
+    rename(replaced, system.any_path(aside))
+    if is_seen { _ = status() }
     on_disk(() => file_details.make_symlink(system.any_path("/q/new{below}"), replaced))
-    expect_anns("/p/x/y/b")
 
+    // A name that was seen to move with its folder has no tie to its old path.
+    if is_seen and aside == "/q/aside" and below != "/x/y/b" {
+      expect bob("check /p/x/y/b") == said("/q/new/x/y/b is free")
+      return expect_anns("/q/aside{"/x/y/b".trim_prefix(below)}")
+    }
+
+    expect_anns("/p/x/y/b")
     move_clock(1h)
     _ = status()
     save("/p/x/y/b", "pier, taller still")

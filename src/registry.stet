@@ -1,13 +1,13 @@
 // The shared registry, and the rules for who may reserve and release what. It uses no ports.
 import bytes { Bytes }
 import ./catalog { Catalog }
-import ./files { File, Identity, RealPaths }
+import ./files { File, Identity, Name, RealPaths }
 import ./follow {
   Scene, draws_in_nothing_else, follow, forgets_no_file, is_up_to_date, watches_lost_names,
   keeps_every_candidate, leaves_copies_free, leaves_saves_alone, notices_splits,
   protects_all_that_fit, protects_where_it_went,
 }
-import ./reservation { Person, Reservation, Trace }
+import ./reservation { Person, Reservation, Trace, Vacancy }
 
 pub type Registry {
   pub readonly folders: List<Text> = [],
@@ -94,6 +94,24 @@ spec fn hides_no_drawing(registry: Registry, folders: [Text], real_paths: RealPa
       }
     }
   }
+}
+
+// `redirects` says where paths lead now that a folder in them is a symbolic link. A reservation
+// that knows such a path watches that place too, so `reconcile` will protect the file that's there.
+pub fn Registry.watch_redirects(edit self, redirects: Map<Text, Text>, now: Moment) {
+  claim @folders == old @folders and @reservations.size == (old @reservations).size
+  claim every at, before in old @reservations {
+    @reservations[at] == Reservation { ..before, vacancies: @reservations[at].vacancies }
+      and every kept in before.vacancies { @reservations[at].vacancies.has(kept) }
+  }
+
+  @reservations = @reservations.map(each => {
+    places = each.names().filter_map(name => Name { ..name, path: try redirects.get(name.path) })
+    Reservation {
+      ..each,
+      vacancies: each.vacancies + places.map(name => Vacancy { name, since: now }),
+    }
+  })
 }
 
 // Brings every reservation up to date with the files that are in the folders now.

@@ -50,6 +50,17 @@ pub fn Reservation.points_to(self, file: File) -> Bool {
     or @former.has(file.identity)
 }
 
+// Its files' names, and the lost ones that are still watched.
+pub fn Reservation.names(self) -> List<Name> {
+  claim every trace in @traces {
+    every name in trace.file.names { result.has(name) }
+  }
+
+  claim every vacancy in @vacancies { result.has(vacancy.name) }
+
+  @traces.flat_map(trace => trace.file.names) + @vacancies.map(vacancy => vacancy.name)
+}
+
 // Whether the evidence fits more than one file.
 pub fn Reservation.is_in_doubt(self) -> Bool { @traces.size > 1 }
 

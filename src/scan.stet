@@ -87,6 +87,24 @@ pub fn locate(path: Path) -> Target {
   Target { path: io.real_path(path), identity, links: metadata.links }
 }
 
+// Returns the real place of each name whose folder is now reached through a symbolic link.
+pub fn redirects(names: [Name]) -> Map<Text, Text> {
+  var found = Map<Text, Text>()
+  for name in names {
+    folder = io.real_path(at(name.path.trim_suffix(name.leaf()))) catch io.Error {
+      reason: :missing | :not_folder | :denied | :invalid,
+      ..,
+    } {
+      continue
+    }
+
+    path = "{folder.trim_suffix("/")}/{name.leaf()}"
+    if path != name.path { found[name.path] = path }
+  }
+
+  found
+}
+
 // Gives a digest to each file that has one of these sizes. Empty files are all alike, and get none.
 pub fn read_contents(edit files: [File], sizes: Set<Int>) {
   for edit file in files {
