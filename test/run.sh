@@ -113,6 +113,15 @@ if [ "$(stat -c %W bridge/ramp.dwg)" != 0 ]; then
   expect_exit 0 bob check tunnel/spare.dwg
 fi
 
+# A decision gives the last warning of a split, which isn't lost when its output is.
+echo stair > bridge/stair.dwg
+ln bridge/stair.dwg tunnel/stair.dwg
+expect_exit 0 ann reserve bridge/stair.dwg
+save bridge/stair.dwg
+to_full_disk() { "$@" > /dev/full; }
+expect_exit 2 to_full_disk ann decide bridge/stair.dwg
+expect_text 'a save has split'
+
 # A name needn't be UTF-8.
 odd=$(printf 'tunnel/\377 odd.dwg')
 mv bridge/final/deck.dwg "$odd"
