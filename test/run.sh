@@ -113,14 +113,22 @@ if [ "$(stat -c %W bridge/ramp.dwg)" != 0 ]; then
   expect_exit 0 bob check tunnel/spare.dwg
 fi
 
-# A decision gives the last warning of a split, which isn't lost when its output is.
-echo stair > bridge/stair.dwg
-ln bridge/stair.dwg tunnel/stair.dwg
-expect_exit 0 ann reserve bridge/stair.dwg
-save bridge/stair.dwg
+# However its output is lost, a command still warns of a split.
 to_full_disk() { "$@" > /dev/full; }
-expect_exit 2 to_full_disk ann decide bridge/stair.dwg
-expect_text 'a save has split'
+to_nowhere() { "$@" >&-; }
+to_closed_pipe() (exec 3<> pipe > pipe 3<&-; "$@")
+mkfifo pipe
+echo stair > bridge/stair.dwg
+for loss in "2 to_full_disk" "2 to_nowhere" "141 to_closed_pipe"; do
+  ln -f bridge/stair.dwg tunnel/stair.dwg
+  expect_exit 0 ann reserve bridge/stair.dwg
+  save bridge/stair.dwg
+  for command in status "track bridge" "check bridge/stair.dwg" "reserve bridge/stair.dwg" \
+    "decide bridge/stair.dwg"; do
+    expect_exit $loss ann $command
+    expect_text 'a save has split'
+  done
+done
 
 # A name needn't be UTF-8.
 odd=$(printf 'tunnel/\377 odd.dwg')
