@@ -34,5 +34,6 @@
 - A folder that you can't read is taken to be as it was last seen. A tracked folder that's gone is taken to be empty. `status` warns of both.
 - Where a time of birth can't be read, a new file that reuses a reserved drawing's inode is protected too.
 - `status` gives every warning. Other commands warn of your own reservations and those of the files that you name, and `reserve` also of everyone's missing drawings.
+- A command whose output can't be written has still taken effect, and still gives its warnings. It exits with 2, or with 141 for a closed pipe.
 - A registry that's missing or can't be decoded is an error, and is never taken to be empty. Only `track` starts a new one, with its folder's read and write permissions.
 - An account that isn't in /etc/passwd goes by `uid:NUMBER`.

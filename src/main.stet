@@ -11,16 +11,27 @@ import ./store
 claim never uses files except [files.read, store.change]
 claim never uses store.change except [commands.run]
 
+const closed_pipe_exit_code: u8 = 141  // as for a program that SIGPIPE ends
+
 fn run(command: Command) -> u8 {
   registry_folder = settings.path("DIBS_REGISTRY")
     else fail settings.invalid("DIBS_REGISTRY", "set it to the registry's shared folder")
   report = commands.run(registry_folder, people.current(), command)
-  print(report)
+  print(report) catch io.Error { reason: :closed, .. } { return closed_pipe_exit_code }
   report.outcome.exit_code
 }
 
+// The messages are printed even if the lines can't be, since some warnings are only given once.
 fn print(report: Report) {
-  io.with_stdout(add => for line in report.lines { add("{line}\n") })
+  io.write_stdout(report.lines.map(line => "{line}\n").join("")) catch e {
+    print_messages(report)
+    fail e
+  }
+
+  print_messages(report)
+}
+
+fn print_messages(report: Report) {
   for message in report.messages { io.print_error("dibs: {message}") }
 }
 
