@@ -70,6 +70,23 @@ test "track starts a registry that its folder's users can write" with scenarios 
   })
 }
 
+test "the registry belongs to its folder's owner and group, whoever starts it" with scenarios {
+  in_new_firm(() => {
+    on_disk(() => {
+      file_details.chmod("/reg", each(0o770, 0o755))
+      file_details.chown("/reg", 1001, 50)
+    })
+
+    for command in ["track /p", "reserve /p/a"] {
+      expect ann(command).exit_code == 0
+      on_disk(() => {
+        saved = file_details.metadata("/reg/registry", follow: true)
+        expect saved?.user == 1001 and saved?.group == 50
+      })
+    }
+  })
+}
+
 test "only a folder that's there can be tracked" with scenarios {
   in_new_firm(() => {
     expect run_command("track /p /none")
