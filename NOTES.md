@@ -35,5 +35,5 @@
 - Where a time of birth can't be read, a new file that reuses a reserved drawing's inode is protected too.
 - `status` gives every warning. Other commands warn of your own reservations and those of the files that you name, and `reserve` also of everyone's missing drawings.
 - A command whose output can't be written has still taken effect, and still gives its warnings. It exits with 2, or with 141 for a closed pipe.
-- A registry that's missing or can't be decoded is an error, and is never taken to be empty. Only `track` starts a new one, with its folder's read and write permissions.
+- A registry that's missing or can't be decoded is an error, and is never taken to be empty. Only `track` starts a new one, with its folder's group, and its read and write permissions.
 - An account that isn't in /etc/passwd goes by `uid:NUMBER`.

@@ -41,12 +41,16 @@ pub fn change<T: Owned, E>(
   answer
 }
 
-// Whoever may write the folder may write the registry, whatever its creator's umask.
+// Whoever may write the folder may write the registry, whatever its creator's umask and group.
 fn create(folder: Path, contents: [u8]) {
   draft: Path = "{folder}/{file_name}.new"
-  shared = file_details.metadata(folder, follow: true) else fail io.error(folder, :missing)
+  shared = io.Folder.open_to_read(folder)
   io.save(draft, contents)
-  file_details.chmod(draft, shared.mode & 0o666)
+  if not file_details.copy_permissions(shared, io.open_to_write(draft), mask: 0o666) {
+    // The folder's owner needn't be in its group, and then can't give a file to it.
+    file_details.chmod(draft, file_details.metadata_of(shared).mode & 0o666)
+  }
+
   io.sync(draft)
   io.rename(draft, "{folder}/{file_name}")
 }
