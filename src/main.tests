@@ -406,6 +406,14 @@ test "a tracked folder that's renamed is reported, and can be tracked under its 
   })
 }
 
+test "a tracked folder that has become a link to itself can be untracked" with scenarios {
+  in_firm(() => {
+    rename("/q", "/r")
+    on_disk(() => file_details.make_symlink("/q", "/q"))
+    expect bob("untrack /q").exit_code == 0
+  })
+}
+
 test "a file that the survey didn't see is never called free" with scenarios {
   in_firm(() => {
     _ = ann("reserve /q/other")
