@@ -414,6 +414,33 @@ test "a tracked folder that has become a link to itself can be untracked" with s
   })
 }
 
+type StandIn = nothing | file | pipe | dangling_link | link_to_a_file | looping_link
+
+test "whatever takes the place of a tracked folder or its parent, the commands work"
+    with scenarios {
+  in_firm(() => {
+    write_file("/r/s/b", "pier")
+    _ = ann("track /r/s")
+    place = system.any_path(each("/r", "/r/s"))
+    rename(place, "/away")
+    stand_in = each(StandIn.all)
+    on_disk(() => match stand_in {
+      :nothing => {}
+      :file => io.save(place, "wall")
+      :pipe => file_details.make_pipe(place, 0o600)
+      :dangling_link => file_details.make_symlink("/none", place)
+      :link_to_a_file => file_details.make_symlink("/p/a", place)
+      :looping_link => file_details.make_symlink(place, place)
+    })
+
+    for command in ["reserve /p/a", "status", "release /p/a", "untrack /r/s"] {
+      result = ann(command)
+      expect result.stderr == "dibs: warning: the tracked folder /r/s is missing\n"
+      expect result.exit_code == 0
+    }
+  })
+}
+
 test "a file that the survey didn't see is never called free" with scenarios {
   in_firm(() => {
     _ = ann("reserve /q/other")
