@@ -51,7 +51,8 @@ pub fn survey(folders: [Text], skipped: Str, listing: [File], now: Moment) -> Su
 fn Scanner.resolve(edit self, folders: [Text]) -> List<Text> {
   var tops = List<Text>()
   for folder in folders {
-    top = io.real_path(at(folder)) catch e {
+    // The slash makes this fail for anything but a folder.
+    top = io.real_path(at("{folder}/")) catch e {
       @go_without(folder, e)
       continue
     }
@@ -65,7 +66,8 @@ fn Scanner.resolve(edit self, folders: [Text]) -> List<Text> {
 
 fn Scanner.go_without(edit self, folder: Str, failure: io.Error) {
   match failure.reason {
-    :missing | :not_folder => @survey.missing_folders.push(folder)
+    // A path is invalid if its links form a loop.
+    :missing | :not_folder | :invalid => @survey.missing_folders.push(folder)
     :denied => @survey.closed_folders.add(folder)
     else => fail failure
   }
