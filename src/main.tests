@@ -347,6 +347,17 @@ test "a folder that was moved, with a link left in its place, isn't untracked fr
   })
 }
 
+test "a folder that was moved, with a link left in its place, is untracked by any of its paths"
+    with scenarios {
+  in_firm(() => {
+    rename("/q", "/r")
+    on_disk(() => file_details.make_symlink("/r", "/q"))
+    expect bob("untrack {each("/q", "/q/", "../q", "/r", "/p/../r/.")}")
+      == said("no longer tracking /q")
+    expect bob("check /r/other").stderr == "dibs: /r/other: not in the tracked folders\n"
+  })
+}
+
 test "a reserved path stays so when its folder is replaced by a link to a copy" with scenarios {
   in_firm(() => {
     write_file("/p/sub/b", "pier")
