@@ -182,14 +182,21 @@ fn Turn.perform(edit self, edit registry: Registry, command: Command) {
 }
 
 fn Turn.untrack(edit self, edit registry: Registry, folder: cli.File) {
-  // A folder that's gone can only be named as the warning about it does.
-  given = folder.text()
-  path = if registry.folders.has(given) { Text(given) } else { io.real_path(folder.path()) }
+  path = @tracked_as(registry, folder)
   registry.untrack(path, @real_paths) catch reason {
-    return @report.complain(:refused, "{given}: {wording.refusal(reason)}")
+    return @report.complain(:refused, "{folder.text()}: {wording.refusal(reason)}")
   }
 
   @report.say("no longer tracking {path}")
+}
+
+// The path that the registry has for a folder, which may have been moved since.
+fn Turn.tracked_as(self, registry: Registry, folder: cli.File) -> Text {
+  // A folder that's gone can only be named as the warning about it does.
+  if registry.folders.has(folder.text()) { return folder.text() }
+  path = io.real_path(folder.path())
+  if registry.folders.has(path) { return path }
+  registry.folders.first_where(each => @real_paths.by_folder.get(each) == path) else path
 }
 
 // A file that's refused or can't be found doesn't stop the others.
