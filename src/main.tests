@@ -452,6 +452,18 @@ test "whatever takes the place of a tracked folder or its parent, the commands w
   })
 }
 
+test "tracking the registry's folder doesn't hide the drawings below it" with scenarios {
+  in_firm(() => {
+    write_file("/reg/bridge/b", "pier")
+    _ = ann("track /reg/bridge")
+    _ = ann("reserve /reg/bridge/b")
+    expect ann("track /reg") == said("tracking /reg")
+    save("/reg/bridge/b", "pier, taller")
+    expect_anns("/reg/bridge/b")
+    expect bob("reserve /reg/registry").exit_code == 2
+  })
+}
+
 test "a file that the survey didn't see is never called free" with scenarios {
   in_firm(() => {
     _ = ann("reserve /q/other")
