@@ -39,6 +39,28 @@ test "overlapping folders are walked once, without the registry" {
   expect found.missing_folders == ["/gone"]
 }
 
+test "a file that can be reached from any tracked folder is listed, and just once" {
+  folders: List<Text> = ["/p", "/p/m", "/p/m/n"]
+  make(["/p/a", "/p/m/a", "/p/m/n/a"])
+  everything = survey(["/p"], "", [], Clock.now()).files
+  tracked = folders.filter(_ => each(false, true))
+  own_folder = each("/reg", "/p", "/p/m")
+  make(["{own_folder}/registry"])
+
+  // This folder can be passed through, but not listed.
+  closed = each("/reg", "/p", "/p/m", "/p/m/n")
+  if closed != "/reg" { file_details.chmod(at(closed), 0o100) }
+
+  reachable = folders.filter(folder => tracked.any(top => {
+    is_within(folder, top) and not (is_within(folder, closed) and is_within(closed, top))
+  }))
+
+  expect listing(survey(tracked, own_folder, [], Clock.now())).sorted()
+    == reachable.map(folder => "{folder}/a")
+  expect survey(tracked, own_folder, everything, Clock.now()).files
+    .all(file => file.names.size == 1)
+}
+
 test "a name knows its folder, before and after a subfolder" {
   make(["/p/a", "/p/m/b", "/p/z"])
   folders = survey(["/p"], "", [], Clock.now()).files.map(file => file.names[0].folder)
