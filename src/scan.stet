@@ -5,7 +5,8 @@ import io
 import sha256
 import system
 import unix { FileInfo, Metadata }
-import ./files { Digest, File, Identity, Inode, Name, RealPaths, is_within }
+import ./files { Digest, File, Identity, Inode, Name, RealPaths }
+import ./store
 
 // The coarsest tick of a disk's clock, which is FAT's.
 const clock_tick = 2s
@@ -30,26 +31,28 @@ type Scanner {
 
 type Unchanged { identity: Identity, digest: Digest? }
 
-// Lists every regular file in `folders`, once, with all of its names there. `skipped` is the
-// registry's own folder, and `listing` is what the last run found.
-pub fn survey(folders: [Text], skipped: Str, listing: [File], now: Moment) -> Survey {
+// Lists every regular file in `folders`, once, with all of its names there. It leaves out the
+// registry, which is in `own_folder`. `listing` is what the last run found.
+pub fn survey(folders: [Text], own_folder: Str, listing: [File], now: Moment) -> Survey {
   var listed_at = Map<Inode, Size>()
   for position, file in listing { listed_at[file.identity.inode] = position }
 
   var scanner = Scanner { listing, listed_at, started: now }
   tops = scanner.resolve(folders)
+
+  // A tracked folder inside another gets a walk of its own, since the way to it may be closed.
+  skipped = tops.union(Set.of(["{own_folder.trim_suffix("/")}/{store.file_name}"]))
   for top in tops {
-    if tops.any(other => other != top and is_within(top, other)) { continue }
     scanner.walk(top, skipped) catch e { scanner.go_without(top, e) }
   }
 
-  scanner.keep_closed_names()
+  scanner.keep_closed_names(tops)
   scanner.finish()
 }
 
 // A tracked folder may have been moved since, with a symbolic link left in its place.
-fn Scanner.resolve(edit self, folders: [Text]) -> List<Text> {
-  var tops = List<Text>()
+fn Scanner.resolve(edit self, folders: [Text]) -> Set<Text> {
+  var tops = Set<Text>()
   for folder in folders {
     // The slash makes this fail for anything but a folder.
     top = io.real_path(at("{folder}/")) catch e {
@@ -57,7 +60,7 @@ fn Scanner.resolve(edit self, folders: [Text]) -> List<Text> {
       continue
     }
 
-    tops.push_unique(top)
+    tops.add(top)
     @survey.real_paths.by_folder[folder] = top
   }
 
@@ -133,10 +136,11 @@ fn digest_of(file: File) -> Digest? {
 // The registry names the folders, and the folders name the drawings, so these paths are data.
 fn at(path: Str) -> Path { system.any_path(path) }
 
-fn Scanner.walk(edit self, top: Str, skipped: Str) {
+fn Scanner.walk(edit self, top: Str, skipped: Set<Text>) {
   var current_folder: Identity? = none  // This is looked up once for each run of files.
   file_trees.walk(at(top), entry => {
     path = path_of(top, entry)
+    if entry.depth > 0 and skipped.has(path) { return :skip }
     match entry.event {
       :failed(:denied) => @survey.closed_folders.add(path)
       :failed(reason) => fail io.error(at(path), reason)
@@ -153,7 +157,7 @@ fn Scanner.walk(edit self, top: Str, skipped: Str) {
       :found(_) => {}
     }
 
-    if path == skipped { :skip } else { :enter }
+    :enter
   })
 }
 
@@ -193,7 +197,7 @@ fn Scanner.add_file(edit self, take file: File) {
 
 // Takes a closed folder to be as it was last seen, so that one drafter's permissions don't make
 // another's drawings vanish.
-fn Scanner.keep_closed_names(edit self) {
+fn Scanner.keep_closed_names(edit self, tops: Set<Text>) {
   if @survey.closed_folders.is_empty() { return }
   listing = @listing
   in_sight = Map.of(@survey.files, file => (file.identity.inode, file.identity))
@@ -203,7 +207,7 @@ fn Scanner.keep_closed_names(edit self) {
     if in_sight.get(identity.inode) is some(seen) and seen.matches(identity) { identity = seen }
 
     for name in file.names {
-      if not is_below_any(name.path, @survey.closed_folders) { continue }
+      if not is_out_of_sight(name.path, @survey.closed_folders, tops) { continue }
       if name.is_symlink {
         @symlinks.push((name, file.identity.inode))
       } else {
@@ -213,9 +217,11 @@ fn Scanner.keep_closed_names(edit self) {
   }
 }
 
-fn is_below_any(path: Str, folders: Set<Text>) -> Bool {
+// Whether something is closed on the way to `path` from the nearest tracked folder.
+fn is_out_of_sight(path: Str, closed: Set<Text>, tops: Set<Text>) -> Bool {
   var above = path
-  while not folders.has(above) {
+  while not closed.has(above) {
+    if tops.has(above) { return false }
     (parent, some(_)) = above.cut_last('/') else return false
     above = parent
   }

@@ -1,4 +1,5 @@
 import system { FakeDisk }
+import ./files { is_within }
 
 with Fs, Disk, FileInfo, FileControl = FakeDisk.new()
 
@@ -32,7 +33,7 @@ test "links to nothing, to a folder, in a loop or out of the folders add no name
 }
 
 test "overlapping folders are walked once, without the registry" {
-  make(["/p/sub/a", "/p/registry/state"])
+  make(["/p/sub/a", "/p/registry/registry"])
   file_details.make_symlink("/p", "/alias")
   found = survey(["/p/sub", "/p", "/alias", "/gone"], "/p/registry", [], Clock.now())
   expect listing(found) == ["/p/sub/a"]

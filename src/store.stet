@@ -5,7 +5,7 @@ import file_details
 import io
 import ./registry { Registry }
 
-const file_name = "registry"
+pub const file_name = "registry"
 
 // Passes the registry to `change` and saves the result, while every other run waits. If `change`
 // fails, nothing is saved.
