@@ -324,6 +324,23 @@ test "a run by someone who can't read a folder doesn't disturb its reservations"
   })
 }
 
+test "runs by someone who can't follow a symbolic link don't cost the drawing that name"
+    with scenarios {
+  in_firm(() => {
+    _ = ann("reserve /p/a")
+    on_disk(() => file_details.chmod("/p", 0))
+    for _ in 0..2 {
+      _ = bob("status")
+      move_clock(1h)
+    }
+
+    on_disk(() => file_details.chmod("/p", 0o755))
+    save("/q/soft", "deck, longer")
+    expect_anns("/q/soft")
+    expect ann("status").stderr.contains("a save has split")
+  })
+}
+
 test "a folder is only untracked once it has no reserved drawing" with scenarios {
   in_firm(() => {
     _ = ann("reserve /q/other")
