@@ -96,6 +96,33 @@ test "a closed folder is taken to be as it was last seen" {
   expect listing(survey(["/p/secret"], "", before, Clock.now())).size == 3
 }
 
+// Each name, and the file that it leads to.
+fn destinations(found: Survey) -> List<(Text, Int)> {
+  found.files
+    .flat_map(file => file.names.map(name => (name.path, file.identity.inode.number)))
+    .sorted()
+}
+
+test "while nothing changes in a closed folder, a survey finds all that it would if it were open" {
+  make(["/p/a", "/q/b", "/r/c", "/outside/d"])
+  file_details.make_hard_link("/p/a", "/q/hard")
+  file_details.make_symlink("/p/a", "/q/soft")
+  file_details.make_symlink("/q/soft", "/r/chained")
+  file_details.make_symlink("/r/c", "/outside/hop")
+  file_details.make_symlink("/outside/hop", "/p/around")
+  tracked: List<Text> = ["/p", "/q", "/r"]
+  before = survey(tracked, "", [], Clock.now()).files
+
+  closed = each("/p", "/q", "/r", "/outside")
+  for path in ["/p/a", "/q/b", "/r/c"] {
+    if not is_within(path, closed) and each(false, true) { io.save(at(path), "wider") }
+  }
+
+  expected = destinations(survey(tracked, "", before, Clock.now()))
+  file_details.chmod(at(closed), each(0o000, 0o100, 0o400))
+  expect destinations(survey(tracked, "", before, Clock.now())) == expected
+}
+
 test "a file with a link in a closed folder is one file, even if its time of birth can't be read" {
   make(["/p/open", "/p/secret/a"])
   file_details.make_hard_link("/p/open", "/p/secret/hard")
