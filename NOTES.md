@@ -31,7 +31,7 @@
 - A tracked folder that's moved, with a symbolic link left in its place, is tracked where it now is.
 - A path outside the tracked folders can't be reserved, and is never called free. `reserve` warns if a drawing has hard links out there.
 - A file that's saved while the folders are being read may be refused with "Try again", and exit code 2.
-- A folder that you can't read is taken to be as it was last seen. A tracked folder that's gone is taken to be empty. `status` warns of both.
+- A folder that you can't read is taken to be as it was last seen. A tracked folder that's gone is taken to be empty. `status` warns of both. A symbolic link that you can't follow is taken to lead where it did.
 - Where a time of birth can't be read, a new file that reuses a reserved drawing's inode is protected too.
 - `status` gives every warning. Other commands warn of your own reservations and those of the files that you name, and `reserve` also of everyone's missing drawings.
 - A command whose output can't be written has still taken effect, and still gives its warnings. It exits with 2, or with 141 for a closed pipe.

@@ -27,6 +27,7 @@ type Scanner {
   survey: Survey = Survey {},
   positions: Map<Identity, Size> = Map(),  // positions among the survey's files
   symlinks: List<(Name, Inode)> = [],
+  closed_symlinks: Set<Text> = Set(),  // in sight, but this user may not follow them
 }
 
 type Unchanged { identity: Identity, digest: Digest? }
@@ -46,7 +47,8 @@ pub fn survey(folders: [Text], own_folder: Str, listing: [File], now: Moment) ->
     scanner.walk(top, skipped) catch e { scanner.go_without(top, e) }
   }
 
-  scanner.keep_closed_names(tops)
+  scanner.keep_closed_hard_links(tops)
+  scanner.keep_closed_symlinks(tops)
   scanner.finish()
 }
 
@@ -197,7 +199,7 @@ fn Scanner.add_file(edit self, take file: File) {
 
 // Takes a closed folder to be as it was last seen, so that one drafter's permissions don't make
 // another's drawings vanish.
-fn Scanner.keep_closed_names(edit self, tops: Set<Text>) {
+fn Scanner.keep_closed_hard_links(edit self, tops: Set<Text>) {
   if @survey.closed_folders.is_empty() { return }
   listing = @listing
   in_sight = Map.of(@survey.files, file => (file.identity.inode, file.identity))
@@ -207,11 +209,28 @@ fn Scanner.keep_closed_names(edit self, tops: Set<Text>) {
     if in_sight.get(identity.inode) is some(seen) and seen.matches(identity) { identity = seen }
 
     for name in file.names {
-      if not is_out_of_sight(name.path, @survey.closed_folders, tops) { continue }
-      if name.is_symlink {
-        @symlinks.push((name, file.identity.inode))
-      } else {
+      if not name.is_symlink and is_out_of_sight(name.path, @survey.closed_folders, tops) {
         @add_file(File { ..file, identity, names: [name] })
+      }
+    }
+  }
+}
+
+// A symbolic link that this user can't see or follow is taken to lead to the path that it did. A
+// save may have put another file there.
+fn Scanner.keep_closed_symlinks(edit self, tops: Set<Text>) {
+  if @survey.closed_folders.is_empty() and @closed_symlinks.is_empty() { return }
+  var inodes = Map<Text, Inode>()
+  for file in @survey.files {
+    for name in file.names { inodes[name.path] = file.identity.inode }
+  }
+
+  for file in @listing {
+    for name in file.names {
+      if not name.is_symlink { continue }
+      if @closed_symlinks.has(name.path)
+          or is_out_of_sight(name.path, @survey.closed_folders, tops) {
+        @symlinks.push((name, inodes.get(file.path()) else file.identity.inode))
       }
     }
   }
@@ -230,11 +249,13 @@ fn is_out_of_sight(path: Str, closed: Set<Text>, tops: Set<Text>) -> Bool {
 }
 
 fn Scanner.add_symlink(edit self, take name: Name) {
-  // A link in a loop, or into a folder that's closed to this user, leads to no drawing of theirs.
-  target = file_details.metadata(at(name.path), follow: true) catch io.Error {
-    reason: :invalid | :denied,
-    ..,
-  } {
+  target = file_details.metadata(at(name.path), follow: true) catch e {
+    match e.reason {
+      :denied => @closed_symlinks.add(name.path)
+      :invalid => {}  // It's part of a loop.
+      else => fail e
+    }
+
     return
   }
 
