@@ -1,6 +1,7 @@
 // These tests run the real main on a simulated machine.
 import file_details
 import io
+import sim
 import system
 import server/scenarios {
   CommandResult, check_all_or_nothing, check_concurrent, main_host, read_file, run_command,
@@ -598,6 +599,35 @@ test "a neighbor that's saved after a drawing was seen to be missing stays free"
     _ = status()
     save("/wip/pier", "pier, taller")
     expect bob("check /wip/pier") == said("/wip/pier is free")
+  })
+}
+
+// Makes a change just before this file operation of a run. Returns false if the run had fewer.
+fn interrupt_a_run(operation: Int, change: fn()) -> Bool {
+  (_, changed) = sim.pause_at_file_operation(
+    operation,
+    1m,
+    () => bob("status"),
+    _ => {
+      change()
+      true
+    },
+  )
+
+  changed is not none
+}
+
+test "a drawing that's moved while a run reads the folders isn't lost" with scenarios {
+  before_issuing(() => {
+    keep_inodes(["/wip/deck"])
+    rename("/wip/deck", "/issued/span")
+    _ = status()
+
+    operation = each(1..=60)
+    if not interrupt_a_run(operation, () => rename("/issued/span", "/wip/span")) { return }
+    expect operation < 60  // So no operation was left out.
+    save("/wip/span", "deck, wider")
+    expect_anns("/wip/span")
   })
 }
 
