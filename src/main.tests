@@ -631,6 +631,33 @@ test "a drawing that's moved while a run reads the folders isn't lost" with scen
   })
 }
 
+// The folders are read in the order /wip, /issued. The drawing starts at /wip/m/deck.
+table Move          | from: Str     | to: Str        | drawing: Str {
+  within_its_folder | "/wip/m/deck" | "/wip/m/span"  | "/wip/m/span"
+  backward          | "/wip/m/deck" | "/wip/a/deck"  | "/wip/a/deck"
+  forward           | "/wip/m/deck" | "/issued/span" | "/issued/span"
+  folder_backward   | "/wip/m"      | "/wip/a/m"     | "/wip/a/m/deck"
+  folder_forward    | "/wip/m"      | "/issued/m"    | "/issued/m/deck"
+}
+
+test "whenever in a run a drawing is moved, no other file is drawn in" with scenarios {
+  before_issuing(() => {
+    write_file("/wip/a/wall", "wall")
+    write_file("/wip/m/arch", "arch")
+    rename("/wip/deck", "/wip/m/deck")
+    _ = status()
+
+    (move, operation) = (each(Move.all), each(1..=60))
+    write_file("/wip/copy", "deck")
+    (from, to) = (system.any_path(move.from), system.any_path(move.to))
+    if not interrupt_a_run(operation, () => rename(from, to)) { return }
+    expect operation < 60
+    write_file("/wip/later", "deck")
+    expect bob("check /wip/copy /wip/later") == said("/wip/copy is free\n/wip/later is free")
+    expect ann("check {move.drawing}") == said("{move.drawing} is yours")
+  })
+}
+
 table Rival      | arguments: Str {
   ann_reserves   | "DIBS_USER=ann reserve /p/a"
   bob_reserves   | "DIBS_USER=bob reserve /q/hard"
