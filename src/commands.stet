@@ -3,6 +3,7 @@ import cli
 import io
 import ./catalog { Catalog }
 import ./files { File, Identity, RealPaths }
+import ./follow
 import ./registry { Refusal, Registry, numbers_are_unique }
 import ./report { Outcome, Report }
 import ./reservation { Person, Reservation }
@@ -77,11 +78,9 @@ fn take_turn(edit registry: Registry, own_folder: Str, person: Person, command: 
   if command is :track(folders) { track(edit registry, folders, edit report) }
 
   now = Clock.now()
-  var survey = scan.survey(registry.folders, own_folder, registry.listing, now)
+  (catalog, survey) = look_carefully(registry, own_folder, now)
   warn_of_folders(survey, command, edit report)
-  scan.read_contents(edit survey.files, registry.sizes())
 
-  catalog = Catalog(take survey.files)
   var turn = Turn { person, now, catalog, real_paths: survey.real_paths, report }
   registry.watch_redirects(redirects(registry, turn.catalog), now)
   registry.reconcile(turn.catalog, now)
@@ -96,6 +95,29 @@ fn take_turn(edit registry: Registry, own_folder: Str, person: Person, command: 
   }
 
   turn.report
+}
+
+// A walk can miss a file that's moved meanwhile, or see it twice. So if a reserved drawing seems to
+// have lost or gained a name, it's a second look that counts.
+fn look_carefully(registry: Registry, own_folder: Str, now: Moment) -> (Catalog, Survey) {
+  first = look(registry, own_folder, now)
+  has_as_many_names = registry.reservations.all(each => {
+    each.traces.all(trace => {
+      trace.is_missing or follow.remaining_links(trace.file, first.0) == trace.file.paths().size
+    })
+  })
+
+  if has_as_many_names { return first }
+  _ = take first  // Otherwise both would be in memory at once.
+  look(registry, own_folder, now)
+}
+
+// Surveys the folders, and moves the survey's files into a catalog.
+fn look(registry: Registry, own_folder: Str, now: Moment) -> (Catalog, Survey) {
+  var survey = scan.survey(registry.folders, own_folder, registry.listing, now)
+  scan.read_contents(edit survey.files, registry.sizes())
+  catalog = Catalog(replace(edit survey.files, []))
+  (catalog, survey)
 }
 
 // The paths that reservations know which now lead to a file by way of a linked folder, and the path

@@ -259,6 +259,14 @@ fn has_moved_by_copy(trace: Trace, scene: Scene) -> Bool {
 fn has_lost_a_name(earlier: File, catalog: Catalog) -> Bool {
   claim result == has_fewer_names(earlier, catalog.files)
 
+  remaining_links(earlier, catalog) < earlier.paths().size
+}
+
+// How many hard links the files that continue `earlier` have between them.
+pub fn remaining_links(earlier: File, catalog: Catalog) -> Int {
+  claim result
+    == catalog.files.sum(file => if file.continues(earlier) { hard_links(file) } else { 0 })
+
   successors = Set.of(catalog.successors(earlier)).keys()
   counts = successors.map(at => catalog.files[at].paths().size)
   spec links = catalog.files.map(file => if file.continues(earlier) { hard_links(file) } else { 0 })
@@ -266,7 +274,7 @@ fn has_lost_a_name(earlier: File, catalog: Catalog) -> Bool {
   proof sum_at_positions(links, successors)
   prove counts == successors.map(at => links[at])
 
-  counts.sum() < earlier.paths().size
+  counts.sum()
 }
 
 // A total can be added up from a list of the places where it isn't 0.

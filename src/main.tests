@@ -602,8 +602,9 @@ test "a neighbor that's saved after a drawing was seen to be missing stays free"
   })
 }
 
-// Makes a change just before this file operation of a run. Returns false if the run had fewer.
-fn interrupt_a_run(operation: Int, change: fn()) -> Bool {
+// Makes a change just before each file operation of a run in turn. Returns false past the last.
+fn interrupt_a_run(change: fn()) -> Bool {
+  operation = each(1..=160)
   (_, changed) = sim.pause_at_file_operation(
     operation,
     1m,
@@ -614,6 +615,7 @@ fn interrupt_a_run(operation: Int, change: fn()) -> Bool {
     },
   )
 
+  if operation == 160 { expect changed is none }  // So no operation was left out.
   changed is not none
 }
 
@@ -623,9 +625,7 @@ test "a drawing that's moved while a run reads the folders isn't lost" with scen
     rename("/wip/deck", "/issued/span")
     _ = status()
 
-    operation = each(1..=60)
-    if not interrupt_a_run(operation, () => rename("/issued/span", "/wip/span")) { return }
-    expect operation < 60  // So no operation was left out.
+    if not interrupt_a_run(() => rename("/issued/span", "/wip/span")) { return }
     save("/wip/span", "deck, wider")
     expect_anns("/wip/span")
   })
@@ -647,11 +647,10 @@ test "whenever in a run a drawing is moved, no other file is drawn in" with scen
     rename("/wip/deck", "/wip/m/deck")
     _ = status()
 
-    (move, operation) = (each(Move.all), each(1..=60))
+    move = each(Move.all)
     write_file("/wip/copy", "deck")
     (from, to) = (system.any_path(move.from), system.any_path(move.to))
-    if not interrupt_a_run(operation, () => rename(from, to)) { return }
-    expect operation < 60
+    if not interrupt_a_run(() => rename(from, to)) { return }
     write_file("/wip/later", "deck")
     expect bob("check /wip/copy /wip/later") == said("/wip/copy is free\n/wip/later is free")
     expect ann("check {move.drawing}") == said("{move.drawing} is yours")
