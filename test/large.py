@@ -15,6 +15,12 @@ def dibs(user, *arguments, code=0):
     return result
 
 
+def processor_seconds(user, *arguments):
+    before = os.times().children_user
+    dibs(user, *arguments)
+    return os.times().children_user - before
+
+
 def save(path, text):
     with open(path + ".tmp", "w") as file:
         file.write(text.ljust(40))
@@ -52,3 +58,23 @@ save(moved[0], "put back")
 dibs("ann", "decide", moved[0])
 dibs("ann", "release", *moved)
 assert dibs("bob", "status").stdout == "nothing is reserved\n"
+
+# However much a reservation has to protect, a run costs about what reading the folders does.
+limit = 1 + 10 * processor_seconds("bob", "status")
+
+
+def expect_quick_runs(state):
+    dibs("bob", "status")
+    seconds = processor_seconds("bob", "status")
+    assert seconds < limit, f"{state}: {seconds:.1f} s"
+
+
+# Ann's drawing vanishes just as all those with its name come into sight.
+os.mkdir("wip")
+save("wip/plan.dwg", "Ann's")
+dibs("ann", "untrack", "projects")
+dibs("ann", "track", "wip")
+dibs("ann", "reserve", "wip/plan.dwg")
+os.remove("wip/plan.dwg")
+dibs("ann", "track", "projects")
+expect_quick_runs("many candidates")
