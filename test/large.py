@@ -69,12 +69,25 @@ def expect_quick_runs(state):
     assert seconds < limit, f"{state}: {seconds:.1f} s"
 
 
-# Ann's drawing vanishes just as all those with its name come into sight.
+# A drawing has thousands of names.
 os.mkdir("wip")
-save("wip/plan.dwg", "Ann's")
+save("wip/title.dwg", "title block")
+for number in range(10_000):
+    os.link("wip/title.dwg", f"wip/title{number}.dwg")
+
 dibs("ann", "untrack", "projects")
 dibs("ann", "track", "wip")
-dibs("ann", "reserve", "wip/plan.dwg")
-os.remove("wip/plan.dwg")
-dibs("ann", "track", "projects")
+dibs("ann", "reserve", "wip/title.dwg")
+expect_quick_runs("many links")
+
+# Two people's drawings vanish just as all those with their name come into sight.
+for user in ["ann", "bob"]:
+    os.mkdir(f"wip/{user}")
+    save(f"wip/{user}/plan.dwg", user)
+    dibs(user, "reserve", f"wip/{user}/plan.dwg")
+
+for user in ["ann", "bob"]:
+    os.remove(f"wip/{user}/plan.dwg")
+
+assert dibs("ann", "track", "projects").stderr.count("fits both") == DRAWINGS
 expect_quick_runs("many candidates")
