@@ -75,10 +75,18 @@ pub fn Catalog.with_name(self, name: Name) -> List<Size> {
     if file.has_name(name) { result.has(at) }
   }
 
+  @listed_under(name).filter(at => @files[at].has_name(name))
+}
+
+fn Catalog.listed_under(self, name: Name) -> List<Size> {
+  claim every at, file in @files {
+    if file.has_name(name) { result.has(at) }
+  }
+
   var found = List<Size>()
   if @by_path.get(name.path) is some(listed) { found.extend(listed) }
   if @by_entry.get(entry(name)) is some(listed) { found.extend(listed) }
-  found.filter(at => @files[at].has_name(name))
+  found
 }
 
 // Returns the positions of the files that continue `earlier`. One may be listed more than once.
@@ -97,7 +105,7 @@ pub fn Catalog.successors(self, earlier: File) -> List<Size> {
       }
     }
 
-    found.extend(@with_name(name))
+    found.extend(@listed_under(name))
   }
 
   found.filter(at => @files[at].continues(earlier))

@@ -391,9 +391,11 @@ fn Turn.warn_of_reservations(edit self, registry: Registry, command: Command) {
     }
   }
 
+  protections = wording.protections(registry)
   for each in registry.reservations {
     if not @should_hear_of(each, command) { continue }
-    for warning in wording.warnings(each, registry) { @report.warn(warning) }
+    for warning in wording.warnings(each) { @report.warn(warning) }
+    for warning in wording.clashes(each, protections) { @report.warn(warning) }
   }
 }
 

@@ -2,7 +2,7 @@
 part promises
 
 import ./catalog { Catalog }
-import ./files { Digest, File, Identity, Name }
+import ./files { Digest, File, Identity, Inode, Name }
 import ./reservation { Change, Reservation, Trace, Vacancy }
 
 // Some editors rename the drawing to a backup, or remove it, before they write the new file. A run
@@ -72,7 +72,12 @@ pub fn follow(before: Reservation, scene: Scene) -> Reservation {
 
   files = scene.catalog.files
   positions = fitting(before, scene)
-  present = positions.map(at => Trace { file: files[at], change: latest_change(before, files[at]) })
+  by_inode = before.traces.group_by(trace => trace.file.identity.inode)
+  present = positions.map(at => Trace {
+    file: files[at],
+    change: latest_change(before, by_inode, files[at]),
+  })
+
   prove every file in files {
     if fits(before, file, scene) {
       any found in present { found.file == file and not found.is_missing }
@@ -303,9 +308,8 @@ fn vacancies(before: Reservation, traces: [Trace], now: Moment) -> List<Vacancy>
   recent = before.vacancies.filter(vacancy => now - vacancy.since < longest_save)
 
   // A missing drawing keeps its names.
-  continued = before.traces.filter(trace => {
-    not traces.any(kept => kept.is_missing and kept.file == trace.file)
-  })
+  missing = Set.of(traces.filter(trace => trace.is_missing).map(trace => trace.file))
+  continued = before.traces.filter(trace => not missing.has(trace.file))
 
   lost = continued.flat_map(trace => vacancies_of(trace.file, now))
   prove every trace in continued {
@@ -322,13 +326,21 @@ fn vacancies(before: Reservation, traces: [Trace], now: Moment) -> List<Vacancy>
     continued.has(trace) or any kept in traces { kept.is_missing and kept.file == trace.file }
   }
 
-  watched = recent + lost
-  watched.filter(
-    vacancy => not traces.any(
-      trace => not trace.is_missing
-        and trace.file.names.any(name => name.is_same_place(vacancy.name))
-    )
-  )
+  still_vacant(recent + lost, traces)
+}
+
+// Leaves out the places that one of the reservation's files is in.
+fn still_vacant(watched: [Vacancy], traces: [Trace]) -> List<Vacancy> {
+  claim every vacancy in result { watched.has(vacancy) }
+  claim every vacancy in watched { result.has(vacancy) or has_place(traces, vacancy.name) }
+
+  names = traces.filter(trace => not trace.is_missing).flat_map(trace => trace.file.names)
+
+  // Most names keep their paths, which spares them the search.
+  paths = Set.of(names.map(name => name.path))
+  watched.filter(vacancy => {
+    not paths.has(vacancy.name.path) and not names.any(name => name.is_same_place(vacancy.name))
+  })
 }
 
 // What to watch if the file has lost every name.
@@ -342,8 +354,9 @@ fn vacancies_of(file: File, now: Moment) -> List<Vacancy> {
   file.names.map(name => Vacancy { name, since: now, was_link: is_linked or name.is_symlink })
 }
 
-fn latest_change(before: Reservation, file: File) -> Change? {
-  same = before.traces.first_where(trace => trace.file.identity.matches(file.identity)) else {
+// `by_inode` has the reservation's traces.
+fn latest_change(before: Reservation, by_inode: Map<Inode, List<Trace>>, file: File) -> Change? {
+  same = trace_of(file.identity, by_inode) else {
     if before.former.has(file.identity) { return :returned }
     if before.points_to(file) { return :replaced }
     source =
@@ -351,9 +364,14 @@ fn latest_change(before: Reservation, file: File) -> Change? {
     return :moved(from: source.file.path())
   }
 
-  former = same.file.paths().first_where(path => not file.paths().has(path))
-  has_new_path = file.paths().any(path => not same.file.paths().has(path))
-  if former is some(path) and has_new_path { :moved(from: path) } else { same.change }
+  paths = Set.of(file.paths())
+  lost = same.file.paths().first_where(path => not paths.has(path))
+  has_new_path = not Set.of(same.file.paths()).has_all(paths)
+  if lost is some(path) and has_new_path { :moved(from: path) } else { same.change }
+}
+
+fn trace_of(identity: Identity, by_inode: Map<Inode, List<Trace>>) -> read Trace? {
+  (try by_inode.get(identity.inode)).first_where(trace => trace.file.identity.matches(identity))
 }
 
 // Whether names that were linked now lead to different files.

@@ -1,7 +1,8 @@
 // How reservations and refusals are put into words.
 import time
+import ./files { Identity, Inode }
 import ./registry { Refusal, Registry }
-import ./reservation { Reservation, Trace }
+import ./reservation { Person, Reservation, Trace }
 
 // As in "ann (#3)".
 pub fn holder(reservation: Reservation) -> Text { "{reservation.holder} (#{reservation.number})" }
@@ -29,7 +30,7 @@ pub fn open_split(reservation: Reservation) -> Text {
 }
 
 // What somebody has to settle about a reservation.
-pub fn warnings(reservation: Reservation, registry: Registry) -> List<Text> {
+pub fn warnings(reservation: Reservation) -> List<Text> {
   claim if reservation.shows_split() { result.has(open_split(reservation)) }
 
   whose = drawing(reservation)
@@ -46,9 +47,33 @@ pub fn warnings(reservation: Reservation, registry: Registry) -> List<Text> {
     )
   }
 
+  found
+}
+
+// A file, and a reservation that protects it.
+pub data Protection { identity: Identity, holder: Person, number: Int }
+
+pub fn protections(registry: Registry) -> Map<Inode, List<Protection>> {
+  registry.reservations
+    .flat_map(each => each.traces.map(trace => Protection {
+      identity: trace.file.identity,
+      holder: each.holder,
+      number: each.number,
+    }))
+    .group_by(protection => protection.identity.inode)
+}
+
+// A warning for each of its files that's protected for someone else too.
+pub fn clashes(reservation: Reservation, by_inode: Map<Inode, List<Protection>>) -> List<Text> {
+  whose = drawing(reservation)
+  var found = List<Text>()
   for trace in reservation.traces {
-    other = registry.obstacle(reservation.holder, trace.file.identity) else continue
     if trace.is_missing { continue }
+    identity = trace.file.identity
+    listed = by_inode.get(identity.inode) else panic("its own protection is listed")
+    other = listed.first_where(
+      each => each.holder != reservation.holder and each.identity.matches(identity)
+    ) else continue
     found.push(
       "{trace.file.path()} fits both {whose} and {other.holder}'s (#{other.number}). "
         + "Neither holds it until the other releases it or decides on another file"
@@ -78,6 +103,7 @@ pub fn status(registry: Registry) -> List<Text> {
   var lines = List<Text>()
   for each in registry.reservations {
     lines.push("#{each.number} {each.holder}, since {time.Timestamp.of(each.since.round_down(1s))}")
+    protected = Set.of(each.traces.map(trace => trace.file.identity))
     for trace in each.traces {
       lines.push("  {trace.file.path()}{remark(trace)}")
       for name in trace.file.names[1..] {
@@ -85,7 +111,7 @@ pub fn status(registry: Registry) -> List<Text> {
       }
 
       for twin in by_contents.get(trace.file.digest) else continue {
-        if not each.protects(twin.identity) { lines.push("    separate copy {twin.path()}") }
+        if not protected.has(twin.identity) { lines.push("    separate copy {twin.path()}") }
       }
     }
   }
