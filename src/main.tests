@@ -108,6 +108,20 @@ test "a damaged registry is reported, and isn't overwritten" with scenarios {
   })
 }
 
+// An earlier version saved this in `in_firm`, after the changes that the test below makes.
+const earlier_registry: [u8] = embed "golden/registry"
+
+test "a registry that an earlier version saved keeps its reservations" with scenarios {
+  in_firm(() => {
+    save("/p/a", "deck, longer")
+    rename("/q/other", "/p/b")
+    write_file("/reg/registry", earlier_registry)
+    for path in ["/p/a", "/q/hard", "/q/soft"] { expect_anns(path) }
+    expect bob("check /p/b") == said("/p/b is yours")
+    expect ann("status").stderr.contains("a save has split")
+  })
+}
+
 test "a drawing is reserved under every one of its paths" with scenarios {
   in_firm(() => {
     expect ann("reserve /q/soft") == said("reserved /p/a for ann (#1)")
