@@ -1,6 +1,10 @@
 # Notes
 
 ## Open questions
+- **Should a file that the last run saw ever count as new?** Today it doesn't, so a run in the middle of a move between disks sees a copy, which stays free when the original goes. A run that sees the editor's temporary file does the same to a save that's then issued, and `cp` over an older file followed by `rm` frees it too. Protecting these would also protect an old copy, or a renamed neighbor, whenever a drawing is removed.
+- **When a vanished drawing's contents are found, should other new files with its name still be protected?** Today they are. So if a tree with a plan.dwg in each folder moves to another disk, every reserved one draws in all of them, and nobody holds any. With 100 reserved among 30,000, each run takes 15 to 20 s and over 2 GB until they're decided. Stopping at the contents would lose a drawing that's copied, renamed and saved between two runs.
+- **Which splits need a warning?** SPEC.md could mean all of them. There's none for an unreserved drawing, or for a hard link outside the tracked folders, which only `reserve` mentions. And if someone forces a release or a decision first, the holder never hears of the split. That would take messages that wait in the registry.
+- **Should more be protected for the histories that README.md says can't be followed?** Each leaves the drawing free for someone else. The first three look just like an unrelated new file, so the alternative is to protect every new file whenever a reserved drawing changes.
 - **Whose is a new file at a reserved name that the last run found vacant?** A run can come in the middle of Bob's save. If Ann's drawing then vanishes from that folder before the next run, the new file could be either's. It has replaced nothing, so rules 2 and 4 outrank rule 10: it's protected for both, until one gives way. The same goes for a file that Bob has both renamed and saved in that folder since the last run.
 - **Should a symbolic link that was pointed at another file still be watched?** It counts as a name that the drawing has lost. So if a save replaces that link before a run has come a minute later, the new file is protected for both drawings. Rule 9 could be read against that, but the save may be of either, so rules 2 and 4 win.
 
@@ -18,7 +22,7 @@
 
 ## Other rules
 - Reserving a drawing that's already yours succeeds, and changes nothing. Reservations don't expire, and their numbers aren't used again.
-- Of several files on one command line, each succeeds or fails by itself. The exit code is the worst.
+- Of several files on one command line, each succeeds or fails by itself. The exit code is the worst. `track` adds all of its folders or none.
 - Only splits of reserved drawings are reported. A symbolic link that a save replaces with a file counts as one. Linking the names again ends the split. A `release` or `decide` of a split reservation warns of it one last time. With `--force`, that goes to whoever ran the command.
 - A reservation that's in doubt can't be released by a file's name, so that freeing a backup doesn't free the drawing. Use `decide`, or `release -n`.
 - Every file that a reservation protects counts as a reserved drawing when it's replaced, even one that's only a candidate, or is the same person's.
@@ -28,10 +32,11 @@
 - A name that a drawing has lost is watched until a run finds it still vacant a minute later, since a save may be under way. A file that arrives there sooner is protected too. A name that moves with its folder isn't lost, so its old path isn't watched.
 - A symbolic link that's pointed at another file doesn't take the reservation with it. The folders are walked without following links, so a folder that one leads to has to be tracked itself.
 - A file that brings back a missing drawing's contents is protected, unless a copy was there all along. Empty files are never matched by their contents.
-- A tracked folder that's moved, with a symbolic link left in its place, is tracked where it now is.
+- A tracked folder that's moved, with a symbolic link left in its place, is tracked where it now is. `untrack` takes any path that leads to it.
 - A path outside the tracked folders can't be reserved, and is never called free. `reserve` warns if a drawing has hard links out there.
 - A file that's saved while the folders are being read may be refused with "Try again", and exit code 2.
 - A folder that you can't read is taken to be as it was last seen. A tracked folder that's gone is taken to be empty. `status` warns of both. A symbolic link that you can't follow is taken to lead where it did.
+- Any other error in reading a tracked folder, as from a failing disk, stops every command, even `untrack`.
 - Where a time of birth can't be read, a new file that reuses a reserved drawing's inode is protected too.
 - `status` gives every warning. Other commands warn of your own reservations and those of the files that you name, and `reserve` also of everyone's missing drawings.
 - A command whose output can't be written has still taken effect, and still gives its warnings. It exits with 2, or with 141 for a closed pipe.

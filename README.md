@@ -85,10 +85,16 @@ or more changes between two runs:
 - It's copied, and then removed or moved out of sight. The reservation goes to the copy. The original is
   protected again if it comes back, unless it's been saved or its time of birth can't be read.
 
-`decide -n` mends these, and running `dibs status` from cron makes them rare. With 200,000 drawings
-and 2,000 reservations, a run takes about half a second and 210 MB. Each drawing that has vanished is
-compared with each new file, so if those 2,000 vanish just as all the others are replaced, that run
-takes about half a minute.
+Running `dibs status` from cron makes those rare. But these two take a run at the wrong moment, after
+which the file isn't new. It stays free, and the drawing is reported as missing:
+- A run comes in the middle of a move between tracked disks, and takes the new file for a copy.
+- A run sees the editor's temporary file, and the saved drawing is moved before the next run.
+
+`decide -n` mends any of them. With 200,000 drawings and 2,000 reservations, a run takes under a second
+and about 215 MB. If a reserved drawing has lost or gained a name, it reads the folders twice, in case a
+move misled it. Each drawing that has vanished is compared with each new file, so if those 2,000 vanish
+just as all the others are replaced, that run takes about half a minute. It's far worse if they all
+have the same name, since each reservation then protects every one (see NOTES.md).
 
 ## What's proved, and what's tested
 
@@ -132,6 +138,8 @@ These are only tested:
 - Reading identities, names and contents from the disk, finding where a path or a tracked folder leads,
   and choosing which files to hash. A model of a small firm tries random histories, with links, folder
   renames and several changes between runs, both on the rules and through the whole program.
+- That a reserved path is followed through a folder that has become a symbolic link, and that one move
+  during a run doesn't mislead it. A move during each of its two readings still can.
 - That the evidence means what the table above says, so that the real drawing is the one that's
   protected. The model knows the truth, and checks that.
 - That linking the names again ends a split, and which reservation a file's name means to `decide`.

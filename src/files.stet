@@ -8,7 +8,7 @@ pub data Inode { device: Int, number: Int }
 // it or the file couldn't be opened.
 pub data Identity { inode: Inode, born: Int? }
 
-// An unknown time of birth counts as a match, which can protect too much but never too little.
+// An unknown time of birth counts as a match, so a file that reuses an inode can pass for the last.
 pub fn Identity.matches(self, other: Identity) -> Bool {
   claim if self == other { result }
   claim if @inode == other.inode and (@born is none or other.born is none) { result }
