@@ -91,6 +91,7 @@ pub fn follow(before: Reservation, scene: Scene) -> Reservation {
   prove every trace in before.traces {
     if is_still_there(trace.file, files) { not has_fewer_names(trace.file, files) }
   } by {
+    // This is why a drawing that's still there has no lookalikes, and so leaves its copies free.
     plain_cases_of_fewer_names(trace.file, files)
   }
 
@@ -141,14 +142,6 @@ fn missing_traces(before: Reservation, scene: Scene) -> List<Trace> {
   prove every trace in before.traces {
     if not scene.catalog.successors(trace.file).is_empty() {
       any file in files { file.continues(trace.file) and fits(before, file, scene) }
-    }
-  }
-
-  prove every trace in before.traces {
-    if has_moved_by_copy(trace, scene) {
-      any file in files {
-        file.has_same_contents(trace.file) and fits(before, file, scene)
-      }
     }
   }
 
