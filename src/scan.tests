@@ -62,6 +62,11 @@ test "a file that can be reached from any tracked folder is listed, and just onc
     .all(file => file.names.size == 1)
 }
 
+test "the root can be tracked, and can hold the registry" {
+  make(["/a", "/p/b", "/registry"])
+  expect listing(survey(["/", "/p"], "/", [], Clock.now())) == ["/a", "/p/b"]
+}
+
 test "a name knows its folder, before and after a subfolder" {
   make(["/p/a", "/p/m/b", "/p/z"])
   folders = survey(["/p"], "", [], Clock.now()).files.map(file => file.names[0].folder)
