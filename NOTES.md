@@ -4,9 +4,6 @@
 - **Should a file that the last run saw ever count as new?** Today it doesn't, so a run in the middle of a move between disks sees a copy, which stays free when the original goes. A run that sees the editor's temporary file does the same to a save that's then issued, and `cp` over an older file followed by `rm` frees it too. Protecting these would also protect an old copy, or a renamed neighbor, whenever a drawing is removed.
 - **When a vanished drawing's contents are found, should other new files with its name still be protected?** Today they are. So if a tree with a plan.dwg in each folder moves to another disk, every reserved one draws in all of them, and nobody holds any. With 100 reserved among 30,000, each run takes 15 to 20 s and over 2 GB until they're decided. Stopping at the contents would lose a drawing that's copied, renamed and saved between two runs.
 - **Which splits need a warning?** SPEC.md could mean all of them. There's none for an unreserved drawing, or for a hard link outside the tracked folders, which only `reserve` mentions. And if someone forces a release or a decision first, the holder never hears of the split. That would take messages that wait in the registry.
-- **Should more be protected for the histories that README.md says can't be followed?** Each leaves the drawing free for someone else. The first three look just like an unrelated new file, so the alternative is to protect every new file whenever a reserved drawing changes.
-- **Whose is a new file at a reserved name that the last run found vacant?** A run can come in the middle of Bob's save. If Ann's drawing then vanishes from that folder before the next run, the new file could be either's. It has replaced nothing, so rules 2 and 4 outrank rule 10: it's protected for both, until one gives way. The same goes for a file that Bob has both renamed and saved in that folder since the last run.
-- **Should a symbolic link that was pointed at another file still be watched?** It counts as a name that the drawing has lost. So if a save replaces that link before a run has come a minute later, the new file is protected for both drawings. Rule 9 could be read against that, but the save may be of either, so rules 2 and 4 win.
 
 ## Rules that must always hold
 1. Two paths to the same drawing are never held by different people.
@@ -17,8 +14,8 @@
 6. When a save splits two hard-linked names of my drawing apart, I'm warned.
 7. The program never changes a drawing, and never stops a save.
 8. Moving my drawing over an unreserved file protects it as well as moving it to a fresh name does.
-9. While my drawing keeps as many names, saves of other drawings never draw them into my reservation.
-10. Removing my drawing never costs someone else the reserved drawing that they've just saved with changes of their own.
+9. While my drawing keeps as many names, saves of other drawings never draw them into my reservation. The exception is a symbolic link to it that's been pointed elsewhere. That's watched as a lost name, so a save that replaces it is protected for both drawings.
+10. Removing my drawing never costs someone else the reserved drawing that they've just saved with changes of their own. The exception is a new file near mine that has replaced nothing: one at a reserved name that the last run found vacant, or one that they both renamed and saved. That's protected for both of us.
 
 ## Other rules
 - Reserving a drawing that's already yours succeeds, and changes nothing. Reservations don't expire, and their numbers aren't used again.
