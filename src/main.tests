@@ -31,6 +31,7 @@ fn in_firm(scene: fn()) {
 
 fn ann(arguments: Str) -> CommandResult { run_command("DIBS_USER=ann {arguments}") }
 fn bob(arguments: Str) -> CommandResult { run_command("DIBS_USER=bob {arguments}") }
+fn cy(arguments: Str) -> CommandResult { run_command("DIBS_USER=cy {arguments}") }
 fn said(line: Str) -> CommandResult { CommandResult { stdout: "{line}\n" } }
 
 fn refused(message: Str) -> CommandResult {
@@ -613,6 +614,110 @@ test "a neighbor that's saved after a drawing was seen to be missing stays free"
     _ = status()
     save("/wip/pier", "pier, taller")
     expect bob("check /wip/pier") == said("/wip/pier is free")
+  })
+}
+
+// A firm that tracks /old and /new, which are on different disks.
+fn with_two_disks(scene: fn()) {
+  in_new_firm(() => {
+    on_disk(() => for disk in ["old", "new"] { io.make_folders("/{disk}") })
+    main_host().edit_disk(disk => disk.mount("/new"))
+    expect run_command("track /old /new").exit_code == 0
+    scene()
+  })
+}
+
+// The same, with three projects on the old disk. Ann has the bridge's plan, and Bob the tunnel's.
+fn before_moving(scene: fn()) {
+  with_two_disks(() => {
+    for at, project in projects {
+      write_dated("/old/{project}/plan.dwg", "plan {at}", time: at)
+    }
+
+    expect ann("reserve /old/bridge/plan.dwg").exit_code == 0
+    expect bob("reserve /old/tunnel/plan.dwg").exit_code == 0
+    scene()
+  })
+}
+
+const projects: List<Text> = ["bridge", "tunnel", "road"]
+
+fn write_dated(path: Str, contents: Str, time: Int) {
+  write_file(path, contents)
+  modified = system.FileTime.from_nanos(time)
+  on_disk(() => file_details.set_times(system.any_path(path), modified, modified))
+}
+
+// Copies as `cp -p` does, into the file that's there if there is one.
+fn copy_with_time(from: Str, to: Str) {
+  (source, target) = (system.any_path(from), system.any_path(to))
+  on_disk(() => {
+    io.make_folders(system.any_path(to.cut_last('/').0))
+    io.open_to_write(target).write_at(0, io.read(source))
+    modified = file_details.metadata_of(io.open(source)).modified
+    file_details.set_times(target, modified, modified)
+  })
+}
+
+fn copy_project(project: Str) {
+  copy_with_time("/old/{project}/plan.dwg", "/new/{project}/plan.dwg")
+}
+
+fn remove_project(project: Str) { on_disk(() => io.remove_tree("/old/{project}")) }
+
+// What a move leaves in a project's old place.
+type Leftover = nothing | folder_link | file_link
+
+fn move_project(project: Str, leftover: Leftover = :nothing) {
+  copy_project(project)
+  remove_project(project)
+  on_disk(() => match leftover {
+    :nothing => {}
+    :folder_link => file_details.make_symlink("/new/{project}", "/old/{project}")
+    :file_link => {
+      io.make_folders("/old/{project}")
+      file_details.make_symlink("/new/{project}/plan.dwg", "/old/{project}/plan.dwg")
+    }
+  })
+}
+
+test "projects that move to another disk keep their own reservations" with scenarios {
+  before_moving(() => {
+    leftover = each(Leftover.all)
+    for project in projects { move_project(project, leftover) }
+    expect ann("check /new/bridge/plan.dwg") == said("/new/bridge/plan.dwg is yours")
+    expect bob("check /new/tunnel/plan.dwg") == said("/new/tunnel/plan.dwg is yours")
+    expect cy("reserve /new/road/plan.dwg") == said("reserved /new/road/plan.dwg for cy (#3)")
+  })
+}
+
+test "a copy that moves with the drawing stays free, unless it has the drawing's time too"
+    with scenarios {
+  before_moving(() => {
+    has_its_time = each(false, true)
+    write_file("/old/spare/plan.dwg", "plan 0")
+    if has_its_time {
+      copy_with_time("/old/bridge/plan.dwg", "/old/spare/plan.dwg")
+    }
+
+    _ = status()
+    for project in projects + ["spare"] { move_project(project) }
+    result = cy("check /new/spare/plan.dwg")
+    if has_its_time {
+      expect result.exit_code == 1 and result.stderr.contains("reserved by ann (#1)")
+    } else {
+      expect result == said("/new/spare/plan.dwg is free")
+    }
+  })
+}
+
+test "a backup that looks like the drawing's move doesn't free its save" with scenarios {
+  before_moving(() => {
+    copy_with_time("/old/bridge/plan.dwg", "/new/archive/plan.dwg")
+    save("/old/bridge/plan.dwg", "plan 9")
+    copy_with_time("/old/bridge/plan.dwg", "/new/issued/plan.dwg")
+    on_disk(() => io.remove("/old/bridge/plan.dwg"))
+    for folder in ["archive", "issued"] { expect_anns("/new/{folder}/plan.dwg") }
   })
 }
 
