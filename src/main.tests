@@ -721,6 +721,83 @@ test "a backup that looks like the drawing's move doesn't free its save" with sc
   })
 }
 
+// There are few of each, so that drawings often share a name, their contents or a time.
+type Few = Int where 0 <= it <= 2
+
+data Drawing { leaf: Few, contents: Few, time: Few, is_reserved: Bool }
+type Drawings = List<Drawing> where 2 <= it.size <= 5
+
+fn Drawing.path(self, disk: Str, at: Int) -> Text { "/{disk}/{at}/{@leaf}.dwg" }
+
+// Puts each drawing in a folder on the old disk. Each that's reserved has a holder of its own.
+fn with_drawings(drawings: [Drawing], scene: fn()) {
+  with_two_disks(() => {
+    for at, drawing in drawings {
+      path = drawing.path("old", at)
+      write_dated(path, "plan {drawing.contents}", drawing.time)
+      if drawing.is_reserved {
+        expect run_command("DIBS_USER=d{at} reserve {path}").exit_code == 0
+      }
+    }
+
+    _ = status()
+    scene()
+  })
+}
+
+// The files that are there and are protected, for each holder.
+fn protected_paths() -> Map<Text, Set<Text>> {
+  var found = Map<Text, Set<Text>>(), holder = ""
+  for line in status() {
+    words = line.words().list()
+    if line.starts_with("#") {
+      holder = words[1]
+    } else if line.starts_with("  /") and not line.ends_with("(missing)") {
+      found.get_or_insert(holder, Set()).add(words[0])
+    }
+  }
+
+  found
+}
+
+// Where the drawing is on the new disk, with any others that nothing tells apart from it.
+fn twins(drawing: Drawing, drawings: [Drawing]) -> Set<Text> {
+  var found = Set<Text>()
+  for at, other in drawings {
+    if other.contents == drawing.contents and other.time == drawing.time {
+      found.add(other.path("new", at))
+    }
+  }
+
+  found
+}
+
+test "whichever drawings move to another disk, each reservation protects just its own" (
+  drawings: Drawings,
+  are_free_names_taken: Bool,
+) with scenarios {
+  with_drawings(drawings, () => {
+    for at, drawing in drawings {
+      path = drawing.path("old", at)
+      copy_with_time(path, drawing.path("new", at))
+      rename(system.any_path(path), "/removed{at}")  // This keeps its inode in use.
+    }
+
+    // These may be anyone's save, so the test leaves them out.
+    var fresh = Set<Text>()
+    for at, drawing in drawings {
+      if are_free_names_taken and not drawing.is_reserved { fresh.add(drawing.path("old", at)) }
+    }
+
+    for path in fresh { write_file(path, "a fresh start") }
+    protected = protected_paths()
+    for at, drawing in drawings {
+      if not drawing.is_reserved { continue }
+      expect protected.get("d{at}")?.difference(fresh) == twins(drawing, drawings)
+    }
+  })
+}
+
 // Makes a change just before each file operation of a run in turn. Returns false past the last.
 fn interrupt_a_run(change: fn()) -> Bool {
   operation = each(1..=160)
