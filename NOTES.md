@@ -2,7 +2,6 @@
 
 ## Open questions
 - **Should a file that the last run saw ever count as new?** Today it doesn't, so a run in the middle of a move between disks sees a copy, which stays free when the original goes. A run that sees the editor's temporary file does the same to a save that's then issued, and `cp` over an older file followed by `rm` frees it too. Protecting these would also protect an old copy, or a renamed neighbor, whenever a drawing is removed.
-- **When a vanished drawing's contents are found, should other new files with its name still be protected?** Today they are. So if a tree with a plan.dwg in each folder moves to another disk, every reserved one draws in all of them, and nobody holds any. With 100 reserved among 30,000, each run takes 15 to 20 s and over 2 GB until they're decided. Stopping at the contents would lose a drawing that's copied, renamed and saved between two runs.
 - **Which splits need a warning?** SPEC.md could mean all of them. There's none for an unreserved drawing, or for a hard link outside the tracked folders, which only `reserve` mentions. And if someone forces a release or a decision first, the holder never hears of the split. That would take messages that wait in the registry.
 
 ## Rules that must always hold
@@ -16,6 +15,7 @@
 8. Moving my drawing over an unreserved file protects it as well as moving it to a fresh name does.
 9. While my drawing keeps as many names, saves of other drawings never draw them into my reservation. The exception is a symbolic link to it that's been pointed elsewhere. That's watched as a lost name, so a save that replaces it is protected for both drawings.
 10. Removing my drawing never costs someone else the reserved drawing that they've just saved with changes of their own. The exception is a new file near mine that has replaced nothing: one at a reserved name that the last run found vacant, or one that they both renamed and saved. That's protected for both of us.
+11. Moving different drawings to another tracked disk, with the times that the last run saw, never draws one into another's reservation.
 
 ## Other rules
 - Reserving a drawing that's already yours succeeds, and changes nothing. Reservations don't expire, and their numbers aren't used again.
@@ -24,6 +24,7 @@
 - A reservation that's in doubt can't be released by a file's name, so that freeing a backup doesn't free the drawing. Use `decide`, or `release -n`.
 - Every file that a reservation protects counts as a reserved drawing when it's replaced, even one that's only a candidate, or is the same person's.
 - A file that the last run saw isn't new, wherever it's moved.
+- In telling whose move a file is, a file has lost its name even if another has taken it. If it looks like the move of both my drawing and another, and the contents can't be compared, it's protected.
 - Removing one of two candidates isn't a decision. It's listed as missing, and is protected again if it comes back.
 - An earlier version of a drawing that's moved back into the tracked folders is protected, as a backup is. `decide` forgets the earlier versions.
 - A name that a drawing has lost is watched until a run finds it still vacant a minute later, since a save may be under way. A file that arrives there sooner is protected too. A name that moves with its folder isn't lost, so its old path isn't watched.

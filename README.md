@@ -47,8 +47,9 @@ machine, since inode numbers and locks may not carry over to another.
 
 ## How it follows a drawing
 
-The registry keeps each reserved file's identity (device, inode and time of birth), its names and a
-hash of its contents. Every command first compares those with the folders.
+The registry keeps each reserved file's identity (device, inode and time of birth), its names, its
+time and a hash of its contents. Every command first compares those with the folders. A file's time is
+its exact time of modification, which `mv` keeps between disks, and a save or a plain `cp` doesn't.
 
 | What it finds | What it concludes |
 |-|-|
@@ -56,6 +57,7 @@ hash of its contents. Every command first compares those with the folders.
 | A new file at a known name, even in a renamed folder | A save. The reservation follows. |
 | The same contents in another file, while the drawing is still there | A copy, which is free. |
 | The drawing is gone, and a new file has its contents | A move from another disk. The reservation follows. |
+| A new file has the size, time and last part of a path that another file has lost | That file's move. A different drawing only draws it in if it has both that drawing's contents and its time, or is at a name that the reservation knows or watches. |
 | Linked names that now lead to different files | A split. It warns, and protects both. |
 | One file has the identity and another the name, as when an editor keeps a backup | It warns, and protects both. |
 | A name is gone, and a new file is in that folder, or has that name in another | Perhaps a rename and then a save. It warns, and protects the new file too. |
@@ -94,7 +96,7 @@ which the file isn't new. It stays free, and the drawing is reported as missing:
 and about 215 MB. If a reserved drawing has lost or gained a name, it reads the folders twice, in case a
 move misled it. Each drawing that has vanished is compared with each new file, so if those 2,000 vanish
 just as all the others are replaced, that run takes about half a minute. It's far worse if they all
-have the same name, since each reservation then protects every one (see NOTES.md).
+have the same name and new times, since each reservation then protects every one.
 
 ## What's proved, and what's tested
 
@@ -111,6 +113,8 @@ These are proved of comparing the registry with the folders:
 - When a drawing has just lost any of its hard links, every new file that has its contents is
   protected. So is every new file in a vacant link's folder or with its name, unless that has replaced
   a reserved drawing. A missing drawing draws in a new file with its contents, unless a copy was there.
+  All of that leaves out another file's move that's known to differ from the drawing in contents or time.
+  Such a move is only drawn in by a name or an identity that the reservation knows or watches.
 - Nothing else is ever drawn in. So while a reservation's files keep as many names, a copy or another
   drawing's save stays free, unless it lands on a name that the reservation knows or watches. Another
   reserved drawing's save is never drawn in just for being near.

@@ -51,6 +51,9 @@ pub fn Name.continues(self, earlier: Name) -> Bool {
 // A SHA-256 hash of a file's contents.
 pub type Digest = [u8; 32]
 
+// An exact time, since the start of 1970.
+pub data Time { seconds: Int, nanoseconds: Int }
+
 pub data File {
   identity: Identity,
   names: List<Name>,  // its hard links, and then the symbolic links that lead to it
@@ -59,6 +62,9 @@ pub data File {
   // When it last changed in any way, in nanoseconds. It's none if that was so recent that another
   // change could still get the same time.
   changed: Int? = none,
+  // Its time of modification, which a move to another disk keeps. It's none if it was last seen by
+  // a version of the program that didn't record that.
+  modified: Time? = none,
 } where names.size > 0
 
 pub fn File.has_same_contents(self, other: File) -> Bool {
@@ -66,6 +72,23 @@ pub fn File.has_same_contents(self, other: File) -> Bool {
   claim result == (@digest is some(mine) and other.digest is some(theirs) and mine == theirs)
 
   @digest is not none and @digest == other.digest
+}
+
+// Whether they're known not to have both the same contents and the same time.
+pub fn File.differs_from(self, other: File) -> Bool {
+  claim if @digest is some(mine) and other.digest is some(theirs) and mine != theirs { result }
+  claim if @modified is some(mine) and other.modified is some(theirs) and mine != theirs { result }
+
+  // A drawing's own move doesn't differ from it, whichever of the two couldn't be read.
+  claim if @size == other.size
+      and (@modified == other.modified or other.modified is none)
+      and (@digest == other.digest or @digest is none or other.digest is none) {
+    not result
+  }
+
+  @size != other.size
+    or (@modified is not none and other.modified is not none and @modified != other.modified)
+    or (@digest is not none and other.digest is not none and @digest != other.digest)
 }
 
 // The path that stands for the file in messages.

@@ -3,6 +3,7 @@ part promises
 
 import ./catalog { Catalog }
 import ./files { Digest, File, Identity, Inode, Name }
+import ./moves { Departures, is_anothers_move }
 import ./reservation { Change, Reservation, Trace, Vacancy }
 
 // Some editors rename the drawing to a backup, or remove it, before they write the new file. A run
@@ -17,6 +18,7 @@ pub type Scene {
   newcomers: List<Size>,  // the files whose identity the listing doesn't have
   reserved: Set<Size>,  // the files that continue a reserved one, as its save does
   known_digests: Set<Digest>,  // the contents that the listing has
+  departures: Departures,  // the files that a newcomer may be the move of
   pub readonly now: Moment,
 }
   claim every at in @newcomers { at < @catalog.files.size }
@@ -26,6 +28,10 @@ pub type Scene {
   }
   claim every digest: Digest {
     @known_digests.has(digest) == any earlier in @listing { earlier.digest == digest }
+  }
+  claim @departures.listing == @listing and @departures.files == @catalog.files
+  claim every at in @newcomers {
+    if @catalog.files[at].modified is some(time) { @departures.times.has(time) }
   }
 
 pub fn Scene.new(
@@ -38,17 +44,29 @@ pub fn Scene.new(
   claim result.listing == listing and result.reservations == reservations
 
   present = reservations.flat_map(each => each.traces.filter(trace => not trace.is_missing))
-  reserved = Set.of(present.flat_map(trace => catalog.successors(trace.file)))
+  reserved = continuations(present, catalog)
   known_digests = Set.of(listing.filter_map(file => file.digest))
+  newcomers = catalog.newcomers(listing)
+  new_times = Set.of(newcomers.filter_map(at => catalog.files[at].modified))
   Scene {
     catalog,
     listing,
     reservations,
-    newcomers: catalog.newcomers(listing),
+    newcomers,
     reserved,
     known_digests,
+    departures: Departures(listing, catalog, new_times),
     now,
   }
+}
+
+// The positions of the files that continue any of these traces.
+fn continuations(traces: [Trace], catalog: Catalog) -> Set<Size> {
+  claim every at, file in catalog.files {
+    result.has(at) == any trace in traces { file.continues(trace.file) }
+  }
+
+  Set.of(traces.flat_map(trace => catalog.successors(trace.file)))
 }
 
 // Nothing here ever chooses between two files. Each one that fits gets a trace, and a trace that no
@@ -68,6 +86,7 @@ pub fn follow(before: Reservation, scene: Scene) -> Reservation {
     before, result, scene.catalog.files, scene.listing, scene.reservations,
   )
   claim leaves_saves_alone(before, result, scene.reservations)
+  claim keeps_moves_apart(before, result, scene.catalog.files, scene.listing)
   claim notices_splits(before, result, scene.catalog.files)
 
   files = scene.catalog.files
@@ -209,26 +228,38 @@ spec fn is_lookalike(trace: Trace, file: File, scene: Scene) -> Bool {
   may_have_become(trace, file, scene.catalog.files, scene.listing, scene.reservations)
 }
 
-// When a name vanishes, these are the new files that the drawing could have become. A move to
-// another disk keeps only its contents. A rename and then a save keeps nothing, but is probably
-// near. A file that has replaced a reserved drawing is taken for its save, so being near isn't
-// enough.
+// When a name vanishes, these are the files that the drawing could have become. One that's another
+// file's move is left out, unless nothing tells it apart from the drawing.
 fn lookalikes(trace: Trace, scene: Scene) -> List<Size> {
   claim every at in result { at < scene.catalog.files.size }
   claim every at, file in scene.catalog.files { result.has(at) == is_lookalike(trace, file, scene) }
 
   if not has_lost_a_name(trace.file, scene.catalog) { return [] }
-  if trace.is_missing { return restorations(trace.file, scene) }
-  vanished = trace.file.names.filter(
-    name => not name.is_symlink and scene.catalog.with_name(name).is_empty()
-  )
-  prove every name in trace.file.names {
+  suspects = if trace.is_missing {
+    restorations(trace.file, scene)
+  } else {
+    arrivals(trace.file, scene)
+  }
+
+  suspects.filter(at => {
+    file = scene.catalog.files[at]
+    not (file.differs_from(trace.file) and scene.departures.explain(file, trace.file.identity))
+  })
+}
+
+// The new files that may be a drawing which has just lost a name. A move to another disk keeps its
+// contents. A rename and then a save keeps nothing, but is probably near. A file that has replaced
+// a reserved drawing is taken for its save, so being near isn't enough.
+fn arrivals(drawing: File, scene: Scene) -> List<Size> {
+  vanished =
+    drawing.names.filter(name => not name.is_symlink and scene.catalog.with_name(name).is_empty())
+  prove every name in drawing.names {
     vanished.has(name) == (not name.is_symlink and is_vacant(name, scene.catalog.files))
   }
 
   scene.newcomers.filter(at => {
     file = scene.catalog.files[at]
-    file.has_same_contents(trace.file)
+    file.has_same_contents(drawing)
       or (file.names.any(name => vanished.any(gone => name.is_near(gone)))
         and not scene.reserved.has(at))
   })

@@ -7,7 +7,10 @@ fn reserved(drawing: File) -> Reservation {
 // The last run saw the reservation's own files, and the drawing /p/old.
 fn Reservation.after(self, found: List<File>, at: Duration = 0s) -> Reservation {
   listing = @traces.filter(trace => not trace.is_missing).map(trace => trace.file)
-  follow(self, Scene(Catalog(found), listing + [file(50, "/p/old", 5)], [self], @since + at))
+  follow(
+    self,
+    Scene(Catalog(found), listing + [file(50, "/p/old", 5, time: 50)], [self], @since + at),
+  )
 }
 
 // The inode of each file that's protected, with a ? if it's missing.
@@ -191,4 +194,27 @@ test "a new file that gets the inode of an earlier version isn't taken for it" {
   drawing = reserved(File { ..saved, identity: identity(1, born) }).after([saved])
   unrelated = File { ..file(1, "/p/b"), identity: identity(1, reborn) }
   expect drawing.after([saved, unrelated]).summary() == "2"
+}
+
+test "another file's move isn't suspected, unless it's at a name that the reservation knows" {
+  drawing = reserved(file(1, "/q/old", each(5, 7), time: 1))
+  expect drawing.after([file(2, "/r/old", 5, time: 50)]).summary() == "1?"
+  expect drawing.after([file(2, "/q/old", 5, time: 50)]).summary() == "2"
+}
+
+test "it's no move without the same size, time and last part, or if the other still has its name" {
+  drawing = reserved(file(1, "/q/a", 7, time: 1))
+  moved = file(2, "/q/old", 5, time: 50)
+  expect drawing.after([moved]).summary() == "1?"
+  expect drawing.after([File { ..moved, size: 2 }]).summary() == "2 1?"
+  expect drawing.after([file(2, "/q/old", 5, time: 51)]).summary() == "2 1?"
+  expect drawing.after([file(2, "/q/b", 5, time: 50)]).summary() == "2 1?"
+  expect drawing.after([moved, file(50, each("/p/old", "/p2/old"), 5, time: 50)]).summary()
+    == "2 1?"
+}
+
+test "a file that may be the move of either is protected, if its contents or a time isn't known" {
+  expect reserved(file(1, "/q/old", 7, time: 50)).after([file(2, "/r/old", time: 50)]).summary()
+    == "2 1?"
+  expect reserved(file(1, "/q/old", 5)).after([file(2, "/r/old", 5, time: 50)]).summary() == "2"
 }

@@ -1,5 +1,5 @@
 // Two folders, as they really are. Nothing here knows the program's rules.
-import ./files { File }
+import ./files { File, Time }
 import ./samples { identity, name }
 
 pub type Folder = p | q
@@ -15,7 +15,11 @@ pub table Place | folder: Folder | leaf: Str {
 pub fn Place.is_near(self, other: Place) -> Bool { @folder == other.folder or @leaf == other.leaf }
 
 // No two files have the same time of birth.
-pub data Stored { inode: Int, born: Int, contents: u8 }
+pub data Stored { inode: Int, born: Int, contents: u8, modified: Int }
+
+pub fn Stored.is_twin_of(self, other: Stored) -> Bool {
+  @contents == other.contents and @modified == other.modified
+}
 
 pub type Entry = regular(Stored) | symlink(target: Text)
 
@@ -67,6 +71,7 @@ pub fn Layout.seen(self, stored: Stored) -> File {
       + symlinks.map(place => name("{@path(place)}@")),
     size: 1,
     digest: [stored.contents; 32],
+    modified: Time { seconds: stored.modified, nanoseconds: 0 },
   }
 }
 
@@ -94,5 +99,12 @@ pub fn Layout.has_shrunk(self, earlier: Stored, then: Layout) -> Bool {
 pub fn Layout.is_near_a_gap(self, stored: Stored, earlier: Stored, then: Layout) -> Bool {
   then.hard_links(earlier).any(gap => {
     @file_at(gap) is none and @places(stored).any(place => place.is_near(gap))
+  })
+}
+
+// Whether `stored` has the time of `earlier`, and the last part of a hard link that it has lost.
+pub fn Layout.is_move_of(self, stored: Stored, earlier: Stored, then: Layout) -> Bool {
+  stored.modified == earlier.modified and then.hard_links(earlier).any(lost => {
+    @file_at(lost) != earlier and @places(stored).any(place => place.leaf == lost.leaf)
   })
 }

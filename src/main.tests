@@ -673,10 +673,13 @@ fn move_project(project: Str, leftover: Leftover = :nothing) {
   remove_project(project)
   on_disk(() => match leftover {
     :nothing => {}
-    :folder_link => file_details.make_symlink("/new/{project}", "/old/{project}")
+    :folder_link => file_details.make_symlink(system.any_path("/new/{project}"), "/old/{project}")
     :file_link => {
       io.make_folders("/old/{project}")
-      file_details.make_symlink("/new/{project}/plan.dwg", "/old/{project}/plan.dwg")
+      file_details.make_symlink(
+        system.any_path("/new/{project}/plan.dwg"),
+        "/old/{project}/plan.dwg",
+      )
     }
   })
 }
@@ -941,6 +944,8 @@ fn arrange(before: Layout, after: Layout) {
           kept: Path = "/kept/{stored.born}"
           if not io.exists(kept) {
             io.save(kept, "{stored.contents}".repeat(1 + stored.contents % 3))
+            modified = system.FileTime.from_seconds(stored.modified)
+            file_details.set_times(kept, modified, modified)
           }
 
           file_details.make_hard_link(kept, path)

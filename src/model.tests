@@ -17,9 +17,11 @@ pub type Step =
   | link(from: Place, to: Place)
   | symlink(from: Place, to: Place)
   | duplicate(from: Place, to: Place)
+  | duplicate_with_time(from: Place, to: Place)
   | rename(from: Place, to: Place)
   | rename_folder(Folder)
   | move_between_disks(from: Place, to: Place)
+  | move_with_time(from: Place, to: Place)
   | rename_and_save(from: Place, to: Place)
   | save(Place)
   | save_with_backup(Place, backup: Place, is_seen_halfway: Bool)
@@ -57,14 +59,25 @@ type Firm {
   births: Int = 0,
 }
 
-fn Firm.new_file(edit self, contents: u8? = none) -> Stored {
+fn Firm.new_file(edit self, contents: u8? = none, modified: Int? = none) -> Stored {
   @births += 1
-  Stored { inode: @layout.free_inode(), born: @births, contents: contents else u8(@births) }
+  Stored {
+    inode: @layout.free_inode(),
+    born: @births,
+    contents: contents else u8(@births),
+    modified: modified else @births,
+  }
 }
 
 // Puts a new version of `earlier` at `place`.
-fn Firm.write(edit self, place: Place, earlier: Stored, contents: u8? = none) {
-  stored = @new_file(contents)
+fn Firm.write(
+  edit self,
+  place: Place,
+  earlier: Stored,
+  contents: u8? = none,
+  modified: Int? = none,
+) {
+  stored = @new_file(contents, modified)
   @sources[stored] = @sources.get(earlier) else earlier
   @layout.entries[place] = :regular(stored)
 }
@@ -175,14 +188,16 @@ fn Firm.is_suspect(self, stored: Stored, booking: Booking) -> Bool {
     each.drawings.any(drawing => @layout.has_replaced(stored, drawing, @last_seen))
   })
 
+  origins = earlier_files.filter(earlier => @layout.is_move_of(stored, earlier, @last_seen))
   booking.suspects.any(suspect => {
-    is_twin = stored.contents == suspect.contents
+    if origins.any(origin => origin != suspect) and not stored.is_twin_of(suspect) { return false }
+    is_copy = stored.contents == suspect.contents
     if not earlier_files.has(suspect) {
-      return is_twin and not earlier_files.any(each => each.contents == stored.contents)
+      return is_copy and not earlier_files.any(each => each.contents == stored.contents)
     }
 
     @layout.has_shrunk(suspect, @last_seen)
-      and (is_twin
+      and (is_copy
         or (@layout.is_near_a_gap(stored, suspect, @last_seen) and not is_a_reserved_save))
   })
 }
@@ -282,6 +297,10 @@ fn Firm.apply(edit self, step: Step) {
       original = @layout.file_at(from) else return
       @layout.entries[to] = :regular(@new_file(original.contents))
     }
+    :duplicate_with_time(from, to) => if not @layout.entries.has(to) {
+      original = @layout.file_at(from) else return
+      @layout.entries[to] = :regular(@new_file(original.contents, original.modified))
+    }
     :rename(from, to) => @rename(from, to)
     :rename_folder(folder) => if @layout.renamed.has(folder) {
       _ = @layout.renamed.swap_remove(folder)
@@ -292,6 +311,11 @@ fn Firm.apply(edit self, step: Step) {
       stored = @layout.hard_link_at(from) else return
       @remove(from)
       @write(to, stored, stored.contents)
+    }
+    :move_with_time(from, to) => {
+      stored = @layout.hard_link_at(from) else return
+      @remove(from)
+      @write(to, stored, stored.contents, stored.modified)
     }
     :rename_and_save(from, to) => if from.is_near(to) and not @is_reserved(to) {
       stored = @layout.hard_link_at(from) else return
@@ -417,8 +441,10 @@ fn plain_steps() -> List<Step> {
         :link(from, to),
         :symlink(from, to),
         :duplicate(from, to),
+        :duplicate_with_time(from, to),
         :rename(from, to),
         :move_between_disks(from, to),
+        :move_with_time(from, to),
         :rename_and_save(from, to),
         :save_with_backup(from, to, false),
         :save_with_backup(from, to, true),

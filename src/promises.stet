@@ -139,7 +139,8 @@ pub spec fn draws_in_nothing_else(
 // A drawing with fewer names may have become a file that the last run didn't see, if that has its
 // contents, or is near a name that's gone and isn't a reserved drawing's save. It makes no
 // difference whether some other file had the new one's name before. If the drawing was already
-// missing, only contents count, and only if no copy of it was there.
+// missing, only contents count, and only if no copy of it was there. Another file's move doesn't
+// count, unless nothing tells it apart from the drawing.
 pub spec fn may_have_become(
   trace: Trace,
   file: File,
@@ -150,6 +151,8 @@ pub spec fn may_have_become(
   opaque
   has_fewer_names(trace.file, files)
     and is_unseen(file, listing)
+    and not (is_anothers_move(file, trace.file.identity, files, listing)
+      and file.differs_from(trace.file))
     and if trace.is_missing {
       file.has_same_contents(trace.file)
         and every earlier in listing { not earlier.has_same_contents(trace.file) }
@@ -170,6 +173,24 @@ pub spec fn leaves_saves_alone(
     if continues_reserved(found.file, reservations) {
       before.points_to(found.file)
         or any trace in before.traces { found.file.has_same_contents(trace.file) }
+    }
+  }
+}
+
+// Whatever has become of this reservation's drawing, another that has moved to a new disk stays out
+// of it, unless it has landed on a name that the reservation knows or watches.
+pub spec fn keeps_moves_apart(
+  before: Reservation,
+  after: Reservation,
+  files: [File],
+  listing: [File],
+) -> Bool {
+  every found in after.traces {
+    if is_unseen(found.file, listing) and every trace in before.traces {
+      is_anothers_move(found.file, trace.file.identity, files, listing)
+        and found.file.differs_from(trace.file)
+    } {
+      before.points_to(found.file)
     }
   }
 }

@@ -4,7 +4,7 @@ import ./catalog { Catalog }
 import ./files { File, Identity, Name, RealPaths }
 import ./follow {
   Scene, draws_in_nothing_else, follow, forgets_no_file, is_up_to_date, watches_lost_names,
-  keeps_every_candidate, leaves_copies_free, leaves_saves_alone, notices_splits,
+  keeps_every_candidate, keeps_moves_apart, leaves_copies_free, leaves_saves_alone, notices_splits,
   protects_all_that_fit, protects_where_it_went,
 }
 import ./reservation { Person, Reservation, Trace, Vacancy }
@@ -138,6 +138,7 @@ pub fn Registry.reconcile(edit self, catalog: Catalog, now: Moment) {
 
   claim every at, before in old @reservations {
     leaves_saves_alone(before, @reservations[at], old @reservations)
+      and keeps_moves_apart(before, @reservations[at], catalog.files, @listing)
   }
 
   claim every at, before in old @reservations {

@@ -1,5 +1,5 @@
 // Short ways for tests to describe files.
-import ./files { File, Identity, Inode, Name }
+import ./files { File, Identity, Inode, Name, Time }
 
 pub fn identity(number: Int, born: Int? = 0) -> Identity {
   Identity { inode: Inode { device: 1, number }, born }
@@ -16,11 +16,12 @@ pub fn name(path: Str) -> Name {
 }
 
 // `paths` has the file's names, with spaces between them.
-pub fn file(number: Int, paths: Str, contents: u8? = none) -> File {
+pub fn file(number: Int, paths: Str, contents: u8? = none, time: Int? = none) -> File {
   File {
     identity: identity(number),
     names: paths.words().map(name),
     size: 1,
     digest: contents.map(byte => [byte; 32]),
+    modified: time.map(seconds => Time { seconds, nanoseconds: 0 }),
   }
 }

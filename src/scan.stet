@@ -5,7 +5,7 @@ import io
 import sha256
 import system
 import unix { FileInfo, Metadata }
-import ./files { Digest, File, Identity, Inode, Name, RealPaths }
+import ./files { Digest, File, Identity, Inode, Name, RealPaths, Time }
 import ./store
 
 // The coarsest tick of a disk's clock, which is FAT's.
@@ -177,7 +177,17 @@ fn Scanner.add(edit self, entry: WalkEntry, take name: Name) {
   changed = if is_settled { metadata.changed.to_nanos() } else { none }
   known = @unchanged(inode_of(metadata), changed)
   identity = known?.identity else identity_of_entry(entry, metadata) else return
-  @add_file(File { identity, names: [name], size: metadata.size, digest: known?.digest, changed })
+  @add_file(File {
+    identity,
+    names: [name],
+    size: metadata.size,
+    digest: known?.digest,
+    changed,
+    modified: Time {
+      seconds: metadata.modified.seconds,
+      nanoseconds: metadata.modified.subsecond_nanos,
+    },
+  })
 }
 
 // Returns what the last run learned of a file that hasn't changed since, so it needn't be opened or

@@ -2,6 +2,7 @@
 # Runs each command on 30,000 drawings, of which 1,000 are reserved. They all have the same name and
 # size, which is the worst case for telling them apart.
 import os
+import shutil
 import subprocess
 
 DRAWINGS, RESERVED = 30_000, 1_000
@@ -68,6 +69,18 @@ def expect_quick_runs(state):
     seconds = processor_seconds("bob", "status")
     assert seconds < limit, f"{state}: {seconds:.1f} s"
 
+
+# The projects are moved as mv does between disks. Many of the drawings have the same time.
+dibs("ann", "reserve", *moved[:50])
+dibs("bob", "reserve", *moved[50:100])
+subprocess.run(["cp", "-a", "projects/new", "projects/far"], check=True)
+shutil.rmtree("projects/new")
+status = dibs("bob", "status")
+assert status.stdout.count("(moved from ") == 100 and status.stderr == ""
+expect_quick_runs("after a move")
+moved = [path.replace("/new/", "/far/") for path in moved]
+dibs("ann", "release", *moved[:50])
+dibs("bob", "release", *moved[50:100])
 
 # A drawing has thousands of names.
 os.mkdir("wip")
