@@ -724,6 +724,56 @@ test "a backup that looks like the drawing's move doesn't free its save" with sc
   })
 }
 
+test "a run in the middle of a move doesn't free the drawing" with scenarios {
+  before_moving(() => {
+    path = "/new/bridge/plan.dwg"
+    is_half_written = each(false, true)
+    if is_half_written { write_file(path, "pla") } else { copy_project("bridge") }
+    expect bob("check {path}") == said("{path} is free")
+    copy_project("bridge")
+    remove_project("bridge")
+    for command in ["check", "reserve"] {
+      expect bob("{command} {path}") == CommandResult {
+        exit_code: 1,
+        stderr: "dibs: {path}: reserved by ann (#1)\n"
+          + "dibs: warning: the evidence for ann's drawing (#1) fits {path} and the missing "
+          + "/old/bridge/plan.dwg. Each stays protected until `dibs decide -n 1 FILE`\n",
+      }
+    }
+
+    expect ann("decide {path}").exit_code == 0
+    expect ann("status").stderr == ""
+  })
+}
+
+test "a copy that's someone else's, or has another time, isn't drawn in when the drawing goes"
+    with scenarios {
+  before_moving(() => {
+    copy_project("bridge")
+    expect cy("reserve /new/bridge/plan.dwg") == said("reserved /new/bridge/plan.dwg for cy (#3)")
+    write_file("/new/spare.dwg", "plan 0")
+    _ = status()
+    remove_project("bridge")
+    expect cy("check /new/bridge/plan.dwg /new/spare.dwg")
+      == said("/new/bridge/plan.dwg is yours\n/new/spare.dwg is free")
+    expect cy("status").stderr.contains("ann's drawing (#1) is missing")
+  })
+}
+
+test "a run in the middle of one project's move leaves the others in no doubt" with scenarios {
+  before_moving(() => {
+    copy_project("bridge")
+    _ = status()
+    for project in projects[1..] { copy_project(project) }
+    for project in projects { remove_project(project) }
+    expect ann("check /new/bridge/plan.dwg").stdout == "/new/bridge/plan.dwg is yours\n"
+    expect bob("check /new/tunnel/plan.dwg") == said("/new/tunnel/plan.dwg is yours")
+    expect cy("check /new/road/plan.dwg") == said("/new/road/plan.dwg is free")
+    warnings = cy("status").stderr
+    expect warnings.lines().size == 1 and warnings.contains("the evidence for ann's drawing (#1)")
+  })
+}
+
 // There are few of each, so that drawings often share a name, their contents or a time.
 type Few = Int where 0 <= it <= 2
 
