@@ -782,6 +782,17 @@ type Drawings = List<Drawing> where 2 <= it.size <= 5
 
 fn Drawing.path(self, disk: Str, at: Int) -> Text { "/{disk}/{at}/{@leaf}.dwg" }
 
+type Stage = half_written | copied | removed
+
+fn Drawing.advance(self, at: Int, stage: Stage) {
+  (from, to) = (@path("old", at), @path("new", at))
+  match stage {
+    :half_written => write_file(to, "pla")
+    :copied => copy_with_time(from, to)
+    :removed => rename(system.any_path(from), "/removed{at}")  // This keeps its inode in use.
+  }
+}
+
 // Puts each drawing in a folder on the old disk. Each that's reserved has a holder of its own.
 fn with_drawings(drawings: [Drawing], scene: fn()) {
   with_two_disks(() => {
@@ -831,9 +842,7 @@ test "whichever drawings move to another disk, each reservation protects just it
 ) with scenarios {
   with_drawings(drawings, () => {
     for at, drawing in drawings {
-      path = drawing.path("old", at)
-      copy_with_time(path, drawing.path("new", at))
-      rename(system.any_path(path), "/removed{at}")  // This keeps its inode in use.
+      for stage in Stage.all { drawing.advance(at, stage) }
     }
 
     // These may be anyone's save, so the test leaves them out.
@@ -849,6 +858,59 @@ test "whichever drawings move to another disk, each reservation protects just it
       expect protected.get("d{at}")?.difference(fresh) == twins(drawing, drawings)
     }
   })
+}
+
+type Pick = Int where 0 <= it < 5
+
+// The next stage of one drawing's move, and whether a run follows it.
+data Progress { pick: Pick, is_seen: Bool }
+type Schedule = List<Progress> where it.size <= 15
+
+test "whenever runs come during a move, each drawing ends up protected for its holder" (
+  drawings: Drawings,
+  schedule: Schedule,
+) with scenarios {
+  with_drawings(drawings, () => {
+    var stages_done = List.filled(drawings.size, 0)
+    for progress in schedule {
+      at = progress.pick % drawings.size
+      drawings[at].advance(at, Stage.all.get(stages_done[at]) else continue)
+      stages_done[at] += 1
+      if progress.is_seen { _ = status() }
+    }
+
+    for at, drawing in drawings {
+      for stage in Stage.all[stages_done[at]..] { drawing.advance(at, stage) }
+    }
+
+    expect_protected_on_new_disk(drawings)
+  })
+}
+
+test "that holds when a run finds one drawing moved, and the next at any stage" with scenarios {
+  first = Drawing { leaf: 0, contents: 0, time: 0, is_reserved: true }
+  second = Drawing { leaf: each(0, 1), contents: each(0, 1), time: each(0, 1), is_reserved: true }
+  with_drawings([first, second], () => {
+    seen = each(Stage.all)
+    for stage in Stage.all { first.advance(0, stage) }
+    for stage in Stage.all {
+      second.advance(1, stage)
+      if stage == seen {
+        for _ in 0..2 { _ = status() }
+      }
+    }
+
+    expect_protected_on_new_disk([first, second])
+  })
+}
+
+fn expect_protected_on_new_disk(drawings: [Drawing]) {
+  protected = protected_paths()
+  for at, drawing in drawings {
+    if drawing.is_reserved {
+      expect protected.get("d{at}")?.has(drawing.path("new", at)) == true
+    }
+  }
 }
 
 // Makes a change just before each file operation of a run in turn. Returns false past the last.
