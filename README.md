@@ -58,6 +58,7 @@ its exact time of modification, which `mv` keeps between disks, and a save or a 
 | The same contents in another file, while the drawing is still there | A copy, which is free. |
 | The drawing is gone, and a new file has its contents | A move from another disk. The reservation follows. |
 | A new file has the size, time and last part of a path that another file has lost | That file's move. A different drawing only draws it in if it has both that drawing's contents and its time, or is at a name that the reservation knows or watches. |
+| A name is gone, and an unreserved file that the last run saw has the drawing's contents and time | Perhaps a move with a run in the middle. It warns, and protects that file too. A vanished drawing stays missing until someone decides. |
 | Linked names that now lead to different files | A split. It warns, and protects both. |
 | One file has the identity and another the name, as when an editor keeps a backup | It warns, and protects both. |
 | A name is gone, and a new file is in that folder, or has that name in another | Perhaps a rename and then a save. It warns, and protects the new file too. |
@@ -77,6 +78,16 @@ another file. So a drawing that's moved over an older one is protected as it is 
 - **The limit:** a file that's overwritten in place, as by `cp`, keeps its identity and isn't new. Where
   no time of birth can be read, nor is a file that reuses an inode which the last run saw.
 
+The two rules that go by time let whole projects move to another tracked disk.
+- **The price:** a `cp -p` backup looks just like a move that's under way. So it's protected when its
+  drawing loses a name, until you `decide`. A rename or a save loses none, unless a run finds the
+  drawing removed in the middle of the save. A copy that someone had reserved stays theirs alone.
+- **The limit:** a move that changes the time, or of a file whose time the registry doesn't know yet, is
+  left to the other rules. It may draw in every moved file of the same name, and a run in the middle
+  leaves the drawing free. A registry from an earlier version learns the times in its next run.
+- A run that finds your drawing moved, and another of its name still being copied, protects both for
+  you until you `decide`.
+
 It only sees the folders when it runs, and some histories leave no evidence. Each of these takes two
 or more changes between two runs:
 - A drawing moves to another folder, gets another name and is saved. It's reported as missing.
@@ -87,10 +98,9 @@ or more changes between two runs:
 - It's copied, and then removed or moved out of sight. The reservation goes to the copy. The original is
   protected again if it comes back, unless it's been saved or its time of birth can't be read.
 
-Running `dibs status` from cron makes those rare. But these two take a run at the wrong moment, after
-which the file isn't new. It stays free, and the drawing is reported as missing:
-- A run comes in the middle of a move between tracked disks, and takes the new file for a copy.
-- A run sees the editor's temporary file, and the saved drawing is moved before the next run.
+Running `dibs status` from cron makes those rare. But one takes a run at the wrong moment: it sees the
+editor's temporary file, and the saved drawing is moved before the next run. That file isn't new, so
+it stays free, and the drawing is reported as missing.
 
 `decide -n` mends any of them. With 200,000 drawings and 2,000 reservations, a run takes under a second
 and about 215 MB. If a reserved drawing has lost or gained a name, it reads the folders twice, in case a
@@ -107,14 +117,17 @@ These are proved of comparing the registry with the folders:
 - Every file that has a reserved drawing's identity, or one of its names, is protected for its holder,
   and is recorded with the names that it has now. So if two do, both are. A symbolic link that's been
   pointed at another file doesn't count.
-- A file only stops being protected when that's handed on to one with its identity, its name or its
-  contents. Even then, if its time of birth can be read, it's protected again when it comes back. A name
-  that's lost is watched, as one of its names, until a run comes a minute or more later.
+- A file only stops being protected when that's handed on to one with its identity or its name, or to a
+  new one with its contents. Even then, if its time of birth can be read, it's protected again when it
+  comes back. A name that's lost is watched, as one of its names, until a run comes a minute or more later.
 - When a drawing has just lost any of its hard links, every new file that has its contents is
   protected. So is every new file in a vacant link's folder or with its name, unless that has replaced
   a reserved drawing. A missing drawing draws in a new file with its contents, unless a copy was there.
   All of that leaves out another file's move that's known to differ from the drawing in contents or time.
   Such a move is only drawn in by a name or an identity that the reservation knows or watches.
+- When a drawing has just lost a hard link, every file with its contents and its time is protected, even
+  one that the last run saw, unless someone had reserved that. A file that a reservation has followed by
+  its identity or its name goes on counting as reserved, and a lookalike among several candidates doesn't.
 - Nothing else is ever drawn in. So while a reservation's files keep as many names, a copy or another
   drawing's save stays free, unless it lands on a name that the reservation knows or watches. Another
   reserved drawing's save is never drawn in just for being near.
@@ -139,9 +152,10 @@ These are proved of the commands:
   report, even the one that releases or decides it. So does anyone's `status`.
 
 These are only tested:
-- Reading identities, names and contents from the disk, finding where a path or a tracked folder leads,
+- Reading identities, names, times and contents from the disk, finding where a path or a folder leads,
   and choosing which files to hash. A model of a small firm tries random histories, with links, folder
   renames and several changes between runs, both on the rules and through the whole program.
+- That a whole move between disks ends well, whenever runs come during it. The proofs are of one run.
 - That a reserved path is followed through a folder that has become a symbolic link, and that one move
   during a run doesn't mislead it. A move during each of its two readings still can.
 - That the evidence means what the table above says, so that the real drawing is the one that's

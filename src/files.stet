@@ -91,6 +91,24 @@ pub fn File.differs_from(self, other: File) -> Bool {
     or (@digest is not none and other.digest is not none and @digest != other.digest)
 }
 
+// Whether they have the same contents and time. If either is empty or couldn't be read, the last
+// part of the path stands in for the contents.
+pub fn File.is_twin_of(self, other: File) -> Bool {
+  claim if result {
+    @modified is not none and @modified == other.modified and not @differs_from(other)
+  }
+
+  claim if @has_same_contents(other) and @size == other.size {
+    result == (@modified is not none and @modified == other.modified)
+  }
+
+  @modified is not none
+    and @modified == other.modified
+    and not @differs_from(other)
+    and (@has_same_contents(other)
+      or @names.any(name => other.names.any(each => each.leaf() == name.leaf())))
+}
+
 // The path that stands for the file in messages.
 pub fn File.path(self) -> Str { @names[0].path }
 

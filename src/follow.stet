@@ -2,7 +2,7 @@
 part promises
 
 import ./catalog { Catalog }
-import ./files { Digest, File, Identity, Inode, Name }
+import ./files { Digest, File, Identity, Inode, Name, Time }
 import ./moves { Departures, is_anothers_move }
 import ./reservation { Change, Reservation, Trace, Vacancy }
 
@@ -19,6 +19,7 @@ pub type Scene {
   reserved: Set<Size>,  // the files that continue a reserved one, as its save does
   known_digests: Set<Digest>,  // the contents that the listing has
   departures: Departures,  // the files that a newcomer may be the move of
+  bystanders: Map<Time?, List<Size>>,  // the files that aren't new or reserved, by their times
   pub readonly now: Moment,
 }
   claim every at in @newcomers { at < @catalog.files.size }
@@ -28,6 +29,13 @@ pub type Scene {
   }
   claim every digest: Digest {
     @known_digests.has(digest) == any earlier in @listing { earlier.digest == digest }
+  }
+  claim every _, listed in @bystanders {
+    every at in listed { at < @catalog.files.size }
+  }
+  claim every at, file in @catalog.files {
+    (@bystanders.get(file.modified) is some(listed) and listed.has(at))
+      == (not is_unseen(file, @listing) and not was_reserved(file, @reservations))
   }
   claim @departures.listing == @listing and @departures.files == @catalog.files
   claim every at in @newcomers {
@@ -52,6 +60,7 @@ pub fn Scene.new(
     catalog,
     listing,
     reservations,
+    bystanders: bystanders(catalog, newcomers, reservations),
     newcomers,
     reserved,
     known_digests,
@@ -69,12 +78,32 @@ fn continuations(traces: [Trace], catalog: Catalog) -> Set<Size> {
   Set.of(traces.flat_map(trace => catalog.successors(trace.file)))
 }
 
+fn bystanders(
+  catalog: Catalog,
+  newcomers: [Size],
+  reservations: [Reservation],
+) -> Map<Time?, List<Size>> {
+  claim every _, listed in result {
+    every at in listed { at < catalog.files.size }
+  }
+
+  claim every at, file in catalog.files {
+    (result.get(file.modified) is some(listed) and listed.has(at))
+      == (not newcomers.has(at) and not was_reserved(file, reservations))
+  }
+
+  reserved = reservations.flat_map(each => each.traces.filter(trace => not trace.is_guess))
+  new = Set.of(newcomers)
+  unreserved = catalog.newcomers(reserved.map(trace => trace.file))
+  unreserved.filter(at => not new.has(at)).group_by(at => catalog.files[at].modified)
+}
+
 // Nothing here ever chooses between two files. Each one that fits gets a trace, and a trace that no
 // file continues is kept, in case its file comes back.
 pub fn follow(before: Reservation, scene: Scene) -> Reservation {
   claim result.number == before.number and result.holder == before.holder
   claim protects_all_that_fit(before, result, scene.catalog.files)
-  claim keeps_every_candidate(before, result, scene.catalog.files)
+  claim keeps_every_candidate(before, result, scene.catalog.files, scene.listing)
   claim forgets_no_file(before, result.traces, result.former)
   claim is_up_to_date(before, result, scene.catalog.files)
   claim watches_lost_names(before, result.traces, result.vacancies, scene.now)
@@ -87,15 +116,15 @@ pub fn follow(before: Reservation, scene: Scene) -> Reservation {
   )
   claim leaves_saves_alone(before, result, scene.reservations)
   claim keeps_moves_apart(before, result, scene.catalog.files, scene.listing)
+  claim follows_moves(before, result, scene.catalog.files, scene.reservations)
+  claim marks_guesses(before, result)
   claim notices_splits(before, result, scene.catalog.files)
 
   files = scene.catalog.files
   positions = fitting(before, scene)
-  by_inode = before.traces.group_by(trace => trace.file.identity.inode)
-  present = positions.map(at => Trace {
-    file: files[at],
-    change: latest_change(before, by_inode, files[at]),
-  })
+  missing = missing_traces(before, scene)
+  is_in_doubt = positions.size + missing.size > 1
+  present = present_traces(before, files, positions, is_in_doubt)
 
   prove every file in files {
     if fits(before, file, scene) {
@@ -107,6 +136,16 @@ pub fn follow(before: Reservation, scene: Scene) -> Reservation {
     not found.is_missing and files.has(found.file) and fits(before, found.file, scene)
   }
 
+  prove every found in present { is_marked_rightly(found, before, is_in_doubt) }
+  prove every found in missing { is_marked_rightly(found, before, is_in_doubt) }
+  prove every trace in before.traces {
+    every file in files {
+      if is_finished_move(trace, file, files) and not was_reserved(file, scene.reservations) {
+        is_lookalike(trace, file, scene)
+      }
+    }
+  }
+
   prove every trace in before.traces {
     if is_still_there(trace.file, files) { not has_fewer_names(trace.file, files) }
   } by {
@@ -114,7 +153,7 @@ pub fn follow(before: Reservation, scene: Scene) -> Reservation {
     plain_cases_of_fewer_names(trace.file, files)
   }
 
-  traces = present + missing_traces(before, scene)
+  traces = present + missing
   prove every i, saved in files {
     every j, other in files {
       if i != j and were_linked(saved, other, before) { has_linked_pair(before, present) }
@@ -122,9 +161,11 @@ pub fn follow(before: Reservation, scene: Scene) -> Reservation {
   } by {
     prove before.points_to(saved) and before.points_to(other)
     prove positions.has(i) and positions.has(j)
+    prove any first, at in positions { at == i and present[first].file == saved }
+    prove any second, at in positions { at == j and present[second].file == other }
   }
 
-  is_split = traces.size > 1 and (before.is_split or finds_split(before, present))
+  is_split = is_in_doubt and (before.is_split or finds_split(before, present))
   Reservation {
     ..before,
     traces,
@@ -142,18 +183,50 @@ fn former_files(before: Reservation, traces: [Trace]) -> List<Identity> {
   known.filter(identity => identity.born is not none and not current.has(identity))
 }
 
+// Returns a trace of the file at each of these positions.
+fn present_traces(
+  before: Reservation,
+  files: [File],
+  positions: [Size],
+  is_in_doubt: Bool,
+) -> List<Trace> {
+  claim result.size == positions.size
+  claim every i, at in positions { result[i].file == files[at] and not result[i].is_missing }
+  claim every found in result { is_marked_rightly(found, before, is_in_doubt) }
+
+  by_inode = before.traces.group_by(trace => trace.file.identity.inode)
+  prove is_index_of(by_inode, before.traces)
+  positions.map(at => Trace {
+    file: files[at],
+    change: latest_change(before, by_inode, files[at]),
+    is_guess: is_in_doubt and is_guessed(before, by_inode, files[at]),
+  })
+}
+
+spec fn is_index_of(by_inode: Map<Inode, List<Trace>>, traces: [Trace]) -> Bool {
+  (every trace in traces {
+    by_inode.get(trace.file.identity.inode) is some(listed) and listed.has(trace)
+  })
+    and every _, listed in by_inode {
+      every trace in listed { traces.has(trace) }
+    }
+}
+
 // Returns the traces that no file continues, or has taken over by its contents.
 fn missing_traces(before: Reservation, scene: Scene) -> List<Trace> {
   claim every found in result {
     found.is_missing
-      and (any trace in before.traces { trace.file == found.file })
+      and (any trace in before.traces {
+        trace.file == found.file and trace.is_guess == found.is_guess
+      })
       and every file in scene.catalog.files { not file.continues(found.file) }
   }
 
   claim every trace in before.traces {
     (any found in result { found.file == trace.file }) or any file in scene.catalog.files {
       fits(before, file, scene)
-        and (file.continues(trace.file) or file.has_same_contents(trace.file))
+        and (file.continues(trace.file)
+          or (file.has_same_contents(trace.file) and is_unseen(file, scene.listing)))
     }
   }
 
@@ -228,13 +301,35 @@ spec fn is_lookalike(trace: Trace, file: File, scene: Scene) -> Bool {
   may_have_become(trace, file, scene.catalog.files, scene.listing, scene.reservations)
 }
 
-// When a name vanishes, these are the files that the drawing could have become. One that's another
-// file's move is left out, unless nothing tells it apart from the drawing.
+// When a name vanishes, these are the files that the drawing could have become.
 fn lookalikes(trace: Trace, scene: Scene) -> List<Size> {
   claim every at in result { at < scene.catalog.files.size }
   claim every at, file in scene.catalog.files { result.has(at) == is_lookalike(trace, file, scene) }
 
   if not has_lost_a_name(trace.file, scene.catalog) { return [] }
+  new_lookalikes(trace, scene) + early_copies(trace, scene)
+}
+
+// The last run may have come in the middle of a move, and taken the new file for a copy.
+fn early_copies(trace: Trace, scene: Scene) -> List<Size> {
+  claim every at in result { at < scene.catalog.files.size }
+  claim every at, file in scene.catalog.files {
+    result.has(at) == is_early_copy(trace, file, scene.listing, scene.reservations)
+  }
+
+  if trace.is_missing { return [] }
+  of_its_time = scene.bystanders.get(trace.file.modified) else return []
+  of_its_time.filter(at => scene.catalog.files[at].is_twin_of(trace.file))
+}
+
+// Another file's move is left out, unless nothing tells it apart from the drawing.
+fn new_lookalikes(trace: Trace, scene: Scene) -> List<Size> {
+  claim every at in result { at < scene.catalog.files.size }
+  claim every at, file in scene.catalog.files {
+    result.has(at)
+      == is_new_lookalike(trace, file, scene.catalog.files, scene.listing, scene.reservations)
+  }
+
   suspects = if trace.is_missing {
     restorations(trace.file, scene)
   } else {
@@ -251,6 +346,13 @@ fn lookalikes(trace: Trace, scene: Scene) -> List<Size> {
 // contents. A rename and then a save keeps nothing, but is probably near. A file that has replaced
 // a reserved drawing is taken for its save, so being near isn't enough.
 fn arrivals(drawing: File, scene: Scene) -> List<Size> {
+  claim every at in result { at < scene.catalog.files.size }
+  claim every at, file in scene.catalog.files {
+    result.has(at)
+      == (is_unseen(file, scene.listing)
+        and is_alike_or_near(file, drawing, scene.catalog.files, scene.reservations))
+  }
+
   vanished =
     drawing.names.filter(name => not name.is_symlink and scene.catalog.with_name(name).is_empty())
   prove every name in drawing.names {
@@ -273,15 +375,19 @@ fn restorations(missing: File, scene: Scene) -> List<Size> {
 }
 
 // Whether a drawing that's gone was last seen just before a file with its contents arrived. One
-// that arrives later is less sure, and leaves the drawing missing.
+// that arrived sooner or later is less sure, and leaves the drawing missing.
 fn has_moved_by_copy(trace: Trace, scene: Scene) -> Bool {
   claim result
     == (not trace.is_missing and any file in scene.catalog.files {
-      is_lookalike(trace, file, scene) and file.has_same_contents(trace.file)
+      is_lookalike(trace, file, scene)
+        and is_unseen(file, scene.listing)
+        and file.has_same_contents(trace.file)
     })
 
   not trace.is_missing
-    and lookalikes(trace, scene).any(at => scene.catalog.files[at].has_same_contents(trace.file))
+    and has_lost_a_name(trace.file, scene.catalog)
+    and new_lookalikes(trace, scene)
+      .any(at => scene.catalog.files[at].has_same_contents(trace.file))
 }
 
 // A rename loses none, since it gives the file another.
@@ -392,6 +498,16 @@ fn latest_change(before: Reservation, by_inode: Map<Inode, List<Trace>>, file: F
   lost = same.file.paths().first_where(path => not paths.has(path))
   has_new_path = not Set.of(same.file.paths()).has_all(paths)
   if lost is some(path) and has_new_path { :moved(from: path) } else { same.change }
+}
+
+fn is_guessed(before: Reservation, by_inode: Map<Inode, List<Trace>>, file: File) -> Bool {
+  claim if is_index_of(by_inode, before.traces) {
+    is_marked_rightly(Trace { file, is_guess: result }, before, true)
+  }
+
+  if trace_of(file.identity, by_inode) is some(same) { return same.is_guess }
+  not before.traces.any(trace => file.continues(trace.file))
+    and not before.former.has(file.identity)
 }
 
 fn trace_of(identity: Identity, by_inode: Map<Inode, List<Trace>>) -> read Trace? {

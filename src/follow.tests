@@ -218,3 +218,23 @@ test "a file that may be the move of either is protected, if its contents or a t
     == "2 1?"
   expect reserved(file(1, "/q/old", 5)).after([file(2, "/r/old", 5, time: 50)]).summary() == "2"
 }
+
+test "a backup with the drawing's time is protected once the drawing loses a name, and not before" {
+  backup = file(50, "/p/old", 5, time: 50)
+  drawing = reserved(file(1, "/q/a /r/b", 5, time: 50))
+  expect drawing.after([file(1, "/q/renamed /r/b", 5, time: 50), backup]).summary() == "1"
+  expect drawing.after([file(2, "/q/a /r/b", 6, time: 51), backup]).summary() == "2"
+
+  unlinked = drawing.after([file(1, "/r/b", 5, time: 50), backup])
+  expect unlinked.summary() == "1 50" and not unlinked.is_split
+  expect drawing.after([backup]).after([backup], at: 1h).summary() == "50 1?"
+  expect drawing.after([]).after([backup]).summary() == "1?"
+}
+
+test "a file whose contents can't be compared needs the drawing's time and its last part" {
+  unread = file(50, "/p/old", time: 50)
+  expect reserved(file(1, "/q/old", each(some(5), none), time: 50)).after([unread]).summary()
+    == "50 1?"
+  expect reserved(file(1, "/q/a", time: 50)).after([unread]).summary() == "1?"
+  expect reserved(file(1, "/q/old", time: 51)).after([unread]).summary() == "1?"
+}

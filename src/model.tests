@@ -21,7 +21,7 @@ pub type Step =
   | rename(from: Place, to: Place)
   | rename_folder(Folder)
   | move_between_disks(from: Place, to: Place)
-  | move_with_time(from: Place, to: Place)
+  | move_with_time(from: Place, to: Place, is_seen_halfway: Bool)
   | rename_and_save(from: Place, to: Place)
   | save(Place)
   | save_with_backup(Place, backup: Place, is_seen_halfway: Bool)
@@ -36,6 +36,7 @@ pub type Step =
 data Booking {
   number: Int,
   drafter: Drafter,
+  chosen: Stored,  // the file that was reserved or decided on
   drawings: Set<Stored> = Set(),
   suspects: Set<Stored> = Set(),
   places: Set<Place> = Set(),  // everywhere that a suspect has been seen
@@ -89,6 +90,11 @@ fn Firm.is_reserved(self, place: Place) -> Bool {
   @registry.reservations.any(each => each.protects(identity))
 }
 
+fn Firm.is_at_a_reserved_name(self, stored: Stored) -> Bool {
+  file = @layout.seen(stored)
+  @registry.reservations.any(each => each.traces.any(trace => file.continues(trace.file)))
+}
+
 fn Firm.holder(self, place: Place) -> Drafter? {
   identity = @identity(try @layout.file_at(place))
   Drafter.all.first_where(drafter => @registry.is_held_by(drafter.name, identity))
@@ -121,9 +127,19 @@ fn Firm.run(edit self) {
   @sources = Map()
 }
 
+// This run may find that a drawing has lost a name, though the save will put it back.
+fn Firm.run_during_save(edit self) {
+  @survey()
+  for at in 0..@bookings.size {
+    for stored in @layout.files() {
+      if @may_be_an_early_copy(stored, @bookings[at]) { @bookings[at].suspect(stored, @layout) }
+    }
+  }
+}
+
 // If the backup has replaced the other half of a split, this run finds that the split is over.
 fn Firm.run_after_backup(edit self) {
-  @survey()
+  @run_during_save()
   files = @layout.files()
   for edit booking in @bookings {
     if booking.drawings.count(drawing => files.has(drawing)) < 2 { booking.is_split = false }
@@ -182,7 +198,7 @@ fn Firm.is_suspect(self, stored: Stored, booking: Booking) -> Bool {
   if booking.suspects.has(stored) { return true }
   if @layout.places(stored).any(place => booking.places.has(place)) { return true }
   earlier_files = @last_seen.files()
-  if earlier_files.has(stored) { return false }
+  if earlier_files.has(stored) { return @may_be_an_early_copy(stored, booking) }
 
   is_a_reserved_save = @bookings.any(each => {
     each.drawings.any(drawing => @layout.has_replaced(stored, drawing, @last_seen))
@@ -199,6 +215,13 @@ fn Firm.is_suspect(self, stored: Stored, booking: Booking) -> Bool {
     @layout.has_shrunk(suspect, @last_seen)
       and (is_copy
         or (@layout.is_near_a_gap(stored, suspect, @last_seen) and not is_a_reserved_save))
+  })
+}
+
+// Whether an unreserved file has the contents and time of a suspect that has lost a name.
+fn Firm.may_be_an_early_copy(self, stored: Stored, booking: Booking) -> Bool {
+  not @bookings.any(each => each.chosen == stored) and booking.suspects.any(suspect => {
+    stored.is_twin_of(suspect) and @layout.has_shrunk(suspect, @last_seen)
   })
 }
 
@@ -240,7 +263,7 @@ fn Firm.reserve(edit self, drafter: Drafter, place: Place) {
 }
 
 fn Firm.new_booking(self, number: Int, drafter: Drafter, stored: Stored) -> Booking {
-  var booking = Booking { number, drafter, drawings: Set.of([stored]) }
+  var booking = Booking { number, drafter, chosen: stored, drawings: Set.of([stored]) }
   booking.suspect(stored, @layout)
   booking
 }
@@ -312,7 +335,16 @@ fn Firm.apply(edit self, step: Step) {
       @remove(from)
       @write(to, stored, stored.contents)
     }
-    :move_with_time(from, to) => {
+    :move_with_time(from, to, true) => if not @layout.entries.has(to) {
+      stored = @layout.hard_link_at(from) else return
+      moved = @new_file(stored.contents, stored.modified)
+      @layout.entries[to] = :regular(moved)
+      is_taken_for_a_save = @is_at_a_reserved_name(moved)
+      @run()
+      @remove(from)
+      if not is_taken_for_a_save { @sources[moved] = stored }
+    }
+    :move_with_time(from, to, false) => {
       stored = @layout.hard_link_at(from) else return
       @remove(from)
       @write(to, stored, stored.contents, stored.modified)
@@ -332,7 +364,7 @@ fn Firm.apply(edit self, step: Step) {
     :save_after_removing(place) => {
       stored = @layout.file_at(place) else return
       @remove(place)
-      @survey()
+      @run_during_save()
       @write(place, stored)
     }
     :remove(place) => @remove(place)
@@ -362,6 +394,7 @@ fn Step.is_watched(self) -> Bool {
   self is :reserve(_, _)
     | :release(_, _, _)
     | :decide(_, _, _, _)
+    | :move_with_time(_, _, true)
     | :save_with_backup(_, _, true)
     | :save_after_removing(_)
     | :remove_during_save(_, _)
@@ -444,7 +477,8 @@ fn plain_steps() -> List<Step> {
         :duplicate_with_time(from, to),
         :rename(from, to),
         :move_between_disks(from, to),
-        :move_with_time(from, to),
+        :move_with_time(from, to, false),
+        :move_with_time(from, to, true),
         :rename_and_save(from, to),
         :save_with_backup(from, to, false),
         :save_with_backup(from, to, true),

@@ -8,13 +8,19 @@ pub spec fn protects_all_that_fit(before: Reservation, after: Reservation, files
   }
 }
 
-// A protected file stays so, unless it's handed on to one with its identity, its name or its
-// contents.
-pub spec fn keeps_every_candidate(before: Reservation, after: Reservation, files: [File]) -> Bool {
+// A protected file stays so, unless it's handed on to one with its identity or its name, or to a
+// new one with its contents.
+pub spec fn keeps_every_candidate(
+  before: Reservation,
+  after: Reservation,
+  files: [File],
+  listing: [File],
+) -> Bool {
   every trace in before.traces {
     after.protects(trace.file.identity) or any file in files {
       after.protects(file.identity)
-        and (file.continues(trace.file) or file.has_same_contents(trace.file))
+        and (file.continues(trace.file)
+          or (file.has_same_contents(trace.file) and is_unseen(file, listing)))
     }
   }
 }
@@ -136,11 +142,7 @@ pub spec fn draws_in_nothing_else(
   }
 }
 
-// A drawing with fewer names may have become a file that the last run didn't see, if that has its
-// contents, or is near a name that's gone and isn't a reserved drawing's save. It makes no
-// difference whether some other file had the new one's name before. If the drawing was already
-// missing, only contents count, and only if no copy of it was there. Another file's move doesn't
-// count, unless nothing tells it apart from the drawing.
+// Only a drawing with fewer names may have become another file.
 pub spec fn may_have_become(
   trace: Trace,
   file: File,
@@ -150,16 +152,107 @@ pub spec fn may_have_become(
 ) -> Bool {
   opaque
   has_fewer_names(trace.file, files)
-    and is_unseen(file, listing)
+    and (is_new_lookalike(trace, file, files, listing, reservations)
+      or is_early_copy(trace, file, listing, reservations))
+}
+
+// A file that the last run didn't see counts if it's alike or near. It makes no difference whether
+// some other file had its name before. If the drawing was already missing, only contents count, and
+// only if no copy of it was there. Another file's move doesn't count, unless nothing tells it apart
+// from the drawing.
+spec fn is_new_lookalike(
+  trace: Trace,
+  file: File,
+  files: [File],
+  listing: [File],
+  reservations: [Reservation],
+) -> Bool {
+  is_unseen(file, listing)
     and not (is_anothers_move(file, trace.file.identity, files, listing)
       and file.differs_from(trace.file))
     and if trace.is_missing {
       file.has_same_contents(trace.file)
         and every earlier in listing { not earlier.has_same_contents(trace.file) }
     } else {
-      file.has_same_contents(trace.file)
-        or (lies_near(file, trace.file, files) and not continues_reserved(file, reservations))
+      is_alike_or_near(file, trace.file, files, reservations)
     }
+}
+
+// It has the drawing's contents, or is near a name that's gone and isn't a reserved drawing's save.
+spec fn is_alike_or_near(
+  file: File,
+  drawing: File,
+  files: [File],
+  reservations: [Reservation],
+) -> Bool {
+  file.has_same_contents(drawing)
+    or (lies_near(file, drawing, files) and not continues_reserved(file, reservations))
+}
+
+// A file that the last run saw beside the drawing counts if it now has the drawing's contents and
+// time, and nobody had reserved it.
+spec fn is_early_copy(
+  trace: Trace,
+  file: File,
+  listing: [File],
+  reservations: [Reservation],
+) -> Bool {
+  not trace.is_missing
+    and not is_unseen(file, listing)
+    and not was_reserved(file, reservations)
+    and file.is_twin_of(trace.file)
+}
+
+pub spec fn was_reserved(file: File, reservations: [Reservation]) -> Bool {
+  opaque
+  any each in reservations {
+    any trace in each.traces {
+      not trace.is_guess and file.identity.matches(trace.file.identity)
+    }
+  }
+}
+
+// When a move that kept the time has just finished, the drawing is protected where it now is,
+// whatever earlier runs saw of it, unless someone had reserved that file.
+pub spec fn follows_moves(
+  before: Reservation,
+  after: Reservation,
+  files: [File],
+  reservations: [Reservation],
+) -> Bool {
+  every trace in before.traces {
+    every file in files {
+      if is_finished_move(trace, file, files) {
+        after.protects(file.identity) or was_reserved(file, reservations)
+      }
+    }
+  }
+}
+
+spec fn is_finished_move(trace: Trace, file: File, files: [File]) -> Bool {
+  not trace.is_missing
+    and has_fewer_names(trace.file, files)
+    and file.has_same_contents(trace.file)
+    and file.size == trace.file.size
+    and trace.file.modified is not none
+    and file.modified == trace.file.modified
+}
+
+// A file that a reservation has followed by its identity or its name never becomes a guess. Any
+// other is one, if there are several candidates.
+pub spec fn marks_guesses(before: Reservation, after: Reservation) -> Bool {
+  every found in after.traces { is_marked_rightly(found, before, after.is_in_doubt()) }
+}
+
+spec fn is_marked_rightly(found: Trace, before: Reservation, is_in_doubt: Bool) -> Bool {
+  if before.former.has(found.file.identity)
+      or any trace in before.traces { found.file.continues(trace.file) } {
+    not found.is_guess or any trace in before.traces {
+      trace.is_guess and trace.file.identity.matches(found.file.identity)
+    }
+  } else {
+    found.is_guess == is_in_doubt
+  }
 }
 
 // Whatever has become of this reservation's drawing, it doesn't draw in another one that was saved
@@ -171,8 +264,9 @@ pub spec fn leaves_saves_alone(
 ) -> Bool {
   every found in after.traces {
     if continues_reserved(found.file, reservations) {
-      before.points_to(found.file)
-        or any trace in before.traces { found.file.has_same_contents(trace.file) }
+      before.points_to(found.file) or any trace in before.traces {
+        found.file.has_same_contents(trace.file) or found.file.is_twin_of(trace.file)
+      }
     }
   }
 }

@@ -3,9 +3,9 @@ import bytes { Bytes }
 import ./catalog { Catalog }
 import ./files { File, Identity, Name, RealPaths }
 import ./follow {
-  Scene, draws_in_nothing_else, follow, forgets_no_file, is_up_to_date, watches_lost_names,
-  keeps_every_candidate, keeps_moves_apart, leaves_copies_free, leaves_saves_alone, notices_splits,
-  protects_all_that_fit, protects_where_it_went,
+  Scene, draws_in_nothing_else, follow, follows_moves, forgets_no_file, is_up_to_date,
+  watches_lost_names, keeps_every_candidate, keeps_moves_apart, leaves_copies_free,
+  leaves_saves_alone, marks_guesses, notices_splits, protects_all_that_fit, protects_where_it_went,
 }
 import ./reservation { Person, Reservation, Trace, Vacancy }
 
@@ -120,7 +120,7 @@ pub fn Registry.reconcile(edit self, catalog: Catalog, now: Moment) {
   claim @reservations.size == (old @reservations).size
   claim every at, before in old @reservations {
     protects_all_that_fit(before, @reservations[at], catalog.files)
-      and keeps_every_candidate(before, @reservations[at], catalog.files)
+      and keeps_every_candidate(before, @reservations[at], catalog.files, @listing)
       and forgets_no_file(before, @reservations[at].traces, @reservations[at].former)
       and leaves_copies_free(before, @reservations[at], catalog.files)
   }
@@ -139,6 +139,8 @@ pub fn Registry.reconcile(edit self, catalog: Catalog, now: Moment) {
   claim every at, before in old @reservations {
     leaves_saves_alone(before, @reservations[at], old @reservations)
       and keeps_moves_apart(before, @reservations[at], catalog.files, @listing)
+      and follows_moves(before, @reservations[at], catalog.files, old @reservations)
+      and marks_guesses(before, @reservations[at])
   }
 
   claim every at, before in old @reservations {

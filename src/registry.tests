@@ -72,3 +72,30 @@ test "only the holder releases, unless it's forced, and a number isn't used agai
   expect registry.release("bob", 2, is_forced: false).holder == "bob"
   expect registry.reservations.is_empty()
 }
+
+test "a copy that someone reserved stays theirs alone, even if their reservation is in doubt" {
+  var registry = Registry {}
+  drawing = file(1, "/p/a", 1, time: 1)
+  _ = registry.reserve("ann", drawing, now)
+  _ = registry.reserve("bob", file(2, "/q/b", 1, time: 1), now)
+  bobs: List<File> = [file(2, "/q/b.bak", 1, time: 1), file(3, "/q/b", 3, time: 3)]
+  registry.reconcile(Catalog(bobs + [drawing]), now)
+  registry.remember(bobs + [drawing])
+  registry.reconcile(Catalog(bobs), now)
+  expect registry.is_held_by("bob", identity(2))
+}
+
+test "a move to a name that someone else watches is followed, even with a run in the middle" {
+  var registry = Registry {}
+  (drawing, renamed) = (file(1, "/p/a", 1, time: 1), file(2, "/q/c", 2, time: 2))
+  _ = registry.reserve("ann", drawing, now)
+  _ = registry.reserve("bob", file(2, "/q/b", 2, time: 2), now)
+  moved = file(3, "/q/b", 1, time: 1)
+  surveys: List<List<File>> = [[drawing, renamed], [drawing, renamed, moved], [renamed, moved]]
+  for found in surveys {
+    registry.reconcile(Catalog(found), now)
+    registry.remember(found)
+  }
+
+  expect registry.reservations.all(reservation => reservation.protects(identity(3)))
+}

@@ -11,7 +11,14 @@ pub type Change =
   | returned  // It had been out of the folders, and another file had taken its place.
 
 // A file that is the reserved drawing or may be, as it was last seen.
-pub data Trace { file: File, change: Change? = none, is_missing: Bool = false }
+pub data Trace {
+  file: File,
+  change: Change? = none,
+  is_missing: Bool = false,
+  // It's one of several candidates, and was drawn in only for its looks or by a watched name, so
+  // nobody has reserved it.
+  is_guess: Bool = false,
+}
 
 // A name that the drawing has just lost, and when that was first seen. `was_link` means that it was
 // a symbolic link, or one of several hard links.

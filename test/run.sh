@@ -113,6 +113,20 @@ if [ "$(stat -c %W bridge/ramp.dwg)" != 0 ]; then
   expect_exit 0 bob check tunnel/spare.dwg
 fi
 
+# Two projects are moved as mv does between disks, and a run comes in the middle.
+mkdir -p bridge/east bridge/west
+echo east > bridge/east/plan.dwg
+echo west > bridge/west/plan.dwg
+expect_exit 0 ann reserve bridge/east/plan.dwg
+cp -a bridge/east tunnel
+expect_exit 0 bob check tunnel/east/plan.dwg
+cp -a bridge/west tunnel
+rm -r bridge/east bridge/west
+expect_anns tunnel/east/plan.dwg
+expect_text 'and the missing'
+expect_exit 0 bob check tunnel/west/plan.dwg
+expect_exit 0 ann decide tunnel/east/plan.dwg
+
 # However its output is lost, a command still warns of a split.
 to_full_disk() { "$@" > /dev/full; }
 to_nowhere() { "$@" >&-; }
