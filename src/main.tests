@@ -4,8 +4,8 @@ import io
 import sim
 import system
 import server/scenarios {
-  CommandResult, check_all_or_nothing, check_concurrent, main_host, read_file, run_command,
-  write_file, move_clock,
+  CommandResult, check_all_or_nothing, check_concurrent, main_host, read_file, read_file_bytes,
+  run_command, write_file, move_clock,
 }
 import ./layout { Folder, Layout, Place }
 import ./model { Drafter, Round, Start, Visit }
@@ -106,6 +106,31 @@ test "a damaged registry is reported, and isn't overwritten" with scenarios {
         == CommandResult { exit_code: 2, stderr: "dibs: \"/reg/registry\" is damaged\n" }
       expect read_file("/reg/registry") == damaged
     }
+  })
+}
+
+const damage_report = CommandResult { exit_code: 2, stderr: "dibs: \"/reg/registry\" is damaged\n" }
+
+fn saved_registry() -> List<u8> {
+  read_file_bytes("/reg/registry") else panic("it was started")
+}
+
+test "every command refuses a registry in which a holder's name has changed" with scenarios {
+  in_firm(() => {
+    _ = ann("reserve /p/a")
+    (before, saved) = (status(), saved_registry())
+    damaged = saved.replace("ann", "anm")
+    write_file("/reg/registry", damaged)
+    for command in [
+      "status", "track /q", "untrack /q", "reserve /q/other", "check /p/a", "decide /p/a",
+      "release /p/a",
+    ] {
+      expect ann(command) == damage_report
+      expect saved_registry() == damaged
+    }
+
+    write_file("/reg/registry", saved)
+    expect status() == before
   })
 }
 
