@@ -134,6 +134,21 @@ test "every command refuses a registry in which a holder's name has changed" wit
   })
 }
 
+test "a registry is refused whichever byte of it changes, and wherever it's cut short"
+    with scenarios {
+  in_firm(() => {
+    _ = ann("reserve /q/other")
+    saved = saved_registry()
+    flipped: u8? = each(some(0x01), some(0xe0), none)
+    for at in 0..saved.size {
+      var damaged = copy saved
+      if flipped is some(bits) { damaged[at] ^= bits } else { damaged.truncate(at) }
+      write_file("/reg/registry", damaged)
+      expect bob("status") == damage_report
+    }
+  })
+}
+
 // An earlier version saved this in `in_firm`, after the changes that the test below makes.
 const earlier_registry: [u8] = embed "golden/registry"
 
