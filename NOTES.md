@@ -18,6 +18,7 @@
 10. Removing my drawing never costs someone else the reserved drawing that they've just saved with changes of their own. The exception is a new file near mine that has replaced nothing: one at a reserved name that the last run found vacant, or one that they both renamed and saved. That's protected for both of us.
 11. Moving different drawings to another tracked disk, with the times that the last run saw, never draws one into another's reservation.
 12. Once such a move has finished, my drawing is protected even if commands ran during it, unless someone reserved the new file meanwhile.
+13. A registry with any one byte changed is refused. One that an earlier version saved is guarded from its next save on.
 
 ## Other rules
 - Reserving a drawing that's already yours succeeds, and changes nothing. Reservations don't expire, and their numbers aren't used again.
@@ -41,5 +42,5 @@
 - Where a time of birth can't be read, a new file that reuses a reserved drawing's inode is protected too.
 - `status` gives every warning. Other commands warn of your own reservations and those of the files that you name, and `reserve` also of everyone's missing drawings.
 - A command whose output can't be written has still taken effect, and still gives its warnings. It exits with 2, or with 141 for a closed pipe.
-- A registry that's missing or can't be decoded is an error, and is never taken to be empty. Only `track` starts a new one, with its folder's group, and its read and write permissions.
+- A registry that's missing or damaged is an error, and is never taken to be empty. Only `track` starts a new one, with its folder's group, and its read and write permissions.
 - An account that isn't in /etc/passwd goes by `uid:NUMBER`.

@@ -163,6 +163,15 @@ test "a registry that an earlier version saved keeps its reservations" with scen
   })
 }
 
+test "a registry that an earlier version saved is guarded after one run" with scenarios {
+  in_firm(() => {
+    write_file("/reg/registry", earlier_registry)
+    _ = status()
+    write_file("/reg/registry", saved_registry().replace("ann", "anm"))
+    expect ann("status") == damage_report
+  })
+}
+
 test "a drawing is reserved under every one of its paths" with scenarios {
   in_firm(() => {
     expect ann("reserve /q/soft") == said("reserved /p/a for ann (#1)")

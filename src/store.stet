@@ -4,6 +4,7 @@ import error
 import file_details
 import io
 import ./registry { Registry }
+import ./seal
 
 pub const file_name = "registry"
 
@@ -23,13 +24,13 @@ pub fn change<T: Owned, E>(
   }
 
   var registry = if saved is some(contents) {
-    bytes.try_decode<Registry>(contents) else fail error.other("{path} is damaged")
+    decode(contents) else fail error.other("{path} is damaged")
   } else {
     Registry()
   }
 
   answer = change(edit registry)
-  contents = bytes.encode(registry)
+  contents = seal.wrap(bytes.encode(registry))
   if saved is none {
     create(folder, contents)
   } else if saved != contents {
@@ -40,6 +41,8 @@ pub fn change<T: Owned, E>(
 
   answer
 }
+
+fn decode(saved: [u8]) -> Registry? { bytes.try_decode<Registry>(try seal.unwrap(saved)) }
 
 // Whoever may write the folder may write the registry, whatever its creator's umask and group.
 fn create(folder: Path, contents: [u8]) {
