@@ -5,7 +5,7 @@ import sim
 import system
 import server/scenarios {
   CommandResult, check_all_or_nothing, check_concurrent, main_host, read_file, read_file_bytes,
-  run_command, write_file, move_clock,
+  run_command, start_command, write_file, move_clock,
 }
 import ./layout { Folder, Layout, Place }
 import ./model { Drafter, Round, Start, Visit }
@@ -1037,6 +1037,48 @@ test "two commands at once act as if one ran after the other" with scenarios {
   in_firm(() => {
     _ = ann("reserve /q/other")
     check_concurrent(first.arguments, second.arguments, reads: checks)
+  })
+}
+
+const waiting = "dibs: waiting for another run\n"
+const busy = "dibs: the registry is busy\n"
+
+// Suspends a command just before one of its file operations, and resumes it after `meanwhile`.
+// Returns none if it ended first.
+fn suspend_a_run<T>(operation: Int, meanwhile: concurrent fn() -> T) -> T? {
+  (result, answer) =
+    sim.pause_at_file_operation(operation, 1h, () => bob("status"), _ => meanwhile())
+  expect result.exit_code == 0
+  answer
+}
+
+const during_its_turn = 20
+
+test "a command says after 5 seconds that it's waiting, and gives up after 60" with scenarios {
+  in_firm(() => {
+    exit = suspend_a_run(during_its_turn, () => {
+      waiter = start_command("DIBS_USER=cy reserve /p/a")
+      expect waiter.wait_for_exit(4.9s) is none and waiter.stderr() == ""
+      expect waiter.wait_for_exit(0.2s) is none and waiter.stderr() == waiting
+      expect waiter.wait_for_exit(54.8s) is none and waiter.stderr() == waiting
+      (waiter.wait_for_exit(0.2s), waiter.stderr())
+    })
+
+    expect exit == (some(2), waiting + busy)
+    expect status() == ["nothing is reserved"]
+  })
+}
+
+test "a command that's waiting gets its turn when the other is resumed" with scenarios {
+  in_firm(() => {
+    waiter = suspend_a_run(during_its_turn, () => {
+      started = start_command("DIBS_USER=cy reserve /p/a")
+      expect started.wait_for_exit(7s) is none
+      started
+    }) else panic("it was suspended")
+
+    expect waiter.wait_for_exit(1s) == 0 and waiter.stderr() == waiting
+    expect waiter.stdout() == "reserved /p/a for cy (#1)\n"
   })
 }
 
