@@ -11,6 +11,9 @@ import ./store
 claim never uses files except [files.read, store.change]
 claim never uses store.change except [commands.run]
 
+// No lock is waited for without a limit.
+claim before io.lock(_, wait, _) { wait <= 1m }
+
 const closed_pipe_exit_code: u8 = 141  // as for a program that SIGPIPE ends
 
 fn run(command: Command) -> u8 {

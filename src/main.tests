@@ -1082,6 +1082,21 @@ test "a command that's waiting gets its turn when the other is resumed" with sce
   })
 }
 
+test "wherever a run is suspended, another succeeds or changes nothing within a minute"
+    with scenarios {
+  in_firm(() => {
+    operation = each(1..=100)
+    outcome = suspend_a_run(operation, () => {
+      waiter = start_command("DIBS_USER=cy reserve /p/a")
+      (waiter.wait_for_exit(61s), waiter.stderr())
+    }) else return
+
+    expect operation < 100  // So no operation was left out.
+    is_unchanged = status() == ["nothing is reserved"]
+    expect outcome == if is_unchanged { (some(2), waiting + busy) } else { (some(0), "") }
+  })
+}
+
 test "whatever fails, a reservation is made whole or not at all" with scenarios {
   in_firm(() => {
     _ = bob("reserve /q/other")
