@@ -45,6 +45,9 @@ success, 1 for a refusal and 2 for any other trouble. Warnings go to standard er
 `DIBS_USER` gives another, so drafters are trusted to be who they say. It's meant for the users of one
 machine, since inode numbers and locks may not carry over to another.
 
+Commands take turns at the registry. One that has waited for 5 seconds says "dibs: waiting for another
+run". After 60, it says "dibs: the registry is busy", changes nothing and exits with 2.
+
 The registry has a checksum. If it's damaged, every command says so, exits with 2 and leaves it
 untouched. One from an earlier version still opens, and gets its checksum when it's next saved. Earlier
 versions can't read it after that, so replace every copy of `dibs` at once.
@@ -155,7 +158,8 @@ These are proved of the commands:
 - Once a split is marked, each command of its holder's that runs to its end adds a warning of it to the
   report, even the one that releases or decides it. So does anyone's `status`.
 
-It's also proved that the checksum's test passes what was saved, and refuses it with any one byte changed.
+It's also proved that the checksum's test passes what was saved, and refuses it with any one byte
+changed, and that each wait for the registry's lock has a limit.
 
 These are only tested:
 - Reading identities, names, times and contents from the disk, finding where a path or a folder leads,
@@ -168,8 +172,8 @@ These are only tested:
   protected. The model knows the truth, and checks that.
 - That linking the names again ends a split, and which reservation a file's name means to `decide`.
 - The other warnings, all wording, and that the report is printed and gives the exit code.
-- That the registry is saved, that commands take turns, and that it survives a kill, a power cut or a
-  failing disk.
+- That the registry is saved, that commands take turns and give up after a minute in all, and that it
+  survives a kill, a power cut or a failing disk.
 - That every command makes that test of the checksum, and that a registry from an earlier version opens.
 - Closed folders are tested on a simulated disk alone, times of birth are only read in a test on a real
   one, and sharing between real accounts isn't tested.

@@ -1048,7 +1048,10 @@ const busy = "dibs: the registry is busy\n"
 fn suspend_a_run<T>(operation: Int, meanwhile: concurrent fn() -> T) -> T? {
   (result, answer) =
     sim.pause_at_file_operation(operation, 1h, () => bob("status"), _ => meanwhile())
-  expect result.exit_code == 0
+
+  // Reading a whole file has a limit of 30 seconds, which a pause in the middle of it can use up.
+  late_read = CommandResult { exit_code: 2, stderr: "dibs: \"/reg/registry\": it's busy\n" }
+  expect result.exit_code == 0 or result == late_read
   answer
 }
 

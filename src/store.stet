@@ -8,6 +8,9 @@ import ./seal
 
 pub const file_name = "registry"
 
+const quiet_wait = 5s
+const longest_wait = 60s
+
 // Passes the registry to `change` and saves the result, while every other run waits. If `change`
 // fails, nothing is saved.
 pub fn change<T: Owned, E>(
@@ -15,8 +18,7 @@ pub fn change<T: Owned, E>(
   may_create: Bool,
   change: fn(edit Registry) -> T fails E,
 ) -> T {
-  // The lock is on the folder, since each save replaces the file.
-  _lock = io.lock("{folder}/")
+  _lock = wait_for_turn(folder)
   path: Path = "{folder}/{file_name}"
   saved: List<u8>? = io.read(path) catch io.Error { reason: :missing, .. } { none }
   if saved is none and not may_create {
@@ -40,6 +42,16 @@ pub fn change<T: Owned, E>(
   }
 
   answer
+}
+
+// The lock is on the folder, since each save replaces the file.
+fn wait_for_turn(folder: Path) -> io.Lock {
+  io.lock("{folder}/", quiet_wait) catch io.Error { reason: :busy, .. } {
+    io.print_error("dibs: waiting for another run")
+    io.lock("{folder}/", longest_wait - quiet_wait) catch io.Error { reason: :busy, .. } {
+      fail error.other("the registry is busy")
+    }
+  }
 }
 
 fn decode(saved: [u8]) -> Registry? { bytes.try_decode<Registry>(try seal.unwrap(saved)) }
