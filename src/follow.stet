@@ -136,8 +136,6 @@ pub fn follow(before: Reservation, scene: Scene) -> Reservation {
     not found.is_missing and files.has(found.file) and fits(before, found.file, scene)
   }
 
-  prove every found in present { is_marked_rightly(found, before, is_in_doubt) }
-  prove every found in missing { is_marked_rightly(found, before, is_in_doubt) }
   prove every trace in before.traces {
     every file in files {
       if is_finished_move(trace, file, files) and not was_reserved(file, scene.reservations) {
@@ -160,7 +158,6 @@ pub fn follow(before: Reservation, scene: Scene) -> Reservation {
     }
   } by {
     prove before.points_to(saved) and before.points_to(other)
-    prove positions.has(i) and positions.has(j)
     prove any first, at in positions { at == i and present[first].file == saved }
     prove any second, at in positions { at == j and present[second].file == other }
   }
