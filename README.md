@@ -109,11 +109,15 @@ Running `dibs status` from cron makes those rare. But one takes a run at the wro
 editor's temporary file, and the saved drawing is moved before the next run. That file isn't new, so
 it stays free, and the drawing is reported as missing.
 
-`decide -n` mends any of them. With 200,000 drawings and 2,000 reservations, a run takes under a second
-and about 215 MB. If a reserved drawing has lost or gained a name, it reads the folders twice, in case a
+`decide -n` mends any of them. With 200,000 drawings and 2,000 reservations, a run takes about a second
+and 240 MB. If a reserved drawing has lost or gained a name, it reads the folders twice, in case a
 move misled it. Each drawing that has vanished is compared with each new file, so if those 2,000 vanish
 just as all the others are replaced, that run takes about half a minute. It's far worse if they all
 have the same name and new times, since each reservation then protects every one.
+
+The first run after a move to another disk makes that comparison too, and later ones are as quick as
+before. If all the drawings have one name, it takes 2 seconds for 100 reserved among 30,000, and two
+minutes for 2,000 among 200,000.
 
 ## What's proved, and what's tested
 
@@ -135,6 +139,8 @@ These are proved of comparing the registry with the folders:
 - When a drawing has just lost a hard link, every file with its contents and its time is protected, even
   one that the last run saw, unless someone had reserved that. A file that a reservation has followed by
   its identity or its name goes on counting as reserved, and a lookalike among several candidates doesn't.
+  For a file that the last run saw, the size and the last part of the path stand in for contents that
+  are empty or can't be read.
 - Nothing else is ever drawn in. So while a reservation's files keep as many names, a copy or another
   drawing's save stays free, unless it lands on a name that the reservation knows or watches. Another
   reserved drawing's save is never drawn in just for being near.
