@@ -139,8 +139,8 @@ These are proved of comparing the registry with the folders:
 - When a drawing has just lost a hard link, every file with its contents and its time is protected, even
   one that the last run saw, unless someone had reserved that. A file that a reservation has followed by
   its identity or its name goes on counting as reserved, and a lookalike among several candidates doesn't.
-  For a file that the last run saw, the size and the last part of the path stand in for contents that
-  are empty or can't be read.
+  A file with the drawing's time may also be protected if one of the two is empty or can't be read. That
+  it then needs the same size and last part of its path is only tested.
 - Nothing else is ever drawn in. So while a reservation's files keep as many names, a copy or another
   drawing's save stays free, unless it lands on a name that the reservation knows or watches. Another
   reserved drawing's save is never drawn in just for being near.
