@@ -1,9 +1,9 @@
 # Notes
 
 ## Open questions
-- **Should a move that's still under way count as a move?** `mv` takes one folder at a time. If a run finds the bridge gone, and the road copied but not yet removed, the road has lost no name. So its new plan.dwg is only a new file that's near, and it's protected for the bridge's holder until they decide. That follows the rule for moves, but falls short of rule 11. Dropping "has since lost that name" would mend it for a finished copy, though not for a half-written one, which looks just like a save.
-- **Whose is a drawing that's moved onto someone else's reserved name, with a run in the middle?** That run takes it for their save, so it's reserved, and stays theirs alone. Mine is reported as missing, which falls short of rule 12. The alternative is that neither of us holds a `cp -p` that they've put in their drawing's place, once mine is removed.
-- **Which splits need a warning?** SPEC.md could mean all of them. There's none for an unreserved drawing, or for a hard link outside the tracked folders, which only `reserve` mentions. And if someone forces a release or a decision first, the holder never hears of the split. That would take messages that wait in the registry.
+- **Can two backups start a split?** Once both sides have been saved, their two deck.bak files are hard links with the same ending, and the next save parts them. The ticket says both that the same ending counts and that deck.bak starts none. So any shared ending counts, or having none, but a .bak name is never in a split. Backups with another ending can still start one of their own.
+- **Should moving one hard link to another disk start a split?** It makes separate files, but it isn't a save, so it starts none. Two people can then reserve the two files with no warning, unless the drawing was reserved at the time.
+- **Should a split outlast `untrack`, or a disk that's unmounted?** A name that's out of the tracked folders counts as gone, so it drops out after a minute. If it comes back later, it's no longer stale.
 
 ## Rules that must always hold
 1. Two paths to the same drawing are never held by different people.
@@ -16,14 +16,22 @@
 8. Moving my drawing over an unreserved file protects it as well as moving it to a fresh name does.
 9. While my drawing keeps as many names, saves of other drawings never draw them into my reservation. The exception is a symbolic link to it that's been pointed elsewhere. That's watched as a lost name, so a save that replaces it is protected for both drawings.
 10. Removing my drawing never costs someone else the reserved drawing that they've just saved with changes of their own. The exception is a new file near mine that has replaced nothing: one at a reserved name that the last run found vacant, or one that they both renamed and saved. That's protected for both of us.
-11. Moving different drawings to another tracked disk, with the times that the last run saw, never draws one into another's reservation.
-12. Once such a move has finished, my drawing is protected even if commands ran during it, unless someone reserved the new file meanwhile.
+11. Moving different drawings to another tracked disk, with the times that the last run saw, never draws one into another's reservation. The exception is a run that finds my drawing gone, and another of its name copied but not yet removed. That one's new file is protected for me until I decide.
+12. Once such a move has finished, my drawing is protected even if commands ran during it, unless someone reserved the new file meanwhile. The exception is a move onto someone else's reserved name, with a run in the middle. That's taken for their save and stays theirs, and mine is reported as missing.
 13. A registry with any one byte changed is refused. One that an earlier version saved is guarded from its next save on.
+14. A split is remembered until its names are linked again, separated or gone, whatever becomes of its reservations.
+15. Nobody gets a new reservation of one side of a split while another is protected for someone else.
+16. A stale side is never granted, or called free or yours.
 
 ## Other rules
-- Reserving a drawing that's already yours succeeds, and changes nothing. Reservations don't expire, and their numbers aren't used again.
+- Reserving a drawing that's already yours succeeds unless it's stale, and changes nothing. Reservations don't expire, and their numbers aren't used again.
 - Of several files on one command line, each succeeds or fails by itself. The exit code is the worst. `track` adds all of its folders or none.
-- Only splits of reserved drawings are reported. A symbolic link that a save replaces with a file counts as one. Linking the names again ends the split. A `release` or `decide` of a split reservation warns of it one last time. With `--force`, that goes to whoever ran the command.
+- Any file that takes a linked name counts as a save, even by `mv` or `ln -f`. A symbolic link that's put there doesn't. A split only begins once two of its files are there. Endings are compared exactly, so .DWG isn't .dwg.
+- Links outside the tracked folders get no warning of a split, and no message waits for a holder.
+- A new link to a side is refused as that side is, but only becomes one of the split's names when a save parts them.
+- A split's name follows a rename to any ending but .bak, which counts as gone. So does a symbolic link that's pointed at a file which isn't a side.
+- For rules 15 and 16, `decide` can't move a reservation to a side that its holder couldn't reserve. It can always keep a file that it already protects, even a stale one.
+- A reservation also warns of its own split, whatever the endings, and after `separate`, until it's linked again, decided or released. A `release` or `decide` warns of it one last time. With `--force`, that goes to whoever ran the command.
 - A reservation that's in doubt can't be released by a file's name, so that freeing a backup doesn't free the drawing. Use `decide`, or `release -n`.
 - Every file that a reservation protects counts as a reserved drawing when it's replaced, even one that's only a candidate, or is the same person's.
 - A file that the last run saw isn't new, wherever it's moved.
