@@ -2,7 +2,7 @@
 import ./files { File, Identity, Inode, Name }
 
 // A name by its folder's inode and its last part.
-type Entry = (Inode, Text)
+pub type Entry = (Inode, Text)
 
 pub type Catalog {
   pub readonly files: List<File>,
@@ -25,7 +25,7 @@ pub type Catalog {
     listed.size > 0 and every at in listed { at < @files.size and @files[at].is_at(path) }
   }
 
-fn entry(name: Name) -> Entry { (name.folder.inode, name.leaf()) }
+pub fn entry(name: Name) -> Entry { (name.folder.inode, name.leaf()) }
 
 pub fn Catalog.new(take files: List<File>) -> Catalog {
   claim result.files == old files
@@ -67,6 +67,12 @@ pub fn Catalog.with_identity(self, identity: Identity) -> List<Size> {
   listed.filter(at => @files[at].identity == identity)
 }
 
+// Returns the file that was seen with this identity, if it's still there.
+pub fn Catalog.find(self, identity: Identity) -> read File? {
+  listed = try @by_inode.get(identity.inode)
+  @files[try listed.first_where(at => @files[at].identity.matches(identity))]
+}
+
 // Returns the positions of the files that have taken this name, or still have it. One may be listed
 // twice.
 pub fn Catalog.with_name(self, name: Name) -> List<Size> {
@@ -78,7 +84,8 @@ pub fn Catalog.with_name(self, name: Name) -> List<Size> {
   @listed_under(name).filter(at => @files[at].has_name(name))
 }
 
-fn Catalog.listed_under(self, name: Name) -> List<Size> {
+// Returns the positions of the files that may be in this name's place, even by a symbolic link.
+pub fn Catalog.listed_under(self, name: Name) -> List<Size> {
   claim every at, file in @files {
     if file.has_name(name) { result.has(at) }
   }

@@ -23,6 +23,7 @@ pub type Command =
   | check(files: Files)  // exit with 1 if a drawing is someone else's
   | decide(file: cli.File, Decide)  // say which file a reservation is for
   | status  // show who holds what
+  | splits  // list the linked names that saves have split
 
 data Release {
   numbers: List<Int>,  // a reservation to end, by its number
@@ -73,6 +74,7 @@ fn take_turn(edit registry: Registry, own_folder: Str, person: Person, command: 
   // The disk is only read, and a command acts on what's there now.
   claim never uses files except [files.read]
   claim before Turn.perform(_, _, _) { Registry.reconcile returned _ }
+  claim before Turn.perform(_, _, _) { Registry.follow_splits returned _ }
 
   var report = Report()
   if command is :track(folders) { track(edit registry, folders, edit report) }
@@ -84,6 +86,7 @@ fn take_turn(edit registry: Registry, own_folder: Str, person: Person, command: 
   var turn = Turn { person, now, catalog, real_paths: survey.real_paths, report }
   registry.watch_redirects(redirects(registry, turn.catalog), now)
   registry.reconcile(turn.catalog, now)
+  registry.follow_splits(turn.catalog)
   turn.perform_and_warn(edit registry, command)
 
   // A save or a new reservation may have brought a size whose files haven't been read yet.
@@ -193,6 +196,7 @@ fn Turn.perform(edit self, edit registry: Registry, command: Command) {
 
   match command {
     :track(_) | :status => {}  // One comes before the survey, and the other at the very end.
+    :splits => for line in wording.splits(registry.splits) { @report.say(line) }
     :untrack(folder) => @untrack(edit registry, folder)
     :reserve(files) =>
       @each_target(files, (edit turn, target) => turn.reserve(edit registry, target))

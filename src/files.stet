@@ -30,6 +30,11 @@ pub fn Name.leaf(self) -> Str {
   @path.cut_last('/').1 else @path
 }
 
+// What follows the last dot, as in "dwg". It's empty if there's no dot.
+pub fn Name.ending(self) -> Str { @leaf().cut_last('.').1 else "" }
+
+pub fn Name.is_backup(self) -> Bool { @ending() == "bak" }
+
 pub fn Name.is_same_place(self, other: Name) -> Bool {
   @path == other.path or (@folder.matches(other.folder) and @leaf() == other.leaf())
 }

@@ -160,6 +160,7 @@ test "a registry that an earlier version saved keeps its reservations" with scen
     for path in ["/p/a", "/q/hard", "/q/soft"] { expect_anns(path) }
     expect bob("check /p/b") == said("/p/b is yours")
     expect ann("status").stderr.contains("a save has split")
+    expect splits() == no_splits  // That one happened before its last run.
   })
 }
 
@@ -960,6 +961,160 @@ fn expect_protected_on_new_disk(drawings: [Drawing]) {
       expect protected.get("d{at}")?.has(drawing.path("new", at)) == true
     }
   }
+}
+
+const bridge = "/bridge/deck.dwg"
+const tunnel = "/tunnel/deck.dwg"
+const road = "/road/deck.dwg"
+
+// A firm whose bridge and tunnel share a drawing by hard links, which a run has seen. /vault is on
+// another disk, and isn't tracked yet.
+fn with_shared_deck(scene: fn()) {
+  in_new_firm(() => {
+    on_disk(
+      () => for folder in ["tunnel", "road", "vault", "kept"] { io.make_folders("/{folder}") }
+    )
+    main_host().edit_disk(disk => disk.mount("/vault"))
+    write_dated(bridge, "deck", time: 0)
+    link(bridge, tunnel)
+    expect run_command("track /bridge /road /tunnel").exit_code == 0
+    scene()
+  })
+}
+
+// As `ln -f` does.
+fn link(from: Str, to: Str) {
+  remove(to)
+  on_disk(() => file_details.make_hard_link(system.any_path(from), system.any_path(to)))
+}
+
+// As `ln -sf` does.
+fn symlink(from: Str, to: Str) {
+  remove(to)
+  on_disk(() => file_details.make_symlink(system.any_path(from), system.any_path(to)))
+}
+
+// This keeps the file's inode in use, for the reason that `keep_inodes` gives.
+fn remove(path: Str) {
+  on_disk(() => if io.exists(system.any_path(path)) {
+    io.rename(system.any_path(path), "/kept/{io.list_names("/kept").size}")
+  })
+}
+
+fn move(from: Str, to: Str) {
+  remove(to)
+  rename(system.any_path(from), system.any_path(to))
+}
+
+// Puts a new file at the path, with new contents and a new time.
+fn revise(path: Str) {
+  remove(path)
+  move_clock(1ms)
+  write_file(path, "revised at {Clock.now()}")
+}
+
+fn replace_by_copy(path: Str) {
+  copy_with_time(path, "{path}.tmp")
+  move("{path}.tmp", path)
+}
+
+fn splits() -> List<Text> {
+  result = run_command("splits")
+  expect result.exit_code == 0
+  result.stdout.lines().map(line => Text(line))
+}
+
+const two_lines: List<Text> = ["ahead {bridge}", "stale {tunnel}"]
+const no_splits: List<Text> = ["nothing is split"]
+
+test "a split of an unreserved drawing is listed until it's linked again" with scenarios {
+  with_shared_deck(() => {
+    expect splits() == no_splits
+    for _ in 0..2 {
+      revise(bridge)
+      expect splits() == two_lines
+      move_clock(24h)
+    }
+
+    if each(false, true) { link(bridge, tunnel) } else { symlink(bridge, tunnel) }
+    expect splits() == no_splits
+  })
+}
+
+test "each side is marked by whether it and another have changed" with scenarios {
+  with_shared_deck(() => {
+    replace_by_copy(tunnel)
+    expect splits() == ["same {bridge}", "same {tunnel}"]
+    write_file(bridge, "changed in place")
+    expect splits() == two_lines
+    revise(tunnel)
+    expect splits() == ["diverged {bridge}", "diverged {tunnel}"]
+  })
+}
+
+test "a side that splits again is part of the same split" with scenarios {
+  with_shared_deck(() => {
+    symlink(tunnel, road)
+    _ = status()
+    revise(bridge)
+    expect splits() == ["ahead {bridge}", "stale {road}", "stale {tunnel}"]
+    revise(road)
+    expect splits() == ["diverged {bridge}", "diverged {road}", "stale {tunnel}"]
+  })
+}
+
+test "a new link to a side joins the split once a save parts them" with scenarios {
+  with_shared_deck(() => {
+    revise(bridge)
+    link(bridge, road)
+    expect splits() == two_lines
+    revise(bridge)
+    expect splits() == ["diverged {bridge}", "diverged {road}", "stale {tunnel}"]
+  })
+}
+
+test "splits go by their first paths, and have an empty line between them" with scenarios {
+  with_shared_deck(() => {
+    write_dated("/tunnel/arch.dxf", "arch", time: 1)
+    link("/tunnel/arch.dxf", "/bridge/arch.dxf")
+    revise(bridge)
+    _ = status()
+    revise("/tunnel/arch.dxf")
+    expect splits() == ["stale /bridge/arch.dxf", "ahead /tunnel/arch.dxf", ""] + two_lines
+  })
+}
+
+test "a name with another ending starts no split, and nor do two backups" with scenarios {
+  with_shared_deck(() => {
+    others: List<Text> = ["/road/deck.dxf", "/road/deck", "/bridge/deck.bak", "/tunnel/deck.bak"]
+    for path in others { link(bridge, path) }
+    _ = status()
+    revise(each(others))
+    expect splits() == no_splits
+    revise(bridge)
+    expect splits() == two_lines
+  })
+}
+
+test "a symbolic link follows its drawing's saves, but not to another drawing" with scenarios {
+  with_shared_deck(() => {
+    write_file("/road/pier.dwg", "pier")
+    symlink(bridge, road)
+    _ = status()
+    symlink("/road/pier.dwg", road)
+    expect splits() == no_splits
+
+    symlink(bridge, road)
+    _ = status()
+    revise(bridge)
+    expect splits() == ["ahead {bridge}", "ahead {road}", "stale {tunnel}"]
+    symlink(tunnel, road)
+    expect splits() == ["ahead {bridge}", "stale {road}", "stale {tunnel}"]
+    symlink("/road/pier.dwg", road)
+    _ = status()
+    move_clock(61s)
+    expect splits() == two_lines
+  })
 }
 
 // Makes a change just before each file operation of a run in turn. Returns false past the last.

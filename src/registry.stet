@@ -7,13 +7,16 @@ import ./follow {
   watches_lost_names, keeps_every_candidate, keeps_moves_apart, leaves_copies_free,
   leaves_saves_alone, marks_guesses, notices_splits, protects_all_that_fit, protects_where_it_went,
 }
+import ./links
 import ./reservation { Person, Reservation, Trace, Vacancy }
+import ./split { Split }
 
 pub type Registry {
   pub readonly folders: List<Text> = [],
   pub readonly reservations: List<Reservation> = [],
   pub readonly listing: List<File> = [],  // every file that the last run saw
   next_number: Int = 1,
+  pub readonly splits: List<Split> = [],
 }
   // No two reservations have the same number, and no number is given out again. The first of these
   // compares only neighbors, since it's tested whenever the registry is read.
@@ -25,6 +28,9 @@ pub type Registry {
 
   // The listing says which files are new, so it's only replaced at the end of a run.
   claim every method except [remember] { @listing == old @listing }
+
+  // A split is remembered whatever becomes of its reservations.
+  claim every method except [follow_splits] { @splits == old @splits }
 
   // Only a release ends a reservation, and nothing gives one to somebody else.
   claim every method except [release] {
@@ -151,6 +157,13 @@ pub fn Registry.reconcile(edit self, catalog: Catalog, now: Moment) {
 
   scene = Scene(catalog, @listing, @reservations, now)
   @reservations = @reservations.map(each => follow(each, scene))
+}
+
+// Brings the splits up to date with the files that are in the folders now.
+pub fn Registry.follow_splits(edit self, catalog: Catalog) {
+  claim @reservations == old @reservations and @folders == old @folders
+
+  @splits = links.follow(@splits, catalog, @listing)
 }
 
 // The sizes of the reserved drawings. Only a file of such a size can have the contents of one.

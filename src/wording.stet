@@ -3,6 +3,7 @@ import time
 import ./files { Identity, Inode }
 import ./registry { Refusal, Registry }
 import ./reservation { Person, Reservation, Trace }
+import ./split { Split }
 
 // As in "ann (#3)".
 pub fn holder(reservation: Reservation) -> Text { "{reservation.holder} (#{reservation.number})" }
@@ -127,4 +128,16 @@ fn remark(trace: Trace) -> Text {
     :appeared => " (appeared when a name vanished)"
     :returned => " (back in the tracked folders)"
   }
+}
+
+// What `dibs splits` prints.
+pub fn splits(open: [Split]) -> List<Text> {
+  if open.is_empty() { return ["nothing is split"] }
+  var lines = List<Text>()
+  for marks in open.map(each => each.marks()).sorted_by(marks => marks[0].0[..]) {
+    if not lines.is_empty() { lines.push("") }
+    for (path, mark) in marks { lines.push("{mark.name} {path}") }
+  }
+
+  lines
 }

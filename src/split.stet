@@ -1,0 +1,48 @@
+// Names that were linked until a save made separate files of them. Those files are its sides.
+import ./files { File, Identity, Name, Time }
+
+// One of a split's names.
+pub data Member {
+  name: Name,
+  file: File,              // the side that it leads to, with only the first of that file's names
+  is_saved: Bool = false,  // another file has taken the name since it was linked
+}
+
+pub fn Member.new(name: Name, file: File) -> Member {
+  File { identity, size, digest, modified, .. } = file
+  Member { name, file: File { identity, names: [file.names[0]], size, digest, modified } }
+}
+
+pub data Split {
+  members: List<Member>,
+  whole_time: Time?,  // the drawing's time when a run last saw it whole
+}
+
+pub type Mark = ahead | diverged | stale | same
+
+table mark(has_changed: Bool, has_another_changed: Bool) -> Mark {
+  true  | false => :ahead
+  true  | true  => :diverged
+  false | true  => :stale
+  false | false => :same
+}
+
+pub fn Split.has_changed(self, member: Member) -> Bool { member.file.modified != @whole_time }
+
+// Each name's path and mark, sorted by path.
+pub fn Split.marks(self) -> List<(Text, Mark)> {
+  changed = Set.of(@members.filter(each => @has_changed(each)).map(each => each.file.identity))
+  var marks = @members.map(member => {
+    has_another_changed = changed.any(side => side != member.file.identity)
+    (member.name.path, mark(@has_changed(member), has_another_changed))
+  })
+
+  marks.sort_by(each => each.0[..])
+  marks.dedup()
+  marks
+}
+
+// Whether its names lead to one file.
+pub fn Split.is_whole(self) -> Bool {
+  @members.all(member => member.file.identity == @members[0].file.identity)
+}
