@@ -86,7 +86,7 @@ fn take_turn(edit registry: Registry, own_folder: Str, person: Person, command: 
   var turn = Turn { person, now, catalog, real_paths: survey.real_paths, report }
   registry.watch_redirects(redirects(registry, turn.catalog), now)
   registry.reconcile(turn.catalog, now)
-  registry.follow_splits(turn.catalog)
+  registry.follow_splits(turn.catalog, now)
   turn.perform_and_warn(edit registry, command)
 
   // A save or a new reservation may have brought a size whose files haven't been read yet.

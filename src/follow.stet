@@ -8,7 +8,7 @@ import ./reservation { Change, Reservation, Trace, Vacancy }
 
 // Some editors rename the drawing to a backup, or remove it, before they write the new file. A run
 // that comes in between sees a rename, so a name that falls vacant is watched for this long.
-const longest_save = 1m
+pub const longest_save = 1m
 
 // The folders as they are now, set beside the last run's listing.
 pub type Scene {

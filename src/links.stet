@@ -1,40 +1,76 @@
 // Notices when a save splits linked names, and follows each split from run to run.
 import ./catalog { Catalog }
-import ./files { File, Identity, Name }
-import ./places { Place, Places }
+import ./files { File, Identity }
+import ./members { follow_names }
 import ./split { Member, Split }
 
-// Returns the splits that are open now. `listing` is what the last run found.
-pub fn follow(before: [Split], catalog: Catalog, listing: [File]) -> List<Split> {
-  var splits = Growing()
-  for split in before { splits.keep(split, follow_names(split, catalog)) }
+// Returns the splits that are open now, and those that are pending: linked names of which one is
+// watched, since a save may be under way. `listing` is what the last run found.
+pub fn follow(
+  open: [Split],
+  pending: [Split],
+  catalog: Catalog,
+  listing: [File],
+  now: Moment,
+) -> (List<Split>, List<Split>) {
+  var found = Findings {}
+  for split in open { found.keep(split, follow_names(split, catalog, now)) }
+  for linked in pending {
+    later = follow_names(linked, catalog, now)
+    if has_a_name_returned(linked, later) { found.join(linked, later) }
+    found.watch(later)
+  }
+
   for file in listing {
     if file.names.size == 1 or has_kept_its_names(file, catalog) { continue }
     for linked in linked_names(file, catalog) {
-      later = follow_names(linked, catalog)
-      if has_come_apart(later) { splits.join(linked, later) }
+      later = follow_names(linked, catalog, now)
+      found.join(linked, later)
+      found.watch(later)
     }
   }
 
-  (take splits.list).filter(split => not split.is_whole())
+  (found.open.map(without_dropouts).filter(split => not split.is_whole()), found.pending)
 }
 
-// The splits that a run has found so far, by the sides that the last run saw.
-type Growing { list: List<Split> = [], by_side: Map<Identity, Size> = Map() }
-
-fn Growing.new() -> Growing { Growing {} }
-
-fn Growing.keep(edit self, earlier: Split, take later: Split) {
-  for member in earlier.members { @by_side[member.file.identity] = @list.size }
-  @list.push(later)
+// What a run has found so far. `by_side` finds an open split by a file that the last run saw.
+type Findings {
+  open: List<Split> = [],
+  pending: List<Split> = [],
+  by_side: Map<Identity, Size> = Map(),
 }
 
-// If a side has split again, that's part of the same split.
-fn Growing.join(edit self, earlier: Split, take later: Split) {
+fn Findings.keep(edit self, earlier: Split, take later: Split) {
+  for member in earlier.members { @by_side[member.file.identity] = @open.size }
+  @open.push(later)
+}
+
+// If linked names have come apart, that's a new split, or part of the one whose side they were.
+fn Findings.join(edit self, earlier: Split, later: Split) {
+  if not has_come_apart(later) { return }
+
+  // A name that the last run had already found gone only joins if it comes back.
+  var members = List<Member>()
+  for at, member in later.members {
+    if not (member.is_gone and earlier.members[at].is_gone) { members.push(member) }
+  }
+
   at = earlier.members.filter_map(member => @by_side.get(member.file.identity)).first()
-    else return @keep(earlier, later)
-  known = Set.of(@list[at].members.map(member => member.name.path))
-  @list[at].members.extend(later.members.filter(member => not known.has(member.name.path)))
+    else return @keep(earlier, Split { ..later, members })
+  known = Set.of(@open[at].members.map(member => member.name.path))
+  @open[at].members.extend(members.filter(member => not known.has(member.name.path)))
+}
+
+fn Findings.watch(edit self, linked: Split) {
+  if linked.members.all(member => member.vacancies.is_empty()) { return }
+  var kept = without_dropouts(linked)
+  if kept.is_whole() { kept.whole_time = kept.members[0].file.modified }
+  @pending.push(kept)
+}
+
+fn without_dropouts(split: Split) -> Split {
+  members = split.members.filter(member => not member.is_gone or not member.vacancies.is_empty())
+  Split { ..split, members }
 }
 
 fn has_kept_its_names(earlier: File, catalog: Catalog) -> Bool {
@@ -51,38 +87,18 @@ fn linked_names(file: File, catalog: Catalog) -> List<Split> {
     .map(names => Split { members: names.map(name => Member(name, file)), whole_time })
 }
 
+// Whether there's been a save, and there are two files.
 fn has_come_apart(linked: Split) -> Bool {
-  linked.members.any(member => member.is_saved) and not linked.is_whole()
+  present = linked.members.filter(member => not member.is_gone)
+  linked.members.any(member => member.is_saved)
+    and present.any(member => member.file.identity != present[0].file.identity)
 }
 
-// What's at one split's names now. `sides` has the files that they're sure to lead to.
-type Site { catalog: read Catalog, places: Places, sides: Set<Size> }
+// Nothing else that happens to pending names counts, since the listing shows any other save.
+fn has_a_name_returned(earlier: Split, later: Split) -> Bool {
+  for at, member in later.members {
+    if earlier.members[at].is_gone and not member.is_gone { return true }
+  }
 
-fn Site.new(split: Split, catalog: Catalog) -> Site {
-  names = split.members.map(member => member.name)
-  places = Places(names, catalog)
-  sides = Set.of(names.filter_map(name => {
-    place = try places.find(name)
-    if place.name.continues(name) { place.at } else { none }
-  }))
-
-  Site { catalog, places, sides }
-}
-
-fn follow_names(split: Split, catalog: Catalog) -> Split {
-  site = Site(split, catalog)
-  Split { ..split, members: split.members.filter_map(member => site.follow(member)) }
-}
-
-fn Site.follow(self, member: Member) -> Member? {
-  place = try @find(member.name, member.file)
-  file = @catalog.files[place.at]
-  is_replaced = not place.name.is_symlink and not file.identity.matches(member.file.identity)
-  Member { ..Member(place.name, file), is_saved: member.is_saved or is_replaced }
-}
-
-// A symbolic link that's been pointed at another drawing doesn't draw that in.
-fn Site.find(self, name: Name, earlier: File) -> Place? {
-  place = try @places.find(name)
-  if @sides.has(place.at) or @catalog.files[place.at].continues(earlier) { place } else { none }
+  false
 }

@@ -1117,6 +1117,79 @@ test "a symbolic link follows its drawing's saves, but not to another drawing" w
   })
 }
 
+test "an editor that keeps a backup makes one split, even with runs in the middle of its saves"
+    with scenarios {
+  with_shared_deck(() => {
+    is_seen_halfway = each(false, true)
+    for round in 0..3 {
+      move(bridge, "/bridge/deck.bak")
+      if is_seen_halfway {
+        expect splits() == if round == 0 { no_splits } else { two_lines }
+      }
+
+      revise(bridge)
+      _ = status()
+      expect splits() == two_lines
+    }
+
+    link(bridge, tunnel)
+    expect splits() == no_splits
+  })
+}
+
+test "a run that finds both names in the middle of saves makes no difference" with scenarios {
+  with_shared_deck(() => {
+    for path in [bridge, tunnel] { remove(path) }
+    for path in [bridge, tunnel] {
+      expect splits() == no_splits
+      revise(path)
+    }
+
+    expect splits() == ["diverged {bridge}", "diverged {tunnel}"]
+  })
+}
+
+test "a name that's gone counts as last seen for a minute, and then drops out" with scenarios {
+  with_shared_deck(() => {
+    revise(bridge)
+    _ = status()
+    gone = each(bridge, tunnel)
+    remove(gone)
+    expect splits() == two_lines
+    move_clock(59s)
+    expect splits() == two_lines
+    move_clock(2s)
+    expect splits() == no_splits
+    revise(gone)
+    expect splits() == no_splits
+  })
+}
+
+test "a link that was removed is in no split, unless a file takes its name while that's watched"
+    with scenarios {
+  with_shared_deck(() => {
+    link(bridge, road)
+    _ = status()
+    remove(road)
+    _ = status()
+    write_dated(tunnel, "changed in place", time: 1)
+    _ = status()
+    revise(bridge)
+    expect splits() == two_lines
+
+    is_late = each(false, true)
+    move_clock(if is_late { 61s } else { 59s })
+    _ = status()
+    revise(road)
+    expect splits()
+      == if is_late {
+        two_lines
+      } else {
+        ["diverged {bridge}", "diverged {road}", "stale {tunnel}"]
+      }
+  })
+}
+
 // Makes a change just before each file operation of a run in turn. Returns false past the last.
 fn interrupt_a_run(change: fn()) -> Bool {
   operation = each(1..=160)

@@ -17,6 +17,7 @@ pub type Registry {
   pub readonly listing: List<File> = [],  // every file that the last run saw
   next_number: Int = 1,
   pub readonly splits: List<Split> = [],
+  pending_splits: List<Split> = [],  // linked names that may be in the middle of a save
 }
   // No two reservations have the same number, and no number is given out again. The first of these
   // compares only neighbors, since it's tested whenever the registry is read.
@@ -160,10 +161,12 @@ pub fn Registry.reconcile(edit self, catalog: Catalog, now: Moment) {
 }
 
 // Brings the splits up to date with the files that are in the folders now.
-pub fn Registry.follow_splits(edit self, catalog: Catalog) {
+pub fn Registry.follow_splits(edit self, catalog: Catalog, now: Moment) {
   claim @reservations == old @reservations and @folders == old @folders
 
-  @splits = links.follow(@splits, catalog, @listing)
+  (open, pending) = links.follow(@splits, @pending_splits, catalog, @listing, now)
+  @splits = open
+  @pending_splits = pending
 }
 
 // The sizes of the reserved drawings. Only a file of such a size can have the contents of one.

@@ -1,17 +1,23 @@
 // Names that were linked until a save made separate files of them. Those files are its sides.
 import ./files { File, Identity, Name, Time }
+import ./reservation { Vacancy }
 
 // One of a split's names.
 pub data Member {
   name: Name,
-  file: File,              // the side that it leads to, with only the first of that file's names
+  file: File,  // the side that it leads to, with only the first of that file's names
   is_saved: Bool = false,  // another file has taken the name since it was linked
+  is_gone: Bool = false,  // It leads nowhere, so it counts as it was last seen.
+  vacancies: List<Vacancy> = [],  // the places that it has left and that are watched, oldest first
 }
 
 pub fn Member.new(name: Name, file: File) -> Member {
   File { identity, size, digest, modified, .. } = file
   Member { name, file: File { identity, names: [file.names[0]], size, digest, modified } }
 }
+
+// Where to look for it, in order.
+pub fn Member.places(self) -> List<Name> { @vacancies.map(vacancy => vacancy.name) + [@name] }
 
 pub data Split {
   members: List<Member>,
