@@ -1,4 +1,5 @@
 // Notices when a save splits linked names, and follows each split from run to run.
+import ./arrivals { Arrivals }
 import ./catalog { Catalog }
 import ./files { File, Identity }
 import ./members { follow_names }
@@ -13,18 +14,25 @@ pub fn follow(
   listing: [File],
   now: Moment,
 ) -> (List<Split>, List<Split>) {
+  var disturbed = List<Size>()
+  for at, file in listing {
+    if is_disturbed(file, catalog) { disturbed.push(at) }
+  }
+
+  if open.is_empty() and pending.is_empty() and disturbed.is_empty() { return ([], []) }
+
+  arrivals = Arrivals(catalog, listing)
   var found = Findings {}
-  for split in open { found.keep(split, follow_names(split, catalog, now)) }
+  for split in open { found.keep(split, follow_names(split, arrivals, now)) }
   for linked in pending {
-    later = follow_names(linked, catalog, now)
+    later = follow_names(linked, arrivals, now)
     if has_a_name_returned(linked, later) { found.join(linked, later) }
     found.watch(later)
   }
 
-  for file in listing {
-    if file.names.size == 1 or has_kept_its_names(file, catalog) { continue }
-    for linked in linked_names(file, catalog) {
-      later = follow_names(linked, catalog, now)
+  for at in disturbed {
+    for linked in linked_names(listing[at], catalog) {
+      later = follow_names(linked, arrivals, now)
       found.join(linked, later)
       found.watch(later)
     }
@@ -73,8 +81,10 @@ fn without_dropouts(split: Split) -> Split {
   Split { ..split, members }
 }
 
-fn has_kept_its_names(earlier: File, catalog: Catalog) -> Bool {
-  catalog.with_identity(earlier.identity).any(at => catalog.files[at].names == earlier.names)
+// Whether it had several names, and they've changed in any way.
+fn is_disturbed(earlier: File, catalog: Catalog) -> Bool {
+  earlier.names.size > 1
+    and not (catalog.find(earlier.identity) is some(file) and file.names == earlier.names)
 }
 
 // The sets of a file's names that a save could split, each as a split that's still whole.
@@ -97,7 +107,9 @@ fn has_come_apart(linked: Split) -> Bool {
 // Nothing else that happens to pending names counts, since the listing shows any other save.
 fn has_a_name_returned(earlier: Split, later: Split) -> Bool {
   for at, member in later.members {
-    if earlier.members[at].is_gone and not member.is_gone { return true }
+    Member { is_gone: was_gone, vacancies, .. } = earlier.members[at]
+    is_back = vacancies.any(vacancy => member.name.is_same_place(vacancy.name))
+    if not member.is_gone and (was_gone or is_back) { return true }
   }
 
   false

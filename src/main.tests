@@ -1190,6 +1190,67 @@ test "a link that was removed is in no split, unless a file takes its name while
   })
 }
 
+test "a name follows a rename of its file or its folder, even along with the save" with scenarios {
+  with_shared_deck(() => {
+    revise(bridge)
+    if each(false, true) { _ = status() }
+    to = each("/tunnel/old.dwg", "/road/deck.dwg", "/tunnel/deck.old")
+    move(tunnel, to)
+    expect splits() == ["ahead {bridge}", "stale {to}"]
+
+    on_disk(() => io.make_folders("/road/a"))
+    move(to, "/road/a/old.dwg")
+    _ = status()
+    rename("/road/a", "/road/b")
+    write_file("/road/a/old.dwg", "another drawing")
+    expect splits() == ["ahead {bridge}", "stale /road/b/old.dwg"]
+    move_clock(1h)
+    revise("/road/b/old.dwg")
+    expect splits() == ["diverged {bridge}", "diverged /road/b/old.dwg"]
+  })
+}
+
+test "a name stays with a file that takes it while it's watched" with scenarios {
+  with_shared_deck(() => {
+    aside = each("/bridge/old.dwg", "/bridge/deck.dwg~")
+    is_split = each(false, true)
+    if is_split { revise(bridge) }
+    _ = status()
+    move(bridge, aside)
+    if each(false, true) { _ = status() }
+    revise(bridge)
+    expect splits() == two_lines
+  })
+}
+
+test "a file that takes the old name after its watch is another drawing" with scenarios {
+  with_shared_deck(() => {
+    revise(bridge)
+    move(tunnel, "/tunnel/old.dwg")
+    _ = status()
+    move_clock(61s)
+    _ = status()
+    revise(tunnel)
+    expect splits() == ["ahead {bridge}", "stale /tunnel/old.dwg"]
+  })
+}
+
+test "each of a side's names follows its own rename" with scenarios {
+  with_shared_deck(() => {
+    link(bridge, road)
+    _ = status()
+    revise(bridge)
+    _ = status()
+    move(road, "/tunnel/x.dwg")
+    move(tunnel, "/tunnel/y.dwg")
+    expect splits() == ["ahead {bridge}", "stale /tunnel/x.dwg", "stale /tunnel/y.dwg"]
+    move(bridge, "/tunnel/x.dwg")
+    expect splits() == ["ahead /tunnel/x.dwg", "stale /tunnel/y.dwg"]
+    move("/tunnel/x.dwg", "/tunnel/y.dwg")
+    expect splits() == no_splits
+  })
+}
+
 // Makes a change just before each file operation of a run in turn. Returns false past the last.
 fn interrupt_a_run(change: fn()) -> Bool {
   operation = each(1..=160)

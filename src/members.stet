@@ -1,5 +1,5 @@
 // Works out where each of a split's names is now.
-import ./catalog { Catalog }
+import ./arrivals { Arrivals }
 import ./files { File, Name }
 import ./follow { longest_save }
 import ./places { Place, Places }
@@ -7,29 +7,37 @@ import ./reservation { Vacancy }
 import ./split { Member, Split }
 
 // The names stay in their order, and even one whose watch has ended is kept.
-pub fn follow_names(split: Split, catalog: Catalog, now: Moment) -> Split {
-  site = Site(split, catalog, now)
+pub fn follow_names(split: Split, arrivals: Arrivals, now: Moment) -> Split {
+  var site = Site(split, arrivals, now)
   Split { ..split, members: split.members.map(member => site.follow(member)) }
 }
 
-// What's at one split's names now. `sides` has the files that they're sure to lead to.
-type Site { catalog: read Catalog, now: Moment, places: Places, sides: Set<Size> }
+// What's at one split's names now.
+type Site {
+  arrivals: read Arrivals,
+  now: Moment,
+  places: Places,
+  sides: Set<Size>,  // the files that they're sure to lead to
+  taken: Set<Text>,  // the paths that they have
+}
 
-fn Site.new(split: Split, catalog: Catalog, now: Moment) -> Site {
+fn Site.new(split: Split, arrivals: Arrivals, now: Moment) -> Site {
   names = split.members.flat_map(member => member.places())
-  places = Places(names, catalog)
+  places = Places(names, arrivals.catalog)
   sides = Set.of(names.filter_map(name => {
     place = try places.find(name)
     if place.name.continues(name) { place.at } else { none }
   }))
 
-  Site { catalog, now, places, sides }
+  taken = Set.of(names.filter_map(name => places.find(name)?.name.path))
+  Site { arrivals, now, places, sides, taken }
 }
 
-fn Site.follow(self, member: Member) -> Member {
+// A file that has taken an old name comes before a rename, since that may have been part of a save.
+fn Site.follow(edit self, member: Member) -> Member {
   for at, name in member.places() {
     place = @find(name, member.file) else continue
-    file = @catalog.files[place.at]
+    file = @arrivals.catalog.files[place.at]
     is_replaced = not place.name.is_symlink and not file.identity.matches(member.file.identity)
     return Member {
       ..Member(place.name, file),
@@ -40,16 +48,25 @@ fn Site.follow(self, member: Member) -> Member {
 
   var vacancies = @recent(member.vacancies)
   if not member.is_gone { vacancies.push(Vacancy { name: member.name, since: @now }) }
+  if @arrivals.rename_of(member.name, member.file, @taken) is some(place) {
+    @taken.add(place.name.path)
+    moved = Member(place.name, @arrivals.catalog.files[place.at])
+    return Member { ..moved, is_saved: member.is_saved, vacancies }
+  }
 
   // If its side is still there under other names, they all have one mark.
-  side = @catalog.find(member.file.identity) else member.file
+  side = @arrivals.catalog.find(member.file.identity) else member.file
   Member { ..member, file: Member(member.name, side).file, is_gone: true, vacancies }
 }
 
 // A symbolic link that's been pointed at another drawing doesn't draw that in.
 fn Site.find(self, name: Name, earlier: File) -> Place? {
   place = try @places.find(name)
-  if @sides.has(place.at) or @catalog.files[place.at].continues(earlier) { place } else { none }
+  if @sides.has(place.at) or @arrivals.catalog.files[place.at].continues(earlier) {
+    place
+  } else {
+    none
+  }
 }
 
 fn Site.recent(self, vacancies: [Vacancy]) -> List<Vacancy> {

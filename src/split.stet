@@ -44,7 +44,7 @@ pub fn Split.marks(self) -> List<(Text, Mark)> {
   })
 
   marks.sort_by(each => each.0[..])
-  marks.dedup()
+  marks.dedup()  // One name may have been moved over another.
   marks
 }
 
