@@ -1,29 +1,62 @@
 // The names that have appeared since the last run, which are where a lost name may have gone.
 import ./catalog { Catalog, entry }
-import ./files { File, Inode, Name }
+import ./files { File, Inode, Name, Time }
+import ./moves { Departures }
 import ./places { Place }
 
 pub type Arrivals {
   pub readonly catalog: read Catalog,
   by_inode: Map<Inode, List<Place>>,  // each file's new names
+  // The names of the files that are new or have been written to. Each list is sorted by its paths
+  // spelled backward, so that those which end alike are together.
+  by_stamp: Map<Stamp, List<Written>>,
+  departures: Departures,
 }
+
+// What a move to another disk keeps, even if it gives the file another name.
+data Stamp { size: Int, modified: Time?, is_symlink: Bool }
+
+fn stamp(file: File, name: Name) -> Stamp {
+  Stamp { size: file.size, modified: file.modified, is_symlink: name.is_symlink }
+}
+
+data Written { backward: List<u8>, place: Place }
 
 pub fn Arrivals.new(catalog: Catalog, listing: [File]) -> Arrivals {
   var listed_at = Map<Inode, Size>()
   for at, file in listing { listed_at[file.identity.inode] = at }
 
-  var by_inode = Map<Inode, List<Place>>()
+  var by_inode = Map<Inode, List<Place>>(), written = List<Place>()
   for at, file in catalog.files {
     if listed_at.get(file.identity.inode) is some(listed)
         and listing[listed].identity.matches(file.identity) {
-      if listing[listed].names == file.names { continue }
-      by_inode[file.identity.inode] = new_places(at, file, listing[listed].names)
+      earlier = listing[listed]
+      if earlier.names != file.names {
+        by_inode[file.identity.inode] = new_places(at, file, earlier.names)
+      }
+
+      if earlier.size == file.size and earlier.modified == file.modified { continue }
     } else {
       by_inode[file.identity.inode] = new_places(at, file, [])
     }
+
+    written.append(new_places(at, file, []))
   }
 
-  Arrivals { catalog, by_inode }
+  times = Set.of(written.filter_map(place => catalog.files[place.at].modified))
+  departures = Departures(listing, catalog, times)
+  Arrivals { catalog, by_inode, by_stamp: by_stamp(written, catalog), departures }
+}
+
+fn by_stamp(take places: List<Place>, catalog: Catalog) -> Map<Stamp, List<Written>> {
+  var found = Map<Stamp, List<Written>>()
+  for place in take places {
+    edit listed = found.get_or_insert(stamp(catalog.files[place.at], place.name), [])
+    listed.push(Written { backward: place.name.path.bytes.reversed(), place })
+  }
+
+  for _, edit listed in found { listed.sort_by(each => each.backward[..]) }
+  found
 }
 
 // A name that has only moved with its folder isn't new, and a backup's doesn't count.
@@ -50,3 +83,46 @@ pub fn Arrivals.rename_of(self, lost: Name, file: File, taken: Set<Text>) -> Pla
   is_same_file = @catalog.files[best.at].identity.matches(file.identity)
   if is_same_file and best.name.is_symlink == lost.is_symlink { best } else { none }
 }
+
+// Where `name` of `file` is likeliest to be moving to on another disk, or to have moved. Of the
+// files with its size and time, that's the one whose path ends most like it. `known` is the best
+// that earlier runs found.
+pub fn Arrivals.move_of(self, name: Name, file: File, known: Place?, taken: Set<Text>) -> Place? {
+  var candidates = List<Place>()
+  if @by_stamp.get(stamp(file, name)) is some(listed) {
+    backward = name.path.bytes.reversed()
+    middle = listed.partition_point(each => each.backward < backward)
+    if listed[..middle].last_where(each => @is_spare(each.place, file, taken)) is some(below) {
+      candidates.push(below.place)
+    }
+
+    if listed[middle..].first_where(each => @is_spare(each.place, file, taken)) is some(above) {
+      candidates.push(above.place)
+    }
+  }
+
+  if known is some(place) and @is_spare(place, file, taken) { candidates.push(place) }
+  candidates.retain(place => {
+    other = @catalog.files[place.at]
+    not other.differs_from(file)
+      and (place.name.leaf() == name.leaf() or not @departures.explain(other, file.identity))
+  })
+
+  candidates.min_by(place => -shared_end(place.name.path, name.path))
+}
+
+fn Arrivals.is_spare(self, place: Place, file: File, taken: Set<Text>) -> Bool {
+  not taken.has(place.name.path) and @catalog.files[place.at].identity != file.identity
+}
+
+// How many bytes two paths have in common at their ends.
+fn shared_end(first: Str, second: Str) -> Int {
+  shorter = min(first.size, second.size)
+  for count in 0..shorter {
+    if first[first.size - 1 - count] != second[second.size - 1 - count] { return count }
+  }
+
+  shorter
+}
+
+expect shared_end("/old/bridge/a", "/new/bridge/a") == 9 and shared_end("/a", "/b/a") == 2

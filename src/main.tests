@@ -1251,6 +1251,99 @@ test "each of a side's names follows its own rename" with scenarios {
   })
 }
 
+test "a split is followed through a rename and a move to another disk, until a side is removed"
+    with scenarios {
+  with_shared_deck(() => {
+    revise(bridge)
+    _ = status()
+    move(tunnel, "/tunnel/old.dwg")
+    expect splits() == ["ahead {bridge}", "stale /tunnel/old.dwg"]
+    _ = run_command("track /vault")
+    copy_with_time("/tunnel/old.dwg", "/vault/old.dwg")
+    remove("/tunnel/old.dwg")
+    expect splits() == ["ahead {bridge}", "stale /vault/old.dwg"]
+    on_disk(() => io.remove("/vault/old.dwg"))
+    expect splits() == ["ahead {bridge}", "stale /vault/old.dwg"]
+    move_clock(61s)
+    expect splits() == no_splits
+  })
+}
+
+test "a side's move to another disk is followed, whenever runs come during it" with scenarios {
+  with_shared_deck(() => {
+    revise(bridge)
+    _ = run_command("track /vault")
+    to = "/vault/deck.dwg"
+    write_file(to, "de")
+    if each(false, true) { _ = status() }
+    copy_with_time(tunnel, to)
+    for _ in 0..each(0, 2) { expect splits() == two_lines }
+    remove(tunnel)
+    expect splits() == ["ahead {bridge}", "stale {to}"]
+  })
+}
+
+test "a move may rename the side too, or end in a folder that's tracked just after" with scenarios {
+  with_shared_deck(() => {
+    revise(bridge)
+    to = each("/vault/deck.dwg", "/vault/old.dwg")
+    _ = status()
+    copy_with_time(tunnel, to)
+    remove(tunnel)
+    if each(false, true) { expect splits() == two_lines }
+    _ = run_command("track /vault")
+    expect splits() == ["ahead {bridge}", "stale {to}"]
+  })
+}
+
+test "moving a hard link to another disk isn't a save" with scenarios {
+  with_shared_deck(() => {
+    _ = run_command("track /vault")
+    copy_with_time(tunnel, "/vault/deck.dwg")
+    remove(tunnel)
+    if each(false, true) { symlink("/vault/deck.dwg", tunnel) }
+    expect splits() == no_splits
+    revise(bridge)
+    expect splits() == no_splits
+  })
+}
+
+test "a side that's removed isn't taken to have become another drawing with its size and time"
+    with scenarios {
+  with_shared_deck(() => {
+    for path in [road, "/road/pier.dwg"] { write_dated(path, "pier", time: 0) }
+    _ = run_command("track /vault")
+    revise(bridge)
+    _ = status()
+    copy_with_time(tunnel, "/vault/spare.dwg")
+    _ = status()
+
+    copy_with_time("/road/pier.dwg", "/vault/pier.dwg")
+    write_file("/vault/deck.dwg", "deck")
+    for path in [tunnel, "/road/pier.dwg"] { remove(path) }
+    expect splits() == two_lines
+    move_clock(61s)
+    expect splits() == no_splits
+  })
+}
+
+test "files with one name, size and time are told apart by their folders when they move"
+    with scenarios {
+  with_shared_deck(() => {
+    write_dated(road, "road", time: 0)
+    _ = run_command("track /vault")
+    replace_by_copy(tunnel)
+    _ = status()
+    for path in [bridge, road, tunnel] {
+      copy_with_time(path, "/vault{path}")
+      if each(false, true) { _ = status() }
+    }
+
+    for path in [bridge, road, tunnel] { remove(path) }
+    expect splits() == ["same /vault{bridge}", "same /vault{tunnel}"]
+  })
+}
+
 // Makes a change just before each file operation of a run in turn. Returns false past the last.
 fn interrupt_a_run(change: fn()) -> Bool {
   operation = each(1..=160)

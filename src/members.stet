@@ -23,7 +23,7 @@ type Site {
 
 fn Site.new(split: Split, arrivals: Arrivals, now: Moment) -> Site {
   names = split.members.flat_map(member => member.places())
-  places = Places(names, arrivals.catalog)
+  places = Places(names + split.members.filter_map(member => member.twin), arrivals.catalog)
   sides = Set.of(names.filter_map(name => {
     place = try places.find(name)
     if place.name.continues(name) { place.at } else { none }
@@ -37,21 +37,16 @@ fn Site.new(split: Split, arrivals: Arrivals, now: Moment) -> Site {
 fn Site.follow(edit self, member: Member) -> Member {
   for at, name in member.places() {
     place = @find(name, member.file) else continue
-    file = @arrivals.catalog.files[place.at]
-    is_replaced = not place.name.is_symlink and not file.identity.matches(member.file.identity)
-    return Member {
-      ..Member(place.name, file),
-      is_saved: member.is_saved or is_replaced,
-      vacancies: @recent(member.vacancies[..at]),
-    }
+    return @stay(member, place, @recent(member.vacancies[..at]))
   }
 
   var vacancies = @recent(member.vacancies)
   if not member.is_gone { vacancies.push(Vacancy { name: member.name, since: @now }) }
-  if @arrivals.rename_of(member.name, member.file, @taken) is some(place) {
+  destination = @arrivals.rename_of(member.name, member.file, @taken)
+    else @arrivals.move_of(member.name, member.file, @twin_of(member), @taken)
+  if destination is some(place) {
     @taken.add(place.name.path)
-    moved = Member(place.name, @arrivals.catalog.files[place.at])
-    return Member { ..moved, is_saved: member.is_saved, vacancies }
+    return Member { ..Member(place.name, @file_at(place)), is_saved: member.is_saved, vacancies }
   }
 
   // If its side is still there under other names, they all have one mark.
@@ -59,15 +54,28 @@ fn Site.follow(edit self, member: Member) -> Member {
   Member { ..member, file: Member(member.name, side).file, is_gone: true, vacancies }
 }
 
+fn Site.stay(self, member: Member, place: Place, take vacancies: List<Vacancy>) -> Member {
+  file = @file_at(place)
+  is_replaced = not place.name.is_symlink and not file.identity.matches(member.file.identity)
+  twin = @arrivals.move_of(place.name, file, @twin_of(member), @taken)?.name
+  Member {
+    ..Member(place.name, file),
+    is_saved: member.is_saved or is_replaced,
+    vacancies,
+    twin: if twin?.leaf() == place.name.leaf() { twin } else { none },
+  }
+}
+
 // A symbolic link that's been pointed at another drawing doesn't draw that in.
 fn Site.find(self, name: Name, earlier: File) -> Place? {
   place = try @places.find(name)
-  if @sides.has(place.at) or @arrivals.catalog.files[place.at].continues(earlier) {
-    place
-  } else {
-    none
-  }
+  is_a_side = @sides.has(place.at) or @file_at(place).continues(earlier)
+  if is_a_side or @file_at(place).is_twin_of(earlier) { place } else { none }
 }
+
+fn Site.twin_of(self, member: Member) -> Place? { @places.find(try member.twin) }
+
+fn Site.file_at(self, place: Place) -> read File { @arrivals.catalog.files[place.at] }
 
 fn Site.recent(self, vacancies: [Vacancy]) -> List<Vacancy> {
   vacancies.filter(vacancy => @now - vacancy.since < longest_save)

@@ -9,6 +9,7 @@ pub data Member {
   is_saved: Bool = false,  // another file has taken the name since it was linked
   is_gone: Bool = false,  // It leads nowhere, so it counts as it was last seen.
   vacancies: List<Vacancy> = [],  // the places that it has left and that are watched, oldest first
+  twin: Name? = none,  // a copy with its time, which may be a move that's under way
 }
 
 pub fn Member.new(name: Name, file: File) -> Member {
