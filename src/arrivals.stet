@@ -112,7 +112,7 @@ pub fn Arrivals.move_of(self, name: Name, file: File, known: Place?, taken: Set<
 }
 
 fn Arrivals.is_spare(self, place: Place, file: File, taken: Set<Text>) -> Bool {
-  not taken.has(place.name.path) and @catalog.files[place.at].identity != file.identity
+  @catalog.files[place.at].identity != file.identity and not taken.has(place.name.path)
 }
 
 // How many bytes two paths have in common at their ends.

@@ -4,7 +4,7 @@ import io
 import ./catalog { Catalog }
 import ./files { File, Identity, RealPaths }
 import ./follow
-import ./registry { Refusal, Registry, numbers_are_unique }
+import ./registry { Refusal, Registry, is_barred, is_stale, numbers_are_unique }
 import ./report { Outcome, Report }
 import ./reservation { Person, Reservation }
 import ./scan { Survey, Target }
@@ -20,7 +20,7 @@ pub type Command =
   | untrack(folder: cli.File)  // stop tracking a folder
   | reserve(files: Files)  // reserve drawings
   | release(files: List<cli.File>, Release)  // end reservations
-  | check(files: Files)  // exit with 1 if a drawing is someone else's
+  | check(files: Files)  // exit with 1 if a drawing is someone else's, or is stale
   | decide(file: cli.File, Decide)  // say which file a reservation is for
   | status  // show who holds what
   | splits  // list the linked names that saves have split
@@ -264,16 +264,12 @@ spec fn Turn.has_seen(self, target: Target) -> Bool {
   @catalog.at_path(target.path) is some(file) and file.identity.matches(target.identity)
 }
 
-spec fn is_someone_elses(registry: Registry, person: Person, identity: Identity) -> Bool {
-  any other in registry.reservations { other.holder != person and other.protects(identity) }
-}
-
 fn Turn.reserve(edit self, edit registry: Registry, target: Target) {
   // It's the file that counts, and not which of its paths was asked for.
   claim succeeds
     == ((old self).has_seen(target)
       and (old @catalog).at_path(target.path) is some(file)
-      and not is_someone_elses(old registry, old @person, file.identity))
+      and not is_barred(old registry, old @person, file.identity))
   claim if succeeds {
     (old @catalog).at_path(target.path) is some(file)
       and registry.is_held_by(old @person, file.identity)
@@ -303,13 +299,16 @@ fn Turn.check(edit self, registry: Registry, target: Target) {
 }
 
 fn Turn.standing(self, registry: Registry, target: Target) -> Standing {
-  claim (fails Refusal) == is_someone_elses(registry, @person, target.identity)
-  claim (succeeds and result is :yours) == registry.is_held_by(@person, target.identity)
+  claim (fails Refusal) == is_barred(registry, @person, target.identity)
+  claim if is_stale(registry, target.identity) { fails }
+  claim (succeeds and result is :yours)
+    == (registry.is_held_by(@person, target.identity) and not is_stale(registry, target.identity))
   claim (succeeds and result is :free)
     == (@has_seen(target)
+      and not is_barred(registry, @person, target.identity)
       and every each in registry.reservations { not each.protects(target.identity) })
 
-  if registry.obstacle(@person, target.identity) is some(other) { fail Refusal.taken(other) }
+  registry.admit(@person, target.identity)
   if registry.is_held_by(@person, target.identity) { return :yours }
   _ = @surveyed(registry, target)
   :free

@@ -9,6 +9,7 @@ import server/scenarios {
 }
 import ./layout { Folder, Layout, Place }
 import ./model { Drafter, Round, Start, Visit }
+import ./wording
 
 // Runs a scene in a firm that has two project folders, and an empty folder for the registry.
 fn in_new_firm(scene: fn()) {
@@ -1344,6 +1345,109 @@ test "files with one name, size and time are told apart by their folders when th
   })
 }
 
+// What a command says, apart from its warnings.
+fn answer(result: CommandResult) -> CommandResult {
+  complaints = result.stderr.lines().filter(line => not line.starts_with("dibs: warning: "))
+  CommandResult { ..result, stderr: complaints.map(line => "{line}\n").join("") }
+}
+
+fn stale(path: Str) -> CommandResult { refused("{path}: stale, since {bridge} has changed") }
+
+test "a stale side is refused until it's linked again, and a copy of it is free" with scenarios {
+  with_shared_deck(() => {
+    revise(bridge)
+    for command in ["check", "reserve"] {
+      expect answer(bob("{command} {tunnel}")) == stale(tunnel)
+    }
+
+    expect answer(bob("check {bridge}")) == said("{bridge} is free")
+    write_file("/road/copy.dwg", "deck")
+    expect cy("reserve /road/copy.dwg") == said("reserved /road/copy.dwg for cy (#1)")
+    link(bridge, tunnel)
+    expect splits() == no_splits
+    expect bob("check {tunnel}") == said("{tunnel} is free")
+  })
+}
+
+test "a stale side is refused by any of its paths, and during a save of the other" with scenarios {
+  with_shared_deck(() => {
+    revise(bridge)
+    _ = status()
+    link(tunnel, "/road/old.dxf")
+    link(tunnel, "/outside")
+    symlink(tunnel, road)
+    if each(false, true) { remove(bridge) }
+    for path in [tunnel, "/road/old.dxf", "/outside"] {
+      expect answer(bob("check {path}")) == stale(path)
+    }
+
+    expect answer(bob("reserve {road}")) == stale(road)
+  })
+}
+
+test "a split outlasts a release, and keeps others from the next holder's drawing" with scenarios {
+  with_shared_deck(() => {
+    _ = ann("reserve {bridge}")
+    revise(bridge)
+    for command in ["check", "reserve"] {
+      expect answer(ann("{command} {tunnel}")) == stale(tunnel)
+    }
+
+    released = if each(false, true) { ann("release -n 1") } else { cy("release -n 1 --force") }
+    expect released.exit_code == 0 and splits() == two_lines
+    expect answer(bob("reserve {bridge}")) == said("reserved {bridge} for bob (#2)")
+    expect answer(cy("reserve {tunnel}")) == refused("{tunnel}: reserved by bob (#2)")
+  })
+}
+
+test "a side that isn't stale is free to the holder of another, and to nobody else" with scenarios {
+  with_shared_deck(() => {
+    mark = each("diverged", "same")
+    if mark == "same" {
+      replace_by_copy(tunnel)
+    } else {
+      revise(bridge)
+      _ = status()
+      revise(tunnel)
+    }
+
+    expect splits() == ["{mark} {bridge}", "{mark} {tunnel}"]
+    expect answer(ann("reserve {bridge}")) == said("reserved {bridge} for ann (#1)")
+    expect answer(bob("check {tunnel}")) == refused("{tunnel}: reserved by ann (#1)")
+    expect answer(ann("check {tunnel}")) == said("{tunnel} is free")
+    expect answer(ann("reserve {tunnel}")) == said("reserved {tunnel} for ann (#2)")
+  })
+}
+
+test "a decision can't move a reservation to a side that its holder couldn't reserve"
+    with scenarios {
+  with_shared_deck(() => {
+    write_file("/road/pier.dwg", "pier")
+    _ = bob("reserve /road/pier.dwg")
+    revise(bridge)
+    expect answer(bob("decide -n 1 {tunnel}")) == stale(tunnel)
+    _ = ann("reserve {bridge}")
+    revise(tunnel)
+    for result in [bob("decide -n 1 {tunnel}"), ann("decide -n 1 --force {tunnel}")] {
+      expect answer(result) == refused("{tunnel}: reserved by ann (#2)")
+    }
+
+    expect ann("decide -n 2 {tunnel}").exit_code == 0
+  })
+}
+
+test "of two people who ask for different sides at once, one is refused" with scenarios {
+  with_shared_deck(() => {
+    replace_by_copy(tunnel)
+    reads = ["ann", "bob"].map(person => "DIBS_USER={person} check {bridge} {tunnel}")
+    check_concurrent(
+      "DIBS_USER=ann reserve {bridge}",
+      "DIBS_USER=bob reserve {tunnel}",
+      reads: reads,
+    )
+  })
+}
+
 // Makes a change just before each file operation of a run in turn. Returns false past the last.
 fn interrupt_a_run(change: fn()) -> Bool {
   operation = each(1..=160)
@@ -1570,12 +1674,14 @@ fn expect_answers(visit: Visit, drafter: Drafter) {
   for place in places {
     real = layout.resolve(place) else panic("it leads to a file")
     identity = layout.seen(layout.file_at(real) else panic("it's a file")).identity
-    if registry.obstacle(drafter.name, identity) is some(other) {
-      refusals.push("dibs: /firm{layout.path(place)}: reserved by {other.holder} (#{other.number})")
-    } else {
-      standing = if registry.is_held_by(drafter.name, identity) { "yours" } else { "free" }
-      lines.push("/firm{layout.path(real)} is {standing}")
+    registry.admit(drafter.name, identity) catch reason {
+      why = wording.refusal(reason).replace(" /", " /firm/")
+      refusals.push("dibs: /firm{layout.path(place)}: {why}")
+      continue
     }
+
+    standing = if registry.is_held_by(drafter.name, identity) { "yours" } else { "free" }
+    lines.push("/firm{layout.path(real)} is {standing}")
   }
 
   paths = places.map(place => "/firm{layout.path(place)}").join(" ")
@@ -1606,6 +1712,8 @@ fn replay(visits: [Visit]) {
       layout = visit.layout
       now = visit.now
       expect run_command(visit.command.replace(" /", " /firm/")).exit_code == visit.exit_code
+      expect splits().join("\n")
+        == wording.splits(visit.registry.splits).join("\n").replace(" /", " /firm/")
       for drafter in Drafter.all { expect_answers(visit, drafter) }
     }
   })

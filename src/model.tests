@@ -3,7 +3,8 @@
 import ./catalog { Catalog }
 import ./files { Identity }
 import ./layout { Folder, Layout, Place, Stored }
-import ./registry { Registry }
+import ./registry { Refusal, Registry }
+import ./samples
 import ./wording
 
 pub type Drafter = ann | bob
@@ -103,7 +104,9 @@ fn Firm.holder(self, place: Place) -> Drafter? {
 // Lets the registry see the folders.
 fn Firm.survey(edit self) {
   found = @layout.files().map(stored => @layout.seen(stored))
-  @registry.reconcile(Catalog(found), @now)
+  catalog = Catalog(found)
+  @registry.reconcile(catalog, @now)
+  @registry.follow_splits(catalog, @now)
   @registry.remember(found)
   @record("status", 0)
 }
@@ -245,8 +248,8 @@ fn Firm.reserve(edit self, drafter: Drafter, place: Place) {
   stored = @layout.file_at(place) else return
   others = @bookings.filter(each => each.drafter != drafter)
   command = command_line(drafter, "reserve {@layout.path(place)}")
-  number = @registry.reserve(drafter.name, @layout.seen(stored), @now) catch _ {
-    expect others.any(each => each.suspects.has(stored))
+  number = @registry.reserve(drafter.name, @layout.seen(stored), @now) catch reason {
+    expect others.any(each => each.suspects.has(stored)) or @is_for_a_split(reason, drafter, stored)
     return @record(command, 1)
   }
 
@@ -260,6 +263,22 @@ fn Firm.reserve(edit self, drafter: Drafter, place: Place) {
     @numbers_used.add(number)
     @bookings.push(@new_booking(number, drafter, stored))
   }
+}
+
+// Whether the file is a side that's marked stale, or another side may be someone else's drawing.
+fn Firm.is_for_a_split(self, reason: Refusal, drafter: Drafter, stored: Stored) -> Bool {
+  path = Text(@layout.seen(stored).path())
+  @registry.splits.filter(split => split.has_side(@identity(stored))).any(split => match reason {
+    :stale(_) => split.members.any(member => {
+      member.file.path() == path and split.marks().has((member.name.path, :stale))
+    })
+    :taken(other) => other.holder != drafter.name and @bookings.any(each => {
+      each.number == other.number and each.suspects.any(suspect => {
+        split.has_side(samples.identity(suspect.inode, suspect.born))
+      })
+    })
+    else => false
+  })
 }
 
 fn Firm.new_booking(self, number: Int, drafter: Drafter, stored: Stored) -> Booking {
@@ -289,9 +308,10 @@ fn Firm.decide(edit self, drafter: Drafter, age: Age, place: Place, is_forced: B
   others = @bookings.filter(each => each.drafter != booking.drafter)
   is_allowed = booking.drafter == drafter or is_forced
   command = command_line(drafter, "decide -n {booking.number} {@layout.path(place)}", is_forced)
-  @registry.decide(drafter.name, booking.number, @layout.seen(stored), is_forced) catch _ {
-    is_contested =
-      not booking.drawings.has(stored) and others.any(each => each.suspects.has(stored))
+  @registry.decide(drafter.name, booking.number, @layout.seen(stored), is_forced) catch reason {
+    is_contested = not booking.drawings.has(stored)
+      and (others.any(each => each.suspects.has(stored))
+        or @is_for_a_split(reason, booking.drafter, stored))
     expect not is_allowed or is_contested
     return @record(command, 1)
   }

@@ -44,6 +44,7 @@ pub Registry is Bytes { is_saved = true }
 
 pub type Refusal =
   | taken(by: Reservation)
+  | stale(newer: Text)
   | not_yours(Reservation)
   | no_such_reservation(number: Int)
   | not_tracked
@@ -238,6 +239,58 @@ pub fn Registry.is_held_by(self, person: Person, identity: Identity) -> Bool {
   @reservations.any(each => each.protects(identity)) and @obstacle(person, identity) is none
 }
 
+// Returns someone else's reservation of any side of a split that this file is in, if there is one.
+fn Registry.rival(self, person: Person, identity: Identity) -> Reservation? {
+  claim (result is not none) == has_rival(self, person, identity)
+
+  for split in @splits {
+    if not split.has_side(identity) { continue }
+    for other in @reservations {
+      if other.holder != person and split.is_protected_by(other) { return other }
+    }
+  }
+
+  none
+}
+
+// Fails unless this person may work on the file.
+pub fn Registry.admit(self, person: Person, identity: Identity) {
+  claim fails == is_barred(self, person, identity)
+  claim (fails Refusal.taken(_)) == is_someone_elses(self, person, identity)
+
+  if @obstacle(person, identity) is some(other) { fail Refusal.taken(other) }
+  if not @is_held_by(person, identity) and @rival(person, identity) is some(other) {
+    fail Refusal.taken(other)
+  }
+
+  for split in @splits {
+    if split.newer_than(identity) is some(path) { fail Refusal.stale(path) }
+  }
+}
+
+pub spec fn is_barred(registry: Registry, person: Person, identity: Identity) -> Bool {
+  is_someone_elses(registry, person, identity) or is_stale(registry, identity)
+}
+
+// It's protected for someone else, or else another side is, and this one isn't already theirs.
+spec fn is_someone_elses(registry: Registry, person: Person, identity: Identity) -> Bool {
+  (any other in registry.reservations { other.holder != person and other.protects(identity) })
+    or (has_rival(registry, person, identity)
+      and every each in registry.reservations { not each.protects(identity) })
+}
+
+spec fn has_rival(registry: Registry, person: Person, identity: Identity) -> Bool {
+  any split in registry.splits {
+    split.has_side(identity) and any other in registry.reservations {
+      other.holder != person and split.is_protected_by(other)
+    }
+  }
+}
+
+pub spec fn is_stale(registry: Registry, identity: Identity) -> Bool {
+  any split in registry.splits { split.is_stale(identity) }
+}
+
 // Whatever has happened in the folders, no file is held by two people.
 pub proof fn one_holder(registry: Registry, first: Person, second: Person, identity: Identity) {
   claim if registry.is_held_by(first, identity) and registry.is_held_by(second, identity) {
@@ -270,8 +323,7 @@ spec fn may_change(person: Person, number: Int, is_forced: Bool, reservation: Re
 
 // Returns the reservation's number. Reserving a file that's already yours changes nothing.
 pub fn Registry.reserve(edit self, person: Person, file: File, now: Moment) -> Int {
-  claim fails
-    == any other in old @reservations { other.holder != person and other.protects(file.identity) }
+  claim fails == is_barred(old self, person, file.identity)
   claim if succeeds { @is_held_by(person, file.identity) }
   claim if fails { identical(self, old self) }
   claim every kept in old @reservations { @reservations.has(kept) }
@@ -289,7 +341,11 @@ pub fn Registry.reserve(edit self, person: Person, file: File, now: Moment) -> I
       or (each.number == old @next_number and is_just_for(each, file) and each.holder == person)
   }
 
-  if @obstacle(person, file.identity) is some(other) { fail Refusal.taken(other) }
+  // Nobody is granted a stale side, or newly gets one while another is protected for someone else.
+  claim if succeeds { not is_stale(self, file.identity) }
+  claim if has_rival(old self, person, file.identity) { identical(self, old self) }
+
+  @admit(person, file.identity)
   if @reservations.first_where(each => each.protects(file.identity)) is some(own) {
     return own.number
   }
@@ -320,14 +376,12 @@ pub fn Registry.release(edit self, person: Person, number: Int, is_forced: Bool)
 }
 
 // Settles which file a reservation is for, and so frees any others. It may be a file that the
-// evidence didn't point to, as long as that isn't someone else's.
+// evidence didn't point to, as long as its holder could reserve that.
 pub fn Registry.decide(edit self, person: Person, number: Int, file: File, is_forced: Bool) {
   claim succeeds == any each in old @reservations {
     may_change(person, number, is_forced, each)
       and ((any trace in each.traces { trace.file.identity == file.identity })
-        or every other in old @reservations {
-          other.holder == each.holder or not other.protects(file.identity)
-        })
+        or not is_barred(old self, each.holder, file.identity))
   }
 
   claim if fails { identical(self, old self) }
@@ -351,9 +405,7 @@ pub fn Registry.decide(edit self, person: Person, number: Int, file: File, is_fo
 
   // Two people whose evidence has crossed can each keep a file that the other still has too.
   is_candidate = before.traces.any(trace => trace.file.identity == file.identity)
-  if not is_candidate and @obstacle(before.holder, file.identity) is some(other) {
-    fail Refusal.taken(other)
-  }
+  if not is_candidate { @admit(before.holder, file.identity) }
 
   @reservations[at] = Reservation {
     number,

@@ -99,3 +99,16 @@ test "a move to a name that someone else watches is followed, even with a run in
 
   expect registry.reservations.all(reservation => reservation.protects(identity(3)))
 }
+
+test "a side that's already mine stays so, though another is someone else's" {
+  var registry = Registry {}
+  registry.remember([file(1, "/p/a /q/a /r/a", time: 1)])
+  _ = registry.reserve("ann", file(2, "/p/b", time: 2), now)
+  _ = registry.reserve("bob", file(3, "/p/c", time: 3), now)
+  found: List<File> = [file(2, "/p/a", time: 2), file(3, "/q/a", time: 3), file(4, "/r/a", time: 4)]
+  registry.reconcile(Catalog(found), now)
+  registry.follow_splits(Catalog(found), now)
+  expect registry.reserve("ann", found[0], now) == 1
+  expect registry.reserve("bob", found[1], now) == 2
+  expect registry.reserve(each("ann", "bob", "cy"), found[2], now) fails :taken(_)
+}

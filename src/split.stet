@@ -1,6 +1,6 @@
 // Names that were linked until a save made separate files of them. Those files are its sides.
 import ./files { File, Identity, Name, Time }
-import ./reservation { Vacancy }
+import ./reservation { Reservation, Vacancy }
 
 // One of a split's names.
 pub data Member {
@@ -47,6 +47,43 @@ pub fn Split.marks(self) -> List<(Text, Mark)> {
   marks.sort_by(each => each.0[..])
   marks.dedup()  // One name may have been moved over another.
   marks
+}
+
+pub fn Split.has_side(self, identity: Identity) -> Bool {
+  claim result == any member in @members { member.file.identity.matches(identity) }
+
+  @members.any(member => member.file.identity.matches(identity))
+}
+
+// Whether the reservation protects any of its sides.
+pub fn Split.is_protected_by(self, reservation: Reservation) -> Bool {
+  claim result == any member in @members { reservation.protects(member.file.identity) }
+
+  @members.any(member => reservation.protects(member.file.identity))
+}
+
+// Whether this file is a side that still has the drawing's time, while another hasn't.
+pub spec fn Split.is_stale(self, identity: Identity) -> Bool {
+  (any own in @members {
+    own.file.identity.matches(identity) and own.file.modified == @whole_time
+  }) and any other in @members { other.file.modified != @whole_time }
+}
+
+// If this file is a stale side, returns the path of one that has changed.
+pub fn Split.newer_than(self, identity: Identity) -> Text? {
+  claim (result is not none) == @is_stale(identity)
+  claim if result is some(path) {
+    any other in @members {
+      other.name.path == path and other.file.modified != @whole_time
+    }
+  }
+
+  if not @members.any(own => own.file.identity.matches(identity) and not @has_changed(own)) {
+    return none
+  }
+
+  changed = @members.filter(other => @has_changed(other))
+  (try changed.min_by(other => other.is_gone)).name.path
 }
 
 // Whether its names lead to one file.

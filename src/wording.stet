@@ -11,6 +11,7 @@ pub fn holder(reservation: Reservation) -> Text { "{reservation.holder} (#{reser
 pub fn refusal(reason: Refusal) -> Text {
   match reason {
     :taken(other) => "reserved by {holder(other)}"
+    :stale(newer) => "stale, since {newer} has changed"
     :not_yours(other) => "reserved by {holder(other)}. To act for them, add --force"
     :no_such_reservation(number) => "there's no reservation #{number}"
     :not_tracked => "not a tracked folder"
