@@ -22,6 +22,7 @@ pub type Command =
   | release(files: List<cli.File>, Release)  // end reservations
   | check(files: Files)  // exit with 1 if a drawing is someone else's, or is stale
   | decide(file: cli.File, Decide)  // say which file a reservation is for
+  | separate(file: cli.File, Separate)  // take a side out of its split, as a drawing of its own
   | status  // show who holds what
   | splits  // list the linked names that saves have split
 
@@ -35,9 +36,14 @@ data Decide {
   force: Bool,   // even if it's someone else's
 }
 
+data Separate {
+  force: Bool,  // even if a side is someone else's
+}
+
 pub Command is cli.Cli
 Release is cli.Cli { numbers as "-n --number NUMBER" }
 Decide is cli.Cli { number as "-n --number NUMBER" }
+Separate is cli.Cli
 
 // What a command works from, besides the registry, and what it has to say so far. `named` has the
 // files that its command line has led to.
@@ -204,6 +210,8 @@ fn Turn.perform(edit self, edit registry: Registry, command: Command) {
     :release(files, options) => @release_all(edit registry, files, options)
     :decide(file, options) =>
       @each_target([file], (edit turn, target) => turn.decide(edit registry, target, options))
+    :separate(file, options) =>
+      @each_target([file], (edit turn, target) => turn.separate(edit registry, target, options))
   }
 }
 
@@ -376,6 +384,11 @@ fn Turn.decide(edit self, edit registry: Registry, target: Target, options: Deci
 
   registry.decide(@person, number, @surveyed(registry, target), options.force)
   @report.say("reservation #{number} is for {target.path}, and no other file")
+}
+
+fn Turn.separate(edit self, edit registry: Registry, target: Target, options: Separate) {
+  registry.separate(@person, target.identity, options.force)
+  @report.say("{target.path} is now a drawing of its own")
 }
 
 fn warn_of_folders(survey: Survey, command: Command, edit report: Report) {

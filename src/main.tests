@@ -124,7 +124,7 @@ test "every command refuses a registry in which a holder's name has changed" wit
     write_file("/reg/registry", damaged)
     for command in [
       "status", "track /q", "untrack /q", "reserve /q/other", "check /p/a", "decide /p/a",
-      "release /p/a",
+      "release /p/a", "splits", "separate /p/a",
     ] {
       expect ann(command) == damage_report
       expect saved_registry() == damaged
@@ -995,10 +995,13 @@ fn symlink(from: Str, to: Str) {
   on_disk(() => file_details.make_symlink(system.any_path(from), system.any_path(to)))
 }
 
-// This keeps the file's inode in use, for the reason that `keep_inodes` gives.
+// A file's last link goes to /kept, for the reason that `keep_inodes` gives.
 fn remove(path: Str) {
-  on_disk(() => if io.exists(system.any_path(path)) {
-    io.rename(system.any_path(path), "/kept/{io.list_names("/kept").size}")
+  place = system.any_path(path)
+  on_disk(() => if file_details.metadata(place, follow: false)?.links == 1 {
+    io.rename(place, "/kept/{io.list_names("/kept").size}")
+  } else {
+    io.remove(place)
   })
 }
 
@@ -1061,6 +1064,8 @@ test "a side that splits again is part of the same split" with scenarios {
     expect splits() == ["ahead {bridge}", "stale {road}", "stale {tunnel}"]
     revise(road)
     expect splits() == ["diverged {bridge}", "diverged {road}", "stale {tunnel}"]
+    expect cy("separate {road}") == said("{road} is now a drawing of its own")
+    expect splits() == two_lines
   })
 }
 
@@ -1445,6 +1450,59 @@ test "of two people who ask for different sides at once, one is refused" with sc
       "DIBS_USER=bob reserve {tunnel}",
       reads: reads,
     )
+  })
+}
+
+test "a split outlasts a decision, until its holder separates a side or that's forced"
+    with scenarios {
+  with_shared_deck(() => {
+    _ = ann("reserve {bridge}")
+    revise(bridge)
+    expect ann("decide {bridge}").exit_code == 0
+    expect answer(bob("reserve {tunnel}")) == refused("{tunnel}: reserved by ann (#1)")
+    expect answer(bob("separate {tunnel}"))
+      == refused("{tunnel}: reserved by ann (#1). To act for them, add --force")
+    result = if each(false, true) {
+      ann("separate {tunnel}")
+    } else {
+      bob("separate --force {tunnel}")
+    }
+
+    expect result == said("{tunnel} is now a drawing of its own")
+    expect ann("separate {tunnel}") == refused("{tunnel}: not split")
+    expect bob("reserve {tunnel}") == said("reserved {tunnel} for bob (#2)")
+    expect bob("status").stderr == ""
+  })
+}
+
+test "separating a side takes all of its names, and changes no reservation" with scenarios {
+  with_shared_deck(() => {
+    symlink(tunnel, road)
+    _ = ann("reserve {bridge}")
+    revise(bridge)
+    before = status()
+    expect ann("separate {road}").exit_code == 0
+    expect splits() == no_splits and status() == before
+    expect answer(ann("check {tunnel}")) == said("{tunnel} is yours")
+  })
+}
+
+test "a watched name that comes back doesn't undo a separation" with scenarios {
+  with_shared_deck(() => {
+    link(bridge, road)
+    _ = status()
+    remove(road)
+    revise(bridge)
+    expect ann("separate {bridge}").exit_code == 0
+    revise(road)
+    expect splits() == ["ahead {road}", "stale {tunnel}"]
+  })
+}
+
+test "whatever fails, a split is noticed and separated whole or not at all" with scenarios {
+  with_shared_deck(() => {
+    revise(bridge)
+    check_all_or_nothing(each("status", "separate {tunnel}"), reads: ["splits"])
   })
 }
 

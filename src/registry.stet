@@ -31,7 +31,7 @@ pub type Registry {
   claim every method except [remember] { @listing == old @listing }
 
   // A split is remembered whatever becomes of its reservations.
-  claim every method except [follow_splits] { @splits == old @splits }
+  claim every method except [follow_splits, separate] { @splits == old @splits }
 
   // Only a release ends a reservation, and nothing gives one to somebody else.
   claim every method except [release] {
@@ -47,6 +47,7 @@ pub type Refusal =
   | stale(newer: Text)
   | not_yours(Reservation)
   | no_such_reservation(number: Int)
+  | not_split
   | not_tracked
   | has_reserved(Reservation)
 
@@ -414,6 +415,33 @@ pub fn Registry.decide(edit self, person: Person, number: Int, file: File, is_fo
     traces: [Trace { file }],
     former: [],
   }
+}
+
+// Takes a side out of its split, as a drawing of its own.
+pub fn Registry.separate(edit self, person: Person, side: Identity, is_forced: Bool) {
+  claim succeeds
+    == ((any split in old @splits { split.has_side(side) })
+      and (is_forced or not has_rival(old self, person, side)))
+  claim if fails { identical(self, old self) }
+  claim @reservations == old @reservations
+  claim if succeeds {
+    every split in @splits { not split.has_side(side) }
+  }
+
+  // Every other side stays in its split, unless it's the only one left.
+  claim if succeeds {
+    every split in old @splits {
+      split.without(side).is_whole() or @splits.has(split.without(side))
+    }
+  }
+
+  if not @splits.any(split => split.has_side(side)) { fail Refusal.not_split }
+  if not is_forced and @rival(person, side) is some(other) { fail Refusal.not_yours(other) }
+  @splits = @splits.map(split => split.without(side)).filter(split => not split.is_whole())
+
+  // Otherwise a watched name that came back would bring the side back too.
+  @pending_splits =
+    @pending_splits.map(linked => if linked.is_whole() { linked } else { linked.without(side) })
 }
 
 fn Registry.position_to_change(self, person: Person, number: Int, is_forced: Bool) -> Size {

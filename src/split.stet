@@ -86,6 +86,15 @@ pub fn Split.newer_than(self, identity: Identity) -> Text? {
   (try changed.min_by(other => other.is_gone)).name.path
 }
 
+pub fn Split.without(self, side: Identity) -> Split {
+  claim result.whole_time == @whole_time
+  claim every member: Member {
+    result.members.has(member) == (@members.has(member) and not member.file.identity.matches(side))
+  }
+
+  Split { ..self, members: @members.filter(member => not member.file.identity.matches(side)) }
+}
+
 // Whether its names lead to one file.
 pub fn Split.is_whole(self) -> Bool {
   @members.all(member => member.file.identity == @members[0].file.identity)

@@ -14,6 +14,7 @@ pub fn refusal(reason: Refusal) -> Text {
     :stale(newer) => "stale, since {newer} has changed"
     :not_yours(other) => "reserved by {holder(other)}. To act for them, add --force"
     :no_such_reservation(number) => "there's no reservation #{number}"
+    :not_split => "not split"
     :not_tracked => "not a tracked folder"
     :has_reserved(other) => "it has a drawing that's reserved by {holder(other)}"
   }
