@@ -4,6 +4,7 @@ import io
 import ./catalog { Catalog }
 import ./files { File, Identity, RealPaths }
 import ./follow
+import ./notices { Notice, notices }
 import ./registry { Refusal, Registry, is_barred, is_stale, numbers_are_unique }
 import ./report { Outcome, Report }
 import ./reservation { Person, Reservation }
@@ -168,22 +169,43 @@ fn Turn.perform_and_warn(edit self, edit registry: Registry, command: Command) {
   claim if succeeds {
     every each in (old registry).reservations {
       if each.shows_split() and (each.holder == old @person or command is :status) {
-        @report.warns_of(wording.open_split(each)) or @report.warns_of(wording.split(each))
+        any notice: Notice {
+          notice.reservation == each and @report.warns_of(wording.split(notice))
+        }
       }
     }
   }
 
-  splits = registry.reservations.filter(each => each.shows_split())
+  // I also hear of each split that's still open, if I've named or reserved a side or run `status`.
+  claim if succeeds {
+    every split in registry.splits {
+      if command is :status
+          or (any identity in @named { split.has_side(identity) })
+          or any each in (old registry).reservations {
+            each.holder == old @person and split.is_protected_by(each)
+          } {
+        any notice: Notice {
+          notice.splits.has(split) and @report.warns_of(wording.split(notice))
+        }
+      }
+    }
+  }
+
+  were_split = registry.reservations.filter(each => each.shows_split())
+  own = registry.reservations.flat_map(each => if each.holder == @person {
+    each.identities()
+  } else {
+    []
+  })
+
   @perform(edit registry, command)
   @warn_of_reservations(registry, command)
 
   // The files are still separate after a release or a decision, and nobody may have been told yet.
-  for done, each in splits {
-    invariant every i in 0..done {
-      registry.reservations.has(splits[i]) or @report.warns_of(wording.split(splits[i]))
-    }
-
-    if not registry.reservations.has(each) { @report.warn(wording.split(each)) }
+  settled = were_split.filter(each => not registry.reservations.has(each))
+  open = registry.reservations.filter(each => each.shows_split() and @should_hear_of(each, command))
+  for notice in notices(open, settled, registry.splits, own + @named, command is :status) {
+    @report.warn(wording.split(notice))
   }
 }
 
@@ -401,12 +423,6 @@ fn warn_of_folders(survey: Survey, command: Command, edit report: Report) {
 }
 
 fn Turn.warn_of_reservations(edit self, registry: Registry, command: Command) {
-  claim every each in registry.reservations {
-    if each.shows_split() and (each.holder == old @person or command is :status) {
-      @report.warns_of(wording.open_split(each))
-    }
-  }
-
   protections = wording.protections(registry)
   for each in registry.reservations {
     if not @should_hear_of(each, command) { continue }

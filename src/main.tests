@@ -161,7 +161,11 @@ test "a registry that an earlier version saved keeps its reservations" with scen
     for path in ["/p/a", "/q/hard", "/q/soft"] { expect_anns(path) }
     expect bob("check /p/b") == said("/p/b is yours")
     expect ann("status").stderr.contains("a save has split")
-    expect splits() == no_splits  // That one happened before its last run.
+
+    // That one happened before its last run, so it ends with the reservation.
+    expect splits() == no_splits
+    expect ann("release -n 1").stderr.ends_with(" are separate files\n")
+    expect bob("check /q/hard") == said("/q/hard is free")
   })
 }
 
@@ -318,6 +322,9 @@ test "a drawing that's moved over someone else's is held by neither" with scenar
   })
 }
 
+const ending_advice = "To end the split, link them again or use `dibs separate FILE`\n"
+const marks_after_save = "The names are ahead /p/a, stale /q/hard, ahead /q/soft. {ending_advice}"
+
 test "a save that splits two hard links is reported until they're linked again" with scenarios {
   in_firm(() => {
     _ = ann("reserve /p/a")
@@ -325,7 +332,7 @@ test "a save that splits two hard links is reported until they're linked again" 
     split =
       "dibs: warning: a save has split the linked names of ann's drawing (#1), so /q/hard and "
         + "/p/a are separate files. Each stays protected until they're linked again, or until "
-        + "`dibs decide -n 1 FILE`\n"
+        + "`dibs decide -n 1 FILE`. {marks_after_save}"
     expect bob("status").stderr == split
     expect ann("check /q/other").stderr == split
     for path in ["/p/a", "/q/hard", "/q/soft"] { expect bob("reserve {path}").exit_code == 1 }
@@ -339,7 +346,7 @@ test "a save that splits two hard links is reported until they're linked again" 
   })
 }
 
-test "a command that ends a split still tells of it" with scenarios {
+test "a command that settles a reservation's split still tells of it" with scenarios {
   in_firm(() => {
     _ = ann("reserve /p/a")
     save("/p/a", "deck, longer")
@@ -347,8 +354,9 @@ test "a command that ends a split still tells of it" with scenarios {
     expect result.exit_code == 0
     expect result.stderr
       == "dibs: warning: a save has split the linked names of ann's drawing (#1), so /q/hard and "
-        + "/p/a are separate files\n"
-    expect ann("status").stderr == ""
+        + "/p/a are separate files. {marks_after_save}"
+    expect ann("status").stderr
+      == "dibs: warning: a save has split the linked names of a drawing. {marks_after_save}"
   })
 }
 
@@ -1503,6 +1511,57 @@ test "whatever fails, a split is noticed and separated whole or not at all" with
   with_shared_deck(() => {
     revise(bridge)
     check_all_or_nothing(each("status", "separate {tunnel}"), reads: ["splits"])
+  })
+}
+
+fn warnings(result: CommandResult) -> List<Text> {
+  result.stderr.lines().filter_map(line => Text(try line.strip_prefix("dibs: warning: ")))
+}
+
+const deck_marks = "The names are ahead {bridge}, stale {tunnel}. {ending_advice.trim()}"
+const deck_warning = "a save has split the linked names of a drawing. {deck_marks}"
+
+test "status warns of every split, and other commands of those that you name or have reserved"
+    with scenarios {
+  with_shared_deck(() => {
+    write_file("/road/pier.dwg", "pier")
+    revise(bridge)
+    for command in [
+      "status",
+      "check {bridge}",
+      "check {tunnel}",
+      "reserve {tunnel}",
+      "release {bridge}",
+      "reserve {bridge} {tunnel}",
+      "check /road/pier.dwg",
+      "splits",
+      "track /road",
+      "decide {bridge}",
+    ] {
+      expect warnings(bob(command)) == [deck_warning]
+      for other in ["check /road/pier.dwg", "splits"] { expect cy(other).stderr == "" }
+    }
+
+    expect warnings(bob("release -n 1")) == [deck_warning]
+    expect bob("splits").stderr == ""
+  })
+}
+
+test "a reserved drawing's split gets one warning, even if its editor keeps a backup"
+    with scenarios {
+  with_shared_deck(() => {
+    _ = ann("reserve {bridge}")
+    for _ in 0..each(1, 2) {
+      if each(false, true) { move(bridge, "/bridge/deck.bak") }
+      _ = status()
+      revise(bridge)
+    }
+
+    last = each("ann release -n 1", "cy release -n 1 --force", "ann decide {bridge}")
+    for command in ["ann check {tunnel}", "bob reserve {bridge}", "cy status", last] {
+      [warning] = warnings(run_command("DIBS_USER={command}")) else panic("there's just one")
+      expect warning.contains("ann's drawing (#1)") and warning.ends_with(deck_marks)
+    }
   })
 }
 

@@ -5,7 +5,6 @@ import ./files { Identity }
 import ./layout { Folder, Layout, Place, Stored }
 import ./registry { Refusal, Registry }
 import ./samples
-import ./wording
 
 pub type Drafter = ann | bob
 pub type Age = oldest | newest
@@ -170,7 +169,7 @@ fn Firm.checked(self, before: Booking) -> Booking {
   }
 
   has_split = before.drawings.any(drawing => @has_split(drawing))
-  is_warned = wording.warnings(reservation).any(warning => warning.starts_with("a save has split"))
+  is_warned = reservation.shows_split()
   if has_split or (before.is_split and after.drawings.size > 1) { expect is_warned }
   if not before.has_had_links { expect not is_warned }
   Booking { ..after, is_split: (has_split or before.is_split) and after.drawings.size > 1 }

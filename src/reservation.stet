@@ -43,6 +43,9 @@ pub fn Reservation.protects(self, identity: Identity) -> Bool {
   @traces.any(trace => trace.file.identity.matches(identity))
 }
 
+// The files that it protects.
+pub fn Reservation.identities(self) -> List<Identity> { @traces.map(trace => trace.file.identity) }
+
 // Whether this file has the identity or a name that the reservation knows.
 pub fn Reservation.points_to(self, file: File) -> Bool {
   claim result

@@ -1,9 +1,10 @@
 // How reservations and refusals are put into words.
 import time
 import ./files { Identity, Inode }
+import ./notices { Notice }
 import ./registry { Refusal, Registry }
 import ./reservation { Person, Reservation, Trace }
-import ./split { Split }
+import ./split { Mark, Split }
 
 // As in "ann (#3)".
 pub fn holder(reservation: Reservation) -> Text { "{reservation.holder} (#{reservation.number})" }
@@ -20,31 +21,41 @@ pub fn refusal(reason: Refusal) -> Text {
   }
 }
 
-// What has happened to a split drawing.
-pub fn split(reservation: Reservation) -> Text {
-  "a save has split the linked names of {drawing(reservation)}, so {places(reservation)} are "
-    + "separate files"
+// What a save has split, how the names are marked, and what to do about it.
+pub fn split(notice: Notice) -> Text {
+  var text = "a save has split the linked names of "
+  if notice.reservation is some(reservation) {
+    text.add("{drawing(reservation)}, so {places(reservation)} are separate files")
+    if not notice.is_settled {
+      text.add(". Each stays protected until they're linked again, or until {settle(reservation)}")
+    }
+  } else {
+    text.add("a drawing")
+  }
+
+  for each in notice.splits {
+    text.add(
+      ". The names are {marked_names(each.marks()).join(", ")}. To end the split, link them again "
+    )
+    text.add("or use `dibs separate FILE`")
+  }
+
+  text
 }
 
-// The same, with what to do about it while the reservation still has both files.
-pub fn open_split(reservation: Reservation) -> Text {
-  "{split(reservation)}. Each stays protected until they're linked again, or until "
-    + settle(reservation)
+fn marked_names(marks: [(Text, Mark)]) -> List<Text> {
+  marks.map(((path, mark)) => "{mark.name} {path}")
 }
 
-// What somebody has to settle about a reservation.
+// What somebody has to settle about a reservation, unless that's a split.
 pub fn warnings(reservation: Reservation) -> List<Text> {
-  claim if reservation.shows_split() { result.has(open_split(reservation)) }
-
   whose = drawing(reservation)
   advice = settle(reservation)
   last_paths = reservation.traces.map(trace => Text(trace.file.path())).join(" and ")
   var found = List<Text>()
   if reservation.is_missing() {
     found.push("{whose} is missing from {last_paths}. If it's elsewhere, use {advice}")
-  } else if reservation.is_split {
-    found.push(open_split(reservation))
-  } else if reservation.is_in_doubt() {
+  } else if reservation.is_in_doubt() and not reservation.is_split {
     found.push(
       "the evidence for {whose} fits {places(reservation)}. Each stays protected until {advice}"
     )
@@ -138,7 +149,7 @@ pub fn splits(open: [Split]) -> List<Text> {
   var lines = List<Text>()
   for marks in open.map(each => each.marks()).sorted_by(marks => marks[0].0[..]) {
     if not lines.is_empty() { lines.push("") }
-    for (path, mark) in marks { lines.push("{mark.name} {path}") }
+    lines.append(marked_names(marks))
   }
 
   lines

@@ -55,6 +55,12 @@ expect_text 'a save has split'
 expect_anns bridge/deck.dwg
 expect_anns tunnel/deck.dwg
 expect_exit 0 ann decide bridge/deck.dwg
+
+# The split outlasts that, until she separates the stale side.
+expect_anns tunnel/deck.dwg
+expect_exit 1 ann check tunnel/deck.dwg
+expect_text "stale, since $(pwd -P)/bridge/deck.dwg has changed"
+expect_exit 0 ann separate tunnel/deck.dwg
 expect_exit 0 bob check tunnel/deck.dwg
 
 # A save through the symbolic link puts a file in its place.
@@ -62,6 +68,7 @@ save tunnel/current.dwg
 expect_anns tunnel/current.dwg
 expect_text 'a save has split'
 expect_exit 0 ann decide bridge/deck.dwg
+expect_exit 0 ann separate tunnel/current.dwg
 
 # The folder is renamed and the drawing saved, with no run in between.
 mkdir bridge/draft
