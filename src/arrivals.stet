@@ -1,11 +1,14 @@
 // The names that have appeared since the last run, which are where a lost name may have gone.
 import ./catalog { Catalog, entry }
-import ./files { File, Inode, Name, Time }
+import ./files { File, Identity, Inode, Name, Time }
 import ./moves { Departures }
 import ./places { Place }
+import ./split { Member }
 
 pub type Arrivals {
   pub readonly catalog: read Catalog,
+  last_run: LastRun,
+  known_times: Set<Time>,  // those of the files in `by_stamp` that the last run saw a file with
   by_inode: Map<Inode, List<Place>>,  // each file's new names
   // The names of the files that are new or have been written to. Each list is sorted by its paths
   // spelled backward, so that those which end alike are together.
@@ -23,14 +26,12 @@ fn stamp(file: File, name: Name) -> Stamp {
 data Written { backward: List<u8>, place: Place }
 
 pub fn Arrivals.new(catalog: Catalog, listing: [File]) -> Arrivals {
-  var listed_at = Map<Inode, Size>()
-  for at, file in listing { listed_at[file.identity.inode] = at }
+  var last_run = LastRun { listing, positions: Map() }
+  for at, file in listing { last_run.positions[file.identity.inode] = at }
 
   var by_inode = Map<Inode, List<Place>>(), written = List<Place>()
   for at, file in catalog.files {
-    if listed_at.get(file.identity.inode) is some(listed)
-        and listing[listed].identity.matches(file.identity) {
-      earlier = listing[listed]
+    if last_run.find(file.identity) is some(earlier) {
       if earlier.names != file.names {
         by_inode[file.identity.inode] = new_places(at, file, earlier.names)
       }
@@ -44,8 +45,27 @@ pub fn Arrivals.new(catalog: Catalog, listing: [File]) -> Arrivals {
   }
 
   times = Set.of(written.filter_map(place => catalog.files[place.at].modified))
-  departures = Departures(listing, catalog, times)
-  Arrivals { catalog, by_inode, by_stamp: by_stamp(written, catalog), departures }
+  Arrivals {
+    catalog,
+    last_run,
+    known_times: Set.of(listing.filter_map(file => file.modified).filter(time => times.has(time))),
+    by_inode,
+    by_stamp: by_stamp(written, catalog),
+    departures: Departures(listing, catalog, times),
+  }
+}
+
+type LastRun { listing: [File], positions: Map<Inode, Size> }
+
+fn LastRun.find(self, identity: Identity) -> read File? {
+  at = try @positions.get(identity.inode)
+  if @listing[at].identity.matches(identity) { @listing[at] } else { none }
+}
+
+// Whether the last run saw this file, or another that an arrival with its time may have come of.
+pub fn Arrivals.have_a_source(self, file: File) -> Bool {
+  @last_run.find(file.identity) is not none
+    or (file.modified is some(time) and @known_times.has(time))
 }
 
 fn by_stamp(take places: List<Place>, catalog: Catalog) -> Map<Stamp, List<Written>> {
@@ -67,9 +87,10 @@ fn new_places(at: Size, file: File, earlier: [Name]) -> List<Place> {
     .map(name => Place { at, name })
 }
 
-// The new name of `file` that `lost` is likeliest to have become. The split's other names are at
-// the `taken` paths.
-pub fn Arrivals.rename_of(self, lost: Name, file: File, taken: Set<Text>) -> Place? {
+// The new name of its file that a lost one is likeliest to have become. The split's other names are
+// at the `taken` paths.
+pub fn Arrivals.rename_of(self, member: Member, taken: Set<Text>) -> Place? {
+  Member { name: lost, file, .. } = member
   listed = try @by_inode.get(file.identity.inode)
   best = try listed.min_by(
     place => (
@@ -84,24 +105,30 @@ pub fn Arrivals.rename_of(self, lost: Name, file: File, taken: Set<Text>) -> Pla
   if is_same_file and best.name.is_symlink == lost.is_symlink { best } else { none }
 }
 
-// Where `name` of `file` is likeliest to be moving to on another disk, or to have moved. Of the
+// Where the name is likeliest to be moving to on another disk, or to have moved. Of the
 // files with its size and time, that's the one whose path ends most like it. `known` is the best
 // that earlier runs found.
-pub fn Arrivals.move_of(self, name: Name, file: File, known: Place?, taken: Set<Text>) -> Place? {
+pub fn Arrivals.move_of(
+  self,
+  member: Member,
+  known: Place?,
+  is_spare: fn(Place) -> Bool,
+) -> Place? {
+  Member { name, file, .. } = member
   var candidates = List<Place>()
   if @by_stamp.get(stamp(file, name)) is some(listed) {
     backward = name.path.bytes.reversed()
     middle = listed.partition_point(each => each.backward < backward)
-    if listed[..middle].last_where(each => @is_spare(each.place, file, taken)) is some(below) {
+    if listed[..middle].last_where(each => is_spare(each.place)) is some(below) {
       candidates.push(below.place)
     }
 
-    if listed[middle..].first_where(each => @is_spare(each.place, file, taken)) is some(above) {
+    if listed[middle..].first_where(each => is_spare(each.place)) is some(above) {
       candidates.push(above.place)
     }
   }
 
-  if known is some(place) and @is_spare(place, file, taken) { candidates.push(place) }
+  if known is some(place) and is_spare(place) { candidates.push(place) }
   candidates.retain(place => {
     other = @catalog.files[place.at]
     not other.differs_from(file)
@@ -109,10 +136,6 @@ pub fn Arrivals.move_of(self, name: Name, file: File, known: Place?, taken: Set<
   })
 
   candidates.min_by(place => -shared_end(place.name.path, name.path))
-}
-
-fn Arrivals.is_spare(self, place: Place, file: File, taken: Set<Text>) -> Bool {
-  @catalog.files[place.at].identity != file.identity and not taken.has(place.name.path)
 }
 
 // How many bytes two paths have in common at their ends.

@@ -5,15 +5,18 @@ import ./files { File, Identity }
 import ./members { follow_names }
 import ./split { Member, Split }
 
-// Returns the splits that are open now, and those that are pending: linked names of which one is
-// watched, since a save may be under way. `listing` is what the last run found.
+// Linked names that have left the `awaited` paths, so a save may be under way there.
+pub data Pending { linked: Split, awaited: Set<Text> }
+
+// Returns the splits that are open now, and those that are pending. `listing` is what the last run
+// found.
 pub fn follow(
   open: [Split],
-  pending: [Split],
+  pending: [Pending],
   catalog: Catalog,
   listing: [File],
   now: Moment,
-) -> (List<Split>, List<Split>) {
+) -> (List<Split>, List<Pending>) {
   var disturbed = List<Size>()
   for at, file in listing {
     if is_disturbed(file, catalog) { disturbed.push(at) }
@@ -24,32 +27,39 @@ pub fn follow(
   arrivals = Arrivals(catalog, listing)
   var found = Findings {}
   for split in open { found.keep(split, follow_names(split, arrivals, now)) }
-  for linked in pending {
-    later = follow_names(linked, arrivals, now)
-    if has_a_name_returned(linked, later) { found.join(linked, later) }
-    found.watch(later)
+  for each in pending {
+    later = follow_names(each.linked, arrivals, now)
+    if each.has_returned(later) {
+      found.join(each.linked, later)
+      found.watch(later, vacant_paths(later))
+    } else {
+      found.watch(later, vacant_paths(later).intersection(each.awaited))
+    }
   }
 
   for at in disturbed {
     for linked in linked_names(listing[at], catalog) {
       later = follow_names(linked, arrivals, now)
       found.join(linked, later)
-      found.watch(later)
+      found.watch(later, vacant_paths(later))
     }
   }
 
   (found.open.map(without_dropouts).filter(split => not split.is_whole()), found.pending)
 }
 
-// What a run has found so far. `by_side` finds an open split by a file that the last run saw.
+// What a run has found so far. An open split is found by a side that the last run saw, or else by
+// one of its paths, since a name that's in the middle of a save may have seemed to move.
 type Findings {
   open: List<Split> = [],
-  pending: List<Split> = [],
+  pending: List<Pending> = [],
   by_side: Map<Identity, Size> = Map(),
+  by_path: Map<Text, Size> = Map(),
 }
 
 fn Findings.keep(edit self, earlier: Split, take later: Split) {
   for member in earlier.members { @by_side[member.file.identity] = @open.size }
+  for member in later.members { @by_path[member.name.path] = @open.size }
   @open.push(later)
 }
 
@@ -64,16 +74,21 @@ fn Findings.join(edit self, earlier: Split, later: Split) {
   }
 
   at = earlier.members.filter_map(member => @by_side.get(member.file.identity)).first()
+    else members.filter_map(member => @by_path.get(member.name.path)).first()
     else return @keep(earlier, Split { ..later, members })
   known = Set.of(@open[at].members.map(member => member.name.path))
   @open[at].members.extend(members.filter(member => not known.has(member.name.path)))
 }
 
-fn Findings.watch(edit self, linked: Split) {
-  if linked.members.all(member => member.vacancies.is_empty()) { return }
+fn Findings.watch(edit self, linked: Split, take awaited: Set<Text>) {
+  if awaited.is_empty() { return }
   var kept = without_dropouts(linked)
   if kept.is_whole() { kept.whole_time = kept.members[0].file.modified }
-  @pending.push(kept)
+  @pending.push(Pending { linked: kept, awaited })
+}
+
+fn vacant_paths(split: Split) -> Set<Text> {
+  Set.of(split.members.flat_map(member => member.vacancies.map(vacancy => vacancy.name.path)))
 }
 
 fn without_dropouts(split: Split) -> Split {
@@ -105,11 +120,16 @@ fn has_come_apart(linked: Split) -> Bool {
 }
 
 // Nothing else that happens to pending names counts, since the listing shows any other save.
-fn has_a_name_returned(earlier: Split, later: Split) -> Bool {
+fn Pending.has_returned(self, later: Split) -> Bool {
   for at, member in later.members {
-    Member { is_gone: was_gone, vacancies, .. } = earlier.members[at]
-    is_back = vacancies.any(vacancy => member.name.is_same_place(vacancy.name))
-    if not member.is_gone and (was_gone or is_back) { return true }
+    earlier = @linked.members[at]
+    is_back = earlier.vacancies.any(vacancy => {
+      @awaited.has(vacancy.name.path)
+        and (member.name.is_same_place(vacancy.name)
+          or (earlier.is_gone and earlier.name == vacancy.name))
+    })
+
+    if is_back and not member.is_gone { return true }
   }
 
   false

@@ -1341,6 +1341,20 @@ test "a side that's removed isn't taken to have become another drawing with its 
   })
 }
 
+test "a copy with a side's name and time stands in for it once it's removed, but not during a save"
+    with scenarios {
+  with_shared_deck(() => {
+    revise(bridge)
+    _ = status()
+    copy_with_time(tunnel, road)
+    expect splits() == two_lines
+    remove(tunnel)
+    expect splits() == ["ahead {bridge}", "stale {road}"]
+    revise(tunnel)
+    expect splits() == ["diverged {bridge}", "diverged {tunnel}"]
+  })
+}
+
 test "files with one name, size and time are told apart by their folders when they move"
     with scenarios {
   with_shared_deck(() => {

@@ -42,9 +42,7 @@ fn Site.follow(edit self, member: Member) -> Member {
 
   var vacancies = @recent(member.vacancies)
   if not member.is_gone { vacancies.push(Vacancy { name: member.name, since: @now }) }
-  destination = @arrivals.rename_of(member.name, member.file, @taken)
-    else @arrivals.move_of(member.name, member.file, @twin_of(member), @taken)
-  if destination is some(place) {
+  if @destination(member) is some(place) {
     @taken.add(place.name.path)
     return Member { ..Member(place.name, @file_at(place)), is_saved: member.is_saved, vacancies }
   }
@@ -54,12 +52,20 @@ fn Site.follow(edit self, member: Member) -> Member {
   Member { ..member, file: Member(member.name, side).file, is_gone: true, vacancies }
 }
 
+fn Site.destination(self, member: Member) -> Place? {
+  // A name that had already gone may have been out of sight, unless its side or a copy was there.
+  if member.is_gone and @arrivals.have_a_source(member.file) { return none }
+
+  @arrivals.rename_of(member, @taken) else @move_of(member, member.twin)
+}
+
 fn Site.stay(self, member: Member, place: Place, take vacancies: List<Vacancy>) -> Member {
   file = @file_at(place)
   is_replaced = not place.name.is_symlink and not file.identity.matches(member.file.identity)
-  twin = @arrivals.move_of(place.name, file, @twin_of(member), @taken)?.name
+  found = Member(place.name, file)
+  twin = @move_of(found, member.twin)?.name
   Member {
-    ..Member(place.name, file),
+    ..found,
     is_saved: member.is_saved or is_replaced,
     vacancies,
     twin: if twin?.leaf() == place.name.leaf() { twin } else { none },
@@ -73,7 +79,13 @@ fn Site.find(self, name: Name, earlier: File) -> Place? {
   if is_a_side or @file_at(place).is_twin_of(earlier) { place } else { none }
 }
 
-fn Site.twin_of(self, member: Member) -> Place? { @places.find(try member.twin) }
+// A side can't have moved to another, however alike they are.
+fn Site.move_of(self, member: Member, twin: Name?) -> Place? {
+  known = if twin is some(name) { @places.find(name) } else { none }
+  @arrivals.move_of(member, known, place => {
+    not @sides.has(place.at) and not @taken.has(place.name.path)
+  })
+}
 
 fn Site.file_at(self, place: Place) -> read File { @arrivals.catalog.files[place.at] }
 

@@ -7,7 +7,7 @@ import ./follow {
   watches_lost_names, keeps_every_candidate, keeps_moves_apart, leaves_copies_free,
   leaves_saves_alone, marks_guesses, notices_splits, protects_all_that_fit, protects_where_it_went,
 }
-import ./links
+import ./links { Pending }
 import ./reservation { Person, Reservation, Trace, Vacancy }
 import ./split { Split }
 
@@ -17,7 +17,7 @@ pub type Registry {
   pub readonly listing: List<File> = [],  // every file that the last run saw
   next_number: Int = 1,
   pub readonly splits: List<Split> = [],
-  pending_splits: List<Split> = [],  // linked names that may be in the middle of a save
+  pending_splits: List<Pending> = [],
 }
   // No two reservations have the same number, and no number is given out again. The first of these
   // compares only neighbors, since it's tested whenever the registry is read.
@@ -440,8 +440,9 @@ pub fn Registry.separate(edit self, person: Person, side: Identity, is_forced: B
   @splits = @splits.map(split => split.without(side)).filter(split => not split.is_whole())
 
   // Otherwise a watched name that came back would bring the side back too.
-  @pending_splits =
-    @pending_splits.map(linked => if linked.is_whole() { linked } else { linked.without(side) })
+  for edit pending in @pending_splits {
+    if not pending.linked.is_whole() { pending.linked = pending.linked.without(side) }
+  }
 }
 
 fn Registry.position_to_change(self, person: Person, number: Int, is_forced: Bool) -> Size {
