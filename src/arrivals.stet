@@ -8,7 +8,7 @@ import ./split { Member }
 pub type Arrivals {
   pub readonly catalog: read Catalog,
   last_run: LastRun,
-  known_times: Set<Time>,  // those of the files in `by_stamp` that the last run saw a file with
+  known_times: Set<Time>,  // the times in `by_stamp` that the listing has too
   by_inode: Map<Inode, List<Place>>,  // each file's new names
   // The names of the files that are new or have been written to. Each list is sorted by its paths
   // spelled backward, so that those which end alike are together.
@@ -24,6 +24,8 @@ fn stamp(file: File, name: Name) -> Stamp {
 }
 
 data Written { backward: List<u8>, place: Place }
+
+fn Written.likeness(self, name: Name) -> Int { shared_end(@place.name.path, name.path) }
 
 pub fn Arrivals.new(catalog: Catalog, listing: [File]) -> Arrivals {
   var last_run = LastRun { listing, positions: Map() }
@@ -105,9 +107,9 @@ pub fn Arrivals.rename_of(self, member: Member, taken: Set<Text>) -> Place? {
   if is_same_file and best.name.is_symlink == lost.is_symlink { best } else { none }
 }
 
-// Where the name is likeliest to be moving to on another disk, or to have moved. Of the
-// files with its size and time, that's the one whose path ends most like it. `known` is the best
-// that earlier runs found.
+// Where the name is likeliest to be moving to on another disk, or to have moved. Of the files with
+// its size and time, that's the one whose path ends most like it. `known` is the best that earlier
+// runs found.
 pub fn Arrivals.move_of(
   self,
   member: Member,
@@ -116,16 +118,9 @@ pub fn Arrivals.move_of(
 ) -> Place? {
   Member { name, file, .. } = member
   var candidates = List<Place>()
-  if @by_stamp.get(stamp(file, name)) is some(listed) {
-    backward = name.path.bytes.reversed()
-    middle = listed.partition_point(each => each.backward < backward)
-    if listed[..middle].last_where(each => is_spare(each.place)) is some(below) {
-      candidates.push(below.place)
-    }
-
-    if listed[middle..].first_where(each => is_spare(each.place)) is some(above) {
-      candidates.push(above.place)
-    }
+  if @by_stamp.get(stamp(file, name)) is some(listed)
+      and closest(listed, name, is_spare) is some(place) {
+    candidates.push(place)
   }
 
   if known is some(place) and is_spare(place) { candidates.push(place) }
@@ -136,6 +131,22 @@ pub fn Arrivals.move_of(
   })
 
   candidates.min_by(place => -shared_end(place.name.path, name.path))
+}
+
+// Searches outward from where the name would be in the list, so the closest come first.
+fn closest(listed: [Written], name: Name, is_spare: fn(Place) -> Bool) -> Place? {
+  backward = name.path.bytes.reversed()
+  var above = listed.partition_point(each => each.backward < backward)
+  var below = above - 1
+  while below >= 0 or above < listed.size {
+    is_below = above == listed.size
+      or (below >= 0 and listed[below].likeness(name) >= listed[above].likeness(name))
+    at = if is_below { below } else { above }
+    if is_spare(listed[at].place) { return listed[at].place }
+    if is_below { below -= 1 } else { above += 1 }
+  }
+
+  none
 }
 
 // How many bytes two paths have in common at their ends.
