@@ -8,7 +8,7 @@ import ./split { Member }
 pub type Arrivals {
   pub readonly catalog: read Catalog,
   last_run: LastRun,
-  known_times: Set<Time>,  // the times in `by_stamp` that the listing has too
+  known_times: Set<Time>,             // the times in `by_stamp` that the listing has too
   by_inode: Map<Inode, List<Place>>,  // each file's new names
   // The names of the files that are new or have been written to. Each list is sorted by its paths
   // spelled backward, so that those which end alike are together.

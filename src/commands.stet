@@ -91,9 +91,10 @@ fn take_turn(edit registry: Registry, own_folder: Str, person: Person, command: 
   warn_of_folders(survey, command, edit report)
 
   var turn = Turn { person, now, catalog, real_paths: survey.real_paths, report }
-  registry.watch_redirects(redirects(registry, turn.catalog), now)
+  redirected = redirects(registry, turn.catalog)
+  registry.watch_redirects(redirected, now)
   registry.reconcile(turn.catalog, now)
-  registry.follow_splits(turn.catalog, now)
+  registry.follow_splits(turn.catalog, now, redirected)
   turn.perform_and_warn(edit registry, command)
 
   // A save or a new reservation may have brought a size whose files haven't been read yet.
@@ -107,19 +108,25 @@ fn take_turn(edit registry: Registry, own_folder: Str, person: Person, command: 
   turn.report
 }
 
-// A walk can miss a file that's moved meanwhile, or see it twice. So if a reserved drawing seems to
-// have lost or gained a name, it's a second look that counts.
+// A walk can miss a file that's moved meanwhile, or see it twice. So if a reserved drawing or a
+// side seems to have lost or gained a name, it's a second look that counts.
 fn look_carefully(registry: Registry, own_folder: Str, now: Moment) -> (Catalog, Survey) {
   first = look(registry, own_folder, now)
-  has_as_many_names = registry.reservations.all(each => {
-    each.traces.all(trace => {
-      trace.is_missing or follow.remaining_links(trace.file, first.0) == trace.file.paths().size
-    })
+  sides = Set.of(registry.splits.flat_map(split => split.members.map(each => each.file.identity)))
+  is_steady = registry.reservations.all(each => {
+    each.traces.all(trace => trace.is_missing or has_as_many_names(trace.file, first.0))
   })
+    and registry.listing.all(
+      file => not sides.has(file.identity) or has_as_many_names(file, first.0)
+    )
 
-  if has_as_many_names { return first }
+  if is_steady { return first }
   _ = take first  // Otherwise both would be in memory at once.
   look(registry, own_folder, now)
+}
+
+fn has_as_many_names(earlier: File, catalog: Catalog) -> Bool {
+  follow.remaining_links(earlier, catalog) == earlier.paths().size
 }
 
 // Surveys the folders, and moves the survey's files into a catalog.
@@ -130,10 +137,11 @@ fn look(registry: Registry, own_folder: Str, now: Moment) -> (Catalog, Survey) {
   (catalog, survey)
 }
 
-// The paths that reservations know which now lead to a file by way of a linked folder, and the path
-// that the survey has for each.
+// The paths that reservations or splits know which now lead to a file by way of a linked folder,
+// and the path that the survey has for each.
 fn redirects(registry: Registry, catalog: Catalog) -> Map<Text, Text> {
   names = registry.reservations.flat_map(each => each.names())
+    + registry.splits.flat_map(split => split.members.map(member => member.name))
   var found = scan.redirects(names.filter(name => not catalog.has_path(name.path)))
   found.retain((_, path) => catalog.has_path(path))
   found

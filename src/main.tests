@@ -169,6 +169,17 @@ test "a registry that an earlier version saved keeps its reservations" with scen
   })
 }
 
+test "a save since an earlier version's last run is a split, though no time was recorded"
+    with scenarios {
+  in_firm(() => {
+    save("/p/a", "deck, longer")
+    rename("/q/other", "/p/b")
+    write_file("/reg/registry", earlier_registry)
+    save("/q/soft", "deck, longer still")
+    expect splits() == ["stale /p/a", "ahead /q/soft"]
+  })
+}
+
 test "a registry that an earlier version saved is guarded after one run" with scenarios {
   in_firm(() => {
     write_file("/reg/registry", earlier_registry)
@@ -1369,6 +1380,32 @@ test "files with one name, size and time are told apart by their folders when th
 
     for path in [bridge, road, tunnel] { remove(path) }
     expect splits() == ["same /vault{bridge}", "same /vault{tunnel}"]
+  })
+}
+
+test "a name leads through a folder that has become a link to a copy" with scenarios {
+  with_shared_deck(() => {
+    revise(bridge)
+    write_file(road, "deck")
+    _ = status()
+    rename("/tunnel", "/away")
+    symlink("/road", "/tunnel")
+    expect splits() == ["diverged {bridge}", "diverged {road}"]
+  })
+}
+
+test "a side that's moved while a run reads the folders isn't lost" with scenarios {
+  with_shared_deck(() => {
+    revise(tunnel)
+    _ = status()
+    (from, to) = each((bridge, road), (tunnel, road))
+    if not interrupt_a_run(() => move(from, to)) { return }
+    expect splits()
+      == if from == bridge {
+        ["stale {road}", "ahead {tunnel}"]
+      } else {
+        ["stale {bridge}", "ahead {road}"]
+      }
   })
 }
 

@@ -162,9 +162,20 @@ pub fn Registry.reconcile(edit self, catalog: Catalog, now: Moment) {
   @reservations = @reservations.map(each => follow(each, scene))
 }
 
-// Brings the splits up to date with the files that are in the folders now.
-pub fn Registry.follow_splits(edit self, catalog: Catalog, now: Moment) {
+// Brings the splits up to date with the files that are in the folders now. `redirects` is as above.
+pub fn Registry.follow_splits(
+  edit self,
+  catalog: Catalog,
+  now: Moment,
+  redirects: Map<Text, Text> = Map(),
+) {
   claim @reservations == old @reservations and @folders == old @folders
+
+  for edit split in @splits {
+    for edit member in split.members {
+      member.name.path = redirects.get(member.name.path) else continue
+    }
+  }
 
   (open, pending) = links.follow(@splits, @pending_splits, catalog, @listing, now)
   @splits = open
