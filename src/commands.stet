@@ -200,21 +200,34 @@ fn Turn.perform_and_warn(edit self, edit registry: Registry, command: Command) {
   }
 
   were_split = registry.reservations.filter(each => each.shows_split())
-  own = registry.reservations.flat_map(each => if each.holder == @person {
-    each.identities()
-  } else {
-    []
-  })
-
+  own = registry.protected_for(@person)
   @perform(edit registry, command)
   @warn_of_reservations(registry, command)
 
   // The files are still separate after a release or a decision, and nobody may have been told yet.
   settled = were_split.filter(each => not registry.reservations.has(each))
   open = registry.reservations.filter(each => each.shows_split() and @should_hear_of(each, command))
-  for notice in notices(open, settled, registry.splits, own + @named, command is :status) {
-    @report.warn(wording.split(notice))
+  files = own + @named
+  chosen = notices(open, settled, registry.splits, files, command is :status)
+  prove every each in (old registry).reservations {
+    if each.shows_split() and (each.holder == old @person or command is :status) {
+      open.has(each) or settled.has(each)
+    }
   }
+
+  prove every each in (old registry).reservations {
+    if each.holder == old @person {
+      every trace in each.traces { files.has(trace.file.identity) }
+    }
+  }
+
+  warn_of_splits(chosen, edit @report)
+}
+
+fn warn_of_splits(chosen: [Notice], edit report: Report) {
+  claim every notice in chosen { report.warns_of(wording.split(notice)) }
+
+  for notice in chosen { report.warn(wording.split(notice)) }
 }
 
 fn Turn.perform(edit self, edit registry: Registry, command: Command) {
@@ -226,6 +239,9 @@ fn Turn.perform(edit self, edit registry: Registry, command: Command) {
       or may_end(command, old @person, before)
       or (may_decide(command, old @person, before) and is_kept(before, registry))
   }
+
+  // Only `separate` touches a split, so one outlasts a release or a decision.
+  claim command is :separate(_, _) or registry.splits == (old registry).splits
 
   // A script that goes by the exit code never starts the editor on a drawing that was refused.
   claim if Turn.standing failed _ or Turn.reserve failed _ { @report.outcome is not :fine }
@@ -431,6 +447,8 @@ fn warn_of_folders(survey: Survey, command: Command, edit report: Report) {
 }
 
 fn Turn.warn_of_reservations(edit self, registry: Registry, command: Command) {
+  claim @person == old @person and @named == old @named
+
   protections = wording.protections(registry)
   for each in registry.reservations {
     if not @should_hear_of(each, command) { continue }

@@ -16,8 +16,10 @@ pub fn notices(
   files: [Identity],
   wants_all: Bool,
 ) -> List<Notice> {
-  claim every each in open + settled {
-    any notice in result { notice.reservation == each }
+  claim every each: Reservation {
+    if open.has(each) or settled.has(each) {
+      any notice in result { notice.reservation == each }
+    }
   }
 
   claim every split in splits {
@@ -29,8 +31,12 @@ pub fn notices(
   sides = Sides(splits)
   var found = List<Notice>(), told = Set<Size>()
   for at, each in open + settled {
-    positions = sides.find(each.identities())
-    told.add_all(positions)
+    invariant every position in told {
+      position < splits.size and any notice in found { notice.splits.has(splits[position]) }
+    }
+
+    positions = sides.find(each.identities()).keys()
+    told.extend(positions)
     found.push(Notice {
       splits: positions.map(position => splits[position]),
       reservation: each,
@@ -40,6 +46,12 @@ pub fn notices(
 
   wanted = sides.find(files)
   for at, split in splits {
+    invariant every position in 0..splits.size {
+      if told.has(position) or (position < at and (wants_all or wanted.has(position))) {
+        any notice in found { notice.splits.has(splits[position]) }
+      }
+    }
+
     if (wants_all or wanted.has(at)) and not told.has(at) { found.push(Notice { splits: [split] }) }
   }
 

@@ -242,6 +242,16 @@ pub fn Registry.obstacle(self, person: Person, identity: Identity) -> Reservatio
   @reservations.first_where(each => each.holder != person and each.protects(identity))
 }
 
+pub fn Registry.protected_for(self, person: Person) -> List<Identity> {
+  claim every each in @reservations {
+    if each.holder == person {
+      every trace in each.traces { result.has(trace.file.identity) }
+    }
+  }
+
+  @reservations.filter(each => each.holder == person).flat_map(each => each.identities())
+}
+
 // Whether the file is reserved for this person and for nobody else.
 pub fn Registry.is_held_by(self, person: Person, identity: Identity) -> Bool {
   claim result
