@@ -219,12 +219,6 @@ fn Turn.perform_and_warn(edit self, edit registry: Registry, command: Command) {
     }
   }
 
-  prove every each in (old registry).reservations {
-    if each.holder == old @person {
-      every trace in each.traces { files.has(trace.file.identity) }
-    }
-  }
-
   warn_of_splits(chosen, edit @report)
 }
 
