@@ -31,7 +31,9 @@ pub type Registry {
   claim every method except [remember] { @listing == old @listing }
 
   // A split is remembered whatever becomes of its reservations.
-  claim every method except [follow_splits, separate] { @splits == old @splits }
+  claim every method except [follow_splits, separate] {
+    @splits == old @splits and @pending_splits == old @pending_splits
+  }
 
   // Only a release ends a reservation, and nothing gives one to somebody else.
   claim every method except [release] {
