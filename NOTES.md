@@ -28,6 +28,7 @@
 - Of several files on one command line, each succeeds or fails by itself. The exit code is the worst. `track` adds all of its folders or none.
 - Any file that takes a linked name counts as a save, even by `mv` or `ln -f`. A symbolic link that's put there doesn't. A split only begins once two of its files are there. Endings are compared exactly, so .DWG isn't .dwg.
 - Links outside the tracked folders get no warning of a split, and no message waits for a holder.
+- A link that the last run had already found removed stays out of a split, unless a file takes its name while that's watched.
 - A new link to a side is refused as that side is, but only becomes one of the split's names when a save parts them.
 - A split's name follows a rename to any ending but .bak, which counts as gone. So does a symbolic link that's pointed at a file which isn't a side.
 - For rules 15 and 16, `decide` can't move a reservation to a side that its holder couldn't reserve. It can always keep a file that it already protects, even a stale one.
@@ -48,7 +49,7 @@
 - A folder that you can't read is taken to be as it was last seen. A tracked folder that's gone is taken to be empty. `status` warns of both. A symbolic link that you can't follow is taken to lead where it did.
 - Any other error in reading a tracked folder, as from a failing disk, stops every command, even `untrack`.
 - Where a time of birth can't be read, a new file that reuses a reserved drawing's inode is protected too.
-- `status` gives every warning. Other commands warn of your own reservations and those of the files that you name, and `reserve` also of everyone's missing drawings.
+- `status` gives every warning. Other commands warn of your own reservations and those of the files that you name, with their splits, and `reserve` also of everyone's missing drawings.
 - A command whose output can't be written has still taken effect, and still gives its warnings. It exits with 2, or with 141 for a closed pipe.
 - A registry that's missing or damaged is an error, and is never taken to be empty. Only `track` starts a new one, with its folder's group, and its read and write permissions.
 - An account that isn't in /etc/passwd goes by `uid:NUMBER`.

@@ -23,8 +23,10 @@ DIBS_USER=bob dibs reserve bridge/copy.dwg   # granted: it's a copy
 
 sed -i s/deck/wider/ bridge/deck.dwg         # a save that replaces the file
 dibs status                                  # warns of the split, and protects both halves
-dibs decide bridge/deck.dwg                  # frees tunnel/deck.dwg
+dibs decide bridge/deck.dwg                  # keeps just that half
 dibs release bridge/deck.dwg
+dibs reserve tunnel/deck.dwg                 # refused: it's stale
+ln -f bridge/deck.dwg tunnel/deck.dwg        # ends the split
 ```
 
 | Command | What it does |
@@ -32,13 +34,15 @@ dibs release bridge/deck.dwg
 | `track FOLDER...` | Adds project folders. The first use starts the registry. |
 | `untrack FOLDER` | Drops a folder that has no reserved drawing. |
 | `reserve FILE...` | Reserves drawings, by any of their paths in the tracked folders. |
-| `check FILE...` | Exits with 0 if each is yours or free. It suits a script that starts the editor. |
+| `check FILE...` | Exits with 0 if each is yours or free, and isn't stale. It suits a script that starts the editor. |
 | `status` | Shows who holds what, with each drawing's names, latest change and copies. |
 | `decide FILE [-n NUMBER]` | Says which file a reservation is for, and frees the others. |
 | `release FILE...`, `release -n NUMBER` | Ends reservations. |
+| `splits` | Lists the linked names that saves have split, each with its mark. |
+| `separate FILE` | Takes a side out of its split, as a drawing of its own. It changes no reservation. |
 
-`release` and `decide` take `--force`, to act on someone else's reservation. The exit code is 0 for
-success, 1 for a refusal and 2 for any other trouble. Warnings go to standard error.
+`release`, `decide` and `separate` take `--force`, to act on what's protected for someone else. The exit
+code is 0 for success, 1 for a refusal and 2 for any other trouble. Warnings go to standard error.
 
 `DIBS_REGISTRY` names a folder that every drafter can write, such as one of their group's with mode
 2770. It will list every file name in the tracked folders. You go by your account's name, unless
@@ -119,6 +123,52 @@ The first run after a move to another disk makes that comparison too, and later 
 before. If all the drawings have one name, it takes 2 seconds for 100 reserved among 30,000, and two
 minutes for 2,000 among 200,000.
 
+## Splits
+
+A split begins when a save makes separate files of names that the last run saw linked, by hard or
+symbolic links, whether or not they're reserved. Only names with the same ending count, and never a
+.bak. The files that those names lead to are its sides, and a side that splits again adds to it. It
+outlasts `release` and `decide`, and ends when its names lead to one file: link them again, as by
+`ln -f`, or `separate` a side.
+
+A side has changed if its time differs from the drawing's when a run last saw it whole.
+
+| Mark | This side | Another side |
+|-|-|-|
+| ahead | changed | none changed |
+| diverged | changed | changed |
+| stale | unchanged | changed |
+| same | unchanged | none changed |
+
+While a reservation protects any side, nobody else can check or reserve a side that isn't already
+theirs. A stale side is refused even to its holder. `status` warns of every split, and other commands of
+those with a side that you name or have reserved.
+
+A name stays through saves. It follows a rename of its file or folder, or a move to another disk that
+keeps the time, unless a file takes the old name during its minute's watch. One that's simply gone
+counts as last seen for that minute, and then drops out. So a run in the middle of a save does no harm.
+
+Splits go by names and times, and never read a drawing. That has limits:
+- A `touch`, or a save with no edits, is a change. So a stale side that's saved becomes diverged and can
+  be reserved, though it still lacks the other's work. An edit that puts the old time back isn't seen.
+- Any other time is a change, even an earlier one. An old version that's restored over a side is ahead.
+- A change in place after the last run that saw the drawing whole counts for every side.
+- Copying one side over another doesn't end the split. They're diverged until they're linked again.
+- Any file that takes a name is taken for its save, even a different drawing. Use `separate` for that.
+- A name drops out if it's renamed and saved between two runs, moved by a copy with a new time, or out
+  of the tracked folders for over a minute. So it does if it's removed after a run has seen a new link
+  to its side. The file is then a drawing of its own, and isn't stale.
+- A file with a side's size and time is taken for its move if it arrives as the name goes, or arrived
+  during the split with the same last part of its path. That may be a `cp -p` copy, or even another
+  drawing. Of several, it takes the one whose path ends most like the old one.
+- No split is seen if the link was made since the last run, or is outside the tracked folders. One that
+  happened before an earlier version's last run is only known to its reservation, if it has one.
+
+With 100,000 drawings of two links each, a run takes about 0.7 seconds and 160 MB, and 5,000 open splits
+add 0.1 seconds and 20 MB. If all those drawings are moved to another disk, runs take about a second and
+500 MB while the old names are watched. Renaming each of one drawing's 10,000 links makes the next run
+take 5 seconds.
+
 ## What's proved, and what's tested
 
 The proofs start from the list of files that a survey of the folders gives, and from the identity that
@@ -150,19 +200,27 @@ These are proved of comparing the registry with the folders:
 
 These are proved of the commands:
 - A file is never held by two people. `reserve` succeeds exactly when the survey saw the file under
-  that path and it's protected for nobody else, and then you hold it.
+  that path, it's protected for nobody else and no split bars it, and then you hold it.
 - `check` calls a file yours exactly when it's protected for you alone, and free exactly when the survey
-  saw it and it's protected for nobody. If `check` or `reserve` refuses a file, the command has failed.
+  saw it and it's protected for nobody, unless a split bars it. If `check` or `reserve` refuses a file,
+  the command has failed.
+- A split bars a side that's stale, and one that isn't already yours while any side is protected for
+  someone else. That goes by the sides and times in the registry. Finding them is only tested.
+- Of the commands, only `separate` changes a split. It succeeds exactly when the file is a side, and
+  it's forced or no side is protected for someone else. The file is then in no split, every other side
+  stays in its own unless it's the last, and no reservation has changed.
 - Only `release` ends a reservation, only `decide` settles one, and none ever changes hands. Neither
   touches someone else's without `--force`. Releasing a file ends only reservations that protect it and
   aren't in doubt.
 - Given a reservation's number, its holder can always release it, and then it's gone. They can always
-  decide on one of its files, or on one that's nobody else's, and then it knows no other. No two
-  reservations have the same number, and none is given out again.
+  decide on one of its files, or on one that's nobody else's and that no split bars, and then it
+  knows no other. No two reservations have the same number, and none is given out again.
 - Dropping a tracked folder is refused exactly when that would hide a name of a reserved drawing that
   isn't missing.
-- Once a split is marked, each command of its holder's that runs to its end adds a warning of it to the
-  report, even the one that releases or decides it. So does anyone's `status`.
+- Once a reservation is marked as split, each command of its holder's that runs to its end adds a warning
+  of it to the report, even the one that releases or decides it. So does anyone's `status`.
+- Such a command also warns of each split that it leaves open, if it's `status`, or if you've named or
+  reserved a side.
 
 It's also proved that the checksum's test passes what was saved, and refuses it with any one byte
 changed, and that each wait for the registry's lock has a limit.
@@ -176,7 +234,10 @@ These are only tested:
   during a run doesn't mislead it. A move during each of its two readings still can.
 - That the evidence means what the table above says, so that the real drawing is the one that's
   protected. The model knows the truth, and checks that.
-- That linking the names again ends a split, and which reservation a file's name means to `decide`.
+- When a split begins and ends, where its names go, the marks that are printed, and that it gets just one
+  warning. A second model is told of each step in a random history, and has to give the same splits and
+  refusals, with runs in the middle of saves and moves or without.
+- Which reservation a file's name means to `decide`.
 - The other warnings, all wording, and that the report is printed and gives the exit code.
 - That the registry is saved, that commands take turns and give up after a minute in all, and that it
   survives a kill, a power cut or a failing disk.
