@@ -177,6 +177,10 @@ fn track(edit registry: Registry, folders: [cli.File], edit report: Report) {
 }
 
 fn Turn.perform_and_warn(edit self, edit registry: Registry, command: Command) {
+  claim every before in (old registry).reservations {
+    may_end(command, old @person, before) or is_kept(before, registry)
+  }
+
   // Whatever command I run, I hear of every split of a drawing of mine.
   claim if succeeds {
     every each in (old registry).reservations {
