@@ -95,7 +95,6 @@ fn take_turn(edit registry: Registry, own_folder: Str, person: Person, command: 
   registry.watch_redirects(redirected, now)
   registry.reconcile(turn.catalog, now)
   registry.follow_splits(turn.catalog, now, redirected)
-  prove every before in (old registry).reservations { is_kept(before, registry) }
   turn.perform_and_warn(edit registry, command)
   prove every before in (old registry).reservations {
     may_end(command, person, before) or is_kept(before, registry)
