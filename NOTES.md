@@ -1,9 +1,10 @@
 # Notes
 
 ## Open questions
-- **Can two backups start a split?** Once both sides have been saved, their two deck.bak files are hard links with the same ending, and the next save parts them. The ticket says both that the same ending counts and that deck.bak starts none. So any shared ending counts, or having none, but a .bak name is never in a split. Backups with another ending can still start one of their own.
-- **Should moving one hard link to another disk start a split?** It makes separate files, but it isn't a save, so it starts none. Two people can then reserve the two files with no warning, unless the drawing was reserved at the time.
-- **Should a split outlast `untrack`, or a disk that's unmounted?** A name that's out of the tracked folders counts as gone, so it drops out after a minute. If it comes back later, it's no longer stale.
+- **Should a run in the middle of a save protect a new file nearby?** It finds the drawing's name vacant, and its file under an ignored name. That's also how a drawing looks that was saved and then moved. So by rules 2, 4 and 8, a new file in that folder, or of that name in another, is protected until someone decides. It's the exception to rule 17.
+- **What becomes of a reservation whose own drawing is ignored?** By rule 5 it stays. It's reported as missing, without the name, and has its drawing again after `unignore`.
+- **Does a pattern end a split that's already open?** By rule 14 it doesn't. The names are left out while they're ignored, and rejoin the split after `unignore`, so a mistaken `ignore '*'` frees no stale side.
+- **Does a symbolic link to an ignored name count?** A save of its file couldn't be followed. So it's like a link out of the tracked folders: it can't be reserved, and is never called free.
 
 ## Rules that must always hold
 1. Two paths to the same drawing are never held by different people.
@@ -22,15 +23,18 @@
 14. A split is remembered until its names are linked again, separated or gone, whatever becomes of its reservations.
 15. Nobody gets a new reservation of one side of a split while another is protected for someone else.
 16. A stale side is never granted, or called free or yours.
+17. The ignored backups that my saves leave never put my reservation in doubt. A run in the middle of a save may still draw in another file that the drawing could have become.
+18. A pattern that has never matched a name changes no answer about a drawing.
 
 ## Other rules
 - Reserving a drawing that's already yours succeeds unless it's stale, and changes nothing. Reservations don't expire, and their numbers aren't used again.
 - Of several files on one command line, each succeeds or fails by itself. The exit code is the worst. `track` adds all of its folders or none.
 - Any file that takes a linked name counts as a save, even by `mv` or `ln -f`. A symbolic link that's put there doesn't. A split only begins once two of its files are there. Endings are compared exactly, so .DWG isn't .dwg.
+- A .bak name is never in a split, even without a pattern. Moving one hard link to another disk starts no split. A name that's out of the tracked folders drops out of its split after its minute.
 - Links outside the tracked folders get no warning of a split, and no message waits for a holder.
 - A link that the last run had already found removed stays out of a split, unless a file takes its name while that's watched.
 - A new link to a side is refused as that side is, but only becomes one of the split's names when a save parts them.
-- A split's name follows a rename to any ending but .bak, which counts as gone. So does a symbolic link that's pointed at a file which isn't a side.
+- A split's name follows a rename, unless that's to a .bak or an ignored name, which counts as gone. So does a symbolic link that's pointed at a file which isn't a side.
 - For rules 15 and 16, `decide` can't move a reservation to a side that its holder couldn't reserve. It can always keep a file that it already protects, even a stale one.
 - A reservation also warns of its own split, whatever the endings, and after `separate`, until it's linked again, decided or released. A `release` or `decide` warns of it one last time. With `--force`, that goes to whoever ran the command.
 - A reservation that's in doubt can't be released by a file's name, so that freeing a backup doesn't free the drawing. Use `decide`, or `release -n`.
@@ -43,6 +47,10 @@
 - A name that a drawing has lost is watched until a run finds it still vacant a minute later, since a save may be under way. A file that arrives there sooner is protected too. A name that moves with its folder isn't lost, so its old path isn't watched.
 - A symbolic link that's pointed at another file doesn't take the reservation with it. The folders are walked without following links, so a folder that one leads to has to be tracked itself.
 - A file that brings back a missing drawing's contents is protected, unless a copy was there all along. Empty files are never matched by their contents. For rule 12, a file that's empty or can't be read needs the drawing's size, its time and the last part of its path.
+- A drawing that's renamed to an ignored name has lost a name, and is missing if that was its last. Its copies stay free, since its own file is still there.
+- A backup that has dropped out counts as an earlier version, so it's protected again once it has a name that counts. A file that had only ignored names is new when it gets one.
+- `check`, `reserve` and `decide` say "ignored" even if nothing has the name. `release` and `separate` still go by the file that it leads to. `reserve` doesn't warn of an ignored hard link.
+- Anyone may add or remove a pattern, with no `--force`. Patterns are sorted by their bytes.
 - A tracked folder that's moved, with a symbolic link left in its place, is tracked where it now is. `untrack` takes any path that leads to it.
 - A path outside the tracked folders can't be reserved, and is never called free. `reserve` warns if a drawing has hard links out there.
 - A file that's saved while the folders are being read may be refused with "Try again", and exit code 2.
