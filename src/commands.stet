@@ -5,6 +5,7 @@ import ./catalog { Catalog }
 import ./files { File, Identity, RealPaths }
 import ./follow
 import ./notices { Notice, notices }
+import ./patterns { Pattern }
 import ./registry { Refusal, Registry, is_barred, is_stale, numbers_are_unique }
 import ./report { Outcome, Report }
 import ./reservation { Person, Reservation }
@@ -26,6 +27,8 @@ pub type Command =
   | separate(file: cli.File, Separate)  // take a side out of its split, as a drawing of its own
   | status  // show who holds what
   | splits  // list the linked names that saves have split
+  | ignore(patterns: List<Pattern>)  // pass over the names that match, or list the patterns
+  | unignore(pattern: Text)  // let a pattern's names count again
 
 data Release {
   numbers: List<Int>,  // a reservation to end, by its number
@@ -84,7 +87,7 @@ fn take_turn(edit registry: Registry, own_folder: Str, person: Person, command: 
   claim before Turn.perform(_, _, _) { Registry.follow_splits returned _ }
 
   var report = Report()
-  if command is :track(folders) { track(edit registry, folders, edit report) }
+  choose_names(edit registry, command, edit report)
 
   now = Clock.now()
   (catalog, survey) = look_carefully(registry, own_folder, now)
@@ -161,6 +164,28 @@ spec fn may_decide(command: Command, person: Person, reservation: Reservation) -
 spec fn is_kept(before: Reservation, registry: Registry) -> Bool {
   any after in registry.reservations {
     after.number == before.number and after.holder == before.holder
+  }
+}
+
+// The commands that change what this run's own survey sees.
+fn choose_names(edit registry: Registry, command: Command, edit report: Report) {
+  claim registry.reservations == (old registry).reservations
+
+  match command {
+    :track(folders) => track(edit registry, folders, edit report)
+    :ignore([]) => for line in wording.ignored(registry.patterns) { report.say(line) }
+    :ignore(added) => for pattern in added {
+      registry.ignore(pattern)
+      report.say("ignoring {pattern}")
+    }
+    :unignore(pattern) => {
+      registry.unignore(pattern) catch reason {
+        return report.complain(:refused, "{pattern}: {wording.refusal(reason)}")
+      }
+
+      report.say("no longer ignoring {pattern}")
+    }
+    else => {}
   }
 }
 
@@ -248,7 +273,8 @@ fn Turn.perform(edit self, edit registry: Registry, command: Command) {
   claim if Turn.standing failed _ or Turn.reserve failed _ { @report.outcome is not :fine }
 
   match command {
-    :track(_) | :status => {}  // One comes before the survey, and the other at the very end.
+    :track(_) | :ignore(_) | :unignore(_) => {}  // These come before the survey.
+    :status => {}                                // This comes at the very end.
     :splits => for line in wording.splits(registry.splits) { @report.say(line) }
     :untrack(folder) => @untrack(edit registry, folder)
     :reserve(files) =>

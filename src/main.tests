@@ -124,7 +124,7 @@ test "every command refuses a registry in which a holder's name has changed" wit
     write_file("/reg/registry", damaged)
     for command in [
       "status", "track /q", "untrack /q", "reserve /q/other", "check /p/a", "decide /p/a",
-      "release /p/a", "splits", "separate /p/a",
+      "release /p/a", "splits", "separate /p/a", "ignore", "ignore a", "unignore a",
     ] {
       expect ann(command) == damage_report
       expect saved_registry() == damaged
@@ -1613,6 +1613,34 @@ test "a reserved drawing's split gets one warning, even if its editor keeps a ba
       [warning] = warnings(run_command("DIBS_USER={command}")) else panic("there's just one")
       expect warning.contains("ann's drawing (#1)") and warning.ends_with(deck_marks)
     }
+  })
+}
+
+test "patterns are added for everyone, listed and removed" with scenarios {
+  in_firm(() => {
+    expect cy("ignore") == said("nothing is ignored")
+    expect ann("ignore '*.bak' '*.????.rvt'") == said("ignoring *.bak\nignoring *.????.rvt")
+    expect bob("ignore '*.bak'") == said("ignoring *.bak")
+    for invalid in ["'*.tmp' 'road/*'", "''"] {
+      result = cy("ignore {invalid}")
+      expect result.exit_code == 2 and result.stdout == ""
+    }
+
+    expect cy("ignore") == said("*.????.rvt\n*.bak")
+    expect cy("unignore '*.bak'") == said("no longer ignoring *.bak")
+    for unlisted in ["*.bak", "road/*", ""] {
+      expect cy("unignore '{unlisted}'") == refused("{unlisted}: not ignored")
+    }
+
+    expect cy("ignore -- '-*'") == said("ignoring -*")
+    expect cy("ignore") == said("*.????.rvt\n-*")
+  })
+}
+
+test "a registry that an earlier version saved has no patterns" with scenarios {
+  in_firm(() => {
+    write_file("/reg/registry", earlier_registry)
+    expect cy("ignore") == said("nothing is ignored")
   })
 }
 

@@ -8,6 +8,7 @@ import ./follow {
   leaves_saves_alone, marks_guesses, notices_splits, protects_all_that_fit, protects_where_it_went,
 }
 import ./links { Pending }
+import ./patterns { Pattern, Patterns }
 import ./reservation { Person, Reservation, Trace, Vacancy }
 import ./split { Split }
 
@@ -18,6 +19,7 @@ pub type Registry {
   next_number: Int = 1,
   pub readonly splits: List<Split> = [],
   pending_splits: List<Pending> = [],
+  pub readonly patterns: Patterns = Patterns {},
 }
   // No two reservations have the same number, and no number is given out again. The first of these
   // compares only neighbors, since it's tested whenever the registry is read.
@@ -51,6 +53,7 @@ pub type Refusal =
   | no_such_reservation(number: Int)
   | not_split
   | not_tracked
+  | not_ignored
   | has_reserved(Reservation)
 
 pub fn Registry.new() -> Registry { Registry {} }
@@ -105,6 +108,13 @@ spec fn hides_no_drawing(registry: Registry, folders: [Text], real_paths: RealPa
       }
     }
   }
+}
+
+pub fn Registry.ignore(edit self, pattern: Pattern) { @patterns.all.add(pattern) }
+
+pub fn Registry.unignore(edit self, pattern: Str) {
+  if not @patterns.all.has(pattern) { fail Refusal.not_ignored }
+  _ = @patterns.all.swap_remove(pattern)
 }
 
 // `redirects` says where paths lead now that a folder in them is a symbolic link. A reservation

@@ -2,6 +2,7 @@
 import time
 import ./files { Identity, Inode }
 import ./notices { Notice }
+import ./patterns { Patterns }
 import ./registry { Refusal, Registry }
 import ./reservation { Person, Reservation, Trace }
 import ./split { Mark, Split }
@@ -17,6 +18,7 @@ pub fn refusal(reason: Refusal) -> Text {
     :no_such_reservation(number) => "there's no reservation #{number}"
     :not_split => "not split"
     :not_tracked => "not a tracked folder"
+    :not_ignored => "not ignored"
     :has_reserved(other) => "it has a drawing that's reserved by {holder(other)}"
   }
 }
@@ -153,4 +155,10 @@ pub fn splits(open: [Split]) -> List<Text> {
   }
 
   lines
+}
+
+// What `dibs ignore` prints when it's given no pattern.
+pub fn ignored(patterns: Patterns) -> List<Text> {
+  if patterns.all.is_empty() { return ["nothing is ignored"] }
+  patterns.all.map(pattern => Text(pattern)).sorted()
 }

@@ -1,0 +1,22 @@
+// The patterns that say which names aren't drawings.
+import glob
+
+pub type Pattern = Text
+  where not it.is_empty() and not it.has('/'), "can't be empty or have a slash"
+
+pub data Patterns { all: Set<Pattern> = Set() }
+
+// Whether any of them matches the last part of the path.
+pub fn Patterns.ignores(self, path: Str) -> Bool {
+  leaf = path.cut_last('/').1 else path
+  @all.any(pattern => matches(pattern, leaf))
+}
+
+fn matches(pattern: Str, leaf: Str) -> Bool {
+  // The library would take a backslash for an escape.
+  if pattern.has('\\') {
+    return glob.matches_wildcard(pattern.replace(`\`, `\\`), leaf)
+  }
+
+  glob.matches_wildcard(pattern, leaf)
+}
