@@ -2,10 +2,10 @@
 import cli
 import io
 import ./catalog { Catalog }
-import ./files { File, Identity, RealPaths }
+import ./files { Backup, File, Identity, Inode, RealPaths }
 import ./follow
 import ./notices { Notice, notices }
-import ./patterns { Pattern }
+import ./patterns { Pattern, Patterns }
 import ./registry { Refusal, Registry, is_barred, is_stale, numbers_are_unique }
 import ./report { Outcome, Report }
 import ./reservation { Person, Reservation }
@@ -56,6 +56,7 @@ type Turn {
   now: Moment,
   catalog: Catalog,
   real_paths: RealPaths,
+  backups: Map<Inode, Backup>,
   report: Report,
   named: List<Identity> = [],
 }
@@ -63,6 +64,8 @@ type Turn {
 // Why a file that the command line names can't be acted on.
 table Unusable        | outcome: Outcome | message: Str {
   outside_the_folders | :trouble         | "not in the tracked folders"
+  ignored             | :trouble         | "ignored"
+  leads_to_ignored    | :trouble         | "it leads to a name that's ignored"
   just_changed        | :trouble         | "wasn't seen when the folders were read, as happens during a save. Try again"
   not_reserved        | :refused         | "not reserved"
   in_doubt            | :refused         | "its reservation fits other files too. Decide first, or release it by --number"
@@ -93,7 +96,15 @@ fn take_turn(edit registry: Registry, own_folder: Str, person: Person, command: 
   (catalog, survey) = look_carefully(registry, own_folder, now)
   warn_of_folders(survey, command, edit report)
 
-  var turn = Turn { person, now, catalog, real_paths: survey.real_paths, report }
+  var turn = Turn {
+    person,
+    now,
+    catalog,
+    real_paths: survey.real_paths,
+    backups: survey.backups,
+    report,
+  }
+
   redirected = redirects(registry, turn.catalog)
   registry.watch_redirects(redirected, now)
   registry.reconcile(turn.catalog, now)
@@ -137,7 +148,7 @@ fn has_as_many_names(earlier: File, catalog: Catalog) -> Bool {
 
 // Surveys the folders, and moves the survey's files into a catalog.
 fn look(registry: Registry, own_folder: Str, now: Moment) -> (Catalog, Survey) {
-  var survey = scan.survey(registry.folders, own_folder, registry.listing, now)
+  var survey = scan.survey(registry.folders, own_folder, registry.listing, now, registry.patterns)
   scan.read_contents(edit survey.files, registry.sizes())
   catalog = Catalog(replace(edit survey.files, []))
   (catalog, survey)
@@ -272,17 +283,25 @@ fn Turn.perform(edit self, edit registry: Registry, command: Command) {
   // A script that goes by the exit code never starts the editor on a drawing that was refused.
   claim if Turn.standing failed _ or Turn.reserve failed _ { @report.outcome is not :fine }
 
+  patterns = registry.patterns
   match command {
     :track(_) | :ignore(_) | :unignore(_) => {}  // These come before the survey.
     :status => {}                                // This comes at the very end.
     :splits => for line in wording.splits(registry.splits) { @report.say(line) }
     :untrack(folder) => @untrack(edit registry, folder)
-    :reserve(files) =>
-      @each_target(files, (edit turn, target) => turn.reserve(edit registry, target))
-    :check(files) => @each_target(files, (edit turn, target) => turn.check(registry, target))
+    :reserve(files) => @each_target(
+      files,
+      (edit turn, target) => turn.reserve(edit registry, target),
+      refusing: patterns,
+    )
+    :check(files) =>
+      @each_target(files, (edit turn, target) => turn.check(registry, target), refusing: patterns)
     :release(files, options) => @release_all(edit registry, files, options)
-    :decide(file, options) =>
-      @each_target([file], (edit turn, target) => turn.decide(edit registry, target, options))
+    :decide(file, options) => @each_target(
+      [file],
+      (edit turn, target) => turn.decide(edit registry, target, options),
+      refusing: patterns,
+    )
     :separate(file, options) =>
       @each_target([file], (edit turn, target) => turn.separate(edit registry, target, options))
   }
@@ -311,9 +330,11 @@ fn Turn.each_target(
   edit self,
   files: [cli.File],
   act: fn(edit Turn, Target) fails Refusal | Unusable,
+  refusing: Patterns = Patterns {},
 ) {
   for file in files {
     {
+      if refusing.ignores(file.text()) { fail Unusable.ignored }
       target = scan.locate(file.path())
       @named.push(target.identity)
       act(edit self, target)
@@ -336,6 +357,7 @@ fn Turn.surveyed(self, registry: Registry, target: Target) -> File {
     return file
   }
 
+  if registry.patterns.ignores(target.path) { fail Unusable.leads_to_ignored }
   is_tracked = @real_paths.covers(registry.folders, target.path)
   fail if is_tracked { Unusable.just_changed } else { Unusable.outside_the_folders }
 }
@@ -364,7 +386,8 @@ fn Turn.reserve(edit self, edit registry: Registry, target: Target) {
   number = registry.reserve(@person, file, @now)
   @report.say("reserved {target.path} for {@person} (#{number})")
 
-  unseen = target.links - file.names.count(name => not name.is_symlink)
+  ignored_links = @backups.get(file.identity.inode)?.ignored_links else 0
+  unseen = target.links - ignored_links - file.names.count(name => not name.is_symlink)
   if unseen > 0 {
     @report.warn(
       "{target.path} has {unseen.with_noun("hard link", "hard links")} that the "

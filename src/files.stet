@@ -158,6 +158,9 @@ pub fn File.continues(self, earlier: File) -> Bool {
   @identity.matches(earlier.identity) or earlier.names.any(name => @has_name(name))
 }
 
+// A file that has ignored names, and how many of its hard links they are.
+pub data Backup { identity: Identity, ignored_links: Int = 0 }
+
 // Whether `path` is `folder` or is below it. Both are absolute, with links resolved.
 pub fn is_within(path: Str, folder: Str) -> Bool {
   claim result

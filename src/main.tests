@@ -1644,6 +1644,160 @@ test "a registry that an earlier version saved has no patterns" with scenarios {
   })
 }
 
+const plan = "/road/plan.dwg"
+const plan_backup = "/road/plan.bak"
+
+// The road has two drawings of its own too.
+fn with_road_plans(scene: fn()) {
+  with_shared_deck(() => {
+    write_dated(plan, "the plan", time: 1)
+    write_dated("/road/m.rvt", "the model", time: 2)
+    _ = status()
+    scene()
+  })
+}
+
+fn ignore(pattern: Str) {
+  expect cy("ignore '{pattern}'") == said("ignoring {pattern}")
+}
+
+fn unignore(pattern: Str) {
+  expect cy("unignore '{pattern}'") == said("no longer ignoring {pattern}")
+}
+
+fn save_keeping(path: Str, backup: Str, is_seen_halfway: Bool = false) {
+  move(path, backup)
+  if is_seen_halfway { _ = status() }
+  revise(path)
+}
+
+fn ignored(path: Str) -> CommandResult {
+  CommandResult { exit_code: 2, stderr: "dibs: {path}: ignored\n" }
+}
+
+fn expect_just_saved(path: Str) {
+  expect status() == ["#1 ann", "  {path} (saved by replacement)"]
+  expect ann("status").stderr == ""
+}
+
+test "an ignored backup isn't drawn in, even by a run in the middle of the save" with scenarios {
+  with_road_plans(() => {
+    ignore("*.bak")
+    _ = ann("reserve {plan}")
+    for _ in 0..3 {
+      save_keeping(plan, plan_backup, is_seen_halfway: each(false, true))
+      expect_just_saved(plan)
+    }
+
+    expect bob("reserve {plan}") == refused("{plan}: reserved by ann (#1)")
+    expect ann("release {plan_backup}") == refused("{plan_backup}: not reserved")
+    expect ann("release {plan}") == said("released ann's reservation #1")
+  })
+}
+
+test "a drawing that's moved just before or after such a save stays protected" with scenarios {
+  with_road_plans(() => {
+    ignore("*.bak")
+    _ = ann("reserve {plan}")
+    moved = each("/road/new.dwg", "/road/m.rvt", "/bridge/plan.dwg")
+    if each(false, true) {
+      save_keeping(plan, plan_backup)
+      move(plan, moved)
+    } else {
+      move(plan, moved)
+      save_keeping(moved, "{moved}.bak")
+    }
+
+    expect_anns(moved)
+  })
+}
+
+test "an ignored name can't be checked, reserved or decided on until it counts again"
+    with scenarios {
+  with_road_plans(() => {
+    ignore("*.bak")
+    ignore("*.????.rvt")
+    for at, leaf in ["old.bak", ".bak", "old.BAK", "old.bak.dwg", "m.001.rvt", "x.bak/a.dwg"] {
+      path = "/road/{leaf}"
+      write_file(path, leaf)
+      if at < 2 {
+        for command in ["check", "reserve", "decide", "decide -n 1"] {
+          expect bob("{command} {path}") == ignored(path)
+        }
+      } else {
+        expect bob("check {path}") == said("{path} is free")
+      }
+    }
+
+    expect bob("check /road/none.bak {plan}")
+      == CommandResult { ..ignored("/road/none.bak"), stdout: "{plan} is free\n" }
+    unignore("*.bak")
+    expect bob("reserve /road/old.bak") == said("reserved /road/old.bak for bob (#1)")
+  })
+}
+
+test "a file's other names count as usual" with scenarios {
+  with_road_plans(() => {
+    if each(false, true) { link(plan, plan_backup) } else { symlink(plan, plan_backup) }
+    ignore("*.bak")
+    expect ann("reserve {plan}") == said("reserved {plan} for ann (#1)")
+    expect status() == ["#1 ann", "  {plan}"]
+    for command in ["check", "reserve", "decide"] {
+      expect ann("{command} {plan_backup}") == ignored(plan_backup)
+    }
+
+    revise(plan)
+    expect_just_saved(plan)
+  })
+}
+
+test "a symbolic link to an ignored name is never called free" with scenarios {
+  with_road_plans(() => {
+    ignore("*.bak")
+    _ = ann("reserve {plan}")
+    symlink(plan_backup, road)
+    save_keeping(plan, plan_backup)
+    expect_just_saved(plan)
+    expect bob("{each("check", "reserve")} {road}")
+      == CommandResult { exit_code: 2, stderr: "dibs: {road}: it leads to a name that's ignored\n" }
+  })
+}
+
+test "an ignored backup has no part in its drawing's split" with scenarios {
+  with_shared_deck(() => {
+    ignore("*.bak")
+    _ = ann("reserve {bridge}")
+    save_keeping(bridge, "/bridge/deck.bak", is_seen_halfway: each(false, true))
+    result = cy("status")
+    [warning] = warnings(result) else panic("there's just one")
+    expect warning.starts_with("a save has split")
+    expect not (result.stdout + result.stderr).contains("deck.bak")
+    expect splits() == two_lines
+    expect_anns(tunnel)
+
+    link(bridge, tunnel)
+    expect cy("status").stderr == ""
+    expect ann("release {bridge}") == said("released ann's reservation #1")
+  })
+}
+
+fn save_both_decks_twice() {
+  for path in [bridge, tunnel, bridge, tunnel] {
+    save_keeping(path, "{path}~")
+    _ = status()
+  }
+}
+
+const both_diverged: List<Text> = ["diverged {bridge}", "diverged {tunnel}"]
+
+test "ignored backups start no split of their own" with scenarios {
+  with_shared_deck(() => {
+    ignore("*~")
+    save_both_decks_twice()
+    expect splits() == both_diverged
+  })
+}
+
 // Makes a change just before each file operation of a run in turn. Returns false past the last.
 fn interrupt_a_run(change: fn()) -> Bool {
   operation = each(1..=160)

@@ -5,7 +5,8 @@ import io
 import sha256
 import system
 import unix { FileInfo, Metadata }
-import ./files { Digest, File, Identity, Inode, Name, RealPaths, Time }
+import ./files { Backup, Digest, File, Identity, Inode, Name, RealPaths, Time }
+import ./patterns { Patterns }
 import ./store
 
 // The coarsest tick of a disk's clock, which is FAT's.
@@ -14,6 +15,7 @@ const clock_tick = 2s
 // What one pass over the tracked folders found.
 pub data Survey {
   files: List<File> = [],
+  backups: Map<Inode, Backup> = Map(),  // just those that have other links, or were in the listing
   real_paths: RealPaths = RealPaths {},
   missing_folders: List<Text> = [],   // tracked, but not there
   closed_folders: Set<Text> = Set(),  // there, but this user may not look inside
@@ -24,6 +26,7 @@ type Scanner {
   listing: [File],              // what the last run found
   listed_at: Map<Inode, Size>,  // positions in `listing`
   started: Moment,
+  patterns: read Patterns,
   survey: Survey = Survey {},
   positions: Map<Identity, Size> = Map(),  // positions among the survey's files
   symlinks: List<(Name, Inode)> = [],
@@ -33,12 +36,18 @@ type Scanner {
 type Unchanged { identity: Identity, digest: Digest? }
 
 // Lists every regular file in `folders`, once, with all of its names there. It leaves out the
-// registry, which is in `own_folder`. `listing` is what the last run found.
-pub fn survey(folders: [Text], own_folder: Str, listing: [File], now: Moment) -> Survey {
+// ignored names, and the registry, which is in `own_folder`. `listing` is what the last run found.
+pub fn survey(
+  folders: [Text],
+  own_folder: Str,
+  listing: [File],
+  now: Moment,
+  patterns: Patterns = Patterns {},
+) -> Survey {
   var listed_at = Map<Inode, Size>()
   for position, file in listing { listed_at[file.identity.inode] = position }
 
-  var scanner = Scanner { listing, listed_at, started: now }
+  var scanner = Scanner { listing, listed_at, started: now, patterns }
   tops = scanner.resolve(folders)
 
   // A tracked folder inside another gets a walk of its own, since the way to it may be closed.
@@ -172,6 +181,7 @@ fn Scanner.add(edit self, entry: WalkEntry, take name: Name) {
   metadata = file_trees.metadata_of(entry) else return
   if metadata.kind is :link { return @add_symlink(Name { ..name, is_symlink: true }) }
   if metadata.kind is not :file { return }
+  if @patterns.ignores(name.path) { return @add_backup(entry, metadata) }
 
   is_settled = @started - metadata.changed.moment() > clock_tick
   changed = if is_settled { metadata.changed.to_nanos() } else { none }
@@ -188,6 +198,13 @@ fn Scanner.add(edit self, entry: WalkEntry, take name: Name) {
       nanoseconds: metadata.modified.subsecond_nanos,
     },
   })
+}
+
+fn Scanner.add_backup(edit self, entry: WalkEntry, metadata: Metadata) {
+  if metadata.links == 1 and not @listed_at.has(inode_of(metadata)) { return }
+  identity = identity_of_entry(entry, metadata) else return
+  edit backup = @survey.backups.get_or_insert(identity.inode, Backup { identity })
+  backup.ignored_links += 1
 }
 
 // Returns what the last run learned of a file that hasn't changed since, so it needn't be opened or
@@ -219,9 +236,11 @@ fn Scanner.keep_closed_hard_links(edit self, tops: Set<Text>) {
     if in_sight.get(identity.inode) is some(seen) and seen.matches(identity) { identity = seen }
 
     for name in file.names {
-      if not name.is_symlink and is_out_of_sight(name.path, @survey.closed_folders, tops) {
-        @add_file(File { ..file, identity, names: [name] })
+      if name.is_symlink or not is_out_of_sight(name.path, @survey.closed_folders, tops) {
+        continue
       }
+
+      if not @patterns.ignores(name.path) { @add_file(File { ..file, identity, names: [name] }) }
     }
   }
 }
@@ -237,7 +256,7 @@ fn Scanner.keep_closed_symlinks(edit self, tops: Set<Text>) {
 
   for file in @listing {
     for name in file.names {
-      if not name.is_symlink { continue }
+      if not name.is_symlink or @patterns.ignores(name.path) { continue }
       if @closed_symlinks.has(name.path)
           or is_out_of_sight(name.path, @survey.closed_folders, tops) {
         @symlinks.push((name, inodes.get(file.path()) else file.identity.inode))
@@ -259,6 +278,7 @@ fn is_out_of_sight(path: Str, closed: Set<Text>, tops: Set<Text>) -> Bool {
 }
 
 fn Scanner.add_symlink(edit self, take name: Name) {
+  if @patterns.ignores(name.path) { return }
   target = file_details.metadata(at(name.path), follow: true) catch e {
     match e.reason {
       :denied => @closed_symlinks.add(name.path)

@@ -165,3 +165,13 @@ test "a digest is used again only if the file hadn't just changed, and hasn't si
   io.open_to_write("/p/a").write_at(0, "x")
   expect survey(["/p"], "", before, written + 1h).files[0].digest is none
 }
+
+test "ignored names are left out, even of a folder that's taken to be as it was last seen" {
+  make(["/p/m/a", "/p/m/b.bak", "/p/m/x.bak/c"])
+  file_details.make_hard_link("/p/m/a", "/p/m/hard.bak")
+  file_details.make_symlink("/p/m/a", "/p/m/soft.bak")
+  everything = survey(["/p"], "", [], Clock.now()).files
+  if each(false, true) { file_details.chmod("/p/m", 0) }
+  found = survey(["/p"], "", everything, Clock.now(), Patterns { all: Set.of(["*.bak"]) })
+  expect listing(found) == ["/p/m/a", "/p/m/x.bak/c"]
+}
