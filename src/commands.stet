@@ -107,7 +107,9 @@ fn take_turn(edit registry: Registry, own_folder: Str, person: Person, command: 
 
   redirected = redirects(registry, turn.catalog)
   registry.watch_redirects(redirected, now)
+  registry.pass_over_ignored()
   registry.reconcile(turn.catalog, now)
+  registry.drop_ignored()
   registry.follow_splits(turn.catalog, now, redirected)
   turn.perform_and_warn(edit registry, command)
   prove every before in (old registry).reservations {
@@ -502,7 +504,7 @@ fn Turn.warn_of_reservations(edit self, registry: Registry, command: Command) {
   protections = wording.protections(registry)
   for each in registry.reservations {
     if not @should_hear_of(each, command) { continue }
-    for warning in wording.warnings(each) { @report.warn(warning) }
+    for warning in wording.warnings(each, registry.patterns) { @report.warn(warning) }
     for warning in wording.clashes(each, protections) { @report.warn(warning) }
   }
 }

@@ -1798,6 +1798,88 @@ test "ignored backups start no split of their own" with scenarios {
   })
 }
 
+test "backups that were already drawn in drop out, even missing ones" with scenarios {
+  with_road_plans(() => {
+    _ = ann("reserve /road/m.rvt")
+    for version in 1..=3 {
+      save_keeping("/road/m.rvt", "/road/m.000{version}.rvt")
+      _ = status()
+    }
+
+    remove("/road/m.0001.rvt")
+    if each(true, false) { expect ann("release /road/m.rvt").exit_code == 1 }
+
+    // Either of these would be drawn in if the backups seemed to have vanished.
+    revise(plan)
+    copy_with_time("/road/m.0002.rvt", "/bridge/old.rvt")
+    expect ann("ignore '*.????.rvt'") == said("ignoring *.????.rvt")
+    expect_just_saved("/road/m.rvt")
+    expect ann("release /road/m.rvt") == said("released ann's reservation #1")
+  })
+}
+
+test "a pattern can be added at any point of a save, whatever the last run saw" with scenarios {
+  with_road_plans(() => {
+    _ = ann("reserve {plan}")
+    (backup_is_a_link, added_at) = (each(false, true), each(0..2))
+    for stage in 0..2 {
+      if stage == 1 {
+        revise(plan)
+      } else if backup_is_a_link {
+        link(plan, plan_backup)
+      } else {
+        move(plan, plan_backup)
+      }
+
+      if each(false, true) { _ = status() }
+      if stage == added_at { ignore("*.bak") }
+    }
+
+    expect_just_saved(plan)
+  })
+}
+
+test "ignoring one of a drawing's names draws nothing in" with scenarios {
+  with_road_plans(() => {
+    link(plan, plan_backup)
+    copy_with_time(plan, "/bridge/copy.dwg")
+    _ = ann("reserve {plan}")
+    revise("/road/m.rvt")
+    expect ann("ignore '*.bak'") == said("ignoring *.bak")
+    expect status() == ["#1 ann", "  {plan}", "    separate copy /bridge/copy.dwg"]
+  })
+}
+
+test "a backup that has just been given a name that counts stays protected" with scenarios {
+  with_road_plans(() => {
+    _ = ann("reserve {plan}")
+    save_keeping(plan, plan_backup)
+    _ = status()
+    move(plan_backup, "/road/restored.dwg")
+    ignore("*.bak")
+    expect status().has("  /road/restored.dwg (moved from an ignored name)")
+    expect_anns("/road/restored.dwg")
+  })
+}
+
+test "a reservation whose own drawing is ignored waits for it to count again" with scenarios {
+  with_road_plans(() => {
+    _ = ann("reserve {plan}")
+    ignore("plan.*")
+    expect status() == ["#1 ann", "  an ignored name (missing)"]
+    expect warnings(ann("status")) == [
+      "ann's drawing (#1) is missing, since its name is ignored. Use `dibs unignore PATTERN`, or "
+        + "`dibs release -n 1`",
+    ]
+
+    if each(false, true) { revise(plan) }
+    move_clock(1h)
+    _ = status()
+    unignore("plan.*")
+    expect ann("check {plan}") == said("{plan} is yours")
+  })
+}
+
 // Makes a change just before each file operation of a run in turn. Returns false past the last.
 fn interrupt_a_run(change: fn()) -> Bool {
   operation = each(1..=160)

@@ -1,5 +1,6 @@
 // The patterns that say which names aren't drawings.
 import glob
+import ./files { File }
 
 pub type Pattern = Text
   where not it.is_empty() and not it.has('/'), "can't be empty or have a slash"
@@ -10,6 +11,11 @@ pub data Patterns { all: Set<Pattern> = Set() }
 pub fn Patterns.ignores(self, path: Str) -> Bool {
   leaf = path.cut_last('/').1 else path
   @all.any(pattern => matches(pattern, leaf))
+}
+
+// Whether they leave the file no hard link. A survey doesn't list one for its symbolic links alone.
+pub fn Patterns.hides(self, file: File) -> Bool {
+  @ignores(file.path()) and file.names.all(name => name.is_symlink or @ignores(name.path))
 }
 
 fn matches(pattern: Str, leaf: Str) -> Bool {

@@ -1,5 +1,6 @@
 // The shared registry, and the rules for who may reserve and release what. It uses no ports.
 import bytes { Bytes }
+import ./backups
 import ./catalog { Catalog }
 import ./files { File, Identity, Name, RealPaths }
 import ./follow {
@@ -115,6 +116,19 @@ pub fn Registry.ignore(edit self, pattern: Pattern) { @patterns.all.add(pattern)
 pub fn Registry.unignore(edit self, pattern: Str) {
   if not @patterns.all.has(pattern) { fail Refusal.not_ignored }
   _ = @patterns.all.swap_remove(pattern)
+}
+
+// Readies the reservations for a survey that has no ignored names.
+pub fn Registry.pass_over_ignored(edit self) {
+  @reservations = @reservations.map(each => Reservation {
+    ..each,
+    traces: each.traces.map(trace => backups.pass_over(trace, @patterns)),
+  })
+}
+
+// Frees the files that still have only ignored names after `reconcile`.
+pub fn Registry.drop_ignored(edit self) {
+  @reservations = @reservations.map(each => backups.drop_ignored(each, @patterns))
 }
 
 // `redirects` says where paths lead now that a folder in them is a symbolic link. A reservation

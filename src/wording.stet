@@ -50,12 +50,17 @@ fn marked_names(marks: [(Text, Mark)]) -> List<Text> {
 }
 
 // What somebody has to settle about a reservation, unless that's a split.
-pub fn warnings(reservation: Reservation) -> List<Text> {
+pub fn warnings(reservation: Reservation, patterns: Patterns) -> List<Text> {
   whose = drawing(reservation)
   advice = settle(reservation)
   last_paths = reservation.traces.map(trace => Text(trace.file.path())).join(" and ")
   var found = List<Text>()
-  if reservation.is_missing() {
+  if is_ignored(reservation, patterns) {
+    found.push(
+      "{whose} is missing, since its name is ignored. Use `dibs unignore PATTERN`, or "
+        + "`dibs release -n {reservation.number}`"
+    )
+  } else if reservation.is_missing() {
     found.push("{whose} is missing from {last_paths}. If it's elsewhere, use {advice}")
   } else if reservation.is_in_doubt() and not reservation.is_split {
     found.push(
@@ -64,6 +69,10 @@ pub fn warnings(reservation: Reservation) -> List<Text> {
   }
 
   found
+}
+
+fn is_ignored(reservation: Reservation, patterns: Patterns) -> Bool {
+  reservation.traces.all(trace => patterns.hides(trace.file))
 }
 
 // A file, and a reservation that protects it.
@@ -119,9 +128,14 @@ pub fn status(registry: Registry) -> List<Text> {
   var lines = List<Text>()
   for each in registry.reservations {
     lines.push("#{each.number} {each.holder}, since {time.Timestamp.of(each.since.round_down(1s))}")
+    if is_ignored(each, registry.patterns) {
+      lines.push("  an ignored name (missing)")
+      continue
+    }
+
     protected = Set.of(each.traces.map(trace => trace.file.identity))
     for trace in each.traces {
-      lines.push("  {trace.file.path()}{remark(trace)}")
+      lines.push("  {trace.file.path()}{remark(trace, registry.patterns)}")
       for name in trace.file.names[1..] {
         lines.push("    {if name.is_symlink { "symbolic link" } else { "hard link" }} {name.path}")
       }
@@ -135,9 +149,10 @@ pub fn status(registry: Registry) -> List<Text> {
   lines
 }
 
-fn remark(trace: Trace) -> Text {
+fn remark(trace: Trace, patterns: Patterns) -> Text {
   if trace.is_missing { return " (missing)" }
   match trace.change else return "" {
+    :moved(from) if patterns.ignores(from) => " (moved from an ignored name)"
     :moved(from) => " (moved from {from})"
     :replaced => " (saved by replacement)"
     :appeared => " (appeared when a name vanished)"
