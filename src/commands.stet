@@ -107,7 +107,7 @@ fn take_turn(edit registry: Registry, own_folder: Str, person: Person, command: 
 
   redirected = redirects(registry, turn.catalog)
   registry.watch_redirects(redirected, now)
-  registry.pass_over_ignored()
+  registry.pass_over_ignored(turn.backups)
   registry.reconcile(turn.catalog, now)
   registry.drop_ignored()
   registry.follow_splits(turn.catalog, now, redirected)

@@ -70,6 +70,7 @@ pub data File {
   // Its time of modification, which a move to another disk keeps. It's none if it was last seen by
   // a version of the program that didn't record that.
   modified: Time? = none,
+  links: Int? = none,  // how many hard links it has anywhere, which is none for the same reason
 } where names.size > 0
 
 pub fn File.has_same_contents(self, other: File) -> Bool {
@@ -159,7 +160,17 @@ pub fn File.continues(self, earlier: File) -> Bool {
 }
 
 // A file that has ignored names, and how many of its hard links they are.
-pub data Backup { identity: Identity, ignored_links: Int = 0 }
+pub data Backup { identity: Identity, modified: Time, links: Int, ignored_links: Int = 0 }
+
+// Whether it's the file that was seen as `earlier`, and any name that it has lost was only renamed.
+// Without a time of birth, it takes the other time to tell it from a file that reuses the inode.
+pub fn Backup.accounts_for(self, earlier: File) -> Bool {
+  @identity.matches(earlier.identity)
+    and ((@identity.born is not none and earlier.identity.born is not none)
+      or earlier.modified == @modified)
+    and earlier.links is some(links)
+    and @links >= links
+}
 
 // Whether `path` is `folder` or is below it. Both are absolute, with links resolved.
 pub fn is_within(path: Str, folder: Str) -> Bool {

@@ -314,12 +314,13 @@ fn early_copies(trace: Trace, scene: Scene) -> List<Size> {
     result.has(at) == is_early_copy(trace, file, scene.listing, scene.reservations)
   }
 
-  if trace.is_missing { return [] }
+  if trace.is_missing or trace.is_set_aside { return [] }
   of_its_time = scene.bystanders.get(trace.file.modified) else return []
   of_its_time.filter(at => scene.catalog.files[at].is_twin_of(trace.file))
 }
 
-// Another file's move is left out, unless nothing tells it apart from the drawing.
+// Another file's move is left out, unless nothing tells it apart from the drawing. So is a copy of
+// a drawing that's been set aside.
 fn new_lookalikes(trace: Trace, scene: Scene) -> List<Size> {
   claim every at in result { at < scene.catalog.files.size }
   claim every at, file in scene.catalog.files {
@@ -336,6 +337,7 @@ fn new_lookalikes(trace: Trace, scene: Scene) -> List<Size> {
   suspects.filter(at => {
     file = scene.catalog.files[at]
     not (file.differs_from(trace.file) and scene.departures.explain(file, trace.file.identity))
+      and not (trace.is_set_aside and file.has_same_contents(trace.file))
   })
 }
 

@@ -1880,6 +1880,55 @@ test "a reservation whose own drawing is ignored waits for it to count again" wi
   })
 }
 
+test "a run that finds the drawing under its backup's name leaves its copies free" with scenarios {
+  with_road_plans(() => {
+    ignore("*.bak")
+    _ = ann("reserve {plan}")
+    duplicate = each("/road/copy.dwg", "/bridge/plan.dwg")
+    copy_with_time(plan, duplicate)
+    if each(false, true) { _ = status() }
+    save_keeping(plan, plan_backup, is_seen_halfway: true)
+    expect_just_saved(plan)
+    expect bob("check {duplicate}") == said("{duplicate} is free")
+  })
+}
+
+test "a copy of a reserved drawing that's ignored is free" with scenarios {
+  with_road_plans(() => {
+    _ = ann("reserve {plan}")
+    ignore("plan.*")
+    copy_with_time(plan, "/road/copy.dwg")
+    expect bob("check /road/copy.dwg") == said("/road/copy.dwg is free")
+  })
+}
+
+test "a move to another disk is followed, though it leaves an ignored hard link behind"
+    with scenarios {
+  with_road_plans(() => {
+    link(plan, plan_backup)
+    _ = cy("track /vault")
+    if each(false, true) { ignore("*.bak") }
+    _ = ann("reserve {plan}")
+    copy_with_time(plan, "/vault/new.dwg")
+    if each(false, true) { _ = status() }
+    remove(plan)
+    ignore("*.bak")
+    expect_anns("/vault/new.dwg")
+  })
+}
+
+test "it's also followed if a backup with no time of birth has reused its inode" with scenarios {
+  with_road_plans(() => {
+    _ = cy("track /vault")
+    ignore("*.bak")
+    _ = ann("reserve {plan}")
+    copy_with_time(plan, "/vault/new.dwg")
+    move(plan, "/road/m.bak")
+    write_dated("/road/m.bak", "a backup", time: 3)
+    expect_anns("/vault/new.dwg")
+  })
+}
+
 // Makes a change just before each file operation of a run in turn. Returns false past the last.
 fn interrupt_a_run(change: fn()) -> Bool {
   operation = each(1..=160)

@@ -159,7 +159,7 @@ pub spec fn may_have_become(
 // A file that the last run didn't see counts if it's alike or near. It makes no difference whether
 // some other file had its name before. If the drawing was already missing, only contents count, and
 // only if no copy of it was there. Another file's move doesn't count, unless nothing tells it apart
-// from the drawing.
+// from the drawing. Nor does a copy of a drawing that's been set aside.
 spec fn is_new_lookalike(
   trace: Trace,
   file: File,
@@ -170,6 +170,7 @@ spec fn is_new_lookalike(
   is_unseen(file, listing)
     and not (is_anothers_move(file, trace.file.identity, files, listing)
       and file.differs_from(trace.file))
+    and not (trace.is_set_aside and file.has_same_contents(trace.file))
     and if trace.is_missing {
       file.has_same_contents(trace.file)
         and every earlier in listing { not earlier.has_same_contents(trace.file) }
@@ -198,6 +199,7 @@ spec fn is_early_copy(
   reservations: [Reservation],
 ) -> Bool {
   not trace.is_missing
+    and not trace.is_set_aside
     and not is_unseen(file, listing)
     and not was_reserved(file, reservations)
     and file.is_twin_of(trace.file)
@@ -231,6 +233,7 @@ pub spec fn follows_moves(
 
 spec fn is_finished_move(trace: Trace, file: File, files: [File]) -> Bool {
   not trace.is_missing
+    and not trace.is_set_aside
     and has_fewer_names(trace.file, files)
     and file.has_same_contents(trace.file)
     and file.size == trace.file.size

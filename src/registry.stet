@@ -2,7 +2,7 @@
 import bytes { Bytes }
 import ./backups
 import ./catalog { Catalog }
-import ./files { File, Identity, Name, RealPaths }
+import ./files { Backup, File, Identity, Inode, Name, RealPaths }
 import ./follow {
   Scene, draws_in_nothing_else, follow, follows_moves, forgets_no_file, is_up_to_date,
   watches_lost_names, keeps_every_candidate, keeps_moves_apart, leaves_copies_free,
@@ -119,10 +119,10 @@ pub fn Registry.unignore(edit self, pattern: Str) {
 }
 
 // Readies the reservations for a survey that has no ignored names.
-pub fn Registry.pass_over_ignored(edit self) {
+pub fn Registry.pass_over_ignored(edit self, found: Map<Inode, Backup>) {
   @reservations = @reservations.map(each => Reservation {
     ..each,
-    traces: each.traces.map(trace => backups.pass_over(trace, @patterns)),
+    traces: each.traces.map(trace => backups.pass_over(trace, @patterns, found)),
   })
 }
 

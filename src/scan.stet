@@ -193,17 +193,20 @@ fn Scanner.add(edit self, entry: WalkEntry, take name: Name) {
     size: metadata.size,
     digest: known?.digest,
     changed,
-    modified: Time {
-      seconds: metadata.modified.seconds,
-      nanoseconds: metadata.modified.subsecond_nanos,
-    },
+    modified: time_of(metadata),
+    links: metadata.links,
   })
 }
 
 fn Scanner.add_backup(edit self, entry: WalkEntry, metadata: Metadata) {
   if metadata.links == 1 and not @listed_at.has(inode_of(metadata)) { return }
   identity = identity_of_entry(entry, metadata) else return
-  edit backup = @survey.backups.get_or_insert(identity.inode, Backup { identity })
+  edit backup = @survey.backups.get_or_insert(identity.inode, Backup {
+    identity,
+    modified: time_of(metadata),
+    links: metadata.links,
+  })
+
   backup.ignored_links += 1
 }
 
@@ -329,4 +332,8 @@ fn identity_of(handle: system.OpenFile) -> Identity {
 
 fn inode_of(metadata: Metadata) -> Inode {
   Inode { device: metadata.device, number: metadata.inode }
+}
+
+fn time_of(metadata: Metadata) -> Time {
+  Time { seconds: metadata.modified.seconds, nanoseconds: metadata.modified.subsecond_nanos }
 }
