@@ -3,6 +3,7 @@ import ./arrivals { Arrivals }
 import ./catalog { Catalog }
 import ./files { File, Identity }
 import ./members { follow_names }
+import ./patterns { Patterns }
 import ./split { Member, Split }
 
 // Linked names that have left the `awaited` paths, so a save may be under way there.
@@ -16,6 +17,7 @@ pub fn follow(
   catalog: Catalog,
   listing: [File],
   now: Moment,
+  patterns: Patterns,
 ) -> (List<Split>, List<Pending>) {
   var disturbed = List<Size>()
   for at, file in listing {
@@ -38,7 +40,7 @@ pub fn follow(
   }
 
   for at in disturbed {
-    for linked in linked_names(listing[at], catalog) {
+    for linked in linked_names(listing[at], catalog, patterns) {
       later = follow_names(linked, arrivals, now)
       found.join(linked, later)
       found.watch(later, vacant_paths(later))
@@ -103,10 +105,11 @@ fn is_disturbed(earlier: File, catalog: Catalog) -> Bool {
 }
 
 // The sets of a file's names that a save could split, each as a split that's still whole.
-fn linked_names(file: File, catalog: Catalog) -> List<Split> {
+fn linked_names(file: File, catalog: Catalog, patterns: Patterns) -> List<Split> {
   // An earlier version didn't record times, so the file's time now has to stand in.
   whole_time = file.modified else catalog.find(file.identity)?.modified
-  by_ending = file.names.filter(name => not name.is_backup()).group_by(name => Text(name.ending()))
+  counted = file.names.filter(name => not name.is_backup() and not patterns.ignores(name.path))
+  by_ending = counted.group_by(name => Text(name.ending()))
   by_ending.values()
     .filter(names => names.size > 1)
     .map(names => Split { members: names.map(name => Member(name, file)), whole_time })

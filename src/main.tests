@@ -1929,6 +1929,92 @@ test "it's also followed if a backup with no time of birth has reused its inode"
   })
 }
 
+test "a split of backups is neither listed nor warned of once they're ignored" with scenarios {
+  with_shared_deck(() => {
+    save_both_decks_twice()
+    expect splits().size == 5
+    ignore("*~")
+    expect splits() == both_diverged and warnings(cy("status")).size == 1
+  })
+}
+
+test "a name starts no split in the run that ignores it" with scenarios {
+  with_shared_deck(() => {
+    move(tunnel, "/tunnel/old.dwg")
+    _ = status()
+    move_clock(61s)
+    _ = status()
+    copy_with_time(bridge, road)
+    revise(bridge)
+    ignore("old.*")
+    expect splits() == no_splits
+  })
+}
+
+test "a split outlasts a pattern that's added during a save, or just after it" with scenarios {
+  with_shared_deck(() => {
+    revise(bridge)
+    _ = status()
+    move(bridge, "{bridge}~")
+    _ = status()
+    if each(false, true) {
+      ignore("*~")
+      expect splits() == two_lines
+    }
+
+    revise(bridge)
+    ignore("*~")
+    move_clock(61s)
+    expect splits() == two_lines
+  })
+}
+
+test "a stale side is still stale after a mistaken pattern is removed" with scenarios {
+  with_shared_deck(() => {
+    revise(bridge)
+    _ = status()
+    ignore("*")
+    if each(false, true) { revise(bridge) }
+    move_clock(1h)
+    expect splits() == no_splits
+    unignore("*")
+    expect splits() == two_lines
+    expect answer(bob("reserve {tunnel}")) == stale(tunnel)
+  })
+}
+
+// One split, in which /road/a.dwg and /road/b.dwg have changed and the two decks haven't.
+fn with_three_sides(scene: fn()) {
+  with_shared_deck(() => {
+    for leaf in ["a", "b"] { link(bridge, "/road/{leaf}.dwg") }
+    _ = status()
+    for leaf in ["a", "b"] { revise("/road/{leaf}.dwg") }
+    _ = status()
+    scene()
+  })
+}
+
+test "in whatever order a split's names count again, they make one split" with scenarios {
+  with_three_sides(() => {
+    before = splits()
+    var patterns: List<Text> = ["a.*", "b.*", "deck.*"]
+    for pattern in patterns { ignore(pattern) }
+    while not patterns.is_empty() { unignore(patterns.remove(each(0..patterns.size))) }
+    expect splits() == before
+  })
+}
+
+test "a name that counts again doesn't undo a separation" with scenarios {
+  with_three_sides(() => {
+    ignore("a.*")
+    revise("/road/b.dwg")
+    expect cy("separate /road/b.dwg").exit_code == 0
+    expect splits() == no_splits
+    unignore("a.*")
+    expect splits() == ["stale {bridge}", "ahead /road/a.dwg", "stale {tunnel}"]
+  })
+}
+
 // Makes a change just before each file operation of a run in turn. Returns false past the last.
 fn interrupt_a_run(change: fn()) -> Bool {
   operation = each(1..=160)

@@ -11,6 +11,7 @@ import ./follow {
 import ./links { Pending }
 import ./patterns { Pattern, Patterns }
 import ./reservation { Person, Reservation, Trace, Vacancy }
+import ./shelf { Shelved }
 import ./split { Split }
 
 pub type Registry {
@@ -21,6 +22,7 @@ pub type Registry {
   pub readonly splits: List<Split> = [],
   pending_splits: List<Pending> = [],
   pub readonly patterns: Patterns = Patterns {},
+  shelved_splits: List<Shelved> = [],
 }
   // No two reservations have the same number, and no number is given out again. The first of these
   // compares only neighbors, since it's tested whenever the registry is read.
@@ -35,7 +37,9 @@ pub type Registry {
 
   // A split is remembered whatever becomes of its reservations.
   claim every method except [follow_splits, separate] {
-    @splits == old @splits and @pending_splits == old @pending_splits
+    @splits == old @splits
+      and @pending_splits == old @pending_splits
+      and @shelved_splits == old @shelved_splits
   }
 
   // Only a release ends a reservation, and nothing gives one to somebody else.
@@ -197,15 +201,17 @@ pub fn Registry.follow_splits(
 ) {
   claim @reservations == old @reservations and @folders == old @folders
 
+  shelf.bring_back(edit @splits, edit @shelved_splits, @patterns)
   for edit split in @splits {
     for edit member in split.members {
       member.name.path = redirects.get(member.name.path) else continue
     }
   }
 
-  (open, pending) = links.follow(@splits, @pending_splits, catalog, @listing, now)
+  (open, pending) = links.follow(@splits, @pending_splits, catalog, @listing, now, @patterns)
   @splits = open
   @pending_splits = pending
+  shelf.put_away(edit @splits, edit @shelved_splits, @patterns)
 }
 
 // The sizes of the reserved drawings. Only a file of such a size can have the contents of one.
@@ -484,6 +490,7 @@ pub fn Registry.separate(edit self, person: Person, side: Identity, is_forced: B
 
   if not @splits.any(split => split.has_side(side)) { fail Refusal.not_split }
   if not is_forced and @rival(person, side) is some(other) { fail Refusal.not_yours(other) }
+  shelf.separate(edit @shelved_splits, @splits, side)
   @splits = @splits.map(split => split.without(side)).filter(split => not split.is_whole())
 
   // Otherwise a watched name that came back would bring the side back too.

@@ -14,7 +14,10 @@ pub data Member {
 
 pub fn Member.new(name: Name, file: File) -> Member {
   File { identity, size, digest, modified, .. } = file
-  Member { name, file: File { identity, names: [file.names[0]], size, digest, modified } }
+  Member {
+    name,
+    file: File { identity, names: [file.names[0]], size, digest, modified, links: none },
+  }
 }
 
 // Where to look for it, in order.
