@@ -7,7 +7,13 @@ import ./wording
 
 type Pick = Int where 0 <= it < 6
 type Drafter = ann | bob
-type Editor = replaces | removes_first | keeps_a_backup | keeps_a_named_backup
+
+type Editor =
+  | replaces
+  | removes_first
+  | keeps_a_backup
+  | keeps_a_named_backup
+  | keeps_an_ignored_backup
 
 type Step =
   | save(Pick, Editor, is_seen_halfway: Bool)
@@ -43,8 +49,9 @@ fn Office.new_file(edit self, time: Int) -> Int {
   @times.size - 1
 }
 
+// It leaves out the ignored names, as a survey does.
 fn Office.paths_of(self, file: Int) -> List<Text> {
-  @paths.keys().filter(path => @paths.get(path) == file).sorted()
+  @paths.keys().filter(path => @paths.get(path) == file and not path.ends_with("~")).sorted()
 }
 
 fn Office.seen(self, file: Int) -> File {
@@ -57,7 +64,8 @@ fn Office.seen(self, file: Int) -> File {
 }
 
 fn Office.run(edit self) {
-  found = Set.of(@paths.values()).map(file => @seen(file))
+  counted = @paths.filter_map((path, file) => if path.ends_with("~") { none } else { some(file) })
+  found = Set.of(counted).map(file => @seen(file))
   catalog = Catalog(found)
   @registry.reconcile(catalog, @now)
   @registry.follow_splits(catalog, @now)
@@ -103,6 +111,11 @@ fn Office.save(edit self, pick: Pick, editor: Editor, is_seen_halfway: Bool) {
   if editor is not :replaces { _ = @paths.swap_remove(path) }
   if editor is :keeps_a_backup { @paths[path.replace(".dwg", ".bak")] = earlier }
   if editor is :keeps_a_named_backup { @paths["{path}.v{@steps}"] = earlier }
+  if editor is :keeps_an_ignored_backup {
+    @registry.ignore("*~")
+    @paths["{path}~"] = earlier
+  }
+
   if is_seen_halfway { @run() }
   @put(path, earlier, @new_file(@steps))
 }

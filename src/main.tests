@@ -2015,6 +2015,86 @@ test "a name that counts again doesn't undo a separation" with scenarios {
   })
 }
 
+// What may happen in a day's work on one drawing.
+type Chore = save(Keeping, is_numbered: Bool, is_seen_halfway: Bool) | remove_a_backup | run | wait
+
+type Keeping = by_rename | by_link | by_copy
+type Chores = List<Chore> where it.size <= 6
+
+fn work_on_plan(chores: [Chore], edit backups: List<Text>) {
+  for chore in chores {
+    match chore {
+      :save(keeping, is_numbered, is_seen_halfway) => {
+        backup: Text = if is_numbered { "/road/plan.{backups.size}.bak" } else { plan_backup }
+        backups.push(backup)
+        remove(backup)
+        match keeping {
+          :by_rename => move(plan, backup)
+          :by_link => link(plan, backup)
+          :by_copy => copy_with_time(plan, backup)
+        }
+
+        if is_seen_halfway { _ = status() }
+        revise(plan)
+      }
+      :remove_a_backup => remove(backups.pop() else continue)
+      :run => _ = status()
+      :wait => move_clock(61s)
+    }
+  }
+}
+
+test "however my saves keep backups, before the pattern or after, they leave no doubt" (
+  before: Chores,
+  after: Chores,
+) with scenarios {
+  with_road_plans(() => {
+    var backups = List<Text>()
+    _ = ann("reserve {plan}")
+    for chore in before {
+      // With no pattern, a name's watch ends if the runs on both sides of a minute find it vacant.
+      if chore is :wait { _ = status() }
+      work_on_plan([chore], edit backups)
+    }
+
+    expect ann("ignore '*.bak'") == said("ignoring *.bak")
+    work_on_plan(after, edit backups)
+    expect status().map(line => Text(line.cut_text(" (").0)) == ["#1 ann", "  {plan}"]
+    expect splits() == no_splits
+    expect ann("release {plan}") == said("released ann's reservation #1")
+  })
+}
+
+test "with a pattern, a drawing is followed even if every run comes during a save" with scenarios {
+  with_road_plans(() => {
+    ignore("*.bak")
+    _ = ann("reserve {plan}")
+    for _ in 0..2 {
+      save_keeping(plan, plan_backup, is_seen_halfway: true)
+      move_clock(61s)
+    }
+
+    expect ann("check {plan}") == said("{plan} is yours")
+  })
+}
+
+test "patterns that are changed at once, or as a disk fails, change whole or not at all"
+    with scenarios {
+  in_firm(() => {
+    _ = ann("reserve /q/other")
+    rename("/q/other", "/q/other.bak")
+    save("/q/other", "tunnel, wider")
+    ignore("*~")
+    reads: List<Text> = ["ignore", "DIBS_USER=ann check /q/other"]
+    if each(false, true) {
+      check_all_or_nothing("ignore '*.bak' '*.tmp'", reads: reads)
+    } else {
+      other = each("ignore '*.tmp'", "unignore '*~'", "DIBS_USER=ann decide /q/other.bak")
+      check_concurrent("ignore '*.bak'", other, reads: reads)
+    }
+  })
+}
+
 // Makes a change just before each file operation of a run in turn. Returns false past the last.
 fn interrupt_a_run(change: fn()) -> Bool {
   operation = each(1..=160)
@@ -2263,7 +2343,8 @@ fn expect_answers(visit: Visit, drafter: Drafter) {
   }
 }
 
-fn replay(visits: [Visit]) {
+// The model knows nothing of the `idle_pattern`, which is added and removed by turns.
+fn replay(visits: [Visit], idle_pattern: Str? = none) {
   files: List<(Str, [u8])> = [("/reg/.keep", "")]
   scenarios.run(main, autostart: false, settings: ["DIBS_REGISTRY=/reg"], files: files, () => {
     on_disk(() => {
@@ -2273,12 +2354,16 @@ fn replay(visits: [Visit]) {
 
     expect run_command("track /firm").exit_code == 0
     var layout = Layout {}, now = Moment.epoch()
-    for visit in visits {
+    for at, visit in visits {
       arrange(layout, visit.layout)
       if visit.now > now { move_clock(visit.now - now) }
       layout = visit.layout
       now = visit.now
       expect run_command(visit.command.replace(" /", " /firm/")).exit_code == visit.exit_code
+      if idle_pattern is some(pattern) {
+        expect cy("{if at % 4 == 3 { "unignore" } else { "ignore" }} '{pattern}'").exit_code == 0
+      }
+
       expect splits().join("\n")
         == wording.splits(visit.registry.splits).join("\n").replace(" /", " /firm/")
       for drafter in Drafter.all { expect_answers(visit, drafter) }
@@ -2291,6 +2376,13 @@ type History = List<Round> where it.size <= 8
 test "the whole program answers for every path as the model does" (start: Start, rounds: History)
     with scenarios {
   replay(model.visits(start, rounds))
+}
+
+test "a pattern that has never matched a name changes none of those answers" (
+  start: Start,
+  rounds: History,
+) with scenarios {
+  replay(model.visits(start, rounds), idle_pattern: "p*")  // Only a folder has such a name.
 }
 
 test "the whole program agrees with the model through a busy week" with scenarios {
