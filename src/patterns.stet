@@ -18,7 +18,11 @@ pub fn Patterns.hides(self, file: File) -> Bool {
   @ignores(file.path()) and file.names.all(name => name.is_symlink or @ignores(name.path))
 }
 
-fn matches(pattern: Str, leaf: Str) -> Bool {
+fn matches(pattern: Pattern, leaf: Str) -> Bool {
+  // Each run asks this of every name, and most are ruled out by their last byte.
+  last = pattern[pattern.size - 1]
+  if last is not '*' | '?' and leaf.bytes.last() != last { return false }
+
   // The library would take a backslash for an escape.
   if pattern.has('\\') {
     return glob.matches_wildcard(pattern.replace(`\`, `\\`), leaf)

@@ -186,3 +186,23 @@ until [ -e finished ]; do
 done
 wait
 expect_exit 0 ann check bridge/busy.dwg
+
+# A backup that has dropped out is an earlier version, which takes a time of birth to know again.
+mkdir bridge/ramp
+echo ramp > bridge/ramp/ramp.dwg
+expect_exit 0 ann reserve bridge/ramp/ramp.dwg
+sed -i.old '$a one more line' bridge/ramp/ramp.dwg
+expect_anns bridge/ramp/ramp.dwg.old
+expect_exit 0 bob ignore '*.old'
+expect_exit 0 bob status
+if grep -F ramp.dwg.old out; then exit 1; fi
+expect_exit 0 bob unignore '*.old'
+expect_anns bridge/ramp/ramp.dwg.old
+
+# A byte that isn't UTF-8 is one character, in a name and in a pattern.
+expect_exit 0 bob ignore '?.one' "$(printf '\377*.two')"
+for leaf in 'é.one' "$(printf '\377.one')" "$(printf '\377.two')"; do
+  echo backup > "bridge/ramp/$leaf"
+  expect_exit 2 bob check "bridge/ramp/$leaf"
+  expect_text ': ignored'
+done
