@@ -6,6 +6,8 @@ import ./reservation { Reservation, Trace }
 
 // The survey leaves out the ignored names, and they mustn't seem to have just been lost.
 pub fn pass_over(trace: Trace, patterns: Patterns, backups: Map<Inode, Backup>) -> Trace {
+  claim forgets_only_ignored_names(trace, result, patterns, backups)
+
   if patterns.hides(trace.file) {
     return Trace { ..trace, is_missing: true, is_set_aside: true }
   }
@@ -16,8 +18,28 @@ pub fn pass_over(trace: Trace, patterns: Patterns, backups: Map<Inode, Backup>) 
   Trace { ..trace, file: File { ..trace.file, names }, is_set_aside }
 }
 
+// A file keeps every name that counts. If it has no other, nothing about it changes.
+pub spec fn forgets_only_ignored_names(
+  before: Trace,
+  after: Trace,
+  patterns: Patterns,
+  backups: Map<Inode, Backup>,
+) -> Bool {
+  after.file.identity == before.file.identity
+    and (every name in before.file.names {
+      patterns.ignores(name.path) or after.file.names.has(name)
+    })
+    and (backups.has(before.file.identity.inode)
+      or (any name in before.file.names { patterns.ignores(name.path) })
+      or after == Trace { ..before, is_set_aside: false })
+}
+
 // The ignored files become earlier versions. If it has no other, it keeps them for `unignore`.
 pub fn drop_ignored(before: Reservation, patterns: Patterns) -> Reservation {
+  claim result.number == before.number and result.holder == before.holder
+  claim drops_only_ignored_files(before, result, patterns)
+  claim leaves_no_backup(before, result, patterns)
+
   dropped = before.traces.filter(trace => patterns.hides(trace.file))
   if dropped.is_empty() { return before }
   kept = before.traces.filter(trace => not patterns.hides(trace.file))
@@ -30,5 +52,37 @@ pub fn drop_ignored(before: Reservation, patterns: Patterns) -> Reservation {
     traces: kept.map(trace => Trace { ..trace, is_guess: trace.is_guess and is_in_doubt }),
     is_split: before.is_split and is_in_doubt,
     former: before.former + identities.filter(identity => identity.born is not none),
+  }
+}
+
+spec fn counts(file: File, patterns: Patterns) -> Bool {
+  any name in file.names { not name.is_symlink and not patterns.ignores(name.path) }
+}
+
+// No drawing is freed with the backups, and no reservation is left without a file.
+pub spec fn drops_only_ignored_files(
+  before: Reservation,
+  after: Reservation,
+  patterns: Patterns,
+) -> Bool {
+  (every trace in before.traces {
+    if counts(trace.file, patterns) {
+      any kept in after.traces {
+        kept.file == trace.file and kept.is_missing == trace.is_missing
+      }
+    }
+  })
+    and after.traces.is_empty() == before.traces.is_empty()
+    and after.vacancies == before.vacancies
+    and (not after.is_in_doubt() or after.is_split == before.is_split)
+    and (after == before or any trace in before.traces { not counts(trace.file, patterns) })
+}
+
+// Beside a file that counts, an ignored one is never a candidate.
+pub spec fn leaves_no_backup(before: Reservation, after: Reservation, patterns: Patterns) -> Bool {
+  if any trace in before.traces { counts(trace.file, patterns) } {
+    every kept in after.traces {
+      any name in kept.file.names { not patterns.ignores(name.path) }
+    }
   }
 }

@@ -88,6 +88,7 @@ fn take_turn(edit registry: Registry, own_folder: Str, person: Person, command: 
   claim never uses files except [files.read]
   claim before Turn.perform(_, _, _) { Registry.reconcile returned _ }
   claim before Turn.perform(_, _, _) { Registry.follow_splits returned _ }
+  claim before Turn.perform(_, _, _) { Registry.drop_ignored returned _ }
 
   var report = Report()
   choose_names(edit registry, command, edit report)

@@ -1,6 +1,6 @@
 // The shared registry, and the rules for who may reserve and release what. It uses no ports.
 import bytes { Bytes }
-import ./backups
+import ./backups { drops_only_ignored_files, forgets_only_ignored_names, leaves_no_backup }
 import ./catalog { Catalog }
 import ./files { Backup, File, Identity, Inode, Name, RealPaths }
 import ./follow {
@@ -34,6 +34,9 @@ pub type Registry {
 
   // The listing says which files are new, so it's only replaced at the end of a run.
   claim every method except [remember] { @listing == old @listing }
+
+  // A pattern only comes or goes when someone asks for that.
+  claim every method except [ignore, unignore] { @patterns == old @patterns }
 
   // A split is remembered whatever becomes of its reservations.
   claim every method except [follow_splits, separate] {
@@ -124,6 +127,15 @@ pub fn Registry.unignore(edit self, pattern: Str) {
 
 // Readies the reservations for a survey that has no ignored names.
 pub fn Registry.pass_over_ignored(edit self, found: Map<Inode, Backup>) {
+  claim every at, before in old @reservations {
+    after = @reservations[at]
+    after == Reservation { ..before, traces: after.traces }
+      and after.traces.size == before.traces.size
+      and every i, trace in before.traces {
+        forgets_only_ignored_names(trace, after.traces[i], @patterns, found)
+      }
+  }
+
   @reservations = @reservations.map(each => Reservation {
     ..each,
     traces: each.traces.map(trace => backups.pass_over(trace, @patterns, found)),
@@ -132,6 +144,11 @@ pub fn Registry.pass_over_ignored(edit self, found: Map<Inode, Backup>) {
 
 // Frees the files that still have only ignored names after `reconcile`.
 pub fn Registry.drop_ignored(edit self) {
+  claim every at, before in old @reservations {
+    drops_only_ignored_files(before, @reservations[at], @patterns)
+      and leaves_no_backup(before, @reservations[at], @patterns)
+  }
+
   @reservations = @reservations.map(each => backups.drop_ignored(each, @patterns))
 }
 
