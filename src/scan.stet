@@ -200,7 +200,8 @@ fn Scanner.add(edit self, entry: WalkEntry, take name: Name) {
 
 fn Scanner.add_backup(edit self, entry: WalkEntry, metadata: Metadata) {
   if metadata.links == 1 and not @listed_at.has(inode_of(metadata)) { return }
-  identity = identity_of_entry(entry, metadata) else return
+  known = @unchanged(inode_of(metadata), metadata.changed.to_nanos())
+  identity = known?.identity else identity_of_entry(entry, metadata) else return
   edit backup = @survey.backups.get_or_insert(identity.inode, Backup {
     identity,
     modified: time_of(metadata),
