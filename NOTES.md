@@ -3,7 +3,7 @@
 ## Open questions
 - **Should a run in the middle of a save protect a new file nearby?** It finds the drawing's name vacant, and its file under an ignored name. That's also how a drawing looks that was saved and then moved. So by rules 2, 4 and 8, a new file in that folder, or of that name in another, is protected until someone decides. It's the exception to rule 17.
 - **What becomes of a reservation whose own drawing is ignored?** By rule 5 it stays. It's reported as missing, without the name, and has its drawing again after `unignore`.
-- **Does a pattern end a split that's already open?** By rule 14 it doesn't. The names are left out while they're ignored, and rejoin the split after `unignore`, so a mistaken `ignore '*'` frees no stale side.
+- **Does a pattern end a split that's already open?** By rule 14 it doesn't. The names are left out while they're ignored, and rejoin the split after `unignore`, so a stale side is stale again once a mistaken `ignore '*'` is undone.
 - **Does a symbolic link to an ignored name count?** A save of its file couldn't be followed. So it's like a link out of the tracked folders: it can't be reserved, and is never called free.
 
 ## Rules that must always hold
@@ -47,7 +47,7 @@
 - A name that a drawing has lost is watched until a run finds it still vacant a minute later, since a save may be under way. A file that arrives there sooner is protected too. A name that moves with its folder isn't lost, so its old path isn't watched.
 - A symbolic link that's pointed at another file doesn't take the reservation with it. The folders are walked without following links, so a folder that one leads to has to be tracked itself.
 - A file that brings back a missing drawing's contents is protected, unless a copy was there all along. Empty files are never matched by their contents. For rule 12, a file that's empty or can't be read needs the drawing's size, its time and the last part of its path.
-- A drawing that's renamed to an ignored name has lost a name, and is missing if that was its last. Its copies stay free, since its own file is still there.
+- A drawing that's renamed to an ignored name has lost a name, and is missing if that was its last. The run that finds that leaves its copies free, since its own file is still there.
 - A backup that has dropped out counts as an earlier version, so it's protected again once it has a name that counts. A file that had only ignored names is new when it gets one.
 - `check`, `reserve` and `decide` say "ignored" even if nothing has the name. `release` and `separate` still go by the file that it leads to. `reserve` doesn't warn of an ignored hard link.
 - Anyone may add or remove a pattern, with no `--force`. Patterns are sorted by their bytes.

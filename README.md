@@ -40,6 +40,8 @@ ln -f bridge/deck.dwg tunnel/deck.dwg        # ends the split
 | `release FILE...`, `release -n NUMBER` | Ends reservations. |
 | `splits` | Lists the linked names that saves have split, each with its mark. |
 | `separate FILE` | Takes a side out of its split, as a drawing of its own. It changes no reservation. |
+| `ignore [PATTERN...]` | Passes over the names that match, for everyone. Given no pattern, it lists them. |
+| `unignore PATTERN` | Lets a pattern's names count again. |
 
 `release`, `decide` and `separate` take `--force`, to act on what's protected for someone else. The exit
 code is 0 for success, 1 for a refusal and 2 for any other trouble. Warnings go to standard error.
@@ -161,6 +163,8 @@ Splits go by names and times, and never read a drawing. That has limits:
 - A file with a side's size and time is taken for its move if it arrives as the name goes, or arrived
   during the split with the same last part of its path. That may be a `cp -p` copy, or even another
   drawing. Of several, it takes the one whose path ends most like the old one.
+- Moving one hard link to another disk makes separate files, but isn't a save, so it starts no split.
+  Two people can then reserve the two with no warning, unless the drawing was reserved at the time.
 - No split is seen if the link was made since the last run, or is outside the tracked folders. One that
   happened before an earlier version's last run is only known to its reservation, if it has one.
 
@@ -168,6 +172,38 @@ With 100,000 drawings of two links each, a run takes about 0.7 seconds and 160 M
 add 0.1 seconds and 20 MB. If all those drawings are moved to another disk, runs take about a second and
 500 MB while the old names are watched. Renaming each of one drawing's 10,000 links makes the next run
 take 5 seconds.
+
+## Ignoring backups
+
+```sh
+dibs ignore '*.bak' '*.????.rvt'
+```
+
+A pattern matches a file's whole name, without its folders. `*` stands for any run of characters, even
+none, `?` for one, and anything else for itself. Case counts. Quote a pattern, so that the shell doesn't
+expand it, and put `--` before one that starts with a dash. If any is empty or has a slash, none is added.
+
+From the run that adds the pattern, a name that matches isn't drawn into a reservation, starts no split
+and isn't shown. Backups that were already drawn in drop out. `check`, `reserve` and `decide` say
+"ignored" and exit with 2. A file's other names count as usual, except that a symbolic link to an
+ignored name can't be reserved.
+
+No pattern ends a reservation. One that has only ignored files is reported as missing, and has them
+again after `unignore`. A split's ignored names are left out, and rejoin it then too.
+
+- A run in the middle of a save finds the drawing's name gone, and can't tell that from a save and then
+  a move. So a new file in that folder, or of that name in another, is protected until you `decide`.
+  Copies stay free if the backup is the file that the last run saw.
+- A drawing isn't followed while it's ignored. If it's renamed and saved, or saved with a backup whose
+  name counts, it needs `decide -n` afterward. A file that has dropped out of a reservation is protected
+  again once it counts, unless it's been saved or its time of birth can't be read.
+- A split that's left with one side isn't listed, bars nobody and isn't followed. If that side is renamed
+  before `unignore`, it drops out.
+- After `unignore`, the files that were ignored are new. So a drawing that has just vanished draws in
+  those that are near it.
+
+With 100,000 drawings that each have a .bak copy, ignoring those and nineteen more patterns leaves a run
+at about a second, and halves its memory. Each pattern costs up to 0.03 seconds for 200,000 names.
 
 ## What's proved, and what's tested
 
@@ -191,6 +227,8 @@ These are proved of comparing the registry with the folders:
   its identity or its name goes on counting as reserved, and a lookalike among several candidates doesn't.
   A file with the drawing's time may also be protected if one of the two is empty or can't be read. That
   it then needs the same size and last part of its path is only tested.
+- Those two rules leave out the copies of a drawing that's marked as being under an ignored name.
+  Marking it is only tested.
 - Nothing else is ever drawn in. So while a reservation's files keep as many names, a copy or another
   drawing's save stays free, unless it lands on a name that the reservation knows or watches. Another
   reserved drawing's save is never drawn in just for being near.
@@ -198,17 +236,25 @@ These are proved of comparing the registry with the folders:
   so while it's in doubt. A drawing that had no link isn't marked.
 - The end of a run keeps the files that it's given for the next, and changes nothing else but hashes.
 
+Ignored names are taken out of the reservations just before that comparison and just after it. These
+are proved of those two steps:
+- No file loses a name that counts, and none is freed that has a hard link that counts. No reservation
+  ends, changes hands or is left without a file.
+- Beside a file with a hard link that counts, none stays in a reservation if all its names are ignored.
+- A reservation keeps its files and their names as they were, if none of them has an ignored name.
+
 These are proved of the commands:
 - A file is never held by two people. `reserve` succeeds exactly when the survey saw the file under
   that path, it's protected for nobody else and no split bars it, and then you hold it.
 - `check` calls a file yours exactly when it's protected for you alone, and free exactly when the survey
   saw it and it's protected for nobody, unless a split bars it. If `check` or `reserve` refuses a file,
-  the command has failed.
+  the command has failed. An ignored name is turned away before any of this, which is only tested.
 - A split bars a side that's stale, and one that isn't already yours while any side is protected for
   someone else. That goes by the sides and times in the registry. Finding them is only tested.
-- Of the commands, only `separate` changes a split. It succeeds exactly when the file is a side, and
-  it's forced or no side is protected for someone else. The file is then in no split, every other side
-  stays in its own unless it's the last, and no reservation has changed.
+- Once a run has followed the splits and left out their ignored names, only `separate` changes one. It
+  succeeds exactly when the file is a side, and it's forced or no side is protected for someone else.
+  The file is then in no split, every other side stays in its own unless it's the last, and no
+  reservation has changed.
 - Only `release` ends a reservation, only `decide` settles one, and none ever changes hands. Neither
   touches someone else's without `--force`. Releasing a file ends only reservations that protect it and
   aren't in doubt.
@@ -237,6 +283,8 @@ These are only tested:
 - When a split begins and ends, where its names go, the marks that are printed, and that it gets just one
   warning. A second model is told of each step in a random history, and has to give the same splits and
   refusals, with runs in the middle of saves and moves or without.
+- Which names a pattern matches, and that the survey and the splits leave them out. Random histories
+  check that ignored backups leave no doubt, and that a pattern which matches nothing changes no answer.
 - Which reservation a file's name means to `decide`.
 - The other warnings, all wording, and that the report is printed and gives the exit code.
 - That the registry is saved, that commands take turns and give up after a minute in all, and that it
