@@ -207,66 +207,75 @@ at about a second, and halves its memory. Each pattern costs up to 0.03 seconds 
 
 ## What's proved, and what's tested
 
-The proofs start from the list of files that a survey of the folders gives, and from the identity that
-a path leads to. They hold for any such list, and end at a command's report and the registry in memory.
+The proofs are of one run. They start from a list of the files in the folders, and hold for any such
+list. They end at a command's report and the registry in memory. Contents are compared by hash, so a file
+that's empty or wasn't read never counts as having a drawing's contents.
 
 These are proved of comparing the registry with the folders:
 - Every file that has a reserved drawing's identity, or one of its names, is protected for its holder,
   and is recorded with the names that it has now. So if two do, both are. A symbolic link that's been
   pointed at another file doesn't count.
-- A file only stops being protected when that's handed on to one with its identity or its name, or to a
-  new one with its contents. Even then, if its time of birth can be read, it's protected again when it
-  comes back. A name that's lost is watched, as one of its names, until a run comes a minute or more later.
-- When a drawing has just lost any of its hard links, every new file that has its contents is
-  protected. So is every new file in a vacant link's folder or with its name, unless that has replaced
-  a reserved drawing. A missing drawing draws in a new file with its contents, unless a copy was there.
-  All of that leaves out another file's move that's known to differ from the drawing in contents or time.
-  Such a move is only drawn in by a name or an identity that the reservation knows or watches.
-- When a drawing has just lost a hard link, every file with its contents and its time is protected, even
-  one that the last run saw, unless someone had reserved that. A file that a reservation has followed by
-  its identity or its name goes on counting as reserved, and a lookalike among several candidates doesn't.
-  A file with the drawing's time may also be protected if one of the two is empty or can't be read. That
-  it then needs the same size and last part of its path is only tested.
-- Those two rules leave out the copies of a drawing that's marked as being under an ignored name.
-  Marking it is only tested.
+- A file only stops being protected when the reservation passes to one with its identity or its name,
+  or to a new one with its contents. It's protected again if it comes back, as long as its time of birth
+  can be read.
+- A name that's gone is watched, and still counts, until a run comes a minute or more later.
+- When a drawing is left with fewer hard links, or none, these are protected too:
+  - Every new file with its contents.
+  - Every new file in a vacant link's folder or with its name, unless it has replaced a reserved drawing.
+  - Every file with its contents and its time, even an old one, unless someone had reserved that. A file
+    that's only one of several candidates, and was drawn in as a guess, doesn't count as reserved.
+- That rule goes by the number of links. It says nothing of a drawing that loses one name and gains
+  another, even if the new one is only a backup's that isn't ignored.
+- A missing drawing draws in a new file with its contents, unless a copy was already there.
+- Those rules leave out a new file that looks like another file's move, if it's known to differ from the
+  drawing in contents or time. They also leave out the copies of a drawing whose own file is under an
+  ignored name. Noticing that it's there is only tested.
+- An old file with the drawing's time may also be drawn in if one of the two is empty or can't be read.
+  That it needs the same size and last part of its path is only tested.
 - Nothing else is ever drawn in. So while a reservation's files keep as many names, a copy or another
   drawing's save stays free, unless it lands on a name that the reservation knows or watches. Another
   reserved drawing's save is never drawn in just for being near.
-- When names that a run saw linked now lead to two files, the reservation is marked as split, and stays
-  so while it's in doubt. A drawing that had no link isn't marked.
-- The end of a run keeps the files that it's given for the next, and changes nothing else but hashes.
+- When a save makes two files of a reserved drawing's names that a run saw linked, the reservation is
+  marked as split. It stays so while it fits several files. A drawing that had no link isn't marked.
+- The end of a run records the list of files for the next, and changes no reservation except its hashes.
 
 Ignored names are taken out of the reservations just before that comparison and just after it. These
 are proved of those two steps:
-- No file loses a name that counts, and none is freed that has a hard link that counts. No reservation
-  ends, changes hands or is left without a file.
-- Beside a file with a hard link that counts, none stays in a reservation if all its names are ignored.
-- A reservation keeps its files and their names as they were, if none of them has an ignored name.
+- A file with a hard link that isn't ignored stays protected, with every name that isn't ignored.
+- If a reservation has such a file, it drops every file whose names are all ignored.
+- No reservation ends, changes hands or is left without a file.
+- A reservation that has no ignored name loses no file and no name.
 
-These are proved of the commands:
-- A file is never held by two people. `reserve` succeeds exactly when the survey saw the file under
-  that path, it's protected for nobody else and no split bars it, and then you hold it.
-- `check` calls a file yours exactly when it's protected for you alone, and free exactly when the survey
-  saw it and it's protected for nobody, unless a split bars it. If `check` or `reserve` refuses a file,
-  the command has failed. An ignored name is turned away before any of this, which is only tested.
+These are proved of the rules that the commands apply. Handing a command's files, numbers and options to
+those rules is only tested, and so is turning away an ignored name first.
+- A file is never held by two people. If it's protected for two, neither holds it. Two people can still
+  hold separate files that were once one drawing.
+- `reserve` succeeds exactly when this run saw the file under that path, it's protected for nobody else
+  and no split bars it. You then hold it.
+- Unless a split bars it, `check` calls a file yours exactly when it's protected for you alone, and free
+  exactly when this run saw it and it's protected for nobody. If `check` or `reserve` refuses a file,
+  the command has failed.
 - A split bars a side that's stale, and one that isn't already yours while any side is protected for
-  someone else. That goes by the sides and times in the registry. Finding them is only tested.
+  someone else. That goes by the sides and times in the registry. Finding them, and keeping a split from
+  one run to the next, are only tested.
 - Once a run has followed the splits and left out their ignored names, only `separate` changes one. It
   succeeds exactly when the file is a side, and it's forced or no side is protected for someone else.
   The file is then in no split, every other side stays in its own unless it's the last, and no
   reservation has changed.
-- Only `release` ends a reservation, only `decide` settles one, and none ever changes hands. Neither
-  touches someone else's without `--force`. Releasing a file ends only reservations that protect it and
-  aren't in doubt.
-- Given a reservation's number, its holder can always release it, and then it's gone. They can always
-  decide on one of its files, or on one that's nobody else's and that no split bars, and then it
-  knows no other. No two reservations have the same number, and none is given out again.
+- Only `release` ends a reservation, and none ever changes hands. Releasing a file ends only
+  reservations that protect it and no other file.
+- After the comparison with the folders, only `release` and `decide` change a reservation, and they need
+  `--force` for someone else's. Anyone's `ignore` acts before that, and can free files without `--force`.
+- Given a reservation's number, its holder can always release it, and then it's gone. No two
+  reservations have the same number, and none is given out again.
+- Its holder can decide on any file that this run saw, if the reservation protects it already or they
+  could reserve it. The reservation is then for that file alone.
 - Dropping a tracked folder is refused exactly when that would hide a name of a reserved drawing that
-  isn't missing.
-- Once a reservation is marked as split, each command of its holder's that runs to its end adds a warning
-  of it to the report, even the one that releases or decides it. So does anyone's `status`.
-- Such a command also warns of each split that it leaves open, if it's `status`, or if you've named or
-  reserved a side.
+  isn't missing. One that's ignored counts as missing.
+- While a reservation is marked as split and isn't missing, its holder is warned by each of their
+  commands that runs to its end, even the one that releases or decides it. Anyone's `status` warns too.
+- A command that runs to its end also warns of each split that it leaves open, if it's `status`, or if
+  you've named or reserved a side.
 
 It's also proved that the checksum's test passes what was saved, and refuses it with any one byte
 changed, and that each wait for the registry's lock has a limit.
@@ -283,8 +292,9 @@ These are only tested:
 - When a split begins and ends, where its names go, the marks that are printed, and that it gets just one
   warning. A second model is told of each step in a random history, and has to give the same splits and
   refusals, with runs in the middle of saves and moves or without.
-- Which names a pattern matches, and that the survey and the splits leave them out. Random histories
-  check that ignored backups leave no doubt, and that a pattern which matches nothing changes no answer.
+- Which names a pattern matches, that they're left out of the list of files and the splits, and that they
+  rejoin a split after `unignore`. Random histories check that ignored backups leave no doubt, and that
+  a pattern which matches nothing changes no answer.
 - Which reservation a file's name means to `decide`.
 - The other warnings, all wording, and that the report is printed and gives the exit code.
 - That the registry is saved, that commands take turns and give up after a minute in all, and that it
