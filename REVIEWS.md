@@ -111,3 +111,98 @@ A file is wrongly refused until someone steps in:
   doesn't give that exception. An older `cp -p` copy is drawn in when the drawing is removed.
 - An ignored backup that's renamed to a .dwg, to recover it, puts her reservation in doubt.
 - An old version that's restored over one link is "ahead", and the newer one is stale.
+
+## 2027-01-08, a second review, of 5498711
+
+The code is the same, so I looked elsewhere, and the bugs are numbered on from those above. I ran the
+built program on two real disks. These turned up nothing:
+- Odd arguments, odd paths for the registry, and names of files and people that aren't UTF-8.
+- A registry that can't be written, a 1 GB drawing, and 10,000 files on one command line.
+- 37,000 runs while other folders and links were made, renamed and removed without pause.
+
+I also tried 3,000 random histories of saves, chains of symbolic links and moves between disks, with a run
+after each step. Two lost a side, as in the first gap below, and the rest were right.
+
+I closed folders by their modes on a real disk, with one account. Separate accounts are still untried.
+Each case starts afresh, as above, and disk2 is a tracked folder on another disk.
+
+### Bugs, worst first
+
+**7. A run by someone who can't read a folder frees a drawing that was saved and moved out of it.**
+- Input: Bob can't read bridge/own. Ann reserves bridge/own/x.dwg, saves it, and moves it to road/x.dwg.
+  Bob runs `status`, Ann runs `status`, and Bob runs `check road/x.dwg`.
+- Right: refused, at least once Ann's run has seen both folders. A name is gone, and a new file has that
+  name in another folder (README.md's table, and rules 2 and 4). He is refused if her run comes first.
+- Seen: "is free", and her drawing is missing. If his first command is `reserve`, it's granted (#2) with
+  no warning, even of the closed folder. So it is after a plain `mv` to disk2, with no save.
+
+**8. A missing drawing that comes back in another folder can be left free.**
+- Input: Ann reserves road/plan.dwg, moves it out of the tracked folders, and runs `status`. She moves it
+  to disk2/plan.dwg, and `status` runs when only part of it has been copied. Once it's all there, Bob
+  runs `reserve disk2/plan.dwg`.
+- Right: refused. By NOTES.md, a file that brings back a missing drawing's contents is protected unless a
+  copy was there all along, and there was none. He is refused if no run comes during the copy.
+- Seen: granted (#2), with just the warning that her drawing is missing. So it is if she moves it to an
+  untracked folder, runs `status`, saves it and tracks that folder. Without that `status`, he's refused.
+  README.md lists neither history (rule 2), and the cron job that it advises makes both likelier.
+
+**9. Pointing a symbolic link at a separate drawing makes that drawing a side of a split.**
+- Input: tunnel/cur.dwg is a symbolic link to road/plan.dwg. Run `cp -p road/plan.dwg tunnel/plan.dwg`,
+  and Bob reserves the copy. Point cur.dwg at the copy, and save road/plan.dwg. Bob runs
+  `check tunnel/plan.dwg`, and Ann runs `reserve road/plan.dwg`.
+- Right: both succeed, since a copy is a separate drawing. By NOTES.md, a symbolic link that's pointed
+  at a file which isn't a side counts as gone. His `check` succeeds if the copy was a plain `cp`.
+- Seen: his own copy is "stale, since road/plan.dwg has changed", and she's told "reserved by bob (#1)".
+  It's the same a minute later.
+- An unrelated drawing can be caught too. Save bridge/deck.dwg, and Bob reserves road/plan.dwg. Run
+  `ln -sf ../road/plan.dwg tunnel/deck.dwg`. Ann's `reserve` and `separate` of bridge/deck.dwg both say
+  "reserved by bob (#1)", even after the minute's watch.
+
+**10. A split follows the editor's backup in place of its stale side, which is then granted.**
+- Input: with no pattern, save bridge/deck.dwg, keeping deck.dwg~. Before any run, move tunnel/deck.dwg
+  to road/old.dwg. Ann reserves bridge/deck.dwg, and saves it again in the same way. Bob runs
+  `reserve road/old.dwg`.
+- Right: refused, since a split's name follows a rename (rules 14 to 16). He is refused if the backup is
+  deck.bak, or `*~` is ignored.
+- Seen: granted (#2), with no warning. `splits` lists just bridge/deck.dwg and bridge/deck.dwg~.
+
+**11. Removing my drawing costs a neighbor theirs, if a run sees their editor's temporary file.**
+- Input: Ann reserves road/plan.dwg, and Bob reserves road/b.dwg. She removes hers. His editor writes his
+  changes to road/b.tmp, `status` runs, and the editor renames that to b.dwg. Bob runs `check road/b.dwg`.
+- Right: "is yours", as it is without that run. Rule 10 promises this, and neither of its exceptions
+  fits: his name was never vacant, and he didn't rename his drawing.
+- Seen: "reserved by ann (#1)", and neither holds it. That outlasts his own `decide` and his next save.
+  It also happens if she only removes a spare hard link from his folder.
+
+**12. Repointing one symbolic link that many others go through blocks everyone for minutes.**
+- Input: road/current.dwg is a symbolic link to plan.dwg, and 1,500 project folders each have a symbolic
+  link to current.dwg, as for a shared title block. Ann reserves road/plan.dwg. Point current.dwg at
+  another drawing, and run `check tunnel/deck.dwg`.
+- Right: seconds at most. The run before took 0.04 seconds, and the one after took 0.2.
+- Seen: 166 seconds, and someone else's `check` failed meanwhile with "the registry is busy". It takes
+  6 seconds with 500 links, and 48 with 1,000.
+
+### More gaps, for the owner to decide
+
+I saw each one. All but the last follow from README.md or NOTES.md.
+
+An old version or a reserved drawing is granted:
+- A stale side is moved with a symbolic link left in its place, a run sees that, and the link is removed.
+  A minute later, Bob gets it with no warning while Ann holds the other side. He gets it at once if it's
+  given a new hard link, and its old name then becomes a symbolic link to her side.
+- Hard links named deck.dwg and DECK.DWG start no split. Ann and Bob each get one, with no warning.
+- A linked drawing is saved in a folder that Bob can't read. He gets the old side, with no warning.
+- Bob can `untrack` a stale side's folder while Ann holds the other side, track it again after a minute,
+  and reserve it. None of that takes `--force`.
+- A linked drawing is edited in place and then saved, between two runs. The old side is "diverged". So is
+  one of three names that was linked again before a second save, even with a run after each step.
+- Ann's drawing moves to a new disk, and a run comes before that's tracked. If there's a plain copy of it
+  in the folders, Bob gets the real one, with just the warning that hers is missing.
+
+Everyone is held up:
+- 800 reserved sheets in one folder are all renamed and saved between two runs. Each reservation then
+  protects them all, and the registry is 106 MB. If that happens again before they're decided, the run
+  takes a minute.
+- A run waits for any program that has a write lease (`F_SETLEASE`) on a new or changed file, as a file
+  server may. With two files whose holder didn't answer, reserving another drawing took 90 seconds, and
+  a second command failed with "the registry is busy".
