@@ -2397,3 +2397,67 @@ test "the whole program agrees with the model through a busy week" with scenario
   ]
   replay(model.visits(each(Start.all), rounds))
 }
+
+// The road's drawings, with /vault tracked too. Ann has reserved the plan.
+fn with_anns_plan(scene: fn()) {
+  with_road_plans(() => {
+    _ = cy("track /vault")
+    expect ann("reserve {plan}") == said("reserved {plan} for ann (#1)")
+    scene()
+  })
+}
+
+test "a drawing that's renamed and then saved with a backup stays protected" with scenarios {
+  with_anns_plan(() => {
+    if each(false, true) { ignore("*.bak") }
+    move(plan, "/road/plan2.dwg")
+    save_keeping("/road/plan2.dwg", "/road/plan2.bak")
+    expect_anns("/road/plan2.dwg")
+    expect bob("reserve /road/plan2.dwg").stderr
+      .contains("the evidence for ann's drawing (#1) fits")
+    expect ann("decide /road/plan2.dwg").exit_code == 0
+    expect status() == ["#1 ann", "  /road/plan2.dwg"] and ann("status").stderr == ""
+  })
+}
+
+test "so does one that's saved with a backup and then moved" with scenarios {
+  with_anns_plan(() => {
+    if each(false, true) { ignore("*.bak") }
+    save_keeping(plan, plan_backup)
+    move(plan, "/tunnel/plan.dwg")
+    expect_anns("/tunnel/plan.dwg")
+  })
+}
+
+test "so does one that's linked as a backup and then moved to another disk" with scenarios {
+  with_anns_plan(() => {
+    (backup, pattern) =
+      each((plan_backup, "*.idle"), (plan_backup, "*.bak"), ("/road/plan.0001.dwg", "*.????.dwg"))
+    ignore(pattern)
+    link(plan, backup)
+    copy_with_time(plan, "/vault/other.dwg")
+    remove(plan)
+    expect_anns("/vault/other.dwg")
+  })
+}
+
+test "a rename that keeps the ending, or a save with a backup, leaves a neighbor's save free"
+    with scenarios {
+  with_anns_plan(() => {
+    if each(false, true) { move(plan, "/road/plan2.dwg") } else { save_keeping(plan, plan_backup) }
+    revise("/road/m.rvt")
+    expect bob("check /road/m.rvt") == said("/road/m.rvt is free")
+  })
+}
+
+test "a rename to another ending leaves plain copies and older files free" with scenarios {
+  with_anns_plan(() => {
+    copy_with_time(plan, "/tunnel/old.dwg")
+    _ = status()
+    write_file("/road/copy.dwg", "the plan")
+    move(plan, "/road/plan.dxf")
+    expect bob("check /tunnel/old.dwg /road/copy.dwg")
+      == said("/tunnel/old.dwg is free\n/road/copy.dwg is free")
+    expect ann("check /road/plan.dxf") == said("/road/plan.dxf is yours")
+  })
+}
