@@ -117,6 +117,7 @@ pub fn follow(before: Reservation, scene: Scene) -> Reservation {
   claim leaves_saves_alone(before, result, scene.reservations)
   claim keeps_moves_apart(before, result, scene.catalog.files, scene.listing)
   claim follows_moves(before, result, scene.catalog.files, scene.reservations)
+  claim sees_past_backups(before, result, scene.catalog.files, scene.listing, scene.reservations)
   claim marks_guesses(before, result)
   claim notices_splits(before, result, scene.catalog.files)
 

@@ -4,12 +4,13 @@ import ./samples { identity, name }
 
 pub type Folder = p | q
 
-pub table Place | folder: Folder | leaf: Str {
-  p_a           | :p             | "a"
-  p_b           | :p             | "b"
-  p_c           | :p             | "c"
-  q_a           | :q             | "a"
-  q_d           | :q             | "d"
+pub table Place | folder: Folder | leaf: Str | ending: Str {
+  p_a           | :p             | "a"       | ""
+  p_b           | :p             | "b"       | ""
+  p_c           | :p             | "c"       | ""
+  p_old         | :p             | "a.old"   | "old"
+  q_a           | :q             | "a"       | ""
+  q_d           | :q             | "d"       | ""
 }
 
 pub fn Place.is_near(self, other: Place) -> Bool { @folder == other.folder or @leaf == other.leaf }
@@ -89,10 +90,26 @@ pub fn Layout.has_replaced(self, stored: Stored, earlier: Stored, then: Layout) 
   })
 }
 
+// The hard links of `earlier`, and of the files that have replaced it.
+fn Layout.inherited_links(self, earlier: Stored, then: Layout) -> List<Place> {
+  heirs = @files().filter(stored => stored == earlier or @has_replaced(stored, earlier, then))
+  heirs.flat_map(stored => @hard_links(stored))
+}
+
 // Whether `earlier`, with the files that have replaced it, has fewer hard links than it had then.
 pub fn Layout.has_shrunk(self, earlier: Stored, then: Layout) -> Bool {
-  heirs = @files().filter(stored => stored == earlier or @has_replaced(stored, earlier, then))
-  heirs.sum(stored => @hard_links(stored).size) < then.hard_links(earlier).size
+  @inherited_links(earlier, then).size < then.hard_links(earlier).size
+}
+
+// The hard links that `earlier` had then, which lead nowhere now, and which no name with their own
+// ending has made up for.
+pub fn Layout.unmade_gaps(self, earlier: Stored, then: Layout) -> List<Place> {
+  (had, has) = (then.hard_links(earlier), @inherited_links(earlier, then))
+  had.filter(gap => {
+    @file_at(gap) is none
+      and has.count(each => each.ending == gap.ending)
+        < had.count(each => each.ending == gap.ending)
+  })
 }
 
 // Whether `stored` is near a hard link that `earlier` had then, and that leads nowhere now.

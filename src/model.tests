@@ -194,6 +194,20 @@ fn Firm.has_left_evidence(self, stored: Stored, source: Stored) -> Bool {
       and (stored.contents == source.contents
         or (@layout.is_near_a_gap(stored, source, @last_seen)
           and not is_saved_over_a_reserved_file)))
+    or @may_have_left_a_backup(stored, source, is_saved_over_a_reserved_file)
+}
+
+// Whether `earlier` may be just a backup of this new file, since a name of its own has gone.
+fn Firm.may_have_left_a_backup(
+  self,
+  stored: Stored,
+  earlier: Stored,
+  is_a_reserved_save: Bool,
+) -> Bool {
+  @layout.unmade_gaps(earlier, @last_seen).any(gap => {
+    if stored.contents == earlier.contents { return stored.is_twin_of(earlier) }
+    not is_a_reserved_save and @layout.places(stored).any(place => place.is_near(gap))
+  })
 }
 
 fn Firm.is_suspect(self, stored: Stored, booking: Booking) -> Bool {
@@ -214,6 +228,7 @@ fn Firm.is_suspect(self, stored: Stored, booking: Booking) -> Bool {
       return is_copy and not earlier_files.any(each => each.contents == stored.contents)
     }
 
+    if @may_have_left_a_backup(stored, suspect, is_a_reserved_save) { return true }
     @layout.has_shrunk(suspect, @last_seen)
       and (is_copy
         or (@layout.is_near_a_gap(stored, suspect, @last_seen) and not is_a_reserved_save))
@@ -518,6 +533,19 @@ test "the same holds for every change and then a save or a removal, with a run b
         together.live([first, second])
         apart.live([first])
         apart.live([second])
+      }
+    }
+  }
+}
+
+test "the same holds for every change just before or after a drawing gets a backup's name" {
+  start = Firm(each(Start.all))
+  for step in plain_steps() {
+    for place in Place.all {
+      for backup in [Step.save_with_backup(place, :p_old, false), :link(place, :p_old)] {
+        var before = copy start, after = copy start
+        before.live([step, backup])
+        after.live([backup, step])
       }
     }
   }

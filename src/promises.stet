@@ -241,6 +241,65 @@ spec fn is_finished_move(trace: Trace, file: File, files: [File]) -> Bool {
     and file.modified == trace.file.modified
 }
 
+// However many names with other endings a drawing has gained, they may all be backups. So if one of
+// its own has gone, a new file that's clearly its move, or may be its save, is protected.
+pub spec fn sees_past_backups(
+  before: Reservation,
+  after: Reservation,
+  files: [File],
+  listing: [File],
+  reservations: [Reservation],
+) -> Bool {
+  every trace in before.traces {
+    every gone in trace.file.names {
+      every file in files {
+        if not trace.is_missing
+            and is_gap(gone, trace.file, files)
+            and is_unseen(file, listing)
+            and (is_exact_copy(file, trace.file)
+              or is_save_near(file, gone, trace.file, files, listing, reservations)) {
+          after.protects(file.identity)
+        }
+      }
+    }
+  }
+}
+
+// It's a hard link of `earlier` that no file has now, and no name with its ending makes up for it.
+pub spec fn is_gap(name: Name, earlier: File, files: [File]) -> Bool {
+  opaque
+  not name.is_symlink
+    and is_vacant(name, files)
+    and files.sum(file => {
+      if file.continues(earlier) { links_ending_in(file, name.ending()) } else { 0 }
+    }) < links_ending_in(earlier, name.ending())
+}
+
+spec fn links_ending_in(file: File, ending: Str) -> Int {
+  file.names.count(name => not name.is_symlink and name.ending() == ending)
+}
+
+spec fn is_exact_copy(file: File, drawing: File) -> Bool {
+  file.has_same_contents(drawing)
+    and file.size == drawing.size
+    and file.modified == drawing.modified
+}
+
+// It has contents of its own, and isn't another drawing's move or a reserved one's save.
+spec fn is_save_near(
+  file: File,
+  gone: Name,
+  drawing: File,
+  files: [File],
+  listing: [File],
+  reservations: [Reservation],
+) -> Bool {
+  not file.has_same_contents(drawing)
+    and (any name in file.names { name.is_near(gone) })
+    and not is_anothers_move(file, drawing.identity, files, listing)
+    and not continues_reserved(file, reservations)
+}
+
 // A file that a reservation has followed by its identity or its name never becomes a guess. Any
 // other is one, if there are several candidates.
 pub spec fn marks_guesses(before: Reservation, after: Reservation) -> Bool {
