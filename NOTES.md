@@ -1,10 +1,7 @@
 # Notes
 
 ## Open questions
-- **Should a run in the middle of a save protect a new file nearby?** It finds the drawing's name vacant, and its file under an ignored name. That's also how a drawing looks that was saved and then moved. So by rules 2, 4 and 8, a new file in that folder, or of that name in another, is protected until someone decides. It's the exception to rule 17.
-- **What becomes of a reservation whose own drawing is ignored?** By rule 5 it stays. It's reported as missing, without the name, and has its drawing again after `unignore`.
 - **Does a pattern end a split that's already open?** By rule 14 it doesn't. The names are left out while they're ignored, and rejoin the split after `unignore`, so a stale side is stale again once a mistaken `ignore '*'` is undone.
-- **Does a symbolic link to an ignored name count?** A save of its file couldn't be followed. So it's like a link out of the tracked folders: it can't be reserved, and is never called free.
 
 ## Rules that must always hold
 1. Two paths to the same drawing are never held by different people.
@@ -15,7 +12,7 @@
 6. When a save splits two hard-linked names of my drawing apart, I'm warned.
 7. The program never changes a drawing, and never stops a save.
 8. Moving my drawing over an unreserved file protects it as well as moving it to a fresh name does.
-9. While my drawing keeps as many names, saves of other drawings never draw them into my reservation. The exception is a symbolic link to it that's been pointed elsewhere. That's watched as a lost name, so a save that replaces it is protected for both drawings.
+9. While my drawing keeps as many names, saves of other drawings never draw them into my reservation. There are two exceptions. A name that's left vacant is lost even if the drawing has gained one with another ending, so an unreserved drawing's save near it is protected. And a symbolic link to it that's been pointed elsewhere is watched as a lost name, so a save that replaces it is protected for both drawings.
 10. Removing my drawing never costs someone else the reserved drawing that they've just saved with changes of their own. The exception is a new file near mine that has replaced nothing: one at a reserved name that the last run found vacant, or one that they both renamed and saved. That's protected for both of us.
 11. Moving different drawings to another tracked disk, with the times that the last run saw, never draws one into another's reservation. The exception is a run that finds my drawing gone, and another of its name copied but not yet removed. That one's new file is protected for me until I decide.
 12. Once such a move has finished, my drawing is protected even if commands ran during it, unless someone reserved the new file meanwhile. The exception is a move onto someone else's reserved name, with a run in the middle. That's taken for their save and stays theirs, and mine is reported as missing.
@@ -47,7 +44,7 @@
 - A name that a drawing has lost is watched until a run finds it still vacant a minute later, since a save may be under way. A file that arrives there sooner is protected too. A name that moves with its folder isn't lost, so its old path isn't watched.
 - A symbolic link that's pointed at another file doesn't take the reservation with it. The folders are walked without following links, so a folder that one leads to has to be tracked itself.
 - A file that brings back a missing drawing's contents is protected, unless a copy was there all along. Empty files are never matched by their contents. For rule 12, a file that's empty or can't be read needs the drawing's size, its time and the last part of its path.
-- A drawing that's renamed to an ignored name has lost a name, and is missing if that was its last. The run that finds that leaves its copies free, since its own file is still there.
+- A drawing that's renamed to an ignored name has lost a name, and is missing if that was its last. The run that finds that leaves its copies free, since its own file is still there, unless one is new and has its time.
 - A backup that has dropped out counts as an earlier version, so it's protected again once it has a name that counts. A file that had only ignored names is new when it gets one.
 - `check`, `reserve` and `decide` say "ignored" even if nothing has the name. `release` and `separate` still go by the file that it leads to. `reserve` doesn't warn of an ignored hard link.
 - Anyone may add or remove a pattern, with no `--force`. Patterns are sorted by their bytes.

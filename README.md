@@ -75,6 +75,7 @@ its exact time of modification, which `mv` keeps between disks, and a save or a 
 | Linked names that now lead to different files | A split. It warns, and protects both. |
 | One file has the identity and another the name, as when an editor keeps a backup | It warns, and protects both. |
 | A name is gone, and a new file is in that folder, or has that name in another | Perhaps a rename and then a save. It warns, and protects the new file too. |
+| A name is vacant, and only one with another ending makes up for it | Perhaps that's just a backup. It protects each new file that's near in that way, or has the drawing's contents and time, and warns. If there's none, it's a rename. |
 | A known path leads to another file, since its folder is now a symbolic link | It protects that file too. |
 | A file that the reservation had moved on from is back in the folders | It was only out of sight. It warns, and protects both. |
 | One file fits two people's reservations, as when one drawing is moved over another | It warns, and nobody holds the file until one of them gives way. |
@@ -90,6 +91,15 @@ another file. So a drawing that's moved over an older one is protected as it is 
   you save your drawing and move it over a reserved one, yours is reported as missing.
 - **The limit:** a file that's overwritten in place, as by `cp`, keeps its identity and isn't new. Where
   no time of birth can be read, nor is a file that reuses an inode which the last run saw.
+
+A new name with another ending, such as plan.bak, doesn't make up for a vacant plan.dwg, whether or not
+it's ignored. Plain copies stay free then, and so do the files that the last run saw.
+- **The price:** if you rename a drawing to another ending, or a run comes in the middle of a save that
+  keeps a backup, an unreserved file that's new nearby is protected until you `decide`. So is a new
+  `cp -p` copy anywhere.
+- **The limit:** a backup with the drawing's own ending, such as plan.0001.dwg, passes for a rename
+  unless a pattern ignores it. A save with no edits passes for a plain copy. Contents and times are those
+  that the last run saw, so a copy of a drawing that has been edited in place since is just a new file.
 
 The two rules that go by time let whole projects move to another tracked disk.
 - **The price:** a `cp -p` backup looks just like a move that's under way. So it's protected when its
@@ -193,7 +203,7 @@ again after `unignore`. A split's ignored names are left out, and rejoin it then
 
 - A run in the middle of a save finds the drawing's name gone, and can't tell that from a save and then
   a move. So a new file in that folder, or of that name in another, is protected until you `decide`.
-  Copies stay free if the backup is the file that the last run saw.
+  If the backup is the file that the last run saw, copies stay free, except a new one with its time.
 - A drawing isn't followed while it's ignored. If it's renamed and saved, or saved with a backup whose
   name counts, it needs `decide -n` afterward. A file that has dropped out of a reservation is protected
   again once it counts, unless it's been saved or its time of birth can't be read.

@@ -49,7 +49,11 @@ pub fn Catalog.into_files(take self) -> List<File> {
   @files
 }
 
-pub fn Catalog.has_path(self, path: Str) -> Bool { @by_path.has(path) }
+pub fn Catalog.has_path(self, path: Str) -> Bool {
+  claim result == any file in @files { file.is_at(path) }
+
+  @by_path.has(path)
+}
 
 pub fn Catalog.at_path(self, path: Str) -> File? {
   claim (result is none) == every file in @files { not file.is_at(path) }

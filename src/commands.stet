@@ -146,7 +146,8 @@ fn look_carefully(registry: Registry, own_folder: Str, now: Moment) -> (Catalog,
 }
 
 fn has_as_many_names(earlier: File, catalog: Catalog) -> Bool {
-  follow.remaining_links(earlier, catalog) == earlier.paths().size
+  follow.remaining_links(earlier, catalog) == earlier.count_links()
+    and follow.gaps(earlier, catalog).is_empty()
 }
 
 // Surveys the folders, and moves the survey's files into a catalog.

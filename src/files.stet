@@ -97,6 +97,11 @@ pub fn File.differs_from(self, other: File) -> Bool {
     or (@digest is not none and other.digest is not none and @digest != other.digest)
 }
 
+// Whether it has the other's contents, and is known not to have its time.
+pub fn File.is_plain_copy_of(self, other: File) -> Bool {
+  @has_same_contents(other) and @differs_from(other)
+}
+
 // Whether they have the same contents and time. If either is empty or couldn't be read, the last
 // part of the path stands in for the contents.
 pub fn File.is_twin_of(self, other: File) -> Bool {
@@ -121,6 +126,11 @@ pub fn File.path(self) -> Str { @names[0].path }
 // The paths of its hard links.
 pub fn File.paths(self) -> List<Text> {
   @names.filter(name => not name.is_symlink).map(name => name.path)
+}
+
+// How many hard links it has in the folders, or how many with this ending.
+pub fn File.count_links(self, ending: Str? = none) -> Int {
+  @names.count(name => not name.is_symlink and (ending is none or ending == name.ending()))
 }
 
 pub spec fn File.is_at(self, path: Str) -> Bool {

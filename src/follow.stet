@@ -107,7 +107,7 @@ pub fn follow(before: Reservation, scene: Scene) -> Reservation {
   claim forgets_no_file(before, result.traces, result.former)
   claim is_up_to_date(before, result, scene.catalog.files)
   claim watches_lost_names(before, result.traces, result.vacancies, scene.now)
-  claim leaves_copies_free(before, result, scene.catalog.files)
+  claim leaves_copies_free(before, result, scene.catalog.files, scene.listing)
   claim protects_where_it_went(
     before, result, scene.catalog.files, scene.listing, scene.reservations,
   )
@@ -304,8 +304,57 @@ fn lookalikes(trace: Trace, scene: Scene) -> List<Size> {
   claim every at in result { at < scene.catalog.files.size }
   claim every at, file in scene.catalog.files { result.has(at) == is_lookalike(trace, file, scene) }
 
-  if not has_lost_a_name(trace.file, scene.catalog) { return [] }
+  if not has_lost_a_name(trace.file, scene.catalog) { return backed_up_lookalikes(trace, scene) }
   new_lookalikes(trace, scene) + early_copies(trace, scene)
+}
+
+// A drawing that has as many names may still have left one for a backup's.
+fn backed_up_lookalikes(trace: Trace, scene: Scene) -> List<Size> {
+  claim every at in result { at < scene.catalog.files.size }
+  claim every at, file in scene.catalog.files {
+    result.has(at)
+      == may_have_left_a_backup(trace, file, scene.catalog.files, scene.listing, scene.reservations)
+  }
+
+  if trace.is_missing { return [] }
+  vanished = gaps(trace.file, scene.catalog)
+  if vanished.is_empty() { return [] }
+  prove trace.file.names.has(vanished[0]) and is_gap(vanished[0], trace.file, scene.catalog.files)
+  arrivals(trace.file, vanished, scene).filter(at => {
+    file = scene.catalog.files[at]
+    not file.is_plain_copy_of(trace.file) and not scene.has_other_source(file, trace.file)
+  })
+}
+
+// The vacant hard links that no name with their own ending makes up for.
+pub fn gaps(earlier: File, catalog: Catalog) -> List<Name> {
+  claim every name in result {
+    earlier.names.has(name) and is_gap(name, earlier, catalog.files)
+  }
+
+  claim every name in earlier.names {
+    if is_gap(name, earlier, catalog.files) { result.has(name) }
+  }
+
+  // Most names keep their paths, or at least their endings, which spares them the search.
+  left = earlier.names.filter(name => not name.is_symlink and not catalog.has_path(name.path))
+  prove every name in earlier.names {
+    if not name.is_symlink and is_vacant(name, catalog.files) { left.has(name) }
+  }
+
+  endings = Set.of(left.map(name => Text(name.ending())))
+  short = Set.of(endings.keys().filter(ending => is_short_of(ending, earlier, catalog)))
+  prove every name in left {
+    short.has(name.ending()) == has_fewer_with(name.ending(), earlier, catalog.files)
+  }
+
+  vacant(left.filter(name => short.has(name.ending())), catalog)
+}
+
+fn is_short_of(ending: Str, earlier: File, catalog: Catalog) -> Bool {
+  claim result == has_fewer_with(ending, earlier, catalog.files)
+
+  remaining_links(earlier, catalog, ending) < earlier.count_links(ending)
 }
 
 // The last run may have come in the middle of a move, and taken the new file for a copy.
@@ -320,8 +369,8 @@ fn early_copies(trace: Trace, scene: Scene) -> List<Size> {
   of_its_time.filter(at => scene.catalog.files[at].is_twin_of(trace.file))
 }
 
-// Another file's move is left out, unless nothing tells it apart from the drawing. So is a copy of
-// a drawing that's been set aside.
+// Another file's move is left out, and so is a copy of a drawing that's been set aside, unless that
+// may be its move.
 fn new_lookalikes(trace: Trace, scene: Scene) -> List<Size> {
   claim every at in result { at < scene.catalog.files.size }
   claim every at, file in scene.catalog.files {
@@ -332,31 +381,51 @@ fn new_lookalikes(trace: Trace, scene: Scene) -> List<Size> {
   suspects = if trace.is_missing {
     restorations(trace.file, scene)
   } else {
-    arrivals(trace.file, scene)
+    arrivals(trace.file, vacant(trace.file.names, scene.catalog), scene)
   }
 
   suspects.filter(at => {
     file = scene.catalog.files[at]
-    not (file.differs_from(trace.file) and scene.departures.explain(file, trace.file.identity))
-      and not (trace.is_set_aside and file.has_same_contents(trace.file))
+    is_copy = if trace.is_missing {
+      file.has_same_contents(trace.file)
+    } else {
+      file.is_plain_copy_of(trace.file)
+    }
+
+    not (trace.is_set_aside and is_copy) and not scene.has_other_source(file, trace.file)
   })
 }
 
-// The new files that may be a drawing which has just lost a name. A move to another disk keeps its
-// contents. A rename and then a save keeps nothing, but is probably near. A file that has replaced
-// a reserved drawing is taken for its save, so being near isn't enough.
-fn arrivals(drawing: File, scene: Scene) -> List<Size> {
+// Whether it looks like another file's move, and something tells it apart from the drawing.
+fn Scene.has_other_source(self, file: File, drawing: File) -> Bool {
+  file.differs_from(drawing) and @departures.explain(file, drawing.identity)
+}
+
+// The hard links among these that no file has now.
+fn vacant(names: [Name], catalog: Catalog) -> List<Name> {
+  claim every name in result {
+    names.has(name) and not name.is_symlink and is_vacant(name, catalog.files)
+  }
+
+  claim every name in names {
+    if not name.is_symlink and is_vacant(name, catalog.files) { result.has(name) }
+  }
+
+  names.filter(name => not name.is_symlink and catalog.with_name(name).is_empty())
+}
+
+// The new files that may be a drawing which has just lost these names. A move to another disk keeps
+// its contents. A rename and then a save keeps nothing, but is probably near. A file that has
+// replaced a reserved drawing is taken for its save, so being near isn't enough.
+fn arrivals(drawing: File, vanished: [Name], scene: Scene) -> List<Size> {
   claim every at in result { at < scene.catalog.files.size }
   claim every at, file in scene.catalog.files {
     result.has(at)
       == (is_unseen(file, scene.listing)
-        and is_alike_or_near(file, drawing, scene.catalog.files, scene.reservations))
-  }
-
-  vanished =
-    drawing.names.filter(name => not name.is_symlink and scene.catalog.with_name(name).is_empty())
-  prove every name in drawing.names {
-    vanished.has(name) == (not name.is_symlink and is_vacant(name, scene.catalog.files))
+        and (file.has_same_contents(drawing)
+          or (not continues_reserved(file, scene.reservations) and any name in file.names {
+            any gone in vanished { name.is_near(gone) }
+          })))
   }
 
   scene.newcomers.filter(at => {
@@ -378,11 +447,13 @@ fn restorations(missing: File, scene: Scene) -> List<Size> {
 // that arrived sooner or later is less sure, and leaves the drawing missing.
 fn has_moved_by_copy(trace: Trace, scene: Scene) -> Bool {
   claim result
-    == (not trace.is_missing and any file in scene.catalog.files {
-      is_lookalike(trace, file, scene)
-        and is_unseen(file, scene.listing)
-        and file.has_same_contents(trace.file)
-    })
+    == (not trace.is_missing
+      and has_fewer_names(trace.file, scene.catalog.files)
+      and any file in scene.catalog.files {
+        is_lookalike(trace, file, scene)
+          and is_unseen(file, scene.listing)
+          and file.has_same_contents(trace.file)
+      })
 
   not trace.is_missing
     and has_lost_a_name(trace.file, scene.catalog)
@@ -394,17 +465,19 @@ fn has_moved_by_copy(trace: Trace, scene: Scene) -> Bool {
 fn has_lost_a_name(earlier: File, catalog: Catalog) -> Bool {
   claim result == has_fewer_names(earlier, catalog.files)
 
-  remaining_links(earlier, catalog) < earlier.paths().size
+  remaining_links(earlier, catalog) < earlier.count_links()
 }
 
-// How many hard links the files that continue `earlier` have between them.
-pub fn remaining_links(earlier: File, catalog: Catalog) -> Int {
+// How many hard links the files that continue `earlier` have between them, or how many with this
+// ending.
+pub fn remaining_links(earlier: File, catalog: Catalog, ending: Str? = none) -> Int {
   claim result
-    == catalog.files.sum(file => if file.continues(earlier) { hard_links(file) } else { 0 })
+    == catalog.files.sum(file => if file.continues(earlier) { links_with(file, ending) } else { 0 })
 
   successors = Set.of(catalog.successors(earlier)).keys()
-  counts = successors.map(at => catalog.files[at].paths().size)
-  spec links = catalog.files.map(file => if file.continues(earlier) { hard_links(file) } else { 0 })
+  counts = successors.map(at => catalog.files[at].count_links(ending))
+  spec links =
+    catalog.files.map(file => if file.continues(earlier) { links_with(file, ending) } else { 0 })
   prove every at, file in catalog.files { successors.has(at) == file.continues(earlier) }
   proof sum_at_positions(links, successors)
   prove counts == successors.map(at => links[at])

@@ -1880,14 +1880,23 @@ test "a reservation whose own drawing is ignored waits for it to count again" wi
   })
 }
 
-test "a run that finds the drawing under its backup's name leaves its copies free" with scenarios {
+test "a run that finds the drawing under its backup's name leaves plain and older copies free"
+    with scenarios {
   with_road_plans(() => {
     ignore("*.bak")
     _ = ann("reserve {plan}")
     duplicate = each("/road/copy.dwg", "/bridge/plan.dwg")
-    copy_with_time(plan, duplicate)
-    if each(false, true) { _ = status() }
+    (has_its_time, was_seen) = (each(false, true), each(false, true))
+    if has_its_time { copy_with_time(plan, duplicate) } else { write_file(duplicate, "the plan") }
+    if was_seen { _ = status() }
     save_keeping(plan, plan_backup, is_seen_halfway: true)
+
+    // This one may be the drawing's move to another disk.
+    if has_its_time and not was_seen {
+      for path in [plan, duplicate] { expect_anns(path) }
+      return
+    }
+
     expect_just_saved(plan)
     expect bob("check {duplicate}") == said("{duplicate} is free")
   })

@@ -97,11 +97,28 @@ spec fn is_new_vacancy(vacancy: Vacancy, name: Name, file: File, since: Moment) 
 }
 
 // While the drawing is still there with as many names, no other file is drawn in by its contents or
-// by where it lies.
-pub spec fn leaves_copies_free(before: Reservation, after: Reservation, files: [File]) -> Bool {
+// by where it lies. If it has left a gap, that still holds for plain copies and older files.
+pub spec fn leaves_copies_free(
+  before: Reservation,
+  after: Reservation,
+  files: [File],
+  listing: [File],
+) -> Bool {
   if every trace in before.traces { is_still_there(trace.file, files) } {
-    every trace in after.traces { before.points_to(trace.file) }
+    every found in after.traces {
+      before.points_to(found.file)
+        or (is_unseen(found.file, listing) and any trace in before.traces {
+          has_gap(trace.file, files) and not is_copy_with_own_time(found.file, trace.file)
+        })
+    }
   }
+}
+
+spec fn is_copy_with_own_time(file: File, drawing: File) -> Bool {
+  file.has_same_contents(drawing)
+    and file.modified is some(mine)
+    and drawing.modified is some(theirs)
+    and mine != theirs
 }
 
 pub spec fn is_still_there(earlier: File, files: [File]) -> Bool {
@@ -142,7 +159,7 @@ pub spec fn draws_in_nothing_else(
   }
 }
 
-// Only a drawing with fewer names may have become another file.
+// Only a drawing with fewer names, or with a gap, may have become another file.
 pub spec fn may_have_become(
   trace: Trace,
   file: File,
@@ -151,15 +168,39 @@ pub spec fn may_have_become(
   reservations: [Reservation],
 ) -> Bool {
   opaque
-  has_fewer_names(trace.file, files)
-    and (is_new_lookalike(trace, file, files, listing, reservations)
-      or is_early_copy(trace, file, listing, reservations))
+  if has_fewer_names(trace.file, files) {
+    is_new_lookalike(trace, file, files, listing, reservations)
+      or is_early_copy(trace, file, listing, reservations)
+  } else {
+    may_have_left_a_backup(trace, file, files, listing, reservations)
+  }
+}
+
+// Beside a gap, only a new file counts, and not if it's a plain copy or another file's move.
+spec fn may_have_left_a_backup(
+  trace: Trace,
+  file: File,
+  files: [File],
+  listing: [File],
+  reservations: [Reservation],
+) -> Bool {
+  not trace.is_missing
+    and is_unseen(file, listing)
+    and not (file.differs_from(trace.file)
+      and (file.has_same_contents(trace.file)
+        or is_anothers_move(file, trace.file.identity, files, listing)))
+    and any gone in trace.file.names {
+      is_gap(gone, trace.file, files)
+        and (file.has_same_contents(trace.file)
+          or (not continues_reserved(file, reservations)
+            and any name in file.names { name.is_near(gone) }))
+    }
 }
 
 // A file that the last run didn't see counts if it's alike or near. It makes no difference whether
 // some other file had its name before. If the drawing was already missing, only contents count, and
 // only if no copy of it was there. Another file's move doesn't count, unless nothing tells it apart
-// from the drawing. Nor does a copy of a drawing that's been set aside.
+// from the drawing. Nor does a copy of a drawing that's been set aside, unless it may be its move.
 spec fn is_new_lookalike(
   trace: Trace,
   file: File,
@@ -170,7 +211,9 @@ spec fn is_new_lookalike(
   is_unseen(file, listing)
     and not (is_anothers_move(file, trace.file.identity, files, listing)
       and file.differs_from(trace.file))
-    and not (trace.is_set_aside and file.has_same_contents(trace.file))
+    and not (trace.is_set_aside
+      and file.has_same_contents(trace.file)
+      and (trace.is_missing or file.differs_from(trace.file)))
     and if trace.is_missing {
       file.has_same_contents(trace.file)
         and every earlier in listing { not earlier.has_same_contents(trace.file) }
@@ -267,16 +310,17 @@ pub spec fn sees_past_backups(
 
 // It's a hard link of `earlier` that no file has now, and no name with its ending makes up for it.
 pub spec fn is_gap(name: Name, earlier: File, files: [File]) -> Bool {
-  opaque
-  not name.is_symlink
-    and is_vacant(name, files)
-    and files.sum(file => {
-      if file.continues(earlier) { links_ending_in(file, name.ending()) } else { 0 }
-    }) < links_ending_in(earlier, name.ending())
+  not name.is_symlink and is_vacant(name, files) and has_fewer_with(name.ending(), earlier, files)
 }
 
-spec fn links_ending_in(file: File, ending: Str) -> Int {
-  file.names.count(name => not name.is_symlink and name.ending() == ending)
+spec fn has_fewer_with(ending: Str, earlier: File, files: [File]) -> Bool {
+  opaque
+  files.sum(file => if file.continues(earlier) { links_with(file, ending) } else { 0 })
+    < links_with(earlier, ending)
+}
+
+spec fn has_gap(earlier: File, files: [File]) -> Bool {
+  any name in earlier.names { is_gap(name, earlier, files) }
 }
 
 spec fn is_exact_copy(file: File, drawing: File) -> Bool {
@@ -358,7 +402,12 @@ pub spec fn has_fewer_names(earlier: File, files: [File]) -> Bool {
     < hard_links(earlier)
 }
 
-spec fn hard_links(file: File) -> Int { file.names.count(name => not name.is_symlink) }
+spec fn hard_links(file: File) -> Int { links_with(file, none) }
+
+// If no ending is given, they all count.
+spec fn links_with(file: File, ending: Str?) -> Int {
+  file.names.count(name => not name.is_symlink and (ending is none or ending == name.ending()))
+}
 
 // A drawing that has vanished altogether has fewer names, and one that's still there hasn't.
 pub proof fn plain_cases_of_fewer_names(earlier: File, files: [File]) {

@@ -7,6 +7,7 @@ import ./follow {
   Scene, draws_in_nothing_else, follow, follows_moves, forgets_no_file, is_up_to_date,
   watches_lost_names, keeps_every_candidate, keeps_moves_apart, leaves_copies_free,
   leaves_saves_alone, marks_guesses, notices_splits, protects_all_that_fit, protects_where_it_went,
+  sees_past_backups,
 }
 import ./links { Pending }
 import ./patterns { Pattern, Patterns }
@@ -178,7 +179,7 @@ pub fn Registry.reconcile(edit self, catalog: Catalog, now: Moment) {
     protects_all_that_fit(before, @reservations[at], catalog.files)
       and keeps_every_candidate(before, @reservations[at], catalog.files, @listing)
       and forgets_no_file(before, @reservations[at].traces, @reservations[at].former)
-      and leaves_copies_free(before, @reservations[at], catalog.files)
+      and leaves_copies_free(before, @reservations[at], catalog.files, @listing)
   }
 
   claim every at, before in old @reservations {
@@ -196,6 +197,7 @@ pub fn Registry.reconcile(edit self, catalog: Catalog, now: Moment) {
     leaves_saves_alone(before, @reservations[at], old @reservations)
       and keeps_moves_apart(before, @reservations[at], catalog.files, @listing)
       and follows_moves(before, @reservations[at], catalog.files, old @reservations)
+      and sees_past_backups(before, @reservations[at], catalog.files, @listing, old @reservations)
       and marks_guesses(before, @reservations[at])
   }
 

@@ -18,7 +18,8 @@ pub data Trace {
   // It's one of several candidates, and was drawn in only for its looks or by a watched name, so
   // nobody has reserved it.
   is_guess: Bool = false,
-  // The file is under an ignored name, so another with its contents is a copy, and not its move.
+  // The file is under an ignored name, so another with its contents is a copy, unless it's new and
+  // has its time too.
   is_set_aside: Bool = false,
 }
 
