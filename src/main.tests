@@ -2470,3 +2470,48 @@ test "a rename to another ending leaves plain copies and older files free" with 
     expect ann("check /road/plan.dxf") == said("/road/plan.dxf is yours")
   })
 }
+
+// A run comes after the name has gone, and before the new file is written.
+fn caught_save(path: Str, backup: Str?) {
+  if backup is some(kept) { move(path, kept) } else { remove(path) }
+  _ = status()
+  revise(path)
+}
+
+fn two_caught_saves(path: Str, backup: Str?) {
+  caught_save(path, backup)
+  move_clock(62s)
+  caught_save(path, backup)
+}
+
+test "runs in the middle of two saves don't free a drawing, though they're a minute apart"
+    with scenarios {
+  with_anns_plan(() => {
+    two_caught_saves(plan, plan_backup)
+    expect_anns(plan)
+  })
+}
+
+test "nor do they lose its split" with scenarios {
+  with_shared_deck(() => {
+    ignore("*.bak")
+    _ = ann("reserve {bridge}")
+    two_caught_saves(bridge, each(some("/bridge/deck.bak"), none))
+    expect_anns(bridge)
+    expect splits() == two_lines
+    expect answer(ann("check {tunnel}")) == stale(tunnel)
+  })
+}
+
+test "a name that has been vacant for a minute, in a quiet folder, is given up" with scenarios {
+  with_anns_plan(() => {
+    move(plan, "/road/plan2.dwg")
+    _ = status()
+    move_clock(62s)
+    if each(false, true) { write_file("/tunnel/new.dwg", "in another folder") }
+    write_dated("/road/m.rvt", "changed in place", time: 3)
+    _ = status()
+    write_file(plan, "unrelated")
+    expect bob("reserve {plan}") == said("reserved {plan} for bob (#2)")
+  })
+}
