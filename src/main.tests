@@ -2060,12 +2060,7 @@ test "however my saves keep backups, before the pattern or after, they leave no 
   with_road_plans(() => {
     var backups = List<Text>()
     _ = ann("reserve {plan}")
-    for chore in before {
-      // With no pattern, a name's watch ends if the runs on both sides of a minute find it vacant.
-      if chore is :wait { _ = status() }
-      work_on_plan([chore], edit backups)
-    }
-
+    work_on_plan(before, edit backups)
     expect ann("ignore '*.bak'") == said("ignoring *.bak")
     work_on_plan(after, edit backups)
     expect status().map(line => Text(line.cut_text(" (").0)) == ["#1 ann", "  {plan}"]
@@ -2513,5 +2508,70 @@ test "a name that has been vacant for a minute, in a quiet folder, is given up" 
     _ = status()
     write_file(plan, "unrelated")
     expect bob("reserve {plan}") == said("reserved {plan} for bob (#2)")
+  })
+}
+
+type Leaving = no_backup | bak | tilde | numbered
+
+// What comes between a save and the next. Bob's run can't read the drawing's folder.
+type Pause = no_time | a_minute | a_day | a_minute_and_bobs_run
+
+data Save { leaving: Leaving, is_caught: Bool, pause: Pause }
+type Saves = List<Save> where 1 <= it.size <= 5
+
+fn while_closed(folder: Str, scene: fn()) {
+  on_disk(() => file_details.chmod(system.any_path(folder), 0))
+  scene()
+  on_disk(() => file_details.chmod(system.any_path(folder), 0o755))
+}
+
+fn Save.make(self, number: Int) {
+  match @leaving {
+    :no_backup => remove(bridge)
+    :bak => move(bridge, "/bridge/deck.bak")
+    :tilde => move(bridge, "{bridge}~")
+    :numbered => move(bridge, "{bridge}.{number}")
+  }
+
+  if @is_caught { _ = status() }
+  revise(bridge)
+  match @pause {
+    :no_time => {}
+    :a_minute => move_clock(62s)
+    :a_day => move_clock(24h)
+    :a_minute_and_bobs_run => while_closed("/bridge", () => {
+      move_clock(62s)
+      _ = bob("status")
+    })
+  }
+}
+
+test "whichever of my saves are caught by runs, my drawing keeps every name and its split" (
+  saves: Saves,
+  has_patterns: Bool,
+  was_split: Bool,
+) with scenarios {
+  with_shared_deck(() => {
+    symlink(bridge, road)
+    if has_patterns { _ = cy("ignore '*.bak' '*~' '*.dwg.?'") }
+    _ = ann("reserve {bridge}")
+    if was_split {
+      revise(bridge)
+      _ = status()
+    }
+
+    for number, each in saves { each.make(number) }
+    if each(false, true) {
+      expect splits() == ["ahead {bridge}", "ahead {road}", "stale {tunnel}"]
+    } else {
+      revise(road)
+      expect splits() == ["diverged {bridge}", "diverged {road}", "stale {tunnel}"]
+    }
+
+    for path in [bridge, road] {
+      expect answer(ann("check {path}")).stdout.ends_with("is yours\n")
+    }
+
+    expect answer(ann("check {tunnel}")).stderr.contains("stale")
   })
 }
