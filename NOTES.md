@@ -22,12 +22,13 @@
 16. A stale side is never granted, or called free or yours.
 17. The ignored backups that my saves leave never put my reservation in doubt. A run in the middle of a save may still draw in another file that the drawing could have become.
 18. A pattern that has never matched a name changes no answer about a drawing.
+19. Runs in the middle of my saves never free my drawing or end its split, however far apart they are, if each save takes under a minute.
 
 ## Other rules
 - Reserving a drawing that's already yours succeeds unless it's stale, and changes nothing. Reservations don't expire, and their numbers aren't used again.
 - Of several files on one command line, each succeeds or fails by itself. The exit code is the worst. `track` adds all of its folders or none.
 - Any file that takes a linked name counts as a save, even by `mv` or `ln -f`. A symbolic link that's put there doesn't. A split only begins once two of its files are there. Endings are compared exactly, so .DWG isn't .dwg.
-- A .bak name is never in a split, even without a pattern. Moving one hard link to another disk starts no split. A name that's out of the tracked folders drops out of its split after its minute.
+- A .bak name is never in a split, even without a pattern. Moving one hard link to another disk starts no split. A name that's out of the tracked folders drops out of its split when its watch ends.
 - Links outside the tracked folders get no warning of a split, and no message waits for a holder.
 - A link that the last run had already found removed stays out of a split, unless a file takes its name while that's watched.
 - A new link to a side is refused as that side is, but only becomes one of the split's names when a save parts them.
@@ -41,7 +42,7 @@
 - For rules 3 and 12, nobody has reserved a file that's only one of several candidates, and was drawn in for its contents, for being near or by a watched name. So it can be protected for a second person too.
 - Removing one of two candidates isn't a decision. It's listed as missing, and is protected again if it comes back.
 - An earlier version of a drawing that's moved back into the tracked folders is protected, as a backup is. `decide` forgets the earlier versions.
-- A name that a drawing has lost is watched until a run finds it still vacant a minute later, since a save may be under way. A file that arrives there sooner is protected too. A name that moves with its folder isn't lost, so its old path isn't watched.
+- A name that a drawing has lost is watched until it has surely been vacant for a minute, since a save may be under way. A file that arrives there sooner is protected too. A name that moves with its folder isn't lost, so its old path isn't watched.
 - A symbolic link that's pointed at another file doesn't take the reservation with it. The folders are walked without following links, so a folder that one leads to has to be tracked itself.
 - A file that brings back a missing drawing's contents is protected, unless a copy was there all along. Empty files are never matched by their contents. For rule 12, a file that's empty or can't be read needs the drawing's size, its time and the last part of its path.
 - A drawing that's renamed to an ignored name has lost a name, and is missing if that was its last. The run that finds that leaves its copies free, since its own file is still there, unless one is new and has its time.

@@ -101,6 +101,17 @@ it's ignored. Plain copies stay free then, and so do the files that the last run
   unless a pattern ignores it. A save with no edits passes for a plain copy. Contents and times are those
   that the last run saw, so a copy of a drawing that has been edited in place since is just a new file.
 
+A name that a drawing or a split has lost is watched, since a save may be under way. It's given up by a
+run that comes at least a minute after the one that found it vacant, if nothing directly in its folder
+has been made, removed or renamed in the last minute. A run that can't read the folder keeps watching,
+and so does one that finds a file at the name but ignores it. A symbolic link that dangles is also
+watched while the folder that it points into is busy.
+- **The price:** in a folder that's busy whenever a run comes, the watch doesn't end. An unrelated file
+  that takes the name is then protected until you `decide`, and a side that's been removed stays in its
+  split. A change to the folder itself, as by `chmod`, counts as busy too.
+- **The limit:** a save that leaves the name vacant for a minute can still lose it. The folder's time of
+  change has to come from this machine's clock.
+
 The two rules that go by time let whole projects move to another tracked disk.
 - **The price:** a `cp -p` backup looks just like a move that's under way. So it's protected when its
   drawing loses a name, until you `decide`. A rename or a save loses none, unless a run finds the
@@ -157,8 +168,8 @@ theirs. A stale side is refused even to its holder. `status` warns of every spli
 those with a side that you name or have reserved.
 
 A name stays through saves. It follows a rename of its file or folder, or a move to another disk that
-keeps the time, unless a file takes the old name during its minute's watch. One that's simply gone
-counts as last seen for that minute, and then drops out. So a run in the middle of a save does no harm.
+keeps the time, unless a file takes the old name while that's watched. One that's simply gone counts as
+last seen until its watch ends, and then drops out. So runs in the middle of saves do no harm.
 
 Splits go by names and times, and never read a drawing. That has limits:
 - A `touch`, or a save with no edits, is a change. So a stale side that's saved becomes diverged and can
@@ -228,7 +239,8 @@ These are proved of comparing the registry with the folders:
 - A file only stops being protected when the reservation passes to one with its identity or its name,
   or to a new one with its contents. It's protected again if it comes back, as long as its time of birth
   can be read.
-- A name that's gone is watched, and still counts, until a run comes a minute or more later.
+- A name that's gone is watched, and still counts, until a run comes a minute or more later and is told
+  that its folder has been quiet. Finding that out, and the same watch for a split, are only tested.
 - When a drawing is left with fewer hard links, or none, these are protected too:
   - Every new file with its contents.
   - Every new file in a vacant link's folder or with its name, unless it has replaced a reserved drawing.

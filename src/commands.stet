@@ -11,6 +11,7 @@ import ./report { Outcome, Report }
 import ./reservation { Person, Reservation }
 import ./scan { Survey, Target }
 import ./store
+import ./watch { Watch }
 import ./wording
 
 type Files = List<cli.File> where it.size > 0
@@ -106,12 +107,13 @@ fn take_turn(edit registry: Registry, own_folder: Str, person: Person, command: 
     report,
   }
 
+  watch = Watch { now, unsettled: survey.unsettled }
   redirected = redirects(registry, turn.catalog)
   registry.watch_redirects(redirected, now)
   registry.pass_over_ignored(turn.backups)
-  registry.reconcile(turn.catalog, now)
+  registry.reconcile(turn.catalog, watch)
   registry.drop_ignored()
-  registry.follow_splits(turn.catalog, now, redirected)
+  registry.follow_splits(turn.catalog, watch, redirected)
   turn.perform_and_warn(edit registry, command)
   prove every before in (old registry).reservations {
     may_end(command, person, before) or is_kept(before, registry)
@@ -152,7 +154,14 @@ fn has_as_many_names(earlier: File, catalog: Catalog) -> Bool {
 
 // Surveys the folders, and moves the survey's files into a catalog.
 fn look(registry: Registry, own_folder: Str, now: Moment) -> (Catalog, Survey) {
-  var survey = scan.survey(registry.folders, own_folder, registry.listing, now, registry.patterns)
+  var survey = scan.survey(
+    registry.folders,
+    own_folder,
+    registry.listing,
+    now,
+    registry.patterns,
+    registry.overdue_names(now),
+  )
   scan.read_contents(edit survey.files, registry.sizes())
   catalog = Catalog(replace(edit survey.files, []))
   (catalog, survey)

@@ -5,10 +5,7 @@ import ./catalog { Catalog }
 import ./files { Digest, File, Identity, Inode, Name, Time }
 import ./moves { Departures, is_anothers_move }
 import ./reservation { Change, Reservation, Trace, Vacancy }
-
-// Some editors rename the drawing to a backup, or remove it, before they write the new file. A run
-// that comes in between sees a rename, so a name that falls vacant is watched for this long.
-pub const longest_save = 1m
+import ./watch { Watch }
 
 // The folders as they are now, set beside the last run's listing.
 pub type Scene {
@@ -20,7 +17,7 @@ pub type Scene {
   known_digests: Set<Digest>,  // the contents that the listing has
   departures: Departures,  // the files that a newcomer may be the move of
   bystanders: Map<Time?, List<Size>>,  // the files that aren't new or reserved, by their times
-  pub readonly now: Moment,
+  pub readonly watch: read Watch,
 }
   claim every at in @newcomers { at < @catalog.files.size }
   claim every at, file in @catalog.files { @newcomers.has(at) == is_unseen(file, @listing) }
@@ -46,9 +43,9 @@ pub fn Scene.new(
   catalog: Catalog,
   listing: [File],
   reservations: [Reservation],
-  now: Moment,
+  watch: Watch,
 ) -> Scene {
-  claim result.catalog.files == catalog.files and result.now == now
+  claim result.catalog.files == catalog.files and identical(result.watch, watch)
   claim result.listing == listing and result.reservations == reservations
 
   present = reservations.flat_map(each => each.traces.filter(trace => not trace.is_missing))
@@ -65,7 +62,7 @@ pub fn Scene.new(
     reserved,
     known_digests,
     departures: Departures(listing, catalog, new_times),
-    now,
+    watch,
   }
 }
 
@@ -106,7 +103,7 @@ pub fn follow(before: Reservation, scene: Scene) -> Reservation {
   claim keeps_every_candidate(before, result, scene.catalog.files, scene.listing)
   claim forgets_no_file(before, result.traces, result.former)
   claim is_up_to_date(before, result, scene.catalog.files)
-  claim watches_lost_names(before, result.traces, result.vacancies, scene.now)
+  claim watches_lost_names(before, result.traces, result.vacancies, scene.watch)
   claim leaves_copies_free(before, result, scene.catalog.files, scene.listing)
   claim protects_where_it_went(
     before, result, scene.catalog.files, scene.listing, scene.reservations,
@@ -167,7 +164,7 @@ pub fn follow(before: Reservation, scene: Scene) -> Reservation {
   Reservation {
     ..before,
     traces,
-    vacancies: vacancies(before, traces, scene.now),
+    vacancies: vacancies(before, traces, scene.watch),
     is_split,
     former: former_files(before, traces),
   }
@@ -503,12 +500,13 @@ proof fn sum_at_positions(numbers: [Int], positions: [Size]) {
   }
 }
 
-// A name is only given up once a run has found it still vacant after `longest_save`. Until then,
+// A name is only given up once it has surely been vacant for longer than a save takes. Until then,
 // nobody knows when a file that's there arrived.
-fn vacancies(before: Reservation, traces: [Trace], now: Moment) -> List<Vacancy> {
-  claim watches_lost_names(before, traces, result, now)
+fn vacancies(before: Reservation, traces: [Trace], watch: Watch) -> List<Vacancy> {
+  claim watches_lost_names(before, traces, result, watch)
 
-  recent = before.vacancies.filter(vacancy => now - vacancy.since < longest_save)
+  now = watch.now
+  recent = before.vacancies.filter(vacancy => watch.keeps(vacancy))
 
   // A missing drawing keeps its names.
   missing = Set.of(traces.filter(trace => trace.is_missing).map(trace => trace.file))

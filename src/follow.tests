@@ -7,10 +7,9 @@ fn reserved(drawing: File) -> Reservation {
 // The last run saw the reservation's own files, and the drawing /p/old.
 fn Reservation.after(self, found: List<File>, at: Duration = 0s) -> Reservation {
   listing = @traces.filter(trace => not trace.is_missing).map(trace => trace.file)
-  follow(
-    self,
-    Scene(Catalog(found), listing + [file(50, "/p/old", 5, time: 50)], [self], @since + at),
-  )
+  follow(self, Scene(Catalog(found), listing + [file(50, "/p/old", 5, time: 50)], [self], Watch {
+    now: @since + at,
+  }))
 }
 
 // The inode of each file that's protected, with a ? if it's missing.

@@ -43,6 +43,27 @@ pub fn Layout.resolve(self, place: Place) -> Place? {
   none
 }
 
+// The places that a symbolic link goes through, if it ends where there's nothing.
+pub fn Layout.dangling_hops(self, place: Place) -> List<Place> {
+  var hops = List<Place>(), current = place
+  for _ in Place.all {
+    entry = @entries.get(current) else return hops
+    :symlink(target) = entry else return []
+    current = Place.all.first_where(each => @path(each) == target) else return hops
+    hops.push(current)
+  }
+
+  []
+}
+
+// Whether the folder has been renamed since then, or a name in it made, removed or renamed.
+pub fn Layout.has_stirred(self, folder: Folder, then: Layout) -> Bool {
+  @renamed.has(folder) != then.renamed.has(folder)
+    or Place.all.any(
+      place => place.folder == folder and @entries.get(place) != then.entries.get(place)
+    )
+}
+
 pub fn Layout.file_at(self, place: Place) -> Stored? { @hard_link_at(try @resolve(place)) }
 
 pub fn Layout.hard_link_at(self, place: Place) -> Stored? {

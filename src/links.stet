@@ -5,6 +5,7 @@ import ./files { File, Identity }
 import ./members { follow_names }
 import ./patterns { Patterns }
 import ./split { Member, Split }
+import ./watch { Watch }
 
 // Linked names that have left the `awaited` paths, so a save may be under way there.
 pub data Pending { linked: Split, awaited: Set<Text> }
@@ -16,7 +17,7 @@ pub fn follow(
   pending: [Pending],
   catalog: Catalog,
   listing: [File],
-  now: Moment,
+  watch: Watch,
   patterns: Patterns,
 ) -> (List<Split>, List<Pending>) {
   var disturbed = List<Size>()
@@ -28,9 +29,9 @@ pub fn follow(
 
   arrivals = Arrivals(catalog, listing)
   var found = Findings {}
-  for split in open { found.keep(split, follow_names(split, arrivals, now)) }
+  for split in open { found.keep(split, follow_names(split, arrivals, watch)) }
   for each in pending {
-    later = follow_names(each.linked, arrivals, now)
+    later = follow_names(each.linked, arrivals, watch)
     if each.has_returned(later) {
       found.join(each.linked, later)
       found.watch(later, vacant_paths(later))
@@ -41,7 +42,7 @@ pub fn follow(
 
   for at in disturbed {
     for linked in linked_names(listing[at], catalog, patterns) {
-      later = follow_names(linked, arrivals, now)
+      later = follow_names(linked, arrivals, watch)
       found.join(linked, later)
       found.watch(later, vacant_paths(later))
     }
@@ -90,7 +91,7 @@ fn Findings.watch(edit self, linked: Split, take awaited: Set<Text>) {
 }
 
 fn vacant_paths(split: Split) -> Set<Text> {
-  Set.of(split.members.flat_map(member => member.vacancies.map(vacancy => vacancy.name.path)))
+  Set.of(split.vacancies().map(vacancy => vacancy.name.path))
 }
 
 fn without_dropouts(split: Split) -> Split {

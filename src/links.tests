@@ -67,8 +67,8 @@ fn Office.run(edit self) {
   counted = @paths.filter_map((path, file) => if path.ends_with("~") { none } else { some(file) })
   found = Set.of(counted).map(file => @seen(file))
   catalog = Catalog(found)
-  @registry.reconcile(catalog, @now)
-  @registry.follow_splits(catalog, @now)
+  @registry.reconcile(catalog, Watch { now: @now })
+  @registry.follow_splits(catalog, Watch { now: @now })
   @registry.remember(found)
 }
 

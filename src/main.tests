@@ -2359,8 +2359,8 @@ fn replay(visits: [Visit], idle_pattern: Str? = none) {
     expect run_command("track /firm").exit_code == 0
     var layout = Layout {}, now = Moment.epoch()
     for at, visit in visits {
-      arrange(layout, visit.layout)
       if visit.now > now { move_clock(visit.now - now) }
+      arrange(layout, visit.layout)
       layout = visit.layout
       now = visit.now
       expect run_command(visit.command.replace(" /", " /firm/")).exit_code == visit.exit_code
@@ -2508,6 +2508,41 @@ test "a name that has been vacant for a minute, in a quiet folder, is given up" 
     _ = status()
     write_file(plan, "unrelated")
     expect bob("reserve {plan}") == said("reserved {plan} for bob (#2)")
+  })
+}
+
+test "a name is watched while its folder is busy, even if that's renamed or its time is set back"
+    with scenarios {
+  with_road_plans(() => {
+    write_file("/road/a/pier.dwg", "pier")
+    _ = ann("reserve /road/a/pier.dwg")
+    move("/road/a/pier.dwg", "/road/pier.dwg")
+    _ = status()
+    folder = each("/road/a", "/road/b")
+    if folder != "/road/a" { rename("/road/a", "/road/b") }
+    for round in 0..3 {
+      move_clock(1h)
+      write_file("{folder}/{round}.txt", "notes")
+      long_ago = system.FileTime.from_seconds(0)
+      on_disk(() => file_details.set_times(system.any_path(folder), long_ago, long_ago))
+      move_clock(59s)
+      _ = status()
+    }
+
+    write_file("{folder}/pier.dwg", "pier, taller")
+    expect_anns("{folder}/pier.dwg")
+  })
+}
+
+test "a name isn't given up while a pattern hides the file that has come back to it"
+    with scenarios {
+  with_anns_plan(() => {
+    caught_save(plan, plan_backup)
+    ignore("*.dwg")
+    move_clock(1h)
+    _ = status()
+    unignore("*.dwg")
+    expect_anns(plan)
   })
 }
 

@@ -1,27 +1,27 @@
 // Works out where each of a split's names is now.
 import ./arrivals { Arrivals }
 import ./files { File, Name }
-import ./follow { longest_save }
 import ./places { Place, Places }
 import ./reservation { Vacancy }
 import ./split { Member, Split }
+import ./watch { Watch }
 
 // The names stay in their order, and even one whose watch has ended is kept.
-pub fn follow_names(split: Split, arrivals: Arrivals, now: Moment) -> Split {
-  var site = Site(split, arrivals, now)
+pub fn follow_names(split: Split, arrivals: Arrivals, watch: Watch) -> Split {
+  var site = Site(split, arrivals, watch)
   Split { ..split, members: split.members.map(member => site.follow(member)) }
 }
 
 // What's at one split's names now.
 type Site {
   arrivals: read Arrivals,
-  now: Moment,
+  watch: read Watch,
   places: Places,
   sides: Set<Size>,  // the files that they're sure to lead to
   taken: Set<Text>,  // the paths that they have
 }
 
-fn Site.new(split: Split, arrivals: Arrivals, now: Moment) -> Site {
+fn Site.new(split: Split, arrivals: Arrivals, watch: Watch) -> Site {
   names = split.members.flat_map(member => member.places())
   places = Places(names + split.members.filter_map(member => member.twin), arrivals.catalog)
   sides = Set.of(names.filter_map(name => {
@@ -30,18 +30,21 @@ fn Site.new(split: Split, arrivals: Arrivals, now: Moment) -> Site {
   }))
 
   taken = Set.of(names.filter_map(name => places.find(name)?.name.path))
-  Site { arrivals, now, places, sides, taken }
+  Site { arrivals, watch, places, sides, taken }
 }
 
 // A file that has taken an old name comes before a rename, since that may have been part of a save.
 fn Site.follow(edit self, member: Member) -> Member {
   for at, name in member.places() {
     place = @find(name, member.file) else continue
-    return @stay(member, place, @recent(member.vacancies[..at]))
+    return @stay(member, place, @still_watched(member.vacancies[..at]))
   }
 
-  var vacancies = @recent(member.vacancies)
-  if not member.is_gone { vacancies.push(Vacancy { name: member.name, since: @now }) }
+  var vacancies = @still_watched(member.vacancies)
+  if not member.is_gone {
+    vacancies.push(Vacancy { name: member.name, since: @watch.now })
+  }
+
   if @destination(member) is some(place) {
     @taken.add(place.name.path)
     return Member { ..Member(place.name, @file_at(place)), is_saved: member.is_saved, vacancies }
@@ -89,6 +92,6 @@ fn Site.move_of(self, member: Member, twin: Name?) -> Place? {
 
 fn Site.file_at(self, place: Place) -> read File { @arrivals.catalog.files[place.at] }
 
-fn Site.recent(self, vacancies: [Vacancy]) -> List<Vacancy> {
-  vacancies.filter(vacancy => @now - vacancy.since < longest_save)
+fn Site.still_watched(self, vacancies: [Vacancy]) -> List<Vacancy> {
+  vacancies.filter(vacancy => @watch.keeps(vacancy))
 }

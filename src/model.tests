@@ -1,10 +1,11 @@
 // Compares the registry with a small firm in which the test knows the truth: which files are each
 // reserved drawing. A link, a rename or a save is still the drawing, and a copy isn't.
 import ./catalog { Catalog }
-import ./files { Identity }
+import ./files { Identity, Name }
 import ./layout { Folder, Layout, Place, Stored }
 import ./registry { Refusal, Registry }
 import ./samples
+import ./watch { Watch }
 
 pub type Drafter = ann | bob
 pub type Age = oldest | newest
@@ -57,6 +58,7 @@ type Firm {
   numbers_used: Set<Int> = Set(),
   registry: Registry = Registry(),
   now: Moment = Moment.epoch(),
+  stirred: Map<Folder, Moment> = Map(),  // when a run last found each changed
   births: Int = 0,
 }
 
@@ -104,10 +106,27 @@ fn Firm.holder(self, place: Place) -> Drafter? {
 fn Firm.survey(edit self) {
   found = @layout.files().map(stored => @layout.seen(stored))
   catalog = Catalog(found)
-  @registry.reconcile(catalog, @now)
-  @registry.follow_splits(catalog, @now)
+  for folder in Folder.all {
+    if @layout.has_stirred(folder, @visits.last()?.layout else Layout {}) {
+      @stirred[folder] = @now
+    }
+  }
+
+  unsettled = @registry.overdue_names(@now).filter(name => @is_unsettled(name))
+  watch = Watch { now: @now, unsettled: Set.of(unsettled) }
+  @registry.reconcile(catalog, watch)
+  @registry.follow_splits(catalog, watch)
   @registry.remember(found)
   @record("status", 0)
+}
+
+// Its folder has changed within a minute, or it's a link that dangles into one that has.
+fn Firm.is_unsettled(self, name: Name) -> Bool {
+  place = Place.all.first_where(each => samples.name(@layout.path(each)).is_same_place(name))
+    else panic("it's one of the places")
+  ([place] + @layout.dangling_hops(place)).any(each => {
+    @stirred.get(each.folder) is some(time) and @now - time < 1m
+  })
 }
 
 fn Firm.record(edit self, command: Str, exit_code: Int) {

@@ -58,28 +58,33 @@ pub spec fn is_up_to_date(before: Reservation, after: Reservation, files: [File]
     }
 }
 
-// No name is forgotten until a run has found it vacant for a minute, and none is watched for
+// No name is forgotten until it has surely been vacant for a minute, and none is watched for
 // longer.
 pub spec fn watches_lost_names(
   before: Reservation,
   traces: [Trace],
   vacancies: [Vacancy],
-  now: Moment,
+  watch: Watch,
 ) -> Bool {
   (every trace in before.traces {
     (any kept in traces { kept.is_missing and kept.file == trace.file })
       or every name in trace.file.names {
-        has_place(traces, name) or is_watched(vacancies, name, trace.file, now)
+        has_place(traces, name) or is_watched(vacancies, name, trace.file, watch.now)
       }
   })
     and (every vacancy in before.vacancies {
-      now - vacancy.since >= 1m or has_place(traces, vacancy.name) or vacancies.has(vacancy)
+      is_long_vacant(vacancy, watch) or has_place(traces, vacancy.name) or vacancies.has(vacancy)
     })
     and every vacancy in vacancies {
-      (before.vacancies.has(vacancy) and now - vacancy.since < 1m) or any trace in before.traces {
-        any name in trace.file.names { is_new_vacancy(vacancy, name, trace.file, now) }
-      }
+      (before.vacancies.has(vacancy) and not is_long_vacant(vacancy, watch))
+        or any trace in before.traces {
+          any name in trace.file.names { is_new_vacancy(vacancy, name, trace.file, watch.now) }
+        }
     }
+}
+
+spec fn is_long_vacant(vacancy: Vacancy, watch: Watch) -> Bool {
+  watch.now - vacancy.since >= 1m and not watch.unsettled.has(vacancy.name)
 }
 
 spec fn has_place(traces: [Trace], place: Name) -> Bool {

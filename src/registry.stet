@@ -14,6 +14,7 @@ import ./patterns { Pattern, Patterns }
 import ./reservation { Person, Reservation, Trace, Vacancy }
 import ./shelf { Shelved }
 import ./split { Split }
+import ./watch { Watch, is_recent }
 
 pub type Registry {
   pub readonly folders: List<Text> = [],
@@ -171,8 +172,17 @@ pub fn Registry.watch_redirects(edit self, redirects: Map<Text, Text>, now: Mome
   })
 }
 
+// The watched names that this run gives up, unless they're unsettled.
+pub fn Registry.overdue_names(self, now: Moment) -> List<Name> {
+  linked = @splits.flat_map(split => split.vacancies())
+    + @pending_splits.flat_map(pending => pending.linked.vacancies())
+  (@reservations.flat_map(each => each.vacancies) + linked)
+    .filter(vacancy => not is_recent(vacancy.since, now))
+    .map(vacancy => vacancy.name)
+}
+
 // Brings every reservation up to date with the files that are in the folders now.
-pub fn Registry.reconcile(edit self, catalog: Catalog, now: Moment) {
+pub fn Registry.reconcile(edit self, catalog: Catalog, watch: Watch) {
   claim @folders == old @folders
   claim @reservations.size == (old @reservations).size
   claim every at, before in old @reservations {
@@ -203,11 +213,11 @@ pub fn Registry.reconcile(edit self, catalog: Catalog, now: Moment) {
 
   claim every at, before in old @reservations {
     is_up_to_date(before, @reservations[at], catalog.files)
-      and watches_lost_names(before, @reservations[at].traces, @reservations[at].vacancies, now)
+      and watches_lost_names(before, @reservations[at].traces, @reservations[at].vacancies, watch)
       and notices_splits(before, @reservations[at], catalog.files)
   }
 
-  scene = Scene(catalog, @listing, @reservations, now)
+  scene = Scene(catalog, @listing, @reservations, watch)
   @reservations = @reservations.map(each => follow(each, scene))
 }
 
@@ -215,7 +225,7 @@ pub fn Registry.reconcile(edit self, catalog: Catalog, now: Moment) {
 pub fn Registry.follow_splits(
   edit self,
   catalog: Catalog,
-  now: Moment,
+  watch: Watch,
   redirects: Map<Text, Text> = Map(),
 ) {
   claim @reservations == old @reservations and @folders == old @folders
@@ -227,7 +237,7 @@ pub fn Registry.follow_splits(
     }
   }
 
-  (open, pending) = links.follow(@splits, @pending_splits, catalog, @listing, now, @patterns)
+  (open, pending) = links.follow(@splits, @pending_splits, catalog, @listing, watch, @patterns)
   @splits = open
   @pending_splits = pending
   shelf.put_away(edit @splits, edit @shelved_splits, @patterns)

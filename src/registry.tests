@@ -16,7 +16,10 @@ test "a decision frees the other file, and can't take someone else's" {
   var registry = Registry {}
   _ = registry.reserve("ann", file(1, "/p/a"), now)
   _ = registry.reserve("bob", file(3, "/p/c"), now)
-  registry.reconcile(Catalog([file(1, "/p/a.bak"), file(2, "/p/a"), file(3, "/p/c")]), now)
+  registry.reconcile(Catalog([file(1, "/p/a.bak"), file(2, "/p/a"), file(3, "/p/c")]), Watch {
+    now,
+  })
+
   expect registry.decide("bob", 1, file(2, "/p/a"), is_forced: false) fails :not_yours(_)
   expect registry.decide("bob", 1, file(3, "/p/c"), is_forced: true) fails :taken(_)
   registry.decide("bob", 1, file(2, "/p/a"), is_forced: true)
@@ -28,7 +31,7 @@ test "when two people's drawings swap names, nobody holds either until both deci
   var registry = Registry {}
   _ = registry.reserve("ann", file(1, "/p/a"), now)
   _ = registry.reserve("bob", file(2, "/p/b"), now)
-  registry.reconcile(Catalog([file(2, "/p/a"), file(1, "/p/b")]), now)
+  registry.reconcile(Catalog([file(2, "/p/a"), file(1, "/p/b")]), Watch { now })
   expect not registry.is_held_by(each("ann", "bob", "cy"), identity(each(1, 2)))
   expect registry.reserve("cy", file(1, "/p/b"), now) fails :taken(_)
   registry.decide("ann", 1, file(1, "/p/b"), is_forced: false)
@@ -48,7 +51,7 @@ fn neighbors() -> Registry {
 test "a save of a reserved drawing isn't drawn in when its neighbor vanishes, even with a backup" {
   var registry = neighbors()
   backups = each(List<File>(), [file(2, "/p/b.bak", 2)])
-  registry.reconcile(Catalog([file(3, each("/p/b", "/p2/b"), 3)] + backups), now)
+  registry.reconcile(Catalog([file(3, each("/p/b", "/p2/b"), 3)] + backups), Watch { now })
   expect registry.is_held_by("bob", identity(3))
   expect registry.reservations[0].is_missing()
 }
@@ -56,9 +59,9 @@ test "a save of a reserved drawing isn't drawn in when its neighbor vanishes, ev
 test "a new file at a reserved drawing's vacant name has replaced nothing, so it may be a neighbor" {
   var registry = neighbors()
   halfway = [file(1, "/p/a", 1)] + each(List<File>(), [file(2, "/p/b.bak", 2)])
-  registry.reconcile(Catalog(halfway), now)
+  registry.reconcile(Catalog(halfway), Watch { now })
   registry.remember(halfway)
-  registry.reconcile(Catalog([file(3, "/p/b", 3)] + halfway[1..]), now)
+  registry.reconcile(Catalog([file(3, "/p/b", 3)] + halfway[1..]), Watch { now })
   expect registry.reservations.all(reservation => reservation.protects(identity(3)))
 }
 
@@ -79,9 +82,9 @@ test "a copy that someone reserved stays theirs alone, even if their reservation
   _ = registry.reserve("ann", drawing, now)
   _ = registry.reserve("bob", file(2, "/q/b", 1, time: 1), now)
   bobs: List<File> = [file(2, "/q/b.bak", 1, time: 1), file(3, "/q/b", 3, time: 3)]
-  registry.reconcile(Catalog(bobs + [drawing]), now)
+  registry.reconcile(Catalog(bobs + [drawing]), Watch { now })
   registry.remember(bobs + [drawing])
-  registry.reconcile(Catalog(bobs), now)
+  registry.reconcile(Catalog(bobs), Watch { now })
   expect registry.is_held_by("bob", identity(2))
 }
 
@@ -93,7 +96,7 @@ test "a move to a name that someone else watches is followed, even with a run in
   moved = file(3, "/q/b", 1, time: 1)
   surveys: List<List<File>> = [[drawing, renamed], [drawing, renamed, moved], [renamed, moved]]
   for found in surveys {
-    registry.reconcile(Catalog(found), now)
+    registry.reconcile(Catalog(found), Watch { now })
     registry.remember(found)
   }
 
@@ -106,8 +109,8 @@ test "a side that's already mine stays so, though another is someone else's" {
   _ = registry.reserve("ann", file(2, "/p/b", time: 2), now)
   _ = registry.reserve("bob", file(3, "/p/c", time: 3), now)
   found: List<File> = [file(2, "/p/a", time: 2), file(3, "/q/a", time: 3), file(4, "/r/a", time: 4)]
-  registry.reconcile(Catalog(found), now)
-  registry.follow_splits(Catalog(found), now)
+  registry.reconcile(Catalog(found), Watch { now })
+  registry.follow_splits(Catalog(found), Watch { now })
   expect registry.reserve("ann", found[0], now) == 1
   expect registry.reserve("bob", found[1], now) == 2
   expect registry.reserve(each("ann", "bob", "cy"), found[2], now) fails :taken(_)

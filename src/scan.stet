@@ -8,6 +8,9 @@ import unix { FileInfo, Metadata }
 import ./files { Backup, Digest, File, Identity, Inode, Name, RealPaths, Time }
 import ./patterns { Patterns }
 import ./store
+import ./watch { is_recent }
+
+const longest_chain = 40  // Linux follows no more symbolic links than this.
 
 // The coarsest tick of a disk's clock, which is FAT's.
 const clock_tick = 2s
@@ -19,6 +22,7 @@ pub data Survey {
   real_paths: RealPaths = RealPaths {},
   missing_folders: List<Text> = [],   // tracked, but not there
   closed_folders: Set<Text> = Set(),  // there, but this user may not look inside
+  unsettled: Set<Name> = Set(),       // the watched names that may have had a file within a minute
 }
 
 // A survey that's under way.
@@ -31,6 +35,9 @@ type Scanner {
   positions: Map<Identity, Size> = Map(),  // positions among the survey's files
   symlinks: List<(Name, Inode)> = [],
   closed_symlinks: Set<Text> = Set(),  // in sight, but this user may not follow them
+  dangling_symlinks: Set<Text> = Set(),
+  watched_folders: Map<Inode, Text?>,  // those of the watched names, and where the walk found each
+  restless_folders: Map<Text, Bool> = Map(),  // the answers so far
 }
 
 type Unchanged { identity: Identity, digest: Digest? }
@@ -43,21 +50,31 @@ pub fn survey(
   listing: [File],
   now: Moment,
   patterns: Patterns = Patterns {},
+  watched: [Name] = [],
 ) -> Survey {
   var listed_at = Map<Inode, Size>()
   for position, file in listing { listed_at[file.identity.inode] = position }
 
-  var scanner = Scanner { listing, listed_at, started: now, patterns }
+  var watched_folders = Map<Inode, Text?>()
+  for name in watched { watched_folders[name.folder.inode] = none }
+
+  var scanner = Scanner { listing, listed_at, started: now, patterns, watched_folders }
   tops = scanner.resolve(folders)
 
   // A tracked folder inside another gets a walk of its own, since the way to it may be closed.
-  skipped = tops.union(Set.of(["{own_folder.trim_suffix("/")}/{store.file_name}"]))
+  skipped = tops.union(Set.of([below(own_folder, store.file_name)]))
   for top in tops {
     scanner.walk(top, skipped) catch e { scanner.go_without(top, e) }
   }
 
   scanner.keep_closed_hard_links(tops)
   scanner.keep_closed_symlinks(tops)
+
+  // This has to come after the walk, which may itself have come during a save.
+  for name in watched {
+    if scanner.is_unsettled(name, tops) { scanner.survey.unsettled.add(name) }
+  }
+
   scanner.finish()
 }
 
@@ -79,11 +96,10 @@ fn Scanner.resolve(edit self, folders: [Text]) -> Set<Text> {
 }
 
 fn Scanner.go_without(edit self, folder: Str, failure: io.Error) {
-  match failure.reason {
-    // A path is invalid if its links form a loop.
-    :missing | :not_folder | :invalid => @survey.missing_folders.push(folder)
-    :denied => @survey.closed_folders.add(folder)
-    else => fail failure
+  if is_closed(failure) {
+    @survey.closed_folders.add(folder)
+  } else {
+    @survey.missing_folders.push(folder)
   }
 }
 
@@ -107,14 +123,14 @@ pub fn locate(path: Path) -> Target {
 pub fn redirects(names: [Name]) -> Map<Text, Text> {
   var found = Map<Text, Text>()
   for name in names {
-    folder = io.real_path(at(name.path.trim_suffix(name.leaf()))) catch io.Error {
+    folder = io.real_path(at(folder_of(name.path))) catch io.Error {
       reason: :missing | :not_folder | :denied | :invalid,
       ..,
     } {
       continue
     }
 
-    path = "{folder.trim_suffix("/")}/{name.leaf()}"
+    path = below(folder, name.leaf())
     if path != name.path { found[name.path] = path }
   }
 
@@ -155,7 +171,11 @@ fn Scanner.walk(edit self, top: Str, skipped: Set<Text>) {
     match entry.event {
       :failed(:denied) => @survey.closed_folders.add(path)
       :failed(reason) => fail io.error(at(path), reason)
-      :found(:folder) | :leaving(_) => current_folder = none
+      :found(:folder) => {
+        current_folder = none
+        @add_folder(entry, path)
+      }
+      :leaving(_) => current_folder = none
       :found(:file | :link) => {
         folder = current_folder else identity_of(entry.folder)
         current_folder = folder
@@ -174,7 +194,13 @@ fn Scanner.walk(edit self, top: Str, skipped: Set<Text>) {
 
 fn path_of(top: Str, entry: WalkEntry) -> Text {
   if entry.depth == 0 { return top }
-  "{top.trim_suffix("/")}/{system.decode_file_name(entry.relative_path)}"
+  below(top, system.decode_file_name(entry.relative_path))
+}
+
+fn Scanner.add_folder(edit self, entry: WalkEntry, path: Str) {
+  if @watched_folders.is_empty() { return }
+  inode = inode_of(file_trees.metadata_of(entry) else return)
+  if @watched_folders.has(inode) { @watched_folders[inode] = Text(path) }
 }
 
 fn Scanner.add(edit self, entry: WalkEntry, take name: Name) {
@@ -293,8 +319,89 @@ fn Scanner.add_symlink(edit self, take name: Name) {
     return
   }
 
-  if target is some(metadata) { @symlinks.push((name, inode_of(metadata))) }
+  if target is some(metadata) {
+    @symlinks.push((name, inode_of(metadata)))
+  } else {
+    @dangling_symlinks.add(name.path)
+  }
 }
+
+// A name is watched at its old path, and wherever its folder has been moved to.
+fn Scanner.is_unsettled(edit self, name: Name, tops: Set<Text>) -> Bool {
+  if @may_have_had_a_file(name.path, tops) { return true }
+  some(some(folder)) = @watched_folders.get(name.folder.inode) else return false
+  @may_have_had_a_file(below(folder, name.leaf()), tops)
+}
+
+fn Scanner.may_have_had_a_file(edit self, path: Str, tops: Set<Text>) -> Bool {
+  if @is_restless(folder_of(path), tops) { return true }
+
+  // A symbolic link leads nowhere during each save of its drawing.
+  if @dangling_symlinks.has(path) or @closed_symlinks.has(path) {
+    for hop in hops(path) {
+      if @is_restless(folder_of(hop), tops) { return true }
+    }
+  }
+
+  @patterns.ignores(path) and may_exist(path)
+}
+
+// Whether a name in the folder may have been made, removed or renamed within a minute.
+fn Scanner.is_restless(edit self, folder: Str, tops: Set<Text>) -> Bool {
+  if @restless_folders.get(folder) is some(known) { return known }
+  is_restless = {
+    real = io.real_path(at(folder))
+
+    // Unlike the time of modification, the time of change can't be set back.
+    is_out_of_sight(real, @survey.closed_folders, tops)
+      or (file_details.metadata(at(real), follow: true) is some(metadata)
+        and is_recent(metadata.changed.moment(), @started))
+  } catch e {
+    is_closed(e)
+  }
+
+  @restless_folders[folder] = is_restless
+  is_restless
+}
+
+// The paths that a symbolic link goes through, as far as they can be read.
+fn hops(link: Str) -> List<Text> {
+  var found = List<Text>(), path = Text(link)
+  while found.size < longest_chain {
+    target = system.decode_file_name(
+      file_details.link_target(at(path)) catch io.Error {
+        reason: :missing | :not_folder | :invalid | :denied,
+        ..,
+      } {
+        break
+      }
+    )
+
+    path = if target.starts_with("/") { target } else { below(folder_of(path), target) }
+    found.push(path)
+  }
+
+  found
+}
+
+fn may_exist(path: Str) -> Bool {
+  (file_details.metadata(at(path), follow: false) is not none) catch e { is_closed(e) }
+}
+
+// Tells a path that this user may not follow from one that leads nowhere.
+fn is_closed(failure: io.Error) -> Bool {
+  match failure.reason {
+    // A path is invalid if its links form a loop.
+    :missing | :not_folder | :invalid => false
+    :denied => true
+    else => fail failure
+  }
+}
+
+// It ends in a slash.
+fn folder_of(path: Str) -> Text { "{path.cut_last('/').0}/" }
+
+fn below(folder: Str, relative: Str) -> Text { "{folder.trim_suffix("/")}/{relative}" }
 
 // Gives each symbolic link to the file that it leads to, if that's in the folders.
 fn Scanner.finish(take self) -> Survey {

@@ -52,6 +52,8 @@ pub fn Split.marks(self) -> List<(Text, Mark)> {
   marks
 }
 
+pub fn Split.vacancies(self) -> List<Vacancy> { @members.flat_map(member => member.vacancies) }
+
 pub fn Split.has_side(self, identity: Identity) -> Bool {
   claim result == any member in @members { member.file.identity.matches(identity) }
 
