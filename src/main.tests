@@ -2610,3 +2610,63 @@ test "whichever of my saves are caught by runs, my drawing keeps every name and 
     expect answer(ann("check {tunnel}")).stderr.contains("stale")
   })
 }
+
+const own = "/bridge/own"
+const private_drawing = "/bridge/own/x.dwg"
+const closed_warning = "you can't read {own}, so it's taken to be as it was last seen"
+
+// Ann has reserved a drawing in a folder of her own.
+fn with_anns_folder(scene: fn()) {
+  with_road_plans(() => {
+    _ = cy("track /vault")
+    write_dated(private_drawing, "private", time: 3)
+    expect ann("reserve {private_drawing}").exit_code == 0
+    scene()
+  })
+}
+
+// A run by Bob, who can't read that folder.
+fn barred_bob(arguments: Str) -> CommandResult {
+  var result = CommandResult {}
+  while_closed(own, () => result = bob(arguments))
+  result
+}
+
+fn move_by_copy(from: Str, to: Str) {
+  copy_with_time(from, to)
+  remove(from)
+}
+
+test "a drawing that's saved and moved out of a closed folder is found by the first run that can"
+    with scenarios {
+  with_anns_folder(() => {
+    revise(private_drawing)
+    move(private_drawing, "/road/x.dwg")
+    for _ in 0..2 { _ = barred_bob("status") }
+    _ = ann("status")
+    expect answer(barred_bob("check /road/x.dwg")) == refused("/road/x.dwg: reserved by ann (#1)")
+  })
+}
+
+test "whoever reserves it before that is warned of the closed folder, and keeps it" with scenarios {
+  with_anns_folder(() => {
+    move_by_copy(private_drawing, "/vault/x.dwg")
+    expect barred_bob("reserve /vault/x.dwg") == CommandResult {
+      stdout: "reserved /vault/x.dwg for bob (#2)\n",
+      stderr: "dibs: warning: {closed_warning}\n",
+    }
+
+    expect ann("status").stderr.contains("ann's drawing (#1) is missing")
+    expect barred_bob("check /vault/x.dwg") == said("/vault/x.dwg is yours")
+  })
+}
+
+test "a plain copy of a drawing in a closed folder is free" with scenarios {
+  with_anns_folder(() => {
+    write_file("/road/x.dwg", "private")
+    for _ in 0..2 {
+      expect barred_bob("check /road/x.dwg") == said("/road/x.dwg is free")
+      _ = ann("status")
+    }
+  })
+}
