@@ -2670,3 +2670,81 @@ test "a plain copy of a drawing in a closed folder is free" with scenarios {
     }
   })
 }
+
+// How Ann's drawing leaves her folder.
+type Exit = saved_and_moved | moved_by_copy | renamed_by_copy
+
+type Errand =
+  | anns_next_step
+  | cys_next_step  // He's moving another x.dwg to the vault.
+  | bobs_run
+  | bobs_run_without_the_road  // Cy has a reserved drawing there.
+  | new_drawing
+
+type Errands = List<Errand> where it.size <= 12
+
+// Ann's drawing leaves her folder and then moves on, while Cy moves one of his own.
+type Removals { exit: Exit, anns_steps: Int = 0, cys_steps: Int = 0, drawings: Int = 0 }
+
+fn Removals.leaf(self) -> Str {
+  if @exit is :renamed_by_copy { "y.dwg" } else { "x.dwg" }
+}
+
+const steps_of_a_removal = 4
+
+fn Removals.take_anns_step(edit self) {
+  (first, last) = ("/tunnel/a/{@leaf()}", "/vault/b/{@leaf()}")
+  match @anns_steps {
+    0 => if @exit is :saved_and_moved { revise(private_drawing) } else { write_file(first, "pri") }
+    1 => copy_with_time(private_drawing, first)
+    2 => remove(private_drawing)
+    3 => move_by_copy(first, last)
+    else => {}
+  }
+
+  @anns_steps += 1
+}
+
+fn Removals.take_cys_step(edit self) {
+  match @cys_steps {
+    0 => write_file("/vault/cy/x.dwg", "cy")
+    1 => copy_with_time("/tunnel/x.dwg", "/vault/cy/x.dwg")
+    2 => remove("/tunnel/x.dwg")
+    else => {}
+  }
+
+  @cys_steps += 1
+}
+
+fn Removals.run(edit self, errand: Errand) {
+  match errand {
+    :anns_next_step => @take_anns_step()
+    :cys_next_step => @take_cys_step()
+    :bobs_run => _ = barred_bob("status")
+    :bobs_run_without_the_road => while_closed("/road", () => _ = barred_bob("status"))
+    :new_drawing => {
+      @drawings += 1
+      write_file("/tunnel/{@drawings}.dwg", "drawing {@drawings}")
+    }
+  }
+}
+
+test "whenever runs come that can't read my folder, the next that can finds just my drawing" (
+  exit: Exit,
+  errands: Errands,
+  is_cys_reserved: Bool,
+) with scenarios {
+  with_anns_folder(() => {
+    write_dated("/tunnel/x.dwg", "cy's own", time: 4)
+    _ = cy("reserve {plan}{if is_cys_reserved { " /tunnel/x.dwg" } else { "" }}")
+    var removals = Removals { exit }
+    for errand in errands { removals.run(errand) }
+    for _ in 0..steps_of_a_removal {
+      removals.take_anns_step()
+      removals.take_cys_step()
+    }
+
+    if each(false, true) { _ = barred_bob("status") }
+    expect protected_paths().get("ann") == Set.of(["/vault/b/{removals.leaf()}"])
+  })
+}
