@@ -37,9 +37,9 @@
 - A reservation also warns of its own split, whatever the endings, and after `separate`, until it's linked again, decided or released. A `release` or `decide` warns of it one last time. With `--force`, that goes to whoever ran the command.
 - A reservation that's in doubt can't be released by a file's name, so that freeing a backup doesn't free the drawing. Use `decide`, or `release -n`.
 - Every file that a reservation protects counts as a reserved drawing when it's replaced, even one that's only a candidate, or is the same person's.
-- A file that the last run saw isn't new, wherever it's moved.
+- A file that the last run saw isn't new, wherever it's moved, unless it arrived while the drawing's folder was closed.
 - In telling whose move a file is, a file has lost its name even if another has taken it. If it looks like the move of both my drawing and another, and the contents can't be compared, it's protected.
-- For rules 3 and 12, nobody has reserved a file that's only one of several candidates, and was drawn in for its contents, for being near or by a watched name. So it can be protected for a second person too.
+- For rules 3 and 12, and for a file that arrived while a folder was closed, nobody has reserved a file that's only one of several candidates, and was drawn in for its contents, for being near or by a watched name. So it can be protected for a second person too. Only a reservation that still stands counts.
 - Removing one of two candidates isn't a decision. It's listed as missing, and is protected again if it comes back.
 - An earlier version of a drawing that's moved back into the tracked folders is protected, as a backup is. `decide` forgets the earlier versions.
 - A name that a drawing has lost is watched until it has surely been vacant for a minute, since a save may be under way. A file that arrives there sooner is protected too. A name that moves with its folder isn't lost, so its old path isn't watched.
@@ -52,7 +52,7 @@
 - A tracked folder that's moved, with a symbolic link left in its place, is tracked where it now is. `untrack` takes any path that leads to it.
 - A path outside the tracked folders can't be reserved, and is never called free. `reserve` warns if a drawing has hard links out there.
 - A file that's saved while the folders are being read may be refused with "Try again", and exit code 2.
-- A folder that you can't read is taken to be as it was last seen. A tracked folder that's gone is taken to be empty. `status` warns of both. A symbolic link that you can't follow is taken to lead where it did.
+- A folder that you can't read is taken to be as it was last seen. A tracked folder that's gone is taken to be empty. `status` warns of both, and `reserve` of a closed folder with any name of a reserved drawing. A symbolic link that you can't follow is taken to lead where it did.
 - Any other error in reading a tracked folder, as from a failing disk, stops every command, even `untrack`.
 - Where a time of birth can't be read, a new file that reuses a reserved drawing's inode is protected too.
 - `status` gives every warning. Other commands warn of your own reservations and those of the files that you name, with their splits, and `reserve` also of everyone's missing drawings.

@@ -112,6 +112,15 @@ watched while the folder that it points into is busy.
 - **The limit:** a save that leaves the name vacant for a minute can still lose it. The folder's time of
   change has to come from this machine's clock.
 
+A run that can't read a folder takes it to be as it was last seen, so it can't tell that a drawing has
+left. A file that arrives meanwhile is still new for a reserved drawing there, at the first run that can
+read the folder, unless someone has reserved it or it's another file's move.
+- **The price:** if your drawing did lose a name, everything near it that arrived in all that time is
+  protected until you `decide`.
+- **The limit:** until that run, the file is called free, and whoever reserves it keeps it. They're only
+  warned of the closed folder, and your drawing is reported as missing. So it is if you moved it over
+  someone else's reserved drawing. Run `dibs status` after you move a drawing out of such a folder.
+
 The two rules that go by time let whole projects move to another tracked disk.
 - **The price:** a `cp -p` backup looks just like a move that's under way. So it's protected when its
   drawing loses a name, until you `decide`. A rename or a save loses none, unless a run finds the
@@ -246,17 +255,24 @@ These are proved of comparing the registry with the folders:
   - Every new file in a vacant link's folder or with its name, unless it has replaced a reserved drawing.
   - Every file with its contents and its time, even an old one, unless someone had reserved that. A file
     that's only one of several candidates, and was drawn in as a guess, doesn't count as reserved.
-- That rule goes by the number of links. It says nothing of a drawing that loses one name and gains
-  another, even if the new one is only a backup's that isn't ignored.
+- When a link is vacant and the drawing has fewer with that ending, these are protected, however many
+  other names it has gained:
+  - Every new file with its contents and its time.
+  - Every new file with other contents in that link's folder or with its name, unless it has replaced a
+    reserved drawing or looks like another file's move.
 - A missing drawing draws in a new file with its contents, unless a copy was already there.
 - Those rules leave out a new file that looks like another file's move, if it's known to differ from the
-  drawing in contents or time. They also leave out the copies of a drawing whose own file is under an
-  ignored name. Noticing that it's there is only tested.
+  drawing in contents or time. They also leave out the plain copies and the older copies of a drawing
+  whose own file is under an ignored name. Noticing that it's there is only tested.
 - An old file with the drawing's time may also be drawn in if one of the two is empty or can't be read.
   That it needs the same size and last part of its path is only tested.
-- Nothing else is ever drawn in. So while a reservation's files keep as many names, a copy or another
-  drawing's save stays free, unless it lands on a name that the reservation knows or watches. Another
-  reserved drawing's save is never drawn in just for being near.
+- Nothing else is ever drawn in. So while a reservation's files keep as many names, with the same
+  endings, a copy or another drawing's save stays free, unless it lands on a name that the reservation
+  knows or watches. While they keep as many with any endings, so do a file that isn't new and a plain copy
+  of the file that lost a name. Another reserved drawing's save is never drawn in just for being near.
+- For a drawing that has lost a name while its folder was closed, all of that holds with the unreserved
+  files that are on record as arriving meanwhile counted as new. Keeping that record, and choosing the
+  drawings that it applies to, are only tested.
 - When a save makes two files of a reserved drawing's names that a run saw linked, the reservation is
   marked as split. It stays so while it fits several files. A drawing that had no link isn't marked.
 - The end of a run records the list of files for the next, and changes no reservation except its hashes.

@@ -96,7 +96,9 @@ fn take_turn(edit registry: Registry, own_folder: Str, person: Person, command: 
 
   now = Clock.now()
   (catalog, survey) = look_carefully(registry, own_folder, now)
-  warn_of_folders(survey, command, edit report)
+  warn_of_folders(survey, registry, command, edit report)
+  reserved = registry.reservations.flat_map(each => each.paths())
+  closed = Set.of(reserved.filter(path => survey.is_out_of_sight(path)))
 
   var turn = Turn {
     person,
@@ -111,7 +113,7 @@ fn take_turn(edit registry: Registry, own_folder: Str, person: Person, command: 
   redirected = redirects(registry, turn.catalog)
   registry.watch_redirects(redirected, now)
   registry.pass_over_ignored(turn.backups)
-  registry.reconcile(turn.catalog, watch)
+  registry.reconcile(turn.catalog, watch, closed)
   registry.drop_ignored()
   registry.follow_splits(turn.catalog, watch, redirected)
   turn.perform_and_warn(edit registry, command)
@@ -500,12 +502,25 @@ fn Turn.separate(edit self, edit registry: Registry, target: Target, options: Se
   @report.say("{target.path} is now a drawing of its own")
 }
 
-fn warn_of_folders(survey: Survey, command: Command, edit report: Report) {
+fn warn_of_folders(survey: Survey, registry: Registry, command: Command, edit report: Report) {
   for folder in survey.missing_folders { report.warn("the tracked folder {folder} is missing") }
-  if command is :status | :track(_) {
-    for folder in survey.closed_folders {
-      report.warn("you can't read {folder}, so it's taken to be as it was last seen")
+  closed = match command {
+    :status | :track(_) => survey.closed_folders
+    // The file that's asked for could be a drawing that has left one of these.
+    :reserve(_) => {
+      traces =
+        registry.reservations.flat_map(each => each.traces.filter(trace => not trace.is_missing))
+      Set.of(
+        traces.flat_map(
+          trace => trace.file.names.filter_map(name => survey.closed_above(name.path))
+        )
+      )
     }
+    else => return
+  }
+
+  for folder in closed {
+    report.warn("you can't read {folder}, so it's taken to be as it was last seen")
   }
 }
 

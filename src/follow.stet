@@ -458,6 +458,14 @@ fn has_moved_by_copy(trace: Trace, scene: Scene) -> Bool {
       .any(at => scene.catalog.files[at].has_same_contents(trace.file))
 }
 
+// Whether any of its files has lost a name. If none has, it makes no difference which files are
+// new.
+pub fn is_astray(reservation: Reservation, catalog: Catalog) -> Bool {
+  reservation.traces.any(trace => {
+    has_lost_a_name(trace.file, catalog) or not gaps(trace.file, catalog).is_empty()
+  })
+}
+
 // A rename loses none, since it gives the file another.
 fn has_lost_a_name(earlier: File, catalog: Catalog) -> Bool {
   claim result == has_fewer_names(earlier, catalog.files)

@@ -402,9 +402,10 @@ test "a run by someone who can't read a folder doesn't disturb its reservations"
     _ = ann("reserve /p/a")
     before = status()
     on_disk(() => file_details.chmod("/p", 0))
-    expect bob("reserve /q/hard") == refused("/q/hard: reserved by ann (#1)")
-    expect bob("status").stderr
-      == "dibs: warning: you can't read /p, so it's taken to be as it was last seen\n"
+    warning = "dibs: warning: you can't read /p, so it's taken to be as it was last seen\n"
+    expect bob("reserve /q/hard")
+      == CommandResult { exit_code: 1, stderr: "{warning}dibs: /q/hard: reserved by ann (#1)\n" }
+    expect bob("status").stderr == warning
     on_disk(() => file_details.chmod("/p", 0o755))
     expect status() == before
   })
@@ -2668,6 +2669,30 @@ test "a plain copy of a drawing in a closed folder is free" with scenarios {
       expect barred_bob("check /road/x.dwg") == said("/road/x.dwg is free")
       _ = ann("status")
     }
+  })
+}
+
+test "reserve doesn't warn of a closed folder that has no reserved drawing" with scenarios {
+  with_anns_folder(() => {
+    _ = ann("release -n 1")
+    expect barred_bob("reserve {plan}") == said("reserved {plan} for bob (#2)")
+  })
+}
+
+test "a file that arrived before the folder was closed, or has since been weighed, isn't new"
+    with scenarios {
+  with_anns_folder(() => {
+    _ = cy("reserve {plan}")
+    write_file("/tunnel/x.dwg", "unrelated")
+    if each(false, true) { _ = barred_bob("status") }
+
+    // The road stays out of sight, so its own backlog goes on.
+    while_closed("/road", () => {
+      _ = ann("status")
+      remove(private_drawing)
+      _ = barred_bob("status")
+      expect answer(ann("check /tunnel/x.dwg")) == said("/tunnel/x.dwg is free")
+    })
   })
 }
 

@@ -125,3 +125,15 @@ pub fn Departures.explain(self, file: File, drawing: Identity) -> Bool {
       and origins.any(origin => not origin.matches(drawing))
   })
 }
+
+// Returns another of them that `file` looks like the move of, if there is one.
+pub fn Departures.origin(self, file: File) -> Identity? {
+  for name in file.names {
+    origins = @by_stamp.get(stamp(file, name)) else continue
+    if origins.first_where(origin => not origin.matches(file.identity)) is some(found) {
+      return found
+    }
+  }
+
+  none
+}

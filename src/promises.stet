@@ -164,6 +164,41 @@ pub spec fn draws_in_nothing_else(
   }
 }
 
+// All that's promised of the files that `listing` doesn't have, and of those that it has.
+pub spec fn weighs_new_files(
+  before: Reservation,
+  after: Reservation,
+  files: [File],
+  listing: [File],
+  reservations: [Reservation],
+) -> Bool {
+  opaque
+  keeps_every_candidate(before, after, files, listing)
+    and leaves_copies_free(before, after, files, listing)
+    and protects_where_it_went(before, after, files, listing, reservations)
+    and sees_past_backups(before, after, files, listing, reservations)
+    and draws_in_nothing_else(before, after, files, listing, reservations)
+    and leaves_saves_alone(before, after, reservations)
+    and keeps_moves_apart(before, after, files, listing)
+    and follows_moves(before, after, files, reservations)
+}
+
+// All that's promised whichever files are new.
+pub spec fn follows_its_own(
+  before: Reservation,
+  after: Reservation,
+  files: [File],
+  watch: Watch,
+) -> Bool {
+  opaque
+  protects_all_that_fit(before, after, files)
+    and forgets_no_file(before, after.traces, after.former)
+    and marks_guesses(before, after)
+    and is_up_to_date(before, after, files)
+    and watches_lost_names(before, after.traces, after.vacancies, watch)
+    and notices_splits(before, after, files)
+}
+
 // Only a drawing with fewer names, or with a gap, may have become another file.
 pub spec fn may_have_become(
   trace: Trace,

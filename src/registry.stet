@@ -1,14 +1,10 @@
 // The shared registry, and the rules for who may reserve and release what. It uses no ports.
 import bytes { Bytes }
+import ./backlog { Backlog }
 import ./backups { drops_only_ignored_files, forgets_only_ignored_names, leaves_no_backup }
 import ./catalog { Catalog }
 import ./files { Backup, File, Identity, Inode, Name, RealPaths }
-import ./follow {
-  Scene, draws_in_nothing_else, follow, follows_moves, forgets_no_file, is_up_to_date,
-  watches_lost_names, keeps_every_candidate, keeps_moves_apart, leaves_copies_free,
-  leaves_saves_alone, marks_guesses, notices_splits, protects_all_that_fit, protects_where_it_went,
-  sees_past_backups,
-}
+import ./follow { Scene, follow, follows_its_own, is_astray, weighs_new_files }
 import ./links { Pending }
 import ./patterns { Pattern, Patterns }
 import ./reservation { Person, Reservation, Trace, Vacancy }
@@ -25,6 +21,7 @@ pub type Registry {
   pending_splits: List<Pending> = [],
   pub readonly patterns: Patterns = Patterns {},
   shelved_splits: List<Shelved> = [],
+  backlog: Backlog = Backlog {},
 }
   // No two reservations have the same number, and no number is given out again. The first of these
   // compares only neighbors, since it's tested whenever the registry is read.
@@ -181,44 +178,81 @@ pub fn Registry.overdue_names(self, now: Moment) -> List<Name> {
     .map(vacancy => vacancy.name)
 }
 
-// Brings every reservation up to date with the files that are in the folders now.
-pub fn Registry.reconcile(edit self, catalog: Catalog, watch: Watch) {
+// Brings every reservation up to date with the files that are in the folders now. `closed` has the
+// reserved paths that this run can't see.
+pub fn Registry.reconcile(edit self, catalog: Catalog, watch: Watch, closed: Set<Text> = Set()) {
   claim @folders == old @folders
   claim @reservations.size == (old @reservations).size
   claim every at, before in old @reservations {
-    protects_all_that_fit(before, @reservations[at], catalog.files)
-      and keeps_every_candidate(before, @reservations[at], catalog.files, @listing)
-      and forgets_no_file(before, @reservations[at].traces, @reservations[at].former)
-      and leaves_copies_free(before, @reservations[at], catalog.files, @listing)
+    follows_its_own(before, @reservations[at], catalog.files, watch)
   }
 
+  // A file is new if the last run didn't see it, or if it came while the drawing was out of sight.
   claim every at, before in old @reservations {
-    protects_where_it_went(before, @reservations[at], catalog.files, @listing, old @reservations)
-      and draws_in_nothing_else(
-        before,
-        @reservations[at],
-        catalog.files,
-        @listing,
-        old @reservations,
-      )
+    round = (old self).lost_in_round(before, catalog, closed)
+    (old self).weighs_files_since(round, before, @reservations[at], catalog.files)
   }
 
-  claim every at, before in old @reservations {
-    leaves_saves_alone(before, @reservations[at], old @reservations)
-      and keeps_moves_apart(before, @reservations[at], catalog.files, @listing)
-      and follows_moves(before, @reservations[at], catalog.files, old @reservations)
-      and sees_past_backups(before, @reservations[at], catalog.files, @listing, old @reservations)
-      and marks_guesses(before, @reservations[at])
-  }
-
-  claim every at, before in old @reservations {
-    is_up_to_date(before, @reservations[at], catalog.files)
-      and watches_lost_names(before, @reservations[at].traces, @reservations[at].vacancies, watch)
-      and notices_splits(before, @reservations[at], catalog.files)
-  }
-
+  rounds = @reservations.map(each => @lost_in_round(each, catalog, closed))
   scene = Scene(catalog, @listing, @reservations, watch)
-  @reservations = @reservations.map(each => follow(each, scene))
+  var followed = @reservations.map(each => follow(each, scene))
+  reopened = Set.of(rounds.filter_map(round => round)).keys()
+  for done, round in reopened {
+    invariant followed.size == @reservations.size
+    invariant every at, before in @reservations {
+      if rounds[at] is none or any i in 0..done { rounds[at] == reopened[i] } {
+        @weighs_files_since(rounds[at], before, followed[at], catalog.files)
+      }
+    }
+
+    listing = @backlog.listing_before(round, @listing, @reservations)
+    reservations = @backlog.reservations_before(round, @reservations)
+    past = Scene(catalog, listing, reservations, watch)
+    followed = List.filled_by(followed.size, at => {
+      if rounds[at] == round { follow(@reservations[at], past) } else { followed[at] }
+    })
+  }
+
+  prove every round in rounds {
+    round is none or any each in reopened { round == each }
+  }
+
+  prove every at, before in @reservations {
+    @weighs_files_since(rounds[at], before, followed[at], catalog.files)
+  }
+
+  @reservations = followed
+  @backlog = @backlog.after_run(closed, catalog, @listing)
+}
+
+spec fn Registry.weighs_files_since(
+  self,
+  round: Int?,
+  before: Reservation,
+  after: Reservation,
+  files: [File],
+) -> Bool {
+  first = round else return weighs_new_files(before, after, files, @listing, @reservations)
+  listing = @backlog.listing_before(first, @listing, @reservations)
+  weighs_new_files(
+    before,
+    after,
+    files,
+    listing,
+    @backlog.reservations_before(first, @reservations),
+  )
+}
+
+// If the drawing may have lost a name while runs couldn't see it, returns the round when that
+// began.
+fn Registry.lost_in_round(
+  self,
+  reservation: Reservation,
+  catalog: Catalog,
+  closed: Set<Text>,
+) -> Int? {
+  round = try @backlog.reopened(reservation, closed)
+  if is_astray(reservation, catalog) { round } else { none }
 }
 
 // Brings the splits up to date with the files that are in the folders now. `redirects` is as above.

@@ -74,6 +74,11 @@ pub fn Reservation.names(self) -> List<Name> {
   @traces.flat_map(trace => trace.file.names) + @vacancies.map(vacancy => vacancy.name)
 }
 
+// The hard links of its files that aren't missing.
+pub fn Reservation.paths(self) -> List<Text> {
+  @traces.filter(trace => not trace.is_missing).flat_map(trace => trace.file.paths())
+}
+
 // Whether the evidence fits more than one file.
 pub fn Reservation.is_in_doubt(self) -> Bool { @traces.size > 1 }
 

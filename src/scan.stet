@@ -20,6 +20,7 @@ pub data Survey {
   files: List<File> = [],
   backups: Map<Inode, Backup> = Map(),  // just those that have other links, or were in the listing
   real_paths: RealPaths = RealPaths {},
+  tops: Set<Text> = Set(),            // where the walks began
   missing_folders: List<Text> = [],   // tracked, but not there
   closed_folders: Set<Text> = Set(),  // there, but this user may not look inside
   unsettled: Set<Name> = Set(),       // the watched names that may have had a file within a minute
@@ -59,7 +60,8 @@ pub fn survey(
   for name in watched { watched_folders[name.folder.inode] = none }
 
   var scanner = Scanner { listing, listed_at, started: now, patterns, watched_folders }
-  tops = scanner.resolve(folders)
+  scanner.resolve(folders)
+  tops = scanner.survey.tops
 
   // A tracked folder inside another gets a walk of its own, since the way to it may be closed.
   skipped = tops.union(Set.of([below(own_folder, store.file_name)]))
@@ -67,20 +69,19 @@ pub fn survey(
     scanner.walk(top, skipped) catch e { scanner.go_without(top, e) }
   }
 
-  scanner.keep_closed_hard_links(tops)
-  scanner.keep_closed_symlinks(tops)
+  scanner.keep_closed_hard_links()
+  scanner.keep_closed_symlinks()
 
   // This has to come after the walk, which may itself have come during a save.
   for name in watched {
-    if scanner.is_unsettled(name, tops) { scanner.survey.unsettled.add(name) }
+    if scanner.is_unsettled(name) { scanner.survey.unsettled.add(name) }
   }
 
   scanner.finish()
 }
 
 // A tracked folder may have been moved since, with a symbolic link left in its place.
-fn Scanner.resolve(edit self, folders: [Text]) -> Set<Text> {
-  var tops = Set<Text>()
+fn Scanner.resolve(edit self, folders: [Text]) {
   for folder in folders {
     // The slash makes this fail for anything but a folder.
     top = io.real_path(at("{folder}/")) catch e {
@@ -88,11 +89,9 @@ fn Scanner.resolve(edit self, folders: [Text]) -> Set<Text> {
       continue
     }
 
-    tops.add(top)
+    @survey.tops.add(top)
     @survey.real_paths.by_folder[folder] = top
   }
-
-  tops
 }
 
 fn Scanner.go_without(edit self, folder: Str, failure: io.Error) {
@@ -256,7 +255,7 @@ fn Scanner.add_file(edit self, take file: File) {
 
 // Takes a closed folder to be as it was last seen, so that one drafter's permissions don't make
 // another's drawings vanish.
-fn Scanner.keep_closed_hard_links(edit self, tops: Set<Text>) {
+fn Scanner.keep_closed_hard_links(edit self) {
   if @survey.closed_folders.is_empty() { return }
   listing = @listing
   in_sight = Map.of(@survey.files, file => (file.identity.inode, file.identity))
@@ -266,9 +265,7 @@ fn Scanner.keep_closed_hard_links(edit self, tops: Set<Text>) {
     if in_sight.get(identity.inode) is some(seen) and seen.matches(identity) { identity = seen }
 
     for name in file.names {
-      if name.is_symlink or not is_out_of_sight(name.path, @survey.closed_folders, tops) {
-        continue
-      }
+      if name.is_symlink or not @survey.is_out_of_sight(name.path) { continue }
 
       if not @patterns.ignores(name.path) { @add_file(File { ..file, identity, names: [name] }) }
     }
@@ -277,7 +274,7 @@ fn Scanner.keep_closed_hard_links(edit self, tops: Set<Text>) {
 
 // A symbolic link that this user can't see or follow is taken to lead to the path that it did. A
 // save may have put another file there.
-fn Scanner.keep_closed_symlinks(edit self, tops: Set<Text>) {
+fn Scanner.keep_closed_symlinks(edit self) {
   if @survey.closed_folders.is_empty() and @closed_symlinks.is_empty() { return }
   var inodes = Map<Text, Inode>()
   for file in @survey.files {
@@ -287,25 +284,27 @@ fn Scanner.keep_closed_symlinks(edit self, tops: Set<Text>) {
   for file in @listing {
     for name in file.names {
       if not name.is_symlink or @patterns.ignores(name.path) { continue }
-      if @closed_symlinks.has(name.path)
-          or is_out_of_sight(name.path, @survey.closed_folders, tops) {
+      if @closed_symlinks.has(name.path) or @survey.is_out_of_sight(name.path) {
         @symlinks.push((name, inodes.get(file.path()) else file.identity.inode))
       }
     }
   }
 }
 
-// Whether something is closed on the way to `path` from the nearest tracked folder.
-fn is_out_of_sight(path: Str, closed: Set<Text>, tops: Set<Text>) -> Bool {
+// The folder that's closed on the way to `path` from the nearest tracked one, if any is.
+pub fn Survey.closed_above(self, path: Str) -> Text? {
+  if @closed_folders.is_empty() { return none }
   var above = path
-  while not closed.has(above) {
-    if tops.has(above) { return false }
-    (parent, some(_)) = above.cut_last('/') else return false
+  while not @closed_folders.has(above) {
+    if @tops.has(above) { return none }
+    (parent, some(_)) = above.cut_last('/') else return none
     above = parent
   }
 
-  true
+  Text(above)
 }
+
+pub fn Survey.is_out_of_sight(self, path: Str) -> Bool { @closed_above(path) is not none }
 
 fn Scanner.add_symlink(edit self, take name: Name) {
   if @patterns.ignores(name.path) { return }
@@ -327,19 +326,19 @@ fn Scanner.add_symlink(edit self, take name: Name) {
 }
 
 // A name is watched at its old path, and wherever its folder has been moved to.
-fn Scanner.is_unsettled(edit self, name: Name, tops: Set<Text>) -> Bool {
-  if @may_have_had_a_file(name.path, tops) { return true }
+fn Scanner.is_unsettled(edit self, name: Name) -> Bool {
+  if @may_have_had_a_file(name.path) { return true }
   some(some(folder)) = @watched_folders.get(name.folder.inode) else return false
-  @may_have_had_a_file(below(folder, name.leaf()), tops)
+  @may_have_had_a_file(below(folder, name.leaf()))
 }
 
-fn Scanner.may_have_had_a_file(edit self, path: Str, tops: Set<Text>) -> Bool {
-  if @is_restless(folder_of(path), tops) { return true }
+fn Scanner.may_have_had_a_file(edit self, path: Str) -> Bool {
+  if @is_restless(folder_of(path)) { return true }
 
   // A symbolic link leads nowhere during each save of its drawing.
   if @dangling_symlinks.has(path) or @closed_symlinks.has(path) {
     for hop in hops(path) {
-      if @is_restless(folder_of(hop), tops) { return true }
+      if @is_restless(folder_of(hop)) { return true }
     }
   }
 
@@ -347,13 +346,13 @@ fn Scanner.may_have_had_a_file(edit self, path: Str, tops: Set<Text>) -> Bool {
 }
 
 // Whether a name in the folder may have been made, removed or renamed within a minute.
-fn Scanner.is_restless(edit self, folder: Str, tops: Set<Text>) -> Bool {
+fn Scanner.is_restless(edit self, folder: Str) -> Bool {
   if @restless_folders.get(folder) is some(known) { return known }
   is_restless = {
     real = io.real_path(at(folder))
 
     // Unlike the time of modification, the time of change can't be set back.
-    is_out_of_sight(real, @survey.closed_folders, tops)
+    @survey.is_out_of_sight(real)
       or (file_details.metadata(at(real), follow: true) is some(metadata)
         and is_recent(metadata.changed.moment(), @started))
   } catch e {
