@@ -2773,3 +2773,29 @@ test "whenever runs come that can't read my folder, the next that can finds just
     expect protected_paths().get("ann") == Set.of(["/vault/b/{removals.leaf()}"])
   })
 }
+
+test "a split follows its stale side's move, and not the backup of the other" with scenarios {
+  with_shared_deck(() => {
+    _ = cy("track /vault")
+    save_keeping(bridge, "{bridge}~")
+    to = each("/road/old.dwg", "/vault/old.dwg")
+    if to.starts_with("/vault") { move_by_copy(tunnel, to) } else { move(tunnel, to) }
+    _ = ann("reserve {bridge}")
+    expect splits() == ["ahead {bridge}", "stale {to}"]
+    save_keeping(bridge, "{bridge}~")
+    expect splits() == ["ahead {bridge}", "stale {to}"]
+    expect_anns(to)
+  })
+}
+
+test "a name that two saves of another have left alone isn't called moved" with scenarios {
+  with_shared_deck(() => {
+    _ = ann("reserve {bridge}")
+    for _ in 0..2 {
+      save_keeping(bridge, "/bridge/deck.bak")
+      _ = status()
+    }
+
+    expect status().has("  {tunnel}")
+  })
+}
