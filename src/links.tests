@@ -17,6 +17,7 @@ type Editor =
 
 type Step =
   | save(Pick, Editor, is_seen_halfway: Bool)
+  | save_and_move(Pick, Editor, moved: Pick, is_far: Bool)  // with no run in between
   | replace_by_copy(Pick)
   | change_in_place(Pick)
   | link(Pick)
@@ -128,11 +129,24 @@ fn Office.has_a_twin(self, path: Str, file: Int) -> Bool {
   })
 }
 
+fn Office.far_from(self, path: Str) -> Text { "/{Char(u8(64 + @steps))}{path}" }
+
 fn Office.apply(edit self, step: Step) {
   @steps += 1
   fresh = "/s/{@steps}.dwg"
   match step {
     :save(pick, editor, is_seen_halfway) => @save(pick, editor, is_seen_halfway)
+    :save_and_move(pick, editor, moved, is_far) => {
+      ((saved, _), (path, file)) = (@pick(pick), @pick(moved))
+      @save(pick, editor, false)
+      if path != saved {
+        if is_far {
+          @move(path, @far_from(path), @new_file(@times[file]))
+        } else {
+          @move(path, fresh, file)
+        }
+      }
+    }
     :replace_by_copy(pick) => {
       (path, file) = @pick(pick)
       @put(path, file, @new_file(@times[file]))
@@ -150,7 +164,7 @@ fn Office.apply(edit self, step: Step) {
     }
     :move_to_another_disk(pick, is_seen_halfway) => {
       (path, file) = @pick(pick)
-      (to, moved) = ("/{Char(u8(64 + @steps))}{path}", @new_file(@times[file]))
+      (to, moved) = (@far_from(path), @new_file(@times[file]))
       @paths[to] = moved
       if is_seen_halfway { @run() }
       @move(path, to, moved)

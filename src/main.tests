@@ -2799,3 +2799,23 @@ test "a name that two saves of another have left alone isn't called moved" with 
     expect status().has("  {tunnel}")
   })
 }
+
+test "of all the places that a side may have moved to, one with its ending comes first"
+    with scenarios {
+  with_shared_deck(() => {
+    _ = cy("track /vault")
+    ending = each(".dwg", "")
+    (saved, side) = ("/bridge/pier{ending}", "/tunnel/pier{ending}")
+    write_dated(saved, "pier", time: 1)
+    link(saved, side)
+    _ = status()
+    revise(saved)
+    if each(false, true) { _ = status() }
+
+    // The other is nearer, or has a path that's more alike.
+    if each(false, true) { link(side, "{side}.old") } else { copy_with_time(side, "/vault/a.pier") }
+    to = "/{each("road", "vault")}/old{ending}"
+    if to.starts_with("/vault") { move_by_copy(side, to) } else { move(side, to) }
+    expect splits() == ["ahead {saved}", "stale {to}"]
+  })
+}

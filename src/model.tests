@@ -6,6 +6,7 @@ import ./layout { Folder, Layout, Place, Stored }
 import ./registry { Refusal, Registry }
 import ./samples
 import ./watch { Watch }
+import ./wording
 
 pub type Drafter = ann | bob
 pub type Age = oldest | newest
@@ -117,7 +118,31 @@ fn Firm.survey(edit self) {
   @registry.reconcile(catalog, watch)
   @registry.follow_splits(catalog, watch)
   @registry.remember(found)
+  if @visits.last() is some(last) { @check_moves(last) }
   @record("status", 0)
+}
+
+// Each move that `status` tells of, with the path that it led to and the one that it left.
+fn moves_in(registry: Registry) -> List<(Text, Text)> {
+  wording.status(registry).filter_map(line => {
+    (head, rest) = line.cut_text(" (moved from ")
+    (Text(try head.words().last()), Text((try rest).trim_suffix(")")))
+  })
+}
+
+// A name that has the same file as at the last run has no part in a move that's news.
+fn Firm.check_moves(self, last: Visit) {
+  stayed = Place.all.filter(place => {
+    @layout.hard_link_at(place) is some(stored)
+      and last.layout.hard_link_at(place) == stored
+      and @layout.path(place) == last.layout.path(place)
+  })
+
+  paths = stayed.map(place => @layout.path(place))
+  told = moves_in(last.registry)
+  for (to, from) in moves_in(@registry) {
+    expect told.has((to, from)) or not (paths.has(to) or paths.has(from))
+  }
 }
 
 // Its folder has changed within a minute, or it's a link that dangles into one that has.
