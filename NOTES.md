@@ -49,6 +49,7 @@
 - A backup that has dropped out counts as an earlier version, so it's protected again once it has a name that counts. A file that had only ignored names is new when it gets one.
 - `check`, `reserve` and `decide` say "ignored" even if nothing has the name. `release` and `separate` still go by the file that it leads to. `reserve` doesn't warn of an ignored hard link.
 - Anyone may add or remove a pattern, with no `--force`. Patterns are sorted by their bytes.
+- `status` tells of a move beside the name that it led to, until that name goes. A copy that the last run saw isn't called moved, even if it's drawn in. A move that an earlier version recorded is taken to be of the file's first name.
 - A tracked folder that's moved, with a symbolic link left in its place, is tracked where it now is. `untrack` takes any path that leads to it.
 - A path outside the tracked folders can't be reserved, and is never called free. `reserve` warns if a drawing has hard links out there.
 - A file that's saved while the folders are being read may be refused with "Try again", and exit code 2.

@@ -193,6 +193,9 @@ Splits go by names and times, and never read a drawing. That has limits:
 - A file with a side's size and time is taken for its move if it arrives as the name goes, or arrived
   during the split with the same last part of its path. That may be a `cp -p` copy, or even another
   drawing. Of several, it takes the one whose path ends most like the old one.
+- Where a name could have moved to several, one with its own ending comes first, and then a rename before
+  a move. So a side that's renamed to another ending loses its place to such a `cp -p` copy. If nothing
+  has its ending, a backup such as deck.dwg~ can still take the place of a link that was removed.
 - Moving one hard link to another disk makes separate files, but isn't a save, so it starts no split.
   Two people can then reserve the two with no warning, unless the drawing was reserved at the time.
 - No split is seen if the link was made since the last run, or is outside the tracked folders. One that

@@ -10,8 +10,8 @@ pub type Arrivals {
   last_run: LastRun,
   known_times: Set<Time>,             // the times in `by_stamp` that the listing has too
   by_inode: Map<Inode, List<Place>>,  // each file's new names
-  // The names of the files that are new or have been written to. Each list is sorted by its paths
-  // spelled backward, so that those which end alike are together.
+  // The names of the files that are new or have been written to. Each list is sorted by `backward`,
+  // so that those which end alike are together.
   by_stamp: Map<Stamp, List<Written>>,
   departures: Departures,
 }
@@ -25,7 +25,9 @@ fn stamp(file: File, name: Name) -> Stamp {
 
 data Written { backward: List<u8>, place: Place }
 
-fn Written.likeness(self, name: Name) -> Int { shared_end(@place.name.path, name.path) }
+// The ending and then the path, spelled backward. So a name is more like any with its own ending,
+// even an empty one, than like any other.
+fn backward(name: Name) -> List<u8> { "{name.path}/{name.ending()}".bytes.reversed() }
 
 pub fn Arrivals.new(catalog: Catalog, listing: [File]) -> Arrivals {
   var last_run = LastRun { listing, positions: Map() }
@@ -74,7 +76,7 @@ fn by_stamp(take places: List<Place>, catalog: Catalog) -> Map<Stamp, List<Writt
   var found = Map<Stamp, List<Written>>()
   for place in take places {
     edit listed = found.get_or_insert(stamp(catalog.files[place.at], place.name), [])
-    listed.push(Written { backward: place.name.path.bytes.reversed(), place })
+    listed.push(Written { backward: backward(place.name), place })
   }
 
   for _, edit listed in found { listed.sort_by(each => each.backward[..]) }
@@ -97,6 +99,7 @@ pub fn Arrivals.rename_of(self, member: Member, taken: Set<Text>) -> Place? {
   best = try listed.min_by(
     place => (
       place.name.is_symlink != lost.is_symlink,
+      not place.name.ends_like(lost),
       taken.has(place.name.path),
       not place.name.folder.matches(lost.folder),
       place.name.leaf() != lost.leaf(),
@@ -130,17 +133,18 @@ pub fn Arrivals.move_of(
       and (place.name.leaf() == name.leaf() or not @departures.explain(other, file.identity))
   })
 
-  candidates.min_by(place => -shared_end(place.name.path, name.path))
+  candidates.min_by(place => -shared_start(backward(place.name), backward(name)))
 }
 
 // Searches outward from where the name would be in the list, so the closest come first.
 fn closest(listed: [Written], name: Name, is_spare: fn(Place) -> Bool) -> Place? {
-  backward = name.path.bytes.reversed()
-  var above = listed.partition_point(each => each.backward < backward)
+  key = backward(name)
+  var above = listed.partition_point(each => each.backward < key)
   var below = above - 1
   while below >= 0 or above < listed.size {
     is_below = above == listed.size
-      or (below >= 0 and listed[below].likeness(name) >= listed[above].likeness(name))
+      or (below >= 0
+        and shared_start(listed[below].backward, key) >= shared_start(listed[above].backward, key))
     at = if is_below { below } else { above }
     if is_spare(listed[at].place) { return listed[at].place }
     if is_below { below -= 1 } else { above += 1 }
@@ -149,14 +153,14 @@ fn closest(listed: [Written], name: Name, is_spare: fn(Place) -> Bool) -> Place?
   none
 }
 
-// How many bytes two paths have in common at their ends.
-fn shared_end(first: Str, second: Str) -> Int {
+// How many bytes they have in common at their starts.
+fn shared_start(first: [u8], second: [u8]) -> Int {
   shorter = min(first.size, second.size)
   for count in 0..shorter {
-    if first[first.size - 1 - count] != second[second.size - 1 - count] { return count }
+    if first[count] != second[count] { return count }
   }
 
   shorter
 }
 
-expect shared_end("/old/bridge/a", "/new/bridge/a") == 9 and shared_end("/a", "/b/a") == 2
+expect shared_start("a/egdirb/dlo/", "a/egdirb/wen/") == 9 and shared_start("a/", "a/b/") == 2

@@ -33,6 +33,8 @@ pub fn Name.leaf(self) -> Str {
 // What follows the last dot, as in "dwg". It's empty if there's no dot.
 pub fn Name.ending(self) -> Str { @leaf().cut_last('.').1 else "" }
 
+pub fn Name.ends_like(self, other: Name) -> Bool { @ending() == other.ending() }
+
 pub fn Name.is_backup(self) -> Bool { @ending() == "bak" }
 
 pub fn Name.is_same_place(self, other: Name) -> Bool {

@@ -12,7 +12,7 @@ pub type Scene {
   pub readonly catalog: read Catalog,
   pub readonly listing: [File],
   pub readonly reservations: [Reservation],  // as the last run left them
-  newcomers: List<Size>,  // the files whose identity the listing doesn't have
+  newcomers: List<Size>,  // the files whose identity the listing doesn't have, in order
   reserved: Set<Size>,  // the files that continue a reserved one, as its save does
   known_digests: Set<Digest>,  // the contents that the listing has
   departures: Departures,  // the files that a newcomer may be the move of
@@ -64,6 +64,10 @@ pub fn Scene.new(
     departures: Departures(listing, catalog, new_times),
     watch,
   }
+}
+
+fn Scene.is_new(self, at: Size) -> Bool {
+  @newcomers.get(@newcomers.partition_point(each => each < at)) == at
 }
 
 // The positions of the files that continue any of these traces.
@@ -122,7 +126,7 @@ pub fn follow(before: Reservation, scene: Scene) -> Reservation {
   positions = fitting(before, scene)
   missing = missing_traces(before, scene)
   is_in_doubt = positions.size + missing.size > 1
-  present = present_traces(before, files, positions, is_in_doubt)
+  present = present_traces(before, scene, positions, is_in_doubt)
 
   prove every file in files {
     if fits(before, file, scene) {
@@ -181,19 +185,23 @@ fn former_files(before: Reservation, traces: [Trace]) -> List<Identity> {
 // Returns a trace of the file at each of these positions.
 fn present_traces(
   before: Reservation,
-  files: [File],
+  scene: Scene,
   positions: [Size],
   is_in_doubt: Bool,
 ) -> List<Trace> {
   claim result.size == positions.size
-  claim every i, at in positions { result[i].file == files[at] and not result[i].is_missing }
+  claim every i, at in positions {
+    result[i].file == scene.catalog.files[at] and not result[i].is_missing
+  }
+
   claim every found in result { is_marked_rightly(found, before, is_in_doubt) }
 
+  files = scene.catalog.files
   by_inode = before.traces.group_by(trace => trace.file.identity.inode)
   prove is_index_of(by_inode, before.traces)
   positions.map(at => Trace {
     file: files[at],
-    change: latest_change(before, by_inode, files[at]),
+    change: latest_change(before, by_inode, at, scene),
     is_guess: is_in_doubt and is_guessed(before, by_inode, files[at]),
   })
 }
@@ -564,19 +572,45 @@ fn vacancies_of(file: File, now: Moment) -> List<Vacancy> {
 }
 
 // `by_inode` has the reservation's traces.
-fn latest_change(before: Reservation, by_inode: Map<Inode, List<Trace>>, file: File) -> Change? {
+fn latest_change(
+  before: Reservation,
+  by_inode: Map<Inode, List<Trace>>,
+  at: Size,
+  scene: Scene,
+) -> Change? {
+  file = scene.catalog.files[at]
   same = trace_of(file.identity, by_inode) else {
     if before.former.has(file.identity) { return :returned }
     if before.points_to(file) { return :replaced }
-    source =
-      before.traces.first_where(trace => file.has_same_contents(trace.file)) else return :appeared
-    return :moved(from: source.file.path())
+    if not scene.is_new(at) { return none }
+    for trace in before.traces {
+      if not file.has_same_contents(trace.file) { continue }
+      gone = trace.file.names.first_where(
+        name => not name.is_symlink and not scene.catalog.has_path(name.path)
+      ) else continue
+      return :moved_to(file.path(), from: gone.path)
+    }
+
+    return :appeared
   }
 
-  paths = Set.of(file.paths())
-  lost = same.file.paths().first_where(path => not paths.has(path))
-  has_new_path = not Set.of(same.file.paths()).has_all(paths)
-  if lost is some(path) and has_new_path { :moved(from: path) } else { same.change }
+  if rename(same.file, file, scene.catalog) is some(change) { return change }
+  change = match try same.change {
+    :moved(from) => Change.moved_to(same.file.path(), from)
+    other => other
+  }
+
+  if change is :moved_to(path, _) and not file.paths().has(path) { none } else { change }
+}
+
+// If the file has lost one path and gained another, that's a move. A save may have taken one of the
+// lost paths, so a vacant one is likelier, unless it's in another folder.
+fn rename(earlier: File, file: File, catalog: Catalog) -> Change? {
+  (had, has) = (Set.of(earlier.paths()), Set.of(file.paths()))
+  to = try file.names.first_where(name => not name.is_symlink and not had.has(name.path))
+  lost = earlier.names.filter(name => not name.is_symlink and not has.has(name.path))
+  from = try lost.min_by(name => (not name.folder.matches(to.folder), catalog.has_path(name.path)))
+  :moved_to(to.path, from: from.path)
 }
 
 fn is_guessed(before: Reservation, by_inode: Map<Inode, List<Trace>>, file: File) -> Bool {

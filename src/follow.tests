@@ -21,7 +21,8 @@ fn Reservation.summary(self) -> Text {
 
 test "a rename is followed, and then a save under the new name" {
   renamed = reserved(file(1, "/p/a")).after([file(1, "/q/b")])
-  expect renamed.traces == [Trace { file: file(1, "/q/b"), change: :moved(from: "/p/a") }]
+  expect renamed.traces
+    == [Trace { file: file(1, "/q/b"), change: :moved_to("/q/b", from: "/p/a") }]
   expect renamed.after([file(1, "/q/b")]) == renamed
   expect renamed.after([file(2, "/q/b")]).traces
     == [Trace { file: file(2, "/q/b"), change: :replaced }]
@@ -155,7 +156,8 @@ test "a neighbor that's saved isn't suspected if a split leaves the drawing as m
 
 test "a move to another disk is followed by the contents" {
   moved = reserved(file(1, "/p/a", 7)).after([file(2, "/q/b", 7), file(3, "/q/c", 8)])
-  expect moved.traces == [Trace { file: file(2, "/q/b", 7), change: :moved(from: "/p/a") }]
+  expect moved.traces
+    == [Trace { file: file(2, "/q/b", 7), change: :moved_to("/q/b", from: "/p/a") }]
 }
 
 test "if two new files have a vanished drawing's contents, both are protected" {

@@ -2819,3 +2819,16 @@ test "of all the places that a side may have moved to, one with its ending comes
     expect splits() == ["ahead {saved}", "stale {to}"]
   })
 }
+
+test "a move is told beside the name that moved, for as long as that counts" with scenarios {
+  with_shared_deck(() => {
+    _ = ann("reserve {bridge}")
+    move(tunnel, "/tunnel/new.dwg")
+    expect status()
+      == ["#1 ann", "  {bridge}", "    hard link /tunnel/new.dwg (moved from {tunnel})"]
+    move(bridge, "/bridge/a.dwg")
+    _ = status()
+    ignore("a.*")
+    expect status() == ["#1 ann", "  /tunnel/new.dwg"]
+  })
+}

@@ -59,7 +59,15 @@ fn Site.destination(self, member: Member) -> Place? {
   // A name that had already gone may have been out of sight, unless its side or a copy was there.
   if member.is_gone and @arrivals.have_a_source(member.file) { return none }
 
-  @arrivals.rename_of(member, @taken) else @move_of(member, member.twin)
+  // A name with another ending may only be a backup's. Otherwise a rename comes before a move.
+  renamed = @arrivals.rename_of(member, @taken) else return @move_of(member, member.twin)
+  if not renamed.name.ends_like(member.name)
+      and @move_of(member, member.twin) is some(moved)
+      and moved.name.ends_like(member.name) {
+    return moved
+  }
+
+  renamed
 }
 
 fn Site.stay(self, member: Member, place: Place, take vacancies: List<Vacancy>) -> Member {

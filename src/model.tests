@@ -61,6 +61,7 @@ type Firm {
   now: Moment = Moment.epoch(),
   stirred: Map<Folder, Moment> = Map(),  // when a run last found each changed
   births: Int = 0,
+  moves_told: Set<(Text, Text)> = Set(),
 }
 
 fn Firm.new_file(edit self, contents: u8? = none, modified: Int? = none) -> Stored {
@@ -131,7 +132,7 @@ fn moves_in(registry: Registry) -> List<(Text, Text)> {
 }
 
 // A name that has the same file as at the last run has no part in a move that's news.
-fn Firm.check_moves(self, last: Visit) {
+fn Firm.check_moves(edit self, last: Visit) {
   stayed = Place.all.filter(place => {
     @layout.hard_link_at(place) is some(stored)
       and last.layout.hard_link_at(place) == stored
@@ -141,7 +142,11 @@ fn Firm.check_moves(self, last: Visit) {
   paths = stayed.map(place => @layout.path(place))
   told = moves_in(last.registry)
   for (to, from) in moves_in(@registry) {
-    expect told.has((to, from)) or not (paths.has(to) or paths.has(from))
+    expect told.has((to, from)) or not paths.has(to)
+
+    // A move isn't shown while its file is missing, and isn't news when that comes back.
+    expect @moves_told.has((to, from)) or not paths.has(from)
+    @moves_told.add((to, from))
   }
 }
 

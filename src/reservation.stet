@@ -5,10 +5,11 @@ pub type Person = Text where not it.is_blank()
 
 // The latest thing that was seen to happen to a drawing.
 pub type Change =
-  | moved(from: Text)
+  | moved(from: Text)  // An earlier version saved this, and meant the file's first name.
   | replaced
   | appeared  // It's new, and looks like a name of the drawing that vanished at the same time.
   | returned  // It had been out of the folders, and another file had taken its place.
+  | moved_to(path: Text, from: Text)
 
 // A file that is the reserved drawing or may be, as it was last seen.
 pub data Trace {

@@ -135,9 +135,10 @@ pub fn status(registry: Registry) -> List<Text> {
 
     protected = Set.of(each.traces.map(trace => trace.file.identity))
     for trace in each.traces {
-      lines.push("  {trace.file.path()}{remark(trace, registry.patterns)}")
+      lines.push("  {trace.file.path()}{remark(trace, trace.file.path(), registry.patterns)}")
       for name in trace.file.names[1..] {
-        lines.push("    {if name.is_symlink { "symbolic link" } else { "hard link" }} {name.path}")
+        kind = if name.is_symlink { "symbolic link" } else { "hard link" }
+        lines.push("    {kind} {name.path}{remark(trace, name.path, registry.patterns)}")
       }
 
       for twin in by_contents.get(trace.file.digest) else continue {
@@ -149,11 +150,19 @@ pub fn status(registry: Registry) -> List<Text> {
   lines
 }
 
-fn remark(trace: Trace, patterns: Patterns) -> Text {
+// A move is told beside the name that it led to, and anything else beside the file's first.
+fn remark(trace: Trace, path: Str, patterns: Patterns) -> Text {
+  subject = if not trace.is_missing and trace.change is some(:moved_to(to, _)) {
+    to[..]
+  } else {
+    trace.file.path()
+  }
+
+  if path != subject { return "" }
   if trace.is_missing { return " (missing)" }
   match trace.change else return "" {
-    :moved(from) if patterns.ignores(from) => " (moved from an ignored name)"
-    :moved(from) => " (moved from {from})"
+    :moved(from) | :moved_to(_, from) =>
+      " (moved from {if patterns.ignores(from) { "an ignored name" } else { from[..] }})"
     :replaced => " (saved by replacement)"
     :appeared => " (appeared when a name vanished)"
     :returned => " (back in the tracked folders)"
