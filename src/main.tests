@@ -2832,3 +2832,62 @@ test "a move is told beside the name that moved, for as long as that counts" wit
     expect status() == ["#1 ann", "  /tunnel/new.dwg"]
   })
 }
+
+test "ignoring the side that's ahead doesn't free the stale one" with scenarios {
+  with_shared_deck(() => {
+    move(bridge, "/bridge/a.dwg")
+    _ = status()
+    revise("/bridge/a.dwg")
+    _ = ann("reserve /bridge/a.dwg")
+    ignore("a.*")
+    expect splits() == no_splits
+    expect_anns(tunnel)
+    expect bob("separate {tunnel}")
+      == refused("{tunnel}: reserved by ann (#1). To act for them, add --force")
+
+    expect ann("release -n 1") == said("released ann's reservation #1")
+    expect bob("check {tunnel}") == refused("{tunnel}: stale, since an ignored name has changed")
+    expect bob("separate {tunnel}") == said("{tunnel} is now a drawing of its own")
+    expect bob("reserve {tunnel}") == said("reserved {tunnel} for bob (#2)")
+  })
+}
+
+test "a stale side that's renamed and ignored at once rejoins its split" with scenarios {
+  with_shared_deck(() => {
+    revise(bridge)
+    _ = status()
+    move(tunnel, "/tunnel/old.dwg")
+    if each(true, false) { _ = status() }
+    ignore("old*")
+    expect splits() == no_splits
+    move_clock(62s)
+    _ = status()
+    unignore("old*")
+    _ = ann("reserve {bridge}")
+    expect_anns("/tunnel/old.dwg")
+    expect splits() == ["ahead {bridge}", "stale /tunnel/old.dwg"]
+  })
+}
+
+test "an ignored backup in a split doesn't keep its other names from starting afresh"
+    with scenarios {
+  with_road_plans(() => {
+    link("/road/m.rvt", "/bridge/m.rvt")
+    _ = status()
+    for folder in ["road", "bridge"] {
+      save_keeping("/{folder}/m.rvt", "/{folder}/m.0001.rvt")
+      _ = status()
+    }
+
+    ignore("*.????.rvt")
+    for version in 2..=3 {
+      link("/road/m.rvt", "/bridge/m.rvt")
+      expect splits() == no_splits
+      expect bob("check /road/m.rvt") == said("/road/m.rvt is free")
+      save_keeping("/road/m.rvt", "/road/m.000{version}.rvt", is_seen_halfway: each(false, true))
+      expect splits() == ["stale /bridge/m.rvt", "ahead /road/m.rvt"]
+      expect answer(bob("check /bridge/m.rvt"))
+        == refused("/bridge/m.rvt: stale, since /road/m.rvt has changed")
+    }
+  })
+}
