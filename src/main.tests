@@ -2891,3 +2891,74 @@ test "an ignored backup in a split doesn't keep its other names from starting af
     }
   })
 }
+
+// Something that happens to one of a drawing's three names, which are /road/0-N.dwg to 2-N.dwg.
+type Incident = save(Few, has_backup: Bool) | rename(Few) | wait
+type Incidents = List<Incident> where it.size <= 4
+
+type Trio { renames: List<Int> = [0, 0, 0] }
+
+fn Trio.path(self, at: Int) -> Text { "/road/{at}-{@renames[at]}.dwg" }
+
+// Nothing happens to the `spared` name, and there's a run after each incident.
+fn Trio.live(edit self, incidents: [Incident], spared: Int? = none) {
+  for incident in incidents {
+    match incident {
+      :save(at, _) | :rename(at) if at == spared => continue
+      :save(at, true) => save_keeping(@path(at), "{@path(at)}.bak")
+      :save(at, false) => revise(@path(at))
+      :rename(at) => @rename(at)
+      :wait => move_clock(62s)
+    }
+
+    _ = status()
+  }
+}
+
+fn Trio.rename(edit self, at: Int) {
+  from = @path(at)
+  @renames[at] += 1
+  move(from, @path(at))
+}
+
+// Whether Ann and Bob may each have the other two names, and whether Bob is told that they're hers.
+fn Trio.answers(self, hidden: Int) -> List<(Int, Int, Bool)> {
+  [0, 1, 2].filter(at => at != hidden).map(at => {
+    bobs = bob("check {@path(at)}")
+    (ann("check {@path(at)}").exit_code, bobs.exit_code, bobs.stderr.contains("reserved by ann"))
+  })
+}
+
+test "ignoring one side of a split changes no answer about the others, and it comes back as it was" (
+  before: Incidents,
+  meanwhile: Incidents,
+  held: Few?,
+  hidden: Few,
+  is_just_renamed: Bool,
+) with scenarios {
+  with_shared_deck(() => {
+    var trio = Trio {}
+    write_dated(trio.path(0), "pier", time: 1)
+    for at in [1, 2] { link(trio.path(0), trio.path(at)) }
+    _ = status()
+    revise(trio.path(0))
+    if held is some(at) { _ = ann("reserve {trio.path(at)}") }
+    _ = status()
+    trio.live(before)
+
+    answers = trio.answers(hidden)
+    if is_just_renamed { trio.rename(hidden) }
+    ignore("{hidden}-*.dwg")
+    expect trio.answers(hidden) == answers
+    trio.live(meanwhile, spared: hidden)
+
+    (last_answers, shown) = (trio.answers(hidden), splits())
+    unignore("{hidden}-*.dwg")
+    expect trio.answers(hidden) == last_answers
+    (own_lines, others) = (
+      splits().filter(line => line.ends_with(trio.path(hidden))),
+      splits().filter(line => not line.ends_with(trio.path(hidden))),
+    )
+    expect own_lines.size == 1 and (shown == others or shown == no_splits)
+  })
+}
