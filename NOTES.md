@@ -1,7 +1,7 @@
 # Notes
 
 ## Open questions
-- **Does a pattern end a split that's already open?** By rule 14 it doesn't. The names are left out while they're ignored, and rejoin the split after `unignore`, so a stale side is stale again once a mistaken `ignore '*'` is undone.
+None.
 
 ## Rules that must always hold
 1. Two paths to the same drawing are never held by different people.
@@ -23,6 +23,7 @@
 17. The ignored backups that my saves leave never put my reservation in doubt. A run in the middle of a save may still draw in another file that the drawing could have become.
 18. A pattern that has never matched a name changes no answer about a drawing.
 19. Runs in the middle of my saves never free my drawing or end its split, however far apart they are, if each save takes under a minute.
+20. Ignoring one side of an open split never frees another that's stale, or that's closed because I hold the first.
 
 ## Other rules
 - Reserving a drawing that's already yours succeeds unless it's stale, and changes nothing. Reservations don't expire, and their numbers aren't used again.
@@ -32,7 +33,9 @@
 - Links outside the tracked folders get no warning of a split, and no message waits for a holder.
 - A link that the last run had already found removed stays out of a split, unless a file takes its name while that's watched.
 - A new link to a side is refused as that side is, but only becomes one of the split's names when a save parts them.
-- A split's name follows a rename, unless that's to a .bak or an ignored name, which counts as gone. So does a symbolic link that's pointed at a file which isn't a side.
+- A split's name follows a rename, unless that's to a .bak or to a name that was already ignored, which counts as gone. So does a symbolic link that's pointed at a file which isn't a side.
+- A symbolic link to an ignored side is left out with it. A side that's stale only because of an ignored one is refused with "stale, since an ignored name has changed".
+- For rules 15 and 16, an ignored side that has dropped out of a reservation still counts as protected, until that's decided or released.
 - For rules 15 and 16, `decide` can't move a reservation to a side that its holder couldn't reserve. It can always keep a file that it already protects, even a stale one.
 - A reservation also warns of its own split, whatever the endings, and after `separate`, until it's linked again, decided or released. A `release` or `decide` warns of it one last time. With `--force`, that goes to whoever ran the command.
 - A reservation that's in doubt can't be released by a file's name, so that freeing a backup doesn't free the drawing. Use `decide`, or `release -n`.

@@ -222,16 +222,26 @@ and isn't shown. Backups that were already drawn in drop out. `check`, `reserve`
 ignored name can't be reserved.
 
 No pattern ends a reservation. One that has only ignored files is reported as missing, and has them
-again after `unignore`. A split's ignored names are left out, and rejoin it then too.
+again after `unignore`.
 
+No pattern ends a split either. An ignored side counts as it was last seen, under its latest name, and
+rejoins after `unignore`. Meanwhile the other sides are marked and refused as they were, and `separate`
+works on them as usual. `splits` and the warnings leave ignored names out, and skip a split that shows
+just one side. If a save parts that side's names after it has changed, they're listed as a split of
+their own, which goes by that later time. After `unignore`, both splits are listed.
+- **The price:** a side can be refused for a split that isn't listed, even if the ignored side has since
+  been removed. `separate` it, or use `unignore`.
+- **The limit:** a save of an ignored side isn't seen until `unignore`, so it makes no other side stale.
+  While it's ignored, a side follows a rename to a name that counts, but no move to another disk. A side
+  that's renamed to a name which was already ignored passes for a backup, and drops out.
+
+Patterns have other limits too:
 - A run in the middle of a save finds the drawing's name gone, and can't tell that from a save and then
   a move. So a new file in that folder, or of that name in another, is protected until you `decide`.
   If the backup is the file that the last run saw, copies stay free, except a new one with its time.
 - A drawing isn't followed while it's ignored. If it's renamed and saved, or saved with a backup whose
   name counts, it needs `decide -n` afterward. A file that has dropped out of a reservation is protected
   again once it counts, unless it's been saved or its time of birth can't be read.
-- A split that's left with one side isn't listed, bars nobody and isn't followed. If that side is renamed
-  before `unignore`, it drops out.
 - After `unignore`, the files that were ignored are new. So a drawing that has just vanished draws in
   those that are near it.
 
@@ -286,6 +296,7 @@ are proved of those two steps:
 - If a reservation has such a file, it drops every file whose names are all ignored.
 - No reservation ends, changes hands or is left without a file.
 - A reservation that has no ignored name loses no file and no name.
+- Each file that has only ignored names is put on record first, which is what keeps its split closed.
 
 These are proved of the rules that the commands apply. Handing a command's files, numbers and options to
 those rules is only tested, and so is turning away an ignored name first.
@@ -297,12 +308,12 @@ those rules is only tested, and so is turning away an ignored name first.
   exactly when this run saw it and it's protected for nobody. If `check` or `reserve` refuses a file,
   the command has failed.
 - A split bars a side that's stale, and one that isn't already yours while any side is protected for
-  someone else. That goes by the sides and times in the registry. Finding them, and keeping a split from
-  one run to the next, are only tested.
-- Once a run has followed the splits and left out their ignored names, only `separate` changes one. It
-  succeeds exactly when the file is a side, and it's forced or no side is protected for someone else.
-  The file is then in no split, every other side stays in its own unless it's the last, and no
-  reservation has changed.
+  someone else. Ignored sides count, even one that's only on record for its holder. That goes by the
+  sides and times in the registry. Finding them, and keeping a split from one run to the next, are only
+  tested.
+- Once a run has followed the splits, only `separate` changes one. It succeeds exactly when the file is a
+  side, and it's forced or no side is protected for someone else. The file is then in no split, every
+  other side stays in its own unless it's the last, and no reservation has changed.
 - Only `release` ends a reservation, and none ever changes hands. Releasing a file ends only
   reservations that protect it and no other file.
 - After the comparison with the folders, only `release` and `decide` change a reservation, and they need
@@ -316,7 +327,8 @@ those rules is only tested, and so is turning away an ignored name first.
 - While a reservation is marked as split and isn't missing, its holder is warned by each of their
   commands that runs to its end, even the one that releases or decides it. Anyone's `status` warns too.
 - A command that runs to its end also warns of each split that it leaves open, if it's `status`, or if
-  you've named or reserved a side.
+  you've named or reserved a side. For a split with ignored names, that's if `splits` would list it, and
+  which of those it lists is only tested.
 
 It's also proved that the checksum's test passes what was saved, and refuses it with any one byte
 changed, and that each wait for the registry's lock has a limit.
@@ -333,9 +345,10 @@ These are only tested:
 - When a split begins and ends, where its names go, the marks that are printed, and that it gets just one
   warning. A second model is told of each step in a random history, and has to give the same splits and
   refusals, with runs in the middle of saves and moves or without.
-- Which names a pattern matches, that they're left out of the list of files and the splits, and that they
-  rejoin a split after `unignore`. Random histories check that ignored backups leave no doubt, and that
-  a pattern which matches nothing changes no answer.
+- Which names a pattern matches, that they're left out of the list of files and of what's shown of a
+  split, and that they stay in it. Random histories check that ignored backups leave no doubt, that
+  ignoring one side changes no answer about the others, and that a pattern which matches nothing changes
+  no answer at all.
 - Which reservation a file's name means to `decide`.
 - The other warnings, all wording, and that the report is printed and gives the exit code.
 - That the registry is saved, that commands take turns and give up after a minute in all, and that it

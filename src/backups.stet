@@ -5,8 +5,52 @@ import ./patterns { Patterns }
 import ./reservation { Reservation, Trace }
 
 // The survey leaves out the ignored names, and they mustn't seem to have just been lost.
-pub fn pass_over(trace: Trace, patterns: Patterns, backups: Map<Inode, Backup>) -> Trace {
+pub fn pass_over_all(
+  before: Reservation,
+  patterns: Patterns,
+  backups: Map<Inode, Backup>,
+) -> Reservation {
+  claim changes_only_ignored_names(before, result, patterns, backups)
+  claim sets_ignored_files_aside(before, result, patterns)
+
+  traces = before.traces.map(trace => pass_over(trace, patterns, backups))
+  hidden = traces.filter(trace => trace.is_set_aside).map(trace => trace.file.identity)
+  prove every i, trace in before.traces {
+    if patterns.hides(trace.file) {
+      traces[i].is_set_aside and hidden.has(traces[i].file.identity)
+    }
+  }
+
+  Reservation { ..before, traces, set_aside: Set.of(before.set_aside + hidden).keys() }
+}
+
+pub spec fn changes_only_ignored_names(
+  before: Reservation,
+  after: Reservation,
+  patterns: Patterns,
+  backups: Map<Inode, Backup>,
+) -> Bool {
+  after == Reservation { ..before, traces: after.traces, set_aside: after.set_aside }
+    and after.traces.size == before.traces.size
+    and every i, trace in before.traces {
+      forgets_only_ignored_names(trace, after.traces[i], patterns, backups)
+    }
+}
+
+// Whichever files `drop_ignored` goes on to free, they still close their splits.
+pub spec fn sets_ignored_files_aside(
+  before: Reservation,
+  after: Reservation,
+  patterns: Patterns,
+) -> Bool {
+  (every kept in before.set_aside { after.set_aside.has(kept) }) and every trace in before.traces {
+    if patterns.hides(trace.file) { after.set_aside.has(trace.file.identity) }
+  }
+}
+
+fn pass_over(trace: Trace, patterns: Patterns, backups: Map<Inode, Backup>) -> Trace {
   claim forgets_only_ignored_names(trace, result, patterns, backups)
+  claim if patterns.hides(trace.file) { result.is_set_aside }
 
   if patterns.hides(trace.file) {
     return Trace { ..trace, is_missing: true, is_set_aside: true }
@@ -19,7 +63,7 @@ pub fn pass_over(trace: Trace, patterns: Patterns, backups: Map<Inode, Backup>) 
 }
 
 // A file keeps every name that counts. If it has no other, nothing about it changes.
-pub spec fn forgets_only_ignored_names(
+spec fn forgets_only_ignored_names(
   before: Trace,
   after: Trace,
   patterns: Patterns,

@@ -10,8 +10,8 @@ import ./registry { Refusal, Registry, is_barred, is_stale, numbers_are_unique }
 import ./report { Outcome, Report }
 import ./reservation { Person, Reservation }
 import ./scan { Survey, Target }
+import ./split { shown }
 import ./store
-import ./watch { Watch }
 import ./wording
 
 type Files = List<cli.File> where it.size > 0
@@ -91,10 +91,11 @@ fn take_turn(edit registry: Registry, own_folder: Str, person: Person, command: 
   claim before Turn.perform(_, _, _) { Registry.follow_splits returned _ }
   claim before Turn.perform(_, _, _) { Registry.drop_ignored returned _ }
 
+  now = Clock.now()
+  if command is :ignore(added) { take_a_last_look(edit registry, own_folder, now, added) }
+
   var report = Report()
   choose_names(edit registry, command, edit report)
-
-  now = Clock.now()
   (catalog, survey) = look_carefully(registry, own_folder, now)
   warn_of_folders(survey, registry, command, edit report)
   reserved = registry.reservations.flat_map(each => each.paths())
@@ -109,7 +110,7 @@ fn take_turn(edit registry: Registry, own_folder: Str, person: Person, command: 
     report,
   }
 
-  watch = Watch { now, unsettled: survey.unsettled }
+  watch = survey.watch
   redirected = redirects(registry, turn.catalog)
   registry.watch_redirects(redirected, now)
   registry.pass_over_ignored(turn.backups)
@@ -130,6 +131,16 @@ fn take_turn(edit registry: Registry, own_folder: Str, person: Person, command: 
   }
 
   turn.report
+}
+
+// A side may have been moved since the last run, to a name that's about to be ignored.
+fn take_a_last_look(edit registry: Registry, own_folder: Str, now: Moment, added: [Pattern]) {
+  claim registry.reservations == (old registry).reservations
+
+  names = registry.splits.flat_map(split => split.names())
+  if added.is_empty() or names.all(name => scan.may_exist(name.path)) { return }
+  (catalog, survey) = look(registry, own_folder, now)
+  registry.follow_out_of_sight(catalog, survey.watch, Patterns { all: Set.of(added) })
 }
 
 // A walk can miss a file that's moved meanwhile, or see it twice. So if a reserved drawing or a
@@ -162,7 +173,7 @@ fn look(registry: Registry, own_folder: Str, now: Moment) -> (Catalog, Survey) {
     registry.listing,
     now,
     registry.patterns,
-    registry.overdue_names(now),
+    registry.overdue_names(now) + registry.ignored_members(),
   )
   scan.read_contents(edit survey.files, registry.sizes())
   catalog = Catalog(replace(edit survey.files, []))
@@ -173,7 +184,7 @@ fn look(registry: Registry, own_folder: Str, now: Moment) -> (Catalog, Survey) {
 // and the path that the survey has for each.
 fn redirects(registry: Registry, catalog: Catalog) -> Map<Text, Text> {
   names = registry.reservations.flat_map(each => each.names())
-    + registry.splits.flat_map(split => split.members.map(member => member.name))
+    + registry.splits.flat_map(split => split.names())
   var found = scan.redirects(names.filter(name => not catalog.has_path(name.path)))
   found.retain((_, path) => catalog.has_path(path))
   found
@@ -242,9 +253,9 @@ fn Turn.perform_and_warn(edit self, edit registry: Registry, command: Command) {
     }
   }
 
-  // I also hear of each split that's still open, if I've named or reserved a side or run `status`.
+  // I also hear of each split that's still shown, if I've named or reserved a side or run `status`.
   claim if succeeds {
-    every split in registry.splits {
+    every split in shown(registry.splits) {
       if command is :status
           or (any identity in @named { split.has_side(identity) })
           or any each in (old registry).reservations {
@@ -266,7 +277,7 @@ fn Turn.perform_and_warn(edit self, edit registry: Registry, command: Command) {
   settled = were_split.filter(each => not registry.reservations.has(each))
   open = registry.reservations.filter(each => each.shows_split() and @should_hear_of(each, command))
   files = own + @named
-  chosen = notices(open, settled, registry.splits, files, command is :status)
+  chosen = notices(open, settled, shown(registry.splits), files, command is :status)
   prove every each in (old registry).reservations {
     if each.shows_split() and (each.holder == old @person or command is :status) {
       open.has(each) or settled.has(each)

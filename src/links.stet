@@ -29,9 +29,12 @@ pub fn follow(
 
   arrivals = Arrivals(catalog, listing)
   var found = Findings {}
-  for split in open { found.keep(split, follow_names(split, arrivals, watch)) }
+  for split in open {
+    found.keep(split, follow_names(split, arrivals, watch, patterns))
+  }
+
   for each in pending {
-    later = follow_names(each.linked, arrivals, watch)
+    later = follow_names(each.linked, arrivals, watch, patterns)
     if each.has_returned(later) {
       found.join(each.linked, later)
       found.watch(later, vacant_paths(later))
@@ -42,7 +45,7 @@ pub fn follow(
 
   for at in disturbed {
     for linked in linked_names(listing[at], catalog, patterns) {
-      later = follow_names(linked, arrivals, watch)
+      later = follow_names(linked, arrivals, watch, patterns)
       found.join(linked, later)
       found.watch(later, vacant_paths(later))
     }
@@ -51,18 +54,58 @@ pub fn follow(
   (found.open.map(without_dropouts).filter(split => not split.is_whole()), found.pending)
 }
 
+// Follows each name that has moved since the last run, to or from one that the `added` patterns are
+// about to hide. `catalog` doesn't go by them yet. Its side stays as the reservations know it.
+pub fn follow_out_of_sight(
+  edit open: List<Split>,
+  catalog: Catalog,
+  listing: [File],
+  watch: Watch,
+  patterns: Patterns,
+  added: Patterns,
+) {
+  arrivals = Arrivals(catalog, listing)
+  for edit split in open {
+    later = follow_names(split, arrivals, watch, patterns)
+    for at, edit member in split.members {
+      Member { name, vacancies, is_gone, .. } = later.members[at]
+      if not added.ignores(name.path) and not added.ignores(member.name.path) { continue }
+      member.name = name
+      member.vacancies = vacancies
+      member.is_gone = is_gone
+    }
+  }
+}
+
 // What a run has found so far. An open split is found by a side that the last run saw, or else by
 // one of its paths, since a name that's in the middle of a save may have seemed to move.
 type Findings {
   open: List<Split> = [],
   pending: List<Pending> = [],
-  by_side: Map<Identity, Size> = Map(),
-  by_path: Map<Text, Size> = Map(),
+  by_side: Map<Identity, List<Size>> = Map(),
+  by_path: Map<Text, List<Size>> = Map(),
+  dormant: Set<Size> = Set(),  // those that only their ignored names have kept open
 }
 
 fn Findings.keep(edit self, earlier: Split, take later: Split) {
-  for member in earlier.members { @by_side[member.file.identity] = @open.size }
-  for member in later.members { @by_path[member.name.path] = @open.size }
+  var counted = Set<Identity>()
+  for at, member in later.members {
+    if not member.is_ignored { counted.add(earlier.members[at].file.identity) }
+  }
+
+  if later.has_ignored_names() and counted.size <= 1 { @dormant.add(@open.size) }
+  @add(earlier, later)
+}
+
+fn Findings.add(edit self, earlier: Split, take later: Split) {
+  for member in earlier.members {
+    @by_side.get_or_insert(member.file.identity, []).push_unique(@open.size)
+  }
+
+  for member in later.members {
+    @by_path.get_or_insert(member.name.path, []).push_unique(@open.size)
+  }
+
   @open.push(later)
 }
 
@@ -76,11 +119,20 @@ fn Findings.join(edit self, earlier: Split, later: Split) {
     if not (member.is_gone and earlier.members[at].is_gone) { members.push(member) }
   }
 
-  at = earlier.members.filter_map(member => @by_side.get(member.file.identity)).first()
+  positions = earlier.members.filter_map(member => @by_side.get(member.file.identity)).first()
     else members.filter_map(member => @by_path.get(member.name.path)).first()
-    else return @keep(earlier, Split { ..later, members })
-  known = Set.of(@open[at].members.map(member => member.name.path))
-  @open[at].members.extend(members.filter(member => not known.has(member.name.path)))
+    else return @add(earlier, Split { ..later, members })
+  latest = positions[positions.size - 1]
+  for at in positions {
+    if at != latest and not @open[at].has_ignored_names() { continue }
+    known = Set.of(@open[at].members.map(member => member.name.path))
+    @open[at].members.extend(members.filter(member => not known.has(member.name.path)))
+  }
+
+  // The names that count had become one drawing again, so they're also marked by its later time.
+  if @dormant.has(latest) and @open[latest].whole_time != later.whole_time {
+    @add(earlier, Split { ..later, members })
+  }
 }
 
 fn Findings.watch(edit self, linked: Split, take awaited: Set<Text>) {
@@ -95,7 +147,9 @@ fn vacant_paths(split: Split) -> Set<Text> {
 }
 
 fn without_dropouts(split: Split) -> Split {
-  members = split.members.filter(member => not member.is_gone or not member.vacancies.is_empty())
+  members = split.members.filter(
+    member => not member.is_gone or member.is_ignored or not member.vacancies.is_empty()
+  )
   Split { ..split, members }
 }
 

@@ -1969,7 +1969,8 @@ test "a split outlasts a pattern that's added during a save, or just after it" w
     _ = status()
     if each(false, true) {
       ignore("*~")
-      expect splits() == two_lines
+      expect splits() == no_splits
+      expect bob("check {tunnel}") == refused("{tunnel}: stale, since an ignored name has changed")
     }
 
     revise(bridge)
@@ -2889,6 +2890,65 @@ test "an ignored backup in a split doesn't keep its other names from starting af
       expect answer(bob("check /bridge/m.rvt"))
         == refused("/bridge/m.rvt: stale, since /road/m.rvt has changed")
     }
+  })
+}
+
+test "a side that's renamed out of its pattern is followed, and its link or its backup isn't"
+    with scenarios {
+  with_three_sides(() => {
+    ignore("a.dwg")
+    others: List<Text> = ["stale {bridge}", "diverged /road/b.dwg", "stale {tunnel}"]
+    if each(false, true) {
+      link("/road/a.dwg", "/road/c.dwg")
+    } else {
+      save_keeping("/road/a.dwg", "/road/c.dwg")
+    }
+
+    expect splits() == others
+    remove("/road/c.dwg")
+    move_clock(1h)
+    expect splits() == others
+
+    ignore("b.dwg")
+    move("/road/b.dwg", "/road/d.dxf")
+    expect splits() == ["stale {bridge}", "diverged /road/d.dxf", "stale {tunnel}"]
+  })
+}
+
+test "a symbolic link to an ignored side is left out with it, and rejoins with it" with scenarios {
+  with_shared_deck(() => {
+    move(bridge, "/bridge/a.dwg")
+    symlink("/bridge/a.dwg", road)
+    _ = status()
+    revise("/bridge/a.dwg")
+    before = splits()
+    ignore("a.*")
+    for _ in 0..2 {
+      expect splits() == no_splits
+      move_clock(1h)
+    }
+
+    unignore("a.*")
+    expect splits() == before
+  })
+}
+
+test "a name that joins a split while my side is ignored is closed to others too" with scenarios {
+  with_shared_deck(() => {
+    move(bridge, "/bridge/a.dwg")
+    _ = status()
+    revise("/bridge/a.dwg")
+    _ = ann("reserve /bridge/a.dwg")
+    ignore("a.*")
+    revise(tunnel)
+    for (from, to) in [(tunnel, road), (road, "/road/b.dwg")] {
+      link(from, to)
+      _ = status()
+      revise(to)
+      expect_anns(to)
+    }
+
+    expect splits() == ["diverged /road/b.dwg", "diverged {road}", "stale {tunnel}"]
   })
 }
 

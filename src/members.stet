@@ -1,14 +1,15 @@
 // Works out where each of a split's names is now.
 import ./arrivals { Arrivals }
 import ./files { File, Name }
+import ./patterns { Patterns }
 import ./places { Place, Places }
 import ./reservation { Vacancy }
 import ./split { Member, Split }
 import ./watch { Watch }
 
 // The names stay in their order, and even one whose watch has ended is kept.
-pub fn follow_names(split: Split, arrivals: Arrivals, watch: Watch) -> Split {
-  var site = Site(split, arrivals, watch)
+pub fn follow_names(split: Split, arrivals: Arrivals, watch: Watch, patterns: Patterns) -> Split {
+  var site = Site(split, arrivals, watch, patterns)
   Split { ..split, members: split.members.map(member => site.follow(member)) }
 }
 
@@ -16,12 +17,13 @@ pub fn follow_names(split: Split, arrivals: Arrivals, watch: Watch) -> Split {
 type Site {
   arrivals: read Arrivals,
   watch: read Watch,
+  patterns: read Patterns,
   places: Places,
   sides: Set<Size>,  // the files that they're sure to lead to
   taken: Set<Text>,  // the paths that they have
 }
 
-fn Site.new(split: Split, arrivals: Arrivals, watch: Watch) -> Site {
+fn Site.new(split: Split, arrivals: Arrivals, watch: Watch, patterns: Patterns) -> Site {
   names = split.members.flat_map(member => member.places())
   places = Places(names + split.members.filter_map(member => member.twin), arrivals.catalog)
   sides = Set.of(names.filter_map(name => {
@@ -30,7 +32,7 @@ fn Site.new(split: Split, arrivals: Arrivals, watch: Watch) -> Site {
   }))
 
   taken = Set.of(names.filter_map(name => places.find(name)?.name.path))
-  Site { arrivals, watch, places, sides, taken }
+  Site { arrivals, watch, patterns, places, sides, taken }
 }
 
 // A file that has taken an old name comes before a rename, since that may have been part of a save.
@@ -40,19 +42,32 @@ fn Site.follow(edit self, member: Member) -> Member {
     return @stay(member, place, @still_watched(member.vacancies[..at]))
   }
 
+  // If its side is still there under other names, they all have one mark.
+  side = Member(member.name, @arrivals.catalog.find(member.file.identity) else member.file).file
+  is_ignored = @patterns.ignores(member.name.path)
+    or (member.name.is_symlink and @patterns.ignores(side.path()))
+  destination = if is_ignored { @rename_of_ignored(member) } else { @destination(member) }
+
   var vacancies = @still_watched(member.vacancies)
+  if is_ignored and destination is none {
+    return Member { ..member, file: side, vacancies, is_ignored }
+  }
+
   if not member.is_gone {
     vacancies.push(Vacancy { name: member.name, since: @watch.now })
   }
 
-  if @destination(member) is some(place) {
-    @taken.add(place.name.path)
-    return Member { ..Member(place.name, @file_at(place)), is_saved: member.is_saved, vacancies }
-  }
+  place = destination
+    else return Member { ..member, file: side, is_gone: true, vacancies, is_ignored }
+  @taken.add(place.name.path)
+  Member { ..Member(place.name, @file_at(place)), is_saved: member.is_saved, vacancies }
+}
 
-  // If its side is still there under other names, they all have one mark.
-  side = @arrivals.catalog.find(member.file.identity) else member.file
-  Member { ..member, file: Member(member.name, side).file, is_gone: true, vacancies }
+// While a file may still have the ignored name, another name of its side is only a link or a
+// backup.
+fn Site.rename_of_ignored(self, member: Member) -> Place? {
+  if member.is_gone or @watch.hidden.has(member.name) { return none }
+  @arrivals.rename_of(member, @taken)
 }
 
 fn Site.destination(self, member: Member) -> Place? {

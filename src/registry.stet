@@ -1,7 +1,9 @@
 // The shared registry, and the rules for who may reserve and release what. It uses no ports.
 import bytes { Bytes }
 import ./backlog { Backlog }
-import ./backups { drops_only_ignored_files, forgets_only_ignored_names, leaves_no_backup }
+import ./backups {
+  changes_only_ignored_names, drops_only_ignored_files, leaves_no_backup, sets_ignored_files_aside,
+}
 import ./catalog { Catalog }
 import ./files { Backup, File, Identity, Inode, Name, RealPaths }
 import ./follow { Scene, follow, follows_its_own, is_astray, weighs_new_files }
@@ -9,7 +11,7 @@ import ./links { Pending }
 import ./patterns { Pattern, Patterns }
 import ./reservation { Person, Reservation, Trace, Vacancy }
 import ./shelf { Shelved }
-import ./split { Split }
+import ./split { Member, Split }
 import ./watch { Watch, is_recent }
 
 pub type Registry {
@@ -20,7 +22,7 @@ pub type Registry {
   pub readonly splits: List<Split> = [],
   pending_splits: List<Pending> = [],
   pub readonly patterns: Patterns = Patterns {},
-  shelved_splits: List<Shelved> = [],
+  shelved_splits: List<Shelved> = [],  // only from an earlier version, until the first run
   backlog: Backlog = Backlog {},
 }
   // No two reservations have the same number, and no number is given out again. The first of these
@@ -38,7 +40,7 @@ pub type Registry {
   claim every method except [ignore, unignore] { @patterns == old @patterns }
 
   // A split is remembered whatever becomes of its reservations.
-  claim every method except [follow_splits, separate] {
+  claim every method except [follow_splits, follow_out_of_sight, separate] {
     @splits == old @splits
       and @pending_splits == old @pending_splits
       and @shelved_splits == old @shelved_splits
@@ -55,7 +57,7 @@ pub Registry is Bytes { is_saved = true }
 
 pub type Refusal =
   | taken(by: Reservation)
-  | stale(newer: Text)
+  | stale(newer: Member)
   | not_yours(Reservation)
   | no_such_reservation(number: Int)
   | not_split
@@ -127,18 +129,11 @@ pub fn Registry.unignore(edit self, pattern: Str) {
 // Readies the reservations for a survey that has no ignored names.
 pub fn Registry.pass_over_ignored(edit self, found: Map<Inode, Backup>) {
   claim every at, before in old @reservations {
-    after = @reservations[at]
-    after == Reservation { ..before, traces: after.traces }
-      and after.traces.size == before.traces.size
-      and every i, trace in before.traces {
-        forgets_only_ignored_names(trace, after.traces[i], @patterns, found)
-      }
+    changes_only_ignored_names(before, @reservations[at], @patterns, found)
+      and sets_ignored_files_aside(before, @reservations[at], @patterns)
   }
 
-  @reservations = @reservations.map(each => Reservation {
-    ..each,
-    traces: each.traces.map(trace => backups.pass_over(trace, @patterns, found)),
-  })
+  @reservations = @reservations.map(each => backups.pass_over_all(each, @patterns, found))
 }
 
 // Frees the files that still have only ignored names after `reconcile`.
@@ -176,6 +171,14 @@ pub fn Registry.overdue_names(self, now: Moment) -> List<Name> {
   (@reservations.flat_map(each => each.vacancies) + linked)
     .filter(vacancy => not is_recent(vacancy.since, now))
     .map(vacancy => vacancy.name)
+}
+
+// The splits' ignored names, each of which stays where it is unless it's been found vacant.
+pub fn Registry.ignored_members(self) -> List<Name> {
+  if @patterns.all.is_empty() { return [] }
+  names = @splits.flat_map(split => split.names())
+    + @pending_splits.flat_map(pending => pending.linked.names())
+  names.filter(name => @patterns.ignores(name.path))
 }
 
 // Brings every reservation up to date with the files that are in the folders now. `closed` has the
@@ -264,7 +267,7 @@ pub fn Registry.follow_splits(
 ) {
   claim @reservations == old @reservations and @folders == old @folders
 
-  shelf.bring_back(edit @splits, edit @shelved_splits, @patterns)
+  shelf.bring_back(edit @splits, replace(edit @shelved_splits, []))
   for edit split in @splits {
     for edit member in split.members {
       member.name.path = redirects.get(member.name.path) else continue
@@ -274,7 +277,13 @@ pub fn Registry.follow_splits(
   (open, pending) = links.follow(@splits, @pending_splits, catalog, @listing, watch, @patterns)
   @splits = open
   @pending_splits = pending
-  shelf.put_away(edit @splits, edit @shelved_splits, @patterns)
+}
+
+// Lets the splits follow any move to a name that the `added` patterns are about to hide.
+pub fn Registry.follow_out_of_sight(edit self, catalog: Catalog, watch: Watch, added: Patterns) {
+  claim @reservations == old @reservations and @folders == old @folders
+
+  links.follow_out_of_sight(edit @splits, catalog, @listing, watch, @patterns, added)
 }
 
 // The sizes of the reserved drawings. Only a file of such a size can have the contents of one.
@@ -363,7 +372,7 @@ fn Registry.rival(self, person: Person, identity: Identity) -> Reservation? {
   for split in @splits {
     if not split.has_side(identity) { continue }
     for other in @reservations {
-      if other.holder != person and split.is_protected_by(other) { return other }
+      if other.holder != person and split.is_closed_by(other) { return other }
     }
   }
 
@@ -381,7 +390,7 @@ pub fn Registry.admit(self, person: Person, identity: Identity) {
   }
 
   for split in @splits {
-    if split.newer_than(identity) is some(path) { fail Refusal.stale(path) }
+    if split.newer_than(identity) is some(newer) { fail Refusal.stale(newer) }
   }
 }
 
@@ -399,7 +408,7 @@ spec fn is_someone_elses(registry: Registry, person: Person, identity: Identity)
 spec fn has_rival(registry: Registry, person: Person, identity: Identity) -> Bool {
   any split in registry.splits {
     split.has_side(identity) and any other in registry.reservations {
-      other.holder != person and split.is_protected_by(other)
+      other.holder != person and split.is_closed_by(other)
     }
   }
 }
@@ -430,6 +439,7 @@ spec fn is_just_for(reservation: Reservation, file: File) -> Bool {
   reservation.traces == [Trace { file }]
     and reservation.vacancies.is_empty()
     and reservation.former.is_empty()
+    and reservation.set_aside.is_empty()
     and not reservation.is_split
 }
 
@@ -530,6 +540,7 @@ pub fn Registry.decide(edit self, person: Person, number: Int, file: File, is_fo
     since: before.since,
     traces: [Trace { file }],
     former: [],
+    set_aside: [],
   }
 }
 
@@ -553,7 +564,6 @@ pub fn Registry.separate(edit self, person: Person, side: Identity, is_forced: B
 
   if not @splits.any(split => split.has_side(side)) { fail Refusal.not_split }
   if not is_forced and @rival(person, side) is some(other) { fail Refusal.not_yours(other) }
-  shelf.separate(edit @shelved_splits, @splits, side)
   @splits = @splits.map(split => split.without(side)).filter(split => not split.is_whole())
 
   // Otherwise a watched name that came back would bring the side back too.

@@ -115,3 +115,16 @@ test "a side that's already mine stays so, though another is someone else's" {
   expect registry.reserve("bob", found[1], now) == 2
   expect registry.reserve(each("ann", "bob", "cy"), found[2], now) fails :taken(_)
 }
+
+test "the names that an earlier version shelved are back in their split, even if it had closed" {
+  (ahead, stale) = (file(2, "/p/a", time: 2), file(1, "/q/b", time: 1))
+  rest = Split { members: [Member(stale.names[0], stale)], whole_time: stale.modified }
+  ignored: List<Member> = [Member { ..Member(ahead.names[0], ahead), is_gone: true }]
+  var registry = Registry { listing: [stale], shelved_splits: [Shelved { ignored, rest }] }
+  registry.ignore("a")
+  registry.follow_splits(Catalog([stale]), Watch { now })
+  expect registry.reserve("bob", stale, now) fails :stale(_)
+  registry.unignore("a")
+  registry.follow_splits(Catalog([ahead, stale]), Watch { now })
+  expect registry.splits.map(split => split.marks()) == [[("/p/a", :ahead), ("/q/b", :stale)]]
+}

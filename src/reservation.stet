@@ -38,6 +38,9 @@ pub data Reservation {
   // The files that it has been handed on from, which may only be out of sight. Each has a time of
   // birth, since without one it couldn't be told from the next file to get its inode.
   former: List<Identity> = [],
+  // The files that it protected when they were found under an ignored name. One that's a side of a
+  // split still keeps others from the rest.
+  set_aside: List<Identity> = [],
 }
 
 pub fn Reservation.protects(self, identity: Identity) -> Bool {

@@ -8,7 +8,7 @@ import unix { FileInfo, Metadata }
 import ./files { Backup, Digest, File, Identity, Inode, Name, RealPaths, Time }
 import ./patterns { Patterns }
 import ./store
-import ./watch { is_recent }
+import ./watch { Watch, is_recent }
 
 const longest_chain = 40  // Linux follows no more symbolic links than this.
 
@@ -23,7 +23,7 @@ pub data Survey {
   tops: Set<Text> = Set(),            // where the walks began
   missing_folders: List<Text> = [],   // tracked, but not there
   closed_folders: Set<Text> = Set(),  // there, but this user may not look inside
-  unsettled: Set<Name> = Set(),       // the watched names that may have had a file within a minute
+  watch: Watch,
 }
 
 // A survey that's under way.
@@ -32,7 +32,7 @@ type Scanner {
   listed_at: Map<Inode, Size>,  // positions in `listing`
   started: Moment,
   patterns: read Patterns,
-  survey: Survey = Survey {},
+  survey: Survey,
   positions: Map<Identity, Size> = Map(),  // positions among the survey's files
   symlinks: List<(Name, Inode)> = [],
   closed_symlinks: Set<Text> = Set(),  // in sight, but this user may not follow them
@@ -59,7 +59,15 @@ pub fn survey(
   var watched_folders = Map<Inode, Text?>()
   for name in watched { watched_folders[name.folder.inode] = none }
 
-  var scanner = Scanner { listing, listed_at, started: now, patterns, watched_folders }
+  var scanner = Scanner {
+    listing,
+    listed_at,
+    started: now,
+    patterns,
+    watched_folders,
+    survey: Survey { watch: Watch { now } },
+  }
+
   scanner.resolve(folders)
   tops = scanner.survey.tops
 
@@ -73,10 +81,7 @@ pub fn survey(
   scanner.keep_closed_symlinks()
 
   // This has to come after the walk, which may itself have come during a save.
-  for name in watched {
-    if scanner.is_unsettled(name) { scanner.survey.unsettled.add(name) }
-  }
-
+  for name in watched { scanner.watch(name) }
   scanner.finish()
 }
 
@@ -326,23 +331,25 @@ fn Scanner.add_symlink(edit self, take name: Name) {
 }
 
 // A name is watched at its old path, and wherever its folder has been moved to.
-fn Scanner.is_unsettled(edit self, name: Name) -> Bool {
-  if @may_have_had_a_file(name.path) { return true }
-  some(some(folder)) = @watched_folders.get(name.folder.inode) else return false
-  @may_have_had_a_file(below(folder, name.leaf()))
+fn Scanner.watch(edit self, name: Name) {
+  var paths: List<Text> = [name.path]
+  if @watched_folders.get(name.folder.inode) is some(some(folder)) {
+    paths.push_unique(below(folder, name.leaf()))
+  }
+
+  is_hidden = @patterns.ignores(name.path) and paths.any(path => may_exist(path))
+  if is_hidden { @survey.watch.hidden.add(name) }
+  if is_hidden or paths.any(path => @may_have_had_a_file(path)) {
+    @survey.watch.unsettled.add(name)
+  }
 }
 
 fn Scanner.may_have_had_a_file(edit self, path: Str) -> Bool {
   if @is_restless(folder_of(path)) { return true }
 
   // A symbolic link leads nowhere during each save of its drawing.
-  if @dangling_symlinks.has(path) or @closed_symlinks.has(path) {
-    for hop in hops(path) {
-      if @is_restless(folder_of(hop)) { return true }
-    }
-  }
-
-  @patterns.ignores(path) and may_exist(path)
+  (@dangling_symlinks.has(path) or @closed_symlinks.has(path))
+    and hops(path).any(hop => @is_restless(folder_of(hop)))
 }
 
 // Whether a name in the folder may have been made, removed or renamed within a minute.
@@ -383,7 +390,8 @@ fn hops(link: Str) -> List<Text> {
   found
 }
 
-fn may_exist(path: Str) -> Bool {
+// Whether something has this name, or this user can't tell.
+pub fn may_exist(path: Str) -> Bool {
   (file_details.metadata(at(path), follow: false) is not none) catch e { is_closed(e) }
 }
 

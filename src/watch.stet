@@ -6,9 +6,12 @@ import ./reservation { Vacancy }
 // that comes in between sees a rename, so a name is only given up after it's been vacant this long.
 pub const longest_save = 1m
 
-// Two runs that find a name vacant may each have come during a save. The `unsettled` names are
-// those that a file may have had within `longest_save`, for all that this run can tell.
-pub data Watch { now: Moment, unsettled: Set<Name> = Set() }
+// What a run can tell of the watched names. Two that find one vacant may each come during a save.
+pub data Watch {
+  now: Moment,
+  unsettled: Set<Name> = Set(),  // those that a file may have had within `longest_save`
+  hidden: Set<Name> = Set(),     // those of them that are ignored, and may have a file now
+}
 
 pub fn Watch.keeps(self, vacancy: Vacancy) -> Bool {
   is_recent(vacancy.since, @now) or @unsettled.has(vacancy.name)

@@ -5,7 +5,7 @@ import ./notices { Notice }
 import ./patterns { Patterns }
 import ./registry { Refusal, Registry }
 import ./reservation { Person, Reservation, Trace }
-import ./split { Mark, Split }
+import ./split { Mark, Split, shown }
 
 // As in "ann (#3)".
 pub fn holder(reservation: Reservation) -> Text { "{reservation.holder} (#{reservation.number})" }
@@ -13,7 +13,8 @@ pub fn holder(reservation: Reservation) -> Text { "{reservation.holder} (#{reser
 pub fn refusal(reason: Refusal) -> Text {
   match reason {
     :taken(other) => "reserved by {holder(other)}"
-    :stale(newer) => "stale, since {newer} has changed"
+    :stale(newer) if newer.is_ignored => "stale, since an ignored name has changed"
+    :stale(newer) => "stale, since {newer.name.path} has changed"
     :not_yours(other) => "reserved by {holder(other)}. To act for them, add --force"
     :no_such_reservation(number) => "there's no reservation #{number}"
     :not_split => "not split"
@@ -171,9 +172,10 @@ fn remark(trace: Trace, path: Str, patterns: Patterns) -> Text {
 
 // What `dibs splits` prints.
 pub fn splits(open: [Split]) -> List<Text> {
-  if open.is_empty() { return ["nothing is split"] }
+  listed = shown(open)
+  if listed.is_empty() { return ["nothing is split"] }
   var lines = List<Text>()
-  for marks in open.map(each => each.marks()).sorted_by(marks => marks[0].0[..]) {
+  for marks in listed.map(each => each.marks()).sorted_by(marks => marks[0].0[..]) {
     if not lines.is_empty() { lines.push("") }
     lines.append(marked_names(marks))
   }
