@@ -3022,3 +3022,13 @@ test "ignoring one side of a split changes no answer about the others, and it co
     expect own_lines.size == 1 and (shown == others or shown == no_splits)
   })
 }
+
+test "a second save keeps its name watched, whenever in a run it begins" with scenarios {
+  with_anns_plan(() => {
+    caught_save(plan, plan_backup)
+    move_clock(1h)
+    if not interrupt_a_run(() => move(plan, plan_backup)) { return }
+    revise(plan)
+    expect_anns(plan)
+  })
+}
