@@ -96,13 +96,14 @@ fn new_places(at: Size, file: File, earlier: [Name]) -> List<Place> {
 pub fn Arrivals.rename_of(self, member: Member, taken: Set<Text>) -> Place? {
   Member { name: lost, file, .. } = member
   listed = try @by_inode.get(file.identity.inode)
+  (leaf, ending) = (lost.leaf(), lost.ending())
   best = try listed.min_by(
     place => (
       place.name.is_symlink != lost.is_symlink,
-      not place.name.ends_like(lost),
+      place.name.ending() != ending,
       taken.has(place.name.path),
       not place.name.folder.matches(lost.folder),
-      place.name.leaf() != lost.leaf(),
+      place.name.leaf() != leaf,
     )
   )
 
