@@ -107,8 +107,9 @@ has been made, removed or renamed in the last minute. A run that can't read the 
 and so does one that finds a file at the name but ignores it. A symbolic link that dangles is also
 watched while the folder that it points into is busy.
 - **The price:** in a folder that's busy whenever a run comes, the watch doesn't end. An unrelated file
-  that takes the name is then protected until you `decide`, and a side that's been removed stays in its
-  split. A change to the folder itself, as by `chmod`, counts as busy too.
+  that takes the name is then protected until you `decide`. In a split it takes the place of a side that
+  was renamed from there, which is then free, and a side that's been removed stays listed. A change to
+  the folder itself, as by `chmod`, counts as busy too.
 - **The limit:** a save that leaves the name vacant for a minute can still lose it. The folder's time of
   change has to come from this machine's clock.
 
@@ -146,10 +147,10 @@ editor's temporary file, and the saved drawing is moved before the next run. Tha
 it stays free, and the drawing is reported as missing.
 
 `decide -n` mends any of them. With 200,000 drawings and 2,000 reservations, a run takes about a second
-and 240 MB. If a reserved drawing has lost or gained a name, it reads the folders twice, in case a
-move misled it. Each drawing that has vanished is compared with each new file, so if those 2,000 vanish
-just as all the others are replaced, that run takes about half a minute. It's far worse if they all
-have the same name and new times, since each reservation then protects every one.
+and 240 MB. If a reserved drawing has lost or gained a name, it reads the folders twice, in case a move
+misled it. Each drawing that has vanished or changed its ending is compared with each new file, so if
+those 2,000 vanish just as all the others are replaced, that run takes about half a minute. It's far
+worse if they all have the same name and new times, since each reservation then protects every one.
 
 The first run after a move to another disk makes that comparison too, and later ones are as quick as
 before. If all the drawings have one name, it takes 2 seconds for 100 reserved among 30,000, and two
@@ -204,7 +205,7 @@ Splits go by names and times, and never read a drawing. That has limits:
 With 100,000 drawings of two links each, a run takes about 0.7 seconds and 160 MB, and 5,000 open splits
 add 0.1 seconds and 20 MB. If all those drawings are moved to another disk, runs take about a second and
 500 MB while the old names are watched. Renaming each of one drawing's 10,000 links makes the next run
-take 5 seconds.
+take 5 seconds, or half a minute if it's reserved and they all have different endings.
 
 ## Ignoring backups
 
@@ -246,7 +247,8 @@ Patterns have other limits too:
   those that are near it.
 
 With 100,000 drawings that each have a .bak copy, ignoring those and nineteen more patterns leaves a run
-at about a second, and halves its memory. Each pattern costs up to 0.03 seconds for 200,000 names.
+at about a second, and halves its memory. Each pattern costs up to 0.03 seconds for 200,000 names. If a
+split's name has gone since the last run, `ignore` reads the folders once more, to see where it went.
 
 ## What's proved, and what's tested
 
@@ -342,6 +344,9 @@ These are only tested:
   during a run doesn't mislead it. A move during each of its two readings still can.
 - That the evidence means what the table above says, so that the real drawing is the one that's
   protected. The model knows the truth, and checks that.
+- That runs in the middle of saves free nothing and end no split, and that a drawing which left a closed
+  folder is found. Random histories try both through the whole program, and slow/watch.py tries the first
+  with a real clock.
 - When a split begins and ends, where its names go, the marks that are printed, and that it gets just one
   warning. A second model is told of each step in a random history, and has to give the same splits and
   refusals, with runs in the middle of saves and moves or without.
