@@ -98,8 +98,8 @@ it's ignored. Plain copies stay free then, and so do the files that the last run
   keeps a backup, an unreserved file that's new nearby is protected until you `decide`. So is a new
   `cp -p` copy anywhere.
 - **The limit:** a backup with the drawing's own ending, such as plan.0001.dwg, passes for a rename
-  unless a pattern ignores it. A save with no edits passes for a plain copy. Contents and times are those
-  that the last run saw, so a copy of a drawing that has been edited in place since is just a new file.
+  unless a pattern ignores it. A save with no edits passes for a plain copy. A copy is just a new file
+  if the drawing is empty or can't be read, or was edited in place and now has an ignored name.
 
 A name that a drawing or a split has lost is watched, since a save may be under way. It's given up by a
 run that comes at least a minute after the one that found it vacant, if nothing directly in its folder
@@ -124,8 +124,9 @@ read the folder, unless someone has reserved it or it's another file's move.
 
 The two rules that go by time let whole projects move to another tracked disk.
 - **The price:** a `cp -p` backup looks just like a move that's under way. So it's protected when its
-  drawing loses a name, until you `decide`. A rename or a save loses none, unless a run finds the
-  drawing removed in the middle of the save. A copy that someone had reserved stays theirs alone.
+  drawing loses a name, until you `decide`. A rename or a save loses none by this rule, unless a run
+  finds the drawing removed in the middle of the save.
+  A copy that someone had reserved stays theirs alone.
 - **The limit:** a move that changes the time, or of a file whose time the registry doesn't know yet, is
   left to the other rules. It may draw in every moved file of the same name, and a run in the middle
   leaves the drawing free. A registry from an earlier version learns the times in its next run.
@@ -273,8 +274,8 @@ These are proved of comparing the registry with the folders:
 - When a link is vacant and the drawing has fewer with that ending, these are protected, however many
   other names it has gained:
   - Every new file with its contents and its time.
-  - Every new file with other contents in that link's folder or with its name, unless it has replaced a
-    reserved drawing or looks like another file's move.
+  - Every new file in that link's folder or with its name, unless it has the drawing's contents, as they
+    were or are now, has replaced a reserved drawing or looks like another file's move.
 - A missing drawing draws in a new file with its contents, unless a copy was already there.
 - Those rules leave out a new file that looks like another file's move, if it's known to differ from the
   drawing in contents or time. They also leave out the plain copies and the older copies of a drawing
@@ -283,8 +284,8 @@ These are proved of comparing the registry with the folders:
   That it needs the same size and last part of its path is only tested.
 - Nothing else is ever drawn in. So while a reservation's files keep as many names, with the same
   endings, a copy or another drawing's save stays free, unless it lands on a name that the reservation
-  knows or watches. While they keep as many with any endings, so do a file that isn't new and a plain copy
-  of the file that lost a name. Another reserved drawing's save is never drawn in just for being near.
+  knows or watches. While they keep as many with any endings, so do a file that isn't new and a plain
+  copy of the file that lost a name. Another reserved drawing's save is never drawn in just for being near.
 - For a drawing that has lost a name while its folder was closed, all of that holds with the unreserved
   files that are on record as arriving meanwhile counted as new. Keeping that record, and choosing the
   drawings that it applies to, are only tested.

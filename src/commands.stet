@@ -175,9 +175,18 @@ fn look(registry: Registry, own_folder: Str, now: Moment) -> (Catalog, Survey) {
     registry.patterns,
     registry.overdue_names(now) + registry.ignored_members(),
   )
-  scan.read_contents(edit survey.files, registry.sizes())
+  scan.read_contents(
+    edit survey.files,
+    registry.sizes().union(edited_sizes(registry, survey.files)),
+  )
   catalog = Catalog(replace(edit survey.files, []))
   (catalog, survey)
+}
+
+// The sizes that the reserved files have now, which an edit in place may have changed.
+fn edited_sizes(registry: Registry, files: [File]) -> Set<Int> {
+  reserved = Set.of(registry.reservations.flat_map(each => each.identities()))
+  Set.of(files.filter_map(file => if reserved.has(file.identity) { some(file.size) } else { none }))
 }
 
 // The paths that reservations or splits know which now lead to a file by way of a linked folder,

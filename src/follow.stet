@@ -147,6 +147,14 @@ pub fn follow(before: Reservation, scene: Scene) -> Reservation {
   }
 
   prove every trace in before.traces {
+    every file in files {
+      if is_behind_a_backup(trace, file, files, scene.listing, scene.reservations) {
+        is_lookalike(trace, file, scene)
+      }
+    }
+  }
+
+  prove every trace in before.traces {
     if is_still_there(trace.file, files) { not has_fewer_names(trace.file, files) }
   } by {
     // This is why a drawing that's still there has no lookalikes, and so leaves its copies free.
@@ -327,8 +335,17 @@ fn backed_up_lookalikes(trace: Trace, scene: Scene) -> List<Size> {
   prove trace.file.names.has(vanished[0]) and is_gap(vanished[0], trace.file, scene.catalog.files)
   arrivals(trace.file, vanished, scene).filter(at => {
     file = scene.catalog.files[at]
-    not file.is_plain_copy_of(trace.file) and not scene.has_other_source(file, trace.file)
+    not is_plain_copy(file, trace.file, scene.catalog)
+      and not scene.has_other_source(file, trace.file)
   })
+}
+
+// The drawing's own file may have been edited in place before it was copied.
+fn is_plain_copy(file: File, drawing: File, catalog: Catalog) -> Bool {
+  claim result == is_copy_of_either(file, drawing, catalog.files)
+
+  if file.has_same_contents(drawing) { return file.differs_from(drawing) }
+  catalog.with_identity(drawing.identity).any(at => file.is_plain_copy_of(catalog.files[at]))
 }
 
 // The vacant hard links that no name with their own ending makes up for.

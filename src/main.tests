@@ -3032,3 +3032,14 @@ test "a second save keeps its name watched, whenever in a run it begins" with sc
     expect_anns(plan)
   })
 }
+
+test "a plain copy is free beside a rename to another ending, even after an edit in place"
+    with scenarios {
+  with_anns_plan(() => {
+    edited = each("the plot", "the longer plan")
+    write_dated(plan, edited, time: 3)
+    write_file("/road/copy.dwg", edited)
+    move(plan, "/road/plan.dxf")
+    expect bob("check /road/copy.dwg") == said("/road/copy.dwg is free")
+  })
+}

@@ -226,15 +226,26 @@ spec fn may_have_left_a_backup(
 ) -> Bool {
   not trace.is_missing
     and is_unseen(file, listing)
+    and not is_copy_of_either(file, trace.file, files)
     and not (file.differs_from(trace.file)
-      and (file.has_same_contents(trace.file)
-        or is_anothers_move(file, trace.file.identity, files, listing)))
+      and is_anothers_move(file, trace.file.identity, files, listing))
     and any gone in trace.file.names {
       is_gap(gone, trace.file, files)
         and (file.has_same_contents(trace.file)
           or (not continues_reserved(file, reservations)
             and any name in file.names { name.is_near(gone) }))
     }
+}
+
+// It's a plain copy of the drawing as it was last seen, or else as it is now.
+spec fn is_copy_of_either(file: File, drawing: File, files: [File]) -> Bool {
+  if file.has_same_contents(drawing) {
+    file.differs_from(drawing)
+  } else {
+    any own in files {
+      own.identity == drawing.identity and file.has_same_contents(own) and file.differs_from(own)
+    }
+  }
 }
 
 // A file that the last run didn't see counts if it's alike or near. It makes no difference whether
@@ -334,17 +345,26 @@ pub spec fn sees_past_backups(
   reservations: [Reservation],
 ) -> Bool {
   every trace in before.traces {
-    every gone in trace.file.names {
-      every file in files {
-        if not trace.is_missing
-            and is_gap(gone, trace.file, files)
-            and is_unseen(file, listing)
-            and (is_exact_copy(file, trace.file)
-              or is_save_near(file, gone, trace.file, files, listing, reservations)) {
-          after.protects(file.identity)
-        }
+    every file in files {
+      if is_behind_a_backup(trace, file, files, listing, reservations) {
+        after.protects(file.identity)
       }
     }
+  }
+}
+
+spec fn is_behind_a_backup(
+  trace: Trace,
+  file: File,
+  files: [File],
+  listing: [File],
+  reservations: [Reservation],
+) -> Bool {
+  opaque
+  not trace.is_missing and is_unseen(file, listing) and any gone in trace.file.names {
+    is_gap(gone, trace.file, files)
+      and (is_exact_copy(file, trace.file)
+        or is_save_near(file, gone, trace.file, files, listing, reservations))
   }
 }
 
@@ -379,6 +399,9 @@ spec fn is_save_near(
   reservations: [Reservation],
 ) -> Bool {
   not file.has_same_contents(drawing)
+    and (every own in files {
+      own.identity != drawing.identity or not file.has_same_contents(own)
+    })
     and (any name in file.names { name.is_near(gone) })
     and not is_anothers_move(file, drawing.identity, files, listing)
     and not continues_reserved(file, reservations)
