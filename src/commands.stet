@@ -118,9 +118,6 @@ fn take_turn(edit registry: Registry, own_folder: Str, person: Person, command: 
   registry.drop_ignored()
   registry.follow_splits(turn.catalog, watch, redirected)
   turn.perform_and_warn(edit registry, command)
-  prove every before in (old registry).reservations {
-    may_end(command, person, before) or is_kept(before, registry)
-  }
 
   // A save or a new reservation may have brought a size whose files haven't been read yet.
   var files = (take turn.catalog).into_files()

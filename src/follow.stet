@@ -167,7 +167,7 @@ pub fn follow(before: Reservation, scene: Scene) -> Reservation {
       if i != j and were_linked(saved, other, before) { has_linked_pair(before, present) }
     }
   } by {
-    prove before.points_to(saved) and before.points_to(other)
+    // Each of the two has a trace of its own.
     prove any first, at in positions { at == i and present[first].file == saved }
     prove any second, at in positions { at == j and present[second].file == other }
   }
@@ -360,10 +360,6 @@ pub fn gaps(earlier: File, catalog: Catalog) -> List<Name> {
 
   // Most names keep their paths, or at least their endings, which spares them the search.
   left = earlier.names.filter(name => not name.is_symlink and not catalog.has_path(name.path))
-  prove every name in earlier.names {
-    if not name.is_symlink and is_vacant(name, catalog.files) { left.has(name) }
-  }
-
   endings = Set.of(left.map(name => Text(name.ending())))
   short = Set.of(endings.keys().filter(ending => is_short_of(ending, earlier, catalog)))
   prove every name in left {
@@ -508,7 +504,6 @@ pub fn remaining_links(earlier: File, catalog: Catalog, ending: Str? = none) -> 
   counts = successors.map(at => catalog.files[at].count_links(ending))
   spec links =
     catalog.files.map(file => if file.continues(earlier) { links_with(file, ending) } else { 0 })
-  prove every at, file in catalog.files { successors.has(at) == file.continues(earlier) }
   proof sum_at_positions(links, successors)
   prove counts == successors.map(at => links[at])
 

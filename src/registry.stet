@@ -201,7 +201,6 @@ pub fn Registry.reconcile(edit self, catalog: Catalog, watch: Watch, closed: Set
   var followed = @reservations.map(each => follow(each, scene))
   reopened = Set.of(rounds.filter_map(round => round)).keys()
   for done, round in reopened {
-    invariant followed.size == @reservations.size
     invariant every at, before in @reservations {
       if rounds[at] is none or any i in 0..done { rounds[at] == reopened[i] } {
         @weighs_files_since(rounds[at], before, followed[at], catalog.files)
@@ -218,10 +217,6 @@ pub fn Registry.reconcile(edit self, catalog: Catalog, watch: Watch, closed: Set
 
   prove every round in rounds {
     round is none or any each in reopened { round == each }
-  }
-
-  prove every at, before in @reservations {
-    @weighs_files_since(rounds[at], before, followed[at], catalog.files)
   }
 
   @reservations = followed
