@@ -243,7 +243,8 @@ Patterns have other limits too:
   If the backup is the file that the last run saw, copies stay free, except a new one with its time.
 - A drawing isn't followed while it's ignored. If it's renamed and saved, or saved with a backup whose
   name counts, it needs `decide -n` afterward. A file that has dropped out of a reservation is protected
-  again once it counts, unless it's been saved or its time of birth can't be read.
+  again once it counts, unless it's been saved or its time of birth can't be read. A side of a split is
+  protected again even then.
 - After `unignore`, the files that were ignored are new. So a drawing that has just vanished draws in
   those that are near it.
 

@@ -113,6 +113,7 @@ fn take_turn(edit registry: Registry, own_folder: Str, person: Person, command: 
   watch = survey.watch
   redirected = redirects(registry, turn.catalog)
   registry.watch_redirects(redirected, now)
+  registry.watch_unignored_sides(now)
   registry.pass_over_ignored(turn.backups)
   registry.reconcile(turn.catalog, watch, closed)
   registry.drop_ignored()

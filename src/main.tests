@@ -2952,6 +2952,20 @@ test "a name that joins a split while my side is ignored is closed to others too
   })
 }
 
+test "a side that my reservation dropped is mine again after unignore, even if I've saved it"
+    with scenarios {
+  with_three_sides(() => {
+    _ = ann("reserve /road/a.dwg")
+    save_keeping("/road/a.dwg", "/road/a.bak")
+    _ = status()
+    ignore("a.dwg")
+    expect_anns("/road/b.dwg")
+    if each(false, true) { revise("/road/a.dwg") }
+    unignore("a.dwg")
+    for path in ["/road/a.dwg", "/road/b.dwg"] { expect_anns(path) }
+  })
+}
+
 // Something that happens to one of a drawing's three names, which are /road/0-N.dwg to 2-N.dwg.
 type Incident = save(Few, has_backup: Bool) | rename(Few) | wait
 type Incidents = List<Incident> where it.size <= 4

@@ -164,6 +164,29 @@ pub fn Registry.watch_redirects(edit self, redirects: Map<Text, Text>, now: Mome
   })
 }
 
+// A reservation watches the name of each side that it set aside and that counts again, so
+// `reconcile` will protect the file that's there, even if it's been saved meanwhile.
+pub fn Registry.watch_unignored_sides(edit self, now: Moment) {
+  claim @folders == old @folders and @reservations.size == (old @reservations).size
+  claim every at, before in old @reservations {
+    @reservations[at] == Reservation { ..before, vacancies: @reservations[at].vacancies }
+      and every kept in before.vacancies { @reservations[at].vacancies.has(kept) }
+  }
+
+  members = @splits.flat_map(split => split.members.filter(member => {
+    member.is_ignored and not member.name.is_symlink and not @patterns.ignores(member.name.path)
+  }))
+
+  by_side = members.group_by(member => member.file.identity)
+  @reservations = @reservations.map(each => {
+    own = each.set_aside.filter_map(side => by_side.get(side)).flat_map(listed => listed)
+    Reservation {
+      ..each,
+      vacancies: each.vacancies + own.map(member => Vacancy { name: member.name, since: now }),
+    }
+  })
+}
+
 // The watched names that this run gives up, unless they're unsettled.
 pub fn Registry.overdue_names(self, now: Moment) -> List<Name> {
   linked = @splits.flat_map(split => split.vacancies())
