@@ -286,7 +286,8 @@ These are proved of comparing the registry with the folders:
 - Nothing else is ever drawn in. So while a reservation's files keep as many names, with the same
   endings, a copy or another drawing's save stays free, unless it lands on a name that the reservation
   knows or watches. While they keep as many with any endings, so do a file that isn't new and a plain
-  copy of the file that lost a name. Another reserved drawing's save is never drawn in just for being near.
+  copy of the file that lost a name. Another reserved drawing's save is never drawn in just for being
+  near.
 - For a drawing that has lost a name while its folder was closed, all of that holds with the unreserved
   files that are on record as arriving meanwhile counted as new. Keeping that record, and choosing the
   drawings that it applies to, are only tested.
