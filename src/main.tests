@@ -9,6 +9,10 @@ import server/scenarios {
 }
 import ./layout { Folder, Layout, Place }
 import ./model { Drafter, Round, Start, Visit }
+import ./scenes/runs {
+  ann, answer, bob, cy, ending_advice, expect_anns, ignore, interrupt_a_run, no_splits,
+  protected_paths, refused, said, splits, status, unignore, warnings,
+}
 import ./wording
 
 // Runs a scene in a firm that has two project folders, and an empty folder for the registry.
@@ -28,27 +32,6 @@ fn in_firm(scene: fn()) {
     expect run_command("track /p /q").exit_code == 0
     scene()
   })
-}
-
-fn ann(arguments: Str) -> CommandResult { run_command("DIBS_USER=ann {arguments}") }
-fn bob(arguments: Str) -> CommandResult { run_command("DIBS_USER=bob {arguments}") }
-fn cy(arguments: Str) -> CommandResult { run_command("DIBS_USER=cy {arguments}") }
-fn said(line: Str) -> CommandResult { CommandResult { stdout: "{line}\n" } }
-
-fn refused(message: Str) -> CommandResult {
-  CommandResult { exit_code: 1, stderr: "dibs: {message}\n" }
-}
-
-fn expect_anns(path: Str) {
-  result = bob("reserve {path}")
-  expect result.exit_code == 1 and result.stderr.contains("{path}: reserved by ann (#1)")
-}
-
-// What `dibs status` prints, without the times.
-fn status() -> List<Text> {
-  result = run_command("status")
-  expect result.exit_code == 0
-  result.stdout.lines().map(line => Text(line.cut_text(", since ").0))
 }
 
 // Saves as the firm's editor does, by renaming a new file over the old one.
@@ -333,7 +316,6 @@ test "a drawing that's moved over someone else's is held by neither" with scenar
   })
 }
 
-const ending_advice = "To end the split, link them again or use `dibs separate FILE`\n"
 const marks_after_save = "The names are ahead /p/a, stale /q/hard, ahead /q/soft. {ending_advice}"
 
 test "a save that splits two hard links is reported until they're linked again" with scenarios {
@@ -880,21 +862,6 @@ fn with_drawings(drawings: [Drawing], scene: fn()) {
   })
 }
 
-// The files that are there and are protected, for each holder.
-fn protected_paths() -> Map<Text, Set<Text>> {
-  var found = Map<Text, Set<Text>>(), holder = ""
-  for line in status() {
-    words = line.words().list()
-    if line.starts_with("#") {
-      holder = words[1]
-    } else if line.starts_with("  /") and not line.ends_with("(missing)") {
-      found.get_or_insert(holder, Set()).add(words[0])
-    }
-  }
-
-  found
-}
-
 // Where the drawing is on the new disk, with any others that nothing tells apart from it.
 fn twins(drawing: Drawing, drawings: [Drawing]) -> Set<Text> {
   var found = Set<Text>()
@@ -1042,14 +1009,7 @@ fn replace_by_copy(path: Str) {
   move("{path}.tmp", path)
 }
 
-fn splits() -> List<Text> {
-  result = run_command("splits")
-  expect result.exit_code == 0
-  result.stdout.lines().map(line => Text(line))
-}
-
 const two_lines: List<Text> = ["ahead {bridge}", "stale {tunnel}"]
-const no_splits: List<Text> = ["nothing is split"]
 
 test "a split of an unreserved drawing is listed until it's linked again" with scenarios {
   with_shared_deck(() => {
@@ -1410,12 +1370,6 @@ test "a side that's moved while a run reads the folders isn't lost" with scenari
   })
 }
 
-// What a command says, apart from its warnings.
-fn answer(result: CommandResult) -> CommandResult {
-  complaints = result.stderr.lines().filter(line => not line.starts_with("dibs: warning: "))
-  CommandResult { ..result, stderr: complaints.map(line => "{line}\n").join("") }
-}
-
 fn stale(path: Str) -> CommandResult { refused("{path}: stale, since {bridge} has changed") }
 
 test "a stale side is refused until it's linked again, and a copy of it is free" with scenarios {
@@ -1566,10 +1520,6 @@ test "whatever fails, a split is noticed and separated whole or not at all" with
   })
 }
 
-fn warnings(result: CommandResult) -> List<Text> {
-  result.stderr.lines().filter_map(line => Text(try line.strip_prefix("dibs: warning: ")))
-}
-
 const deck_marks = "The names are ahead {bridge}, stale {tunnel}. {ending_advice.trim()}"
 const deck_warning = "a save has split the linked names of a drawing. {deck_marks}"
 
@@ -1656,14 +1606,6 @@ fn with_road_plans(scene: fn()) {
     _ = status()
     scene()
   })
-}
-
-fn ignore(pattern: Str) {
-  expect cy("ignore '{pattern}'") == said("ignoring {pattern}")
-}
-
-fn unignore(pattern: Str) {
-  expect cy("unignore '{pattern}'") == said("no longer ignoring {pattern}")
 }
 
 fn save_keeping(path: Str, backup: Str, is_seen_halfway: Bool = false) {
@@ -2099,23 +2041,6 @@ test "patterns that are changed at once, or as a disk fails, change whole or not
       check_concurrent("ignore '*.bak'", other, reads: reads)
     }
   })
-}
-
-// Makes a change just before each file operation of a run in turn. Returns false past the last.
-fn interrupt_a_run(change: fn()) -> Bool {
-  operation = each(1..=160)
-  (_, changed) = sim.pause_at_file_operation(
-    operation,
-    1m,
-    () => bob("status"),
-    _ => {
-      change()
-      true
-    },
-  )
-
-  if operation == 160 { expect changed is none }  // So no operation was left out.
-  changed is not none
 }
 
 test "a drawing that's moved while a run reads the folders isn't lost" with scenarios {
