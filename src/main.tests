@@ -9,6 +9,10 @@ import server/scenarios {
 }
 import ./layout { Folder, Layout, Place }
 import ./model { Drafter, Round, Start, Visit }
+import ./scenes/disk {
+  copy_with_time, link, move, move_by_copy, on_disk, remove, replace_by_copy, save, symlink,
+  while_unreadable, write_dated,
+}
 import ./scenes/runs {
   ann, answer, bob, cy, ending_advice, expect_anns, ignore, interrupt_a_run, no_splits,
   protected_paths, refused, said, splits, status, unignore, warnings,
@@ -24,27 +28,12 @@ fn in_new_firm(scene: fn()) {
 // The same, once its folders are tracked. The drawing /p/a is also /q/hard and /q/soft.
 fn in_firm(scene: fn()) {
   in_new_firm(() => {
-    on_disk(() => {
-      file_details.make_hard_link("/p/a", "/q/hard")
-      file_details.make_symlink("/p/a", "/q/soft")
-    })
-
+    link("/p/a", "/q/hard")
+    symlink("/p/a", "/q/soft")
     expect run_command("track /p /q").exit_code == 0
     scene()
   })
 }
-
-// Saves as the firm's editor does, by renaming a new file over the old one.
-fn save(path: Path, contents: Str) {
-  on_disk(() => {
-    io.save("{path}.tmp", contents)
-    io.rename("{path}.tmp", path)
-  })
-}
-
-fn rename(from: Path, to: Path) { on_disk(() => io.rename(from, to)) }
-
-fn on_disk(change: fn()) { main_host().run_function(change) }
 
 test "track starts a registry that its folder's users can write" with scenarios {
   in_new_firm(() => {
@@ -139,7 +128,7 @@ const earlier_registry: [u8] = embed "golden/registry"
 test "a registry that an earlier version saved keeps its reservations" with scenarios {
   in_firm(() => {
     save("/p/a", "deck, longer")
-    rename("/q/other", "/p/b")
+    move("/q/other", "/p/b")
     write_file("/reg/registry", earlier_registry)
     for path in ["/p/a", "/q/hard", "/q/soft"] { expect_anns(path) }
     expect bob("check /p/b") == said("/p/b is yours")
@@ -156,7 +145,7 @@ test "a save since an earlier version's last run is a split, though no time was 
     with scenarios {
   in_firm(() => {
     save("/p/a", "deck, longer")
-    rename("/q/other", "/p/b")
+    move("/q/other", "/p/b")
     write_file("/reg/registry", earlier_registry)
     save("/q/soft", "deck, longer still")
     expect splits() == ["stale /p/a", "ahead /q/soft"]
@@ -203,7 +192,7 @@ test "only its holder ends a reservation, unless it's forced" with scenarios {
 
 test "a file that can't be reserved doesn't stop the others" with scenarios {
   in_firm(() => {
-    on_disk(() => file_details.make_hard_link("/p/a", "/outside"))
+    link("/p/a", "/outside")
     result = ann("reserve /p/none /p /outside /p/a")
     expect result.exit_code == 2 and result.stdout == "reserved /p/a for ann (#1)\n"
     expect result.stderr.lines() == [
@@ -225,7 +214,7 @@ test "without a registry, nothing is called free" with scenarios {
 
 test "a name can't forge a line" with scenarios {
   in_firm(() => {
-    rename("/q/other", "/q/x\n#9 bob")
+    move("/q/other", "/q/x\n#9 bob")
     _ = ann("reserve '/q/x\n#9 bob'")
     expect status() == ["#1 ann", "  /q/x\u{fffd}#9 bob"]
   })
@@ -234,7 +223,7 @@ test "a name can't forge a line" with scenarios {
 test "a reservation follows a rename and a save" with scenarios {
   in_firm(() => {
     _ = ann("reserve /q/other")
-    rename("/q/other", "/p/b")
+    move("/q/other", "/p/b")
     expect status() == ["#1 ann", "  /p/b (moved from /q/other)"]
     save("/p/b", "tunnel, wider")
     expect bob("reserve /p/b") == refused("/p/b: reserved by ann (#1)")
@@ -247,7 +236,7 @@ test "what a refused command saw is remembered too" with scenarios {
     _ = ann("reserve /q/other")
     save("/q/other", "tunnel, wider")
     expect bob("reserve /q/other").exit_code == 1
-    rename("/q/other", "/p/b")
+    move("/q/other", "/p/b")
     expect ann("check /p/b") == said("/p/b is yours")
   })
 }
@@ -256,8 +245,7 @@ test "a save that keeps a backup leaves both files protected, until the holder d
     with scenarios {
   in_firm(() => {
     _ = ann("reserve /q/other")
-    rename("/q/other", "/q/other.bak")
-    save("/q/other", "tunnel, wider")
+    save("/q/other", "tunnel, wider", keeping: "/q/other.bak")
     doubt = "dibs: warning: the evidence for ann's drawing (#1) fits /q/other.bak and /q/other. "
       + "Each stays protected until `dibs decide -n 1 FILE`\n"
     for path in ["/q/other", "/q/other.bak"] {
@@ -278,7 +266,7 @@ test "a save that keeps a backup leaves both files protected, until the holder d
 test "a drawing that's renamed and then saved between two runs stays protected" with scenarios {
   in_firm(() => {
     _ = ann("reserve /q/other")
-    rename("/q/other", "/q/b")
+    move("/q/other", "/q/b")
     save("/q/b", "tunnel, wider")
     result = bob("reserve /q/b")
     expect result.exit_code == 1 and result.stderr.contains("fits /q/b and the missing /q/other")
@@ -289,7 +277,7 @@ test "a drawing that's renamed and then saved between two runs stays protected" 
 test "a missing drawing stays reserved, and its holder can point to it" with scenarios {
   in_firm(() => {
     _ = ann("reserve /q/other")
-    rename("/q/other", "/p/b")
+    move("/q/other", "/p/b")
     save("/p/b", "tunnel, wider")
     expect status() == ["#1 ann", "  /q/other (missing)"]
     expect bob("reserve /p/a").stderr.contains("ann's drawing (#1) is missing from /q/other")
@@ -305,7 +293,7 @@ test "a drawing that's moved over someone else's is held by neither" with scenar
     _ = ann("reserve /q/other")
     write_file("/p/b", "pier")
     _ = bob("reserve /p/b")
-    rename("/q/other", "/p/b")
+    move("/q/other", "/p/b")
     for result in [ann("check /p/b"), bob("check /p/b"), ann("reserve /p/b")] {
       expect result.exit_code == 1
       expect result.stderr.contains("/p/b fits both ann's drawing (#1) and bob's (#2)")
@@ -330,11 +318,7 @@ test "a save that splits two hard links is reported until they're linked again" 
     expect ann("check /q/other").stderr == split
     for path in ["/p/a", "/q/hard", "/q/soft"] { expect bob("reserve {path}").exit_code == 1 }
 
-    on_disk(() => {
-      io.remove("/q/hard")
-      file_details.make_hard_link("/p/a", "/q/hard")
-    })
-
+    link("/p/a", "/q/hard")
     expect ann("check /q/hard") == said("/q/hard is yours")
   })
 }
@@ -353,12 +337,25 @@ test "a command that settles a reservation's split still tells of it" with scena
   })
 }
 
+test "without times of birth, a new file that reuses a reserved drawing's inode is protected too"
+    with scenarios {
+  in_firm(() => {
+    _ = ann("reserve /q/other")
+
+    // Unlike `save`, this frees the inode.
+    write_file("/q/other.tmp", "tunnel, wider")
+    on_disk(() => io.rename("/q/other.tmp", "/q/other"))
+    write_file("/p/b", "pier")
+    for path in ["/q/other", "/p/b"] { expect_anns(path) }
+  })
+}
+
 test "a copy is shown as one, and is free even after the drawing is removed" with scenarios {
   in_firm(() => {
     _ = ann("reserve /q/other")
     write_file("/q/twin", "tunnel")
     expect status() == ["#1 ann", "  /q/other", "    separate copy /q/twin"]
-    on_disk(() => io.remove("/q/other"))
+    remove("/q/other")
     expect bob("reserve /q/twin").stdout == "reserved /q/twin for bob (#2)\n"
   })
 }
@@ -368,13 +365,13 @@ test "a move by copying and removing is followed, straight after a reservation o
   in_firm(() => {
     _ = ann("reserve /q/other")
     write_file("/p/b", "tunnel")
-    on_disk(() => io.remove("/q/other"))
+    remove("/q/other")
     expect status() == ["#1 ann", "  /p/b (moved from /q/other)"]
 
     save("/p/b", "tunnel, wider")
     _ = status()
     write_file("/q/c", "tunnel, wider")
-    on_disk(() => io.remove("/p/b"))
+    remove("/p/b")
     expect bob("reserve /q/c") == refused("/q/c: reserved by ann (#1)")
   })
 }
@@ -383,12 +380,13 @@ test "a run by someone who can't read a folder doesn't disturb its reservations"
   in_firm(() => {
     _ = ann("reserve /p/a")
     before = status()
-    on_disk(() => file_details.chmod("/p", 0))
     warning = "dibs: warning: you can't read /p, so it's taken to be as it was last seen\n"
-    expect bob("reserve /q/hard")
-      == CommandResult { exit_code: 1, stderr: "{warning}dibs: /q/hard: reserved by ann (#1)\n" }
-    expect bob("status").stderr == warning
-    on_disk(() => file_details.chmod("/p", 0o755))
+    while_unreadable("/p", () => {
+      expect bob("reserve /q/hard")
+        == CommandResult { exit_code: 1, stderr: "{warning}dibs: /q/hard: reserved by ann (#1)\n" }
+      expect bob("status").stderr == warning
+    })
+
     expect status() == before
   })
 }
@@ -397,13 +395,14 @@ test "runs by someone who can't follow a symbolic link don't cost the drawing th
     with scenarios {
   in_firm(() => {
     _ = ann("reserve /p/a")
-    on_disk(() => file_details.chmod("/p", 0))
-    for _ in 0..2 {
-      _ = bob("status")
-      move_clock(1h)
-    }
+    while_unreadable(
+      "/p",
+      () => for _ in 0..2 {
+        _ = bob("status")
+        move_clock(1h)
+      },
+    )
 
-    on_disk(() => file_details.chmod("/p", 0o755))
     save("/q/soft", "deck, longer")
     expect_anns("/q/soft")
     expect ann("status").stderr.contains("a save has split")
@@ -424,8 +423,8 @@ test "a folder that was moved, with a link left in its place, isn't untracked fr
     with scenarios {
   in_firm(() => {
     _ = ann("reserve /q/other")
-    rename("/q", "/r")
-    on_disk(() => file_details.make_symlink("/r", "/q"))
+    move("/q", "/r")
+    symlink("/r", "/q")
     expect bob("untrack /q") == refused("/q: it has a drawing that's reserved by ann (#1)")
     expect bob("track /r") == said("tracking /r")
     expect bob("untrack {each("/q", "/r")}").exit_code == 0
@@ -436,8 +435,8 @@ test "a folder that was moved, with a link left in its place, isn't untracked fr
 test "a folder that was moved, with a link left in its place, is untracked by any of its paths"
     with scenarios {
   in_firm(() => {
-    rename("/q", "/r")
-    on_disk(() => file_details.make_symlink("/r", "/q"))
+    move("/q", "/r")
+    symlink("/r", "/q")
     expect bob("untrack {each("/q", "/q/", "../q", "/r", "/p/../r/.")}")
       == said("no longer tracking /q")
     expect bob("check /r/other").stderr == "dibs: /r/other: not in the tracked folders\n"
@@ -450,11 +449,8 @@ test "a reserved path stays so when its folder is replaced by a link to a copy" 
     _ = ann("reserve /p/sub/b")
     write_file("/q/sub/b", "pier")
     _ = status()
-    on_disk(() => {
-      io.remove_tree("/p/sub")
-      file_details.make_symlink("/q/sub", "/p/sub")
-    })
-
+    on_disk(() => io.remove_tree("/p/sub"))
+    symlink("/q/sub", "/p/sub")
     for path in ["/p/sub/b", "/q/sub/b"] { expect_anns(path) }
   })
 }
@@ -468,11 +464,11 @@ test "whichever part of a reserved path becomes a link, the file that it leads t
     _ = status()
 
     below = each("", "/x", "/x/y", "/x/y/b")
-    replaced = system.any_path("/p{below}")
+    replaced = "/p{below}"
     (aside, is_seen) = (each("/away", "/q/aside"), each(false, true))
-    rename(replaced, system.any_path(aside))
+    move(replaced, aside)
     if is_seen { _ = status() }
-    on_disk(() => file_details.make_symlink(system.any_path("/q/new{below}"), replaced))
+    symlink("/q/new{below}", replaced)
 
     // A name that was seen to move with its folder has no tie to its old path.
     if is_seen and aside == "/q/aside" and below != "/x/y/b" {
@@ -493,7 +489,7 @@ test "a tracked folder that's renamed is reported, and can be tracked under its 
     with scenarios {
   in_firm(() => {
     _ = ann("reserve /q/other")
-    rename("/q", "/r")
+    move("/q", "/r")
     if each(false, true) { write_file("/q", "a file in its place") }
     expect bob("check /p/a").stderr == "dibs: warning: the tracked folder /q is missing\n"
     expect bob("untrack /q").exit_code == 0
@@ -505,8 +501,8 @@ test "a tracked folder that's renamed is reported, and can be tracked under its 
 
 test "a tracked folder that has become a link to itself can be untracked" with scenarios {
   in_firm(() => {
-    rename("/q", "/r")
-    on_disk(() => file_details.make_symlink("/q", "/q"))
+    move("/q", "/r")
+    symlink("/q", "/q")
     expect bob("untrack /q").exit_code == 0
   })
 }
@@ -518,17 +514,16 @@ test "whatever takes the place of a tracked folder or its parent, the commands w
   in_firm(() => {
     write_file("/r/s/b", "pier")
     _ = ann("track /r/s")
-    place = system.any_path(each("/r", "/r/s"))
-    rename(place, "/away")
-    stand_in = each(StandIn.all)
-    on_disk(() => match stand_in {
+    place = each("/r", "/r/s")
+    move(place, "/away")
+    match each(StandIn.all) {
       :nothing => {}
-      :file => io.save(place, "wall")
-      :pipe => file_details.make_pipe(place, 0o600)
-      :dangling_link => file_details.make_symlink("/none", place)
-      :link_to_a_file => file_details.make_symlink("/p/a", place)
-      :looping_link => file_details.make_symlink(place, place)
-    })
+      :file => write_file(place, "wall")
+      :pipe => on_disk(() => file_details.make_pipe(system.any_path(place), 0o600))
+      :dangling_link => symlink("/none", place)
+      :link_to_a_file => symlink("/p/a", place)
+      :looping_link => symlink(place, place)
+    }
 
     for command in ["reserve /p/a", "status", "release /p/a", "untrack /r/s"] {
       result = ann(command)
@@ -553,8 +548,6 @@ test "tracking the registry's folder doesn't hide the drawings below it" with sc
 test "a file that the survey didn't see is never called free" with scenarios {
   in_firm(() => {
     _ = ann("reserve /q/other")
-
-    // This is first, so that it can't get the inode that the save frees.
     write_file("/q/new", "pier")
     save("/q/other", "tunnel, wider")
     on_disk(() => file_details.chmod("/q", 0o100))  // Its files can be opened, but not listed.
@@ -580,16 +573,10 @@ fn before_issuing(scene: fn()) {
   })
 }
 
-// The simulated disk keeps no times of birth, so a new file that reused the inode of one of these
-// would pass for it. A link outside the folders keeps each inode in use.
-fn keep_inodes(paths: [Path]) {
-  on_disk(() => for at, path in paths { file_details.make_hard_link(path, "/kept{at}") })
-}
-
 test "a drawing that's saved and moved over an older file stays protected" with scenarios {
   before_issuing(() => {
     save("/wip/deck", "deck, wider")
-    rename("/wip/deck", "/issued/deck")
+    move("/wip/deck", "/issued/deck")
     for command in ["check", "reserve"] {
       expect bob("{command} /issued/deck") == CommandResult {
         exit_code: 1,
@@ -606,8 +593,7 @@ test "a drawing that's saved and moved over an older file stays protected" with 
 
 test "a drawing that's moved over a neighbor and then saved stays protected" with scenarios {
   before_issuing(() => {
-    keep_inodes(["/wip/pier"])
-    rename("/wip/deck", "/wip/pier")
+    move("/wip/deck", "/wip/pier")
     save("/wip/pier", "deck, wider")
     expect bob("reserve /wip/pier").exit_code == 1
     expect bob("reserve /issued/deck") == said("reserved /issued/deck for bob (#2)")
@@ -617,7 +603,7 @@ test "a drawing that's moved over a neighbor and then saved stays protected" wit
 test "a drawing that's moved over a file on another disk is followed" with scenarios {
   before_issuing(() => {
     save("/issued/road", "deck")
-    on_disk(() => io.remove("/wip/deck"))
+    remove("/wip/deck")
     expect bob("reserve /issued/road") == refused("/issued/road: reserved by ann (#1)")
     expect status() == ["#1 ann", "  /issued/road (moved from /wip/deck)"]
     expect bob("status").stderr == ""
@@ -629,7 +615,7 @@ test "a drawing that's moved over someone else's on another disk is held by neit
   before_issuing(() => {
     _ = bob("reserve /issued/road")
     save("/issued/road", "deck")
-    on_disk(() => io.remove("/wip/deck"))
+    remove("/wip/deck")
     for result in [ann("check /issued/road"), bob("check /issued/road")] {
       expect result.exit_code == 1
       expect result.stderr.contains("/issued/road fits both ann's drawing (#1) and bob's (#2)")
@@ -639,8 +625,7 @@ test "a drawing that's moved over someone else's on another disk is held by neit
 
 test "files that are saved beside a plain rename stay free" with scenarios {
   before_issuing(() => {
-    keep_inodes(["/wip/pier"])
-    rename("/wip/deck", "/wip/deck2")
+    move("/wip/deck", "/wip/deck2")
     save("/wip/pier", "pier, taller")
     save("/issued/deck", "last month's deck, mended")
     expect bob("reserve /wip/pier /issued/deck")
@@ -651,8 +636,7 @@ test "files that are saved beside a plain rename stay free" with scenarios {
 test "removing a drawing doesn't cost a neighbor the one that they've just saved" with scenarios {
   before_issuing(() => {
     _ = bob("reserve /wip/pier")
-    keep_inodes(["/wip/deck", "/wip/pier"])
-    on_disk(() => io.remove("/wip/deck"))
+    remove("/wip/deck")
     save("/wip/pier", "pier, taller")
     save("/issued/road", "road, longer")
     expect bob("check /wip/pier /issued/road") == said("/wip/pier is yours\n/issued/road is free")
@@ -662,8 +646,7 @@ test "removing a drawing doesn't cost a neighbor the one that they've just saved
 
 test "a neighbor that's saved after a drawing was seen to be missing stays free" with scenarios {
   before_issuing(() => {
-    keep_inodes(["/wip/deck"])
-    on_disk(() => io.remove("/wip/deck"))
+    remove("/wip/deck")
     _ = status()
     save("/wip/pier", "pier, taller")
     expect bob("check /wip/pier") == said("/wip/pier is free")
@@ -695,23 +678,6 @@ fn before_moving(scene: fn()) {
 
 const projects: List<Text> = ["bridge", "tunnel", "road"]
 
-fn write_dated(path: Str, contents: Str, time: Int) {
-  write_file(path, contents)
-  modified = system.FileTime.from_nanos(time)
-  on_disk(() => file_details.set_times(system.any_path(path), modified, modified))
-}
-
-// Copies as `cp -p` does, into the file that's there if there is one.
-fn copy_with_time(from: Str, to: Str) {
-  (source, target) = (system.any_path(from), system.any_path(to))
-  on_disk(() => {
-    io.make_folders(system.any_path(to.cut_last('/').0))
-    io.open_to_write(target).write_at(0, io.read(source))
-    modified = file_details.metadata_of(io.open(source)).modified
-    file_details.set_times(target, modified, modified)
-  })
-}
-
 fn copy_project(project: Str) {
   copy_with_time("/old/{project}/plan.dwg", "/new/{project}/plan.dwg")
 }
@@ -724,17 +690,14 @@ type Leftover = nothing | folder_link | file_link
 fn move_project(project: Str, leftover: Leftover = :nothing) {
   copy_project(project)
   remove_project(project)
-  on_disk(() => match leftover {
+  match leftover {
     :nothing => {}
-    :folder_link => file_details.make_symlink(system.any_path("/new/{project}"), "/old/{project}")
+    :folder_link => symlink("/new/{project}", "/old/{project}")
     :file_link => {
-      io.make_folders("/old/{project}")
-      file_details.make_symlink(
-        system.any_path("/new/{project}/plan.dwg"),
-        "/old/{project}/plan.dwg",
-      )
+      on_disk(() => io.make_folders("/old/{project}"))
+      symlink("/new/{project}/plan.dwg", "/old/{project}/plan.dwg")
     }
-  })
+  }
 }
 
 test "projects that move to another disk keep their own reservations" with scenarios {
@@ -771,8 +734,7 @@ test "a backup that looks like the drawing's move doesn't free its save" with sc
   before_moving(() => {
     copy_with_time("/old/bridge/plan.dwg", "/new/archive/plan.dwg")
     save("/old/bridge/plan.dwg", "plan 9")
-    copy_with_time("/old/bridge/plan.dwg", "/new/issued/plan.dwg")
-    on_disk(() => io.remove("/old/bridge/plan.dwg"))
+    move_by_copy("/old/bridge/plan.dwg", "/new/issued/plan.dwg")
     for folder in ["archive", "issued"] { expect_anns("/new/{folder}/plan.dwg") }
   })
 }
@@ -842,7 +804,7 @@ fn Drawing.advance(self, at: Int, stage: Stage) {
   match stage {
     :half_written => write_file(to, "pla")
     :copied => copy_with_time(from, to)
-    :removed => rename(system.any_path(from), "/removed{at}")  // This keeps its inode in use.
+    :removed => remove(from)
   }
 }
 
@@ -970,52 +932,13 @@ fn with_shared_deck(scene: fn()) {
   })
 }
 
-// As `ln -f` does.
-fn link(from: Str, to: Str) {
-  remove(to)
-  on_disk(() => file_details.make_hard_link(system.any_path(from), system.any_path(to)))
-}
-
-// As `ln -sf` does.
-fn symlink(from: Str, to: Str) {
-  remove(to)
-  on_disk(() => file_details.make_symlink(system.any_path(from), system.any_path(to)))
-}
-
-// A file's last link goes to /kept, for the reason that `keep_inodes` gives.
-fn remove(path: Str) {
-  place = system.any_path(path)
-  on_disk(() => if file_details.metadata(place, follow: false)?.links == 1 {
-    io.rename(place, "/kept/{io.list_names("/kept").size}")
-  } else {
-    io.remove(place)
-  })
-}
-
-fn move(from: Str, to: Str) {
-  remove(to)
-  rename(system.any_path(from), system.any_path(to))
-}
-
-// Puts a new file at the path, with new contents and a new time.
-fn revise(path: Str) {
-  remove(path)
-  move_clock(1ms)
-  write_file(path, "revised at {Clock.now()}")
-}
-
-fn replace_by_copy(path: Str) {
-  copy_with_time(path, "{path}.tmp")
-  move("{path}.tmp", path)
-}
-
 const two_lines: List<Text> = ["ahead {bridge}", "stale {tunnel}"]
 
 test "a split of an unreserved drawing is listed until it's linked again" with scenarios {
   with_shared_deck(() => {
     expect splits() == no_splits
     for _ in 0..2 {
-      revise(bridge)
+      save(bridge)
       expect splits() == two_lines
       move_clock(24h)
     }
@@ -1031,7 +954,7 @@ test "each side is marked by whether it and another have changed" with scenarios
     expect splits() == ["same {bridge}", "same {tunnel}"]
     write_file(bridge, "changed in place")
     expect splits() == two_lines
-    revise(tunnel)
+    save(tunnel)
     expect splits() == ["diverged {bridge}", "diverged {tunnel}"]
   })
 }
@@ -1040,9 +963,9 @@ test "a side that splits again is part of the same split" with scenarios {
   with_shared_deck(() => {
     symlink(tunnel, road)
     _ = status()
-    revise(bridge)
+    save(bridge)
     expect splits() == ["ahead {bridge}", "stale {road}", "stale {tunnel}"]
-    revise(road)
+    save(road)
     expect splits() == ["diverged {bridge}", "diverged {road}", "stale {tunnel}"]
     expect cy("separate {road}") == said("{road} is now a drawing of its own")
     expect splits() == two_lines
@@ -1051,10 +974,10 @@ test "a side that splits again is part of the same split" with scenarios {
 
 test "a new link to a side joins the split once a save parts them" with scenarios {
   with_shared_deck(() => {
-    revise(bridge)
+    save(bridge)
     link(bridge, road)
     expect splits() == two_lines
-    revise(bridge)
+    save(bridge)
     expect splits() == ["diverged {bridge}", "diverged {road}", "stale {tunnel}"]
   })
 }
@@ -1063,9 +986,9 @@ test "splits go by their first paths, and have an empty line between them" with 
   with_shared_deck(() => {
     write_dated("/tunnel/arch.dxf", "arch", time: 1)
     link("/tunnel/arch.dxf", "/bridge/arch.dxf")
-    revise(bridge)
+    save(bridge)
     _ = status()
-    revise("/tunnel/arch.dxf")
+    save("/tunnel/arch.dxf")
     expect splits() == ["stale /bridge/arch.dxf", "ahead /tunnel/arch.dxf", ""] + two_lines
   })
 }
@@ -1075,9 +998,9 @@ test "a name with another ending starts no split, and nor do two backups" with s
     others: List<Text> = ["/road/deck.dxf", "/road/deck", "/bridge/deck.bak", "/tunnel/deck.bak"]
     for path in others { link(bridge, path) }
     _ = status()
-    revise(each(others))
+    save(each(others))
     expect splits() == no_splits
-    revise(bridge)
+    save(bridge)
     expect splits() == two_lines
   })
 }
@@ -1092,7 +1015,7 @@ test "a symbolic link follows its drawing's saves, but not to another drawing" w
 
     symlink(bridge, road)
     _ = status()
-    revise(bridge)
+    save(bridge)
     expect splits() == ["ahead {bridge}", "ahead {road}", "stale {tunnel}"]
     symlink(tunnel, road)
     expect splits() == ["ahead {bridge}", "stale {road}", "stale {tunnel}"]
@@ -1113,7 +1036,7 @@ test "an editor that keeps a backup makes one split, even with runs in the middl
         expect splits() == if round == 0 { no_splits } else { two_lines }
       }
 
-      revise(bridge)
+      save(bridge)
       _ = status()
       expect splits() == two_lines
     }
@@ -1128,7 +1051,7 @@ test "a run that finds both names in the middle of saves makes no difference" wi
     for path in [bridge, tunnel] { remove(path) }
     for path in [bridge, tunnel] {
       expect splits() == no_splits
-      revise(path)
+      save(path)
     }
 
     expect splits() == ["diverged {bridge}", "diverged {tunnel}"]
@@ -1137,7 +1060,7 @@ test "a run that finds both names in the middle of saves makes no difference" wi
 
 test "a name that's gone counts as last seen for a minute, and then drops out" with scenarios {
   with_shared_deck(() => {
-    revise(bridge)
+    save(bridge)
     _ = status()
     gone = each(bridge, tunnel)
     remove(gone)
@@ -1146,7 +1069,7 @@ test "a name that's gone counts as last seen for a minute, and then drops out" w
     expect splits() == two_lines
     move_clock(2s)
     expect splits() == no_splits
-    revise(gone)
+    save(gone)
     expect splits() == no_splits
   })
 }
@@ -1160,13 +1083,13 @@ test "a link that was removed is in no split, unless a file takes its name while
     _ = status()
     write_dated(tunnel, "changed in place", time: 1)
     _ = status()
-    revise(bridge)
+    save(bridge)
     expect splits() == two_lines
 
     is_late = each(false, true)
     move_clock(if is_late { 61s } else { 59s })
     _ = status()
-    revise(road)
+    save(road)
     expect splits()
       == if is_late {
         two_lines
@@ -1178,7 +1101,7 @@ test "a link that was removed is in no split, unless a file takes its name while
 
 test "a name follows a rename of its file or its folder, even along with the save" with scenarios {
   with_shared_deck(() => {
-    revise(bridge)
+    save(bridge)
     if each(false, true) { _ = status() }
     to = each("/tunnel/old.dwg", "/road/deck.dwg", "/tunnel/deck.old")
     move(tunnel, to)
@@ -1187,11 +1110,11 @@ test "a name follows a rename of its file or its folder, even along with the sav
     on_disk(() => io.make_folders("/road/a"))
     move(to, "/road/a/old.dwg")
     _ = status()
-    rename("/road/a", "/road/b")
+    move("/road/a", "/road/b")
     write_file("/road/a/old.dwg", "another drawing")
     expect splits() == ["ahead {bridge}", "stale /road/b/old.dwg"]
     move_clock(1h)
-    revise("/road/b/old.dwg")
+    save("/road/b/old.dwg")
     expect splits() == ["diverged {bridge}", "diverged /road/b/old.dwg"]
   })
 }
@@ -1200,23 +1123,21 @@ test "a name stays with a file that takes it while it's watched" with scenarios 
   with_shared_deck(() => {
     aside = each("/bridge/old.dwg", "/bridge/deck.dwg~")
     is_split = each(false, true)
-    if is_split { revise(bridge) }
+    if is_split { save(bridge) }
     _ = status()
-    move(bridge, aside)
-    if each(false, true) { _ = status() }
-    revise(bridge)
+    save(bridge, keeping: aside, is_seen_halfway: each(false, true))
     expect splits() == two_lines
   })
 }
 
 test "a file that takes the old name after its watch is another drawing" with scenarios {
   with_shared_deck(() => {
-    revise(bridge)
+    save(bridge)
     move(tunnel, "/tunnel/old.dwg")
     _ = status()
     move_clock(61s)
     _ = status()
-    revise(tunnel)
+    save(tunnel)
     expect splits() == ["ahead {bridge}", "stale /tunnel/old.dwg"]
   })
 }
@@ -1225,7 +1146,7 @@ test "each of a side's names follows its own rename" with scenarios {
   with_shared_deck(() => {
     link(bridge, road)
     _ = status()
-    revise(bridge)
+    save(bridge)
     _ = status()
     move(road, "/tunnel/x.dwg")
     move(tunnel, "/tunnel/y.dwg")
@@ -1240,13 +1161,12 @@ test "each of a side's names follows its own rename" with scenarios {
 test "a split is followed through a rename and a move to another disk, until a side is removed"
     with scenarios {
   with_shared_deck(() => {
-    revise(bridge)
+    save(bridge)
     _ = status()
     move(tunnel, "/tunnel/old.dwg")
     expect splits() == ["ahead {bridge}", "stale /tunnel/old.dwg"]
     _ = run_command("track /vault")
-    copy_with_time("/tunnel/old.dwg", "/vault/old.dwg")
-    remove("/tunnel/old.dwg")
+    move_by_copy("/tunnel/old.dwg", "/vault/old.dwg")
     expect splits() == ["ahead {bridge}", "stale /vault/old.dwg"]
     on_disk(() => io.remove("/vault/old.dwg"))
     expect splits() == ["ahead {bridge}", "stale /vault/old.dwg"]
@@ -1257,7 +1177,7 @@ test "a split is followed through a rename and a move to another disk, until a s
 
 test "a side's move to another disk is followed, whenever runs come during it" with scenarios {
   with_shared_deck(() => {
-    revise(bridge)
+    save(bridge)
     _ = run_command("track /vault")
     to = "/vault/deck.dwg"
     write_file(to, "de")
@@ -1271,11 +1191,10 @@ test "a side's move to another disk is followed, whenever runs come during it" w
 
 test "a move may rename the side too, or end in a folder that's tracked just after" with scenarios {
   with_shared_deck(() => {
-    revise(bridge)
+    save(bridge)
     to = each("/vault/deck.dwg", "/vault/old.dwg")
     _ = status()
-    copy_with_time(tunnel, to)
-    remove(tunnel)
+    move_by_copy(tunnel, to)
     if each(false, true) { expect splits() == two_lines }
     _ = run_command("track /vault")
     expect splits() == ["ahead {bridge}", "stale {to}"]
@@ -1285,11 +1204,10 @@ test "a move may rename the side too, or end in a folder that's tracked just aft
 test "moving a hard link to another disk isn't a save" with scenarios {
   with_shared_deck(() => {
     _ = run_command("track /vault")
-    copy_with_time(tunnel, "/vault/deck.dwg")
-    remove(tunnel)
+    move_by_copy(tunnel, "/vault/deck.dwg")
     if each(false, true) { symlink("/vault/deck.dwg", tunnel) }
     expect splits() == no_splits
-    revise(bridge)
+    save(bridge)
     expect splits() == no_splits
   })
 }
@@ -1299,7 +1217,7 @@ test "a side that's removed isn't taken to have become another drawing with its 
   with_shared_deck(() => {
     for path in [road, "/road/pier.dwg"] { write_dated(path, "pier", time: 0) }
     _ = run_command("track /vault")
-    revise(bridge)
+    save(bridge)
     _ = status()
     copy_with_time(tunnel, "/vault/spare.dwg")
     _ = status()
@@ -1316,13 +1234,13 @@ test "a side that's removed isn't taken to have become another drawing with its 
 test "a copy with a side's name and time stands in for it once it's removed, but not during a save"
     with scenarios {
   with_shared_deck(() => {
-    revise(bridge)
+    save(bridge)
     _ = status()
     copy_with_time(tunnel, road)
     expect splits() == two_lines
     remove(tunnel)
     expect splits() == ["ahead {bridge}", "stale {road}"]
-    revise(tunnel)
+    save(tunnel)
     expect splits() == ["diverged {bridge}", "diverged {tunnel}"]
   })
 }
@@ -1346,10 +1264,10 @@ test "files with one name, size and time are told apart by their folders when th
 
 test "a name leads through a folder that has become a link to a copy" with scenarios {
   with_shared_deck(() => {
-    revise(bridge)
+    save(bridge)
     write_file(road, "deck")
     _ = status()
-    rename("/tunnel", "/away")
+    move("/tunnel", "/away")
     symlink("/road", "/tunnel")
     expect splits() == ["diverged {bridge}", "diverged {road}"]
   })
@@ -1357,7 +1275,7 @@ test "a name leads through a folder that has become a link to a copy" with scena
 
 test "a side that's moved while a run reads the folders isn't lost" with scenarios {
   with_shared_deck(() => {
-    revise(tunnel)
+    save(tunnel)
     _ = status()
     (from, to) = each((bridge, road), (tunnel, road))
     if not interrupt_a_run(() => move(from, to)) { return }
@@ -1374,7 +1292,7 @@ fn stale(path: Str) -> CommandResult { refused("{path}: stale, since {bridge} ha
 
 test "a stale side is refused until it's linked again, and a copy of it is free" with scenarios {
   with_shared_deck(() => {
-    revise(bridge)
+    save(bridge)
     for command in ["check", "reserve"] {
       expect answer(bob("{command} {tunnel}")) == stale(tunnel)
     }
@@ -1390,7 +1308,7 @@ test "a stale side is refused until it's linked again, and a copy of it is free"
 
 test "a stale side is refused by any of its paths, and during a save of the other" with scenarios {
   with_shared_deck(() => {
-    revise(bridge)
+    save(bridge)
     _ = status()
     link(tunnel, "/road/old.dxf")
     link(tunnel, "/outside")
@@ -1407,7 +1325,7 @@ test "a stale side is refused by any of its paths, and during a save of the othe
 test "a split outlasts a release, and keeps others from the next holder's drawing" with scenarios {
   with_shared_deck(() => {
     _ = ann("reserve {bridge}")
-    revise(bridge)
+    save(bridge)
     for command in ["check", "reserve"] {
       expect answer(ann("{command} {tunnel}")) == stale(tunnel)
     }
@@ -1425,9 +1343,9 @@ test "a side that isn't stale is free to the holder of another, and to nobody el
     if mark == "same" {
       replace_by_copy(tunnel)
     } else {
-      revise(bridge)
+      save(bridge)
       _ = status()
-      revise(tunnel)
+      save(tunnel)
     }
 
     expect splits() == ["{mark} {bridge}", "{mark} {tunnel}"]
@@ -1443,10 +1361,10 @@ test "a decision can't move a reservation to a side that its holder couldn't res
   with_shared_deck(() => {
     write_file("/road/pier.dwg", "pier")
     _ = bob("reserve /road/pier.dwg")
-    revise(bridge)
+    save(bridge)
     expect answer(bob("decide -n 1 {tunnel}")) == stale(tunnel)
     _ = ann("reserve {bridge}")
-    revise(tunnel)
+    save(tunnel)
     for result in [bob("decide -n 1 {tunnel}"), ann("decide -n 1 --force {tunnel}")] {
       expect answer(result) == refused("{tunnel}: reserved by ann (#2)")
     }
@@ -1471,7 +1389,7 @@ test "a split outlasts a decision, until its holder separates a side or that's f
     with scenarios {
   with_shared_deck(() => {
     _ = ann("reserve {bridge}")
-    revise(bridge)
+    save(bridge)
     expect ann("decide {bridge}").exit_code == 0
     expect answer(bob("reserve {tunnel}")) == refused("{tunnel}: reserved by ann (#1)")
     expect answer(bob("separate {tunnel}"))
@@ -1493,7 +1411,7 @@ test "separating a side takes all of its names, and changes no reservation" with
   with_shared_deck(() => {
     symlink(tunnel, road)
     _ = ann("reserve {bridge}")
-    revise(bridge)
+    save(bridge)
     before = status()
     expect ann("separate {road}").exit_code == 0
     expect splits() == no_splits and status() == before
@@ -1506,16 +1424,16 @@ test "a watched name that comes back doesn't undo a separation" with scenarios {
     link(bridge, road)
     _ = status()
     remove(road)
-    revise(bridge)
+    save(bridge)
     expect ann("separate {bridge}").exit_code == 0
-    revise(road)
+    save(road)
     expect splits() == ["ahead {road}", "stale {tunnel}"]
   })
 }
 
 test "whatever fails, a split is noticed and separated whole or not at all" with scenarios {
   with_shared_deck(() => {
-    revise(bridge)
+    save(bridge)
     check_all_or_nothing(each("status", "separate {tunnel}"), reads: ["splits"])
   })
 }
@@ -1527,7 +1445,7 @@ test "status warns of every split, and other commands of those that you name or 
     with scenarios {
   with_shared_deck(() => {
     write_file("/road/pier.dwg", "pier")
-    revise(bridge)
+    save(bridge)
     for command in [
       "status",
       "check {bridge}",
@@ -1556,7 +1474,7 @@ test "a reserved drawing's split gets one warning, even if its editor keeps a ba
     for _ in 0..each(1, 2) {
       if each(false, true) { move(bridge, "/bridge/deck.bak") }
       _ = status()
-      revise(bridge)
+      save(bridge)
     }
 
     last = each("ann release -n 1", "cy release -n 1 --force", "ann decide {bridge}")
@@ -1608,12 +1526,6 @@ fn with_road_plans(scene: fn()) {
   })
 }
 
-fn save_keeping(path: Str, backup: Str, is_seen_halfway: Bool = false) {
-  move(path, backup)
-  if is_seen_halfway { _ = status() }
-  revise(path)
-}
-
 fn ignored(path: Str) -> CommandResult {
   CommandResult { exit_code: 2, stderr: "dibs: {path}: ignored\n" }
 }
@@ -1628,7 +1540,7 @@ test "an ignored backup isn't drawn in, even by a run in the middle of the save"
     ignore("*.bak")
     _ = ann("reserve {plan}")
     for _ in 0..3 {
-      save_keeping(plan, plan_backup, is_seen_halfway: each(false, true))
+      save(plan, keeping: plan_backup, is_seen_halfway: each(false, true))
       expect_just_saved(plan)
     }
 
@@ -1644,11 +1556,11 @@ test "a drawing that's moved just before or after such a save stays protected" w
     _ = ann("reserve {plan}")
     moved = each("/road/new.dwg", "/road/m.rvt", "/bridge/plan.dwg")
     if each(false, true) {
-      save_keeping(plan, plan_backup)
+      save(plan, keeping: plan_backup)
       move(plan, moved)
     } else {
       move(plan, moved)
-      save_keeping(moved, "{moved}.bak")
+      save(moved, keeping: "{moved}.bak")
     }
 
     expect_anns(moved)
@@ -1689,7 +1601,7 @@ test "a file's other names count as usual" with scenarios {
       expect ann("{command} {plan_backup}") == ignored(plan_backup)
     }
 
-    revise(plan)
+    save(plan)
     expect_just_saved(plan)
   })
 }
@@ -1699,7 +1611,7 @@ test "a symbolic link to an ignored name is never called free" with scenarios {
     ignore("*.bak")
     _ = ann("reserve {plan}")
     symlink(plan_backup, road)
-    save_keeping(plan, plan_backup)
+    save(plan, keeping: plan_backup)
     expect_just_saved(plan)
     expect bob("{each("check", "reserve")} {road}")
       == CommandResult { exit_code: 2, stderr: "dibs: {road}: it leads to a name that's ignored\n" }
@@ -1710,7 +1622,7 @@ test "an ignored backup has no part in its drawing's split" with scenarios {
   with_shared_deck(() => {
     ignore("*.bak")
     _ = ann("reserve {bridge}")
-    save_keeping(bridge, "/bridge/deck.bak", is_seen_halfway: each(false, true))
+    save(bridge, keeping: "/bridge/deck.bak", is_seen_halfway: each(false, true))
     result = cy("status")
     [warning] = warnings(result) else panic("there's just one")
     expect warning.starts_with("a save has split")
@@ -1726,7 +1638,7 @@ test "an ignored backup has no part in its drawing's split" with scenarios {
 
 fn save_both_decks_twice() {
   for path in [bridge, tunnel, bridge, tunnel] {
-    save_keeping(path, "{path}~")
+    save(path, keeping: "{path}~")
     _ = status()
   }
 }
@@ -1745,7 +1657,7 @@ test "backups that were already drawn in drop out, even missing ones" with scena
   with_road_plans(() => {
     _ = ann("reserve /road/m.rvt")
     for version in 1..=3 {
-      save_keeping("/road/m.rvt", "/road/m.000{version}.rvt")
+      save("/road/m.rvt", keeping: "/road/m.000{version}.rvt")
       _ = status()
     }
 
@@ -1753,7 +1665,7 @@ test "backups that were already drawn in drop out, even missing ones" with scena
     if each(true, false) { expect ann("release /road/m.rvt").exit_code == 1 }
 
     // Either of these would be drawn in if the backups seemed to have vanished.
-    revise(plan)
+    save(plan)
     copy_with_time("/road/m.0002.rvt", "/bridge/old.rvt")
     expect ann("ignore '*.????.rvt'") == said("ignoring *.????.rvt")
     expect_just_saved("/road/m.rvt")
@@ -1767,7 +1679,7 @@ test "a pattern can be added at any point of a save, whatever the last run saw" 
     (backup_is_a_link, added_at) = (each(false, true), each(0..2))
     for stage in 0..2 {
       if stage == 1 {
-        revise(plan)
+        save(plan)
       } else if backup_is_a_link {
         link(plan, plan_backup)
       } else {
@@ -1787,7 +1699,7 @@ test "ignoring one of a drawing's names draws nothing in" with scenarios {
     link(plan, plan_backup)
     copy_with_time(plan, "/bridge/copy.dwg")
     _ = ann("reserve {plan}")
-    revise("/road/m.rvt")
+    save("/road/m.rvt")
     expect ann("ignore '*.bak'") == said("ignoring *.bak")
     expect status() == ["#1 ann", "  {plan}", "    separate copy /bridge/copy.dwg"]
   })
@@ -1796,7 +1708,7 @@ test "ignoring one of a drawing's names draws nothing in" with scenarios {
 test "a backup that has just been given a name that counts stays protected" with scenarios {
   with_road_plans(() => {
     _ = ann("reserve {plan}")
-    save_keeping(plan, plan_backup)
+    save(plan, keeping: plan_backup)
     _ = status()
     move(plan_backup, "/road/restored.dwg")
     ignore("*.bak")
@@ -1815,7 +1727,7 @@ test "a reservation whose own drawing is ignored waits for it to count again" wi
         + "`dibs release -n 1`",
     ]
 
-    if each(false, true) { revise(plan) }
+    if each(false, true) { save(plan) }
     move_clock(1h)
     _ = status()
     unignore("plan.*")
@@ -1832,7 +1744,7 @@ test "a run that finds the drawing under its backup's name leaves plain and olde
     (has_its_time, was_seen) = (each(false, true), each(false, true))
     if has_its_time { copy_with_time(plan, duplicate) } else { write_file(duplicate, "the plan") }
     if was_seen { _ = status() }
-    save_keeping(plan, plan_backup, is_seen_halfway: true)
+    save(plan, keeping: plan_backup, is_seen_halfway: true)
 
     // This one may be the drawing's move to another disk.
     if has_its_time and not was_seen {
@@ -1897,7 +1809,7 @@ test "a name starts no split in the run that ignores it" with scenarios {
     move_clock(61s)
     _ = status()
     copy_with_time(bridge, road)
-    revise(bridge)
+    save(bridge)
     ignore("old.*")
     expect splits() == no_splits
   })
@@ -1905,7 +1817,7 @@ test "a name starts no split in the run that ignores it" with scenarios {
 
 test "a split outlasts a pattern that's added during a save, or just after it" with scenarios {
   with_shared_deck(() => {
-    revise(bridge)
+    save(bridge)
     _ = status()
     move(bridge, "{bridge}~")
     _ = status()
@@ -1915,7 +1827,7 @@ test "a split outlasts a pattern that's added during a save, or just after it" w
       expect bob("check {tunnel}") == refused("{tunnel}: stale, since an ignored name has changed")
     }
 
-    revise(bridge)
+    save(bridge)
     ignore("*~")
     move_clock(61s)
     expect splits() == two_lines
@@ -1924,10 +1836,10 @@ test "a split outlasts a pattern that's added during a save, or just after it" w
 
 test "a stale side is still stale after a mistaken pattern is removed" with scenarios {
   with_shared_deck(() => {
-    revise(bridge)
+    save(bridge)
     _ = status()
     ignore("*")
-    if each(false, true) { revise(bridge) }
+    if each(false, true) { save(bridge) }
     move_clock(1h)
     expect splits() == no_splits
     unignore("*")
@@ -1941,7 +1853,7 @@ fn with_three_sides(scene: fn()) {
   with_shared_deck(() => {
     for leaf in ["a", "b"] { link(bridge, "/road/{leaf}.dwg") }
     _ = status()
-    for leaf in ["a", "b"] { revise("/road/{leaf}.dwg") }
+    for leaf in ["a", "b"] { save("/road/{leaf}.dwg") }
     _ = status()
     scene()
   })
@@ -1960,7 +1872,7 @@ test "in whatever order a split's names count again, they make one split" with s
 test "a name that counts again doesn't undo a separation" with scenarios {
   with_three_sides(() => {
     ignore("a.*")
-    revise("/road/b.dwg")
+    save("/road/b.dwg")
     expect cy("separate /road/b.dwg").exit_code == 0
     expect splits() == no_splits
     unignore("a.*")
@@ -1988,7 +1900,7 @@ fn work_on_plan(chores: [Chore], edit backups: List<Text>) {
         }
 
         if is_seen_halfway { _ = status() }
-        revise(plan)
+        save(plan)
       }
       :remove_a_backup => remove(backups.pop() else continue)
       :run => _ = status()
@@ -2018,7 +1930,7 @@ test "with a pattern, a drawing is followed even if every run comes during a sav
     ignore("*.bak")
     _ = ann("reserve {plan}")
     for _ in 0..2 {
-      save_keeping(plan, plan_backup, is_seen_halfway: true)
+      save(plan, keeping: plan_backup, is_seen_halfway: true)
       move_clock(61s)
     }
 
@@ -2030,8 +1942,7 @@ test "patterns that are changed at once, or as a disk fails, change whole or not
     with scenarios {
   in_firm(() => {
     _ = ann("reserve /q/other")
-    rename("/q/other", "/q/other.bak")
-    save("/q/other", "tunnel, wider")
+    save("/q/other", "tunnel, wider", keeping: "/q/other.bak")
     ignore("*~")
     reads: List<Text> = ["ignore", "DIBS_USER=ann check /q/other"]
     if each(false, true) {
@@ -2045,18 +1956,17 @@ test "patterns that are changed at once, or as a disk fails, change whole or not
 
 test "a drawing that's moved while a run reads the folders isn't lost" with scenarios {
   before_issuing(() => {
-    keep_inodes(["/wip/deck"])
-    rename("/wip/deck", "/issued/span")
+    move("/wip/deck", "/issued/span")
     _ = status()
 
-    if not interrupt_a_run(() => rename("/issued/span", "/wip/span")) { return }
+    if not interrupt_a_run(() => move("/issued/span", "/wip/span")) { return }
     save("/wip/span", "deck, wider")
     expect_anns("/wip/span")
   })
 }
 
 // The folders are read in the order /wip, /issued. The drawing starts at /wip/m/deck.
-table Move          | from: Str     | to: Str        | drawing: Str {
+table Route         | from: Str     | to: Str        | drawing: Str {
   within_its_folder | "/wip/m/deck" | "/wip/m/span"  | "/wip/m/span"
   backward          | "/wip/m/deck" | "/wip/a/deck"  | "/wip/a/deck"
   forward           | "/wip/m/deck" | "/issued/span" | "/issued/span"
@@ -2068,16 +1978,15 @@ test "whenever in a run a drawing is moved, no other file is drawn in" with scen
   before_issuing(() => {
     write_file("/wip/a/wall", "wall")
     write_file("/wip/m/arch", "arch")
-    rename("/wip/deck", "/wip/m/deck")
+    move("/wip/deck", "/wip/m/deck")
     _ = status()
 
-    move = each(Move.all)
+    route = each(Route.all)
     write_file("/wip/copy", "deck")
-    (from, to) = (system.any_path(move.from), system.any_path(move.to))
-    if not interrupt_a_run(() => rename(from, to)) { return }
+    if not interrupt_a_run(() => move(route.from, route.to)) { return }
     write_file("/wip/later", "deck")
     expect bob("check /wip/copy /wip/later") == said("/wip/copy is free\n/wip/later is free")
-    expect ann("check {move.drawing}") == said("{move.drawing} is yours")
+    expect ann("check {route.drawing}") == said("{route.drawing} is yours")
   })
 }
 
@@ -2342,7 +2251,7 @@ test "a drawing that's renamed and then saved with a backup stays protected" wit
   with_anns_plan(() => {
     if each(false, true) { ignore("*.bak") }
     move(plan, "/road/plan2.dwg")
-    save_keeping("/road/plan2.dwg", "/road/plan2.bak")
+    save("/road/plan2.dwg", keeping: "/road/plan2.bak")
     expect_anns("/road/plan2.dwg")
     expect bob("reserve /road/plan2.dwg").stderr
       .contains("the evidence for ann's drawing (#1) fits")
@@ -2354,7 +2263,7 @@ test "a drawing that's renamed and then saved with a backup stays protected" wit
 test "so does one that's saved with a backup and then moved" with scenarios {
   with_anns_plan(() => {
     if each(false, true) { ignore("*.bak") }
-    save_keeping(plan, plan_backup)
+    save(plan, keeping: plan_backup)
     move(plan, "/tunnel/plan.dwg")
     expect_anns("/tunnel/plan.dwg")
   })
@@ -2366,8 +2275,7 @@ test "so does one that's linked as a backup and then moved to another disk" with
       each((plan_backup, "*.idle"), (plan_backup, "*.bak"), ("/road/plan.0001.dwg", "*.????.dwg"))
     ignore(pattern)
     link(plan, backup)
-    copy_with_time(plan, "/vault/other.dwg")
-    remove(plan)
+    move_by_copy(plan, "/vault/other.dwg")
     expect_anns("/vault/other.dwg")
   })
 }
@@ -2375,8 +2283,8 @@ test "so does one that's linked as a backup and then moved to another disk" with
 test "a rename that keeps the ending, or a save with a backup, leaves a neighbor's save free"
     with scenarios {
   with_anns_plan(() => {
-    if each(false, true) { move(plan, "/road/plan2.dwg") } else { save_keeping(plan, plan_backup) }
-    revise("/road/m.rvt")
+    if each(false, true) { move(plan, "/road/plan2.dwg") } else { save(plan, keeping: plan_backup) }
+    save("/road/m.rvt")
     expect bob("check /road/m.rvt") == said("/road/m.rvt is free")
   })
 }
@@ -2393,23 +2301,16 @@ test "a rename to another ending leaves plain copies and older files free" with 
   })
 }
 
-// A run comes after the name has gone, and before the new file is written.
-fn caught_save(path: Str, backup: Str?) {
-  if backup is some(kept) { move(path, kept) } else { remove(path) }
-  _ = status()
-  revise(path)
-}
-
-fn two_caught_saves(path: Str, backup: Str?) {
-  caught_save(path, backup)
+fn two_saves_seen_halfway(path: Str, backup: Str?) {
+  save(path, keeping: backup, is_seen_halfway: true)
   move_clock(62s)
-  caught_save(path, backup)
+  save(path, keeping: backup, is_seen_halfway: true)
 }
 
 test "runs in the middle of two saves don't free a drawing, though they're a minute apart"
     with scenarios {
   with_anns_plan(() => {
-    two_caught_saves(plan, plan_backup)
+    two_saves_seen_halfway(plan, plan_backup)
     expect_anns(plan)
   })
 }
@@ -2418,7 +2319,7 @@ test "nor do they lose its split" with scenarios {
   with_shared_deck(() => {
     ignore("*.bak")
     _ = ann("reserve {bridge}")
-    two_caught_saves(bridge, each(some("/bridge/deck.bak"), none))
+    two_saves_seen_halfway(bridge, each(some("/bridge/deck.bak"), none))
     expect_anns(bridge)
     expect splits() == two_lines
     expect answer(ann("check {tunnel}")) == stale(tunnel)
@@ -2446,7 +2347,7 @@ test "a name is watched while its folder is busy, even if that's renamed or its 
     move("/road/a/pier.dwg", "/road/pier.dwg")
     _ = status()
     folder = each("/road/a", "/road/b")
-    if folder != "/road/a" { rename("/road/a", "/road/b") }
+    if folder != "/road/a" { move("/road/a", "/road/b") }
     for round in 0..3 {
       move_clock(1h)
       write_file("{folder}/{round}.txt", "notes")
@@ -2464,7 +2365,7 @@ test "a name is watched while its folder is busy, even if that's renamed or its 
 test "a name isn't given up while a pattern hides the file that has come back to it"
     with scenarios {
   with_anns_plan(() => {
-    caught_save(plan, plan_backup)
+    save(plan, keeping: plan_backup, is_seen_halfway: true)
     ignore("*.dwg")
     move_clock(1h)
     _ = status()
@@ -2478,30 +2379,24 @@ type Leaving = no_backup | bak | tilde | numbered
 // What comes between a save and the next. Bob's run can't read the drawing's folder.
 type Pause = no_time | a_minute | a_day | a_minute_and_bobs_run
 
-data Save { leaving: Leaving, is_caught: Bool, pause: Pause }
+data Save { leaving: Leaving, is_seen_halfway: Bool, pause: Pause }
 type Saves = List<Save> where 1 <= it.size <= 5
 
-fn while_closed(folder: Str, scene: fn()) {
-  on_disk(() => file_details.chmod(system.any_path(folder), 0))
-  scene()
-  on_disk(() => file_details.chmod(system.any_path(folder), 0o755))
+fn Leaving.backup(self, number: Int) -> Text? {
+  match self {
+    :no_backup => none
+    :bak => "/bridge/deck.bak"
+    :tilde => "{bridge}~"
+    :numbered => "{bridge}.{number}"
+  }
 }
 
-fn Save.make(self, number: Int) {
-  match @leaving {
-    :no_backup => remove(bridge)
-    :bak => move(bridge, "/bridge/deck.bak")
-    :tilde => move(bridge, "{bridge}~")
-    :numbered => move(bridge, "{bridge}.{number}")
-  }
-
-  if @is_caught { _ = status() }
-  revise(bridge)
-  match @pause {
+fn Pause.pass(self) {
+  match self {
     :no_time => {}
     :a_minute => move_clock(62s)
     :a_day => move_clock(24h)
-    :a_minute_and_bobs_run => while_closed("/bridge", () => {
+    :a_minute_and_bobs_run => while_unreadable("/bridge", () => {
       move_clock(62s)
       _ = bob("status")
     })
@@ -2518,15 +2413,19 @@ test "whichever of my saves are caught by runs, my drawing keeps every name and 
     if has_patterns { _ = cy("ignore '*.bak' '*~' '*.dwg.?'") }
     _ = ann("reserve {bridge}")
     if was_split {
-      revise(bridge)
+      save(bridge)
       _ = status()
     }
 
-    for number, each in saves { each.make(number) }
+    for number, each in saves {
+      save(bridge, keeping: each.leaving.backup(number), is_seen_halfway: each.is_seen_halfway)
+      each.pause.pass()
+    }
+
     if each(false, true) {
       expect splits() == ["ahead {bridge}", "ahead {road}", "stale {tunnel}"]
     } else {
-      revise(road)
+      save(road)
       expect splits() == ["diverged {bridge}", "diverged {road}", "stale {tunnel}"]
     }
 
@@ -2555,19 +2454,14 @@ fn with_anns_folder(scene: fn()) {
 // A run by Bob, who can't read that folder.
 fn barred_bob(arguments: Str) -> CommandResult {
   var result = CommandResult {}
-  while_closed(own, () => result = bob(arguments))
+  while_unreadable(own, () => result = bob(arguments))
   result
-}
-
-fn move_by_copy(from: Str, to: Str) {
-  copy_with_time(from, to)
-  remove(from)
 }
 
 test "a drawing that's saved and moved out of a closed folder is found by the first run that can"
     with scenarios {
   with_anns_folder(() => {
-    revise(private_drawing)
+    save(private_drawing)
     move(private_drawing, "/road/x.dwg")
     for _ in 0..2 { _ = barred_bob("status") }
     _ = ann("status")
@@ -2613,7 +2507,7 @@ test "a file that arrived before the folder was closed, or has since been weighe
     if each(false, true) { _ = barred_bob("status") }
 
     // The road stays out of sight, so its own backlog goes on.
-    while_closed("/road", () => {
+    while_unreadable("/road", () => {
       _ = ann("status")
       remove(private_drawing)
       _ = barred_bob("status")
@@ -2646,7 +2540,7 @@ const steps_of_a_removal = 4
 fn Removals.take_anns_step(edit self) {
   (first, last) = ("/tunnel/a/{@leaf()}", "/vault/b/{@leaf()}")
   match @anns_steps {
-    0 => if @exit is :saved_and_moved { revise(private_drawing) } else { write_file(first, "pri") }
+    0 => if @exit is :saved_and_moved { save(private_drawing) } else { write_file(first, "pri") }
     1 => copy_with_time(private_drawing, first)
     2 => remove(private_drawing)
     3 => move_by_copy(first, last)
@@ -2672,7 +2566,7 @@ fn Removals.run(edit self, errand: Errand) {
     :anns_next_step => @take_anns_step()
     :cys_next_step => @take_cys_step()
     :bobs_run => _ = barred_bob("status")
-    :bobs_run_without_the_road => while_closed("/road", () => _ = barred_bob("status"))
+    :bobs_run_without_the_road => while_unreadable("/road", () => _ = barred_bob("status"))
     :new_drawing => {
       @drawings += 1
       write_file("/tunnel/{@drawings}.dwg", "drawing {@drawings}")
@@ -2703,12 +2597,12 @@ test "whenever runs come that can't read my folder, the next that can finds just
 test "a split follows its stale side's move, and not the backup of the other" with scenarios {
   with_shared_deck(() => {
     _ = cy("track /vault")
-    save_keeping(bridge, "{bridge}~")
+    save(bridge, keeping: "{bridge}~")
     to = each("/road/old.dwg", "/vault/old.dwg")
     if to.starts_with("/vault") { move_by_copy(tunnel, to) } else { move(tunnel, to) }
     _ = ann("reserve {bridge}")
     expect splits() == ["ahead {bridge}", "stale {to}"]
-    save_keeping(bridge, "{bridge}~")
+    save(bridge, keeping: "{bridge}~")
     expect splits() == ["ahead {bridge}", "stale {to}"]
     expect_anns(to)
   })
@@ -2718,7 +2612,7 @@ test "a name that two saves of another have left alone isn't called moved" with 
   with_shared_deck(() => {
     _ = ann("reserve {bridge}")
     for _ in 0..2 {
-      save_keeping(bridge, "/bridge/deck.bak")
+      save(bridge, keeping: "/bridge/deck.bak")
       _ = status()
     }
 
@@ -2735,7 +2629,7 @@ test "of all the places that a side may have moved to, one with its ending comes
     write_dated(saved, "pier", time: 1)
     link(saved, side)
     _ = status()
-    revise(saved)
+    save(saved)
     if each(false, true) { _ = status() }
 
     // The other is nearer, or has a path that's more alike.
@@ -2763,7 +2657,7 @@ test "ignoring the side that's ahead doesn't free the stale one" with scenarios 
   with_shared_deck(() => {
     move(bridge, "/bridge/a.dwg")
     _ = status()
-    revise("/bridge/a.dwg")
+    save("/bridge/a.dwg")
     _ = ann("reserve /bridge/a.dwg")
     ignore("a.*")
     expect splits() == no_splits
@@ -2780,7 +2674,7 @@ test "ignoring the side that's ahead doesn't free the stale one" with scenarios 
 
 test "a stale side that's renamed and ignored at once rejoins its split" with scenarios {
   with_shared_deck(() => {
-    revise(bridge)
+    save(bridge)
     _ = status()
     move(tunnel, "/tunnel/old.dwg")
     if each(true, false) { _ = status() }
@@ -2801,7 +2695,7 @@ test "an ignored backup in a split doesn't keep its other names from starting af
     link("/road/m.rvt", "/bridge/m.rvt")
     _ = status()
     for folder in ["road", "bridge"] {
-      save_keeping("/{folder}/m.rvt", "/{folder}/m.0001.rvt")
+      save("/{folder}/m.rvt", keeping: "/{folder}/m.0001.rvt")
       _ = status()
     }
 
@@ -2810,7 +2704,7 @@ test "an ignored backup in a split doesn't keep its other names from starting af
       link("/road/m.rvt", "/bridge/m.rvt")
       expect splits() == no_splits
       expect bob("check /road/m.rvt") == said("/road/m.rvt is free")
-      save_keeping("/road/m.rvt", "/road/m.000{version}.rvt", is_seen_halfway: each(false, true))
+      save("/road/m.rvt", keeping: "/road/m.000{version}.rvt", is_seen_halfway: each(false, true))
       expect splits() == ["stale /bridge/m.rvt", "ahead /road/m.rvt"]
       expect answer(bob("check /bridge/m.rvt"))
         == refused("/bridge/m.rvt: stale, since /road/m.rvt has changed")
@@ -2826,7 +2720,7 @@ test "a side that's renamed out of its pattern is followed, and its link or its 
     if each(false, true) {
       link("/road/a.dwg", "/road/c.dwg")
     } else {
-      save_keeping("/road/a.dwg", "/road/c.dwg")
+      save("/road/a.dwg", keeping: "/road/c.dwg")
     }
 
     expect splits() == others
@@ -2845,7 +2739,7 @@ test "a symbolic link to an ignored side is left out with it, and rejoins with i
     move(bridge, "/bridge/a.dwg")
     symlink("/bridge/a.dwg", road)
     _ = status()
-    revise("/bridge/a.dwg")
+    save("/bridge/a.dwg")
     before = splits()
     ignore("a.*")
     for _ in 0..2 {
@@ -2862,14 +2756,14 @@ test "a name that joins a split while my side is ignored is closed to others too
   with_shared_deck(() => {
     move(bridge, "/bridge/a.dwg")
     _ = status()
-    revise("/bridge/a.dwg")
+    save("/bridge/a.dwg")
     _ = ann("reserve /bridge/a.dwg")
     ignore("a.*")
-    revise(tunnel)
+    save(tunnel)
     for (from, to) in [(tunnel, road), (road, "/road/b.dwg")] {
       link(from, to)
       _ = status()
-      revise(to)
+      save(to)
       expect_anns(to)
     }
 
@@ -2881,11 +2775,11 @@ test "a side that my reservation dropped is mine again after unignore, even if I
     with scenarios {
   with_three_sides(() => {
     _ = ann("reserve /road/a.dwg")
-    save_keeping("/road/a.dwg", "/road/a.bak")
+    save("/road/a.dwg", keeping: "/road/a.bak")
     _ = status()
     ignore("a.dwg")
     expect_anns("/road/b.dwg")
-    if each(false, true) { revise("/road/a.dwg") }
+    if each(false, true) { save("/road/a.dwg") }
     unignore("a.dwg")
     for path in ["/road/a.dwg", "/road/b.dwg"] { expect_anns(path) }
   })
@@ -2904,8 +2798,8 @@ fn Trio.live(edit self, incidents: [Incident], spared: Int? = none) {
   for incident in incidents {
     match incident {
       :save(at, _) | :rename(at) if at == spared => continue
-      :save(at, true) => save_keeping(@path(at), "{@path(at)}.bak")
-      :save(at, false) => revise(@path(at))
+      :save(at, true) => save(@path(at), keeping: "{@path(at)}.bak")
+      :save(at, false) => save(@path(at))
       :rename(at) => @rename(at)
       :wait => move_clock(62s)
     }
@@ -2940,7 +2834,7 @@ test "ignoring one side of a split changes no answer about the others, and it co
     write_dated(trio.path(0), "pier", time: 1)
     for at in [1, 2] { link(trio.path(0), trio.path(at)) }
     _ = status()
-    revise(trio.path(0))
+    save(trio.path(0))
     if held is some(at) { _ = ann("reserve {trio.path(at)}") }
     _ = status()
     trio.live(before)
@@ -2964,10 +2858,10 @@ test "ignoring one side of a split changes no answer about the others, and it co
 
 test "a second save keeps its name watched, whenever in a run it begins" with scenarios {
   with_anns_plan(() => {
-    caught_save(plan, plan_backup)
+    save(plan, keeping: plan_backup, is_seen_halfway: true)
     move_clock(1h)
     if not interrupt_a_run(() => move(plan, plan_backup)) { return }
-    revise(plan)
+    save(plan)
     expect_anns(plan)
   })
 }
