@@ -13,26 +13,20 @@ import ./scenes/disk {
   copy_with_time, link, move, move_by_copy, on_disk, remove, replace_by_copy, save, symlink,
   while_unreadable, write_dated,
 }
+import ./scenes/firms {
+  before_issuing, both_diverged, bridge, bridge_ahead, in_firm, in_new_firm, plan, plan_backup,
+  road, stale, tunnel, with_anns_plan, with_road_plans, with_shared_deck,
+}
 import ./scenes/runs {
   ann, answer, bob, cy, ending_advice, expect_anns, ignore, interrupt_a_run, no_splits,
   protected_paths, refused, said, splits, status, unignore, warnings,
 }
 import ./wording
 
-// Runs a scene in a firm that has two project folders, and an empty folder for the registry.
-fn in_new_firm(scene: fn()) {
-  files: List<(Str, [u8])> = [("/p/a", "deck"), ("/q/other", "tunnel"), ("/reg/.keep", "")]
+// Runs a scene on a machine that has these files, and an empty folder for the registry.
+pub fn on_new_machine(take files: List<(Str, [u8])>, scene: fn()) {
+  files.push(("/reg/.keep", ""))
   scenarios.run(main, autostart: false, settings: ["DIBS_REGISTRY=/reg"], files: files, scene)
-}
-
-// The same, once its folders are tracked. The drawing /p/a is also /q/hard and /q/soft.
-fn in_firm(scene: fn()) {
-  in_new_firm(() => {
-    link("/p/a", "/q/hard")
-    symlink("/p/a", "/q/soft")
-    expect run_command("track /p /q").exit_code == 0
-    scene()
-  })
 }
 
 test "track starts a registry that its folder's users can write" with scenarios {
@@ -557,22 +551,6 @@ test "a file that the survey didn't see is never called free" with scenarios {
   })
 }
 
-// A firm that issues a drawing by moving it over last month's. Ann has reserved /wip/deck.
-fn before_issuing(scene: fn()) {
-  files: List<(Str, [u8])> = [
-    ("/wip/deck", "deck"),
-    ("/wip/pier", "pier"),
-    ("/issued/deck", "last month's deck"),
-    ("/issued/road", "road"),
-    ("/reg/.keep", ""),
-  ]
-  scenarios.run(main, autostart: false, settings: ["DIBS_REGISTRY=/reg"], files: files, () => {
-    expect run_command("track /wip /issued").exit_code == 0
-    expect ann("reserve /wip/deck") == said("reserved /wip/deck for ann (#1)")
-    scene()
-  })
-}
-
 test "a drawing that's saved and moved over an older file stays protected" with scenarios {
   before_issuing(() => {
     save("/wip/deck", "deck, wider")
@@ -887,7 +865,8 @@ test "whenever runs come during a move, each drawing ends up protected for its h
   })
 }
 
-test "that holds when a run finds one drawing moved, and the next at any stage" with scenarios {
+test "two drawings end up protected if a run finds one moved, and the other at any stage"
+    with scenarios {
   first = Drawing { leaf: 0, contents: 0, time: 0, is_reserved: true }
   second = Drawing { leaf: each(0, 1), contents: each(0, 1), time: each(0, 1), is_reserved: true }
   with_drawings([first, second], () => {
@@ -913,33 +892,12 @@ fn expect_protected_on_new_disk(drawings: [Drawing]) {
   }
 }
 
-const bridge = "/bridge/deck.dwg"
-const tunnel = "/tunnel/deck.dwg"
-const road = "/road/deck.dwg"
-
-// A firm whose bridge and tunnel share a drawing by hard links, which a run has seen. /vault is on
-// another disk, and isn't tracked yet.
-fn with_shared_deck(scene: fn()) {
-  in_new_firm(() => {
-    on_disk(
-      () => for folder in ["tunnel", "road", "vault", "kept"] { io.make_folders("/{folder}") }
-    )
-    main_host().edit_disk(disk => disk.mount("/vault"))
-    write_dated(bridge, "deck", time: 0)
-    link(bridge, tunnel)
-    expect run_command("track /bridge /road /tunnel").exit_code == 0
-    scene()
-  })
-}
-
-const two_lines: List<Text> = ["ahead {bridge}", "stale {tunnel}"]
-
 test "a split of an unreserved drawing is listed until it's linked again" with scenarios {
   with_shared_deck(() => {
     expect splits() == no_splits
     for _ in 0..2 {
       save(bridge)
-      expect splits() == two_lines
+      expect splits() == bridge_ahead
       move_clock(24h)
     }
 
@@ -953,9 +911,9 @@ test "each side is marked by whether it and another have changed" with scenarios
     replace_by_copy(tunnel)
     expect splits() == ["same {bridge}", "same {tunnel}"]
     write_file(bridge, "changed in place")
-    expect splits() == two_lines
+    expect splits() == bridge_ahead
     save(tunnel)
-    expect splits() == ["diverged {bridge}", "diverged {tunnel}"]
+    expect splits() == both_diverged
   })
 }
 
@@ -968,7 +926,7 @@ test "a side that splits again is part of the same split" with scenarios {
     save(road)
     expect splits() == ["diverged {bridge}", "diverged {road}", "stale {tunnel}"]
     expect cy("separate {road}") == said("{road} is now a drawing of its own")
-    expect splits() == two_lines
+    expect splits() == bridge_ahead
   })
 }
 
@@ -976,7 +934,7 @@ test "a new link to a side joins the split once a save parts them" with scenario
   with_shared_deck(() => {
     save(bridge)
     link(bridge, road)
-    expect splits() == two_lines
+    expect splits() == bridge_ahead
     save(bridge)
     expect splits() == ["diverged {bridge}", "diverged {road}", "stale {tunnel}"]
   })
@@ -989,7 +947,7 @@ test "splits go by their first paths, and have an empty line between them" with 
     save(bridge)
     _ = status()
     save("/tunnel/arch.dxf")
-    expect splits() == ["stale /bridge/arch.dxf", "ahead /tunnel/arch.dxf", ""] + two_lines
+    expect splits() == ["stale /bridge/arch.dxf", "ahead /tunnel/arch.dxf", ""] + bridge_ahead
   })
 }
 
@@ -1001,7 +959,7 @@ test "a name with another ending starts no split, and nor do two backups" with s
     save(each(others))
     expect splits() == no_splits
     save(bridge)
-    expect splits() == two_lines
+    expect splits() == bridge_ahead
   })
 }
 
@@ -1022,7 +980,7 @@ test "a symbolic link follows its drawing's saves, but not to another drawing" w
     symlink("/road/pier.dwg", road)
     _ = status()
     move_clock(61s)
-    expect splits() == two_lines
+    expect splits() == bridge_ahead
   })
 }
 
@@ -1033,12 +991,12 @@ test "an editor that keeps a backup makes one split, even with runs in the middl
     for round in 0..3 {
       move(bridge, "/bridge/deck.bak")
       if is_seen_halfway {
-        expect splits() == if round == 0 { no_splits } else { two_lines }
+        expect splits() == if round == 0 { no_splits } else { bridge_ahead }
       }
 
       save(bridge)
       _ = status()
-      expect splits() == two_lines
+      expect splits() == bridge_ahead
     }
 
     link(bridge, tunnel)
@@ -1046,7 +1004,7 @@ test "an editor that keeps a backup makes one split, even with runs in the middl
   })
 }
 
-test "a run that finds both names in the middle of saves makes no difference" with scenarios {
+test "a split is noticed though a run finds both names in the middle of saves" with scenarios {
   with_shared_deck(() => {
     for path in [bridge, tunnel] { remove(path) }
     for path in [bridge, tunnel] {
@@ -1054,19 +1012,20 @@ test "a run that finds both names in the middle of saves makes no difference" wi
       save(path)
     }
 
-    expect splits() == ["diverged {bridge}", "diverged {tunnel}"]
+    expect splits() == both_diverged
   })
 }
 
-test "a name that's gone counts as last seen for a minute, and then drops out" with scenarios {
+test "a split's name that's gone counts as last seen for a minute, and then drops out"
+    with scenarios {
   with_shared_deck(() => {
     save(bridge)
     _ = status()
     gone = each(bridge, tunnel)
     remove(gone)
-    expect splits() == two_lines
+    expect splits() == bridge_ahead
     move_clock(59s)
-    expect splits() == two_lines
+    expect splits() == bridge_ahead
     move_clock(2s)
     expect splits() == no_splits
     save(gone)
@@ -1084,7 +1043,7 @@ test "a link that was removed is in no split, unless a file takes its name while
     write_dated(tunnel, "changed in place", time: 1)
     _ = status()
     save(bridge)
-    expect splits() == two_lines
+    expect splits() == bridge_ahead
 
     is_late = each(false, true)
     move_clock(if is_late { 61s } else { 59s })
@@ -1092,14 +1051,15 @@ test "a link that was removed is in no split, unless a file takes its name while
     save(road)
     expect splits()
       == if is_late {
-        two_lines
+        bridge_ahead
       } else {
         ["diverged {bridge}", "diverged {road}", "stale {tunnel}"]
       }
   })
 }
 
-test "a name follows a rename of its file or its folder, even along with the save" with scenarios {
+test "a split's name follows a rename of its file or its folder, even along with the save"
+    with scenarios {
   with_shared_deck(() => {
     save(bridge)
     if each(false, true) { _ = status() }
@@ -1119,18 +1079,18 @@ test "a name follows a rename of its file or its folder, even along with the sav
   })
 }
 
-test "a name stays with a file that takes it while it's watched" with scenarios {
+test "a split's name stays with a file that takes it while it's watched" with scenarios {
   with_shared_deck(() => {
     aside = each("/bridge/old.dwg", "/bridge/deck.dwg~")
     is_split = each(false, true)
     if is_split { save(bridge) }
     _ = status()
     save(bridge, keeping: aside, is_seen_halfway: each(false, true))
-    expect splits() == two_lines
+    expect splits() == bridge_ahead
   })
 }
 
-test "a file that takes the old name after its watch is another drawing" with scenarios {
+test "a file that takes a side's old name after its watch is another drawing" with scenarios {
   with_shared_deck(() => {
     save(bridge)
     move(tunnel, "/tunnel/old.dwg")
@@ -1183,19 +1143,20 @@ test "a side's move to another disk is followed, whenever runs come during it" w
     write_file(to, "de")
     if each(false, true) { _ = status() }
     copy_with_time(tunnel, to)
-    for _ in 0..each(0, 2) { expect splits() == two_lines }
+    for _ in 0..each(0, 2) { expect splits() == bridge_ahead }
     remove(tunnel)
     expect splits() == ["ahead {bridge}", "stale {to}"]
   })
 }
 
-test "a move may rename the side too, or end in a folder that's tracked just after" with scenarios {
+test "a side's move to another disk may rename it, or end in a folder that's tracked just after"
+    with scenarios {
   with_shared_deck(() => {
     save(bridge)
     to = each("/vault/deck.dwg", "/vault/old.dwg")
     _ = status()
     move_by_copy(tunnel, to)
-    if each(false, true) { expect splits() == two_lines }
+    if each(false, true) { expect splits() == bridge_ahead }
     _ = run_command("track /vault")
     expect splits() == ["ahead {bridge}", "stale {to}"]
   })
@@ -1225,7 +1186,7 @@ test "a side that's removed isn't taken to have become another drawing with its 
     copy_with_time("/road/pier.dwg", "/vault/pier.dwg")
     write_file("/vault/deck.dwg", "deck")
     for path in [tunnel, "/road/pier.dwg"] { remove(path) }
-    expect splits() == two_lines
+    expect splits() == bridge_ahead
     move_clock(61s)
     expect splits() == no_splits
   })
@@ -1237,11 +1198,11 @@ test "a copy with a side's name and time stands in for it once it's removed, but
     save(bridge)
     _ = status()
     copy_with_time(tunnel, road)
-    expect splits() == two_lines
+    expect splits() == bridge_ahead
     remove(tunnel)
     expect splits() == ["ahead {bridge}", "stale {road}"]
     save(tunnel)
-    expect splits() == ["diverged {bridge}", "diverged {tunnel}"]
+    expect splits() == both_diverged
   })
 }
 
@@ -1262,7 +1223,7 @@ test "files with one name, size and time are told apart by their folders when th
   })
 }
 
-test "a name leads through a folder that has become a link to a copy" with scenarios {
+test "a split's name leads through a folder that has become a link to a copy" with scenarios {
   with_shared_deck(() => {
     save(bridge)
     write_file(road, "deck")
@@ -1287,8 +1248,6 @@ test "a side that's moved while a run reads the folders isn't lost" with scenari
       }
   })
 }
-
-fn stale(path: Str) -> CommandResult { refused("{path}: stale, since {bridge} has changed") }
 
 test "a stale side is refused until it's linked again, and a copy of it is free" with scenarios {
   with_shared_deck(() => {
@@ -1331,7 +1290,7 @@ test "a split outlasts a release, and keeps others from the next holder's drawin
     }
 
     released = if each(false, true) { ann("release -n 1") } else { cy("release -n 1 --force") }
-    expect released.exit_code == 0 and splits() == two_lines
+    expect released.exit_code == 0 and splits() == bridge_ahead
     expect answer(bob("reserve {bridge}")) == said("reserved {bridge} for bob (#2)")
     expect answer(cy("reserve {tunnel}")) == refused("{tunnel}: reserved by bob (#2)")
   })
@@ -1513,19 +1472,6 @@ test "a registry that an earlier version saved has no patterns" with scenarios {
   })
 }
 
-const plan = "/road/plan.dwg"
-const plan_backup = "/road/plan.bak"
-
-// The road has two drawings of its own too.
-fn with_road_plans(scene: fn()) {
-  with_shared_deck(() => {
-    write_dated(plan, "the plan", time: 1)
-    write_dated("/road/m.rvt", "the model", time: 2)
-    _ = status()
-    scene()
-  })
-}
-
 fn ignored(path: Str) -> CommandResult {
   CommandResult { exit_code: 2, stderr: "dibs: {path}: ignored\n" }
 }
@@ -1550,7 +1496,8 @@ test "an ignored backup isn't drawn in, even by a run in the middle of the save"
   })
 }
 
-test "a drawing that's moved just before or after such a save stays protected" with scenarios {
+test "a drawing that's moved just before or after a save with an ignored backup stays protected"
+    with scenarios {
   with_road_plans(() => {
     ignore("*.bak")
     _ = ann("reserve {plan}")
@@ -1591,7 +1538,7 @@ test "an ignored name can't be checked, reserved or decided on until it counts a
   })
 }
 
-test "a file's other names count as usual" with scenarios {
+test "a file with an ignored name is reserved by its other names as usual" with scenarios {
   with_road_plans(() => {
     if each(false, true) { link(plan, plan_backup) } else { symlink(plan, plan_backup) }
     ignore("*.bak")
@@ -1627,7 +1574,7 @@ test "an ignored backup has no part in its drawing's split" with scenarios {
     [warning] = warnings(result) else panic("there's just one")
     expect warning.starts_with("a save has split")
     expect not (result.stdout + result.stderr).contains("deck.bak")
-    expect splits() == two_lines
+    expect splits() == bridge_ahead
     expect_anns(tunnel)
 
     link(bridge, tunnel)
@@ -1643,8 +1590,6 @@ fn save_both_decks_twice() {
   }
 }
 
-const both_diverged: List<Text> = ["diverged {bridge}", "diverged {tunnel}"]
-
 test "ignored backups start no split of their own" with scenarios {
   with_shared_deck(() => {
     ignore("*~")
@@ -1653,7 +1598,7 @@ test "ignored backups start no split of their own" with scenarios {
   })
 }
 
-test "backups that were already drawn in drop out, even missing ones" with scenarios {
+test "a pattern drops the backups that were already drawn in, even missing ones" with scenarios {
   with_road_plans(() => {
     _ = ann("reserve /road/m.rvt")
     for version in 1..=3 {
@@ -1781,7 +1726,8 @@ test "a move to another disk is followed, though it leaves an ignored hard link 
   })
 }
 
-test "it's also followed if a backup with no time of birth has reused its inode" with scenarios {
+test "a move to another disk is followed, though an ignored backup has reused the inode"
+    with scenarios {
   with_road_plans(() => {
     _ = cy("track /vault")
     ignore("*.bak")
@@ -1830,7 +1776,7 @@ test "a split outlasts a pattern that's added during a save, or just after it" w
     save(bridge)
     ignore("*~")
     move_clock(61s)
-    expect splits() == two_lines
+    expect splits() == bridge_ahead
   })
 }
 
@@ -1843,7 +1789,7 @@ test "a stale side is still stale after a mistaken pattern is removed" with scen
     move_clock(1h)
     expect splits() == no_splits
     unignore("*")
-    expect splits() == two_lines
+    expect splits() == bridge_ahead
     expect answer(bob("reserve {tunnel}")) == stale(tunnel)
   })
 }
@@ -2185,8 +2131,7 @@ fn expect_answers(visit: Visit, drafter: Drafter) {
 
 // The model knows nothing of the `idle_pattern`, which is added and removed by turns.
 fn replay(visits: [Visit], idle_pattern: Str? = none) {
-  files: List<(Str, [u8])> = [("/reg/.keep", "")]
-  scenarios.run(main, autostart: false, settings: ["DIBS_REGISTRY=/reg"], files: files, () => {
+  on_new_machine([], () => {
     on_disk(() => {
       io.make_folders("/kept")
       for folder in Folder.all { io.make_folders("/firm/{folder.name}") }
@@ -2218,7 +2163,7 @@ test "the whole program answers for every path as the model does" (start: Start,
   replay(model.visits(start, rounds))
 }
 
-test "a pattern that has never matched a name changes none of those answers" (
+test "a pattern that has never matched a name changes none of the model's answers" (
   start: Start,
   rounds: History,
 ) with scenarios {
@@ -2238,15 +2183,6 @@ test "the whole program agrees with the model through a busy week" with scenario
   replay(model.visits(each(Start.all), rounds))
 }
 
-// The road's drawings, with /vault tracked too. Ann has reserved the plan.
-fn with_anns_plan(scene: fn()) {
-  with_road_plans(() => {
-    _ = cy("track /vault")
-    expect ann("reserve {plan}") == said("reserved {plan} for ann (#1)")
-    scene()
-  })
-}
-
 test "a drawing that's renamed and then saved with a backup stays protected" with scenarios {
   with_anns_plan(() => {
     if each(false, true) { ignore("*.bak") }
@@ -2260,7 +2196,7 @@ test "a drawing that's renamed and then saved with a backup stays protected" wit
   })
 }
 
-test "so does one that's saved with a backup and then moved" with scenarios {
+test "a drawing that's saved with a backup and then moved stays protected" with scenarios {
   with_anns_plan(() => {
     if each(false, true) { ignore("*.bak") }
     save(plan, keeping: plan_backup)
@@ -2269,7 +2205,8 @@ test "so does one that's saved with a backup and then moved" with scenarios {
   })
 }
 
-test "so does one that's linked as a backup and then moved to another disk" with scenarios {
+test "a drawing that's linked as a backup and then moved to another disk stays protected"
+    with scenarios {
   with_anns_plan(() => {
     (backup, pattern) =
       each((plan_backup, "*.idle"), (plan_backup, "*.bak"), ("/road/plan.0001.dwg", "*.????.dwg"))
@@ -2315,13 +2252,14 @@ test "runs in the middle of two saves don't free a drawing, though they're a min
   })
 }
 
-test "nor do they lose its split" with scenarios {
+test "runs in the middle of two saves don't lose a split, though they're a minute apart"
+    with scenarios {
   with_shared_deck(() => {
     ignore("*.bak")
     _ = ann("reserve {bridge}")
     two_saves_seen_halfway(bridge, each(some("/bridge/deck.bak"), none))
     expect_anns(bridge)
-    expect splits() == two_lines
+    expect splits() == bridge_ahead
     expect answer(ann("check {tunnel}")) == stale(tunnel)
   })
 }
@@ -2439,7 +2377,7 @@ test "whichever of my saves are caught by runs, my drawing keeps every name and 
 
 const own = "/bridge/own"
 const private_drawing = "/bridge/own/x.dwg"
-const closed_warning = "you can't read {own}, so it's taken to be as it was last seen"
+const unreadable_warning = "you can't read {own}, so it's taken to be as it was last seen"
 
 // Ann has reserved a drawing in a folder of her own.
 fn with_anns_folder(scene: fn()) {
@@ -2452,65 +2390,67 @@ fn with_anns_folder(scene: fn()) {
 }
 
 // A run by Bob, who can't read that folder.
-fn barred_bob(arguments: Str) -> CommandResult {
+fn bob_from_outside(arguments: Str) -> CommandResult {
   var result = CommandResult {}
   while_unreadable(own, () => result = bob(arguments))
   result
 }
 
-test "a drawing that's saved and moved out of a closed folder is found by the first run that can"
+test "a drawing that's saved and moved out of an unreadable folder is found once a run reads that"
     with scenarios {
   with_anns_folder(() => {
     save(private_drawing)
     move(private_drawing, "/road/x.dwg")
-    for _ in 0..2 { _ = barred_bob("status") }
+    for _ in 0..2 { _ = bob_from_outside("status") }
     _ = ann("status")
-    expect answer(barred_bob("check /road/x.dwg")) == refused("/road/x.dwg: reserved by ann (#1)")
+    expect answer(bob_from_outside("check /road/x.dwg"))
+      == refused("/road/x.dwg: reserved by ann (#1)")
   })
 }
 
-test "whoever reserves it before that is warned of the closed folder, and keeps it" with scenarios {
+test "whoever reserves a drawing that left an unreadable folder unseen is warned, and keeps it"
+    with scenarios {
   with_anns_folder(() => {
     move_by_copy(private_drawing, "/vault/x.dwg")
-    expect barred_bob("reserve /vault/x.dwg") == CommandResult {
+    expect bob_from_outside("reserve /vault/x.dwg") == CommandResult {
       stdout: "reserved /vault/x.dwg for bob (#2)\n",
-      stderr: "dibs: warning: {closed_warning}\n",
+      stderr: "dibs: warning: {unreadable_warning}\n",
     }
 
     expect ann("status").stderr.contains("ann's drawing (#1) is missing")
-    expect barred_bob("check /vault/x.dwg") == said("/vault/x.dwg is yours")
+    expect bob_from_outside("check /vault/x.dwg") == said("/vault/x.dwg is yours")
   })
 }
 
-test "a plain copy of a drawing in a closed folder is free" with scenarios {
+test "a plain copy of a drawing in an unreadable folder is free" with scenarios {
   with_anns_folder(() => {
     write_file("/road/x.dwg", "private")
     for _ in 0..2 {
-      expect barred_bob("check /road/x.dwg") == said("/road/x.dwg is free")
+      expect bob_from_outside("check /road/x.dwg") == said("/road/x.dwg is free")
       _ = ann("status")
     }
   })
 }
 
-test "reserve doesn't warn of a closed folder that has no reserved drawing" with scenarios {
+test "reserve doesn't warn of an unreadable folder that has no reserved drawing" with scenarios {
   with_anns_folder(() => {
     _ = ann("release -n 1")
-    expect barred_bob("reserve {plan}") == said("reserved {plan} for bob (#2)")
+    expect bob_from_outside("reserve {plan}") == said("reserved {plan} for bob (#2)")
   })
 }
 
-test "a file that arrived before the folder was closed, or has since been weighed, isn't new"
+test "a file isn't new for a drawing once a run has seen both it and the drawing's folder"
     with scenarios {
   with_anns_folder(() => {
     _ = cy("reserve {plan}")
     write_file("/tunnel/x.dwg", "unrelated")
-    if each(false, true) { _ = barred_bob("status") }
+    if each(false, true) { _ = bob_from_outside("status") }
 
-    // The road stays out of sight, so its own backlog goes on.
+    // The road stays unreadable, so its own backlog goes on.
     while_unreadable("/road", () => {
       _ = ann("status")
       remove(private_drawing)
-      _ = barred_bob("status")
+      _ = bob_from_outside("status")
       expect answer(ann("check /tunnel/x.dwg")) == said("/tunnel/x.dwg is free")
     })
   })
@@ -2565,8 +2505,8 @@ fn Removals.run(edit self, errand: Errand) {
   match errand {
     :anns_next_step => @take_anns_step()
     :cys_next_step => @take_cys_step()
-    :bobs_run => _ = barred_bob("status")
-    :bobs_run_without_the_road => while_unreadable("/road", () => _ = barred_bob("status"))
+    :bobs_run => _ = bob_from_outside("status")
+    :bobs_run_without_the_road => while_unreadable("/road", () => _ = bob_from_outside("status"))
     :new_drawing => {
       @drawings += 1
       write_file("/tunnel/{@drawings}.dwg", "drawing {@drawings}")
@@ -2589,7 +2529,7 @@ test "whenever runs come that can't read my folder, the next that can finds just
       removals.take_cys_step()
     }
 
-    if each(false, true) { _ = barred_bob("status") }
+    if each(false, true) { _ = bob_from_outside("status") }
     expect protected_paths().get("ann") == Set.of(["/vault/b/{removals.leaf()}"])
   })
 }
@@ -2752,7 +2692,7 @@ test "a symbolic link to an ignored side is left out with it, and rejoins with i
   })
 }
 
-test "a name that joins a split while my side is ignored is closed to others too" with scenarios {
+test "a name that joins a split while my side is ignored is refused to others too" with scenarios {
   with_shared_deck(() => {
     move(bridge, "/bridge/a.dwg")
     _ = status()
