@@ -1,14 +1,11 @@
 // These tests run the real main on a simulated machine.
 import file_details
 import io
-import sim
 import system
-import server/scenarios {
-  CommandResult, check_all_or_nothing, check_concurrent, main_host, read_file, read_file_bytes,
-  run_command, start_command, write_file, move_clock,
-}
+import server/scenarios { CommandResult, main_host, move_clock, run_command, write_file }
 import ./layout { Folder, Layout, Place }
 import ./model { Drafter, Round, Start, Visit }
+import ./wording
 import ./scenes/disk {
   copy_with_time, link, move, move_by_copy, on_disk, remove, replace_by_copy, save, symlink,
   while_unreadable, write_dated,
@@ -21,138 +18,11 @@ import ./scenes/runs {
   ann, answer, bob, cy, ending_advice, expect_anns, ignore, interrupt_a_run, no_splits,
   protected_paths, refused, said, splits, status, unignore, warnings,
 }
-import ./wording
 
 // Runs a scene on a machine that has these files, and an empty folder for the registry.
 pub fn on_new_machine(take files: List<(Str, [u8])>, scene: fn()) {
   files.push(("/reg/.keep", ""))
   scenarios.run(main, autostart: false, settings: ["DIBS_REGISTRY=/reg"], files: files, scene)
-}
-
-test "track starts a registry that its folder's users can write" with scenarios {
-  in_new_firm(() => {
-    on_disk(() => file_details.chmod("/reg", 0o775))
-    expect run_command("track /p /q/../q") == CommandResult { stdout: "tracking /p\ntracking /q\n" }
-    on_disk(() => {
-      expect file_details.metadata("/reg/registry", follow: true)?.mode == 0o664
-    })
-  })
-}
-
-test "the registry belongs to its folder's owner and group, whoever starts it" with scenarios {
-  in_new_firm(() => {
-    on_disk(() => {
-      file_details.chmod("/reg", each(0o770, 0o755))
-      file_details.chown("/reg", 1001, 50)
-    })
-
-    for command in ["track /p", "reserve /p/a"] {
-      expect ann(command).exit_code == 0
-      on_disk(() => {
-        saved = file_details.metadata("/reg/registry", follow: true)
-        expect saved?.user == 1001 and saved?.group == 50
-      })
-    }
-  })
-}
-
-test "only a folder that's there can be tracked" with scenarios {
-  in_new_firm(() => {
-    expect run_command("track /p /none")
-      == CommandResult { exit_code: 2, stderr: "dibs: \"/none\": no such file or folder\n" }
-    expect run_command("track /p/a").exit_code == 2
-    expect read_file("/reg/registry") is none
-  })
-}
-
-test "a damaged registry is reported, and isn't overwritten" with scenarios {
-  in_new_firm(() => {
-    for damaged in ["junk", ""] {
-      write_file("/reg/registry", damaged)
-      expect run_command("track /p")
-        == CommandResult { exit_code: 2, stderr: "dibs: \"/reg/registry\" is damaged\n" }
-      expect read_file("/reg/registry") == damaged
-    }
-  })
-}
-
-const damage_report = CommandResult { exit_code: 2, stderr: "dibs: \"/reg/registry\" is damaged\n" }
-
-fn saved_registry() -> List<u8> {
-  read_file_bytes("/reg/registry") else panic("it was started")
-}
-
-test "every command refuses a registry in which a holder's name has changed" with scenarios {
-  in_firm(() => {
-    _ = ann("reserve /p/a")
-    (before, saved) = (status(), saved_registry())
-    damaged = saved.replace("ann", "anm")
-    write_file("/reg/registry", damaged)
-    for command in [
-      "status", "track /q", "untrack /q", "reserve /q/other", "check /p/a", "decide /p/a",
-      "release /p/a", "splits", "separate /p/a", "ignore", "ignore a", "unignore a",
-    ] {
-      expect ann(command) == damage_report
-      expect saved_registry() == damaged
-    }
-
-    write_file("/reg/registry", saved)
-    expect status() == before
-  })
-}
-
-test "a registry is refused whichever byte of it changes, and wherever it's cut short"
-    with scenarios {
-  in_firm(() => {
-    _ = ann("reserve /q/other")
-    saved = saved_registry()
-    flipped: u8? = each(some(0x01), some(0xe0), none)
-    for at in 0..saved.size {
-      var damaged = copy saved
-      if flipped is some(bits) { damaged[at] ^= bits } else { damaged.truncate(at) }
-      write_file("/reg/registry", damaged)
-      expect bob("status") == damage_report
-    }
-  })
-}
-
-// An earlier version saved this in `in_firm`, after the changes that the test below makes.
-const earlier_registry: [u8] = embed "golden/registry"
-
-test "a registry that an earlier version saved keeps its reservations" with scenarios {
-  in_firm(() => {
-    save("/p/a", "deck, longer")
-    move("/q/other", "/p/b")
-    write_file("/reg/registry", earlier_registry)
-    for path in ["/p/a", "/q/hard", "/q/soft"] { expect_anns(path) }
-    expect bob("check /p/b") == said("/p/b is yours")
-    expect ann("status").stderr.contains("a save has split")
-
-    // That one happened before its last run, so it ends with the reservation.
-    expect splits() == no_splits
-    expect ann("release -n 1").stderr.ends_with(" are separate files\n")
-    expect bob("check /q/hard") == said("/q/hard is free")
-  })
-}
-
-test "a save since an earlier version's last run is a split, though no time was recorded"
-    with scenarios {
-  in_firm(() => {
-    save("/p/a", "deck, longer")
-    move("/q/other", "/p/b")
-    write_file("/reg/registry", earlier_registry)
-    save("/q/soft", "deck, longer still")
-    expect splits() == ["stale /p/a", "ahead /q/soft"]
-  })
-}
-
-test "a registry that an earlier version saved is guarded after one run" with scenarios {
-  in_firm(() => {
-    write_file("/reg/registry", earlier_registry)
-    _ = status()
-    write_file("/reg/registry", saved_registry().replace("ann", "anm"))
-    expect ann("status") == damage_report
-  })
 }
 
 test "a drawing is reserved under every one of its paths" with scenarios {
@@ -196,13 +66,6 @@ test "a file that can't be reserved doesn't stop the others" with scenarios {
       "dibs: warning: /p/a has 1 hard link that the tracked folders don't show. A save there can't be followed",
     ]
     expect bob("check /outside") == refused("/outside: reserved by ann (#1)")
-  })
-}
-
-test "without a registry, nothing is called free" with scenarios {
-  in_new_firm(() => {
-    result = ann("check /p/a")
-    expect result.exit_code == 2 and result.stderr.contains("there's no registry")
   })
 }
 
@@ -403,40 +266,6 @@ test "runs by someone who can't follow a symbolic link don't cost the drawing th
   })
 }
 
-test "a folder is only untracked once it has no reserved drawing" with scenarios {
-  in_firm(() => {
-    _ = ann("reserve /q/other")
-    expect bob("untrack /q") == refused("/q: it has a drawing that's reserved by ann (#1)")
-    expect bob("untrack /p/") == said("no longer tracking /p")
-    expect bob("untrack /p") == refused("/p: not a tracked folder")
-    expect bob("check /p/a").exit_code == 2
-  })
-}
-
-test "a folder that was moved, with a link left in its place, isn't untracked from under a drawing"
-    with scenarios {
-  in_firm(() => {
-    _ = ann("reserve /q/other")
-    move("/q", "/r")
-    symlink("/r", "/q")
-    expect bob("untrack /q") == refused("/q: it has a drawing that's reserved by ann (#1)")
-    expect bob("track /r") == said("tracking /r")
-    expect bob("untrack {each("/q", "/r")}").exit_code == 0
-    expect ann("check /r/other") == said("/r/other is yours")
-  })
-}
-
-test "a folder that was moved, with a link left in its place, is untracked by any of its paths"
-    with scenarios {
-  in_firm(() => {
-    move("/q", "/r")
-    symlink("/r", "/q")
-    expect bob("untrack {each("/q", "/q/", "../q", "/r", "/p/../r/.")}")
-      == said("no longer tracking /q")
-    expect bob("check /r/other").stderr == "dibs: /r/other: not in the tracked folders\n"
-  })
-}
-
 test "a reserved path stays so when its folder is replaced by a link to a copy" with scenarios {
   in_firm(() => {
     write_file("/p/sub/b", "pier")
@@ -476,66 +305,6 @@ test "whichever part of a reserved path becomes a link, the file that it leads t
     save("/p/x/y/b", "pier, taller still")
     expect_anns("/p/x/y/b")
     expect bob("check /q/other").exit_code == 0
-  })
-}
-
-test "a tracked folder that's renamed is reported, and can be tracked under its new name"
-    with scenarios {
-  in_firm(() => {
-    _ = ann("reserve /q/other")
-    move("/q", "/r")
-    if each(false, true) { write_file("/q", "a file in its place") }
-    expect bob("check /p/a").stderr == "dibs: warning: the tracked folder /q is missing\n"
-    expect bob("untrack /q").exit_code == 0
-    save("/r/other", "tunnel, wider")
-    expect bob("track /r") == said("tracking /r")
-    expect bob("reserve /r/other") == refused("/r/other: reserved by ann (#1)")
-  })
-}
-
-test "a tracked folder that has become a link to itself can be untracked" with scenarios {
-  in_firm(() => {
-    move("/q", "/r")
-    symlink("/q", "/q")
-    expect bob("untrack /q").exit_code == 0
-  })
-}
-
-type StandIn = nothing | file | pipe | dangling_link | link_to_a_file | looping_link
-
-test "whatever takes the place of a tracked folder or its parent, the commands work"
-    with scenarios {
-  in_firm(() => {
-    write_file("/r/s/b", "pier")
-    _ = ann("track /r/s")
-    place = each("/r", "/r/s")
-    move(place, "/away")
-    match each(StandIn.all) {
-      :nothing => {}
-      :file => write_file(place, "wall")
-      :pipe => on_disk(() => file_details.make_pipe(system.any_path(place), 0o600))
-      :dangling_link => symlink("/none", place)
-      :link_to_a_file => symlink("/p/a", place)
-      :looping_link => symlink(place, place)
-    }
-
-    for command in ["reserve /p/a", "status", "release /p/a", "untrack /r/s"] {
-      result = ann(command)
-      expect result.stderr == "dibs: warning: the tracked folder /r/s is missing\n"
-      expect result.exit_code == 0
-    }
-  })
-}
-
-test "tracking the registry's folder doesn't hide the drawings below it" with scenarios {
-  in_firm(() => {
-    write_file("/reg/bridge/b", "pier")
-    _ = ann("track /reg/bridge")
-    _ = ann("reserve /reg/bridge/b")
-    expect ann("track /reg") == said("tracking /reg")
-    save("/reg/bridge/b", "pier, taller")
-    expect_anns("/reg/bridge/b")
-    expect bob("reserve /reg/registry").exit_code == 2
   })
 }
 
@@ -1332,18 +1101,6 @@ test "a decision can't move a reservation to a side that its holder couldn't res
   })
 }
 
-test "of two people who ask for different sides at once, one is refused" with scenarios {
-  with_shared_deck(() => {
-    replace_by_copy(tunnel)
-    reads = ["ann", "bob"].map(person => "DIBS_USER={person} check {bridge} {tunnel}")
-    check_concurrent(
-      "DIBS_USER=ann reserve {bridge}",
-      "DIBS_USER=bob reserve {tunnel}",
-      reads: reads,
-    )
-  })
-}
-
 test "a split outlasts a decision, until its holder separates a side or that's forced"
     with scenarios {
   with_shared_deck(() => {
@@ -1387,13 +1144,6 @@ test "a watched name that comes back doesn't undo a separation" with scenarios {
     expect ann("separate {bridge}").exit_code == 0
     save(road)
     expect splits() == ["ahead {road}", "stale {tunnel}"]
-  })
-}
-
-test "whatever fails, a split is noticed and separated whole or not at all" with scenarios {
-  with_shared_deck(() => {
-    save(bridge)
-    check_all_or_nothing(each("status", "separate {tunnel}"), reads: ["splits"])
   })
 }
 
@@ -1462,13 +1212,6 @@ test "patterns are added for everyone, listed and removed" with scenarios {
 
     expect cy("ignore -- '-*'") == said("ignoring -*")
     expect cy("ignore") == said("*.????.rvt\n-*")
-  })
-}
-
-test "a registry that an earlier version saved has no patterns" with scenarios {
-  in_firm(() => {
-    write_file("/reg/registry", earlier_registry)
-    expect cy("ignore") == said("nothing is ignored")
   })
 }
 
@@ -1884,22 +1627,6 @@ test "with a pattern, a drawing is followed even if every run comes during a sav
   })
 }
 
-test "patterns that are changed at once, or as a disk fails, change whole or not at all"
-    with scenarios {
-  in_firm(() => {
-    _ = ann("reserve /q/other")
-    save("/q/other", "tunnel, wider", keeping: "/q/other.bak")
-    ignore("*~")
-    reads: List<Text> = ["ignore", "DIBS_USER=ann check /q/other"]
-    if each(false, true) {
-      check_all_or_nothing("ignore '*.bak' '*.tmp'", reads: reads)
-    } else {
-      other = each("ignore '*.tmp'", "unignore '*~'", "DIBS_USER=ann decide /q/other.bak")
-      check_concurrent("ignore '*.bak'", other, reads: reads)
-    }
-  })
-}
-
 test "a drawing that's moved while a run reads the folders isn't lost" with scenarios {
   before_issuing(() => {
     move("/wip/deck", "/issued/span")
@@ -1936,133 +1663,11 @@ test "whenever in a run a drawing is moved, no other file is drawn in" with scen
   })
 }
 
-table Rival      | arguments: Str {
-  ann_reserves   | "DIBS_USER=ann reserve /p/a"
-  bob_reserves   | "DIBS_USER=bob reserve /q/hard"
-  ann_releases   | "DIBS_USER=ann release /q/other"
-  bob_takes_over | "DIBS_USER=bob reserve /q/other"
-  ann_decides    | "DIBS_USER=ann decide -n 1 /q/soft"
-  bob_forces     | "DIBS_USER=bob release --force -n 1"
-  bob_untracks   | "DIBS_USER=bob untrack /p"
-}
-
-const checks: List<Text> = [
-  "DIBS_USER=ann check /p/a /q/other",
-  "DIBS_USER=bob check /p/a /q/other",
-]
-
-test "two commands at once act as if one ran after the other" with scenarios {
-  (first, second) = (each(Rival.all), each(Rival.all))
-  in_firm(() => {
-    _ = ann("reserve /q/other")
-    check_concurrent(first.arguments, second.arguments, reads: checks)
-  })
-}
-
-const waiting = "dibs: waiting for another run\n"
-const busy = "dibs: the registry is busy\n"
-
-// Suspends a command just before one of its file operations, and resumes it after `meanwhile`.
-// Returns none if it ended first.
-fn suspend_a_run<T>(operation: Int, meanwhile: concurrent fn() -> T) -> T? {
-  (result, answer) =
-    sim.pause_at_file_operation(operation, 1h, () => bob("status"), _ => meanwhile())
-
-  // Reading a whole file has a limit of 30 seconds, which a pause in the middle of it can use up.
-  late_read = CommandResult { exit_code: 2, stderr: "dibs: \"/reg/registry\": it's busy\n" }
-  expect result.exit_code == 0 or result == late_read
-  answer
-}
-
-const during_its_turn = 20
-
-test "a command says after 5 seconds that it's waiting, and gives up after 60" with scenarios {
-  in_firm(() => {
-    exit = suspend_a_run(during_its_turn, () => {
-      waiter = start_command("DIBS_USER=cy reserve /p/a")
-      expect waiter.wait_for_exit(4.9s) is none and waiter.stderr() == ""
-      expect waiter.wait_for_exit(0.2s) is none and waiter.stderr() == waiting
-      expect waiter.wait_for_exit(54.8s) is none and waiter.stderr() == waiting
-      (waiter.wait_for_exit(0.2s), waiter.stderr())
-    })
-
-    expect exit == (some(2), waiting + busy)
-    expect status() == ["nothing is reserved"]
-  })
-}
-
-test "a command that's waiting gets its turn when the other is resumed" with scenarios {
-  in_firm(() => {
-    waiter = suspend_a_run(during_its_turn, () => {
-      started = start_command("DIBS_USER=cy reserve /p/a")
-      expect started.wait_for_exit(7s) is none
-      started
-    }) else panic("it was suspended")
-
-    expect waiter.wait_for_exit(1s) == 0 and waiter.stderr() == waiting
-    expect waiter.stdout() == "reserved /p/a for cy (#1)\n"
-  })
-}
-
-test "wherever a run is suspended, another succeeds or changes nothing within a minute"
-    with scenarios {
-  in_firm(() => {
-    operation = each(1..=100)
-    outcome = suspend_a_run(operation, () => {
-      waiter = start_command("DIBS_USER=cy reserve /p/a")
-      (waiter.wait_for_exit(61s), waiter.stderr())
-    }) else return
-
-    expect operation < 100  // So no operation was left out.
-    is_unchanged = status() == ["nothing is reserved"]
-    expect outcome == if is_unchanged { (some(2), waiting + busy) } else { (some(0), "") }
-  })
-}
-
-test "whatever fails, a reservation is made whole or not at all" with scenarios {
-  in_firm(() => {
-    _ = bob("reserve /q/other")
-    check_all_or_nothing("DIBS_USER=ann reserve /p/a", reads: checks)
-  })
-}
-
-test "whatever fails, a release or a decision is made whole or not at all" with scenarios {
-  in_firm(() => {
-    _ = ann("reserve /p/a")
-    _ = bob("reserve /q/other")
-    save("/p/a", "deck, longer")
-    command = each("release -n 1", "decide /q/hard")
-    check_all_or_nothing("DIBS_USER=ann {command}", reads: checks)
-  })
-}
-
-test "whatever fails in a run that follows a save, no reservation is lost" with scenarios {
-  in_firm(() => {
-    _ = ann("reserve /q/other")
-    save("/q/other", "tunnel, wider")
-    check_all_or_nothing("DIBS_USER=bob status", reads: checks)
-  })
-}
-
-test "a registry that can't be read isn't taken to be empty" with scenarios {
-  in_firm(() => {
-    _ = ann("reserve /p/a")
-    on_disk(() => file_details.chmod("/reg/registry", 0))
-    expect bob(each("track /p", "reserve /p/a", "check /p/a")).exit_code == 2
-    on_disk(() => file_details.chmod("/reg/registry", 0o644))
-    expect ann("check /p/a") == said("/p/a is yours")
-  })
-}
-
 test "a blank DIBS_USER is refused" with scenarios {
   in_firm(() => {
     expect run_command("DIBS_USER=' ' reserve /p/a").exit_code == 2
     expect status() == ["nothing is reserved"]
   })
-}
-
-test "whatever fails, the registry is started whole or not at all" with scenarios {
-  in_new_firm(() => check_all_or_nothing("track /p /q", reads: checks))
 }
 
 // Makes the simulated disk match the model's folders. Each file also has a name in /kept, so that

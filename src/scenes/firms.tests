@@ -20,6 +20,12 @@ pub fn in_firm(scene: fn()) {
   })
 }
 
+// Commands that show who holds each of that firm's drawings.
+pub const checks: List<Text> = [
+  "DIBS_USER=ann check /p/a /q/other",
+  "DIBS_USER=bob check /p/a /q/other",
+]
+
 // A firm that issues a drawing by moving it over last month's. Ann has reserved /wip/deck.
 pub fn before_issuing(scene: fn()) {
   files: List<(Str, [u8])> = [
