@@ -85,3 +85,6 @@ pub fn with_anns_plan(scene: fn()) {
     scene()
   })
 }
+
+// One of three things, so that generated choices often coincide.
+pub type Few = Int where 0 <= it <= 2
