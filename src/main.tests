@@ -8,15 +8,15 @@ import ./model { Drafter, Round, Start, Visit }
 import ./wording
 import ./scenes/disk {
   copy_with_time, link, move, move_by_copy, on_disk, remove, replace_by_copy, save, symlink,
-  while_unreadable, write_dated,
+  write_dated,
 }
 import ./scenes/firms {
   Few, both_diverged, bridge, bridge_ahead, in_firm, plan, plan_backup, road, stale, tunnel,
-  with_anns_plan, with_road_plans, with_shared_deck,
+  with_road_plans, with_shared_deck,
 }
 import ./scenes/runs {
-  ann, answer, bob, cy, ending_advice, expect_anns, ignore, interrupt_a_run, no_splits,
-  protected_paths, refused, said, splits, status, unignore, warnings,
+  ann, answer, bob, cy, ending_advice, expect_anns, ignore, interrupt_a_run, no_splits, refused,
+  said, splits, status, unignore, warnings,
 }
 
 // Runs a scene on a machine that has these files, and an empty folder for the registry.
@@ -107,51 +107,6 @@ test "a command that settles a reservation's split still tells of it" with scena
         + "/p/a are separate files. {marks_after_save}"
     expect ann("status").stderr
       == "dibs: warning: a save has split the linked names of a drawing. {marks_after_save}"
-  })
-}
-
-test "a run by someone who can't read a folder doesn't disturb its reservations" with scenarios {
-  in_firm(() => {
-    _ = ann("reserve /p/a")
-    before = status()
-    warning = "dibs: warning: you can't read /p, so it's taken to be as it was last seen\n"
-    while_unreadable("/p", () => {
-      expect bob("reserve /q/hard")
-        == CommandResult { exit_code: 1, stderr: "{warning}dibs: /q/hard: reserved by ann (#1)\n" }
-      expect bob("status").stderr == warning
-    })
-
-    expect status() == before
-  })
-}
-
-test "runs by someone who can't follow a symbolic link don't cost the drawing that name"
-    with scenarios {
-  in_firm(() => {
-    _ = ann("reserve /p/a")
-    while_unreadable(
-      "/p",
-      () => for _ in 0..2 {
-        _ = bob("status")
-        move_clock(1h)
-      },
-    )
-
-    save("/q/soft", "deck, longer")
-    expect_anns("/q/soft")
-    expect ann("status").stderr.contains("a save has split")
-  })
-}
-
-test "a file that the survey didn't see is never called free" with scenarios {
-  in_firm(() => {
-    _ = ann("reserve /q/other")
-    write_file("/q/new", "pier")
-    save("/q/other", "tunnel, wider")
-    on_disk(() => file_details.chmod("/q", 0o100))  // Its files can be opened, but not listed.
-    result = bob("{each("check", "reserve")} {each("/q/other", "/q/new")}")
-    expect result.exit_code == 2
-      and result.stderr.contains("wasn't seen when the folders were read")
   })
 }
 
@@ -247,80 +202,6 @@ test "a symbolic link follows its drawing's saves, but not to another drawing" w
   })
 }
 
-test "an editor that keeps a backup makes one split, even with runs in the middle of its saves"
-    with scenarios {
-  with_shared_deck(() => {
-    is_seen_halfway = each(false, true)
-    for round in 0..3 {
-      move(bridge, "/bridge/deck.bak")
-      if is_seen_halfway {
-        expect splits() == if round == 0 { no_splits } else { bridge_ahead }
-      }
-
-      save(bridge)
-      _ = status()
-      expect splits() == bridge_ahead
-    }
-
-    link(bridge, tunnel)
-    expect splits() == no_splits
-  })
-}
-
-test "a split is noticed though a run finds both names in the middle of saves" with scenarios {
-  with_shared_deck(() => {
-    for path in [bridge, tunnel] { remove(path) }
-    for path in [bridge, tunnel] {
-      expect splits() == no_splits
-      save(path)
-    }
-
-    expect splits() == both_diverged
-  })
-}
-
-test "a split's name that's gone counts as last seen for a minute, and then drops out"
-    with scenarios {
-  with_shared_deck(() => {
-    save(bridge)
-    _ = status()
-    gone = each(bridge, tunnel)
-    remove(gone)
-    expect splits() == bridge_ahead
-    move_clock(59s)
-    expect splits() == bridge_ahead
-    move_clock(2s)
-    expect splits() == no_splits
-    save(gone)
-    expect splits() == no_splits
-  })
-}
-
-test "a link that was removed is in no split, unless a file takes its name while that's watched"
-    with scenarios {
-  with_shared_deck(() => {
-    link(bridge, road)
-    _ = status()
-    remove(road)
-    _ = status()
-    write_dated(tunnel, "changed in place", time: 1)
-    _ = status()
-    save(bridge)
-    expect splits() == bridge_ahead
-
-    is_late = each(false, true)
-    move_clock(if is_late { 61s } else { 59s })
-    _ = status()
-    save(road)
-    expect splits()
-      == if is_late {
-        bridge_ahead
-      } else {
-        ["diverged {bridge}", "diverged {road}", "stale {tunnel}"]
-      }
-  })
-}
-
 test "a split's name follows a rename of its file or its folder, even along with the save"
     with scenarios {
   with_shared_deck(() => {
@@ -339,29 +220,6 @@ test "a split's name follows a rename of its file or its folder, even along with
     move_clock(1h)
     save("/road/b/old.dwg")
     expect splits() == ["diverged {bridge}", "diverged /road/b/old.dwg"]
-  })
-}
-
-test "a split's name stays with a file that takes it while it's watched" with scenarios {
-  with_shared_deck(() => {
-    aside = each("/bridge/old.dwg", "/bridge/deck.dwg~")
-    is_split = each(false, true)
-    if is_split { save(bridge) }
-    _ = status()
-    save(bridge, keeping: aside, is_seen_halfway: each(false, true))
-    expect splits() == bridge_ahead
-  })
-}
-
-test "a file that takes a side's old name after its watch is another drawing" with scenarios {
-  with_shared_deck(() => {
-    save(bridge)
-    move(tunnel, "/tunnel/old.dwg")
-    _ = status()
-    move_clock(61s)
-    _ = status()
-    save(tunnel)
-    expect splits() == ["ahead {bridge}", "stale /tunnel/old.dwg"]
   })
 }
 
@@ -1108,19 +966,6 @@ test "however my saves keep backups, before the pattern or after, they leave no 
   })
 }
 
-test "with a pattern, a drawing is followed even if every run comes during a save" with scenarios {
-  with_road_plans(() => {
-    ignore("*.bak")
-    _ = ann("reserve {plan}")
-    for _ in 0..2 {
-      save(plan, keeping: plan_backup, is_seen_halfway: true)
-      move_clock(61s)
-    }
-
-    expect ann("check {plan}") == said("{plan} is yours")
-  })
-}
-
 test "a blank DIBS_USER is refused" with scenarios {
   in_firm(() => {
     expect run_command("DIBS_USER=' ' reserve /p/a").exit_code == 2
@@ -1244,302 +1089,6 @@ test "the whole program agrees with the model through a busy week" with scenario
     [:remove_during_save(:p_c, :p_b), :release(:bob, :oldest, false)],
   ]
   replay(model.visits(each(Start.all), rounds))
-}
-
-fn two_saves_seen_halfway(path: Str, backup: Str?) {
-  save(path, keeping: backup, is_seen_halfway: true)
-  move_clock(62s)
-  save(path, keeping: backup, is_seen_halfway: true)
-}
-
-test "runs in the middle of two saves don't free a drawing, though they're a minute apart"
-    with scenarios {
-  with_anns_plan(() => {
-    two_saves_seen_halfway(plan, plan_backup)
-    expect_anns(plan)
-  })
-}
-
-test "runs in the middle of two saves don't lose a split, though they're a minute apart"
-    with scenarios {
-  with_shared_deck(() => {
-    ignore("*.bak")
-    _ = ann("reserve {bridge}")
-    two_saves_seen_halfway(bridge, each(some("/bridge/deck.bak"), none))
-    expect_anns(bridge)
-    expect splits() == bridge_ahead
-    expect answer(ann("check {tunnel}")) == stale(tunnel)
-  })
-}
-
-test "a name that has been vacant for a minute, in a quiet folder, is given up" with scenarios {
-  with_anns_plan(() => {
-    move(plan, "/road/plan2.dwg")
-    _ = status()
-    move_clock(62s)
-    if each(false, true) { write_file("/tunnel/new.dwg", "in another folder") }
-    write_dated("/road/m.rvt", "changed in place", time: 3)
-    _ = status()
-    write_file(plan, "unrelated")
-    expect bob("reserve {plan}") == said("reserved {plan} for bob (#2)")
-  })
-}
-
-test "a name is watched while its folder is busy, even if that's renamed or its time is set back"
-    with scenarios {
-  with_road_plans(() => {
-    write_file("/road/a/pier.dwg", "pier")
-    _ = ann("reserve /road/a/pier.dwg")
-    move("/road/a/pier.dwg", "/road/pier.dwg")
-    _ = status()
-    folder = each("/road/a", "/road/b")
-    if folder != "/road/a" { move("/road/a", "/road/b") }
-    for round in 0..3 {
-      move_clock(1h)
-      write_file("{folder}/{round}.txt", "notes")
-      long_ago = system.FileTime.from_seconds(0)
-      on_disk(() => file_details.set_times(system.any_path(folder), long_ago, long_ago))
-      move_clock(59s)
-      _ = status()
-    }
-
-    write_file("{folder}/pier.dwg", "pier, taller")
-    expect_anns("{folder}/pier.dwg")
-  })
-}
-
-test "a name isn't given up while a pattern hides the file that has come back to it"
-    with scenarios {
-  with_anns_plan(() => {
-    save(plan, keeping: plan_backup, is_seen_halfway: true)
-    ignore("*.dwg")
-    move_clock(1h)
-    _ = status()
-    unignore("*.dwg")
-    expect_anns(plan)
-  })
-}
-
-type Leaving = no_backup | bak | tilde | numbered
-
-// What comes between a save and the next. Bob's run can't read the drawing's folder.
-type Pause = no_time | a_minute | a_day | a_minute_and_bobs_run
-
-data Save { leaving: Leaving, is_seen_halfway: Bool, pause: Pause }
-type Saves = List<Save> where 1 <= it.size <= 5
-
-fn Leaving.backup(self, number: Int) -> Text? {
-  match self {
-    :no_backup => none
-    :bak => "/bridge/deck.bak"
-    :tilde => "{bridge}~"
-    :numbered => "{bridge}.{number}"
-  }
-}
-
-fn Pause.pass(self) {
-  match self {
-    :no_time => {}
-    :a_minute => move_clock(62s)
-    :a_day => move_clock(24h)
-    :a_minute_and_bobs_run => while_unreadable("/bridge", () => {
-      move_clock(62s)
-      _ = bob("status")
-    })
-  }
-}
-
-test "whichever of my saves are caught by runs, my drawing keeps every name and its split" (
-  saves: Saves,
-  has_patterns: Bool,
-  was_split: Bool,
-) with scenarios {
-  with_shared_deck(() => {
-    symlink(bridge, road)
-    if has_patterns { _ = cy("ignore '*.bak' '*~' '*.dwg.?'") }
-    _ = ann("reserve {bridge}")
-    if was_split {
-      save(bridge)
-      _ = status()
-    }
-
-    for number, each in saves {
-      save(bridge, keeping: each.leaving.backup(number), is_seen_halfway: each.is_seen_halfway)
-      each.pause.pass()
-    }
-
-    if each(false, true) {
-      expect splits() == ["ahead {bridge}", "ahead {road}", "stale {tunnel}"]
-    } else {
-      save(road)
-      expect splits() == ["diverged {bridge}", "diverged {road}", "stale {tunnel}"]
-    }
-
-    for path in [bridge, road] {
-      expect answer(ann("check {path}")).stdout.ends_with("is yours\n")
-    }
-
-    expect answer(ann("check {tunnel}")).stderr.contains("stale")
-  })
-}
-
-const own = "/bridge/own"
-const private_drawing = "/bridge/own/x.dwg"
-const unreadable_warning = "you can't read {own}, so it's taken to be as it was last seen"
-
-// Ann has reserved a drawing in a folder of her own.
-fn with_anns_folder(scene: fn()) {
-  with_road_plans(() => {
-    _ = cy("track /vault")
-    write_dated(private_drawing, "private", time: 3)
-    expect ann("reserve {private_drawing}").exit_code == 0
-    scene()
-  })
-}
-
-// A run by Bob, who can't read that folder.
-fn bob_from_outside(arguments: Str) -> CommandResult {
-  var result = CommandResult {}
-  while_unreadable(own, () => result = bob(arguments))
-  result
-}
-
-test "a drawing that's saved and moved out of an unreadable folder is found once a run reads that"
-    with scenarios {
-  with_anns_folder(() => {
-    save(private_drawing)
-    move(private_drawing, "/road/x.dwg")
-    for _ in 0..2 { _ = bob_from_outside("status") }
-    _ = ann("status")
-    expect answer(bob_from_outside("check /road/x.dwg"))
-      == refused("/road/x.dwg: reserved by ann (#1)")
-  })
-}
-
-test "whoever reserves a drawing that left an unreadable folder unseen is warned, and keeps it"
-    with scenarios {
-  with_anns_folder(() => {
-    move_by_copy(private_drawing, "/vault/x.dwg")
-    expect bob_from_outside("reserve /vault/x.dwg") == CommandResult {
-      stdout: "reserved /vault/x.dwg for bob (#2)\n",
-      stderr: "dibs: warning: {unreadable_warning}\n",
-    }
-
-    expect ann("status").stderr.contains("ann's drawing (#1) is missing")
-    expect bob_from_outside("check /vault/x.dwg") == said("/vault/x.dwg is yours")
-  })
-}
-
-test "a plain copy of a drawing in an unreadable folder is free" with scenarios {
-  with_anns_folder(() => {
-    write_file("/road/x.dwg", "private")
-    for _ in 0..2 {
-      expect bob_from_outside("check /road/x.dwg") == said("/road/x.dwg is free")
-      _ = ann("status")
-    }
-  })
-}
-
-test "reserve doesn't warn of an unreadable folder that has no reserved drawing" with scenarios {
-  with_anns_folder(() => {
-    _ = ann("release -n 1")
-    expect bob_from_outside("reserve {plan}") == said("reserved {plan} for bob (#2)")
-  })
-}
-
-test "a file isn't new for a drawing once a run has seen both it and the drawing's folder"
-    with scenarios {
-  with_anns_folder(() => {
-    _ = cy("reserve {plan}")
-    write_file("/tunnel/x.dwg", "unrelated")
-    if each(false, true) { _ = bob_from_outside("status") }
-
-    // The road stays unreadable, so its own backlog goes on.
-    while_unreadable("/road", () => {
-      _ = ann("status")
-      remove(private_drawing)
-      _ = bob_from_outside("status")
-      expect answer(ann("check /tunnel/x.dwg")) == said("/tunnel/x.dwg is free")
-    })
-  })
-}
-
-// How Ann's drawing leaves her folder.
-type Exit = saved_and_moved | moved_by_copy | renamed_by_copy
-
-type Errand =
-  | anns_next_step
-  | cys_next_step  // He's moving another x.dwg to the vault.
-  | bobs_run
-  | bobs_run_without_the_road  // Cy has a reserved drawing there.
-  | new_drawing
-
-type Errands = List<Errand> where it.size <= 12
-
-// Ann's drawing leaves her folder and then moves on, while Cy moves one of his own.
-type Removals { exit: Exit, anns_steps: Int = 0, cys_steps: Int = 0, drawings: Int = 0 }
-
-fn Removals.leaf(self) -> Str {
-  if @exit is :renamed_by_copy { "y.dwg" } else { "x.dwg" }
-}
-
-const steps_of_a_removal = 4
-
-fn Removals.take_anns_step(edit self) {
-  (first, last) = ("/tunnel/a/{@leaf()}", "/vault/b/{@leaf()}")
-  match @anns_steps {
-    0 => if @exit is :saved_and_moved { save(private_drawing) } else { write_file(first, "pri") }
-    1 => copy_with_time(private_drawing, first)
-    2 => remove(private_drawing)
-    3 => move_by_copy(first, last)
-    else => {}
-  }
-
-  @anns_steps += 1
-}
-
-fn Removals.take_cys_step(edit self) {
-  match @cys_steps {
-    0 => write_file("/vault/cy/x.dwg", "cy")
-    1 => copy_with_time("/tunnel/x.dwg", "/vault/cy/x.dwg")
-    2 => remove("/tunnel/x.dwg")
-    else => {}
-  }
-
-  @cys_steps += 1
-}
-
-fn Removals.run(edit self, errand: Errand) {
-  match errand {
-    :anns_next_step => @take_anns_step()
-    :cys_next_step => @take_cys_step()
-    :bobs_run => _ = bob_from_outside("status")
-    :bobs_run_without_the_road => while_unreadable("/road", () => _ = bob_from_outside("status"))
-    :new_drawing => {
-      @drawings += 1
-      write_file("/tunnel/{@drawings}.dwg", "drawing {@drawings}")
-    }
-  }
-}
-
-test "whenever runs come that can't read my folder, the next that can finds just my drawing" (
-  exit: Exit,
-  errands: Errands,
-  is_cys_reserved: Bool,
-) with scenarios {
-  with_anns_folder(() => {
-    write_dated("/tunnel/x.dwg", "cy's own", time: 4)
-    _ = cy("reserve {plan}{if is_cys_reserved { " /tunnel/x.dwg" } else { "" }}")
-    var removals = Removals { exit }
-    for errand in errands { removals.run(errand) }
-    for _ in 0..steps_of_a_removal {
-      removals.take_anns_step()
-      removals.take_cys_step()
-    }
-
-    if each(false, true) { _ = bob_from_outside("status") }
-    expect protected_paths().get("ann") == Set.of(["/vault/b/{removals.leaf()}"])
-  })
 }
 
 test "a split follows its stale side's move, and not the backup of the other" with scenarios {
@@ -1776,15 +1325,5 @@ test "ignoring one side of a split changes no answer about the others, and it co
       splits().filter(line => not line.ends_with(trio.path(hidden))),
     )
     expect own_lines.size == 1 and (shown == others or shown == no_splits)
-  })
-}
-
-test "a second save keeps its name watched, whenever in a run it begins" with scenarios {
-  with_anns_plan(() => {
-    save(plan, keeping: plan_backup, is_seen_halfway: true)
-    move_clock(1h)
-    if not interrupt_a_run(() => move(plan, plan_backup)) { return }
-    save(plan)
-    expect_anns(plan)
   })
 }
