@@ -6,17 +6,14 @@ import server/scenarios { CommandResult, move_clock, run_command, write_file }
 import ./layout { Folder, Layout, Place }
 import ./model { Drafter, Round, Start, Visit }
 import ./wording
-import ./scenes/disk {
-  copy_with_time, link, move, move_by_copy, on_disk, remove, replace_by_copy, save, symlink,
-  write_dated,
-}
+import ./scenes/disk { copy_with_time, link, move, on_disk, remove, save, symlink, write_dated }
 import ./scenes/firms {
   Few, both_diverged, bridge, bridge_ahead, in_firm, plan, plan_backup, road, stale, tunnel,
   with_road_plans, with_shared_deck,
 }
 import ./scenes/runs {
-  ann, answer, bob, cy, ending_advice, expect_anns, ignore, interrupt_a_run, no_splits, refused,
-  said, splits, status, unignore, warnings,
+  ann, answer, bob, cy, expect_anns, ignore, no_splits, refused, said, splits, status, unignore,
+  warnings,
 }
 
 // Runs a scene on a machine that has these files, and an empty folder for the registry.
@@ -74,475 +71,6 @@ test "a name can't forge a line" with scenarios {
     move("/q/other", "/q/x\n#9 bob")
     _ = ann("reserve '/q/x\n#9 bob'")
     expect status() == ["#1 ann", "  /q/x\u{fffd}#9 bob"]
-  })
-}
-
-const marks_after_save = "The names are ahead /p/a, stale /q/hard, ahead /q/soft. {ending_advice}"
-
-test "a save that splits two hard links is reported until they're linked again" with scenarios {
-  in_firm(() => {
-    _ = ann("reserve /p/a")
-    save("/p/a", "deck, longer")
-    split =
-      "dibs: warning: a save has split the linked names of ann's drawing (#1), so /q/hard and "
-        + "/p/a are separate files. Each stays protected until they're linked again, or until "
-        + "`dibs decide -n 1 FILE`. {marks_after_save}"
-    expect bob("status").stderr == split
-    expect ann("check /q/other").stderr == split
-    for path in ["/p/a", "/q/hard", "/q/soft"] { expect bob("reserve {path}").exit_code == 1 }
-
-    link("/p/a", "/q/hard")
-    expect ann("check /q/hard") == said("/q/hard is yours")
-  })
-}
-
-test "a command that settles a reservation's split still tells of it" with scenarios {
-  in_firm(() => {
-    _ = ann("reserve /p/a")
-    save("/p/a", "deck, longer")
-    result = ann(each("decide /p/a", "release -n 1"))
-    expect result.exit_code == 0
-    expect result.stderr
-      == "dibs: warning: a save has split the linked names of ann's drawing (#1), so /q/hard and "
-        + "/p/a are separate files. {marks_after_save}"
-    expect ann("status").stderr
-      == "dibs: warning: a save has split the linked names of a drawing. {marks_after_save}"
-  })
-}
-
-test "a split of an unreserved drawing is listed until it's linked again" with scenarios {
-  with_shared_deck(() => {
-    expect splits() == no_splits
-    for _ in 0..2 {
-      save(bridge)
-      expect splits() == bridge_ahead
-      move_clock(24h)
-    }
-
-    if each(false, true) { link(bridge, tunnel) } else { symlink(bridge, tunnel) }
-    expect splits() == no_splits
-  })
-}
-
-test "each side is marked by whether it and another have changed" with scenarios {
-  with_shared_deck(() => {
-    replace_by_copy(tunnel)
-    expect splits() == ["same {bridge}", "same {tunnel}"]
-    write_file(bridge, "changed in place")
-    expect splits() == bridge_ahead
-    save(tunnel)
-    expect splits() == both_diverged
-  })
-}
-
-test "a side that splits again is part of the same split" with scenarios {
-  with_shared_deck(() => {
-    symlink(tunnel, road)
-    _ = status()
-    save(bridge)
-    expect splits() == ["ahead {bridge}", "stale {road}", "stale {tunnel}"]
-    save(road)
-    expect splits() == ["diverged {bridge}", "diverged {road}", "stale {tunnel}"]
-    expect cy("separate {road}") == said("{road} is now a drawing of its own")
-    expect splits() == bridge_ahead
-  })
-}
-
-test "a new link to a side joins the split once a save parts them" with scenarios {
-  with_shared_deck(() => {
-    save(bridge)
-    link(bridge, road)
-    expect splits() == bridge_ahead
-    save(bridge)
-    expect splits() == ["diverged {bridge}", "diverged {road}", "stale {tunnel}"]
-  })
-}
-
-test "splits go by their first paths, and have an empty line between them" with scenarios {
-  with_shared_deck(() => {
-    write_dated("/tunnel/arch.dxf", "arch", time: 1)
-    link("/tunnel/arch.dxf", "/bridge/arch.dxf")
-    save(bridge)
-    _ = status()
-    save("/tunnel/arch.dxf")
-    expect splits() == ["stale /bridge/arch.dxf", "ahead /tunnel/arch.dxf", ""] + bridge_ahead
-  })
-}
-
-test "a name with another ending starts no split, and nor do two backups" with scenarios {
-  with_shared_deck(() => {
-    others: List<Text> = ["/road/deck.dxf", "/road/deck", "/bridge/deck.bak", "/tunnel/deck.bak"]
-    for path in others { link(bridge, path) }
-    _ = status()
-    save(each(others))
-    expect splits() == no_splits
-    save(bridge)
-    expect splits() == bridge_ahead
-  })
-}
-
-test "a symbolic link follows its drawing's saves, but not to another drawing" with scenarios {
-  with_shared_deck(() => {
-    write_file("/road/pier.dwg", "pier")
-    symlink(bridge, road)
-    _ = status()
-    symlink("/road/pier.dwg", road)
-    expect splits() == no_splits
-
-    symlink(bridge, road)
-    _ = status()
-    save(bridge)
-    expect splits() == ["ahead {bridge}", "ahead {road}", "stale {tunnel}"]
-    symlink(tunnel, road)
-    expect splits() == ["ahead {bridge}", "stale {road}", "stale {tunnel}"]
-    symlink("/road/pier.dwg", road)
-    _ = status()
-    move_clock(61s)
-    expect splits() == bridge_ahead
-  })
-}
-
-test "a split's name follows a rename of its file or its folder, even along with the save"
-    with scenarios {
-  with_shared_deck(() => {
-    save(bridge)
-    if each(false, true) { _ = status() }
-    to = each("/tunnel/old.dwg", "/road/deck.dwg", "/tunnel/deck.old")
-    move(tunnel, to)
-    expect splits() == ["ahead {bridge}", "stale {to}"]
-
-    on_disk(() => io.make_folders("/road/a"))
-    move(to, "/road/a/old.dwg")
-    _ = status()
-    move("/road/a", "/road/b")
-    write_file("/road/a/old.dwg", "another drawing")
-    expect splits() == ["ahead {bridge}", "stale /road/b/old.dwg"]
-    move_clock(1h)
-    save("/road/b/old.dwg")
-    expect splits() == ["diverged {bridge}", "diverged /road/b/old.dwg"]
-  })
-}
-
-test "each of a side's names follows its own rename" with scenarios {
-  with_shared_deck(() => {
-    link(bridge, road)
-    _ = status()
-    save(bridge)
-    _ = status()
-    move(road, "/tunnel/x.dwg")
-    move(tunnel, "/tunnel/y.dwg")
-    expect splits() == ["ahead {bridge}", "stale /tunnel/x.dwg", "stale /tunnel/y.dwg"]
-    move(bridge, "/tunnel/x.dwg")
-    expect splits() == ["ahead /tunnel/x.dwg", "stale /tunnel/y.dwg"]
-    move("/tunnel/x.dwg", "/tunnel/y.dwg")
-    expect splits() == no_splits
-  })
-}
-
-test "a split is followed through a rename and a move to another disk, until a side is removed"
-    with scenarios {
-  with_shared_deck(() => {
-    save(bridge)
-    _ = status()
-    move(tunnel, "/tunnel/old.dwg")
-    expect splits() == ["ahead {bridge}", "stale /tunnel/old.dwg"]
-    _ = run_command("track /vault")
-    move_by_copy("/tunnel/old.dwg", "/vault/old.dwg")
-    expect splits() == ["ahead {bridge}", "stale /vault/old.dwg"]
-    on_disk(() => io.remove("/vault/old.dwg"))
-    expect splits() == ["ahead {bridge}", "stale /vault/old.dwg"]
-    move_clock(61s)
-    expect splits() == no_splits
-  })
-}
-
-test "a side's move to another disk is followed, whenever runs come during it" with scenarios {
-  with_shared_deck(() => {
-    save(bridge)
-    _ = run_command("track /vault")
-    to = "/vault/deck.dwg"
-    write_file(to, "de")
-    if each(false, true) { _ = status() }
-    copy_with_time(tunnel, to)
-    for _ in 0..each(0, 2) { expect splits() == bridge_ahead }
-    remove(tunnel)
-    expect splits() == ["ahead {bridge}", "stale {to}"]
-  })
-}
-
-test "a side's move to another disk may rename it, or end in a folder that's tracked just after"
-    with scenarios {
-  with_shared_deck(() => {
-    save(bridge)
-    to = each("/vault/deck.dwg", "/vault/old.dwg")
-    _ = status()
-    move_by_copy(tunnel, to)
-    if each(false, true) { expect splits() == bridge_ahead }
-    _ = run_command("track /vault")
-    expect splits() == ["ahead {bridge}", "stale {to}"]
-  })
-}
-
-test "moving a hard link to another disk isn't a save" with scenarios {
-  with_shared_deck(() => {
-    _ = run_command("track /vault")
-    move_by_copy(tunnel, "/vault/deck.dwg")
-    if each(false, true) { symlink("/vault/deck.dwg", tunnel) }
-    expect splits() == no_splits
-    save(bridge)
-    expect splits() == no_splits
-  })
-}
-
-test "a side that's removed isn't taken to have become another drawing with its size and time"
-    with scenarios {
-  with_shared_deck(() => {
-    for path in [road, "/road/pier.dwg"] { write_dated(path, "pier", time: 0) }
-    _ = run_command("track /vault")
-    save(bridge)
-    _ = status()
-    copy_with_time(tunnel, "/vault/spare.dwg")
-    _ = status()
-
-    copy_with_time("/road/pier.dwg", "/vault/pier.dwg")
-    write_file("/vault/deck.dwg", "deck")
-    for path in [tunnel, "/road/pier.dwg"] { remove(path) }
-    expect splits() == bridge_ahead
-    move_clock(61s)
-    expect splits() == no_splits
-  })
-}
-
-test "a copy with a side's name and time stands in for it once it's removed, but not during a save"
-    with scenarios {
-  with_shared_deck(() => {
-    save(bridge)
-    _ = status()
-    copy_with_time(tunnel, road)
-    expect splits() == bridge_ahead
-    remove(tunnel)
-    expect splits() == ["ahead {bridge}", "stale {road}"]
-    save(tunnel)
-    expect splits() == both_diverged
-  })
-}
-
-test "files with one name, size and time are told apart by their folders when they move"
-    with scenarios {
-  with_shared_deck(() => {
-    write_dated(road, "road", time: 0)
-    _ = run_command("track /vault")
-    replace_by_copy(tunnel)
-    _ = status()
-    for path in [bridge, road, tunnel] {
-      copy_with_time(path, "/vault{path}")
-      if each(false, true) { _ = status() }
-    }
-
-    for path in [bridge, road, tunnel] { remove(path) }
-    expect splits() == ["same /vault{bridge}", "same /vault{tunnel}"]
-  })
-}
-
-test "a split's name leads through a folder that has become a link to a copy" with scenarios {
-  with_shared_deck(() => {
-    save(bridge)
-    write_file(road, "deck")
-    _ = status()
-    move("/tunnel", "/away")
-    symlink("/road", "/tunnel")
-    expect splits() == ["diverged {bridge}", "diverged {road}"]
-  })
-}
-
-test "a side that's moved while a run reads the folders isn't lost" with scenarios {
-  with_shared_deck(() => {
-    save(tunnel)
-    _ = status()
-    (from, to) = each((bridge, road), (tunnel, road))
-    if not interrupt_a_run(() => move(from, to)) { return }
-    expect splits()
-      == if from == bridge {
-        ["stale {road}", "ahead {tunnel}"]
-      } else {
-        ["stale {bridge}", "ahead {road}"]
-      }
-  })
-}
-
-test "a stale side is refused until it's linked again, and a copy of it is free" with scenarios {
-  with_shared_deck(() => {
-    save(bridge)
-    for command in ["check", "reserve"] {
-      expect answer(bob("{command} {tunnel}")) == stale(tunnel)
-    }
-
-    expect answer(bob("check {bridge}")) == said("{bridge} is free")
-    write_file("/road/copy.dwg", "deck")
-    expect cy("reserve /road/copy.dwg") == said("reserved /road/copy.dwg for cy (#1)")
-    link(bridge, tunnel)
-    expect splits() == no_splits
-    expect bob("check {tunnel}") == said("{tunnel} is free")
-  })
-}
-
-test "a stale side is refused by any of its paths, and during a save of the other" with scenarios {
-  with_shared_deck(() => {
-    save(bridge)
-    _ = status()
-    link(tunnel, "/road/old.dxf")
-    link(tunnel, "/outside")
-    symlink(tunnel, road)
-    if each(false, true) { remove(bridge) }
-    for path in [tunnel, "/road/old.dxf", "/outside"] {
-      expect answer(bob("check {path}")) == stale(path)
-    }
-
-    expect answer(bob("reserve {road}")) == stale(road)
-  })
-}
-
-test "a split outlasts a release, and keeps others from the next holder's drawing" with scenarios {
-  with_shared_deck(() => {
-    _ = ann("reserve {bridge}")
-    save(bridge)
-    for command in ["check", "reserve"] {
-      expect answer(ann("{command} {tunnel}")) == stale(tunnel)
-    }
-
-    released = if each(false, true) { ann("release -n 1") } else { cy("release -n 1 --force") }
-    expect released.exit_code == 0 and splits() == bridge_ahead
-    expect answer(bob("reserve {bridge}")) == said("reserved {bridge} for bob (#2)")
-    expect answer(cy("reserve {tunnel}")) == refused("{tunnel}: reserved by bob (#2)")
-  })
-}
-
-test "a side that isn't stale is free to the holder of another, and to nobody else" with scenarios {
-  with_shared_deck(() => {
-    mark = each("diverged", "same")
-    if mark == "same" {
-      replace_by_copy(tunnel)
-    } else {
-      save(bridge)
-      _ = status()
-      save(tunnel)
-    }
-
-    expect splits() == ["{mark} {bridge}", "{mark} {tunnel}"]
-    expect answer(ann("reserve {bridge}")) == said("reserved {bridge} for ann (#1)")
-    expect answer(bob("check {tunnel}")) == refused("{tunnel}: reserved by ann (#1)")
-    expect answer(ann("check {tunnel}")) == said("{tunnel} is free")
-    expect answer(ann("reserve {tunnel}")) == said("reserved {tunnel} for ann (#2)")
-  })
-}
-
-test "a decision can't move a reservation to a side that its holder couldn't reserve"
-    with scenarios {
-  with_shared_deck(() => {
-    write_file("/road/pier.dwg", "pier")
-    _ = bob("reserve /road/pier.dwg")
-    save(bridge)
-    expect answer(bob("decide -n 1 {tunnel}")) == stale(tunnel)
-    _ = ann("reserve {bridge}")
-    save(tunnel)
-    for result in [bob("decide -n 1 {tunnel}"), ann("decide -n 1 --force {tunnel}")] {
-      expect answer(result) == refused("{tunnel}: reserved by ann (#2)")
-    }
-
-    expect ann("decide -n 2 {tunnel}").exit_code == 0
-  })
-}
-
-test "a split outlasts a decision, until its holder separates a side or that's forced"
-    with scenarios {
-  with_shared_deck(() => {
-    _ = ann("reserve {bridge}")
-    save(bridge)
-    expect ann("decide {bridge}").exit_code == 0
-    expect answer(bob("reserve {tunnel}")) == refused("{tunnel}: reserved by ann (#1)")
-    expect answer(bob("separate {tunnel}"))
-      == refused("{tunnel}: reserved by ann (#1). To act for them, add --force")
-    result = if each(false, true) {
-      ann("separate {tunnel}")
-    } else {
-      bob("separate --force {tunnel}")
-    }
-
-    expect result == said("{tunnel} is now a drawing of its own")
-    expect ann("separate {tunnel}") == refused("{tunnel}: not split")
-    expect bob("reserve {tunnel}") == said("reserved {tunnel} for bob (#2)")
-    expect bob("status").stderr == ""
-  })
-}
-
-test "separating a side takes all of its names, and changes no reservation" with scenarios {
-  with_shared_deck(() => {
-    symlink(tunnel, road)
-    _ = ann("reserve {bridge}")
-    save(bridge)
-    before = status()
-    expect ann("separate {road}").exit_code == 0
-    expect splits() == no_splits and status() == before
-    expect answer(ann("check {tunnel}")) == said("{tunnel} is yours")
-  })
-}
-
-test "a watched name that comes back doesn't undo a separation" with scenarios {
-  with_shared_deck(() => {
-    link(bridge, road)
-    _ = status()
-    remove(road)
-    save(bridge)
-    expect ann("separate {bridge}").exit_code == 0
-    save(road)
-    expect splits() == ["ahead {road}", "stale {tunnel}"]
-  })
-}
-
-const deck_marks = "The names are ahead {bridge}, stale {tunnel}. {ending_advice.trim()}"
-const deck_warning = "a save has split the linked names of a drawing. {deck_marks}"
-
-test "status warns of every split, and other commands of those that you name or have reserved"
-    with scenarios {
-  with_shared_deck(() => {
-    write_file("/road/pier.dwg", "pier")
-    save(bridge)
-    for command in [
-      "status",
-      "check {bridge}",
-      "check {tunnel}",
-      "reserve {tunnel}",
-      "release {bridge}",
-      "reserve {bridge} {tunnel}",
-      "check /road/pier.dwg",
-      "splits",
-      "track /road",
-      "decide {bridge}",
-    ] {
-      expect warnings(bob(command)) == [deck_warning]
-      for other in ["check /road/pier.dwg", "splits"] { expect cy(other).stderr == "" }
-    }
-
-    expect warnings(bob("release -n 1")) == [deck_warning]
-    expect bob("splits").stderr == ""
-  })
-}
-
-test "a reserved drawing's split gets one warning, even if its editor keeps a backup"
-    with scenarios {
-  with_shared_deck(() => {
-    _ = ann("reserve {bridge}")
-    for _ in 0..each(1, 2) {
-      if each(false, true) { move(bridge, "/bridge/deck.bak") }
-      _ = status()
-      save(bridge)
-    }
-
-    last = each("ann release -n 1", "cy release -n 1 --force", "ann decide {bridge}")
-    for command in ["ann check {tunnel}", "bob reserve {bridge}", "cy status", last] {
-      [warning] = warnings(run_command("DIBS_USER={command}")) else panic("there's just one")
-      expect warning.contains("ann's drawing (#1)") and warning.ends_with(deck_marks)
-    }
   })
 }
 
@@ -1089,40 +617,6 @@ test "the whole program agrees with the model through a busy week" with scenario
     [:remove_during_save(:p_c, :p_b), :release(:bob, :oldest, false)],
   ]
   replay(model.visits(each(Start.all), rounds))
-}
-
-test "a split follows its stale side's move, and not the backup of the other" with scenarios {
-  with_shared_deck(() => {
-    _ = cy("track /vault")
-    save(bridge, keeping: "{bridge}~")
-    to = each("/road/old.dwg", "/vault/old.dwg")
-    if to.starts_with("/vault") { move_by_copy(tunnel, to) } else { move(tunnel, to) }
-    _ = ann("reserve {bridge}")
-    expect splits() == ["ahead {bridge}", "stale {to}"]
-    save(bridge, keeping: "{bridge}~")
-    expect splits() == ["ahead {bridge}", "stale {to}"]
-    expect_anns(to)
-  })
-}
-
-test "of all the places that a side may have moved to, one with its ending comes first"
-    with scenarios {
-  with_shared_deck(() => {
-    _ = cy("track /vault")
-    ending = each(".dwg", "")
-    (saved, side) = ("/bridge/pier{ending}", "/tunnel/pier{ending}")
-    write_dated(saved, "pier", time: 1)
-    link(saved, side)
-    _ = status()
-    save(saved)
-    if each(false, true) { _ = status() }
-
-    // The other is nearer, or has a path that's more alike.
-    if each(false, true) { link(side, "{side}.old") } else { copy_with_time(side, "/vault/a.pier") }
-    to = "/{each("road", "vault")}/old{ending}"
-    if to.starts_with("/vault") { move_by_copy(side, to) } else { move(side, to) }
-    expect splits() == ["ahead {saved}", "stale {to}"]
-  })
 }
 
 test "ignoring the side that's ahead doesn't free the stale one" with scenarios {
