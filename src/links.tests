@@ -295,7 +295,7 @@ const hard_histories: List<List<Step>> = [
   ],
 ]
 
-test "that holds when names are lost, moved and saved within one minute" {
+test "the splits are the model's when names are lost, moved and saved within one minute" {
   var office = Office {}
   office.live(each(hard_histories))
 }

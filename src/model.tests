@@ -542,7 +542,10 @@ test "a reserved drawing is never anyone else's, and a file that's apart from th
   for step in steps { firm.live([step]) }
 }
 
-test "the same holds with several changes between runs" (start: Start, rounds: Rounds) {
+test "the registry agrees with the model, with several changes between runs" (
+  start: Start,
+  rounds: Rounds,
+) {
   var firm = Firm(start)
   for round in rounds { firm.live(round) }
 }
@@ -573,7 +576,7 @@ fn plain_steps() -> List<Step> {
 }
 
 // Generated steps often name an empty place and do nothing, so these leave nothing to chance.
-test "the same holds for every change and then a save or a removal, with a run between or without" {
+test "the model agrees on every change and then a save or a removal, with a run between or without" {
   start = Firm(each(Start.all))
   for first in plain_steps() {
     for place in Place.all {
@@ -587,7 +590,7 @@ test "the same holds for every change and then a save or a removal, with a run b
   }
 }
 
-test "the same holds for every change just before or after a drawing gets a backup's name" {
+test "the model agrees on every change just before or after a drawing gets a backup's name" {
   start = Firm(each(Start.all))
   for step in plain_steps() {
     for place in Place.all {
