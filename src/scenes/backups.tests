@@ -2,7 +2,7 @@
 import server/scenarios { CommandResult, write_file }
 import ./disk { copy_with_time, link, move, move_by_copy, save, write_dated }
 import ./firms { in_firm, plan, plan_backup, with_anns_plan }
-import ./runs { ann, bob, expect_anns, ignore, refused, said, status }
+import ./runs { ann, answer, bob, expect_anns, ignore, refused, said, status }
 
 test "a save that keeps a backup leaves both files protected, until the holder decides"
     with scenarios {
@@ -66,6 +66,22 @@ test "a rename that keeps the ending, or a save with a backup, leaves a neighbor
     if each(false, true) { move(plan, "/road/plan2.dwg") } else { save(plan, keeping: plan_backup) }
     save("/road/m.rvt")
     expect bob("check /road/m.rvt") == said("/road/m.rvt is free")
+  })
+}
+
+test "a rename to another ending draws in a neighbor's save and a new copy with its time"
+    with scenarios {
+  with_anns_plan(() => {
+    copy_with_time(plan, "/tunnel/spare.dwg")
+    move(plan, "/road/plan.dxf")
+    save("/road/m.rvt")
+    drawn_in: List<Text> = ["/road/m.rvt", "/tunnel/spare.dwg"]
+    for path in drawn_in {
+      expect answer(bob("check {path}")) == refused("{path}: reserved by ann (#1)")
+    }
+
+    expect ann("decide /road/plan.dxf").exit_code == 0
+    for path in drawn_in { expect bob("check {path}") == said("{path} is free") }
   })
 }
 

@@ -83,8 +83,8 @@ test "a split outlasts a pattern that's added during a save, or just after it" w
   })
 }
 
-test "an ignored backup in a split doesn't keep its other names from starting afresh"
-    with scenarios {
+// Each of the model's two links was saved before its backups were ignored.
+fn with_an_ignored_backup_as_a_side(scene: fn()) {
   with_road_plans(() => {
     link("/road/m.rvt", "/bridge/m.rvt")
     _ = status()
@@ -94,6 +94,13 @@ test "an ignored backup in a split doesn't keep its other names from starting af
     }
 
     ignore("*.????.rvt")
+    scene()
+  })
+}
+
+test "an ignored backup in a split doesn't keep its other names from starting afresh"
+    with scenarios {
+  with_an_ignored_backup_as_a_side(() => {
     for version in 2..=3 {
       link("/road/m.rvt", "/bridge/m.rvt")
       expect splits() == no_splits
@@ -103,6 +110,37 @@ test "an ignored backup in a split doesn't keep its other names from starting af
       expect answer(bob("check /bridge/m.rvt"))
         == refused("/bridge/m.rvt: stale, since /road/m.rvt has changed")
     }
+  })
+}
+
+test "a split that began afresh beside an ignored backup is listed with the old one after unignore"
+    with scenarios {
+  with_an_ignored_backup_as_a_side(() => {
+    link("/road/m.rvt", "/bridge/m.rvt")
+    _ = status()
+    save("/road/m.rvt", keeping: "/road/m.0002.rvt")
+    _ = status()
+    unignore("*.????.rvt")
+    expect splits() == [
+      "diverged /bridge/m.rvt",
+      "stale /road/m.0001.rvt",
+      "diverged /road/m.rvt",
+      "",
+      "stale /bridge/m.rvt",
+      "ahead /road/m.rvt",
+    ]
+  })
+}
+
+test "a side can be separated by an ignored name" with scenarios {
+  with_shared_deck(() => {
+    save(bridge)
+    _ = status()
+    ignore("deck.*")
+    expect bob("separate {tunnel}").exit_code == 0
+    unignore("deck.*")
+    expect splits() == no_splits
+    expect bob("check {tunnel}") == said("{tunnel} is free")
   })
 }
 
@@ -153,6 +191,20 @@ test "a stale side that's renamed and ignored at once rejoins its split" with sc
     _ = ann("reserve {bridge}")
     expect_anns("/tunnel/old.dwg")
     expect splits() == ["ahead {bridge}", "stale /tunnel/old.dwg"]
+  })
+}
+
+test "a side that's renamed to a name which was already ignored drops out" with scenarios {
+  with_shared_deck(() => {
+    ignore("old*")
+    save(bridge)
+    _ = status()
+    move(tunnel, "/tunnel/old.dwg")
+    expect splits() == bridge_ahead
+    move_clock(62s)
+    expect splits() == no_splits
+    unignore("old*")
+    expect bob("check /tunnel/old.dwg") == said("/tunnel/old.dwg is free")
   })
 }
 

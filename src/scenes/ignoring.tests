@@ -75,6 +75,17 @@ test "a file with an ignored name is reserved by its other names as usual" with 
   })
 }
 
+test "a reservation can be released by an ignored name, but only by its holder" with scenarios {
+  with_road_plans(() => {
+    link(plan, plan_backup)
+    ignore("*.bak")
+    _ = ann("reserve {plan}")
+    expect bob("release {plan_backup}")
+      == refused("{plan_backup}: reserved by ann (#1). To act for them, add --force")
+    expect ann("release {plan_backup}") == said("released ann's reservation #1")
+  })
+}
+
 test "a symbolic link to an ignored name is never called free" with scenarios {
   with_road_plans(() => {
     ignore("*.bak")
@@ -199,6 +210,19 @@ test "a reservation whose own drawing is ignored waits for it to count again" wi
     _ = status()
     unignore("plan.*")
     expect ann("check {plan}") == said("{plan} is yours")
+  })
+}
+
+test "a folder whose reserved drawing is ignored can be untracked, and the reservation lasts"
+    with scenarios {
+  with_road_plans(() => {
+    _ = ann("reserve {plan}")
+    expect bob("untrack /road") == refused("/road: it has a drawing that's reserved by ann (#1)")
+    for command in ["ignore 'plan.*'", "untrack /road", "track /road", "unignore 'plan.*'"] {
+      expect bob(command).exit_code == 0
+    }
+
+    expect_anns(plan)
   })
 }
 

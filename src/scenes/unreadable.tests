@@ -2,7 +2,7 @@
 import file_details
 import server/scenarios { CommandResult, move_clock, write_file }
 import ./disk {
-  copy_with_time, move, move_by_copy, on_disk, remove, save, while_unreadable, write_dated,
+  copy_with_time, link, move, move_by_copy, on_disk, remove, save, while_unreadable, write_dated,
 }
 import ./firms { in_firm, plan, with_road_plans }
 import ./runs { ann, answer, bob, cy, expect_anns, protected_paths, refused, said, status }
@@ -130,6 +130,24 @@ test "a file isn't new for a drawing once a run has seen both it and the drawing
       _ = bob_from_outside("status")
       expect answer(ann("check /tunnel/x.dwg")) == said("/tunnel/x.dwg is free")
     })
+  })
+}
+
+test "a split outlasts a rename of a folder that the next two runs can't read" with scenarios {
+  with_road_plans(() => {
+    write_dated(private_drawing, "private", time: 3)
+    link(private_drawing, "/tunnel/x.dwg")
+    _ = ann("status")
+    save(private_drawing)
+    _ = ann("reserve {private_drawing}")
+    move(own, "/bridge/own2")
+    while_unreadable("/bridge/own2", () => {
+      _ = bob("status")
+      move_clock(62s)
+      expect_anns("/tunnel/x.dwg")
+    })
+
+    expect ann("splits").stdout == "ahead /bridge/own2/x.dwg\nstale /tunnel/x.dwg\n"
   })
 }
 

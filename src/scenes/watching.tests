@@ -206,6 +206,22 @@ test "a file that takes a side's old name after its watch is another drawing" wi
   })
 }
 
+test "in a busy folder, a file that takes a renamed side's old name takes its place in the split"
+    with scenarios {
+  with_shared_deck(() => {
+    save(bridge)
+    _ = status()
+    move(tunnel, "/tunnel/old.dwg")
+    _ = status()
+    move_clock(62s)
+    write_file("/tunnel/notes.txt", "notes")
+    _ = status()
+    write_file(tunnel, "unrelated")
+    expect splits() == both_diverged
+    expect bob("check /tunnel/old.dwg") == said("/tunnel/old.dwg is free")
+  })
+}
+
 type Leaving = no_backup | bak | tilde | numbered
 
 // What comes between a save and the next. Bob's run can't read the drawing's folder.
