@@ -1,3 +1,4 @@
+import ./reservation { Change }
 import ./samples { file, identity }
 
 const now = Moment.epoch()
@@ -127,4 +128,67 @@ test "the names that an earlier version shelved are back in their split, even if
   registry.unignore("a")
   registry.follow_splits(Catalog([ahead, stale]), Watch { now })
   expect registry.splits.map(split => split.marks()) == [[("/p/a", :ahead), ("/q/b", :stale)]]
+}
+
+// No field has its default, so each one is saved.
+fn full_registry() -> Registry {
+  drawing = File { ..file(1, "/p/a /q/b@", 1, time: 1), changed: 2, links: 3 }
+  vacancy = Vacancy { name: drawing.names[1], since: now, was_link: true }
+  changes: List<Change> = [
+    :moved("/p/b"),
+    :replaced,
+    :appeared,
+    :returned,
+    :moved_to("/p/a", from: "/p/b"),
+  ]
+  member = Member {
+    name: drawing.names[0],
+    file: drawing,
+    is_saved: true,
+    is_gone: true,
+    vacancies: [vacancy],
+    twin: drawing.names[1],
+    is_ignored: true,
+  }
+
+  split = Split { members: [member], whole_time: drawing.modified }
+  Registry {
+    folders: ["/p"],
+    reservations: [
+      Reservation {
+        number: 1,
+        holder: "ann",
+        since: now,
+        traces: changes.map(change => Trace {
+          file: drawing,
+          change,
+          is_missing: true,
+          is_guess: true,
+          is_set_aside: true,
+        }),
+        vacancies: [vacancy],
+        is_split: true,
+        former: [identity(2)],
+        set_aside: [identity(3)],
+      },
+    ],
+    listing: [drawing],
+    next_number: 2,
+    splits: [split],
+    pending_splits: [Pending { linked: split, awaited: Set.of(["/q/b"]) }],
+    patterns: Patterns { all: Set.of(["*.bak"]) },
+    shelved_splits: [Shelved { ignored: [member], rest: split }],
+    backlog: Backlog {
+      round: 3,
+      closed: Map.of_pairs([("/p/a", 2)]),
+      arrivals: Map.of_pairs([(identity(4), 3)]),
+    },
+  }
+}
+
+// An earlier version saved this, so it mustn't be made again when a field is renamed or added.
+const saved_full_registry: [u8] = embed "golden/full_registry"
+
+test "every field is read as an earlier version saved it" {
+  expect bytes.try_decode<Registry>(saved_full_registry) == full_registry()
 }
