@@ -1,24 +1,27 @@
 // Keeps files new for a reserved drawing whose folder the runs can't read. They take it to be where
 // it was, so they can't tell whether it has become one of the files that arrive meanwhile.
+import bytes { Bytes }
 import ./catalog { Catalog }
 import ./files { File, Identity }
 import ./moves { Departures }
 import ./reservation { Reservation }
 
-// A new round begins with each run that loses sight of another name.
+// A new round begins with each run that finds another reserved path unreadable.
 pub data Backlog {
   round: Int = 0,
-  closed: Map<Text, Int> = Map(),        // the reserved paths that are out of sight, and since when
+  unreadable: Map<Text, Int> = Map(),    // the reserved paths that can't be read, and since when
   arrivals: Map<Identity, Int> = Map(),  // the files of the listing that have arrived meanwhile
 }
 
+pub Backlog is Bytes { unreadable as "closed" }
+
 // If this run can see a name of the drawing that the last couldn't, returns the round in which it
-// went out of sight. `closed` has the reserved paths that this run can't see.
-pub fn Backlog.reopened(self, reservation: Reservation, closed: Set<Text>) -> Int? {
-  if @closed.is_empty() { return none }
+// became unreadable. `unreadable` has the reserved paths that this run can't see.
+pub fn Backlog.reopened(self, reservation: Reservation, unreadable: Set<Text>) -> Int? {
+  if @unreadable.is_empty() { return none }
   reservation.paths()
-    .filter(path => not closed.has(path))
-    .filter_map(path => @closed.get(path))
+    .filter(path => not unreadable.has(path))
+    .filter_map(path => @unreadable.get(path))
     .min()
 }
 
@@ -61,9 +64,14 @@ pub fn Backlog.reservations_before(
 }
 
 // What to keep for the next run. `listing` is what the last one found.
-pub fn Backlog.after_run(self, closed: Set<Text>, catalog: Catalog, listing: [File]) -> Backlog {
-  round = if closed.all(path => @closed.has(path)) { @round } else { @round + 1 }
-  since = Map.of(closed.keys(), path => (path, @closed.get(path) else round))
+pub fn Backlog.after_run(
+  self,
+  unreadable: Set<Text>,
+  catalog: Catalog,
+  listing: [File],
+) -> Backlog {
+  round = if unreadable.all(path => @unreadable.has(path)) { @round } else { @round + 1 }
+  since = Map.of(unreadable.keys(), path => (path, @unreadable.get(path) else round))
   oldest = since.values().min() else return Backlog {}
 
   var arrivals = Map<Identity, Int>()
@@ -74,7 +82,7 @@ pub fn Backlog.after_run(self, closed: Set<Text>, catalog: Catalog, listing: [Fi
   for at in catalog.newcomers(listing) { arrivals[catalog.files[at].identity] = round }
   @backdate_moves(edit arrivals, catalog, listing)
   arrivals.retain((_, arrived) => arrived >= oldest)
-  Backlog { round, closed: since, arrivals }
+  Backlog { round, unreadable: since, arrivals }
 }
 
 // A file that has moved to another disk is as old as the one that it came of, which a later run

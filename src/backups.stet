@@ -37,7 +37,7 @@ pub spec fn changes_only_ignored_names(
     }
 }
 
-// Whichever files `drop_ignored` goes on to free, they still close their splits.
+// Whichever files `drop_ignored` goes on to free, they still keep others from their splits.
 pub spec fn sets_ignored_files_aside(
   before: Reservation,
   after: Reservation,

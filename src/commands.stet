@@ -99,7 +99,7 @@ fn take_turn(edit registry: Registry, own_folder: Str, person: Person, command: 
   (catalog, survey) = look_carefully(registry, own_folder, now)
   warn_of_folders(survey, registry, command, edit report)
   reserved = registry.reservations.flat_map(each => each.paths())
-  closed = Set.of(reserved.filter(path => survey.is_out_of_sight(path)))
+  unreadable = Set.of(reserved.filter(path => survey.is_unreadable(path)))
 
   var turn = Turn {
     person,
@@ -115,7 +115,7 @@ fn take_turn(edit registry: Registry, own_folder: Str, person: Person, command: 
   registry.watch_redirects(redirected, now)
   registry.watch_unignored_sides(now)
   registry.pass_over_ignored(turn.backups)
-  registry.reconcile(turn.catalog, watch, closed)
+  registry.reconcile(turn.catalog, watch, unreadable)
   registry.drop_ignored()
   registry.follow_splits(turn.catalog, watch, redirected)
   turn.perform_and_warn(edit registry, command)
@@ -522,22 +522,22 @@ fn Turn.separate(edit self, edit registry: Registry, target: Target, options: Se
 
 fn warn_of_folders(survey: Survey, registry: Registry, command: Command, edit report: Report) {
   for folder in survey.missing_folders { report.warn("the tracked folder {folder} is missing") }
-  closed = match command {
-    :status | :track(_) => survey.closed_folders
+  unreadable = match command {
+    :status | :track(_) => survey.unreadable_folders
     // The file that's asked for could be a drawing that has left one of these.
     :reserve(_) => {
       traces =
         registry.reservations.flat_map(each => each.traces.filter(trace => not trace.is_missing))
       Set.of(
         traces.flat_map(
-          trace => trace.file.names.filter_map(name => survey.closed_above(name.path))
+          trace => trace.file.names.filter_map(name => survey.unreadable_above(name.path))
         )
       )
     }
     else => return
   }
 
-  for folder in closed {
+  for folder in unreadable {
     report.warn("you can't read {folder}, so it's taken to be as it was last seen")
   }
 }

@@ -71,7 +71,8 @@ fn Site.rename_of_ignored(self, member: Member) -> Place? {
 }
 
 fn Site.destination(self, member: Member) -> Place? {
-  // A name that had already gone may have been out of sight, unless its side or a copy was there.
+  // A name that had already gone may be back from outside the folders, unless its side or a copy
+  // was there.
   if member.is_gone and @arrivals.have_a_source(member.file) { return none }
 
   // A name with another ending may only be a backup's. Otherwise a rename comes before a move.

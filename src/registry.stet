@@ -204,22 +204,27 @@ pub fn Registry.ignored_members(self) -> List<Name> {
   names.filter(name => @patterns.ignores(name.path))
 }
 
-// Brings every reservation up to date with the files that are in the folders now. `closed` has the
-// reserved paths that this run can't see.
-pub fn Registry.reconcile(edit self, catalog: Catalog, watch: Watch, closed: Set<Text> = Set()) {
+// Brings every reservation up to date with the files that are in the folders now. `unreadable` has
+// the reserved paths that this run can't see.
+pub fn Registry.reconcile(
+  edit self,
+  catalog: Catalog,
+  watch: Watch,
+  unreadable: Set<Text> = Set(),
+) {
   claim @folders == old @folders
   claim @reservations.size == (old @reservations).size
   claim every at, before in old @reservations {
     follows_its_own(before, @reservations[at], catalog.files, watch)
   }
 
-  // A file is new if the last run didn't see it, or if it came while the drawing was out of sight.
+  // A file is new if the last run didn't see it, or if it came while the drawing was unreadable.
   claim every at, before in old @reservations {
-    round = (old self).lost_in_round(before, catalog, closed)
+    round = (old self).lost_in_round(before, catalog, unreadable)
     (old self).weighs_files_since(round, before, @reservations[at], catalog.files)
   }
 
-  rounds = @reservations.map(each => @lost_in_round(each, catalog, closed))
+  rounds = @reservations.map(each => @lost_in_round(each, catalog, unreadable))
   scene = Scene(catalog, @listing, @reservations, watch)
   var followed = @reservations.map(each => follow(each, scene))
   reopened = Set.of(rounds.filter_map(round => round)).keys()
@@ -243,7 +248,7 @@ pub fn Registry.reconcile(edit self, catalog: Catalog, watch: Watch, closed: Set
   }
 
   @reservations = followed
-  @backlog = @backlog.after_run(closed, catalog, @listing)
+  @backlog = @backlog.after_run(unreadable, catalog, @listing)
 }
 
 spec fn Registry.weighs_files_since(
@@ -270,9 +275,9 @@ fn Registry.lost_in_round(
   self,
   reservation: Reservation,
   catalog: Catalog,
-  closed: Set<Text>,
+  unreadable: Set<Text>,
 ) -> Int? {
-  round = try @backlog.reopened(reservation, closed)
+  round = try @backlog.reopened(reservation, unreadable)
   if is_astray(reservation, catalog) { round } else { none }
 }
 
@@ -390,7 +395,7 @@ fn Registry.rival(self, person: Person, identity: Identity) -> Reservation? {
   for split in @splits {
     if not split.has_side(identity) { continue }
     for other in @reservations {
-      if other.holder != person and split.is_closed_by(other) { return other }
+      if other.holder != person and split.is_taken_by(other) { return other }
     }
   }
 
@@ -425,9 +430,8 @@ spec fn is_someone_elses(registry: Registry, person: Person, identity: Identity)
 
 spec fn has_rival(registry: Registry, person: Person, identity: Identity) -> Bool {
   any split in registry.splits {
-    split.has_side(identity) and any other in registry.reservations {
-      other.holder != person and split.is_closed_by(other)
-    }
+    split.has_side(identity)
+      and any other in registry.reservations { other.holder != person and split.is_taken_by(other) }
   }
 }
 

@@ -180,7 +180,7 @@ fn full_registry() -> Registry {
     shelved_splits: [Shelved { ignored: [member], rest: split }],
     backlog: Backlog {
       round: 3,
-      closed: Map.of_pairs([("/p/a", 2)]),
+      unreadable: Map.of_pairs([("/p/a", 2)]),
       arrivals: Map.of_pairs([(identity(4), 3)]),
     },
   }

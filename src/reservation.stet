@@ -35,8 +35,9 @@ pub data Reservation {
   traces: List<Trace>,
   vacancies: List<Vacancy> = [],
   is_split: Bool = false,  // a save has made separate files of names that were linked
-  // The files that it has been handed on from, which may only be out of sight. Each has a time of
-  // birth, since without one it couldn't be told from the next file to get its inode.
+  // The files that it has been handed on from, which may only have left the folders for a while.
+  // Each has a time of birth, since without one it couldn't be told from the next file to get its
+  // inode.
   former: List<Identity> = [],
   // The files that it protected when they were found under an ignored name. One that's a side of a
   // split still keeps others from the rest.

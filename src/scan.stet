@@ -20,9 +20,9 @@ pub data Survey {
   files: List<File> = [],
   backups: Map<Inode, Backup> = Map(),  // just those that have other links, or were in the listing
   real_paths: RealPaths = RealPaths {},
-  tops: Set<Text> = Set(),            // where the walks began
-  missing_folders: List<Text> = [],   // tracked, but not there
-  closed_folders: Set<Text> = Set(),  // there, but this user may not look inside
+  tops: Set<Text> = Set(),                // where the walks began
+  missing_folders: List<Text> = [],       // tracked, but not there
+  unreadable_folders: Set<Text> = Set(),  // there, but this user may not look inside
   watch: Watch,
 }
 
@@ -35,7 +35,7 @@ type Scanner {
   survey: Survey,
   positions: Map<Identity, Size> = Map(),  // positions among the survey's files
   symlinks: List<(Name, Inode)> = [],
-  closed_symlinks: Set<Text> = Set(),  // in sight, but this user may not follow them
+  unreadable_symlinks: Set<Text> = Set(),  // listed, but this user may not follow them
   dangling_symlinks: Set<Text> = Set(),
   watched_folders: Map<Inode, Text?>,  // those of the watched names, and where the walk found each
   restless_folders: Map<Text, Bool> = Map(),  // the answers so far
@@ -71,14 +71,14 @@ pub fn survey(
   scanner.resolve(folders)
   tops = scanner.survey.tops
 
-  // A tracked folder inside another gets a walk of its own, since the way to it may be closed.
+  // A tracked folder inside another gets a walk of its own, since the way to it may be unreadable.
   skipped = tops.union(Set.of([below(own_folder, store.file_name)]))
   for top in tops {
     scanner.walk(top, skipped) catch e { scanner.go_without(top, e) }
   }
 
-  scanner.keep_closed_hard_links()
-  scanner.keep_closed_symlinks()
+  scanner.keep_unreadable_hard_links()
+  scanner.keep_unreadable_symlinks()
 
   // This has to come after the walk, which may itself have come during a save.
   for name in watched { scanner.watch(name) }
@@ -100,8 +100,8 @@ fn Scanner.resolve(edit self, folders: [Text]) {
 }
 
 fn Scanner.go_without(edit self, folder: Str, failure: io.Error) {
-  if is_closed(failure) {
-    @survey.closed_folders.add(folder)
+  if is_denied(failure) {
+    @survey.unreadable_folders.add(folder)
   } else {
     @survey.missing_folders.push(folder)
   }
@@ -146,7 +146,8 @@ pub fn read_contents(edit files: [File], sizes: Set<Int>) {
   for edit file in files {
     if file.digest is not none or file.size == 0 or not sizes.has(file.size) { continue }
 
-    // A file that's closed to this user, or has just changed, can still be followed in other ways.
+    // A file that's unreadable to this user, or has just changed, can still be followed in other
+    // ways.
     file.digest = digest_of(file) catch io.Error {
       reason: :denied | :busy | :missing | :not_folder | :not_file | :is_folder | :invalid,
       ..,
@@ -173,7 +174,7 @@ fn Scanner.walk(edit self, top: Str, skipped: Set<Text>) {
     path = path_of(top, entry)
     if entry.depth > 0 and skipped.has(path) { return :skip }
     match entry.event {
-      :failed(:denied) => @survey.closed_folders.add(path)
+      :failed(:denied) => @survey.unreadable_folders.add(path)
       :failed(reason) => fail io.error(at(path), reason)
       :found(:folder) => {
         current_folder = none
@@ -186,7 +187,7 @@ fn Scanner.walk(edit self, top: Str, skipped: Set<Text>) {
 
         // A folder can show its names and still refuse to say what they are.
         @add(entry, Name { path, folder }) catch io.Error { reason: :denied, .. } {
-          @survey.closed_folders.add(path.cut_last('/').0)
+          @survey.unreadable_folders.add(path.cut_last('/').0)
         }
       }
       :found(_) => {}
@@ -258,19 +259,19 @@ fn Scanner.add_file(edit self, take file: File) {
   }
 }
 
-// Takes a closed folder to be as it was last seen, so that one drafter's permissions don't make
-// another's drawings vanish.
-fn Scanner.keep_closed_hard_links(edit self) {
-  if @survey.closed_folders.is_empty() { return }
+// Takes an unreadable folder to be as it was last seen, so that one drafter's permissions don't
+// make another's drawings vanish.
+fn Scanner.keep_unreadable_hard_links(edit self) {
+  if @survey.unreadable_folders.is_empty() { return }
   listing = @listing
-  in_sight = Map.of(@survey.files, file => (file.identity.inode, file.identity))
+  walked = Map.of(@survey.files, file => (file.identity.inode, file.identity))
   for file in listing {
     // If it has a name elsewhere too, only one of the two runs may have read its time of birth.
     var identity = file.identity
-    if in_sight.get(identity.inode) is some(seen) and seen.matches(identity) { identity = seen }
+    if walked.get(identity.inode) is some(seen) and seen.matches(identity) { identity = seen }
 
     for name in file.names {
-      if name.is_symlink or not @survey.is_out_of_sight(name.path) { continue }
+      if name.is_symlink or not @survey.is_unreadable(name.path) { continue }
 
       if not @patterns.ignores(name.path) { @add_file(File { ..file, identity, names: [name] }) }
     }
@@ -279,8 +280,8 @@ fn Scanner.keep_closed_hard_links(edit self) {
 
 // A symbolic link that this user can't see or follow is taken to lead to the path that it did. A
 // save may have put another file there.
-fn Scanner.keep_closed_symlinks(edit self) {
-  if @survey.closed_folders.is_empty() and @closed_symlinks.is_empty() { return }
+fn Scanner.keep_unreadable_symlinks(edit self) {
+  if @survey.unreadable_folders.is_empty() and @unreadable_symlinks.is_empty() { return }
   var inodes = Map<Text, Inode>()
   for file in @survey.files {
     for name in file.names { inodes[name.path] = file.identity.inode }
@@ -289,18 +290,18 @@ fn Scanner.keep_closed_symlinks(edit self) {
   for file in @listing {
     for name in file.names {
       if not name.is_symlink or @patterns.ignores(name.path) { continue }
-      if @closed_symlinks.has(name.path) or @survey.is_out_of_sight(name.path) {
+      if @unreadable_symlinks.has(name.path) or @survey.is_unreadable(name.path) {
         @symlinks.push((name, inodes.get(file.path()) else file.identity.inode))
       }
     }
   }
 }
 
-// The folder that's closed on the way to `path` from the nearest tracked one, if any is.
-pub fn Survey.closed_above(self, path: Str) -> Text? {
-  if @closed_folders.is_empty() { return none }
+// The folder that's unreadable on the way to `path` from the nearest tracked one, if any is.
+pub fn Survey.unreadable_above(self, path: Str) -> Text? {
+  if @unreadable_folders.is_empty() { return none }
   var above = path
-  while not @closed_folders.has(above) {
+  while not @unreadable_folders.has(above) {
     if @tops.has(above) { return none }
     (parent, some(_)) = above.cut_last('/') else return none
     above = parent
@@ -309,13 +310,13 @@ pub fn Survey.closed_above(self, path: Str) -> Text? {
   Text(above)
 }
 
-pub fn Survey.is_out_of_sight(self, path: Str) -> Bool { @closed_above(path) is not none }
+pub fn Survey.is_unreadable(self, path: Str) -> Bool { @unreadable_above(path) is not none }
 
 fn Scanner.add_symlink(edit self, take name: Name) {
   if @patterns.ignores(name.path) { return }
   target = file_details.metadata(at(name.path), follow: true) catch e {
     match e.reason {
-      :denied => @closed_symlinks.add(name.path)
+      :denied => @unreadable_symlinks.add(name.path)
       :invalid => {}  // It's part of a loop.
       else => fail e
     }
@@ -348,7 +349,7 @@ fn Scanner.may_have_had_a_file(edit self, path: Str) -> Bool {
   if @is_restless(folder_of(path)) { return true }
 
   // A symbolic link leads nowhere during each save of its drawing.
-  (@dangling_symlinks.has(path) or @closed_symlinks.has(path))
+  (@dangling_symlinks.has(path) or @unreadable_symlinks.has(path))
     and hops(path).any(hop => @is_restless(folder_of(hop)))
 }
 
@@ -359,11 +360,11 @@ fn Scanner.is_restless(edit self, folder: Str) -> Bool {
     real = io.real_path(at(folder))
 
     // Unlike the time of modification, the time of change can't be set back.
-    @survey.is_out_of_sight(real)
+    @survey.is_unreadable(real)
       or (file_details.metadata(at(real), follow: true) is some(metadata)
         and is_recent(metadata.changed.moment(), @started))
   } catch e {
-    is_closed(e)
+    is_denied(e)
   }
 
   @restless_folders[folder] = is_restless
@@ -392,11 +393,11 @@ fn hops(link: Str) -> List<Text> {
 
 // Whether something has this name, or this user can't tell.
 pub fn may_exist(path: Str) -> Bool {
-  (file_details.metadata(at(path), follow: false) is not none) catch e { is_closed(e) }
+  (file_details.metadata(at(path), follow: false) is not none) catch e { is_denied(e) }
 }
 
 // Tells a path that this user may not follow from one that leads nowhere.
-fn is_closed(failure: io.Error) -> Bool {
+fn is_denied(failure: io.Error) -> Bool {
   match failure.reason {
     // A path is invalid if its links form a loop.
     :missing | :not_folder | :invalid => false

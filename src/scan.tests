@@ -49,11 +49,11 @@ test "a file that can be reached from any tracked folder is listed, and just onc
   make(["{own_folder}/registry"])
 
   // This folder can be passed through, but not listed.
-  closed = each("/reg", "/p", "/p/m", "/p/m/n")
-  if closed != "/reg" { file_details.chmod(at(closed), 0o100) }
+  unreadable = each("/reg", "/p", "/p/m", "/p/m/n")
+  if unreadable != "/reg" { file_details.chmod(at(unreadable), 0o100) }
 
   reachable = folders.filter(folder => tracked.any(top => {
-    is_within(folder, top) and not (is_within(folder, closed) and is_within(closed, top))
+    is_within(folder, top) and not (is_within(folder, unreadable) and is_within(unreadable, top))
   }))
 
   expect listing(survey(tracked, own_folder, [], Clock.now())).sorted()
@@ -85,7 +85,7 @@ test "only files of the given sizes are read, and never an empty one" {
   expect found.map(file => file.digest is none) == [false, false, false, true, true]
 }
 
-test "a closed folder is taken to be as it was last seen" {
+test "an unreadable folder is taken to be as it was last seen" {
   make(["/p/open", "/p/secret/a", "/p/secret/deep/b", "/p/secret2"])
   file_details.make_hard_link("/p/open", "/p/secret/hard")
   file_details.make_symlink("/p/open", "/p/secret/soft")
@@ -94,7 +94,7 @@ test "a closed folder is taken to be as it was last seen" {
   file_details.chmod("/p/secret", each(0o000, 0o100, 0o400))
 
   after = survey(["/p"], "", before, Clock.now())
-  expect after.closed_folders.has("/p/secret")
+  expect after.unreadable_folders.has("/p/secret")
   expect listing(after)
     == ["/p/open /p/secret/hard /p/secret/soft@", "/p/secret/a", "/p/secret/deep/b"]
   expect listing(survey(["/p/secret/deep"], "", before, Clock.now())) == ["/p/secret/deep/b"]
@@ -108,7 +108,7 @@ fn destinations(found: Survey) -> List<(Text, Int)> {
     .sorted()
 }
 
-test "while nothing changes in a closed folder, a survey finds all that it would if it were open" {
+test "while nothing changes in an unreadable folder, a survey finds all that it would if it were open" {
   make(["/p/a", "/q/b", "/r/c", "/outside/d"])
   file_details.make_hard_link("/p/a", "/q/hard")
   file_details.make_symlink("/p/a", "/q/soft")
@@ -118,17 +118,17 @@ test "while nothing changes in a closed folder, a survey finds all that it would
   tracked: List<Text> = ["/p", "/q", "/r"]
   before = survey(tracked, "", [], Clock.now()).files
 
-  closed = each("/p", "/q", "/r", "/outside")
+  unreadable = each("/p", "/q", "/r", "/outside")
   for path in ["/p/a", "/q/b", "/r/c"] {
-    if not is_within(path, closed) and each(false, true) { io.save(at(path), "wider") }
+    if not is_within(path, unreadable) and each(false, true) { io.save(at(path), "wider") }
   }
 
   expected = destinations(survey(tracked, "", before, Clock.now()))
-  file_details.chmod(at(closed), each(0o000, 0o100, 0o400))
+  file_details.chmod(at(unreadable), each(0o000, 0o100, 0o400))
   expect destinations(survey(tracked, "", before, Clock.now())) == expected
 }
 
-test "a file with a link in a closed folder is one file, even if its time of birth can't be read" {
+test "a file with a link in an unreadable folder is one file, even if its time of birth can't be read" {
   make(["/p/open", "/p/secret/a"])
   file_details.make_hard_link("/p/open", "/p/secret/hard")
 

@@ -72,7 +72,7 @@ pub fn Split.is_protected_by(self, reservation: Reservation) -> Bool {
 }
 
 // Whether the reservation keeps others from its sides. It may have dropped one that's ignored.
-pub fn Split.is_closed_by(self, reservation: Reservation) -> Bool {
+pub fn Split.is_taken_by(self, reservation: Reservation) -> Bool {
   claim result == any member in @members {
     reservation.protects(member.file.identity)
       or (member.is_ignored and reservation.set_aside.has(member.file.identity))
