@@ -83,11 +83,11 @@ fn by_stamp(take places: List<Place>, catalog: Catalog) -> Map<Stamp, List<Writt
   found
 }
 
-// A name that has only moved with its folder isn't new, and a backup's doesn't count.
+// A name that has only moved with its folder isn't new, and a .bak doesn't count.
 fn new_places(at: Size, file: File, earlier: [Name]) -> List<Place> {
   (paths, entries) = (Set.of(earlier.map(name => name.path)), Set.of(earlier.map(entry)))
   file.names
-    .filter(name => not (name.is_backup() or paths.has(name.path) or entries.has(entry(name))))
+    .filter(name => not (name.ends_in_bak() or paths.has(name.path) or entries.has(entry(name))))
     .map(name => Place { at, name })
 }
 

@@ -2,7 +2,7 @@
 import cli
 import io
 import ./catalog { Catalog }
-import ./files { Backup, File, Identity, Inode, RealPaths }
+import ./files { IgnoredLinks, File, Identity, Inode, RealPaths }
 import ./follow
 import ./notices { Notice, notices }
 import ./patterns { Pattern, Patterns }
@@ -57,7 +57,7 @@ type Turn {
   now: Moment,
   catalog: Catalog,
   real_paths: RealPaths,
-  backups: Map<Inode, Backup>,
+  ignored_links: Map<Inode, IgnoredLinks>,
   report: Report,
   named: List<Identity> = [],
 }
@@ -89,7 +89,7 @@ fn take_turn(edit registry: Registry, own_folder: Str, person: Person, command: 
   claim never uses files except [files.read]
   claim before Turn.perform(_, _, _) { Registry.reconcile returned _ }
   claim before Turn.perform(_, _, _) { Registry.follow_splits returned _ }
-  claim before Turn.perform(_, _, _) { Registry.drop_ignored returned _ }
+  claim before Turn.perform(_, _, _) { Registry.drop_ignored_files returned _ }
 
   now = Clock.now()
   if command is :ignore(added) { take_a_last_look(edit registry, own_folder, now, added) }
@@ -106,7 +106,7 @@ fn take_turn(edit registry: Registry, own_folder: Str, person: Person, command: 
     now,
     catalog,
     real_paths: survey.real_paths,
-    backups: survey.backups,
+    ignored_links: survey.ignored_links,
     report,
   }
 
@@ -114,9 +114,9 @@ fn take_turn(edit registry: Registry, own_folder: Str, person: Person, command: 
   redirected = redirects(registry, turn.catalog)
   registry.watch_redirects(redirected, now)
   registry.watch_unignored_sides(now)
-  registry.pass_over_ignored(turn.backups)
+  registry.forget_ignored_names(turn.ignored_links)
   registry.reconcile(turn.catalog, watch, unreadable)
-  registry.drop_ignored()
+  registry.drop_ignored_files()
   registry.follow_splits(turn.catalog, watch, redirected)
   turn.perform_and_warn(edit registry, command)
 
@@ -138,7 +138,7 @@ fn take_a_last_look(edit registry: Registry, own_folder: Str, now: Moment, added
   names = registry.splits.flat_map(split => split.names())
   if added.is_empty() or names.all(name => scan.may_exist(name.path)) { return }
   (catalog, survey) = look(registry, own_folder, now)
-  registry.follow_out_of_sight(catalog, survey.watch, Patterns { all: Set.of(added) })
+  registry.follow_before_ignoring(catalog, survey.watch, Patterns { all: Set.of(added) })
 }
 
 // A walk can miss a file that's moved meanwhile, or see it twice. So if a reserved drawing or a
@@ -419,7 +419,7 @@ fn Turn.reserve(edit self, edit registry: Registry, target: Target) {
   number = registry.reserve(@person, file, @now)
   @report.say("reserved {target.path} for {@person} (#{number})")
 
-  ignored_links = @backups.get(file.identity.inode)?.ignored_links else 0
+  ignored_links = @ignored_links.get(file.identity.inode)?.count else 0
   unseen = target.links - ignored_links - file.names.count(name => not name.is_symlink)
   if unseen > 0 {
     @report.warn(

@@ -35,7 +35,8 @@ pub fn Name.ending(self) -> Str { @leaf().cut_last('.').1 else "" }
 
 pub fn Name.ends_like(self, other: Name) -> Bool { @ending() == other.ending() }
 
-pub fn Name.is_backup(self) -> Bool { @ending() == "bak" }
+// Such a name is never in a split, whether or not a pattern ignores it.
+pub fn Name.ends_in_bak(self) -> Bool { @ending() == "bak" }
 
 pub fn Name.is_same_place(self, other: Name) -> Bool {
   @path == other.path or (@folder.matches(other.folder) and @leaf() == other.leaf())
@@ -171,17 +172,17 @@ pub fn File.continues(self, earlier: File) -> Bool {
   @identity.matches(earlier.identity) or earlier.names.any(name => @has_name(name))
 }
 
-// A file that has ignored names, and how many of its hard links they are.
-pub data Backup { identity: Identity, modified: Time, links: Int, ignored_links: Int = 0 }
+// All that a survey keeps of a file's ignored hard links. They're `count` of its `total`.
+pub data IgnoredLinks { identity: Identity, modified: Time, total: Int, count: Int = 0 }
 
 // Whether it's the file that was seen as `earlier`, and any name that it has lost was only renamed.
 // Without a time of birth, it takes the other time to tell it from a file that reuses the inode.
-pub fn Backup.accounts_for(self, earlier: File) -> Bool {
+pub fn IgnoredLinks.accounts_for(self, earlier: File) -> Bool {
   @identity.matches(earlier.identity)
     and ((@identity.born is not none and earlier.identity.born is not none)
       or earlier.modified == @modified)
     and earlier.links is some(links)
-    and @links >= links
+    and @total >= links
 }
 
 // Whether `path` is `folder` or is below it. Both are absolute, with links resolved.

@@ -382,13 +382,13 @@ fn early_copies(trace: Trace, scene: Scene) -> List<Size> {
     result.has(at) == is_early_copy(trace, file, scene.listing, scene.reservations)
   }
 
-  if trace.is_missing or trace.is_set_aside { return [] }
+  if trace.is_missing or trace.is_under_ignored_name { return [] }
   of_its_time = scene.bystanders.get(trace.file.modified) else return []
   of_its_time.filter(at => scene.catalog.files[at].is_twin_of(trace.file))
 }
 
-// Another file's move is left out, and so is a copy of a drawing that's been set aside, unless that
-// may be its move.
+// Another file's move is left out, and so is a copy of a drawing that's under an ignored name,
+// unless that may be its move.
 fn new_lookalikes(trace: Trace, scene: Scene) -> List<Size> {
   claim every at in result { at < scene.catalog.files.size }
   claim every at, file in scene.catalog.files {
@@ -410,7 +410,7 @@ fn new_lookalikes(trace: Trace, scene: Scene) -> List<Size> {
       file.is_plain_copy_of(trace.file)
     }
 
-    not (trace.is_set_aside and is_copy) and not scene.has_other_source(file, trace.file)
+    not (trace.is_under_ignored_name and is_copy) and not scene.has_other_source(file, trace.file)
   })
 }
 

@@ -55,8 +55,8 @@ pub fn follow(
 }
 
 // Follows each name that has moved since the last run, to or from one that the `added` patterns are
-// about to hide. `catalog` doesn't go by them yet. Its side stays as the reservations know it.
-pub fn follow_out_of_sight(
+// about to ignore. `catalog` doesn't go by them yet. Its side stays as the reservations know it.
+pub fn follow_before_ignoring(
   edit open: List<Split>,
   catalog: Catalog,
   listing: [File],
@@ -163,7 +163,7 @@ fn is_disturbed(earlier: File, catalog: Catalog) -> Bool {
 fn linked_names(file: File, catalog: Catalog, patterns: Patterns) -> List<Split> {
   // An earlier version didn't record times, so the file's time now has to stand in.
   whole_time = file.modified else catalog.find(file.identity)?.modified
-  counted = file.names.filter(name => not name.is_backup() and not patterns.ignores(name.path))
+  counted = file.names.filter(name => not name.ends_in_bak() and not patterns.ignores(name.path))
   by_ending = counted.group_by(name => Text(name.ending()))
   by_ending.values()
     .filter(names => names.size > 1)

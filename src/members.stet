@@ -66,7 +66,7 @@ fn Site.follow(edit self, member: Member) -> Member {
 // While a file may still have the ignored name, another name of its side is only a link or a
 // backup.
 fn Site.rename_of_ignored(self, member: Member) -> Place? {
-  if member.is_gone or @watch.hidden.has(member.name) { return none }
+  if member.is_gone or @watch.ignored_but_there.has(member.name) { return none }
   @arrivals.rename_of(member, @taken)
 }
 

@@ -1,4 +1,6 @@
-// The patterns that say which names aren't drawings.
+// The patterns that say which names aren't drawings. A name is ignored if a pattern matches it, and
+// otherwise it counts. A file is ignored if all of its hard links are. Such names are usually an
+// editor's backups, but a backup needn't be ignored, and an ignored file needn't be a backup.
 import glob
 import ./files { File }
 
@@ -13,8 +15,8 @@ pub fn Patterns.ignores(self, path: Str) -> Bool {
   @all.any(pattern => matches(pattern, leaf))
 }
 
-// Whether they leave the file no hard link. A survey doesn't list one for its symbolic links alone.
-pub fn Patterns.hides(self, file: File) -> Bool {
+// Only hard links matter, since a survey doesn't list a file for its symbolic links alone.
+pub fn Patterns.ignores_file(self, file: File) -> Bool {
   @ignores(file.path()) and file.names.all(name => name.is_symlink or @ignores(name.path))
 }
 

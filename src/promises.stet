@@ -251,7 +251,8 @@ spec fn is_copy_of_either(file: File, drawing: File, files: [File]) -> Bool {
 // A file that the last run didn't see counts if it's alike or near. It makes no difference whether
 // some other file had its name before. If the drawing was already missing, only contents count, and
 // only if no copy of it was there. Another file's move doesn't count, unless nothing tells it apart
-// from the drawing. Nor does a copy of a drawing that's been set aside, unless it may be its move.
+// from the drawing. Nor does a copy of a drawing that's under an ignored name, unless it may be its
+// move.
 spec fn is_new_lookalike(
   trace: Trace,
   file: File,
@@ -262,7 +263,7 @@ spec fn is_new_lookalike(
   is_unseen(file, listing)
     and not (is_anothers_move(file, trace.file.identity, files, listing)
       and file.differs_from(trace.file))
-    and not (trace.is_set_aside
+    and not (trace.is_under_ignored_name
       and file.has_same_contents(trace.file)
       and (trace.is_missing or file.differs_from(trace.file)))
     and if trace.is_missing {
@@ -293,7 +294,7 @@ spec fn is_early_copy(
   reservations: [Reservation],
 ) -> Bool {
   not trace.is_missing
-    and not trace.is_set_aside
+    and not trace.is_under_ignored_name
     and not is_unseen(file, listing)
     and not was_reserved(file, reservations)
     and file.is_twin_of(trace.file)
@@ -327,7 +328,7 @@ pub spec fn follows_moves(
 
 spec fn is_finished_move(trace: Trace, file: File, files: [File]) -> Bool {
   not trace.is_missing
-    and not trace.is_set_aside
+    and not trace.is_under_ignored_name
     and has_fewer_names(trace.file, files)
     and file.has_same_contents(trace.file)
     and file.size == trace.file.size

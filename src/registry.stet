@@ -1,11 +1,12 @@
 // The shared registry, and the rules for who may reserve and release what. It uses no ports.
 import bytes { Bytes }
 import ./backlog { Backlog }
-import ./backups {
-  changes_only_ignored_names, drops_only_ignored_files, leaves_no_backup, sets_ignored_files_aside,
+import ./ignored {
+  changes_only_ignored_names, drops_only_ignored_files, leaves_no_ignored_file,
+  records_ignored_files,
 }
 import ./catalog { Catalog }
-import ./files { Backup, File, Identity, Inode, Name, RealPaths }
+import ./files { IgnoredLinks, File, Identity, Inode, Name, RealPaths }
 import ./follow { Scene, follow, follows_its_own, is_astray, weighs_new_files }
 import ./links { Pending }
 import ./patterns { Pattern, Patterns }
@@ -40,7 +41,7 @@ pub type Registry {
   claim every method except [ignore, unignore] { @patterns == old @patterns }
 
   // A split is remembered whatever becomes of its reservations.
-  claim every method except [follow_splits, follow_out_of_sight, separate] {
+  claim every method except [follow_splits, follow_before_ignoring, separate] {
     @splits == old @splits
       and @pending_splits == old @pending_splits
       and @shelved_splits == old @shelved_splits
@@ -97,11 +98,11 @@ pub fn Registry.untrack(edit self, folder: Str, real_paths: RealPaths) {
   others = @folders.filter(each => each != folder)
   for each in @reservations {
     for trace in each.traces {
-      is_hidden = trace.file.names.any(name => {
+      is_uncovered = trace.file.names.any(name => {
         real_paths.covers(@folders, name.path) and not real_paths.covers(others, name.path)
       })
 
-      if is_hidden and not trace.is_missing { fail Refusal.has_reserved(each) }
+      if is_uncovered and not trace.is_missing { fail Refusal.has_reserved(each) }
     }
   }
 
@@ -127,23 +128,23 @@ pub fn Registry.unignore(edit self, pattern: Str) {
 }
 
 // Readies the reservations for a survey that has no ignored names.
-pub fn Registry.pass_over_ignored(edit self, found: Map<Inode, Backup>) {
+pub fn Registry.forget_ignored_names(edit self, found: Map<Inode, IgnoredLinks>) {
   claim every at, before in old @reservations {
     changes_only_ignored_names(before, @reservations[at], @patterns, found)
-      and sets_ignored_files_aside(before, @reservations[at], @patterns)
+      and records_ignored_files(before, @reservations[at], @patterns)
   }
 
-  @reservations = @reservations.map(each => backups.pass_over_all(each, @patterns, found))
+  @reservations = @reservations.map(each => ignored.forget_names(each, @patterns, found))
 }
 
 // Frees the files that still have only ignored names after `reconcile`.
-pub fn Registry.drop_ignored(edit self) {
+pub fn Registry.drop_ignored_files(edit self) {
   claim every at, before in old @reservations {
     drops_only_ignored_files(before, @reservations[at], @patterns)
-      and leaves_no_backup(before, @reservations[at], @patterns)
+      and leaves_no_ignored_file(before, @reservations[at], @patterns)
   }
 
-  @reservations = @reservations.map(each => backups.drop_ignored(each, @patterns))
+  @reservations = @reservations.map(each => ignored.drop_files(each, @patterns))
 }
 
 // `redirects` says where paths lead now that a folder in them is a symbolic link. A reservation
@@ -179,7 +180,7 @@ pub fn Registry.watch_unignored_sides(edit self, now: Moment) {
 
   by_side = members.group_by(member => member.file.identity)
   @reservations = @reservations.map(each => {
-    own = each.set_aside.filter_map(side => by_side.get(side)).flat_map(listed => listed)
+    own = each.ever_ignored.filter_map(side => by_side.get(side)).flat_map(listed => listed)
     Reservation {
       ..each,
       vacancies: each.vacancies + own.map(member => Vacancy { name: member.name, since: now }),
@@ -302,11 +303,11 @@ pub fn Registry.follow_splits(
   @pending_splits = pending
 }
 
-// Lets the splits follow any move to a name that the `added` patterns are about to hide.
-pub fn Registry.follow_out_of_sight(edit self, catalog: Catalog, watch: Watch, added: Patterns) {
+// Lets the splits follow any move to a name that the `added` patterns are about to ignore.
+pub fn Registry.follow_before_ignoring(edit self, catalog: Catalog, watch: Watch, added: Patterns) {
   claim @reservations == old @reservations and @folders == old @folders
 
-  links.follow_out_of_sight(edit @splits, catalog, @listing, watch, @patterns, added)
+  links.follow_before_ignoring(edit @splits, catalog, @listing, watch, @patterns, added)
 }
 
 // The sizes of the reserved drawings. Only a file of such a size can have the contents of one.
@@ -461,7 +462,7 @@ spec fn is_just_for(reservation: Reservation, file: File) -> Bool {
   reservation.traces == [Trace { file }]
     and reservation.vacancies.is_empty()
     and reservation.former.is_empty()
-    and reservation.set_aside.is_empty()
+    and reservation.ever_ignored.is_empty()
     and not reservation.is_split
 }
 
@@ -562,7 +563,7 @@ pub fn Registry.decide(edit self, person: Person, number: Int, file: File, is_fo
     since: before.since,
     traces: [Trace { file }],
     former: [],
-    set_aside: [],
+    ever_ignored: [],
   }
 }
 

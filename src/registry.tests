@@ -164,12 +164,12 @@ fn full_registry() -> Registry {
           change,
           is_missing: true,
           is_guess: true,
-          is_set_aside: true,
+          is_under_ignored_name: true,
         }),
         vacancies: [vacancy],
         is_split: true,
         former: [identity(2)],
-        set_aside: [identity(3)],
+        ever_ignored: [identity(3)],
       },
     ],
     listing: [drawing],

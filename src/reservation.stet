@@ -1,4 +1,5 @@
 // One person's reservation, and the files that it protects.
+import bytes { Bytes }
 import ./files { File, Identity, Name }
 
 pub type Person = Text where not it.is_blank()
@@ -19,10 +20,12 @@ pub data Trace {
   // It's one of several candidates, and was drawn in only for its looks or by a watched name, so
   // nobody has reserved it.
   is_guess: Bool = false,
-  // The file is under an ignored name, so another with its contents is a copy, unless it's new and
-  // has its time too.
-  is_set_aside: Bool = false,
+  // Each run works this out afresh. While the file itself is still there, another with its contents
+  // is a copy, unless it's new and has its time too.
+  is_under_ignored_name: Bool = false,
 }
+
+pub Trace is Bytes { is_under_ignored_name as "is_set_aside" }
 
 // A name that the drawing has just lost, and when that was first seen. `was_link` means that it was
 // a symbolic link, or one of several hard links.
@@ -39,10 +42,13 @@ pub data Reservation {
   // Each has a time of birth, since without one it couldn't be told from the next file to get its
   // inode.
   former: List<Identity> = [],
-  // The files that it protected when they were found under an ignored name. One that's a side of a
-  // split still keeps others from the rest.
-  set_aside: List<Identity> = [],
+  // Each of its files that a run has found under an ignored name, since it was made or decided. One
+  // that's a side of a split still keeps others from the rest, even if it has dropped out of
+  // `traces`.
+  ever_ignored: List<Identity> = [],
 }
+
+pub Reservation is Bytes { ever_ignored as "set_aside" }
 
 pub fn Reservation.protects(self, identity: Identity) -> Bool {
   claim if any trace in @traces { trace.file.identity == identity } { result }

@@ -5,7 +5,7 @@ import io
 import sha256
 import system
 import unix { FileInfo, Metadata }
-import ./files { Backup, Digest, File, Identity, Inode, Name, RealPaths, Time }
+import ./files { IgnoredLinks, Digest, File, Identity, Inode, Name, RealPaths, Time }
 import ./patterns { Patterns }
 import ./store
 import ./watch { Watch, is_recent }
@@ -18,7 +18,8 @@ const clock_tick = 2s
 // What one pass over the tracked folders found.
 pub data Survey {
   files: List<File> = [],
-  backups: Map<Inode, Backup> = Map(),  // just those that have other links, or were in the listing
+  // This only has the files that have other links, or were in the listing.
+  ignored_links: Map<Inode, IgnoredLinks> = Map(),
   real_paths: RealPaths = RealPaths {},
   tops: Set<Text> = Set(),                // where the walks began
   missing_folders: List<Text> = [],       // tracked, but not there
@@ -212,7 +213,7 @@ fn Scanner.add(edit self, entry: WalkEntry, take name: Name) {
   metadata = file_trees.metadata_of(entry) else return
   if metadata.kind is :link { return @add_symlink(Name { ..name, is_symlink: true }) }
   if metadata.kind is not :file { return }
-  if @patterns.ignores(name.path) { return @add_backup(entry, metadata) }
+  if @patterns.ignores(name.path) { return @add_ignored_link(entry, metadata) }
 
   is_settled = @started - metadata.changed.moment() > clock_tick
   changed = if is_settled { metadata.changed.to_nanos() } else { none }
@@ -229,17 +230,17 @@ fn Scanner.add(edit self, entry: WalkEntry, take name: Name) {
   })
 }
 
-fn Scanner.add_backup(edit self, entry: WalkEntry, metadata: Metadata) {
+fn Scanner.add_ignored_link(edit self, entry: WalkEntry, metadata: Metadata) {
   if metadata.links == 1 and not @listed_at.has(inode_of(metadata)) { return }
   known = @unchanged(inode_of(metadata), metadata.changed.to_nanos())
   identity = known?.identity else identity_of_entry(entry, metadata) else return
-  edit backup = @survey.backups.get_or_insert(identity.inode, Backup {
+  edit links = @survey.ignored_links.get_or_insert(identity.inode, IgnoredLinks {
     identity,
     modified: time_of(metadata),
-    links: metadata.links,
+    total: metadata.links,
   })
 
-  backup.ignored_links += 1
+  links.count += 1
 }
 
 // Returns what the last run learned of a file that hasn't changed since, so it needn't be opened or
@@ -338,9 +339,9 @@ fn Scanner.watch(edit self, name: Name) {
     paths.push_unique(below(folder, name.leaf()))
   }
 
-  is_hidden = @patterns.ignores(name.path) and paths.any(path => may_exist(path))
-  if is_hidden { @survey.watch.hidden.add(name) }
-  if is_hidden or paths.any(path => @may_have_had_a_file(path)) {
+  is_ignored_but_there = @patterns.ignores(name.path) and paths.any(path => may_exist(path))
+  if is_ignored_but_there { @survey.watch.ignored_but_there.add(name) }
+  if is_ignored_but_there or paths.any(path => @may_have_had_a_file(path)) {
     @survey.watch.unsettled.add(name)
   }
 }

@@ -10,7 +10,7 @@ pub data Member {
   is_gone: Bool = false,  // It leads nowhere, so it counts as it was last seen.
   vacancies: List<Vacancy> = [],  // the places that it has left and that are watched, oldest first
   twin: Name? = none,  // a copy with its time, which may be a move that's under way
-  // A pattern hides it, so it counts as it was last seen, but isn't shown.
+  // A pattern ignores it, so it counts as it was last seen, but isn't shown.
   is_ignored: Bool = false,
 }
 
@@ -75,11 +75,13 @@ pub fn Split.is_protected_by(self, reservation: Reservation) -> Bool {
 pub fn Split.is_taken_by(self, reservation: Reservation) -> Bool {
   claim result == any member in @members {
     reservation.protects(member.file.identity)
-      or (member.is_ignored and reservation.set_aside.has(member.file.identity))
+      or (member.is_ignored and reservation.ever_ignored.has(member.file.identity))
   }
 
   @is_protected_by(reservation)
-    or @members.any(member => member.is_ignored and reservation.set_aside.has(member.file.identity))
+    or @members.any(
+      member => member.is_ignored and reservation.ever_ignored.has(member.file.identity)
+    )
 }
 
 // Whether this file is a side that still has the drawing's time, while another hasn't.

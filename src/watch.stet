@@ -9,8 +9,8 @@ pub const longest_save = 1m
 // What a run can tell of the watched names. Two that find one vacant may each come during a save.
 pub data Watch {
   now: Moment,
-  unsettled: Set<Name> = Set(),  // those that a file may have had within `longest_save`
-  hidden: Set<Name> = Set(),     // those of them that are ignored, and may have a file now
+  unsettled: Set<Name> = Set(),          // those that a file may have had within `longest_save`
+  ignored_but_there: Set<Name> = Set(),  // those of them that may have an ignored file now
 }
 
 pub fn Watch.keeps(self, vacancy: Vacancy) -> Bool {

@@ -73,7 +73,7 @@ pub fn warnings(reservation: Reservation, patterns: Patterns) -> List<Text> {
 }
 
 fn is_ignored(reservation: Reservation, patterns: Patterns) -> Bool {
-  reservation.traces.all(trace => patterns.hides(trace.file))
+  reservation.traces.all(trace => patterns.ignores_file(trace.file))
 }
 
 // A file, and a reservation that protects it.

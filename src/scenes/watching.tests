@@ -97,7 +97,7 @@ test "a name is watched while its folder is busy, even if that's renamed or its 
   })
 }
 
-test "a name isn't given up while a pattern hides the file that has come back to it"
+test "a name isn't given up while a pattern ignores the file that has come back to it"
     with scenarios {
   with_anns_plan(() => {
     save(plan, keeping: plan_backup, is_seen_halfway: true)

@@ -1,65 +1,71 @@
 // Takes ignored names out of a reservation. That's in two steps, one on each side of `follow`,
-// since a backup may have been given a name that counts since the last run.
-import ./files { Backup, File, Inode }
+// since an ignored file may have been given a name that counts since the last run.
+import ./files { IgnoredLinks, File, Inode }
 import ./patterns { Patterns }
 import ./reservation { Reservation, Trace }
 
 // The survey leaves out the ignored names, and they mustn't seem to have just been lost.
-pub fn pass_over_all(
+pub fn forget_names(
   before: Reservation,
   patterns: Patterns,
-  backups: Map<Inode, Backup>,
+  ignored_links: Map<Inode, IgnoredLinks>,
 ) -> Reservation {
-  claim changes_only_ignored_names(before, result, patterns, backups)
-  claim sets_ignored_files_aside(before, result, patterns)
+  claim changes_only_ignored_names(before, result, patterns, ignored_links)
+  claim records_ignored_files(before, result, patterns)
 
-  traces = before.traces.map(trace => pass_over(trace, patterns, backups))
-  hidden = traces.filter(trace => trace.is_set_aside).map(trace => trace.file.identity)
+  traces = before.traces.map(trace => forget_names_of(trace, patterns, ignored_links))
+  found_ignored =
+    traces.filter(trace => trace.is_under_ignored_name).map(trace => trace.file.identity)
   prove every i, trace in before.traces {
-    if patterns.hides(trace.file) {
-      traces[i].is_set_aside and hidden.has(traces[i].file.identity)
+    if patterns.ignores_file(trace.file) {
+      traces[i].is_under_ignored_name and found_ignored.has(traces[i].file.identity)
     }
   }
 
-  Reservation { ..before, traces, set_aside: Set.of(before.set_aside + hidden).keys() }
+  Reservation { ..before, traces, ever_ignored: Set.of(before.ever_ignored + found_ignored).keys() }
 }
 
 pub spec fn changes_only_ignored_names(
   before: Reservation,
   after: Reservation,
   patterns: Patterns,
-  backups: Map<Inode, Backup>,
+  ignored_links: Map<Inode, IgnoredLinks>,
 ) -> Bool {
-  after == Reservation { ..before, traces: after.traces, set_aside: after.set_aside }
+  after == Reservation { ..before, traces: after.traces, ever_ignored: after.ever_ignored }
     and after.traces.size == before.traces.size
     and every i, trace in before.traces {
-      forgets_only_ignored_names(trace, after.traces[i], patterns, backups)
+      forgets_only_ignored_names(trace, after.traces[i], patterns, ignored_links)
     }
 }
 
-// Whichever files `drop_ignored` goes on to free, they still keep others from their splits.
-pub spec fn sets_ignored_files_aside(
+// Whichever files `drop_files` goes on to free, they still keep others from their splits.
+pub spec fn records_ignored_files(
   before: Reservation,
   after: Reservation,
   patterns: Patterns,
 ) -> Bool {
-  (every kept in before.set_aside { after.set_aside.has(kept) }) and every trace in before.traces {
-    if patterns.hides(trace.file) { after.set_aside.has(trace.file.identity) }
-  }
+  (every kept in before.ever_ignored { after.ever_ignored.has(kept) })
+    and every trace in before.traces {
+      if patterns.ignores_file(trace.file) { after.ever_ignored.has(trace.file.identity) }
+    }
 }
 
-fn pass_over(trace: Trace, patterns: Patterns, backups: Map<Inode, Backup>) -> Trace {
-  claim forgets_only_ignored_names(trace, result, patterns, backups)
-  claim if patterns.hides(trace.file) { result.is_set_aside }
+fn forget_names_of(
+  trace: Trace,
+  patterns: Patterns,
+  ignored_links: Map<Inode, IgnoredLinks>,
+) -> Trace {
+  claim forgets_only_ignored_names(trace, result, patterns, ignored_links)
+  claim if patterns.ignores_file(trace.file) { result.is_under_ignored_name }
 
-  if patterns.hides(trace.file) {
-    return Trace { ..trace, is_missing: true, is_set_aside: true }
+  if patterns.ignores_file(trace.file) {
+    return Trace { ..trace, is_missing: true, is_under_ignored_name: true }
   }
 
   names = trace.file.names.filter(name => not patterns.ignores(name.path))
-  is_set_aside =
-    backups.get(trace.file.identity.inode) is some(backup) and backup.accounts_for(trace.file)
-  Trace { ..trace, file: File { ..trace.file, names }, is_set_aside }
+  is_under_ignored_name =
+    ignored_links.get(trace.file.identity.inode) is some(found) and found.accounts_for(trace.file)
+  Trace { ..trace, file: File { ..trace.file, names }, is_under_ignored_name }
 }
 
 // A file keeps every name that counts. If it has no other, nothing about it changes.
@@ -67,26 +73,26 @@ spec fn forgets_only_ignored_names(
   before: Trace,
   after: Trace,
   patterns: Patterns,
-  backups: Map<Inode, Backup>,
+  ignored_links: Map<Inode, IgnoredLinks>,
 ) -> Bool {
   after.file.identity == before.file.identity
     and (every name in before.file.names {
       patterns.ignores(name.path) or after.file.names.has(name)
     })
-    and (backups.has(before.file.identity.inode)
+    and (ignored_links.has(before.file.identity.inode)
       or (any name in before.file.names { patterns.ignores(name.path) })
-      or after == Trace { ..before, is_set_aside: false })
+      or after == Trace { ..before, is_under_ignored_name: false })
 }
 
 // The ignored files become earlier versions. If it has no other, it keeps them for `unignore`.
-pub fn drop_ignored(before: Reservation, patterns: Patterns) -> Reservation {
+pub fn drop_files(before: Reservation, patterns: Patterns) -> Reservation {
   claim result.number == before.number and result.holder == before.holder
   claim drops_only_ignored_files(before, result, patterns)
-  claim leaves_no_backup(before, result, patterns)
+  claim leaves_no_ignored_file(before, result, patterns)
 
-  dropped = before.traces.filter(trace => patterns.hides(trace.file))
+  dropped = before.traces.filter(trace => patterns.ignores_file(trace.file))
   if dropped.is_empty() { return before }
-  kept = before.traces.filter(trace => not patterns.hides(trace.file))
+  kept = before.traces.filter(trace => not patterns.ignores_file(trace.file))
   if kept.is_empty() { return before }
 
   is_in_doubt = kept.size > 1
@@ -103,7 +109,7 @@ spec fn counts(file: File, patterns: Patterns) -> Bool {
   any name in file.names { not name.is_symlink and not patterns.ignores(name.path) }
 }
 
-// No drawing is freed with the backups, and no reservation is left without a file.
+// No drawing is freed with the ignored files, and no reservation is left without a file.
 pub spec fn drops_only_ignored_files(
   before: Reservation,
   after: Reservation,
@@ -123,7 +129,11 @@ pub spec fn drops_only_ignored_files(
 }
 
 // Beside a file that counts, an ignored one is never a candidate.
-pub spec fn leaves_no_backup(before: Reservation, after: Reservation, patterns: Patterns) -> Bool {
+pub spec fn leaves_no_ignored_file(
+  before: Reservation,
+  after: Reservation,
+  patterns: Patterns,
+) -> Bool {
   if any trace in before.traces { counts(trace.file, patterns) } {
     every kept in after.traces {
       any name in kept.file.names { not patterns.ignores(name.path) }
