@@ -112,8 +112,7 @@ fn take_turn(edit registry: Registry, own_folder: Str, person: Person, command: 
 
   watch = survey.watch
   redirected = redirects(registry, turn.catalog)
-  registry.watch_redirects(redirected, now)
-  registry.watch_unignored_sides(now)
+  registry.watch_other_names(redirected, now)
   registry.forget_ignored_names(turn.ignored_links)
   registry.reconcile(turn.catalog, watch, unreadable)
   registry.drop_ignored_files()

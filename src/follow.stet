@@ -4,8 +4,8 @@ part promises
 import ./catalog { Catalog }
 import ./files { Digest, File, Identity, Inode, Name, Time }
 import ./moves { Departures, is_anothers_move }
-import ./reservation { Change, Reservation, Trace, Vacancy }
-import ./watch { Watch }
+import ./reservation { Change, Reservation, Trace }
+import ./watch { Watch, WatchedName }
 
 // The folders as they are now, set beside the last run's listing.
 pub type Scene {
@@ -107,7 +107,7 @@ pub fn follow(before: Reservation, scene: Scene) -> Reservation {
   claim keeps_every_candidate(before, result, scene.catalog.files, scene.listing)
   claim forgets_no_file(before, result.traces, result.former)
   claim is_up_to_date(before, result, scene.catalog.files)
-  claim watches_lost_names(before, result.traces, result.vacancies, scene.watch)
+  claim watches_lost_names(before, result.traces, result.watched, scene.watch)
   claim leaves_copies_free(before, result, scene.catalog.files, scene.listing)
   claim protects_where_it_went(
     before, result, scene.catalog.files, scene.listing, scene.reservations,
@@ -176,7 +176,7 @@ pub fn follow(before: Reservation, scene: Scene) -> Reservation {
   Reservation {
     ..before,
     traces,
-    vacancies: vacancies(before, traces, scene.watch),
+    watched: names_to_watch(before, traces, scene.watch),
     is_split,
     former: former_files(before, traces),
   }
@@ -275,16 +275,16 @@ fn fitting(before: Reservation, scene: Scene) -> List<Size> {
     positions.extend(lookalikes(trace, scene))
   }
 
-  for done, vacancy in before.vacancies {
+  for done, entry in before.watched {
     invariant every at in positions { at < catalog.files.size }
     invariant every at, file in catalog.files {
       positions.has(at)
         == ((any trace in before.traces {
           file.continues(trace.file) or is_lookalike(trace, file, scene)
-        }) or any i in 0..done { file.has_name(before.vacancies[i].name) })
+        }) or any i in 0..done { file.has_name(before.watched[i].name) })
     }
 
-    positions.extend(catalog.with_name(vacancy.name))
+    positions.extend(catalog.with_name(entry.name))
   }
 
   for done, identity in before.former {
@@ -294,7 +294,7 @@ fn fitting(before: Reservation, scene: Scene) -> List<Size> {
         == ((any trace in before.traces {
           file.continues(trace.file) or is_lookalike(trace, file, scene)
         })
-          or (any vacancy in before.vacancies { file.has_name(vacancy.name) })
+          or (any entry in before.watched { file.has_name(entry.name) })
           or any i in 0..done { file.identity == before.former[i] })
     }
 
@@ -530,24 +530,24 @@ proof fn sum_at_positions(numbers: [Int], positions: [Size]) {
 
 // A name is only given up once it has surely been vacant for longer than a save takes. Until then,
 // nobody knows when a file that's there arrived.
-fn vacancies(before: Reservation, traces: [Trace], watch: Watch) -> List<Vacancy> {
+fn names_to_watch(before: Reservation, traces: [Trace], watch: Watch) -> List<WatchedName> {
   claim watches_lost_names(before, traces, result, watch)
 
   now = watch.now
-  recent = before.vacancies.filter(vacancy => watch.keeps(vacancy))
+  recent = before.watched.filter(entry => watch.keeps(entry))
 
   // A missing drawing keeps its names.
   missing = Set.of(traces.filter(trace => trace.is_missing).map(trace => trace.file))
   continued = before.traces.filter(trace => not missing.has(trace.file))
 
-  lost = continued.flat_map(trace => vacancies_of(trace.file, now))
+  lost = continued.flat_map(trace => watch_all(trace.file, now))
   prove every trace in continued {
     every name in trace.file.names { is_watched(lost, name, trace.file, now) }
   }
 
-  prove every vacancy in lost {
+  prove every entry in lost {
     any trace in continued {
-      any name in trace.file.names { is_new_vacancy(vacancy, name, trace.file, now) }
+      any name in trace.file.names { is_new_watch(entry, name, trace.file, now) }
     }
   }
 
@@ -559,28 +559,28 @@ fn vacancies(before: Reservation, traces: [Trace], watch: Watch) -> List<Vacancy
 }
 
 // Leaves out the places that one of the reservation's files is in.
-fn still_vacant(watched: [Vacancy], traces: [Trace]) -> List<Vacancy> {
-  claim every vacancy in result { watched.has(vacancy) }
-  claim every vacancy in watched { result.has(vacancy) or has_place(traces, vacancy.name) }
+fn still_vacant(watched: [WatchedName], traces: [Trace]) -> List<WatchedName> {
+  claim every entry in result { watched.has(entry) }
+  claim every entry in watched { result.has(entry) or has_place(traces, entry.name) }
 
   names = traces.filter(trace => not trace.is_missing).flat_map(trace => trace.file.names)
 
   // Most names keep their paths, which spares them the search.
   paths = Set.of(names.map(name => name.path))
-  watched.filter(vacancy => {
-    not paths.has(vacancy.name.path) and not names.any(name => name.is_same_place(vacancy.name))
+  watched.filter(entry => {
+    not paths.has(entry.name.path) and not names.any(name => name.is_same_place(entry.name))
   })
 }
 
 // What to watch if the file has lost every name.
-fn vacancies_of(file: File, now: Moment) -> List<Vacancy> {
+fn watch_all(file: File, now: Moment) -> List<WatchedName> {
   claim every name in file.names { is_watched(result, name, file, now) }
-  claim every vacancy in result {
-    any name in file.names { is_new_vacancy(vacancy, name, file, now) }
+  claim every entry in result {
+    any name in file.names { is_new_watch(entry, name, file, now) }
   }
 
   is_linked = file.paths().size > 1
-  file.names.map(name => Vacancy { name, since: now, was_link: is_linked or name.is_symlink })
+  file.names.map(name => WatchedName { name, since: now, was_link: is_linked or name.is_symlink })
 }
 
 // `by_inode` has the reservation's traces.
@@ -667,6 +667,6 @@ fn has_split(earlier: File, present: [Trace]) -> Bool {
 
 // A run in the middle of a save finds a link gone, and the next finds a separate file in its place.
 fn has_taken_a_link(file: File, before: Reservation) -> Bool {
-  before.vacancies.any(vacancy => vacancy.was_link and file.has_name(vacancy.name))
+  before.watched.any(entry => entry.was_link and file.has_name(entry.name))
     and not before.traces.any(trace => not trace.is_missing and file.continues(trace.file))
 }

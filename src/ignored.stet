@@ -123,7 +123,7 @@ pub spec fn drops_only_ignored_files(
     }
   })
     and after.traces.is_empty() == before.traces.is_empty()
-    and after.vacancies == before.vacancies
+    and after.watched == before.watched
     and (not after.is_in_doubt() or after.is_split == before.is_split)
     and (after == before or any trace in before.traces { not counts(trace.file, patterns) })
 }

@@ -3,9 +3,8 @@ import ./arrivals { Arrivals }
 import ./files { File, Name }
 import ./patterns { Patterns }
 import ./places { Place, Places }
-import ./reservation { Vacancy }
 import ./split { Member, Split }
-import ./watch { Watch }
+import ./watch { Watch, WatchedName }
 
 // The names stay in their order, and even one whose watch has ended is kept.
 pub fn follow_names(split: Split, arrivals: Arrivals, watch: Watch, patterns: Patterns) -> Split {
@@ -54,7 +53,7 @@ fn Site.follow(edit self, member: Member) -> Member {
   }
 
   if not member.is_gone {
-    vacancies.push(Vacancy { name: member.name, since: @watch.now })
+    vacancies.push(WatchedName { name: member.name, since: @watch.now })
   }
 
   place = destination
@@ -86,7 +85,7 @@ fn Site.destination(self, member: Member) -> Place? {
   renamed
 }
 
-fn Site.stay(self, member: Member, place: Place, take vacancies: List<Vacancy>) -> Member {
+fn Site.stay(self, member: Member, place: Place, take vacancies: List<WatchedName>) -> Member {
   file = @file_at(place)
   is_replaced = not place.name.is_symlink and not file.identity.matches(member.file.identity)
   found = Member(place.name, file)
@@ -116,6 +115,6 @@ fn Site.move_of(self, member: Member, twin: Name?) -> Place? {
 
 fn Site.file_at(self, place: Place) -> read File { @arrivals.catalog.files[place.at] }
 
-fn Site.still_watched(self, vacancies: [Vacancy]) -> List<Vacancy> {
+fn Site.still_watched(self, vacancies: [WatchedName]) -> List<WatchedName> {
   vacancies.filter(vacancy => @watch.keeps(vacancy))
 }

@@ -63,28 +63,28 @@ pub spec fn is_up_to_date(before: Reservation, after: Reservation, files: [File]
 pub spec fn watches_lost_names(
   before: Reservation,
   traces: [Trace],
-  vacancies: [Vacancy],
+  watched: [WatchedName],
   watch: Watch,
 ) -> Bool {
   (every trace in before.traces {
     (any kept in traces { kept.is_missing and kept.file == trace.file })
       or every name in trace.file.names {
-        has_place(traces, name) or is_watched(vacancies, name, trace.file, watch.now)
+        has_place(traces, name) or is_watched(watched, name, trace.file, watch.now)
       }
   })
-    and (every vacancy in before.vacancies {
-      is_long_vacant(vacancy, watch) or has_place(traces, vacancy.name) or vacancies.has(vacancy)
+    and (every entry in before.watched {
+      is_long_vacant(entry, watch) or has_place(traces, entry.name) or watched.has(entry)
     })
-    and every vacancy in vacancies {
-      (before.vacancies.has(vacancy) and not is_long_vacant(vacancy, watch))
+    and every entry in watched {
+      (before.watched.has(entry) and not is_long_vacant(entry, watch))
         or any trace in before.traces {
-          any name in trace.file.names { is_new_vacancy(vacancy, name, trace.file, watch.now) }
+          any name in trace.file.names { is_new_watch(entry, name, trace.file, watch.now) }
         }
     }
 }
 
-spec fn is_long_vacant(vacancy: Vacancy, watch: Watch) -> Bool {
-  watch.now - vacancy.since >= 1m and not watch.unsettled.has(vacancy.name)
+spec fn is_long_vacant(entry: WatchedName, watch: Watch) -> Bool {
+  watch.now - entry.since >= 1m and not watch.unsettled.has(entry.name)
 }
 
 spec fn has_place(traces: [Trace], place: Name) -> Bool {
@@ -93,12 +93,12 @@ spec fn has_place(traces: [Trace], place: Name) -> Bool {
   }
 }
 
-spec fn is_watched(vacancies: [Vacancy], name: Name, file: File, since: Moment) -> Bool {
-  any vacancy in vacancies { is_new_vacancy(vacancy, name, file, since) }
+spec fn is_watched(watched: [WatchedName], name: Name, file: File, since: Moment) -> Bool {
+  any entry in watched { is_new_watch(entry, name, file, since) }
 }
 
-spec fn is_new_vacancy(vacancy: Vacancy, name: Name, file: File, since: Moment) -> Bool {
-  vacancy.name == name and vacancy.since == since and vacancy.was_link == is_link(name, file)
+spec fn is_new_watch(entry: WatchedName, name: Name, file: File, since: Moment) -> Bool {
+  entry.name == name and entry.since == since and entry.was_link == is_link(name, file)
 }
 
 // While the drawing is still there with as many names, no other file is drawn in by its contents or
@@ -195,7 +195,7 @@ pub spec fn follows_its_own(
     and forgets_no_file(before, after.traces, after.former)
     and marks_guesses(before, after)
     and is_up_to_date(before, after, files)
-    and watches_lost_names(before, after.traces, after.vacancies, watch)
+    and watches_lost_names(before, after.traces, after.watched, watch)
     and notices_splits(before, after, files)
 }
 
@@ -531,7 +531,7 @@ spec fn were_linked(saved: File, other: File, before: Reservation) -> Bool {
       and (hard_links(trace.file) > 1
         or any name in trace.file.names { name.is_symlink and saved.has_name(name) })
   })
-    or ((any vacancy in before.vacancies { vacancy.was_link and saved.has_name(vacancy.name) })
+    or ((any entry in before.watched { entry.was_link and saved.has_name(entry.name) })
       and (every trace in before.traces { trace.is_missing or not saved.continues(trace.file) })
       and before.points_to(other))
 }
@@ -539,7 +539,7 @@ spec fn were_linked(saved: File, other: File, before: Reservation) -> Bool {
 spec fn had_a_link(reservation: Reservation) -> Bool {
   (any trace in reservation.traces {
     any name in trace.file.names { is_link(name, trace.file) }
-  }) or any vacancy in reservation.vacancies { vacancy.was_link }
+  }) or any entry in reservation.watched { entry.was_link }
 }
 
 spec fn is_link(name: Name, file: File) -> Bool { name.is_symlink or hard_links(file) > 1 }

@@ -10,10 +10,10 @@ import ./files { IgnoredLinks, File, Identity, Inode, Name, RealPaths }
 import ./follow { Scene, follow, follows_its_own, is_astray, weighs_new_files }
 import ./links { Pending }
 import ./patterns { Pattern, Patterns }
-import ./reservation { Person, Reservation, Trace, Vacancy }
+import ./reservation { Person, Reservation, Trace }
 import ./shelf { Shelved }
 import ./split { Member, Split }
-import ./watch { Watch, is_recent }
+import ./watch { Watch, WatchedName, is_recent }
 
 pub type Registry {
   pub readonly folders: List<Text> = [],
@@ -147,54 +147,46 @@ pub fn Registry.drop_ignored_files(edit self) {
   @reservations = @reservations.map(each => ignored.drop_files(each, @patterns))
 }
 
-// `redirects` says where paths lead now that a folder in them is a symbolic link. A reservation
-// that knows such a path watches that place too, so `reconcile` will protect the file that's there.
-pub fn Registry.watch_redirects(edit self, redirects: Map<Text, Text>, now: Moment) {
+// Has each reservation watch two kinds of name that its traces don't have, so that `reconcile` will
+// protect any file that's there:
+// - Where one of its paths leads, now that a folder in it is a symbolic link. `redirects` has
+//   those.
+// - The name of a side of its own that was ignored and counts again, which may have been saved
+//   since.
+pub fn Registry.watch_other_names(edit self, redirects: Map<Text, Text>, now: Moment) {
   claim @folders == old @folders and @reservations.size == (old @reservations).size
   claim every at, before in old @reservations {
-    @reservations[at] == Reservation { ..before, vacancies: @reservations[at].vacancies }
-      and every kept in before.vacancies { @reservations[at].vacancies.has(kept) }
+    @reservations[at] == Reservation { ..before, watched: @reservations[at].watched }
+      and every kept in before.watched { @reservations[at].watched.has(kept) }
   }
 
+  by_side = @unignored_members().group_by(member => member.file.identity)
   @reservations = @reservations.map(each => {
-    places = each.names().filter_map(name => Name { ..name, path: try redirects.get(name.path) })
+    redirected =
+      each.names().filter_map(name => Name { ..name, path: try redirects.get(name.path) })
+    unignored = each.ever_ignored.filter_map(side => by_side.get(side)).flat_map(listed => listed)
+    names = redirected + unignored.map(member => member.name)
     Reservation {
       ..each,
-      vacancies: each.vacancies + places.map(name => Vacancy { name, since: now }),
+      watched: each.watched + names.map(name => WatchedName { name, since: now }),
     }
   })
 }
 
-// A reservation watches the name of each side that it set aside and that counts again, so
-// `reconcile` will protect the file that's there, even if it's been saved meanwhile.
-pub fn Registry.watch_unignored_sides(edit self, now: Moment) {
-  claim @folders == old @folders and @reservations.size == (old @reservations).size
-  claim every at, before in old @reservations {
-    @reservations[at] == Reservation { ..before, vacancies: @reservations[at].vacancies }
-      and every kept in before.vacancies { @reservations[at].vacancies.has(kept) }
-  }
-
-  members = @splits.flat_map(split => split.members.filter(member => {
+// The splits' hard links that the last run ignored, and this one doesn't.
+fn Registry.unignored_members(self) -> List<Member> {
+  @splits.flat_map(split => split.members.filter(member => {
     member.is_ignored and not member.name.is_symlink and not @patterns.ignores(member.name.path)
   }))
-
-  by_side = members.group_by(member => member.file.identity)
-  @reservations = @reservations.map(each => {
-    own = each.ever_ignored.filter_map(side => by_side.get(side)).flat_map(listed => listed)
-    Reservation {
-      ..each,
-      vacancies: each.vacancies + own.map(member => Vacancy { name: member.name, since: now }),
-    }
-  })
 }
 
 // The watched names that this run gives up, unless they're unsettled.
 pub fn Registry.overdue_names(self, now: Moment) -> List<Name> {
   linked = @splits.flat_map(split => split.vacancies())
     + @pending_splits.flat_map(pending => pending.linked.vacancies())
-  (@reservations.flat_map(each => each.vacancies) + linked)
-    .filter(vacancy => not is_recent(vacancy.since, now))
-    .map(vacancy => vacancy.name)
+  (@reservations.flat_map(each => each.watched) + linked)
+    .filter(watched => not is_recent(watched.since, now))
+    .map(watched => watched.name)
 }
 
 // The splits' ignored names, each of which stays where it is unless it's been found vacant.
@@ -460,7 +452,7 @@ spec fn has_no_clash(reservations: [Reservation]) -> Bool {
 // Whether a reservation knows this file, and nothing of any other.
 spec fn is_just_for(reservation: Reservation, file: File) -> Bool {
   reservation.traces == [Trace { file }]
-    and reservation.vacancies.is_empty()
+    and reservation.watched.is_empty()
     and reservation.former.is_empty()
     and reservation.ever_ignored.is_empty()
     and not reservation.is_split

@@ -133,7 +133,7 @@ test "the names that an earlier version shelved are back in their split, even if
 // No field has its default, so each one is saved.
 fn full_registry() -> Registry {
   drawing = File { ..file(1, "/p/a /q/b@", 1, time: 1), changed: 2, links: 3 }
-  vacancy = Vacancy { name: drawing.names[1], since: now, was_link: true }
+  vacancy = WatchedName { name: drawing.names[1], since: now, was_link: true }
   changes: List<Change> = [
     :moved("/p/b"),
     :replaced,
@@ -166,7 +166,7 @@ fn full_registry() -> Registry {
           is_guess: true,
           is_under_ignored_name: true,
         }),
-        vacancies: [vacancy],
+        watched: [vacancy],
         is_split: true,
         former: [identity(2)],
         ever_ignored: [identity(3)],

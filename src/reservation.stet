@@ -1,6 +1,7 @@
 // One person's reservation, and the files that it protects.
 import bytes { Bytes }
 import ./files { File, Identity, Name }
+import ./watch { WatchedName }
 
 pub type Person = Text where not it.is_blank()
 
@@ -27,16 +28,12 @@ pub data Trace {
 
 pub Trace is Bytes { is_under_ignored_name as "is_set_aside" }
 
-// A name that the drawing has just lost, and when that was first seen. `was_link` means that it was
-// a symbolic link, or one of several hard links.
-pub data Vacancy { name: Name, since: Moment, was_link: Bool = false }
-
 pub data Reservation {
   number: Int,
   holder: Person,
   since: Moment,
   traces: List<Trace>,
-  vacancies: List<Vacancy> = [],
+  watched: List<WatchedName> = [],
   is_split: Bool = false,  // a save has made separate files of names that were linked
   // The files that it has been handed on from, which may only have left the folders for a while.
   // Each has a time of birth, since without one it couldn't be told from the next file to get its
@@ -48,7 +45,7 @@ pub data Reservation {
   ever_ignored: List<Identity> = [],
 }
 
-pub Reservation is Bytes { ever_ignored as "set_aside" }
+pub Reservation is Bytes { watched as "vacancies", ever_ignored as "set_aside" }
 
 pub fn Reservation.protects(self, identity: Identity) -> Bool {
   claim if any trace in @traces { trace.file.identity == identity } { result }
@@ -64,25 +61,25 @@ pub fn Reservation.identities(self) -> List<Identity> { @traces.map(trace => tra
 pub fn Reservation.points_to(self, file: File) -> Bool {
   claim result
     == ((any trace in @traces { file.continues(trace.file) })
-      or (any vacancy in @vacancies {
-        any name in file.names { name.continues(vacancy.name) }
+      or (any entry in @watched {
+        any name in file.names { name.continues(entry.name) }
       })
       or @former.has(file.identity))
 
   @traces.any(trace => file.continues(trace.file))
-    or @vacancies.any(vacancy => file.has_name(vacancy.name))
+    or @watched.any(entry => file.has_name(entry.name))
     or @former.has(file.identity)
 }
 
-// Its files' names, and the lost ones that are still watched.
+// Its files' names, and those that it watches.
 pub fn Reservation.names(self) -> List<Name> {
   claim every trace in @traces {
     every name in trace.file.names { result.has(name) }
   }
 
-  claim every vacancy in @vacancies { result.has(vacancy.name) }
+  claim every entry in @watched { result.has(entry.name) }
 
-  @traces.flat_map(trace => trace.file.names) + @vacancies.map(vacancy => vacancy.name)
+  @traces.flat_map(trace => trace.file.names) + @watched.map(entry => entry.name)
 }
 
 // The hard links of its files that aren't missing.

@@ -1,14 +1,16 @@
 // Names that were linked until a save made separate files of them. Those files are its sides.
 import ./files { File, Identity, Name, Time }
-import ./reservation { Reservation, Vacancy }
+import ./reservation { Reservation }
+import ./watch { WatchedName }
 
 // One of a split's names.
 pub data Member {
   name: Name,
-  file: File,  // the side that it leads to, with only the first of that file's names
+  file: File,              // the side that it leads to, with only the first of that file's names
   is_saved: Bool = false,  // another file has taken the name since it was linked
-  is_gone: Bool = false,  // It leads nowhere, so it counts as it was last seen.
-  vacancies: List<Vacancy> = [],  // the places that it has left and that are watched, oldest first
+  is_gone: Bool = false,   // It leads nowhere, so it counts as it was last seen.
+  // the places that it has left and that are watched, oldest first
+  vacancies: List<WatchedName> = [],
   twin: Name? = none,  // a copy with its time, which may be a move that's under way
   // A pattern ignores it, so it counts as it was last seen, but isn't shown.
   is_ignored: Bool = false,
@@ -56,7 +58,7 @@ pub fn Split.marks(self) -> List<(Text, Mark)> {
 
 pub fn Split.names(self) -> List<Name> { @members.map(member => member.name) }
 
-pub fn Split.vacancies(self) -> List<Vacancy> { @members.flat_map(member => member.vacancies) }
+pub fn Split.vacancies(self) -> List<WatchedName> { @members.flat_map(member => member.vacancies) }
 
 pub fn Split.has_side(self, identity: Identity) -> Bool {
   claim result == any member in @members { member.file.identity.matches(identity) }
