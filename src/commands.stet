@@ -4,7 +4,7 @@ import io
 import ./catalog { Catalog }
 import ./files { IgnoredLinks, File, Identity, Inode, RealPaths }
 import ./follow
-import ./notices { Notice, notices }
+import ./notices { Notice }
 import ./patterns { Pattern, Patterns }
 import ./registry { Refusal, Registry, is_barred, is_stale, numbers_are_unique }
 import ./report { Outcome, Report }
@@ -12,6 +12,7 @@ import ./reservation { Person, Reservation }
 import ./scan { Survey, Target }
 import ./split { shown }
 import ./store
+import ./warnings { Listener, warn_of_folders, warn_of_reservations, warn_of_splits }
 import ./wording
 
 type Files = List<cli.File> where it.size > 0
@@ -277,26 +278,10 @@ fn Turn.perform_and_warn(edit self, edit registry: Registry, command: Command) {
   were_split = registry.reservations.filter(each => each.shows_split())
   own = registry.protected_for(@person)
   @perform(edit registry, command)
-  @warn_of_reservations(registry, command)
 
-  // The files are still separate after a release or a decision, and nobody may have been told yet.
-  settled = were_split.filter(each => not registry.reservations.has(each))
-  open = registry.reservations.filter(each => each.shows_split() and @should_hear_of(each, command))
-  files = own + @named
-  chosen = notices(open, settled, shown(registry.splits), files, command is :status)
-  prove every each in (old registry).reservations {
-    if each.shows_split() and (each.holder == old @person or command is :status) {
-      open.has(each) or settled.has(each)
-    }
-  }
-
-  warn_of_splits(chosen, edit @report)
-}
-
-fn warn_of_splits(chosen: [Notice], edit report: Report) {
-  claim every notice in chosen { report.warns_of(wording.split(notice)) }
-
-  for notice in chosen { report.warn(wording.split(notice)) }
+  listener = Listener { person: @person, command, named: @named, own }
+  warn_of_reservations(listener, registry, edit @report)
+  warn_of_splits(listener, were_split, registry, edit @report)
 }
 
 fn Turn.perform(edit self, edit registry: Registry, command: Command) {
@@ -517,45 +502,4 @@ fn Turn.decide(edit self, edit registry: Registry, target: Target, options: Deci
 fn Turn.separate(edit self, edit registry: Registry, target: Target, options: Separate) {
   registry.separate(@person, target.identity, options.force)
   @report.say("{target.path} is now a drawing of its own")
-}
-
-fn warn_of_folders(survey: Survey, registry: Registry, command: Command, edit report: Report) {
-  for folder in survey.missing_folders { report.warn("the tracked folder {folder} is missing") }
-  unreadable = match command {
-    :status | :track(_) => survey.unreadable_folders
-    // The file that's asked for could be a drawing that has left one of these.
-    :reserve(_) => {
-      traces =
-        registry.reservations.flat_map(each => each.traces.filter(trace => not trace.is_missing))
-      Set.of(
-        traces.flat_map(
-          trace => trace.file.names.filter_map(name => survey.unreadable_above(name.path))
-        )
-      )
-    }
-    else => return
-  }
-
-  for folder in unreadable {
-    report.warn("you can't read {folder}, so it's taken to be as it was last seen")
-  }
-}
-
-fn Turn.warn_of_reservations(edit self, registry: Registry, command: Command) {
-  claim @person == old @person and @named == old @named
-
-  protections = wording.protections(registry)
-  for each in registry.reservations {
-    if not @should_hear_of(each, command) { continue }
-    for warning in wording.warnings(each, registry.patterns) { @report.warn(warning) }
-    for warning in wording.clashes(each, protections) { @report.warn(warning) }
-  }
-}
-
-// Anyone who reserves hears of missing drawings, since the file they've asked for could be one.
-fn Turn.should_hear_of(self, reservation: Reservation, command: Command) -> Bool {
-  command is :status
-    or reservation.holder == @person
-    or @named.any(identity => reservation.protects(identity))
-    or (command is :reserve(_) and reservation.is_missing())
 }
