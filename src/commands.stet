@@ -3,13 +3,14 @@ import cli
 import io
 import ./catalog { Catalog }
 import ./files { IgnoredLinks, File, Identity, Inode, RealPaths }
-import ./follow
+import ./looking { look_carefully, redirects, unreadable_paths }
 import ./notices { Notice }
 import ./patterns { Pattern, Patterns }
 import ./registry { Refusal, Registry, is_barred, is_stale, numbers_are_unique }
 import ./report { Outcome, Report }
 import ./reservation { Person, Reservation }
-import ./scan { Survey, Target }
+import ./scan { Target }
+import ./scope
 import ./split { shown }
 import ./store
 import ./warnings { Listener, warn_of_folders, warn_of_reservations, warn_of_splits }
@@ -93,14 +94,11 @@ fn take_turn(edit registry: Registry, own_folder: Str, person: Person, command: 
   claim before Turn.perform(_, _, _) { Registry.drop_ignored_files returned _ }
 
   now = Clock.now()
-  if command is :ignore(added) { take_a_last_look(edit registry, own_folder, now, added) }
-
   var report = Report()
-  choose_names(edit registry, command, edit report)
+  scope.adjust(edit registry, command, own_folder, now, edit report)
   (catalog, survey) = look_carefully(registry, own_folder, now)
   warn_of_folders(survey, registry, command, edit report)
-  reserved = registry.reservations.flat_map(each => each.paths())
-  unreadable = Set.of(reserved.filter(path => survey.is_unreadable(path)))
+  unreadable = unreadable_paths(registry, survey)
 
   var turn = Turn {
     person,
@@ -131,72 +129,6 @@ fn take_turn(edit registry: Registry, own_folder: Str, person: Person, command: 
   turn.report
 }
 
-// A side may have been moved since the last run, to a name that's about to be ignored.
-fn take_a_last_look(edit registry: Registry, own_folder: Str, now: Moment, added: [Pattern]) {
-  claim registry.reservations == (old registry).reservations
-
-  names = registry.splits.flat_map(split => split.names())
-  if added.is_empty() or names.all(name => scan.may_exist(name.path)) { return }
-  (catalog, survey) = look(registry, own_folder, now)
-  registry.follow_before_ignoring(catalog, survey.watch, Patterns { all: Set.of(added) })
-}
-
-// A walk can miss a file that's moved meanwhile, or see it twice. So if a reserved drawing or a
-// side seems to have lost or gained a name, it's a second look that counts.
-fn look_carefully(registry: Registry, own_folder: Str, now: Moment) -> (Catalog, Survey) {
-  first = look(registry, own_folder, now)
-  sides = Set.of(registry.splits.flat_map(split => split.members.map(each => each.file.identity)))
-  is_steady = registry.reservations.all(each => {
-    each.traces.all(trace => trace.is_missing or has_as_many_names(trace.file, first.0))
-  })
-    and registry.listing.all(
-      file => not sides.has(file.identity) or has_as_many_names(file, first.0)
-    )
-
-  if is_steady { return first }
-  _ = take first  // Otherwise both would be in memory at once.
-  look(registry, own_folder, now)
-}
-
-fn has_as_many_names(earlier: File, catalog: Catalog) -> Bool {
-  follow.remaining_links(earlier, catalog) == earlier.count_links()
-    and follow.gaps(earlier, catalog).is_empty()
-}
-
-// Surveys the folders, and moves the survey's files into a catalog.
-fn look(registry: Registry, own_folder: Str, now: Moment) -> (Catalog, Survey) {
-  var survey = scan.survey(
-    registry.folders,
-    own_folder,
-    registry.listing,
-    now,
-    registry.patterns,
-    registry.overdue_names(now) + registry.ignored_members(),
-  )
-  scan.read_contents(
-    edit survey.files,
-    registry.sizes().union(edited_sizes(registry, survey.files)),
-  )
-  catalog = Catalog(replace(edit survey.files, []))
-  (catalog, survey)
-}
-
-// The sizes that the reserved files have now, which an edit in place may have changed.
-fn edited_sizes(registry: Registry, files: [File]) -> Set<Int> {
-  reserved = Set.of(registry.reservations.flat_map(each => each.identities()))
-  Set.of(files.filter_map(file => if reserved.has(file.identity) { some(file.size) } else { none }))
-}
-
-// The paths that reservations or splits know which now lead to a file by way of a linked folder,
-// and the path that the survey has for each.
-fn redirects(registry: Registry, catalog: Catalog) -> Map<Text, Text> {
-  names = registry.reservations.flat_map(each => each.names())
-    + registry.splits.flat_map(split => split.names())
-  var found = scan.redirects(names.filter(name => not catalog.has_path(name.path)))
-  found.retain((_, path) => catalog.has_path(path))
-  found
-}
-
 spec fn may_end(command: Command, person: Person, reservation: Reservation) -> Bool {
   command is :release(_, options) and (reservation.holder == person or options.force)
 }
@@ -208,39 +140,6 @@ spec fn may_decide(command: Command, person: Person, reservation: Reservation) -
 spec fn is_kept(before: Reservation, registry: Registry) -> Bool {
   any after in registry.reservations {
     after.number == before.number and after.holder == before.holder
-  }
-}
-
-// The commands that change what this run's own survey sees.
-fn choose_names(edit registry: Registry, command: Command, edit report: Report) {
-  claim registry.reservations == (old registry).reservations
-
-  match command {
-    :track(folders) => track(edit registry, folders, edit report)
-    :ignore([]) => for line in wording.ignored(registry.patterns) { report.say(line) }
-    :ignore(added) => for pattern in added {
-      registry.ignore(pattern)
-      report.say("ignoring {pattern}")
-    }
-    :unignore(pattern) => {
-      registry.unignore(pattern) catch reason {
-        return report.complain(:refused, "{pattern}: {wording.refusal(reason)}")
-      }
-
-      report.say("no longer ignoring {pattern}")
-    }
-    else => {}
-  }
-}
-
-fn track(edit registry: Registry, folders: [cli.File], edit report: Report) {
-  claim registry.reservations == (old registry).reservations
-
-  for folder in folders {
-    _ = io.Folder.open_to_read(folder.path())  // This fails for anything but a readable folder.
-    path = io.real_path(folder.path())
-    registry.track(path)
-    report.say("tracking {path}")
   }
 }
 
@@ -302,7 +201,7 @@ fn Turn.perform(edit self, edit registry: Registry, command: Command) {
 
   patterns = registry.patterns
   match command {
-    :track(_) | :ignore(_) | :unignore(_) => {}  // These come before the survey.
+    :track(_) | :ignore(_) | :unignore(_) => {}  // `scope.adjust` has done these.
     :status => {}                                // This comes at the very end.
     :splits => for line in wording.splits(registry.splits) { @report.say(line) }
     :untrack(folder) => @untrack(edit registry, folder)
