@@ -1,60 +1,22 @@
-// The commands. Each one runs in a single turn at the registry.
+// Performs a command, once the registry is up to date with the folders.
 import cli
 import io
 import ./catalog { Catalog }
-import ./files { IgnoredLinks, File, Identity, Inode, RealPaths }
-import ./looking { look_carefully, redirects, unreadable_paths }
+import ./command_line { Command, Decide, Release, Separate }
+import ./files { File, Identity, IgnoredLinks, Inode, RealPaths }
 import ./notices { Notice }
-import ./patterns { Pattern, Patterns }
+import ./patterns { Patterns }
 import ./registry { Refusal, Registry, is_barred, is_stale, numbers_are_unique }
 import ./report { Outcome, Report }
 import ./reservation { Person, Reservation }
 import ./scan { Target }
-import ./scope
 import ./split { shown }
-import ./store
-import ./warnings { Listener, warn_of_folders, warn_of_reservations, warn_of_splits }
+import ./warnings { Listener, warn_of_reservations, warn_of_splits }
 import ./wording
-
-type Files = List<cli.File> where it.size > 0
-
-// Reserves drawings, and follows them through links, renames and saves.
-// DIBS_REGISTRY names the shared folder that holds the registry.
-pub type Command =
-  | track(folders: Files)  // add project folders, starting the registry if need be
-  | untrack(folder: cli.File)  // stop tracking a folder
-  | reserve(files: Files)  // reserve drawings
-  | release(files: List<cli.File>, Release)  // end reservations
-  | check(files: Files)  // exit with 1 if a drawing is someone else's, or is stale
-  | decide(file: cli.File, Decide)  // say which file a reservation is for
-  | separate(file: cli.File, Separate)  // take a side out of its split, as a drawing of its own
-  | status  // show who holds what
-  | splits  // list the linked names that saves have split
-  | ignore(patterns: List<Pattern>)  // pass over the names that match, or list the patterns
-  | unignore(pattern: Text)  // let a pattern's names count again
-
-data Release {
-  numbers: List<Int>,  // a reservation to end, by its number
-  force: Bool,         // even if it's someone else's
-}
-
-data Decide {
-  number: Int?,  // the reservation, if the file doesn't tell which
-  force: Bool,   // even if it's someone else's
-}
-
-data Separate {
-  force: Bool,  // even if a side is someone else's
-}
-
-pub Command is cli.Cli
-Release is cli.Cli { numbers as "-n --number NUMBER" }
-Decide is cli.Cli { number as "-n --number NUMBER" }
-Separate is cli.Cli
 
 // What a command works from, besides the registry, and what it has to say so far. `named` has the
 // files that its command line has led to.
-type Turn {
+pub data Turn {
   person: Person,
   now: Moment,
   catalog: Catalog,
@@ -75,61 +37,7 @@ table Unusable        | outcome: Outcome | message: Str {
   needs_number        | :refused         | "say which reservation to decide, by --number"
 }
 
-pub fn run(registry_folder: Path, person: Person, command: Command) -> Report {
-  store.change(registry_folder, may_create: command is :track(_), (edit registry) => {
-    take_turn(edit registry, io.real_path(registry_folder), person, command)
-  })
-}
-
-fn take_turn(edit registry: Registry, own_folder: Str, person: Person, command: Command) -> Report {
-  // Only `release` ends a reservation, and only with --force if it's someone else's.
-  claim every before in (old registry).reservations {
-    may_end(command, person, before) or is_kept(before, registry)
-  }
-
-  // The disk is only read, and a command acts on what's there now.
-  claim never uses files except [files.read]
-  claim before Turn.perform(_, _, _) { Registry.reconcile returned _ }
-  claim before Turn.perform(_, _, _) { Registry.follow_splits returned _ }
-  claim before Turn.perform(_, _, _) { Registry.drop_ignored_files returned _ }
-
-  now = Clock.now()
-  var report = Report()
-  scope.adjust(edit registry, command, own_folder, now, edit report)
-  (catalog, survey) = look_carefully(registry, own_folder, now)
-  warn_of_folders(survey, registry, command, edit report)
-  unreadable = unreadable_paths(registry, survey)
-
-  var turn = Turn {
-    person,
-    now,
-    catalog,
-    real_paths: survey.real_paths,
-    ignored_links: survey.ignored_links,
-    report,
-  }
-
-  watch = survey.watch
-  redirected = redirects(registry, turn.catalog)
-  registry.watch_other_names(redirected, now)
-  registry.forget_ignored_names(turn.ignored_links)
-  registry.reconcile(turn.catalog, watch, unreadable)
-  registry.drop_ignored_files()
-  registry.follow_splits(turn.catalog, watch, redirected)
-  turn.perform_and_warn(edit registry, command)
-
-  // A save or a new reservation may have brought a size whose files haven't been read yet.
-  var files = (take turn.catalog).into_files()
-  scan.read_contents(edit files, registry.sizes())
-  registry.remember(files)
-  if command is :status {
-    for line in wording.status(registry) { turn.report.say(line) }
-  }
-
-  turn.report
-}
-
-spec fn may_end(command: Command, person: Person, reservation: Reservation) -> Bool {
+pub spec fn may_end(command: Command, person: Person, reservation: Reservation) -> Bool {
   command is :release(_, options) and (reservation.holder == person or options.force)
 }
 
@@ -137,13 +45,13 @@ spec fn may_decide(command: Command, person: Person, reservation: Reservation) -
   command is :decide(_, options) and (reservation.holder == person or options.force)
 }
 
-spec fn is_kept(before: Reservation, registry: Registry) -> Bool {
+pub spec fn is_kept(before: Reservation, registry: Registry) -> Bool {
   any after in registry.reservations {
     after.number == before.number and after.holder == before.holder
   }
 }
 
-fn Turn.perform_and_warn(edit self, edit registry: Registry, command: Command) {
+pub fn Turn.perform_and_warn(edit self, edit registry: Registry, command: Command) {
   claim every before in (old registry).reservations {
     may_end(command, old @person, before) or is_kept(before, registry)
   }
@@ -183,7 +91,7 @@ fn Turn.perform_and_warn(edit self, edit registry: Registry, command: Command) {
   warn_of_splits(listener, were_split, registry, edit @report)
 }
 
-fn Turn.perform(edit self, edit registry: Registry, command: Command) {
+pub fn Turn.perform(edit self, edit registry: Registry, command: Command) {
   claim @person == old @person
 
   // No other command touches a reservation at all, so none settles a doubt by the way.
@@ -202,7 +110,7 @@ fn Turn.perform(edit self, edit registry: Registry, command: Command) {
   patterns = registry.patterns
   match command {
     :track(_) | :ignore(_) | :unignore(_) => {}  // `scope.adjust` has done these.
-    :status => {}                                // This comes at the very end.
+    :status => {}                                // `take_turn` ends with this.
     :splits => for line in wording.splits(registry.splits) { @report.say(line) }
     :untrack(folder) => @untrack(edit registry, folder)
     :reserve(files) => @each_target(

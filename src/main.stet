@@ -2,14 +2,15 @@
 import cli
 import io
 import settings
-import ./commands { Command }
+import ./command_line { Command }
 import ./people
 import ./report { Outcome, Report }
 import ./store
+import ./turns
 
 // Only the store writes or locks anything, and only a turn at it changes the registry.
 claim never uses files except [files.read, store.change]
-claim never uses store.change except [commands.run]
+claim never uses store.change except [turns.run]
 
 // No lock is waited for without a limit.
 claim before io.lock(_, wait, _) { wait <= 1m }
@@ -19,7 +20,7 @@ const closed_pipe_exit_code: u8 = 141  // as for a program that SIGPIPE ends
 fn run(command: Command) -> u8 {
   registry_folder = settings.path("DIBS_REGISTRY")
     else fail settings.invalid("DIBS_REGISTRY", "set it to the registry's shared folder")
-  report = commands.run(registry_folder, people.current(), command)
+  report = turns.run(registry_folder, people.current(), command)
   print(report) catch io.Error { reason: :closed, .. } { return closed_pipe_exit_code }
   report.outcome.exit_code
 }

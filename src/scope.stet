@@ -1,7 +1,7 @@
 // The commands that change what their own run sees, and so come before it reads the folders.
 import cli
 import io
-import ./commands { Command }
+import ./command_line { Command }
 import ./looking { look }
 import ./patterns { Pattern, Patterns }
 import ./registry { Registry }

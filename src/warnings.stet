@@ -1,5 +1,5 @@
 // Chooses the warnings that a command gives. wording.stet puts them into words.
-import ./commands { Command }
+import ./command_line { Command }
 import ./files { Identity }
 import ./notices { Notice, notices }
 import ./registry { Registry }
