@@ -1,7 +1,7 @@
 // Reads the folders for a run. It works out what the registry needs to know, and asks scan.stet.
 import ./catalog { Catalog }
 import ./files { File }
-import ./follow
+import ./follow { is_steady }
 import ./registry { Registry }
 import ./scan { Survey }
 
@@ -10,21 +10,17 @@ import ./scan { Survey }
 pub fn look_carefully(registry: Registry, own_folder: Str, now: Moment) -> (Catalog, Survey) {
   first = look(registry, own_folder, now)
   sides = Set.of(registry.splits.flat_map(split => split.members.map(each => each.file.identity)))
-  is_steady = registry.reservations.all(each => {
-    each.traces.all(trace => trace.is_missing or has_as_many_names(trace.file, first.0))
+  are_drawings_steady = registry.reservations.all(each => {
+    each.traces.all(trace => trace.is_missing or is_steady(trace.file, first.0))
   })
-    and registry.listing.all(
-      file => not sides.has(file.identity) or has_as_many_names(file, first.0)
-    )
 
-  if is_steady { return first }
+  if are_drawings_steady
+      and registry.listing.all(file => not sides.has(file.identity) or is_steady(file, first.0)) {
+    return first
+  }
+
   _ = take first  // Otherwise both would be in memory at once.
   look(registry, own_folder, now)
-}
-
-fn has_as_many_names(earlier: File, catalog: Catalog) -> Bool {
-  follow.remaining_links(earlier, catalog) == earlier.count_links()
-    and follow.gaps(earlier, catalog).is_empty()
 }
 
 // Surveys the folders, and moves the survey's files into a catalog.

@@ -7,7 +7,7 @@ import ./ignored {
 }
 import ./catalog { Catalog }
 import ./files { IgnoredLinks, File, Identity, Inode, Name, RealPaths }
-import ./follow { Scene, follow, follows_its_own, is_astray, weighs_new_files }
+import ./follow { Scene, follow, follows_its_own, loss_of, weighs_new_files }
 import ./links { Pending }
 import ./patterns { Pattern, Patterns }
 import ./reservation { Person, Reservation, Trace }
@@ -271,7 +271,10 @@ fn Registry.lost_in_round(
   unreadable: Set<Text>,
 ) -> Int? {
   round = try @backlog.reopened(reservation, unreadable)
-  if is_astray(reservation, catalog) { round } else { none }
+
+  // If it has lost nothing, it makes no difference which files are new.
+  if reservation.traces.all(trace => loss_of(trace.file, catalog) is :nothing) { return none }
+  round
 }
 
 // Brings the splits up to date with the files that are in the folders now. `redirects` is as above.

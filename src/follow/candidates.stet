@@ -63,68 +63,71 @@ fn lookalikes(trace: Trace, scene: Scene) -> List<Size> {
   claim every at in result { at < scene.catalog.files.size }
   claim every at, file in scene.catalog.files { result.has(at) == is_lookalike(trace, file, scene) }
 
-  if not has_lost_a_name(trace.file, scene.catalog) { return backed_up_lookalikes(trace, scene) }
-  new_lookalikes(trace, scene) + early_copies(trace, scene)
+  loss = loss_of(trace.file, scene.catalog)
+  new = new_lookalikes(trace, loss, scene)
+  if loss is :fewer_links { new + early_copies(trace, scene) } else { new }
 }
 
-// Another file's move is left out, and so is a copy of a drawing that's under an ignored name,
-// unless that may be its move.
-fn new_lookalikes(trace: Trace, scene: Scene) -> List<Size> {
+// Those that the last run didn't see. A mere copy is left out, and so is another file's move.
+fn new_lookalikes(trace: Trace, loss: Loss, scene: Scene) -> List<Size> {
+  proved require loss.is_true_of(trace.file, scene.catalog.files)
   claim every at in result { at < scene.catalog.files.size }
-  claim every at, file in scene.catalog.files {
-    result.has(at)
-      == is_new_lookalike(trace, file, scene.catalog.files, scene.listing, scene.reservations)
+  claim if loss is :fewer_links {
+    every at, file in scene.catalog.files {
+      result.has(at)
+        == is_new_lookalike(trace, file, scene.catalog.files, scene.listing, scene.reservations)
+    }
   }
 
-  suspects = if trace.is_missing {
-    restorations(trace.file, scene)
-  } else {
-    arrivals(trace.file, vacant(trace.file.names, scene.catalog), scene)
+  claim if loss is not :fewer_links {
+    every at, file in scene.catalog.files {
+      result.has(at) == may_have_left_a_backup(
+        trace, file, scene.catalog.files, scene.listing, scene.reservations,
+      )
+    }
+  }
+
+  suspects: List<Size> = match loss {
+    :fewer_links if trace.is_missing => restorations(trace.file, scene)
+    :fewer_links => alike_or_near(trace.file, vacant(trace.file.names, scene.catalog), scene)
+    :gaps(names) if not trace.is_missing => alike_or_near(trace.file, names, scene)
+    :gaps(_) | :nothing => return []
   }
 
   suspects.filter(at => {
     file = scene.catalog.files[at]
-    is_copy = if trace.is_missing {
-      file.has_same_contents(trace.file)
-    } else {
-      file.is_plain_copy_of(trace.file)
-    }
-
-    not (trace.is_under_ignored_name and is_copy) and not scene.has_other_source(file, trace.file)
-  })
-}
-
-// A drawing that has as many names may still have left one for a backup's.
-fn backed_up_lookalikes(trace: Trace, scene: Scene) -> List<Size> {
-  claim every at in result { at < scene.catalog.files.size }
-  claim every at, file in scene.catalog.files {
-    result.has(at)
-      == may_have_left_a_backup(trace, file, scene.catalog.files, scene.listing, scene.reservations)
-  }
-
-  if trace.is_missing { return [] }
-  vanished = gaps(trace.file, scene.catalog)
-  if vanished.is_empty() { return [] }
-  prove trace.file.names.has(vanished[0]) and is_gap(vanished[0], trace.file, scene.catalog.files)
-  arrivals(trace.file, vanished, scene).filter(at => {
-    file = scene.catalog.files[at]
-    not is_plain_copy(file, trace.file, scene.catalog)
+    not is_mere_copy(file, trace, loss, scene.catalog)
       and not scene.has_other_source(file, trace.file)
   })
 }
 
-// The drawing's own file may have been edited in place before it was copied.
-fn is_plain_copy(file: File, drawing: File, catalog: Catalog) -> Bool {
+// Whether the file is taken for a copy, and not for the drawing's move to another disk. That's only
+// when the drawing may still be there, under another ending or an ignored name.
+fn is_mere_copy(file: File, trace: Trace, loss: Loss, catalog: Catalog) -> Bool {
+  if loss is :gaps(_) { return is_plain_copy_then_or_now(file, trace.file, catalog) }
+  if not trace.is_under_ignored_name { return false }
+
+  // If it has only just lost its name, a copy with its time may still be its move.
+  if trace.is_missing {
+    file.has_same_contents(trace.file)
+  } else {
+    file.is_plain_copy_of(trace.file)
+  }
+}
+
+// Asks `is_plain_copy_of` of the drawing as it was last seen, or else of its own file as it is now,
+// which may have been edited in place before it was copied.
+fn is_plain_copy_then_or_now(file: File, drawing: File, catalog: Catalog) -> Bool {
   claim result == is_copy_of_either(file, drawing, catalog.files)
 
-  if file.has_same_contents(drawing) { return file.differs_from(drawing) }
+  if file.has_same_contents(drawing) { return file.is_plain_copy_of(drawing) }
   catalog.with_identity(drawing.identity).any(at => file.is_plain_copy_of(catalog.files[at]))
 }
 
 // The new files that may be a drawing which has just lost these names. A move to another disk keeps
 // its contents. A rename and then a save keeps nothing, but is probably near. A file that has
 // replaced a reserved drawing is taken for its save, so being near isn't enough.
-fn arrivals(drawing: File, vanished: [Name], scene: Scene) -> List<Size> {
+fn alike_or_near(drawing: File, vanished: [Name], scene: Scene) -> List<Size> {
   claim every at in result { at < scene.catalog.files.size }
   claim every at, file in scene.catalog.files {
     result.has(at)
@@ -174,8 +177,9 @@ fn has_moved_by_copy(trace: Trace, scene: Scene) -> Bool {
           and file.has_same_contents(trace.file)
       })
 
-  not trace.is_missing
-    and has_lost_a_name(trace.file, scene.catalog)
-    and new_lookalikes(trace, scene)
+  if trace.is_missing { return false }
+  loss = loss_of(trace.file, scene.catalog)
+  loss is :fewer_links
+    and new_lookalikes(trace, loss, scene)
       .any(at => scene.catalog.files[at].has_same_contents(trace.file))
 }

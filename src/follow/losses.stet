@@ -1,23 +1,51 @@
 // Works out whether a drawing has lost a name since it was last seen.
 part of follow
 
-// Whether any of its files has lost a name. If none has, it makes no difference which files are
-// new.
-pub fn is_astray(reservation: Reservation, catalog: Catalog) -> Bool {
-  reservation.traces.any(trace => {
-    has_lost_a_name(trace.file, catalog) or not gaps(trace.file, catalog).is_empty()
-  })
+// A rename or a save loses nothing, since the files that continue the drawing have as many names.
+pub type Loss =
+  | nothing
+  | fewer_links       // They have fewer hard links between them than it had.
+  | gaps(List<Name>)  // Only names with other endings, perhaps backups, make up for these.
+
+spec fn Loss.is_true_of(self, earlier: File, files: [File]) -> Bool {
+  (self is :fewer_links) == has_fewer_names(earlier, files) and match self {
+    :nothing => not has_gap(earlier, files)
+    :fewer_links => true
+    :gaps(names) => has_gap(earlier, files)
+      and (every name in names { earlier.names.has(name) and is_gap(name, earlier, files) })
+      and every name in earlier.names {
+        if is_gap(name, earlier, files) { names.has(name) }
+      }
+  }
 }
 
-// A rename loses none, since it gives the file another.
-fn has_lost_a_name(earlier: File, catalog: Catalog) -> Bool {
-  claim result == has_fewer_names(earlier, catalog.files)
+pub fn loss_of(earlier: File, catalog: Catalog) -> Loss {
+  claim result.is_true_of(earlier, catalog.files)
 
-  remaining_links(earlier, catalog) < earlier.count_links()
+  loss_given(remaining_links(earlier, catalog), earlier, catalog)
+}
+
+// Whether it has lost nothing, and gained no hard link either.
+pub fn is_steady(earlier: File, catalog: Catalog) -> Bool {
+  remaining = remaining_links(earlier, catalog)
+  remaining <= earlier.count_links() and loss_given(remaining, earlier, catalog) is :nothing
+}
+
+// Counting the `remaining` links can be slow, so each caller does that just once.
+fn loss_given(remaining: Int, earlier: File, catalog: Catalog) -> Loss {
+  claim if (remaining < earlier.count_links()) == has_fewer_names(earlier, catalog.files) {
+    result.is_true_of(earlier, catalog.files)
+  }
+
+  if remaining < earlier.count_links() { return :fewer_links }
+  names = gaps(earlier, catalog)
+  if names.is_empty() { return :nothing }
+  prove earlier.names.has(names[0]) and is_gap(names[0], earlier, catalog.files)
+  :gaps(names)
 }
 
 // The vacant hard links that no name with their own ending makes up for.
-pub fn gaps(earlier: File, catalog: Catalog) -> List<Name> {
+fn gaps(earlier: File, catalog: Catalog) -> List<Name> {
   claim every name in result {
     earlier.names.has(name) and is_gap(name, earlier, catalog.files)
   }
@@ -58,7 +86,7 @@ fn vacant(names: [Name], catalog: Catalog) -> List<Name> {
 
 // How many hard links the files that continue `earlier` have between them, or how many with this
 // ending.
-pub fn remaining_links(earlier: File, catalog: Catalog, ending: Str? = none) -> Int {
+fn remaining_links(earlier: File, catalog: Catalog, ending: Str? = none) -> Int {
   claim result
     == catalog.files.sum(file => if file.continues(earlier) { links_with(file, ending) } else { 0 })
 
