@@ -18,24 +18,8 @@ import ./watch { Watch, WatchedName }
 // file continues is kept, in case its file comes back.
 pub fn follow(before: Reservation, scene: Scene) -> Reservation {
   claim result.number == before.number and result.holder == before.holder
-  claim protects_all_that_fit(before, result, scene.catalog.files)
-  claim keeps_every_candidate(before, result, scene.catalog.files, scene.listing)
-  claim forgets_no_file(before, result.traces, result.former)
-  claim is_up_to_date(before, result, scene.catalog.files)
-  claim watches_lost_names(before, result.traces, result.watched, scene.watch)
-  claim leaves_copies_free(before, result, scene.catalog.files, scene.listing)
-  claim protects_where_it_went(
-    before, result, scene.catalog.files, scene.listing, scene.reservations,
-  )
-  claim draws_in_nothing_else(
-    before, result, scene.catalog.files, scene.listing, scene.reservations,
-  )
-  claim leaves_saves_alone(before, result, scene.reservations)
-  claim keeps_moves_apart(before, result, scene.catalog.files, scene.listing)
-  claim follows_moves(before, result, scene.catalog.files, scene.reservations)
-  claim sees_past_backups(before, result, scene.catalog.files, scene.listing, scene.reservations)
-  claim marks_guesses(before, result)
-  claim notices_splits(before, result, scene.catalog.files)
+  claim follows_its_own(before, result, scene.catalog.files, scene.watch)
+  claim weighs_new_files(before, result, scene.catalog.files, scene.listing, scene.reservations)
 
   files = scene.catalog.files
   positions = fitting(before, scene)
@@ -88,13 +72,17 @@ pub fn follow(before: Reservation, scene: Scene) -> Reservation {
   }
 
   is_split = is_in_doubt and (before.is_split or finds_split(before, present))
-  Reservation {
+  after = Reservation {
     ..before,
     traces,
     watched: names_to_watch(before, traces, scene.watch),
     is_split,
     former: former_files(before, traces),
   }
+
+  // The prover needs a long search for this promise if it takes it together with the others.
+  prove leaves_copies_free(before, after, files, scene.listing)
+  after
 }
 
 fn former_files(before: Reservation, traces: [Trace]) -> List<Identity> {

@@ -1,5 +1,42 @@
-// What `follow` promises. Only claims use these, and they're worded apart from its code.
+// What `follow` promises. Only claims use these, and they're worded apart from its code. The first
+// two list all of the promises, for both `follow` and `Registry.reconcile`, so add any new one
+// there.
 part of follow
+
+// All that's promised whichever files are new.
+pub spec fn follows_its_own(
+  before: Reservation,
+  after: Reservation,
+  files: [File],
+  watch: Watch,
+) -> Bool {
+  opaque
+  protects_all_that_fit(before, after, files)
+    and forgets_no_file(before, after.traces, after.former)
+    and marks_guesses(before, after)
+    and is_up_to_date(before, after, files)
+    and watches_lost_names(before, after.traces, after.watched, watch)
+    and notices_splits(before, after, files)
+}
+
+// All that's promised of the files that `listing` doesn't have, and of those that it has.
+pub spec fn weighs_new_files(
+  before: Reservation,
+  after: Reservation,
+  files: [File],
+  listing: [File],
+  reservations: [Reservation],
+) -> Bool {
+  opaque
+  keeps_every_candidate(before, after, files, listing)
+    and leaves_copies_free(before, after, files, listing)
+    and protects_where_it_went(before, after, files, listing, reservations)
+    and sees_past_backups(before, after, files, listing, reservations)
+    and draws_in_nothing_else(before, after, files, listing, reservations)
+    and leaves_saves_alone(before, after, reservations)
+    and keeps_moves_apart(before, after, files, listing)
+    and follows_moves(before, after, files, reservations)
+}
 
 // Every file that has the drawing's identity or one of its names is protected, however many do.
 pub spec fn protects_all_that_fit(before: Reservation, after: Reservation, files: [File]) -> Bool {
@@ -162,41 +199,6 @@ pub spec fn draws_in_nothing_else(
       may_have_become(trace, found.file, files, listing, reservations)
     }
   }
-}
-
-// All that's promised of the files that `listing` doesn't have, and of those that it has.
-pub spec fn weighs_new_files(
-  before: Reservation,
-  after: Reservation,
-  files: [File],
-  listing: [File],
-  reservations: [Reservation],
-) -> Bool {
-  opaque
-  keeps_every_candidate(before, after, files, listing)
-    and leaves_copies_free(before, after, files, listing)
-    and protects_where_it_went(before, after, files, listing, reservations)
-    and sees_past_backups(before, after, files, listing, reservations)
-    and draws_in_nothing_else(before, after, files, listing, reservations)
-    and leaves_saves_alone(before, after, reservations)
-    and keeps_moves_apart(before, after, files, listing)
-    and follows_moves(before, after, files, reservations)
-}
-
-// All that's promised whichever files are new.
-pub spec fn follows_its_own(
-  before: Reservation,
-  after: Reservation,
-  files: [File],
-  watch: Watch,
-) -> Bool {
-  opaque
-  protects_all_that_fit(before, after, files)
-    and forgets_no_file(before, after.traces, after.former)
-    and marks_guesses(before, after)
-    and is_up_to_date(before, after, files)
-    and watches_lost_names(before, after.traces, after.watched, watch)
-    and notices_splits(before, after, files)
 }
 
 // Only a drawing with fewer names, or with a gap, may have become another file.
