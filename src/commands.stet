@@ -10,7 +10,7 @@ import ./registry { Refusal, Registry, is_barred, is_stale, numbers_are_unique }
 import ./report { Outcome, Report }
 import ./reservation { Person, Reservation }
 import ./scan { Target }
-import ./split { shown }
+import ./splits/split { shown }
 import ./warnings { Listener, warn_of_reservations, warn_of_splits }
 import ./wording
 

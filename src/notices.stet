@@ -2,7 +2,7 @@
 // one warning with the splits whose sides it protects.
 import ./files { Identity, Inode }
 import ./reservation { Reservation }
-import ./split { Split }
+import ./splits/split { Split }
 
 // One warning. `is_settled` means that the command has just released or decided the reservation.
 pub data Notice { splits: List<Split>, reservation: Reservation? = none, is_settled: Bool = false }

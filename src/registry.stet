@@ -8,11 +8,11 @@ import ./ignored {
 import ./catalog { Catalog }
 import ./files { IgnoredLinks, File, Identity, Inode, Name, RealPaths }
 import ./follow { Scene, follow, follows_its_own, loss_of, weighs_new_files }
-import ./links { Pending }
+import ./splits/links { Pending }
 import ./patterns { Pattern, Patterns }
 import ./reservation { Person, Reservation, Trace }
-import ./shelf { Shelved }
-import ./split { Member, Split }
+import ./splits/shelf { Shelved }
+import ./splits/split { Member, Split }
 import ./watch { Watch, WatchedName, is_recent }
 
 pub type Registry {

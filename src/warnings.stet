@@ -6,7 +6,7 @@ import ./registry { Registry }
 import ./report { Report }
 import ./reservation { Person, Reservation }
 import ./scan { Survey }
-import ./split { shown }
+import ./splits/split { shown }
 import ./wording
 
 pub fn warn_of_folders(survey: Survey, registry: Registry, command: Command, edit report: Report) {

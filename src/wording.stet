@@ -5,7 +5,7 @@ import ./notices { Notice }
 import ./patterns { Patterns }
 import ./registry { Refusal, Registry }
 import ./reservation { Person, Reservation, Trace }
-import ./split { Mark, Split, shown }
+import ./splits/split { Mark, Split, shown }
 
 // As in "ann (#3)".
 pub fn holder(reservation: Reservation) -> Text { "{reservation.holder} (#{reservation.number})" }

@@ -1,6 +1,6 @@
 // Finds what's now at a split's names, in one step even if a file has thousands.
-import ./catalog { Catalog, Entry, entry }
-import ./files { Name }
+import ../catalog { Catalog, Entry, entry }
+import ../files { Name }
 
 // One name of the file at this position in the catalog.
 pub data Place { at: Size, name: Name }

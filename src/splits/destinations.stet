@@ -1,11 +1,11 @@
 // The names that have appeared since the last run, which are where a lost name may have gone.
-import ./catalog { Catalog, entry }
-import ./files { File, Identity, Inode, Name, Time }
-import ./moves { Departures }
+import ../catalog { Catalog, entry }
+import ../files { File, Identity, Inode, Name, Time }
+import ../moves { Departures }
 import ./places { Place }
 import ./split { Member }
 
-pub type Arrivals {
+pub type Destinations {
   pub readonly catalog: read Catalog,
   last_run: LastRun,
   known_times: Set<Time>,             // the times in `by_stamp` that the listing has too
@@ -29,7 +29,7 @@ data Written { backward: List<u8>, place: Place }
 // even an empty one, than like any other.
 fn backward(name: Name) -> List<u8> { "{name.path}/{name.ending()}".bytes.reversed() }
 
-pub fn Arrivals.new(catalog: Catalog, listing: [File]) -> Arrivals {
+pub fn Destinations.new(catalog: Catalog, listing: [File]) -> Destinations {
   var last_run = LastRun { listing, positions: Map() }
   for at, file in listing { last_run.positions[file.identity.inode] = at }
 
@@ -49,7 +49,7 @@ pub fn Arrivals.new(catalog: Catalog, listing: [File]) -> Arrivals {
   }
 
   times = Set.of(written.filter_map(place => catalog.files[place.at].modified))
-  Arrivals {
+  Destinations {
     catalog,
     last_run,
     known_times: Set.of(listing.filter_map(file => file.modified).filter(time => times.has(time))),
@@ -66,8 +66,8 @@ fn LastRun.find(self, identity: Identity) -> read File? {
   if @listing[at].identity.matches(identity) { @listing[at] } else { none }
 }
 
-// Whether the last run saw this file, or another that an arrival with its time may have come of.
-pub fn Arrivals.have_a_source(self, file: File) -> Bool {
+// Whether the last run saw this file, or another that a new file with its time may have come of.
+pub fn Destinations.have_a_source(self, file: File) -> Bool {
   @last_run.find(file.identity) is not none
     or (file.modified is some(time) and @known_times.has(time))
 }
@@ -93,7 +93,7 @@ fn new_places(at: Size, file: File, earlier: [Name]) -> List<Place> {
 
 // The new name of its file that a lost one is likeliest to have become. The split's other names are
 // at the `taken` paths.
-pub fn Arrivals.rename_of(self, member: Member, taken: Set<Text>) -> Place? {
+pub fn Destinations.rename_of(self, member: Member, taken: Set<Text>) -> Place? {
   Member { name: lost, file, .. } = member
   listed = try @by_inode.get(file.identity.inode)
   (leaf, ending) = (lost.leaf(), lost.ending())
@@ -114,7 +114,7 @@ pub fn Arrivals.rename_of(self, member: Member, taken: Set<Text>) -> Place? {
 // Where the name is likeliest to be moving to on another disk, or to have moved. Of the files with
 // its size and time, that's the one whose path ends most like it. `known` is the best that earlier
 // runs found.
-pub fn Arrivals.move_of(
+pub fn Destinations.move_of(
   self,
   member: Member,
   known: Place?,

@@ -1,7 +1,7 @@
 // Names that were linked until a save made separate files of them. Those files are its sides.
-import ./files { File, Identity, Name, Time }
-import ./reservation { Reservation }
-import ./watch { WatchedName }
+import ../files { File, Identity, Name, Time }
+import ../reservation { Reservation }
+import ../watch { WatchedName }
 
 // One of a split's names.
 pub data Member {

@@ -1,9 +1,9 @@
 // Compares the splits with a model that's told of each step, and so never has to work out what
 // happened. It knows nothing of the runs that come in the middle of a step.
-import ./files { Name, Time }
-import ./registry { Registry }
-import ./samples { identity, name }
-import ./wording
+import ../files { Name, Time }
+import ../registry { Registry }
+import ../samples { identity, name }
+import ../wording
 
 type Pick = Int where 0 <= it < 6
 type Drafter = ann | bob

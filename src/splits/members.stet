@@ -1,20 +1,25 @@
 // Works out where each of a split's names is now.
-import ./arrivals { Arrivals }
-import ./files { File, Name }
-import ./patterns { Patterns }
+import ./destinations { Destinations }
+import ../files { File, Name }
+import ../patterns { Patterns }
 import ./places { Place, Places }
 import ./split { Member, Split }
-import ./watch { Watch, WatchedName }
+import ../watch { Watch, WatchedName }
 
 // The names stay in their order, and even one whose watch has ended is kept.
-pub fn follow_names(split: Split, arrivals: Arrivals, watch: Watch, patterns: Patterns) -> Split {
-  var site = Site(split, arrivals, watch, patterns)
+pub fn follow_names(
+  split: Split,
+  destinations: Destinations,
+  watch: Watch,
+  patterns: Patterns,
+) -> Split {
+  var site = Site(split, destinations, watch, patterns)
   Split { ..split, members: split.members.map(member => site.follow(member)) }
 }
 
 // What's at one split's names now.
 type Site {
-  arrivals: read Arrivals,
+  destinations: read Destinations,
   watch: read Watch,
   patterns: read Patterns,
   places: Places,
@@ -22,16 +27,16 @@ type Site {
   taken: Set<Text>,  // the paths that they have
 }
 
-fn Site.new(split: Split, arrivals: Arrivals, watch: Watch, patterns: Patterns) -> Site {
+fn Site.new(split: Split, destinations: Destinations, watch: Watch, patterns: Patterns) -> Site {
   names = split.members.flat_map(member => member.places())
-  places = Places(names + split.members.filter_map(member => member.twin), arrivals.catalog)
+  places = Places(names + split.members.filter_map(member => member.twin), destinations.catalog)
   sides = Set.of(names.filter_map(name => {
     place = try places.find(name)
     if place.name.continues(name) { place.at } else { none }
   }))
 
   taken = Set.of(names.filter_map(name => places.find(name)?.name.path))
-  Site { arrivals, watch, patterns, places, sides, taken }
+  Site { destinations, watch, patterns, places, sides, taken }
 }
 
 // A file that has taken an old name comes before a rename, since that may have been part of a save.
@@ -42,7 +47,7 @@ fn Site.follow(edit self, member: Member) -> Member {
   }
 
   // If its side is still there under other names, they all have one mark.
-  side = Member(member.name, @arrivals.catalog.find(member.file.identity) else member.file).file
+  side = Member(member.name, @destinations.catalog.find(member.file.identity) else member.file).file
   is_ignored = @patterns.ignores(member.name.path)
     or (member.name.is_symlink and @patterns.ignores(side.path()))
   destination = if is_ignored { @rename_of_ignored(member) } else { @destination(member) }
@@ -66,16 +71,16 @@ fn Site.follow(edit self, member: Member) -> Member {
 // backup.
 fn Site.rename_of_ignored(self, member: Member) -> Place? {
   if member.is_gone or @watch.ignored_but_there.has(member.name) { return none }
-  @arrivals.rename_of(member, @taken)
+  @destinations.rename_of(member, @taken)
 }
 
 fn Site.destination(self, member: Member) -> Place? {
   // A name that had already gone may be back from outside the folders, unless its side or a copy
   // was there.
-  if member.is_gone and @arrivals.have_a_source(member.file) { return none }
+  if member.is_gone and @destinations.have_a_source(member.file) { return none }
 
   // A name with another ending may only be a backup's. Otherwise a rename comes before a move.
-  renamed = @arrivals.rename_of(member, @taken) else return @move_of(member, member.twin)
+  renamed = @destinations.rename_of(member, @taken) else return @move_of(member, member.twin)
   if not renamed.name.ends_like(member.name)
       and @move_of(member, member.twin) is some(moved)
       and moved.name.ends_like(member.name) {
@@ -108,12 +113,12 @@ fn Site.find(self, name: Name, earlier: File) -> Place? {
 // A side can't have moved to another, however alike they are.
 fn Site.move_of(self, member: Member, twin: Name?) -> Place? {
   known = if twin is some(name) { @places.find(name) } else { none }
-  @arrivals.move_of(member, known, place => {
+  @destinations.move_of(member, known, place => {
     not @sides.has(place.at) and not @taken.has(place.name.path)
   })
 }
 
-fn Site.file_at(self, place: Place) -> read File { @arrivals.catalog.files[place.at] }
+fn Site.file_at(self, place: Place) -> read File { @destinations.catalog.files[place.at] }
 
 fn Site.still_watched(self, vacancies: [WatchedName]) -> List<WatchedName> {
   vacancies.filter(vacancy => @watch.keeps(vacancy))

@@ -1,5 +1,5 @@
 // An earlier version took ignored names out of their splits, and saved them apart.
-import ./files { Time }
+import ../files { Time }
 import ./split { Member, Split }
 
 // The names that were taken out of a split, and the rest of it as it was then.
