@@ -35,12 +35,15 @@ spec fn has_lost(earlier: File, name: Name, files: [File]) -> Bool {
   }
 }
 
-// What a move keeps.
-data Stamp { size: Int, modified: Time?, leaf: Text }
+// What every move keeps of a file, even one that renames it.
+pub data Stamp { size: Int, modified: Time? }
 
-fn stamp(file: File, name: Name) -> Stamp {
-  Stamp { size: file.size, modified: file.modified, leaf: name.leaf() }
-}
+pub fn stamp(file: File) -> Stamp { Stamp { size: file.size, modified: file.modified } }
+
+// What a new name has to share with a lost one, to be taken for its move.
+data Clue { stamp: Stamp, leaf: Text }
+
+fn clue(file: File, name: Name) -> Clue { Clue { stamp: stamp(file), leaf: name.leaf() } }
 
 // The files of the last run's listing that have since lost a name. It only has those with one of
 // these `times`, so that a run in which little is new needn't look up the rest.
@@ -48,63 +51,63 @@ pub type Departures {
   pub readonly listing: [File],
   pub readonly files: [File],
   pub readonly times: Set<Time>,
-  by_stamp: Map<Stamp, List<Identity>>,
+  by_clue: Map<Clue, List<Identity>>,
 }
-  claim every key: Stamp {
+  claim every key: Clue {
     every identity: Identity {
-      is_listed(@by_stamp, key, identity)
-        == (key.modified is some(time) and @times.has(time) and any earlier in @listing {
+      is_listed(@by_clue, key, identity)
+        == (key.stamp.modified is some(time) and @times.has(time) and any earlier in @listing {
           earlier.identity == identity and has_departed(earlier, key, @files)
         })
     }
   }
 
-spec fn is_listed(by_stamp: Map<Stamp, List<Identity>>, key: Stamp, identity: Identity) -> Bool {
-  by_stamp.get(key) is some(listed) and listed.has(identity)
+spec fn is_listed(by_clue: Map<Clue, List<Identity>>, key: Clue, identity: Identity) -> Bool {
+  by_clue.get(key) is some(listed) and listed.has(identity)
 }
 
-spec fn has_departed(earlier: File, key: Stamp, files: [File]) -> Bool {
+spec fn has_departed(earlier: File, key: Clue, files: [File]) -> Bool {
   any name in earlier.names {
-    has_lost(earlier, name, files) and stamp(earlier, name) == key
+    has_lost(earlier, name, files) and clue(earlier, name) == key
   }
 }
 
 pub fn Departures.new(listing: [File], catalog: Catalog, take times: Set<Time>) -> Departures {
   claim result.listing == listing and result.files == catalog.files and result.times == old times
 
-  var by_stamp = Map<Stamp, List<Identity>>()
+  var by_clue = Map<Clue, List<Identity>>()
   for done, earlier in listing {
-    invariant every key: Stamp {
+    invariant every key: Clue {
       every identity: Identity {
-        is_listed(by_stamp, key, identity)
-          == (key.modified is some(time) and times.has(time) and any i in 0..done {
+        is_listed(by_clue, key, identity)
+          == (key.stamp.modified is some(time) and times.has(time) and any i in 0..done {
             listing[i].identity == identity and has_departed(listing[i], key, catalog.files)
           })
       }
     }
 
     if not times.has(earlier.modified else continue) { continue }
-    add(edit by_stamp, lost_stamps(earlier, catalog), earlier.identity)
+    add(edit by_clue, lost_clues(earlier, catalog), earlier.identity)
   }
 
-  Departures { listing, files: catalog.files, times, by_stamp }
+  Departures { listing, files: catalog.files, times, by_clue }
 }
 
-fn add(edit by_stamp: Map<Stamp, List<Identity>>, keys: [Stamp], added: Identity) {
-  claim every key: Stamp {
+fn add(edit by_clue: Map<Clue, List<Identity>>, keys: [Clue], added: Identity) {
+  claim every key: Clue {
     every identity: Identity {
-      is_listed(by_stamp, key, identity)
-        == (is_listed(old by_stamp, key, identity) or (identity == added and keys.has(key)))
+      is_listed(by_clue, key, identity)
+        == (is_listed(old by_clue, key, identity) or (identity == added and keys.has(key)))
     }
   }
 
-  for key in keys { by_stamp.get_or_insert(key, []).push(added) }
+  for key in keys { by_clue.get_or_insert(key, []).push(added) }
 }
 
-fn lost_stamps(earlier: File, catalog: Catalog) -> List<Stamp> {
-  claim every key: Stamp { result.has(key) == has_departed(earlier, key, catalog.files) }
+fn lost_clues(earlier: File, catalog: Catalog) -> List<Clue> {
+  claim every key: Clue { result.has(key) == has_departed(earlier, key, catalog.files) }
 
-  earlier.names.filter(name => is_lost(earlier, name, catalog)).map(name => stamp(earlier, name))
+  earlier.names.filter(name => is_lost(earlier, name, catalog)).map(name => clue(earlier, name))
 }
 
 fn is_lost(earlier: File, name: Name, catalog: Catalog) -> Bool {
@@ -121,7 +124,7 @@ pub fn Departures.explain(self, file: File, drawing: Identity) -> Bool {
   }
 
   file.names.any(name => {
-    @by_stamp.get(stamp(file, name)) is some(origins)
+    @by_clue.get(clue(file, name)) is some(origins)
       and origins.any(origin => not origin.matches(drawing))
   })
 }
@@ -129,7 +132,7 @@ pub fn Departures.explain(self, file: File, drawing: Identity) -> Bool {
 // Returns another of them that `file` looks like the move of, if there is one.
 pub fn Departures.origin(self, file: File) -> Identity? {
   for name in file.names {
-    origins = @by_stamp.get(stamp(file, name)) else continue
+    origins = @by_clue.get(clue(file, name)) else continue
     if origins.first_where(origin => not origin.matches(file.identity)) is some(found) {
       return found
     }

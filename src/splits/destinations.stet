@@ -1,27 +1,25 @@
 // The names that have appeared since the last run, which are where a lost name may have gone.
 import ../catalog { Catalog, entry }
 import ../files { File, Identity, Inode, Name, Time }
-import ../moves { Departures }
+import ../moves { Departures, Stamp, stamp }
 import ./places { Place }
 import ./split { Member }
 
 pub type Destinations {
   pub readonly catalog: read Catalog,
   last_run: LastRun,
-  known_times: Set<Time>,             // the times in `by_stamp` that the listing has too
+  known_times: Set<Time>,             // the times in `by_kind` that the listing has too
   by_inode: Map<Inode, List<Place>>,  // each file's new names
   // The names of the files that are new or have been written to. Each list is sorted by `backward`,
   // so that those which end alike are together.
-  by_stamp: Map<Stamp, List<Written>>,
+  by_kind: Map<Kind, List<Written>>,
   departures: Departures,
 }
 
-// What a move to another disk keeps, even if it gives the file another name.
-data Stamp { size: Int, modified: Time?, is_symlink: Bool }
+// A name can only have moved to one of the same Kind, though that may be spelled differently.
+data Kind { stamp: Stamp, is_symlink: Bool }
 
-fn stamp(file: File, name: Name) -> Stamp {
-  Stamp { size: file.size, modified: file.modified, is_symlink: name.is_symlink }
-}
+fn kind(file: File, name: Name) -> Kind { Kind { stamp: stamp(file), is_symlink: name.is_symlink } }
 
 data Written { backward: List<u8>, place: Place }
 
@@ -54,7 +52,7 @@ pub fn Destinations.new(catalog: Catalog, listing: [File]) -> Destinations {
     last_run,
     known_times: Set.of(listing.filter_map(file => file.modified).filter(time => times.has(time))),
     by_inode,
-    by_stamp: by_stamp(written, catalog),
+    by_kind: by_kind(written, catalog),
     departures: Departures(listing, catalog, times),
   }
 }
@@ -72,10 +70,10 @@ pub fn Destinations.have_a_source(self, file: File) -> Bool {
     or (file.modified is some(time) and @known_times.has(time))
 }
 
-fn by_stamp(take places: List<Place>, catalog: Catalog) -> Map<Stamp, List<Written>> {
-  var found = Map<Stamp, List<Written>>()
+fn by_kind(take places: List<Place>, catalog: Catalog) -> Map<Kind, List<Written>> {
+  var found = Map<Kind, List<Written>>()
   for place in take places {
-    edit listed = found.get_or_insert(stamp(catalog.files[place.at], place.name), [])
+    edit listed = found.get_or_insert(kind(catalog.files[place.at], place.name), [])
     listed.push(Written { backward: backward(place.name), place })
   }
 
@@ -122,7 +120,7 @@ pub fn Destinations.move_of(
 ) -> Place? {
   Member { name, file, .. } = member
   var candidates = List<Place>()
-  if @by_stamp.get(stamp(file, name)) is some(listed)
+  if @by_kind.get(kind(file, name)) is some(listed)
       and closest(listed, name, is_spare) is some(place) {
     candidates.push(place)
   }

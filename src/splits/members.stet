@@ -50,28 +50,40 @@ fn Site.follow(edit self, member: Member) -> Member {
   side = Member(member.name, @destinations.catalog.find(member.file.identity) else member.file).file
   is_ignored = @patterns.ignores(member.name.path)
     or (member.name.is_symlink and @patterns.ignores(side.path()))
-  destination = if is_ignored { @rename_of_ignored(member) } else { @destination(member) }
+  if is_ignored { @follow_ignored(member, side) } else { @follow_lost(member, side) }
+}
 
-  var vacancies = @still_watched(member.vacancies)
-  if is_ignored and destination is none {
-    return Member { ..member, file: side, vacancies, is_ignored }
+// A name that counts and isn't in the catalog has moved, or else it's gone.
+fn Site.follow_lost(edit self, member: Member, take side: File) -> Member {
+  if @destination(member) is some(place) { return @move(member, place) }
+  vacancies = @vacancies_on_leaving(member)
+  Member { ..member, file: side, is_gone: true, vacancies, is_ignored: false }
+}
+
+// The catalog never has an ignored name, so one stays as it was unless it's been renamed. While a
+// file may still have it, another name of its side is only a link or a backup.
+fn Site.follow_ignored(edit self, member: Member, take side: File) -> Member {
+  may_be_renamed = not member.is_gone and not @watch.ignored_but_there.has(member.name)
+  if may_be_renamed and @destinations.rename_of(member, @taken) is some(place) {
+    return @move(member, place)
   }
 
+  Member { ..member, file: side, vacancies: @still_watched(member.vacancies), is_ignored: true }
+}
+
+fn Site.move(edit self, member: Member, place: Place) -> Member {
+  @taken.add(place.name.path)
+  vacancies = @vacancies_on_leaving(member)
+  Member { ..Member(place.name, @file_at(place)), is_saved: member.is_saved, vacancies }
+}
+
+fn Site.vacancies_on_leaving(self, member: Member) -> List<WatchedName> {
+  var vacancies = @still_watched(member.vacancies)
   if not member.is_gone {
     vacancies.push(WatchedName { name: member.name, since: @watch.now })
   }
 
-  place = destination
-    else return Member { ..member, file: side, is_gone: true, vacancies, is_ignored }
-  @taken.add(place.name.path)
-  Member { ..Member(place.name, @file_at(place)), is_saved: member.is_saved, vacancies }
-}
-
-// While a file may still have the ignored name, another name of its side is only a link or a
-// backup.
-fn Site.rename_of_ignored(self, member: Member) -> Place? {
-  if member.is_gone or @watch.ignored_but_there.has(member.name) { return none }
-  @destinations.rename_of(member, @taken)
+  vacancies
 }
 
 fn Site.destination(self, member: Member) -> Place? {
