@@ -1,6 +1,6 @@
 // Takes ignored names out of a reservation. That's in two steps, one on each side of `follow`,
 // since an ignored file may have been given a name that counts since the last run.
-import ./files { IgnoredLinks, File, Inode }
+import ./files { File, IgnoredLinks, Inode }
 import ./patterns { Patterns }
 import ./reservation { Reservation, Trace }
 

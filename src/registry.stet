@@ -1,16 +1,16 @@
 // The shared registry, and the rules for who may reserve and release what. It uses no ports.
 import bytes { Bytes }
 import ./backlog { Backlog }
+import ./catalog { Catalog }
+import ./files { File, Identity, IgnoredLinks, Inode, Name, RealPaths }
+import ./follow { Scene, follow, follows_its_own, loss_of, weighs_new_files }
 import ./ignored {
   changes_only_ignored_names, drops_only_ignored_files, leaves_no_ignored_file,
   records_ignored_files,
 }
-import ./catalog { Catalog }
-import ./files { IgnoredLinks, File, Identity, Inode, Name, RealPaths }
-import ./follow { Scene, follow, follows_its_own, loss_of, weighs_new_files }
-import ./splits/links { Pending }
 import ./patterns { Pattern, Patterns }
 import ./reservation { Person, Reservation, Trace }
+import ./splits/links { Pending }
 import ./splits/shelf { Shelved }
 import ./splits/split { Member, Split }
 import ./watch { Watch, WatchedName, is_recent }

@@ -5,7 +5,7 @@ import io
 import sha256
 import system
 import unix { FileInfo, Metadata }
-import ./files { IgnoredLinks, Digest, File, Identity, Inode, Name, RealPaths, Time }
+import ./files { Digest, File, Identity, IgnoredLinks, Inode, Name, RealPaths, Time }
 import ./patterns { Patterns }
 import ./store
 import ./watch { Watch, is_recent }

@@ -7,14 +7,14 @@
 //   knows, and if nothing is, it asks destinations.stet where the name may have gone.
 // - findings.stet takes the names that have come apart, and chooses which splits they belong to.
 // - shelf.stet only reads what an earlier version saved.
-import ./destinations { Destinations }
 import ../catalog { Catalog }
 import ../files { File }
+import ../patterns { Patterns }
+import ../watch { Watch }
+import ./destinations { Destinations }
 import ./findings { Findings }
 import ./members { follow_names }
-import ../patterns { Patterns }
 import ./split { Member, Split }
-import ../watch { Watch }
 
 // Linked names that have left the `awaited` paths, so a save may be under way there.
 pub data Pending { linked: Split, awaited: Set<Text> }

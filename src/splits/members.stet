@@ -1,10 +1,10 @@
 // Works out where each of a split's names is now.
-import ./destinations { Destinations }
 import ../files { File, Name }
 import ../patterns { Patterns }
+import ../watch { Watch, WatchedName }
+import ./destinations { Destinations }
 import ./places { Place, Places }
 import ./split { Member, Split }
-import ../watch { Watch, WatchedName }
 
 // The names stay in their order, and even one whose watch has ended is kept.
 pub fn follow_names(
